@@ -1,0 +1,150 @@
+// Lays pieces out along the roll. Each goes in the first gap that takes it, so small pieces fill
+// the holes that large ones leave.
+import ./cloth { Cloth }
+import ./piece { Area, Heading, Piece }
+
+pub data Cut { piece: Piece, heading: Heading, area: Area }
+
+// The layout runs on past the end of the cloth if it has to, which shows how much is missing.
+pub type Layout {
+  pub readonly cloth: Cloth,
+  pub readonly cuts: List<Cut>,
+  pub readonly length: Int,
+}
+  // Pieces never overlap.
+  claim every later in 0..@cuts.size {
+    every earlier in 0..later { are_apart(@cuts[earlier].area, @cuts[later].area) }
+  }
+  claim every cut in @cuts { has_seam_allowance(cut) }
+  // Nothing is turned against a nap or a pattern, or against what was asked for.
+  claim every cut in @cuts {
+    if @cloth.has_nap or @cloth.pattern is :upright | :stripe { cut.heading == :upright }
+  }
+  claim every cut in @cuts {
+    cut.piece.heading is none or cut.piece.heading == cut.heading
+  }
+  claim every cut in @cuts { is_on_a_motif(cut, @cloth) }
+  // Every piece lies between the selvedges and inside the length, and one of them reaches its end.
+  claim every cut in @cuts { 0 <= cut.area.near and cut.area.far <= @cloth.width }
+  claim every cut in @cuts { 0 <= cut.area.start and cut.area.end <= @length }
+  claim if @cuts.is_empty() {
+    @length == 0
+  } else {
+    any cut in @cuts { cut.area.end == @length }
+  }
+
+spec fn are_apart(a: Area, b: Area) -> Bool {
+  a.end <= b.start or b.end <= a.start or a.far <= b.near or b.far <= a.near
+}
+
+// There are 15 mm to spare on each of the four sides.
+spec fn has_seam_allowance(cut: Cut) -> Bool {
+  across = (cut.area.far - 15) - (cut.area.near + 15)
+  along = (cut.area.end - 15) - (cut.area.start + 15)
+  match cut.heading {
+    :upright => across == cut.piece.width and along == cut.piece.height
+    :sideways => along == cut.piece.width and across == cut.piece.height
+  }
+}
+
+spec fn is_on_a_motif(cut: Cut, cloth: Cloth) -> Bool {
+  motif = cut.piece.motif else return true
+  (across, along) = match cut.heading {
+    :upright => (cut.area.near + 15 + motif.right, cut.area.start + 15 + motif.down)
+    :sideways => (cut.area.far - 15 - motif.down, cut.area.start + 15 + motif.right)
+  }
+
+  (across - cloth.width / 2).floor_mod(cloth.step_across()) == 0
+    and (along - cloth.repeat_along / 2).floor_mod(cloth.step_along()) == 0
+}
+
+// Tries the pieces in three orders and keeps the shortest layout. A shorter one may still exist.
+pub fn lay_out(cloth: Cloth, pieces: [Piece]) -> Layout {
+  require pieces.all(piece => piece.can_be_cut_from(cloth))
+  claim result.cloth == cloth
+  claim is_permutation(result.cuts.map(cut => cut.piece), pieces)
+
+  by_area = lay_in_order(cloth, pieces.sorted_by(piece => -piece.width * piece.height))
+  by_height = lay_in_order(cloth, pieces.sorted_by(piece => -piece.height))
+  by_width = lay_in_order(cloth, pieces.sorted_by(piece => -piece.width))
+  shorter(shorter(by_area, by_height), by_width)
+}
+
+fn shorter(take a: Layout, take b: Layout) -> Layout {
+  if b.length < a.length { b } else { a }
+}
+
+fn lay_in_order(cloth: Cloth, pieces: [Piece]) -> Layout {
+  claim result.cloth == cloth
+  claim result.cuts.map(cut => cut.piece) == pieces
+
+  var layout = Layout { cloth, cuts: [], length: 0 }
+  for piece in pieces { layout.add(piece) }
+  layout
+}
+
+fn Layout.add(edit self, piece: Piece) {
+  claim @cloth == old @cloth
+  claim @cuts.map(cut => cut.piece) == old @cuts.map(cut => cut.piece) + [piece]
+
+  best = @best_cut(piece)
+  @length = max(@length, best.area.end)
+  @cuts.push(best)
+}
+
+fn Layout.best_cut(self, piece: Piece) -> Cut {
+  if not piece.can_lie(@cloth, :sideways) { return @earliest_cut(piece, :upright) }
+  sideways = @earliest_cut(piece, :sideways)
+  if not piece.can_lie(@cloth, :upright) { return sideways }
+  upright = @earliest_cut(piece, :upright)
+  if sideways.area.end < upright.area.end { sideways } else { upright }
+}
+
+spec fn Layout.has_room_for(self, cut: Cut) -> Bool {
+  has_seam_allowance(cut)
+    and is_on_a_motif(cut, @cloth)
+    and 0 <= cut.area.start
+    and 0 <= cut.area.near
+    and cut.area.far <= @cloth.width
+    and every other in @cuts { are_apart(other.area, cut.area) }
+}
+
+// Tries the piece against the near selvedge, and beside each piece that's already there.
+fn Layout.earliest_cut(self, piece: Piece, heading: Heading) -> Cut {
+  require piece.can_lie(@cloth, heading)
+  claim result.piece == piece and result.heading == heading and @has_room_for(result)
+
+  var best = @slide(piece, heading, 0)
+  var tried = List<Int>()
+  for other in @cuts {
+    edge = other.area.far
+    if piece.line_up_across(@cloth, heading, edge) + piece.cut_across(heading) > @cloth.width {
+      continue
+    }
+
+    if tried.has(edge) { continue }
+    tried.push(edge)
+    cut = @slide(piece, heading, edge)
+    if (cut.area.start, cut.area.near) < (best.area.start, best.area.near) { best = cut }
+  }
+
+  best
+}
+
+// Puts the piece just beyond `edge`, and slides it along the roll until it's clear of the others.
+fn Layout.slide(self, piece: Piece, heading: Heading, edge: Int) -> Cut {
+  require edge >= 0
+  require piece.line_up_across(@cloth, heading, edge) + piece.cut_across(heading) <= @cloth.width
+  claim result.piece == piece and result.heading == heading and @has_room_for(result)
+
+  near = piece.line_up_across(@cloth, heading, edge)
+  far = near + piece.cut_across(heading)
+  var clear_from = 0
+  loop {
+    start = piece.line_up_along(@cloth, heading, clear_from)
+    area = Area { start, end: start + piece.cut_along(heading), near, far }
+    in_the_way = @cuts.last_where(other => other.area.overlaps(area))
+      else return Cut { piece, heading, area }
+    clear_from = in_the_way.area.end
+  }
+}
