@@ -1,0 +1,228 @@
+// Measures a frame for its finish, and gives the numbered list of panels to cut.
+import ./finish { Finish, Source }
+import ./frame { Frame, arm_roll, arm_thickness, back_thickness, wing_depth }
+import ./job { Job }
+import ./piping
+
+// Cloth that's pushed down between the seat and the back or the arms.
+const tuck_in = 100
+
+// Cloth that's pulled under a rail and tacked there.
+const tacking = 30
+
+// What the curves add, over the top of the back and round an arm's roll.
+const over_back = 120
+const over_arm = 270
+
+pub const boxing = 110
+pub const button_spacing = 150
+const button_fold = 35
+const button_cover = 50
+const kick_pleat = 100
+const hem = 20
+
+pub table Part | label: Str {
+  inside_back  | "Inside back"
+  outside_back | "Outside back"
+  back_facing  | "Back facing"
+  seat         | "Seat"
+  front_border | "Front border"
+  side_border  | "Side border"
+  inside_arm   | "Inside arm"
+  outside_arm  | "Outside arm"
+  arm_scroll   | "Arm scroll"
+  inside_wing  | "Inside wing"
+  outside_wing | "Outside wing"
+  wing_border  | "Wing border"
+  seat_cushion | "Seat cushion"
+  seat_boxing  | "Seat boxing"
+  back_cushion | "Back cushion"
+  back_boxing  | "Back boxing"
+  front_skirt  | "Skirt, front and back"
+  side_skirt   | "Skirt, side"
+  buttons      | "Button covers"
+  piping       | "Piping"
+}
+
+// Trimmings are cut up again, so they have no top and no motif to center.
+pub fn Part.is_trimming(self) -> Bool { self is :buttons | :piping }
+
+pub data Panel {
+  part: Part,
+  number: Int = 0,
+  count: Int = 1,
+  // The size between the seams, as the panel stands on the chair.
+  width: Int,
+  height: Int,
+  // How much of the height is out of sight, above and below the part that a motif is centered on.
+  hidden_above: Int = 0,
+  hidden_below: Int = 0,
+}
+
+// How far below the top seam the middle of the visible part is.
+pub fn Panel.middle(self) -> Int { (@hidden_above + @height - @hidden_below) / 2 }
+
+pub fn source_of(part: Part, finish: Finish) -> Source {
+  match part {
+    :outside_back => finish.outside_back
+    :seat => finish.platform
+    :piping if finish.piping == :contrast => :plain
+    else => :own
+  }
+}
+
+pub fn panels_for(job: Job) -> List<Panel> {
+  (frame, finish) = (job.frame, job.finish)
+  var panels = body(frame, finish)
+    + sides(frame)
+    + wings(frame)
+    + cushions(frame, finish)
+    + skirt(frame, finish)
+    + trimmings(frame, finish)
+  for i in 0..panels.size { panels[i].number = i + 1 }
+  panels
+}
+
+fn pair(part: Part, width: Int, height: Int) -> Panel { Panel { part, count: 2, width, height } }
+
+fn Panel.plus_above(self, extra: Int) -> Panel {
+  Panel { ..self, height: @height + extra, hidden_above: extra }
+}
+
+fn Panel.plus_below(self, extra: Int) -> Panel {
+  Panel { ..self, height: @height + extra, hidden_below: extra }
+}
+
+// Buttons are set in diamonds, so every second row has one fewer than `columns`.
+pub data Buttoning { rows: Int, columns: Int }
+
+pub fn buttoning(frame: Frame, finish: Finish) -> Buttoning {
+  if finish.back == :smooth { return Buttoning { rows: 0, columns: 0 } }
+  Buttoning { rows: frame.back / button_spacing, columns: frame.width / button_spacing }
+}
+
+pub fn Buttoning.count(self) -> Int { @rows * @columns - @rows / 2 }
+
+fn body(frame: Frame, finish: Finish) -> List<Panel> {
+  buttons = buttoning(frame, finish)
+  inside_back = Panel {
+    part: :inside_back,
+    width: frame.outer_width() + buttons.columns * button_fold,
+    height: frame.back + buttons.rows * button_fold,
+  }
+
+  full_height = frame.back + frame.border
+  seat_width = if frame.has_arms() { frame.width + 2 * tuck_in } else { frame.width }
+
+  [
+    inside_back.plus_above(over_back).plus_below(tuck_in),
+    Panel { part: :outside_back, width: frame.outer_width(), height: full_height }.plus_below(
+      tacking
+    ),
+    pair(:back_facing, back_thickness, full_height).plus_below(tacking),
+    Panel { part: :seat, width: seat_width, height: frame.depth }.plus_above(tuck_in),
+    Panel { part: :front_border, width: frame.width, height: frame.border }.plus_below(tacking),
+  ]
+}
+
+fn sides(frame: Frame) -> List<Panel> {
+  if not frame.has_arms() {
+    return [pair(:side_border, frame.depth, frame.border).plus_below(tacking)]
+  }
+
+  height = frame.arm + frame.border
+
+  [
+    pair(:inside_arm, frame.depth + tuck_in, frame.arm).plus_above(over_arm).plus_below(tuck_in),
+    pair(:outside_arm, frame.depth + tacking, height - arm_roll).plus_below(tacking),
+    pair(:arm_scroll, arm_roll, height).plus_below(tacking),
+  ]
+}
+
+fn wing_edge(frame: Frame) -> Int { frame.back - frame.arm + wing_depth }
+
+fn wings(frame: Frame) -> List<Panel> {
+  if not frame.has_wings() { return [] }
+  height = frame.back - frame.arm
+
+  [
+    pair(:inside_wing, wing_depth + tuck_in, height),
+    pair(:outside_wing, wing_depth + tacking, height),
+    pair(:wing_border, arm_thickness, wing_edge(frame)),
+  ]
+}
+
+// A cushion has two faces, and two strips of boxing that each go halfway round it.
+fn cushions(frame: Frame, finish: Finish) -> List<Panel> {
+  var panels = List<Panel>()
+  if finish.cushions != :tight {
+    panels.push(pair(:seat_cushion, frame.width, frame.depth))
+    panels.push(pair(:seat_boxing, frame.width + frame.depth, boxing))
+  }
+
+  if finish.cushions == :seat_and_back {
+    height = frame.back - boxing
+    panels.push(pair(:back_cushion, frame.width, height))
+    panels.push(pair(:back_boxing, frame.width + height, boxing))
+  }
+
+  panels
+}
+
+fn skirt(frame: Frame, finish: Finish) -> List<Panel> {
+  (front, side) = match finish.skirt {
+    :bare => return []
+    :kick_pleat => (frame.outer_width() + 2 * kick_pleat, frame.outer_depth() + 2 * kick_pleat)
+    :box_pleat => (3 * frame.outer_width(), 3 * frame.outer_depth())
+  }
+
+  [
+    pair(:front_skirt, front, frame.leg).plus_below(hem),
+    pair(:side_skirt, side, frame.leg).plus_below(hem),
+  ]
+}
+
+// Piping goes round the back, along the seat's edge, and round the scrolls, wings and cushions.
+pub fn piped_length(frame: Frame, finish: Finish) -> Int {
+  var length = frame.outer_width() + 2 * (frame.back + frame.border) + frame.width
+  length += if frame.has_arms() {
+    4 * (frame.arm + frame.border) + 2 * arm_roll
+  } else {
+    2 * frame.depth
+  }
+
+  if frame.has_wings() { length += 2 * wing_edge(frame) }
+  if finish.cushions != :tight { length += 4 * (frame.width + frame.depth) }
+  if finish.cushions == :seat_and_back { length += 4 * (frame.width + frame.back - boxing) }
+  length
+}
+
+fn trimmings(frame: Frame, finish: Finish) -> List<Panel> {
+  var panels = List<Panel>()
+  if finish.back == :buttoned {
+    buttons = buttoning(frame, finish)
+    panels.push(Panel {
+      part: :buttons,
+      width: buttons.columns * button_cover,
+      height: buttons.rows * button_cover,
+    })
+  }
+
+  if finish.piping != :unpiped {
+    length = piped_length(frame, finish)
+    blanks = if finish.piping == :straight {
+      piping.straight_strips(length)
+    } else {
+      piping.bias_squares(length)
+    }
+
+    panels.push(Panel {
+      part: :piping,
+      count: blanks.count,
+      width: blanks.width,
+      height: blanks.height,
+    })
+  }
+
+  panels
+}
