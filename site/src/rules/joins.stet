@@ -1,0 +1,47 @@
+// Divides a panel that's wider than the cloth. The middle is never seamed: it's cut from one width,
+// and more is joined on at each side.
+import ./cloth { Cloth }
+import ./piece { Piece, Point, seam_allowance }
+
+// A narrower piece than this is avoided, if the repeat leaves any choice.
+const sliver = 80
+
+// `middle` is how far down a motif should fall. The pattern always runs on across the joins.
+pub fn divide(whole: Piece, middle: Int, cloth: Cloth) -> List<Piece> {
+  require whole.width + 2 * seam_allowance > cloth.width
+  claim result.sum(piece => piece.width) == whole.width
+  claim every piece in result { piece.height == whole.height and piece.heading == :upright }
+
+  full = full_width(whole.width, cloth)
+  left_side = (whole.width - full) / 2
+  var pieces = List<Piece>(), done = 0
+  while done < whole.width {
+    width = if done == 0 and left_side % full > 0 {
+      left_side % full
+    } else {
+      min(full, whole.width - done)
+    }
+
+    center = Point { right: left_side + full / 2 - done, down: middle }
+    motif = if cloth.pattern == :plain { none } else { some(center) }
+    pieces.push(Piece { ..whole, section: pieces.size, width, heading: :upright, motif })
+    done += width
+  }
+
+  pieces
+}
+
+// This is a whole number of repeats, so every join falls at the same place in the pattern.
+fn full_width(panel_width: Int, cloth: Cloth) -> Int {
+  claim 0 < result <= cloth.width - 2 * seam_allowance
+
+  step = if cloth.pattern == :plain { 10 } else { cloth.repeat_across }
+  widest = (cloth.width - 2 * seam_allowance) / step * step
+  var full = widest
+  while full > 0 {
+    if (panel_width - full) / 2 % full >= sliver { return full }
+    full -= step
+  }
+
+  widest
+}

@@ -1,0 +1,73 @@
+import ./cloth { Sample }
+import ./finish { Finish }
+import ./frame { Frame }
+
+fn job_of(frame: Frame, sample: Sample, finish: Finish = Finish {}) -> Job {
+  Job { frame, cloth: sample.cloth(5000), finish }
+}
+
+fn widths_of(plan: Plan, number: Int) -> List<Int> {
+  plan.cuts_of(number).sorted_by(cut => cut.piece.section else 0).map(cut => cut.piece.width)
+}
+
+test "running the cloth sideways saves the seams on a wide back" {
+  expect widths_of(plan_for(job_of(:settee, :linen)), 1) == [115, 1370, 115]
+  expect widths_of(plan_for(job_of(:settee, :linen, Finish { run: :sideways })), 1) == [1600]
+  expect widths_of(plan_for(job_of(:settee, :linen, Finish { run: :either })), 1) == [1600]
+}
+
+test "a panel that's barely too wide doesn't get slivers at its sides" {
+  var job = job_of(:settee, :linen)
+  job.cloth.width = 1620
+  expect widths_of(plan_for(job), 1) == [80, 1440, 80]
+}
+
+test "the pattern runs on across a join" {
+  cuts = plan_for(job_of(:settee, :tulip)).cuts_of(1).sorted_by(cut => cut.piece.section else 0)
+  expect cuts.map(cut => cut.piece.width) == [275, 1050, 275]
+  for i in 1..cuts.size {
+    (left, right) = (cuts[i - 1].area, cuts[i].area)
+    expect ((left.far - 15) - (right.near + 15)) % 350 == 0
+    expect (left.start - right.start) % 420 == 0
+  }
+}
+
+test "plain cloth takes its panels off the customer's roll" {
+  finish = Finish { cushions: :seat, outside_back: :plain, platform: :plain, piping: :contrast }
+  plan = plan_for(job_of(:club, :tulip, finish))
+  expect plan.plain.cuts.map(cut => cut.piece.number).sorted() == [2, 4, 11]
+  expect not plan.own.cuts.any(cut => cut.piece.number is 2 | 4 | 11)
+}
+
+fn centered(finish: Finish) -> List<Int> {
+  cuts = plan_for(job_of(:slipper, :tulip, finish)).own.cuts
+  cuts.filter(cut => cut.piece.motif is not none).map(cut => cut.piece.number).sorted()
+}
+
+test "the main panels are the back and whatever is sat on" {
+  expect centered(Finish {}) == []
+  expect centered(Finish { motif: :centered }) == [1, 4]
+  expect centered(Finish { motif: :centered, cushions: :seat_and_back }) == [1, 7, 7, 9, 9]
+  expect centered(Finish { motif: :everywhere, piping: :bias }) == [1, 2, 3, 3, 4, 5, 6, 6]
+}
+
+test "a tall back can't be run sideways on narrow cloth" {
+  var job = job_of(:wing, :linen, Finish { run: :sideways })
+  job.cloth.width = 1030
+  expect too_tall_panel(job) is none
+  job.cloth.width = 1029
+  expect too_tall_panel(job)?.part == :inside_back
+}
+
+test "on any cloth, every panel is cut in full, as often as the chair needs it" (drawn: Job) {
+  var job = copy drawn
+  if not job.cloth.can_turn() or too_tall_panel(job) is not none { job.finish.run = :upright }
+  plan = plan_for(job)
+  for panel in plan.panels {
+    cuts = plan.cuts_of(panel.number)
+    expect cuts.all(cut => cut.piece.height == panel.height and cut.piece.twin < panel.count)
+    for twin in 0..panel.count {
+      expect cuts.filter(cut => cut.piece.twin == twin).sum(cut => cut.piece.width) == panel.width
+    }
+  }
+}
