@@ -1,0 +1,54 @@
+// Everything that can be done to a job.
+import ./choice { Choice, Topic }
+import ./cloth { Length, Pattern, RepeatAcross, RepeatAlong, Sample, Width }
+import ./frame { Frame }
+import ./job { Job }
+
+pub type Change =
+  | choose(Choice)
+  | frame(Frame)
+  | sample(Sample)
+  | width(Width)
+  | length(Length)
+  | pattern(Pattern)
+  | repeat_along(RepeatAlong)
+  | repeat_across(RepeatAcross)
+  | nap(Bool)
+
+// It's none for a change to the frame or the cloth.
+pub fn Change.topic(self) -> Topic? {
+  :choose(choice) = self else return none
+  choice.topic()
+}
+
+pub fn Change.applied_to(self, job: Job) -> Job {
+  claim every topic: Topic {
+    @topic() == topic or topic.chosen_in(result.finish) == topic.chosen_in(job.finish)
+  }
+
+  var next = job
+  match self {
+    :choose(choice) => next.finish = choice.applied_to(job.finish)
+    :frame(frame) => next.frame = frame
+    :sample(sample) => next.cloth = sample.cloth(job.cloth.length)
+    :width(width) => next.cloth.width = width
+    :length(length) => next.cloth.length = length
+    :pattern(pattern) => next.cloth.pattern = pattern
+    :repeat_along(repeat) => next.cloth.repeat_along = repeat
+    :repeat_across(repeat) => next.cloth.repeat_across = repeat
+    :nap(has_nap) => next.cloth.has_nap = has_nap
+  }
+
+  next
+}
+
+pub fn apply_all(changes: [Change], job: Job) -> Job {
+  claim every topic: Topic {
+    changes.any(change => change.topic() == topic)
+      or topic.chosen_in(result.finish) == topic.chosen_in(job.finish)
+  }
+
+  var next = job
+  for change in changes { next = change.applied_to(next) }
+  next
+}
