@@ -2,7 +2,7 @@
 import json { Json }
 
 pub type Width = Int where 750 <= it <= 3200
-pub type Length = Int where 100 <= it <= 200_000
+pub type Length = Int where 100 <= it <= 1_000_000
 pub type RepeatAlong = Int where 10 <= it <= 1500
 
 // One repeat and its seam allowances fit on the narrowest cloth, so a join can always be matched.

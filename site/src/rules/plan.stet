@@ -8,7 +8,7 @@ import ./panels { Panel, Part, panels_for, source_of }
 import ./piece { Heading, Piece, Point }
 
 // The workshop's own cloth, of which there's always enough.
-pub const plain_cloth = Cloth { look: :linen, width: 1400, length: 200_000 }
+pub const plain_cloth = Cloth { look: :linen, width: 1400, length: 1_000_000 }
 
 pub data Plan { panels: List<Panel>, own: Layout, plain: Layout }
 

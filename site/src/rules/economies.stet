@@ -1,0 +1,93 @@
+// Looks for ways to get a job out of a cloth that's too short for it.
+import ./change { Change }
+import ./choice { Choice, Topic }
+import ./cloth { Length }
+import ./conflict { is_sound }
+import ./finish { Finish }
+import ./job { Job }
+import ./plan { length_needed }
+
+const most_economies_offered = 2
+
+// These go from what a customer would notice least to what they'd miss most.
+const economies: List<Choice> = [
+  :platform(:plain),
+  :outside_back(:plain),
+  :run(:upright),
+  :run(:sideways),
+  :run(:either),
+  :piping(:straight),
+  :motif(:centered),
+  :motif(:as_it_falls),
+  :skirt(:kick_pleat),
+  :piping(:contrast),
+  :skirt(:bare),
+  :back(:smooth),
+  :cushions(:seat),
+  :cushions(:tight),
+]
+
+// A middling choice is only an economy for someone who had chosen a grander one.
+fn is_a_step_down(choice: Choice, finish: Finish) -> Bool {
+  match choice {
+    :piping(:straight) => finish.piping == :bias
+    :piping(:contrast) => finish.piping is :straight | :bias
+    :motif(:centered) => finish.motif == :everywhere
+    :skirt(:kick_pleat) => finish.skirt == :box_pleat
+    :cushions(:seat) => finish.cushions == :seat_and_back
+    else => not choice.is_in(finish)
+  }
+}
+
+pub fn has_enough_cloth(job: Job) -> Bool { length_needed(job) <= job.cloth.length }
+
+// Single economies come first, or several together if none is enough alone. The last way is to
+// find more cloth. The topics in `kept` are left as they are.
+pub fn ways_to_fit(job: Job, kept: [Topic]) -> List<List<Change>> {
+  steps = economies
+    .filter(choice => is_a_step_down(choice, job.finish) and not kept.has(choice.topic()))
+    .map(choice => Change.choose(choice))
+
+  var ways = enough_alone(steps, job)
+  if ways.is_empty() and enough_together(steps, job) is some(changes) { ways.push(changes) }
+  if Length.of(length_needed(job)) is some(length) { ways.push([:length(length)]) }
+  ways
+}
+
+fn enough_alone(steps: [Change], job: Job) -> List<List<Change>> {
+  var ways = List<List<Change>>()
+  for step in steps {
+    next = step.applied_to(job)
+    if is_sound(next) and has_enough_cloth(next) { ways.push([step]) }
+    if ways.size == most_economies_offered { break }
+  }
+
+  ways
+}
+
+// Takes each step that saves something, until the job fits.
+fn enough_together(steps: [Change], job: Job) -> List<Change>? {
+  var taken = List<Change>(), shortest = length_needed(job)
+  for step in steps {
+    trial = taken.filter(it => it.topic() != step.topic()) + [step]
+    next = change.apply_all(trial, job)
+    if not is_sound(next) { continue }
+    length = length_needed(next)
+    if length <= job.cloth.length { return without_needless(trial, job) }
+    if length < shortest { (taken, shortest) = (trial, length) }
+  }
+
+  none
+}
+
+// A large saving that came late may have made a small, early one pointless.
+fn without_needless(changes: [Change], job: Job) -> List<Change> {
+  var needed: List<Change> = changes
+  for candidate in reverse changes {
+    others = needed.filter(it => it != candidate)
+    next = change.apply_all(others, job)
+    if is_sound(next) and has_enough_cloth(next) { needed = others }
+  }
+
+  needed
+}

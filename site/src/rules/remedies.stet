@@ -1,0 +1,94 @@
+// Says whether an option is available, and finds the changes that would free one that isn't.
+import ./change { Change, apply_all }
+import ./choice { Choice, Topic }
+import ./conflict { Conflict, conflicts_in, is_sound }
+import ./economies { ways_to_fit }
+import ./frame { Frame }
+import ./job { Job }
+import ./plan { length_needed }
+
+pub type Obstacle = conflicts(List<Conflict>) | too_little_cloth(needed: Int)
+
+// When the cloth is already short, a choice that makes that no worse stays available.
+pub fn obstacle_to(choice: Choice, job: Job) -> Obstacle? {
+  next = Change.choose(choice).applied_to(job)
+  if not is_sound(next) { return :conflicts(conflicts_in(next)) }
+  if leaves_something_out(choice) { return none }
+  needed = length_needed(next)
+  if needed <= job.cloth.length or needed <= length_needed(job) { return none }
+  :too_little_cloth(needed)
+}
+
+// Now and then fewer pieces happen to pack worse, which is no reason to make someone keep a skirt.
+fn leaves_something_out(choice: Choice) -> Bool {
+  choice is :motif(:as_it_falls)
+    | :cushions(:tight)
+    | :back(:smooth)
+    | :skirt(:bare)
+    | :piping(:unpiped)
+}
+
+// Each remedy is a list of changes to other things, after which the choice can be made.
+pub fn remedies_for(choice: Choice, job: Job) -> List<List<Change>> {
+  wanted = Change.choose(choice).applied_to(job)
+  if is_sound(wanted) { return ways_to_fit(wanted, [choice.topic()]) }
+
+  menus = finish_menus(job, choice.topic()) + [other_frames(job), other_cloths(job)]
+  cures(wanted, menus).map(cure => with_enough_cloth(cure, choice, job))
+}
+
+// Curing a conflict is no use if the choice is then out of reach for want of cloth.
+fn with_enough_cloth(cure: List<Change>, choice: Choice, job: Job) -> List<Change> {
+  cured = apply_all(cure, job)
+  if is_sound(cured) and obstacle_to(choice, cured) is none { return cure }
+  kept = cure.filter_map(it => it.topic()) + [choice.topic()]
+  ways = ways_to_fit(Change.choose(choice).applied_to(cured), kept)
+  cure + (ways.first() else return cure)
+}
+
+// The ways to give up earlier choices, so that a new frame or cloth can be used.
+pub fn concessions_for(wanted: Change, job: Job) -> List<List<Change>> {
+  cures(wanted.applied_to(job), finish_menus(job, none))
+}
+
+// Ends the first conflict with one change from one of the menus, and the rest from the others.
+// It gives the shortest cure that begins with each menu.
+fn cures(job: Job, menus: [List<Change>]) -> List<List<Change>> {
+  found = conflicts_in(job)
+  first = found.first() else return [[]]
+  var best = List<List<Change>>()
+  for menu in menus {
+    others = menus.filter(it => it != menu)
+    options = menu.filter_map(step => {
+      next = step.applied_to(job)
+      if first.is_in(next) { return none }
+      rest = cures(next, others)
+      some([step] + (try rest.first()))
+    })
+
+    if options.min_by(it => it.size) is some(shortest) { best.push(shortest) }
+  }
+
+  best.sorted_by(it => it.size)
+}
+
+// For each topic but one, its other choices, beginning with the most like the present one.
+fn finish_menus(job: Job, kept: Topic?) -> List<List<Change>> {
+  Topic.all.filter(topic => kept != topic).map(topic => {
+    choices = topic.choices()
+    at = choices.find(topic.chosen_in(job.finish)) else panic("a topic lists all its choices")
+    (choices[at + 1..] + choices[..at].reversed()).map(it => Change.choose(it))
+  })
+}
+
+fn other_frames(job: Job) -> List<Change> {
+  Frame.all.sorted_by(it => (Int(it) - Int(job.frame)).abs()).map(it => Change.frame(it))
+}
+
+fn other_cloths(job: Job) -> List<Change> {
+  if job.cloth.pattern == :plain {
+    [:sample(:linen), :sample(:rosette)]
+  } else {
+    [:sample(:rosette)]
+  }
+}

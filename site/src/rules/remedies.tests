@@ -1,0 +1,107 @@
+import ./cloth { Cloth, Length, Sample }
+import ./economies { has_enough_cloth }
+import ./finish { Finish }
+
+type Spare = Int where -3000 <= it <= 600
+
+fn job_of(frame: Frame, sample: Sample, finish: Finish) -> Job {
+  Job { frame, cloth: sample.cloth(30_000), finish }
+}
+
+fn with_spare(job: Job, spare: Int) -> Job {
+  Change.length(max(100, length_needed(job) + spare)).applied_to(job)
+}
+
+// Keeps as many of a generated job's choices as can stand together.
+fn made_sound(drawn: Job) -> Job {
+  var job = Job { ..drawn, finish: Finish {} }
+  for topic in Topic.all {
+    next = Change.choose(topic.chosen_in(drawn.finish)).applied_to(job)
+    if is_sound(next) { job = next }
+  }
+
+  job
+}
+
+fn expect_working_remedies(job: Job) {
+  for choice in Topic.all.flat_map(topic => topic.choices()) {
+    if obstacle_to(choice, job) is none { continue }
+    remedies = remedies_for(choice, job)
+    expect not remedies.is_empty() and not choice.is_in(job.finish)
+    for remedy in remedies {
+      expect not remedy.is_empty() and remedy.all(it => it.topic() != choice.topic())
+      before = apply_all(remedy, job)
+      after = Change.choose(choice).applied_to(before)
+      expect is_sound(after)
+      expect has_enough_cloth(after) or obstacle_to(choice, before) is none
+    }
+  }
+}
+
+test "every unavailable option has a remedy, and each remedy frees it" (drawn: Job, spare: Spare) {
+  set_time_limit(120s)
+  expect_working_remedies(with_spare(made_sound(drawn), spare))
+}
+
+test "so does every option on the most wasteful cloth there could be" {
+  cloth = Cloth {
+    look: :tulip,
+    width: 750,
+    length: 100,
+    pattern: :upright,
+    repeat_along: 1500,
+    repeat_across: 361,
+  }
+
+  finish = Finish { motif: :everywhere, cushions: :seat_and_back, skirt: :box_pleat }
+  expect_working_remedies(Job { frame: :settee, cloth, finish })
+}
+
+test "any frame or cloth can be had by giving up only choices that conflict" (
+  drawn: Job,
+  wanted: Change,
+) {
+  job = made_sound(drawn)
+  if wanted is :choose(_) { return }
+  ways = concessions_for(wanted, job)
+  expect not ways.is_empty()
+  for way in ways {
+    expect is_sound(apply_all(way, wanted.applied_to(job)))
+    for step in way {
+      expect not is_sound(apply_all(way.filter(it => it != step), wanted.applied_to(job)))
+    }
+  }
+}
+
+test "every way to fit a short cloth does fit it" (drawn: Job, spare: Spare) {
+  job = with_spare(made_sound(drawn), spare)
+  if has_enough_cloth(job) { return }
+  ways = ways_to_fit(job, [])
+  expect not ways.is_empty()
+  for way in ways {
+    expect is_sound(apply_all(way, job)) and has_enough_cloth(apply_all(way, job))
+  }
+}
+
+test "an option is available down to the last millimeter" {
+  job = job_of(:club, :tulip, Finish {})
+  needed = length_needed(Job { ..job, finish: Finish { skirt: :box_pleat } })
+  expect obstacle_to(:skirt(:box_pleat), Change.length(needed).applied_to(job)) is none
+  expect obstacle_to(:skirt(:box_pleat), Change.length(needed - 1).applied_to(job))
+    == :too_little_cloth(needed)
+}
+
+test "a conflict is cured by the nearest change" {
+  expect remedies_for(:run(:sideways), job_of(:settee, :damask, Finish {})) == [[:sample(:rosette)]]
+  expect remedies_for(:run(:sideways), job_of(:settee, :velvet, Finish {})) == [[:sample(:linen)]]
+  expect remedies_for(:skirt(:kick_pleat), job_of(:wing, :linen, Finish {})) == [[:frame(:club)]]
+
+  grand = job_of(:club, :tulip, Finish { motif: :centered, cushions: :seat_and_back })
+  expect remedies_for(:back(:buttoned), grand)
+    == [[:choose(:motif(:as_it_falls)), :choose(:cushions(:seat))]]
+
+  piped = job_of(:club, :linen, Finish { skirt: :box_pleat, piping: :straight })
+  expect concessions_for(:frame(:wing), piped)
+    == [[:choose(:skirt(:bare)), :choose(:piping(:bias))]]
+  expect concessions_for(:nap(true), piped) == [[:choose(:skirt(:kick_pleat))]]
+}
