@@ -24,9 +24,11 @@ pub fn straight_strips(length: Int) -> Blanks {
 // As few squares as will do, and then as small as they can be.
 pub fn bias_squares(length: Int) -> Blanks {
   count = length.ceil_div(bias_yield(largest_square))
-  var side = smallest_square
-  while count * bias_yield(side) < length { side += 10 }
-  Blanks { count, width: side, height: side }
+  for side in smallest_square..largest_square by 10 {
+    if count * bias_yield(side) >= length { return Blanks { count, width: side, height: side } }
+  }
+
+  Blanks { count, width: largest_square, height: largest_square }
 }
 
 // The strips either side of a square's diagonal pair up, and each pair is as long as the diagonal.

@@ -1,0 +1,88 @@
+// The job in hand, and the question that's waiting for an answer, if a change has conflicted.
+import ./change { Change, apply_all }
+import ./choice { Topic }
+import ./conflict { conflicts_in, is_sound }
+import ./job { Job }
+import ./remedies { Obstacle, concessions_for, obstacle_to, remedies_for }
+
+// Each offer lists the other changes that would come with the one that's wanted.
+pub data Question { wanted: Change, obstacle: Obstacle, offers: List<List<Change>> }
+
+pub type Bench { pub readonly job: Job, pub readonly question: Question? = none }
+  // The job never holds a conflict, and nor would it after any offer.
+  claim is_sound(@job)
+  claim if @question is some(question) {
+    every offer in question.offers { is_sound(question.outcome(offer, @job)) }
+  }
+
+// It's none if the job has a conflict, as one that was saved by hand might.
+pub fn Bench.of(job: Job) -> Bench? {
+  if is_sound(job) { Bench { job } } else { none }
+}
+
+// Makes the change if nothing stands in its way, and otherwise only asks.
+pub fn Bench.request(edit self, wanted: Change) {
+  claim @job == if @question is none { wanted.applied_to(old @job) } else { old @job }
+  claim if @question is some(question) { question.wanted == wanted }
+
+  // No earlier choice is dropped without asking.
+  claim every topic: Topic {
+    wanted.topic() == topic or topic.chosen_in(@job.finish) == topic.chosen_in(old @job.finish)
+  }
+
+  question = question_about(wanted, @job) else {
+    self = Bench { job: wanted.applied_to(@job) }
+    return
+  }
+
+  // The search for offers isn't proved, so what it finds is checked here.
+  offers = question.offers.filter(offer => is_sound(question.outcome(offer, @job)))
+  @question = Question { ..question, offers }
+}
+
+pub fn Bench.decline(edit self) {
+  claim identical(@job, old @job) and @question is none
+
+  @question = none
+}
+
+// Takes one of the question's offers. A second press finds no question, and does nothing.
+pub fn Bench.accept(edit self, offer: List<Change>) {
+  claim match old @question {
+    some(question) if question.offers.has(offer) => @job == question.outcome(offer, old @job)
+    else => @job == old @job
+  }
+
+  // Only the choices that were named are changed.
+  claim every topic: Topic {
+    topic.chosen_in(@job.finish) == topic.chosen_in(old @job.finish)
+      or offer.any(it => it.topic() == topic)
+      or (old @question is some(question) and question.wanted.topic() == topic)
+  }
+
+  question = @question.take() else return
+  if question.offers.has(offer) { @job = question.outcome(offer, @job) }
+}
+
+pub fn Question.outcome(self, offer: [Change], job: Job) -> Job {
+  apply_all(offer, @wanted.applied_to(job))
+}
+
+// What would be asked before this change was made, if anything.
+pub fn question_about(wanted: Change, job: Job) -> Question? {
+  claim if result is none { is_sound(wanted.applied_to(job)) }
+  claim if result is some(question) { question.wanted == wanted }
+
+  if wanted is :choose(choice) {
+    obstacle = try obstacle_to(choice, job)
+    return Question { wanted, obstacle, offers: remedies_for(choice, job) }
+  }
+
+  next = wanted.applied_to(job)
+  if is_sound(next) { return none }
+  Question {
+    wanted,
+    obstacle: :conflicts(conflicts_in(next)),
+    offers: concessions_for(wanted, job),
+  }
+}

@@ -1,0 +1,40 @@
+import ./cloth { Sample }
+import ./finish { Finish }
+
+type Step = request(Change) | accept(u8) | decline
+
+const skirted = Job {
+  frame: :club,
+  cloth: Sample.linen.cloth(6000),
+  finish: Finish { run: :sideways, skirt: :kick_pleat },
+}
+
+test "a conflicting frame waits for an answer, and drops only what conflicts" {
+  var bench = Bench { job: skirted }
+  bench.request(:frame(:wing))
+  expect bench.job == skirted
+  expect bench.question?.offers == [[Change.choose(:skirt(:bare))]]
+
+  for _ in 0..2 {
+    bench.accept([:choose(:skirt(:bare))])
+    expect bench.job == Job { ..skirted, frame: :wing, finish: Finish { run: :sideways } }
+    expect bench.question is none
+  }
+}
+
+test "in any session, every question has an offer that can be taken" (steps: List<Step>) {
+  var bench = Bench { job: skirted }
+  for step in steps {
+    match step {
+      :request(wanted) => bench.request(wanted)
+      :decline => bench.decline()
+      :accept(pick) => {
+        question = copy bench.question else continue
+        bench.accept(question.offers[Int(pick) % question.offers.size])
+        expect question.wanted.applied_to(bench.job) == bench.job
+      }
+    }
+
+    expect bench.question?.offers != []
+  }
+}
