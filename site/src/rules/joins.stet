@@ -3,7 +3,7 @@
 import ./cloth { Cloth }
 import ./piece { Piece, Point, seam_allowance }
 
-// A narrower piece than this is avoided, if the repeat leaves any choice.
+// A narrower piece than this is avoided, unless that would double the number of joins.
 const sliver = 80
 
 // `middle` is how far down a motif should fall. The pattern always runs on across the joins.
@@ -38,7 +38,7 @@ fn full_width(panel_width: Int, cloth: Cloth) -> Int {
   step = if cloth.pattern == :plain { 10 } else { cloth.repeat_across }
   widest = (cloth.width - 2 * seam_allowance) / step * step
   var full = widest
-  while full > 0 {
+  while full > widest / 2 {
     if (panel_width - full) / 2 % full >= sliver { return full }
     full -= step
   }

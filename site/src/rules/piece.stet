@@ -64,3 +64,9 @@ pub fn Piece.can_lie(self, cloth: Cloth, heading: Heading) -> Bool {
 pub fn Piece.can_be_cut_from(self, cloth: Cloth) -> Bool {
   @can_lie(cloth, :upright) or @can_lie(cloth, :sideways)
 }
+
+// Such as "4", or "4b" for the second piece of a joined panel.
+pub fn Piece.label(self) -> Text {
+  section = @section else return "{@number}"
+  "{@number}{Char(u8(97 + section))}"
+}

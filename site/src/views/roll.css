@@ -1,0 +1,17 @@
+.roll { display: block; width: 100%; font-family: var(--font-label); text-anchor: middle; }
+rect, path { vector-effect: non-scaling-stroke; }
+
+.cloth { fill-opacity: 0.28; stroke: var(--ink-faint); stroke-width: 0.75; }
+.cut { stroke: var(--ink); stroke-width: 1.1; }
+.seam { fill: #fffcf4; fill-opacity: 0.18; stroke: var(--ink); stroke-width: 0.4; stroke-dasharray: 2 2; }
+.missing { fill: #f0b3a5; fill-opacity: 0.72; stroke: var(--red); stroke-width: 2; stroke-dasharray: 6 3; pointer-events: none; }
+
+.tag { pointer-events: none; }
+.tag path { fill: var(--paper-bright); stroke: var(--ink); stroke-width: 0.8; }
+.tag text { fill: var(--ink); font-size: 12.5px; font-weight: 700; dominant-baseline: central; }
+.tag text.long { font-size: 10px; }
+
+.dimension path { stroke: var(--red); stroke-width: 1.2; }
+.dimension text { fill: var(--red); font-size: 1.2em; font-weight: 700; }
+.tape path { stroke: var(--ink-faint); stroke-width: 0.75; }
+.tape text { fill: var(--ink-faint); font-size: 0.9em; }

@@ -1,0 +1,127 @@
+// The cutting layout. It's drawn in millimeters, with the cut end of the roll on the left and the
+// near selvedge at the bottom.
+import extra/zoomable { Zoomable }
+import ../rules/finish { Source }
+import ../rules/layout { Cut, Layout }
+import ../rules/piece { Area, seam_allowance }
+import ../rules/units { cm, meters }
+import ../workshop
+import ./weave { Weave }
+
+pub view CuttingLayout() {
+  <figure id="own-roll">
+    <Roll
+      source={:own}
+      label="Cutting layout"
+      layout={workshop.plan.own}
+      brought={workshop.job.cloth.length}
+    />
+    <figcaption>
+      <b class="caps">"Fig. 3"</b>
+      "Cutting layout, on cloth {cm(workshop.job.cloth.width)} wide. Each tag points to its panel’s top. "
+      "Cut on the solid line, and sew on the dashed one, {cm(seam_allowance)} inside."
+      if workshop.job.cloth.has_nap { " The nap smooths from left to right." }
+    </figcaption>
+  </figure>
+  if workshop.plan.plain.length > 0 {
+    plain = workshop.plan.plain
+    <figure id="plain-roll">
+      <Roll source={:plain} label="Plain cloth layout" layout={plain} brought={plain.length}/>
+      <figcaption>
+        <b class="caps">"Fig. 4"</b>
+        "Cut these from the workshop’s plain cloth, {cm(plain.cloth.width)} wide."
+      </figcaption>
+    </figure>
+  }
+}
+
+view Roll(source: Source, label: Str, layout: Layout, brought: Int) {
+  width = Int(layout.cloth.width)
+
+  // A long remnant runs off the edge of the figure, so that the panels stay large enough to read.
+  shown = max(max(layout.length, min(brought, layout.length * 5 / 4)), 5 * width)
+  on_show = min(brought, shown * 11 / 10)
+
+  // Lettering is measured in this, so it's the same size however long the roll is.
+  em = shown / 80
+
+  <Zoomable label={label}>
+    <svg
+      class="roll"
+      viewBox="{-em} {-width - 3 * em} {shown + 2 * em} {width + 6 * em}"
+      font-size={em}
+      role="img"
+      aria-label="{label}, {meters(layout.length)} long"
+    >
+      <defs><Weave source={source} cloth={layout.cloth}/></defs>
+      <g transform="rotate(-90)" fill="url(#weave-{Int(source)})">
+        <rect class="cloth" width={width} height={on_show}/>
+        for i, cut in layout.cuts key i { <CutPiece cut={cut}/> }
+        if layout.length > brought {
+          <rect class="missing" y={brought} width={width} height={layout.length - brought}/>
+        }
+      </g>
+      for i, cut in layout.cuts key i { <Tag cut={cut} em={em}/> }
+      <Dimension length={layout.length} y={-width - em} em={em}/>
+      <Tape length={shown} em={em}/>
+    </svg>
+  </Zoomable>
+}
+
+view CutPiece(cut: Cut) {
+  <g class="piece">
+    <Outline class="cut" area={cut.area} inset={0}/>
+    <Outline class="seam" area={cut.area} inset={seam_allowance}/>
+  </g>
+}
+
+view Outline(area: Area, inset: Int, ...rect) {
+  <rect
+    x={area.near + inset}
+    y={area.start + inset}
+    width={area.far - area.near - 2 * inset}
+    height={area.end - area.start - 2 * inset}
+    ...
+  />
+}
+
+view Tag(cut: Cut, em: Int) {
+  (along, across) = tag_place(cut)
+  narrowest = min(cut.area.end - cut.area.start, cut.area.far - cut.area.near)
+  radius = (narrowest * 2 / 5).clamp(em * 6 / 10, em * 9 / 10)
+
+  <g class="tag" transform="translate({along} {-across}) scale({F64(radius) / 10.0})">
+    <path
+      transform="rotate({if cut.heading == :upright { -90 } else { 0 }})"
+      d="M0 -15.5L7.7 -6.4A10 10 0 1 1 -7.7 -6.4z"
+    />
+    <text class.long={cut.piece.section is not none}>{cut.piece.label()}</text>
+  </g>
+}
+
+// Piping strips lie closer together than their tags are wide, so those tags are staggered.
+fn tag_place(cut: Cut) -> (Int, Int) {
+  (along, across) = (cut.area.end - cut.area.start, cut.area.far - cut.area.near)
+  tenths = if min(along, across) < 60 { 1 + cut.piece.twin % 5 * 2 } else { 5 }
+  (cut.area.start + along * tenths / 10, cut.area.near + across * tenths / 10)
+}
+
+view Dimension(length: Int, y: Int, em: Int) {
+  <g class="dimension">
+    <path d="M0 {y}H{length}M0 {y - em / 2}v{em * 3 / 2}M{length} {y - em / 2}v{em * 3 / 2}"/>
+    <text x={length / 2} y={y - em / 2}>{meters(length)}</text>
+  </g>
+}
+
+view Tape(length: Int, em: Int) {
+  step = length.ceil_div(16_000)
+
+  <g class="tape">
+    <path d="M0 {em / 2}H{length}"/>
+    for tick in 0..=length / (100 * step) {
+      x = tick * 100 * step
+      <path d="M{x} {em / 2}v{if tick % 5 == 0 { em * 2 / 3 } else { em / 3 }}"/>
+      if tick % 10 == 0 { <text x={x} y={em * 9 / 4}>"{x / 1000} m"</text> }
+    }
+  </g>
+}

@@ -1,0 +1,26 @@
+.verdict { --tone: var(--green); display: flex; align-items: center; gap: 2rem; }
+.verdict.short { --tone: var(--red); }
+
+.stamp {
+  padding: 0.4rem 0.8rem;
+  border: 4px double var(--tone);
+  color: var(--tone);
+  font: 700 1.05rem/1.1 var(--font-label);
+  letter-spacing: 0.1em;
+  text-align: center;
+  text-transform: uppercase;
+  rotate: -2deg;
+}
+
+dl { display: flex; gap: 2rem; margin: 0; }
+dt { color: var(--ink-faint); }
+dd { margin: 0; font-size: 1.6rem; line-height: 1.15; white-space: nowrap; }
+dl > :nth-child(3) dd { color: var(--tone); font-weight: 700; }
+
+@media (max-width: 700px) {
+  .verdict { gap: 0.7rem; }
+  .stamp { width: min-content; padding: 0.2rem 0.3rem; font-size: 0.65rem; }
+  dl { flex: 1; justify-content: space-between; align-items: end; gap: 0.5rem; }
+  dt.caps { font-size: 0.55rem; letter-spacing: 0.02em; }
+  dd { font-size: 1.05rem; }
+}
