@@ -1,11 +1,28 @@
+import ./views/finish_picker { FinishPicker }
+import ./views/question { QuestionDialog }
 import ./views/roll { CuttingLayout }
 import ./views/verdict { Verdict }
 
 view Page() {
   <div class="manual light">
+    <header>
+      <p class="caps">"The upholsterer’s workshop manual"</p>
+      <h1>"Chair Cover Cutting Planner"</h1>
+    </header>
+    <div class="answer"><Verdict/></div>
+    <aside aria-label="The job">
+      <Step number={3} title="Try a finish"><FinishPicker/></Step>
+    </aside>
     <main>
-      <Verdict/>
       <CuttingLayout/>
     </main>
+    <QuestionDialog/>
   </div>
+}
+
+view Step(number: Int, title: Str, children: view()) {
+  <section>
+    <h2><span>"§ {number} "</span>{title}</h2>
+    children()
+  </section>
 }

@@ -9,10 +9,10 @@ import ./plan { length_needed }
 
 const most_economies_offered = 2
 
-// These go from what a customer would notice least to what they'd miss most.
+// These go from the trade's usual savings to what a customer would miss most.
 const economies: List<Choice> = [
-  :platform(:plain),
   :outside_back(:plain),
+  :platform(:plain),
   :run(:upright),
   :run(:sideways),
   :run(:either),

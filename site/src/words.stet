@@ -1,0 +1,95 @@
+// What the page calls each choice, and how it explains a conflict and its remedy.
+import ./rules/change { Change }
+import ./rules/choice { Choice }
+import ./rules/conflict { Conflict }
+import ./rules/job { Job }
+import ./rules/plan { too_tall_panel }
+import ./rules/remedies { Obstacle }
+import ./rules/units { cm, meters }
+
+// A choice's label, and the instruction to make it.
+table names(choice: Choice) -> (Literal, Literal) {
+  :run(:upright)            => ("Up the roll", "run the cloth up the roll")
+  :run(:sideways)           => ("Sideways", "run the cloth sideways")
+  :run(:either)             => ("Whichever way fits", "turn each panel whichever way fits")
+  :motif(:as_it_falls)      => ("As it falls", "leave the motif as it falls")
+  :motif(:centered)         => ("Centered on back and seat", "center the motif on just the back and seat")
+  :motif(:everywhere)       => ("Centered on every panel", "center the motif on every panel")
+  :cushions(:tight)         => ("No cushions", "do without cushions")
+  :cushions(:seat)          => ("Seat cushion", "have one cushion, on the seat")
+  :cushions(:seat_and_back) => ("Seat and back cushions", "have seat and back cushions")
+  :back(:smooth)            => ("Smooth back", "leave off the buttoning")
+  :back(:buttoned)          => ("Deep buttoning", "deep-button the back")
+  :skirt(:bare)             => ("No skirt", "leave off the skirt")
+  :skirt(:kick_pleat)       => ("Kick pleats", "make the skirt with kick pleats")
+  :skirt(:box_pleat)        => ("Box pleats", "make the skirt with box pleats")
+  :piping(:unpiped)         => ("No piping", "leave off the piping")
+  :piping(:straight)        => ("Straight piping", "cut the piping straight")
+  :piping(:bias)            => ("Bias piping", "cut the piping on the bias")
+  :piping(:contrast)        => ("Piping in plain cloth", "make the piping from plain cloth")
+  :outside_back(:own)       => ("Customer’s cloth behind", "put the customer’s cloth on the outside back")
+  :outside_back(:plain)     => ("Plain cloth behind", "put plain cloth on the outside back")
+  :platform(:own)           => ("Customer’s cloth beneath", "cover the seat in the customer’s cloth")
+  :platform(:plain)         => ("Plain cloth beneath", "put plain cloth under the cushion")
+}
+
+pub fn label(choice: Choice) -> Text { names(choice).0 }
+
+fn instruction(change: Change) -> Text {
+  match change {
+    :choose(choice) => names(choice).1
+    :frame(frame) => "change to the {frame.label.lower_ascii()}"
+    :sample(sample) => "change to the {sample.label.lower_ascii()} cloth"
+    :width(width) => "make the width {cm(width)}"
+    :length(length) => "get {meters(length)} of the cloth"
+    :pattern(pattern) => "make the pattern {pattern.label.lower_ascii()}"
+    :repeat_along(repeat) => "make the repeat along the roll {cm(repeat)}"
+    :repeat_across(repeat) => "make the repeat across the roll {cm(repeat)}"
+    :nap(true) => "use a cloth with a nap"
+    :nap(false) => "use a cloth with no nap"
+  }
+}
+
+// Such as "Leave off the skirt and cut the piping on the bias", with no full stop.
+pub fn instructions(changes: [Change]) -> Text {
+  var steps = changes.map(instruction)
+  last = steps.pop() else return ""
+  sentence = if steps.is_empty() { last } else { "{steps.join(", ")} and {last}" }
+  sentence[..1].upper_ascii() + sentence[1..]
+}
+
+// `job` is the one that can't be had.
+pub fn explain(obstacle: Obstacle, job: Job) -> Text {
+  match obstacle {
+    :conflicts(conflicts) => conflicts.map(conflict => reason(conflict, job)).join(" ")
+    :too_little_cloth(needed) =>
+      "That would take {meters(needed)}, and there’s only {meters(job.cloth.length)}."
+  }
+}
+
+fn reason(conflict: Conflict, job: Job) -> Text {
+  match conflict {
+    :turned_pattern => "Cut sideways, an upright pattern would lie on its side."
+    :turned_stripe => "Cut sideways, the stripes would run across the chair."
+    :turned_nap => "Cut sideways, the nap wouldn’t smooth down the chair."
+    :too_tall_to_turn => {
+      panel = too_tall_panel(job) else panic("this conflict is about such a panel")
+      "Cut sideways, the {panel.part.label.lower_ascii()} won’t fit a width of {cm(job.cloth.width)}."
+    }
+    :no_motif => "A plain cloth has no motif to center."
+    :no_room_for_cushion => "A cushion would make a dining chair too high for the table."
+    :nothing_hides_seat => "Plain cloth on the seat would show without a cushion."
+    :back_too_thin => "A dining chair’s back is too thinly stuffed for deep buttoning."
+    :buttoned_stripe => "Deep buttoning pulls stripes crooked."
+    :buttoned_motif => "The folds of deep buttoning would swallow a centered motif."
+    :hidden_buttons => "A back cushion would hide deep buttoning."
+    :skirt_over_show_wood => "A skirt would hide the wing chair’s polished legs."
+    :pleated_nap => "Pressing box pleats would crush the nap."
+    :straight_round_wings => "Straight piping puckers round a wing’s curve."
+  }
+}
+
+expect instructions([:frame(:club)]) == "Change to the club chair"
+
+expect instructions([:choose(:skirt(:bare)), :nap(false), :length(6100)])
+  == "Leave off the skirt, use a cloth with no nap and get 6.10 m of the cloth"
