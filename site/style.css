@@ -41,3 +41,23 @@ body { background: var(--paper); }
 figure { margin: 0; min-width: 0; }
 figcaption { color: var(--ink-faint); font-size: 0.9rem; line-height: 1.3; }
 figcaption b { color: var(--red); margin-right: 0.5em; }
+
+/* The frames and the sample cloths are picked from a row of tiles. */
+.tiles { display: grid; grid-auto-columns: minmax(0, 1fr); grid-auto-flow: column; gap: 0.15rem; }
+
+.tile {
+  display: grid;
+  grid-template-columns: minmax(0, 1fr);
+  align-content: start;
+  gap: 0.15rem;
+  padding: 0.25rem 0.15rem;
+  border: 1.5px solid transparent;
+  font-size: 0.8rem;
+  line-height: 1.1;
+  text-align: center;
+  white-space: normal;
+}
+.tile:hover { background: var(--paper-bright); }
+.tile[aria-pressed="true"] { border-color: var(--ink); background: var(--paper-bright); }
+.tile small { color: var(--ink-faint); font: 0.7rem var(--font-label); }
+.tile .too-long { color: var(--red); font-weight: 700; }

@@ -1,4 +1,6 @@
+import ./views/cloth_picker { ClothPicker }
 import ./views/finish_picker { FinishPicker }
+import ./views/frame_picker { FramePicker }
 import ./views/question { QuestionDialog }
 import ./views/roll { CuttingLayout }
 import ./views/verdict { Verdict }
@@ -11,6 +13,8 @@ view Page() {
     </header>
     <div class="answer"><Verdict/></div>
     <aside aria-label="The job">
+      <Step number={1} title="Pick a frame"><FramePicker/></Step>
+      <Step number={2} title="Measure the cloth"><ClothPicker/></Step>
       <Step number={3} title="Try a finish"><FinishPicker/></Step>
     </aside>
     <main>

@@ -1,5 +1,5 @@
 import test_tabs { css, open_tab }
-import ./helpers { chosen, closed, figures, is_asking, notes, offers, take_offer }
+import ./helpers { chosen, closed, enter, figures, is_asking, notes, offers, take_offer }
 
 with test_tabs
 
@@ -78,4 +78,83 @@ test "declining any closed option, by the button or by Escape, leaves the page a
     tab.press("escape")
     expect tab.screen() == before
   }
+}
+
+test "a dining chair in linen takes the length that was worked out by hand" {
+  tab = open_tab("/")
+  for step in ["As it falls", "No cushions", "Dining chair", "Linen"] { tab.click(step) }
+
+  // The back, the outside back and the seat are each 50 cm wide, so only two go side by side. The
+  // two shorter ones go end to end, at 66 cm and 57 cm, until the cloth takes all three.
+  expect figures(tab) == ["1.23 m", "5.50 m", "4.27 m"]
+  enter(tab, "Usable width", "280")
+  expect figures(tab)[0] == "0.75 m"
+}
+
+test "each frame takes the length on its tile" {
+  tab = open_tab("/")
+  tab.click("No cushions")
+  promised = tab.texts(css(".tile small"))
+  for i, frame in ["Dining chair", "Slipper chair", "Club chair", "Wing chair", "Settee"] {
+    tab.click(frame)
+    expect figures(tab)[0] == promised[i]
+  }
+}
+
+test "a cloth that's a millimeter short isn't enough, and no choice is dropped for it" {
+  tab = open_tab("/")
+  before = chosen(tab)
+  enter(tab, "Length", "5.195")
+  expect tab.texts(css(".stamp")) == ["Enough cloth"] and figures(tab)[2] == "0.00 m"
+  enter(tab, "Length", "5,194 m")
+  expect tab.texts(css(".stamp")) == ["Not enough"] and figures(tab)[2] == "0.001 m"
+  expect chosen(tab) == before and not is_asking(tab)
+}
+
+test "an entry that isn't a measurement is refused, and says why" {
+  tab = open_tab("/")
+  enter(tab, "Usable width", each("", "wide", "-140", "74.9", "1400", "140.25"))
+  expect tab.has_text(css(".refusal"), "Give 75 to 320 cm")
+  expect tab.value("Usable width") == "140" and figures(tab)[0] == "5.195 m"
+  tab.click("Ticking")
+  expect tab.count(css(".refusal")) == 0
+}
+
+test "a sample fills in its measurements, and keeps the customer's length" {
+  tab = open_tab("/")
+  enter(tab, "Length", "7")
+  tab.click("Cut velvet")
+  enter(tab, "Repeat along", "68.5")
+  fields = ["Length", "Usable width", "Repeat along", "Repeat across"]
+  expect fields.map(field => tab.value(field)) == ["7.00", "140", "68.5", "46.5"]
+  expect tab.is_checked("Has a nap")
+  enter(tab, "Repeat across", "35")
+  expect fields.map(field => tab.value(field)) == ["7.00", "140", "68.5", "35"]
+}
+
+test "declining a conflicting cloth puts its field back too" {
+  tab = open_tab("/")
+  for step in ["As it falls", "Linen", "Sideways"] { tab.click(step) }
+  before = tab.screen()
+  match each(0..4) {
+    0 => tab.click("Has a nap")
+    1 => tab.type("Pattern", "Upright")
+    2 => enter(tab, "Usable width", "90")
+    else => tab.click("Plain velvet")
+  }
+
+  expect tab.has_text(css("dialog"), "Drops “Sideways”.")
+  tab.click("Leave everything as it was")
+  expect tab.screen() == before and not tab.is_checked("Has a nap")
+  expect tab.value("Pattern") == "plain" and tab.value("Usable width") == "140"
+}
+
+test "a frame names every choice that it would drop, even one that only follows from another" {
+  tab = open_tab("/")
+  tab.click("Plain cloth beneath")
+  tab.click("Dining chair")
+  expect tab.has_text(css("dialog"), "Drops “Seat cushion” and “Plain cloth beneath”.")
+  tab.click(css("dialog .offer"))
+  expect chosen(tab)[1..3] == ["Centered on back and seat", "No cushions"]
+  expect chosen(tab)[7] == "Customer’s cloth beneath"
 }

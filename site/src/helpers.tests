@@ -19,3 +19,8 @@ pub fn offers(tab: BrowserTab) -> List<Text> { tab.texts(css("dialog .offer stro
 pub fn take_offer(tab: BrowserTab, offer: Str) {
   tab.click(css("dialog .offer strong", text: offer))
 }
+
+pub fn enter(tab: BrowserTab, field: Str, entry: Str) {
+  tab.type(field, entry)
+  tab.press_in(field, "enter")
+}

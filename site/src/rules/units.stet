@@ -1,7 +1,7 @@
 // Every measurement is a whole number of millimeters, and is shown without rounding.
 
-pub type Centimeters = Decimal(1)
-pub type Meters = Decimal(3)
+type Centimeters = Decimal(1)
+type Meters = Decimal(3)
 
 // A number of centimeters with no unit, such as "68.5" or "137".
 pub fn in_cm(mm: Int) -> Text {
@@ -23,6 +23,18 @@ pub fn cm(mm: Int) -> Text { "{in_cm(mm)} cm" }
 
 pub fn meters(mm: Int) -> Text { "{in_meters(mm)} m" }
 
+pub fn read_cm(entry: Str) -> Int? { Centimeters.read(number_in(entry, "cm"))?.units }
+
+pub fn read_meters(entry: Str) -> Int? { Meters.read(number_in(entry, "m"))?.units }
+
+// People may type the unit too, or a decimal comma.
+fn number_in(entry: Str, unit: Str) -> Text {
+  trimmed = entry.trim()
+  (trimmed.strip_suffix(unit) else trimmed).trim().replace(",", ".")
+}
+
+expect read_cm(" 68,5") == 685 and read_meters("6") == 6000
+expect read_cm("68.55") is none and read_meters("600 cm") is none and read_meters("") is none
 expect cm(1370) == "137 cm"
 expect cm(685) == "68.5 cm"
 expect meters(0) == "0.00 m"
@@ -30,6 +42,6 @@ expect meters(6050) == "6.05 m"
 expect meters(6005) == "6.005 m"
 
 test "a quoted length reads back as the same millimeters" (mm: u16) {
-  expect Meters.read(in_meters(mm))?.units == Int(mm)
-  expect Centimeters.read(in_cm(mm))?.units == Int(mm)
+  expect read_meters(meters(mm)) == Int(mm)
+  expect read_cm(cm(mm)) == Int(mm)
 }

@@ -1,17 +1,16 @@
 // The cutting layout. It's drawn in millimeters, with the cut end of the roll on the left and the
 // near selvedge at the bottom.
 import extra/zoomable { Zoomable }
-import ../rules/finish { Source }
 import ../rules/layout { Cut, Layout }
 import ../rules/piece { Area, seam_allowance }
 import ../rules/units { cm, meters }
 import ../workshop
-import ./weave { Weave }
+import ./weave { Weave, own_weave, plain_weave }
 
 pub view CuttingLayout() {
   <figure id="own-roll">
     <Roll
-      source={:own}
+      weave={own_weave}
       label="Cutting layout"
       layout={workshop.plan.own}
       brought={workshop.job.cloth.length}
@@ -26,7 +25,7 @@ pub view CuttingLayout() {
   if workshop.plan.plain.length > 0 {
     plain = workshop.plan.plain
     <figure id="plain-roll">
-      <Roll source={:plain} label="Plain cloth layout" layout={plain} brought={plain.length}/>
+      <Roll weave={plain_weave} label="Plain cloth layout" layout={plain} brought={plain.length}/>
       <figcaption>
         <b class="caps">"Fig. 4"</b>
         "Cut these from the workshop’s plain cloth, {cm(plain.cloth.width)} wide."
@@ -35,7 +34,7 @@ pub view CuttingLayout() {
   }
 }
 
-view Roll(source: Source, label: Str, layout: Layout, brought: Int) {
+view Roll(weave: Int, label: Str, layout: Layout, brought: Int) {
   width = Int(layout.cloth.width)
 
   // A long remnant runs off the edge of the figure, so that the panels stay large enough to read.
@@ -53,8 +52,8 @@ view Roll(source: Source, label: Str, layout: Layout, brought: Int) {
       role="img"
       aria-label="{label}, {meters(layout.length)} long"
     >
-      <defs><Weave source={source} cloth={layout.cloth}/></defs>
-      <g transform="rotate(-90)" fill="url(#weave-{Int(source)})">
+      <defs><Weave number={weave} cloth={layout.cloth}/></defs>
+      <g transform="rotate(-90)" fill="url(#weave-{weave})">
         <rect class="cloth" width={width} height={on_show}/>
         for i, cut in layout.cuts key i { <CutPiece cut={cut}/> }
         if layout.length > brought {

@@ -1,8 +1,22 @@
 // The cloth's artwork, as an SVG pattern in millimeters: x is across the roll, and y is along it.
-import ../rules/cloth { Cloth }
-import ../rules/finish { Source }
+import ../rules/cloth { Cloth, Sample }
 
-pub view Weave(source: Source, cloth: Cloth) {
+// Each pattern on the page has a number of its own, and is used as `url(#weave-NUMBER)`.
+pub const own_weave = 0
+pub const plain_weave = 1
+const first_swatch = 2
+
+pub view Swatch(sample: Sample) {
+  cloth = sample.cloth(1000)
+  number = first_swatch + Int(sample)
+
+  <svg class="swatch" viewBox="{cloth.width / 2 - 300} 0 600 440" aria-hidden="true">
+    <defs><Weave number={number} cloth={cloth}/></defs>
+    <rect width={cloth.width} height={cloth.length} fill="url(#weave-{number})"/>
+  </svg>
+}
+
+pub view Weave(number: Int, cloth: Cloth) {
   (across, along) = if cloth.pattern == :plain {
     (90, 90)
   } else {
@@ -10,7 +24,7 @@ pub view Weave(source: Source, cloth: Cloth) {
   }
 
   <pattern
-    id="weave-{Int(source)}"
+    id="weave-{number}"
     class="dye-{cloth.look.name}"
     patternUnits="userSpaceOnUse"
     x={F64(cloth.width / 2) - F64(across) / 2.0}

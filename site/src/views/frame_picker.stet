@@ -1,0 +1,35 @@
+// The frames, each with the length that it would take in the present cloth and finish.
+import ../rules/change { Change }
+import ../rules/conflict { is_sound }
+import ../rules/frame { Frame }
+import ../rules/plan { length_needed }
+import ../rules/units { meters }
+import ../workshop
+
+pub view FramePicker() {
+  <div class="tiles" role="group" aria-label="Frames">
+    for frame in Frame.all { <FrameTile frame={frame}/> }
+  </div>
+}
+
+view FrameTile(frame: Frame) {
+  live next = Change.frame(frame).applied_to(workshop.job)
+
+  <button
+    class="plain tile"
+    aria-label={frame.label}
+    aria-describedby="takes-{frame.name}"
+    aria-pressed={workshop.job.frame == frame}
+    on.click={workshop.request(:frame(frame))}
+  >
+    <span>{frame.label}</span>
+    <small id="takes-{frame.name}">
+      if is_sound(@next) {
+        needed = length_needed(@next)
+        <span class.too-long={needed > @next.cloth.length}>{meters(needed)}</span>
+      } else {
+        <i>"other finish"</i>
+      }
+    </small>
+  </button>
+}
