@@ -5,6 +5,7 @@ import ../rules/frame { Frame }
 import ../rules/plan { length_needed }
 import ../rules/units { meters }
 import ../workshop
+import ./sketch { Sketch }
 
 pub view FramePicker() {
   <div class="tiles" role="group" aria-label="Frames">
@@ -22,6 +23,7 @@ view FrameTile(frame: Frame) {
     aria-pressed={workshop.job.frame == frame}
     on.click={workshop.request(:frame(frame))}
   >
+    <Sketch frame={frame}/>
     <span>{frame.label}</span>
     <small id="takes-{frame.name}">
       if is_sound(@next) {

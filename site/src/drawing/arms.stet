@@ -1,0 +1,87 @@
+// The shapes of the arms and the wings.
+import ../rules/frame { arm_roll, wing_depth }
+import ./body { hanging }
+import ./facet { band, flat }
+import ./shape { Build, Shape, Side, lean }
+import ./space { Spot, Vector, arc, downward }
+
+// Seen from the front: from under the roll, over it, and down to the seat.
+fn arm_profile(build: Build, side: Side) -> List<Spot> {
+  radius = F64(arm_roll) / 2.0
+  roll = arc(Spot(build.inner_x + radius, build.arm_y - radius), radius, -80.0, 180.0, 9)
+  (roll + [Spot(build.inner_x, 0.0)]).map(spot => Spot(side.sign * spot.x, spot.y))
+}
+
+pub fn inside_arm(build: Build, side: Side) -> Shape {
+  profile = arm_profile(build, side)
+  front = profile.map(spot => Vector(spot.x, spot.y, build.front_z))
+  rear = profile.map(spot => Vector(spot.x, spot.y, lean(spot.y)))
+  Shape {
+    part: :inside_arm,
+    twin: Int(side),
+    facets: if side == :near { band(rear, front) } else { band(front, rear) },
+    pull: if side == :near { Vector(330.0, 80.0, 0.0) } else { Vector(-300.0, 80.0, 0.0) },
+  }
+}
+
+pub fn outside_arm(build: Build, side: Side) -> Shape {
+  top_y = arm_profile(build, side)[0].y
+  center = Vector(side.sign * build.outer_x, top_y, (build.front_z + lean(top_y)) / 2.0)
+  half = side.right().times(build.front_z - center.z)
+  Shape {
+    part: :outside_arm,
+    twin: Int(side),
+    facets: hanging(center.minus(half), center.plus(half), build.rail_y).facets,
+    pull: if side == :near { Vector(620.0, -40.0, 0.0) } else { Vector(-760.0, 190.0, 0.0) },
+  }
+}
+
+pub fn arm_scroll(build: Build, side: Side) -> Shape {
+  foot = [build.inner_x, build.outer_x].map(x => Spot(side.sign * x, build.rail_y))
+  outline = ([foot[1]] + arm_profile(build, side) + [foot[0]]).map(
+    spot => Vector(spot.x, spot.y, build.front_z)
+  )
+  Shape {
+    part: :arm_scroll,
+    twin: Int(side),
+    facets: [flat(outline, space.rightward, downward)],
+    pull: Vector(side.sign * 300.0, 0.0, 190.0),
+    cords: [outline],
+  }
+}
+
+// From the top of the back, round the wing's shoulder, and down to the arm.
+fn wing_edge(build: Build, x: F64) -> List<Vector> {
+  (top_y, radius) = (build.back_y - 35.0, 170.0)
+  reach = lean(top_y) + F64(wing_depth)
+  shoulder = arc(Spot(reach - radius, top_y - radius), radius, 90.0, -18.0, 6)
+  waist: List<Spot> = [
+    Spot(reach - 50.0, build.arm_y + 100.0),
+    Spot(reach - 35.0, build.arm_y - 10.0),
+  ]
+  ([Spot(lean(top_y), top_y)] + shoulder + waist).map(spot => Vector(x, spot.y, spot.x))
+}
+
+// A wing's three panels, from the farthest to the nearest.
+pub fn wing(build: Build, side: Side) -> List<Shape> {
+  inner = wing_edge(build, side.sign * (build.inner_x + 35.0))
+  outer = wing_edge(build, side.sign * build.outer_x)
+  border = if side == :near { band(inner, outer) } else { band(outer, inner) }
+  outward: List<Shape> = [
+    Shape { ..wing_face(build, inner, side.right().times(-1.0)), part: :inside_wing },
+    Shape { part: :wing_border, facets: border, cords: [inner, outer] },
+    Shape { ..wing_face(build, outer, side.right()), part: :outside_wing },
+  ]
+
+  pulled = List.filled_by(3, i => {
+    pull = Vector(side.sign * (300.0 + 190.0 * F64(i)), 200.0, 0.0)
+    Shape { ..outward[i], twin: Int(side), pull }
+  })
+
+  if side == :near { pulled } else { pulled.reversed() }
+}
+
+fn wing_face(build: Build, edge: List<Vector>, right: Vector) -> Shape {
+  heel = Vector(edge[0].x, build.arm_y - 10.0, lean(build.arm_y))
+  Shape { part: none, facets: [flat(edge + [heel], right, downward)], cords: [edge] }
+}

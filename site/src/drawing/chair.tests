@@ -1,0 +1,13 @@
+import ../rules/cloth { Sample }
+import ../rules/job { Job }
+
+test "the drawing has a shape for each panel that's cut, and no others" {
+  (frame, finish) = (each(Frame.all), Finish {})
+  drawn = shapes_of(frame, finish).filter_map(shape => shape.part)
+  listed = panels.panels_for(Job { frame, finish, cloth: Sample.linen.cloth(1000) })
+  for panel in listed {
+    expect drawn.count(part => part == panel.part) == panel.count
+  }
+
+  expect drawn.size == listed.sum(panel => panel.count)
+}

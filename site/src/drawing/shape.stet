@@ -1,0 +1,65 @@
+// One thing in the drawing of a chair, and the chair's measurements as the drawing needs them.
+import ../rules/frame { Frame, back_thickness }
+import ../rules/panels { Part }
+import ./facet { Facet }
+import ./space { Bounds, Spot, Vector, bounds_of }
+
+pub data Shape {
+  // It's none for the timber.
+  part: Part?,
+  twin: Int = 0,
+  facets: List<Facet> = [],
+  // How far the exploded drawing moves it.
+  pull: Vector = Vector(0.0, 0.0, 0.0),
+  folds: List<List<Vector>> = [],
+  // The edges that piping would follow.
+  cords: List<List<Vector>> = [],
+  buttons: List<Vector> = [],
+}
+
+pub fn Shape.points(self) -> List<Vector> {
+  @facets.flat_map(facet => facet.corners) + @cords.flat_map(cord => cord) + @buttons
+}
+
+pub fn Shape.pulled_out(self, points: [Vector]) -> List<Spot> {
+  points.map(point => point.plus(@pull).on_paper())
+}
+
+pub fn assembled_bounds(shapes: [Shape]) -> Bounds {
+  bounds_of(shapes.flat_map(shape => shape.points().map(point => point.on_paper())))
+}
+
+pub data Build {
+  inner_x: F64,
+  outer_x: F64,
+  front_z: F64,
+  rear_z: F64,
+  back_y: F64,
+  arm_y: F64,
+  rail_y: F64,
+  floor_y: F64,
+}
+
+pub fn Build.new(frame: Frame) -> Build {
+  Build {
+    inner_x: F64(frame.width) / 2.0,
+    outer_x: F64(frame.outer_width()) / 2.0,
+    front_z: F64(frame.depth),
+    rear_z: -F64(back_thickness),
+    back_y: F64(frame.back),
+    arm_y: F64(frame.arm),
+    rail_y: -F64(frame.border),
+    floor_y: -F64(frame.border + frame.leg),
+  }
+}
+
+// The z of the back's face at this height, since it leans.
+pub fn lean(y: F64) -> F64 { -0.14 * max(y, 0.0) }
+
+pub table Side | sign: F64 {
+  far          | -1.0
+  near         | 1.0
+}
+
+// The way that's to the right for someone who looks at this side from outside the chair.
+pub fn Side.right(self) -> Vector { Vector(0.0, 0.0, -@sign) }

@@ -1,0 +1,16 @@
+// A small line drawing of a frame in its plainest finish.
+import ../drawing/chair { shapes_of }
+import ../drawing/shape { assembled_bounds }
+import ../drawing/space { path_on_paper }
+import ../rules/finish { Finish }
+import ../rules/frame { Frame }
+
+pub view Sketch(frame: Frame) {
+  live shapes = shapes_of(frame, Finish {})
+
+  <svg viewBox={assembled_bounds(@shapes).view_box(20.0)} aria-hidden="true">
+    for i, facet in @shapes.flat_map(shape => shape.facets) key i {
+      if facet.faces_us() { <path d="{path_on_paper(facet.corners)}z"/> }
+    }
+  </svg>
+}
