@@ -1,5 +1,6 @@
 import ./views/cloth_picker { ClothPicker }
 import ./views/finish_picker { FinishPicker }
+import ./views/finished { FinishedChair }
 import ./views/frame_picker { FramePicker }
 import ./views/question { QuestionDialog }
 import ./views/roll { CuttingLayout }
@@ -18,6 +19,7 @@ view Page() {
       <Step number={3} title="Try a finish"><FinishPicker/></Step>
     </aside>
     <main>
+      <div class="plate"><FinishedChair/></div>
       <CuttingLayout/>
     </main>
     <QuestionDialog/>

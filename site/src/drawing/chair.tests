@@ -2,7 +2,10 @@ import ../rules/cloth { Sample }
 import ../rules/job { Job }
 
 test "the drawing has a shape for each panel that's cut, and no others" {
-  (frame, finish) = (each(Frame.all), Finish {})
+  (frame, finish) = (
+    each(Frame.all),
+    each(Finish {}, Finish { cushions: :seat_and_back, back: :buttoned, skirt: :kick_pleat }),
+  )
   drawn = shapes_of(frame, finish).filter_map(shape => shape.part)
   listed = panels.panels_for(Job { frame, finish, cloth: Sample.linen.cloth(1000) })
   for panel in listed {

@@ -13,6 +13,10 @@ pub fn Facet.unrolled(self, point: Vector) -> Spot {
   Spot(offset.dot(@right), offset.dot(@down))
 }
 
+pub fn Facet.flat_outline(self) -> List<Spot> { @corners.map(corner => @unrolled(corner)) }
+
+pub fn Facet.path(self) -> Text { "{space.path_on_paper(@corners)}z" }
+
 pub fn Facet.point_at(self, spot: Spot) -> Vector {
   @middle.plus(@right.times(spot.x)).plus(@down.times(spot.y))
 }
@@ -29,7 +33,7 @@ pub fn Facet.shade(self) -> F64 {
 
 pub fn flat(take corners: List<Vector>, right: Vector, down: Vector) -> Facet {
   var facet = Facet { middle: corners[0], corners, right, down }
-  facet.middle = facet.point_at(bounds_of(facet.corners.map(it => facet.unrolled(it))).center())
+  facet.middle = facet.point_at(bounds_of(facet.flat_outline()).center())
   facet
 }
 
@@ -71,7 +75,7 @@ fn Facet.nearness(self) -> F64 {
 test "a band unrolls with no gap at its fold" {
   edge = [Vector(0.0, 300.0, -100.0), Vector(0.0, 300.0, 0.0), Vector(0.0, 0.0, 0.0)]
   facets = band(edge, edge.map(it => it.plus(Vector(200.0, 0.0, 0.0))))
-  outlines = facets.map(facet => space.path_through(facet.corners.map(it => facet.unrolled(it))))
+  outlines = facets.map(facet => space.path_through(facet.flat_outline()))
   expect outlines
     == ["M-100 -150L100 -150L100 150L-100 150", "M-100 -250L100 -250L100 -150L-100 -150"]
   expect facets.all(facet => facet.faces_us())

@@ -31,6 +31,11 @@ pub fn Plan.cuts_of(self, number: Int) -> List<Cut> {
   (@own.cuts + @plain.cuts).filter(cut => cut.piece.number == number)
 }
 
+// The pieces that make up one panel, from left to right.
+pub fn Plan.sections_of(self, number: Int, twin: Int) -> List<Cut> {
+  @cuts_of(number).filter(cut => cut.piece.twin == twin).sorted_by(cut => cut.piece.section else 0)
+}
+
 // A panel that's too wide is joined, but one that's run sideways and is too tall can't be cut.
 pub fn too_tall_panel(job: Job) -> Panel? {
   if job.finish.run != :sideways or not job.cloth.can_turn() { return none }

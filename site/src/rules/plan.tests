@@ -7,7 +7,7 @@ fn job_of(frame: Frame, sample: Sample, finish: Finish = Finish {}) -> Job {
 }
 
 fn widths_of(plan: Plan, number: Int) -> List<Int> {
-  plan.cuts_of(number).sorted_by(cut => cut.piece.section else 0).map(cut => cut.piece.width)
+  plan.sections_of(number, 0).map(cut => cut.piece.width)
 }
 
 test "running the cloth sideways saves the seams on a wide back" {
@@ -23,7 +23,7 @@ test "a panel that's barely too wide doesn't get slivers at its sides" {
 }
 
 test "the pattern runs on across a join" {
-  cuts = plan_for(job_of(:settee, :tulip)).cuts_of(1).sorted_by(cut => cut.piece.section else 0)
+  cuts = plan_for(job_of(:settee, :tulip)).sections_of(1, 0)
   expect cuts.map(cut => cut.piece.width) == [275, 1050, 275]
   for i in 1..cuts.size {
     (left, right) = (cuts[i - 1].area, cuts[i].area)

@@ -1,7 +1,6 @@
 // A small line drawing of a frame in its plainest finish.
 import ../drawing/chair { shapes_of }
 import ../drawing/shape { assembled_bounds }
-import ../drawing/space { path_on_paper }
 import ../rules/finish { Finish }
 import ../rules/frame { Frame }
 
@@ -10,7 +9,7 @@ pub view Sketch(frame: Frame) {
 
   <svg viewBox={assembled_bounds(@shapes).view_box(20.0)} aria-hidden="true">
     for i, facet in @shapes.flat_map(shape => shape.facets) key i {
-      if facet.faces_us() { <path d="{path_on_paper(facet.corners)}z"/> }
+      if facet.faces_us() { <path d={facet.path()}/> }
     }
   </svg>
 }
