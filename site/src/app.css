@@ -12,6 +12,7 @@ h2 span { margin-right: 0.3em; color: var(--red); }
 main { display: grid; grid-template-columns: minmax(0, 1fr); align-content: start; gap: 0.9rem; padding: 0.8rem 1.6rem 2rem; }
 
 .plate { display: grid; grid-template-columns: minmax(0, 5fr) minmax(0, 2fr); align-items: end; gap: 1.2rem; }
+.plate :global(svg) { max-height: max(20rem, 100dvh - 28rem); }
 
 /* The choices scroll by themselves, so the figures stay in sight while they're tried. */
 @media screen and (min-width: 1000px) {

@@ -1,4 +1,5 @@
 import ./views/cloth_picker { ClothPicker }
+import ./views/exploded { ExplodedChair }
 import ./views/finish_picker { FinishPicker }
 import ./views/finished { FinishedChair }
 import ./views/frame_picker { FramePicker }
@@ -19,7 +20,7 @@ view Page() {
       <Step number={3} title="Try a finish"><FinishPicker/></Step>
     </aside>
     <main>
-      <div class="plate"><FinishedChair/></div>
+      <div class="plate"><ExplodedChair/><FinishedChair/></div>
       <CuttingLayout/>
     </main>
     <QuestionDialog/>

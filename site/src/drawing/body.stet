@@ -42,7 +42,11 @@ pub fn back_facing(build: Build, side: Side) -> Shape {
     part: :back_facing,
     twin: Int(side),
     facets: [flat(outline + [Vector(x, build.rail_y, 0.0)], side.right(), downward)],
-    pull: if side == :near { Vector(900.0, 0.0, -200.0) } else { Vector(-110.0, 300.0, 0.0) },
+    pull: if side == :near {
+      Vector(400.0 + 1.6 * build.arm_y, 0.0, -200.0)
+    } else {
+      Vector(-110.0, 300.0, 0.0)
+    },
     cords: [outline],
   }
 }
@@ -112,6 +116,6 @@ pub fn buttons(build: Build, buttoning: Buttoning) -> Shape {
     part: :buttons,
     buttons: button_places(buttoning)
       .map(((row, column)) => button_at(build, buttoning, row, column)),
-    pull: Vector(0.0, 300.0, 70.0),
+    pull: Vector(0.0, 300.0, 0.0),
   }
 }

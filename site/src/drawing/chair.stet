@@ -7,35 +7,71 @@ import ./body
 import ./cushions
 import ./shape { Build, Shape, Side }
 import ./skirt { Edge }
+import ./space { Vector }
 import ./timber
 
-pub fn shapes_of(frame: Frame, finish: Finish) -> List<Shape> {
+pub fn assembled(frame: Frame, finish: Finish) -> List<Shape> {
   build = Build(frame)
-  var shapes: List<Shape> = [body.outside_back(build), body.back_facing(build, :far)]
-  shapes += skirts(build, finish, [:rear, :far])
-  shapes += timber.legs(build)
-  shapes += skirts(build, finish, [:front, :near])
-  shapes.push(body.inside_back(build, buttoning(frame, finish)))
-  if finish.back == :buttoned { shapes.push(body.buttons(build, buttoning(frame, finish))) }
-  shapes += side_of(frame, :far)
-  shapes.extend([body.seat(build), body.front_border(build)])
-  if finish.cushions != :tight { shapes += cushions.on_seat(build) }
-  if finish.cushions == :seat_and_back { shapes += cushions.against_back(build) }
-  shapes.push(body.back_facing(build, :near))
-  shapes + side_of(frame, :near)
+  var shapes = behind(build, finish) + timber.legs(build) + skirts(build, finish, [:front, :near])
+  shapes += back(frame, finish) + [flank(frame, :far)] + arm(frame, :far)
+  shapes += [body.seat(build), body.front_border(build)] + loose_cushions(build, finish)
+  shapes + [body.back_facing(build, :near), flank(frame, :near)] + arm(frame, :near)
 }
 
-fn side_of(frame: Frame, side: Side) -> List<Shape> {
+pub fn exploded(frame: Frame, finish: Finish) -> List<Shape> {
   build = Build(frame)
-  if not frame.has_arms() { return [body.side_border(build, side)] }
-  arm: List<Shape> = [
-    arms.outside_arm(build, side),
-    arms.inside_arm(build, side),
-    arms.arm_scroll(build, side),
-  ]
-  if frame.has_wings() { arm + arms.wing(build, side) } else { arm }
+  var shapes = behind(build, finish) + [flank(frame, :far)] + arm(frame, :far)
+  shapes += timber.legs(build) + timber.side_frame(build, :far, frame.has_wings())
+  shapes += timber.cross_rails(build) + back(frame, finish) + [body.seat(build)]
+  shapes += timber.side_frame(build, :near, frame.has_wings())
+  shapes += skirts(build, finish, [:front, :near])
+  shapes += [body.front_border(build), body.back_facing(build, :near)]
+  shapes += arm(frame, :near) + [flank(frame, :near)] + loose_cushions(build, finish)
+  if finish.piping != :unpiped { shapes.push(coil_of_piping(build)) }
+  shapes
+}
+
+fn behind(build: Build, finish: Finish) -> List<Shape> {
+  skirts(build, finish, [:rear, :far]) + [body.outside_back(build), body.back_facing(build, :far)]
+}
+
+fn back(frame: Frame, finish: Finish) -> List<Shape> {
+  (build, buttons) = (Build(frame), buttoning(frame, finish))
+  cover = body.inside_back(build, buttons)
+  if finish.back == :buttoned { [cover, body.buttons(build, buttons)] } else { [cover] }
+}
+
+// The panel that covers a side rail.
+fn flank(frame: Frame, side: Side) -> Shape {
+  build = Build(frame)
+  if frame.has_arms() { arms.outside_arm(build, side) } else { body.side_border(build, side) }
+}
+
+fn arm(frame: Frame, side: Side) -> List<Shape> {
+  if not frame.has_arms() { return [] }
+  build = Build(frame)
+  shapes: List<Shape> = [arms.inside_arm(build, side), arms.arm_scroll(build, side)]
+  if frame.has_wings() { shapes + arms.wing(build, side) } else { shapes }
+}
+
+fn loose_cushions(build: Build, finish: Finish) -> List<Shape> {
+  match finish.cushions {
+    :tight => []
+    :seat => cushions.on_seat(build)
+    :seat_and_back => cushions.on_seat(build) + cushions.against_back(build)
+  }
 }
 
 fn skirts(build: Build, finish: Finish, edges: [Edge]) -> List<Shape> {
   if finish.skirt == :bare { [] } else { edges.map(edge => skirt.panel(build, finish.skirt, edge)) }
+}
+
+// It lies on the floor beside the chair.
+fn coil_of_piping(build: Build) -> Shape {
+  coil = List.filled_by(70, step => {
+    (angle, radius) = (F64(step) * 0.3, 210.0 - 2.5 * F64(step))
+    Vector(radius * angle.cos(), build.floor_y, radius * angle.sin())
+  })
+
+  Shape { part: :piping, cords: [coil], pull: Vector(build.outer_x + 1200.0, 0.0, 100.0) }
 }

@@ -19,7 +19,7 @@ pub fn on_seat(build: Build) -> List<Shape> {
     center: Vector(0.0, 0.0, build.front_z / 2.0),
     down: forward,
     half: Spot(build.inner_x, build.front_z / 2.0),
-    pull: Vector(-60.0, -60.0, 1380.0),
+    pull: Vector(-build.inner_x, -170.0, 1400.0),
   })
 }
 
@@ -32,7 +32,7 @@ pub fn against_back(build: Build) -> List<Shape> {
     center: top.plus(bottom).times(0.5),
     down: bottom.minus(top).unit(),
     half: Spot(build.inner_x, bottom.minus(top).length() / 2.0),
-    pull: Vector(-build.inner_x - 200.0, 0.0, 2100.0),
+    pull: Vector(-1.8 * build.inner_x - 250.0, 50.0, 1800.0),
   })
 }
 

@@ -1,6 +1,6 @@
 // The wooden frame that the panels are pulled away from.
 import ./facet { flat }
-import ./shape { Build, Shape, Side }
+import ./shape { Build, Shape, Side, lean }
 import ./space { Vector, forward, rightward }
 
 const thickness = 44.0
@@ -47,4 +47,45 @@ pub fn legs(build: Build) -> List<Shape> {
   }
 
   shapes
+}
+
+fn post_top(build: Build, side: Side) -> Vector {
+  y = build.back_y - 40.0
+  Vector(post_x(build, side), y, lean(y) + build.rear_z + 40.0)
+}
+
+// The point on a back post that's at this height.
+fn on_post(build: Build, side: Side, y: F64) -> Vector {
+  (foot, top) = (rear_corner(build, side), post_top(build, side))
+  foot.plus(top.minus(foot).times((y - foot.y) / (top.y - foot.y)))
+}
+
+// A back post and a side rail, with the arm and the wing that stand on them.
+pub fn side_frame(build: Build, side: Side, has_wings: Bool) -> List<Shape> {
+  (rear, front) = (rear_corner(build, side), front_corner(build, side))
+  var shapes: List<Shape> = [beam(rear, post_top(build, side)), beam(rear, front)]
+  if build.arm_y == 0.0 { return shapes }
+
+  elbow = Vector { ..front, y: build.arm_y - 60.0 }
+  shapes.extend([beam(front, elbow), beam(on_post(build, side, elbow.y), elbow)])
+  if has_wings {
+    tip = Vector(front.x, build.back_y - 110.0, 130.0)
+    shapes.extend([
+      beam(Vector { ..elbow, z: tip.z }, tip),
+      beam(on_post(build, side, tip.y + 40.0), tip),
+    ])
+  }
+
+  shapes
+}
+
+// The rails that tie the two sides together.
+pub fn cross_rails(build: Build) -> List<Shape> {
+  ends = [
+    rear_corner(build, :far),
+    on_post(build, :far, 90.0),
+    post_top(build, :far),
+    front_corner(build, :far),
+  ]
+  ends.map(end => beam(end, Vector { ..end, x: -end.x }))
 }

@@ -1,5 +1,5 @@
 // The chair as it would look, covered with the pieces in the layout.
-import ../drawing/chair { shapes_of }
+import ../drawing/chair { assembled }
 import ../drawing/drape { drape_of }
 import ../drawing/facet { Facet }
 import ../drawing/shape { Shape, assembled_bounds }
@@ -11,7 +11,7 @@ import ./weave { own_weave, plain_weave }
 
 pub view FinishedChair() {
   live job = workshop.job
-  live shapes = shapes_of(@job.frame, @job.finish)
+  live shapes = assembled(@job.frame, @job.finish)
 
   <figure id="finished">
     <svg

@@ -1,11 +1,11 @@
 // A small line drawing of a frame in its plainest finish.
-import ../drawing/chair { shapes_of }
+import ../drawing/chair { assembled }
 import ../drawing/shape { assembled_bounds }
 import ../rules/finish { Finish }
 import ../rules/frame { Frame }
 
 pub view Sketch(frame: Frame) {
-  live shapes = shapes_of(frame, Finish {})
+  live shapes = assembled(frame, Finish {})
 
   <svg viewBox={assembled_bounds(@shapes).view_box(20.0)} aria-hidden="true">
     for i, facet in @shapes.flat_map(shape => shape.facets) key i {

@@ -1,0 +1,65 @@
+// The exploded line drawing, whose numbers are those in the cutting layout.
+import ../drawing/balloons { Balloon, balloons_for }
+import ../drawing/chair
+import ../drawing/shape { Shape }
+import ../drawing/space { bounds_of, path_on_paper, path_through }
+import ../workshop
+import ./marks { Marks }
+
+pub view ExplodedChair() {
+  live frame = workshop.job.frame
+  live finish = workshop.job.finish
+  live panels = workshop.plan.panels
+  live shapes = chair.exploded(@frame, @finish)
+  live spots = @shapes.flat_map(shape => shape.pulled_out(shape.points()))
+  live radius = balloon_radius(bounds_of(@spots))
+  live numbers = balloons_for(@panels, @shapes, @radius)
+  live bounds = bounds_of(@spots + @numbers.map(it => it.center))
+
+  <figure id="exploded">
+    <svg viewBox={@bounds.view_box(1.2 * @radius)} role="img" aria-label="{@frame.label}, exploded">
+      for i, shape in @shapes key i { <PulledOut shape={shape}/> }
+      for balloon in @numbers key balloon.number { <Number balloon={balloon} radius={@radius}/> }
+    </svg>
+    <figcaption>
+      <b class="caps">"Fig. 1"</b>"{@frame.label}, with its cover pulled apart."
+    </figcaption>
+  </figure>
+}
+
+// The drawing is scaled to fit, so its balloons grow with it to stay legible.
+fn balloon_radius(bounds: space.Bounds) -> F64 {
+  max(bounds.right - bounds.left, 1.5 * (bounds.bottom - bounds.top)) / 54.0
+}
+
+view PulledOut(shape: Shape) {
+  offset = shape.pull.on_paper()
+
+  <g class.timber={shape.part is none} transform="translate({offset.x} {offset.y})">
+    <path class="outline" d={shape.facets.map(facet => facet.path()).join("")}/>
+    for i, facet in shape.facets key i {
+      <path
+        class="facet"
+        class.shaded={facet.shade() > 0.45}
+        class.wrong-side={not facet.faces_us()}
+        d={facet.path()}
+      />
+    }
+    <Marks shape={shape}/>
+    if shape.part == :piping {
+      <path class="cord-edge" d={path_on_paper(shape.points())}/>
+      <path class="cord" d={path_on_paper(shape.points())}/>
+    }
+  </g>
+}
+
+view Number(balloon: Balloon, radius: F64) {
+  (center, target) = (balloon.center, balloon.target)
+
+  <g class="balloon">
+    <path d={path_through([target, center])}/>
+    <circle class="dot" cx={target.x} cy={target.y} r={radius / 6.0}/>
+    <circle cx={center.x} cy={center.y} r={radius}/>
+    <text x={center.x} y={center.y} font-size={radius * 1.15}>"{balloon.number}"</text>
+  </g>
+}
