@@ -1,4 +1,5 @@
 import ./views/cloth_picker { ClothPicker }
+import ./views/cutting_list { CuttingList }
 import ./views/exploded { ExplodedChair }
 import ./views/finish_picker { FinishPicker }
 import ./views/finished { FinishedChair }
@@ -22,6 +23,7 @@ view Page() {
     <main>
       <div class="plate"><ExplodedChair/><FinishedChair/></div>
       <CuttingLayout/>
+      <CuttingList/>
     </main>
     <QuestionDialog/>
   </div>

@@ -1,0 +1,103 @@
+// Reads the drawings and the cutting list back from the page, and holds them to the rules.
+import test_tabs { BrowserTab, css, open_tab }
+import ./helpers { enter, figures, is_asking }
+import ./rules/units { in_cm, meters }
+
+with test_tabs
+
+// As the layout is drawn, x is across the roll and y is along it.
+data Drawn { x: Int, y: Int, width: Int, height: Int }
+
+fn rectangle(tab: BrowserTab, selector: Str) -> Drawn {
+  read = ["x", "y", "width", "height"].map(
+    name => (tab.attribute(css(selector), name) else "0").to_int() else panic("it's a number")
+  )
+  Drawn { x: read[0], y: read[1], width: read[2], height: read[3] }
+}
+
+fn outlines(tab: BrowserTab, class: Str) -> List<Drawn> {
+  List.filled_by(
+    tab.count(css("#own-roll .piece")),
+    i => rectangle(tab, "#own-roll .piece:nth-of-type({i + 1}) .{class}"),
+  )
+}
+
+fn listed(tab: BrowserTab) -> List<Text> {
+  cells = tab.texts(css("#cutting-list tbody td"))
+  List.filled_by(cells.size / 7, row => cells[7 * row..7 * row + 7].join("|"))
+}
+
+fn open_job(steps: Str) -> BrowserTab {
+  tab = open_tab("/")
+  enter(tab, "Length", "40")
+  for step in steps.split('|') { tab.click(step) }
+  expect not is_asking(tab)
+  tab
+}
+
+const jobs: List<Text> = [
+  "Bias piping",
+  "Settee|Seat and back cushions|Box pleats|Straight piping|Plain cloth behind",
+  "Club chair|As it falls|Linen|Whichever way fits|Deep buttoning|Kick pleats",
+]
+
+test "the pieces that are drawn are apart, have seam allowance, and end at the quoted length" {
+  set_time_limit(120s)
+  tab = open_job(each(jobs))
+  (cuts, seams) = (outlines(tab, "cut"), outlines(tab, "seam"))
+  expect figures(tab)[0] == meters(cuts.map(cut => cut.y + cut.height).max() else 0)
+  expect tab.texts(css("#own-roll .dimension")) == [figures(tab)[0]]
+
+  for i, a in cuts {
+    expect a.x >= 0 and a.y >= 0 and a.x + a.width <= 1400
+    expect seams[i]
+      == Drawn { x: a.x + 15, y: a.y + 15, width: a.width - 30, height: a.height - 30 }
+    for b in cuts[..i] {
+      expect a.x + a.width <= b.x
+        or b.x + b.width <= a.x
+        or a.y + a.height <= b.y
+        or b.y + b.height <= a.y
+    }
+  }
+}
+
+test "the cutting list gives each drawn piece's tag, size and place" {
+  set_time_limit(120s)
+  tab = open_job(each(jobs))
+  (lines, tags) =
+    (listed(tab).filter(it => not it.contains("plain")), tab.texts(css("#own-roll .tag")))
+  expect lines.size == tags.size
+
+  for i, cut in outlines(tab, "cut") {
+    (across, along, place) = (in_cm(cut.width), in_cm(cut.height), "{in_cm(cut.y)}|{in_cm(cut.x)}")
+    expect 1 == lines.count(line => {
+      size = if line.contains("sideways") { "{along}|{across}" } else { "{across}|{along}" }
+      line.starts_with("{tags[i]}|") and line.contains("|{size}|{place}|")
+    })
+  }
+}
+
+test "the exploded drawing has the same numbers as the layouts" {
+  tab = open_job(each(jobs))
+  tags = tab.texts(css(".tag")).map(tag => tag.to_int() else tag[..tag.size - 1].to_int() else 0)
+  balloons = tab.texts(css(".balloon")).map(it => it.to_int() else -1)
+  expect Set.of(balloons) == Set.of(tags)
+}
+
+test "the inside back is listed as it was worked out by hand" {
+  // It's 74 by 100 cm sewn, and its middle is 52.5 cm below the cut. That goes on the tulip at
+  // 63 cm, in the middle of the roll.
+  expect listed(open_tab("/"))[0] == "1|Inside back|77|103|10.5|31.5|motif centered"
+}
+
+test "a settee's back is joined from three pieces, until the cloth is run sideways" {
+  tab = open_job("Settee|As it falls|Linen")
+  expect tab.texts(css("#cutting-list td b"))[..4] == ["1a", "1b", "1c", "2a"]
+  expect tab.count(css("#finished .join")) > 0
+  expect tab.count(css(".tag path[transform='rotate(-90)']")) == tab.count(css(".tag"))
+
+  tab.click("Sideways")
+  expect tab.texts(css("#cutting-list td b"))[..2] == ["1", "2"]
+  expect tab.count(css("#finished .join")) == 0
+  expect tab.count(css(".tag path[transform='rotate(0)']")) == tab.count(css(".tag"))
+}

@@ -1,0 +1,100 @@
+// Every piece's size, and where to chalk it on the roll.
+import fields
+import extra/data_table { Column, Query, column }
+import ../rules/layout { Cut }
+import ../rules/panels { Panel, source_of }
+import ../rules/finish { Finish }
+import ../rules/plan { Plan }
+import ../rules/units { in_cm }
+import ../workshop
+
+data Line {
+  order: Int,
+  tag: Text,
+  panel: Text,
+  width: Int,
+  height: Int,
+  start: Int,
+  near: Int,
+  note: Text,
+}
+
+pub Line is fields.Fields
+
+const columns: List<Column> = [
+  column("order", "No."),
+  column("panel", "Panel"),
+  column("width", "Width", numeric: true),
+  column("height", "Height", numeric: true),
+  column("start", "From end", numeric: true),
+  column("near", "From edge", numeric: true),
+  column("note", "Note", sortable: false),
+]
+
+fn lines_of(plan: Plan, finish: Finish) -> List<Line> {
+  var lines = List<Line>()
+  for panel in plan.panels {
+    for twin in 0..panel.count {
+      for cut in plan.sections_of(panel.number, twin) {
+        lines.push(Line {
+          order: lines.size,
+          tag: cut.piece.label(),
+          panel: panel.part.label,
+          width: cut.piece.cut_across(:upright),
+          height: cut.piece.cut_along(:upright),
+          start: cut.area.start,
+          near: cut.area.near,
+          note: note_on(cut, panel, finish),
+        })
+      }
+    }
+  }
+
+  lines
+}
+
+fn note_on(cut: Cut, panel: Panel, finish: Finish) -> Text {
+  var notes = List<Text>()
+  if source_of(panel.part, finish) == :plain { notes.push("plain cloth") }
+  if cut.heading == :sideways { notes.push("sideways") }
+  if cut.piece.section is not none {
+    notes.push(if cut.piece.motif is none { "joined" } else { "joined to match" })
+  } else if cut.piece.motif is not none {
+    notes.push("motif centered")
+  }
+
+  if panel.part == :piping and finish.piping != :straight {
+    notes.push("cut into 4 cm strips at 45°")
+  }
+
+  notes.join(", ")
+}
+
+pub view CuttingList() {
+  // No chair has this many pieces, so the whole list is on one page.
+  var query = Query { page_size: 1000 }
+  live lines = lines_of(workshop.plan, workshop.job.finish)
+  live table =
+    data_table.table(@lines, line => "{line.order}", columns, @query, on.query: @query = value)
+
+  <figure id="cutting-list">
+    <figcaption>
+      <b class="caps">"Table 1"</b>
+      "Cutting list of {@lines.size} pieces, in centimeters, with seam allowance. "
+      "Measure from the cut end, and from the edge that’s beside the tape."
+    </figcaption>
+    <data_table.Table table={@table} label="Cutting list" cards={false} cell={Cell}/>
+  </figure>
+}
+
+view Cell(line: Line, field: Text) {
+  match field {
+    "order" => <b>{line.tag}</b>
+    "panel" => "{line.panel}"
+    "width" => "{in_cm(line.width)}"
+    "height" => "{in_cm(line.height)}"
+    "start" => "{in_cm(line.start)}"
+    "near" => "{in_cm(line.near)}"
+    else => <i>{line.note}</i>
+  }
+}
