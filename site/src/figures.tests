@@ -101,3 +101,18 @@ test "a settee's back is joined from three pieces, until the cloth is run sidewa
   expect tab.count(css("#finished .join")) == 0
   expect tab.count(css(".tag path[transform='rotate(0)']")) == tab.count(css(".tag"))
 }
+
+test "a panel that's pointed at lights up everywhere, and a click keeps it lit" {
+  tab = open_tab("/")
+  tab.hover(css(".balloon text", text: "12"))
+  expect tab.texts(css("#exploded mark")) == ["No. 12, seat cushion: cut 2."]
+  expect tab.count(css(".piece.lit")) == 2 and tab.texts(css("tr.lit b")) == ["12", "12"]
+  tab.hover(css("h1"))
+  expect tab.count(css(".lit")) == 0
+
+  tab.click(css(".balloon text", text: "12"))
+  tab.click("Club chair")
+  expect tab.texts(css("#exploded mark")) == ["No. 9, seat cushion: cut 2."]
+  tab.click("No cushions")
+  expect tab.count(css(".lit")) == 0
+}

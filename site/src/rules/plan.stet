@@ -27,6 +27,8 @@ fn own_layout(job: Job) -> Layout { lay_out(job.cloth, pieces_from(:own, job)) }
 // There's no estimate anywhere. A length is only ever found by laying the job out.
 pub fn length_needed(job: Job) -> Int { own_layout(job).length }
 
+pub fn Plan.part_numbered(self, number: Int) -> Part { @panels[number - 1].part }
+
 pub fn Plan.cuts_of(self, number: Int) -> List<Cut> {
   (@own.cuts + @plain.cuts).filter(cut => cut.piece.number == number)
 }

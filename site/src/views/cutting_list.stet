@@ -2,14 +2,16 @@
 import fields
 import extra/data_table { Column, Query, column }
 import ../rules/layout { Cut }
-import ../rules/panels { Panel, source_of }
+import ../rules/panels { Panel, Part, source_of }
 import ../rules/finish { Finish }
 import ../rules/plan { Plan }
 import ../rules/units { in_cm }
+import ../spotlight
 import ../workshop
 
 data Line {
   order: Int,
+  part: Part,
   tag: Text,
   panel: Text,
   width: Int,
@@ -38,6 +40,7 @@ fn lines_of(plan: Plan, finish: Finish) -> List<Line> {
       for cut in plan.sections_of(panel.number, twin) {
         lines.push(Line {
           order: lines.size,
+          part: panel.part,
           tag: cut.piece.label(),
           panel: panel.part.label,
           width: cut.piece.cut_across(:upright),
@@ -83,14 +86,29 @@ pub view CuttingList() {
       "Cutting list of {@lines.size} pieces, in centimeters, with seam allowance. "
       "Measure from the cut end, and from the edge that’s beside the tape."
     </figcaption>
-    <data_table.Table table={@table} label="Cutting list" cards={false} cell={Cell}/>
+    <data_table.Table table={@table} label="Cutting list" cards={false}>
+      view row(index, row) {
+        part = row.record.part
+        <data_table.TableRow
+          table={@table}
+          index={index}
+          row={row}
+          cell={Cell}
+          class.lit={spotlight.is_on(part)}
+          on.pointerenter={spotlight.point_at(part)}
+          on.pointerleave={spotlight.point_at(none)}
+        />
+      }
+    </data_table.Table>
   </figure>
 }
 
 view Cell(line: Line, field: Text) {
   match field {
     "order" => <b>{line.tag}</b>
-    "panel" => "{line.panel}"
+    "panel" => <button class="plain" on.click={spotlight.toggle_pin(line.part)}>
+      {line.panel}
+    </button>
     "width" => "{in_cm(line.width)}"
     "height" => "{in_cm(line.height)}"
     "start" => "{in_cm(line.start)}"

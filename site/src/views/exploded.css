@@ -16,3 +16,8 @@ path, circle { stroke: var(--ink); vector-effect: non-scaling-stroke; }
 .balloon circle { fill: var(--paper-bright); stroke: var(--red); stroke-width: 1.2; }
 .balloon .dot { fill: var(--red); }
 .balloon text { fill: var(--ink); font-family: var(--font-label); font-weight: 700; text-anchor: middle; dominant-baseline: central; }
+
+.lit .facet, .lit .facet.wrong-side, .lit .facet.shaded, .balloon.lit circle:not(.dot) { fill: var(--marker); }
+.lit .cord { stroke: var(--marker); }
+.lit { --button: var(--marker); cursor: pointer; }
+mark { padding: 0 0.3em; background: var(--marker); color: var(--ink); }

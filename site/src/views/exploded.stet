@@ -3,6 +3,7 @@ import ../drawing/balloons { Balloon, balloons_for }
 import ../drawing/chair
 import ../drawing/shape { Shape }
 import ../drawing/space { bounds_of, path_on_paper, path_through }
+import ../spotlight { Lightable }
 import ../workshop
 import ./marks { Marks }
 
@@ -22,7 +23,12 @@ pub view ExplodedChair() {
       for balloon in @numbers key balloon.number { <Number balloon={balloon} radius={@radius}/> }
     </svg>
     <figcaption>
-      <b class="caps">"Fig. 1"</b>"{@frame.label}, with its cover pulled apart."
+      <b class="caps">"Fig. 1"</b>
+      if spotlight.panel is some(lit) {
+        <mark>"No. {lit.number}, {lit.part.label.lower_ascii()}: cut {lit.count}."</mark>
+      } else {
+        "{@frame.label}, exploded. Pick out a panel to find it on the roll."
+      }
     </figcaption>
   </figure>
 }
@@ -35,7 +41,11 @@ fn balloon_radius(bounds: space.Bounds) -> F64 {
 view PulledOut(shape: Shape) {
   offset = shape.pull.on_paper()
 
-  <g class.timber={shape.part is none} transform="translate({offset.x} {offset.y})">
+  <Lightable
+    part={shape.part}
+    class.timber={shape.part is none}
+    transform="translate({offset.x} {offset.y})"
+  >
     <path class="outline" d={shape.facets.map(facet => facet.path()).join("")}/>
     for i, facet in shape.facets key i {
       <path
@@ -50,16 +60,16 @@ view PulledOut(shape: Shape) {
       <path class="cord-edge" d={path_on_paper(shape.points())}/>
       <path class="cord" d={path_on_paper(shape.points())}/>
     }
-  </g>
+  </Lightable>
 }
 
 view Number(balloon: Balloon, radius: F64) {
   (center, target) = (balloon.center, balloon.target)
 
-  <g class="balloon">
+  <Lightable part={workshop.plan.part_numbered(balloon.number)} class="balloon">
     <path d={path_through([target, center])}/>
     <circle class="dot" cx={target.x} cy={target.y} r={radius / 6.0}/>
     <circle cx={center.x} cy={center.y} r={radius}/>
     <text x={center.x} y={center.y} font-size={radius * 1.15}>"{balloon.number}"</text>
-  </g>
+  </Lightable>
 }

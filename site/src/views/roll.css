@@ -4,6 +4,7 @@ rect, path { vector-effect: non-scaling-stroke; }
 .cloth { fill-opacity: 0.28; stroke: var(--ink-faint); stroke-width: 0.75; }
 .cut { stroke: var(--ink); stroke-width: 1.1; }
 .seam { fill: #fffcf4; fill-opacity: 0.18; stroke: var(--ink); stroke-width: 0.4; stroke-dasharray: 2 2; }
+.lit .seam { fill: var(--marker); fill-opacity: 0.85; cursor: pointer; }
 .missing { fill: #f0b3a5; fill-opacity: 0.72; stroke: var(--red); stroke-width: 2; stroke-dasharray: 6 3; pointer-events: none; }
 
 .tag { pointer-events: none; }

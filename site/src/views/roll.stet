@@ -4,6 +4,7 @@ import extra/zoomable { Zoomable }
 import ../rules/layout { Cut, Layout }
 import ../rules/piece { Area, seam_allowance }
 import ../rules/units { cm, meters }
+import ../spotlight { Lightable }
 import ../workshop
 import ./weave { Weave, own_weave, plain_weave }
 
@@ -68,10 +69,10 @@ view Roll(weave: Int, label: Str, layout: Layout, brought: Int) {
 }
 
 view CutPiece(cut: Cut) {
-  <g class="piece">
+  <Lightable part={workshop.plan.part_numbered(cut.piece.number)} class="piece">
     <Outline class="cut" area={cut.area} inset={0}/>
     <Outline class="seam" area={cut.area} inset={seam_allowance}/>
-  </g>
+  </Lightable>
 }
 
 view Outline(area: Area, inset: Int, ...rect) {
