@@ -6,6 +6,7 @@ import ./views/finished { FinishedChair }
 import ./views/frame_picker { FramePicker }
 import ./views/question { QuestionDialog }
 import ./views/roll { CuttingLayout }
+import ./views/shortage { Shortage }
 import ./views/verdict { Verdict }
 
 view Page() {
@@ -21,6 +22,7 @@ view Page() {
       <Step number={3} title="Try a finish"><FinishPicker/></Step>
     </aside>
     <main>
+      <Shortage/>
       <div class="plate"><ExplodedChair/><FinishedChair/></div>
       <CuttingLayout/>
       <CuttingList/>

@@ -158,3 +158,23 @@ test "a frame names every choice that it would drop, even one that only follows 
   expect chosen(tab)[1..3] == ["Centered on back and seat", "No cushions"]
   expect chosen(tab)[7] == "Customer’s cloth beneath"
 }
+
+test "a short cloth is marked on the roll, and each suggestion makes it enough" {
+  tab = open_tab("/")
+  enter(tab, "Length", "4.2")
+  expect figures(tab) == ["5.195 m", "4.20 m", "0.995 m"]
+  expect tab.attribute(css(".missing"), "y") == "4200"
+  expect tab.attribute(css(".missing"), "height") == "995"
+
+  // A choice that helps stays open, even though it isn't enough by itself.
+  expect notes(tab, "As it falls") == ["saves 0.325 m"]
+
+  ways = tab.texts(css(".shortage strong"))
+  expect ways == [
+    "Put plain cloth on the outside back and put plain cloth under the cushion",
+    "Get 5.195 m of the cloth",
+  ]
+  tab.click(css(".shortage strong", text: ways[each(0, 1)]))
+  expect tab.texts(css(".stamp")) == ["Enough cloth"]
+  expect tab.count(css(".shortage, .missing")) == 0
+}

@@ -24,3 +24,5 @@ pub fn request(wanted: Change) { @bench.request(wanted) }
 pub fn accept(offer: List<Change>) { @bench.accept(offer) }
 
 pub fn decline() { @bench.decline() }
+
+pub fn make_do(changes: List<Change>) { @bench.make_all(changes) }

@@ -64,6 +64,13 @@ pub fn Bench.accept(edit self, offer: List<Change>) {
   if question.offers.has(offer) { @job = question.outcome(offer, @job) }
 }
 
+// Makes several changes that were asked for together, if they leave no conflict.
+pub fn Bench.make_all(edit self, changes: [Change]) {
+  claim @job == old @job or @job == apply_all(changes, old @job)
+
+  self = Bench.of(apply_all(changes, @job)) else return
+}
+
 pub fn Question.outcome(self, offer: [Change], job: Job) -> Job {
   apply_all(offer, @wanted.applied_to(job))
 }

@@ -35,7 +35,7 @@ pub view QuestionDialog() {
   </dialog.AlertDialog>
 }
 
-view Offer(changes: List<Change>, outcome: Job, ...button) {
+pub view Offer(changes: List<Change>, outcome: Job, ...button) {
   dropped = changes
     .filter_map(change => change.topic())
     .map(topic => "“{words.label(topic.chosen_in(workshop.job.finish))}”")

@@ -1,0 +1,20 @@
+// Suggests ways to make do, when the cloth is too short.
+import ../rules/change { apply_all }
+import ../rules/economies { ways_to_fit }
+import ../workshop
+import ./question { Offer }
+
+pub view Shortage() {
+  if workshop.plan.own.length > workshop.job.cloth.length {
+    <section class="shortage" aria-labelledby="make-do">
+      <h2 id="make-do" class="caps">"To make it fit"</h2>
+      for i, way in ways_to_fit(workshop.job, []) key i {
+        <Offer
+          changes={way}
+          outcome={apply_all(way, workshop.job)}
+          on.click={workshop.make_do(way)}
+        />
+      }
+    </section>
+  }
+}
