@@ -2,7 +2,7 @@ header { padding: 0.9rem 1.3rem 0.7rem; background: var(--ink); color: var(--pap
 header p { margin: 0; color: var(--marker); }
 h1 { margin: 0; font-size: 1.6rem; line-height: 1.25; }
 
-.answer { display: grid; align-items: center; padding: 0.6rem 1.6rem; border-bottom: 3px double var(--ink); background: var(--paper); }
+.answer, .tools { display: grid; align-items: center; padding: 0.6rem 1.6rem; border-bottom: 3px double var(--ink); background: var(--paper); }
 
 aside { padding: 1rem 1.3rem; background: var(--paper-shade); }
 section + section { margin-top: 1.2rem; }
@@ -16,8 +16,9 @@ main { display: grid; grid-template-columns: minmax(0, 1fr); align-content: star
 
 /* The choices scroll by themselves, so the figures stay in sight while they're tried. */
 @media screen and (min-width: 1000px) {
-  .manual { display: grid; grid-template: auto minmax(0, 1fr) / 26rem minmax(0, 1fr); height: 100dvh; }
+  .manual { display: grid; grid-template: auto minmax(0, 1fr) / 26rem minmax(0, 1fr) auto; height: 100dvh; }
   aside, main { position: relative; overflow-y: auto; }
+  main { grid-column: 2 / -1; }
   aside { border-right: 1px solid var(--ink); }
 }
 

@@ -1,3 +1,4 @@
+import widgets/shortcuts { Command }
 import ./views/cloth_picker { ClothPicker }
 import ./views/cutting_list { CuttingList }
 import ./views/exploded { ExplodedChair }
@@ -7,15 +8,36 @@ import ./views/frame_picker { FramePicker }
 import ./views/question { QuestionDialog }
 import ./views/roll { CuttingLayout }
 import ./views/shortage { Shortage }
+import ./views/toolbar { Toolbar }
 import ./views/verdict { Verdict }
+import ./workshop
+
+type Shortcut = undo | redo
+
+const commands = [
+  Command { id: Shortcut.undo, label: "Undo", keys: "mod+z" },
+  Command { id: Shortcut.redo, label: "Redo", keys: "mod+shift+z" },
+]
 
 view Page() {
-  <div class="manual light">
+  var listener = shortcuts.Listener()
+
+  <div
+    class="manual light"
+    on.keydown={
+      pressed = @listener.press(event, commands) else return
+      match pressed {
+        :undo => workshop.go_back()
+        :redo => workshop.go_forward()
+      }
+    }
+  >
     <header>
       <p class="caps">"The upholsterer’s workshop manual"</p>
       <h1>"Chair Cover Cutting Planner"</h1>
     </header>
     <div class="answer"><Verdict/></div>
+    <div class="tools"><Toolbar/></div>
     <aside aria-label="The job">
       <Step number={1} title="Pick a frame"><FramePicker/></Step>
       <Step number={2} title="Measure the cloth"><ClothPicker/></Step>

@@ -1,0 +1,65 @@
+// Tests of undoing, reloading and working in two tabs.
+import test_tabs { open_tab }
+import ./helpers { chosen, enter, figures, is_asking, take_offer }
+
+with test_tabs
+
+test "one Undo takes back a change and all that it dropped" {
+  tab = open_tab("/")
+  before = chosen(tab)
+  tab.click("Deep buttoning")
+  take_offer(tab, "Leave the motif as it falls")
+  after = chosen(tab)
+  tab.click("Undo")
+  expect chosen(tab) == before and tab.is_disabled("Undo")
+  tab.click("Redo")
+  expect chosen(tab) == after and after != before
+  tab.press("ctrl+z")
+  tab.reload()
+  expect chosen(tab) == before
+}
+
+test "a job outlasts a reload, but a question that wasn't answered doesn't" {
+  tab = open_tab("/")
+  tab.click("Club chair")
+  enter(tab, "Length", "6.25")
+  before = (figures(tab), chosen(tab))
+  tab.click("Linen")
+  expect is_asking(tab)
+  tab.reload()
+  expect (figures(tab), chosen(tab)) == before and not is_asking(tab)
+}
+
+test "starting over can be undone" {
+  tab = open_tab("/")
+  enter(tab, "Length", "6.25")
+  tab.click("Start over")
+  expect figures(tab)[1] == "5.50 m"
+  tab.click("Undo")
+  expect figures(tab)[1] == "6.25 m"
+}
+
+test "a saved job that breaks a rule isn't used" {
+  tab = open_tab("/")
+  tab.click("Club chair")
+  saved = tab.stored(:local, "job") else panic("it was saved")
+  (good, bad) = each((`"run":"upright"`, `"run":"sideways"`), ("1400", "0"), ("club", "sofa"))
+  tab.store(:local, "job", saved.replace(good, bad))
+  tab.reload()
+  expect figures(tab)[0] == "5.195 m" and chosen(tab).has("Up the roll")
+}
+
+test "a change in another tab withdraws this one's question and its history" {
+  (first, second) = (open_tab("/"), open_tab("/"))
+  first.click("Plain cloth behind")
+  first.click("Deep buttoning")
+  expect is_asking(first)
+  second.click("Club chair")
+  expect not is_asking(first) and first.is_disabled("Undo")
+  expect figures(first) == figures(second) and chosen(second).has("Plain cloth behind")
+}
+
+test "nothing that someone can do makes the page panic" {
+  set_time_limit(120s)
+  open_tab("/").run_random_steps(80)
+}
