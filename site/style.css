@@ -20,7 +20,9 @@
   --font-label: "Gill Sans", "Gill Sans MT", "Helvetica Neue", Arial, "Liberation Sans", sans-serif;
 }
 
-body { background: var(--paper); }
+@media screen {
+  body { background: var(--paper); }
+}
 
 .manual {
   --background: var(--paper);

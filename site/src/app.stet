@@ -8,6 +8,7 @@ import ./views/frame_picker { FramePicker }
 import ./views/question { QuestionDialog }
 import ./views/roll { CuttingLayout }
 import ./views/shortage { Shortage }
+import ./views/ticket { Ticket }
 import ./views/toolbar { Toolbar }
 import ./views/verdict { Verdict }
 import ./workshop
@@ -44,10 +45,11 @@ view Page() {
       <Step number={3} title="Try a finish"><FinishPicker/></Step>
     </aside>
     <main>
+      <Ticket class="ticket"/>
       <Shortage/>
       <div class="plate"><ExplodedChair/><FinishedChair/></div>
       <CuttingLayout/>
-      <CuttingList/>
+      <div class="appendix"><CuttingList/></div>
     </main>
     <QuestionDialog/>
   </div>

@@ -178,3 +178,15 @@ test "a short cloth is marked on the roll, and each suggestion makes it enough" 
   expect tab.texts(css(".stamp")) == ["Enough cloth"]
   expect tab.count(css(".shortage, .missing")) == 0
 }
+
+test "the page fits a phone, a tablet and a small laptop" {
+  set_time_limit(120s)
+  tab = open_tab("/")
+  tab.click("Plain cloth behind")
+  tab.click("Settee")
+  for width in [360, 768, 1100] {
+    tab.resize(width, 800)
+    expect not tab.overflows_horizontally(css("html"))
+    expect not tab.overflows_horizontally(css(".answer"))
+  }
+}

@@ -1,11 +1,11 @@
 .roll { display: block; width: 100%; font-family: var(--font-label); text-anchor: middle; }
 rect, path { vector-effect: non-scaling-stroke; }
 
-.cloth { fill-opacity: 0.28; stroke: var(--ink-faint); stroke-width: 0.75; }
+.cloth { fill-opacity: 0.22; stroke: var(--ink-faint); stroke-width: 0.75; }
 .cut { stroke: var(--ink); stroke-width: 1.1; }
-.seam { fill: #fffcf4; fill-opacity: 0.18; stroke: var(--ink); stroke-width: 0.4; stroke-dasharray: 2 2; }
+.seam { fill: #fffcf4; fill-opacity: 0.26; stroke: var(--ink); stroke-width: 0.4; stroke-dasharray: 2 2; }
 .lit .seam { fill: var(--marker); fill-opacity: 0.85; cursor: pointer; }
-.missing { fill: #f0b3a5; fill-opacity: 0.72; stroke: var(--red); stroke-width: 2; stroke-dasharray: 6 3; pointer-events: none; }
+.missing { fill: #f0b3a5; fill-opacity: 0.62; stroke: var(--red); stroke-width: 2; stroke-dasharray: 6 3; pointer-events: none; }
 
 .tag { pointer-events: none; }
 .tag path { fill: var(--paper-bright); stroke: var(--ink); stroke-width: 0.8; }
@@ -14,5 +14,26 @@ rect, path { vector-effect: non-scaling-stroke; }
 
 .dimension path { stroke: var(--red); stroke-width: 1.2; }
 .dimension text { fill: var(--red); font-size: 1.2em; font-weight: 700; }
+.cloth-end { fill: var(--red); font-weight: 700; }
 .tape path { stroke: var(--ink-faint); stroke-width: 0.75; }
 .tape text { fill: var(--ink-faint); font-size: 0.9em; }
+
+/* The zoom buttons sit beside the caption, where they don't cover the tape. */
+figure { position: relative; }
+figure :global(.zoomable) { position: static; }
+figure :global(.zoomable-buttons) { inset: auto 0 0 auto; }
+figure :global(.zoomable-buttons button) { border: 1px solid var(--hairline); background: var(--paper-bright); }
+figcaption { min-height: 2.3rem; padding-right: 8rem; }
+
+/* A whole roll is too small to read on a phone, so there it's swiped along instead of zoomed. */
+@media screen and (max-width: 700px) {
+  .table-top { overflow-x: auto; }
+  figure :global(.zoomable) { width: 52rem; max-width: none; pointer-events: none; }
+  figure :global(.zoomable-buttons) { display: none; }
+  figcaption { padding: 0; }
+}
+
+@media print {
+  figure :global(.zoomable-buttons) { display: none; }
+  figcaption { padding: 0; }
+}

@@ -39,33 +39,45 @@ view Roll(weave: Int, label: Str, layout: Layout, brought: Int) {
   width = Int(layout.cloth.width)
 
   // A long remnant runs off the edge of the figure, so that the panels stay large enough to read.
-  shown = max(max(layout.length, min(brought, layout.length * 5 / 4)), 5 * width)
+  shown = max(max(layout.length, min(brought, layout.length * 5 / 4)), 9 * width / 2)
   on_show = min(brought, shown * 11 / 10)
 
   // Lettering is measured in this, so it's the same size however long the roll is.
   em = shown / 80
 
-  <Zoomable label={label}>
-    <svg
-      class="roll"
-      viewBox="{-em} {-width - 3 * em} {shown + 2 * em} {width + 6 * em}"
-      font-size={em}
-      role="img"
-      aria-label="{label}, {meters(layout.length)} long"
-    >
-      <defs><Weave number={weave} cloth={layout.cloth}/></defs>
-      <g transform="rotate(-90)" fill="url(#weave-{weave})">
-        <rect class="cloth" width={width} height={on_show}/>
-        for i, cut in layout.cuts key i { <CutPiece cut={cut}/> }
+  <div class="table-top">
+    <Zoomable label={label}>
+      <svg
+        class="roll"
+        viewBox="{-em} {-width - 3 * em} {shown + 2 * em} {width + 7 * em}"
+        font-size={em}
+        role="img"
+        aria-label="{label}, {meters(layout.length)} long"
+      >
+        <defs><Weave number={weave} cloth={layout.cloth}/></defs>
+        <g transform="rotate(-90)" fill="url(#weave-{weave})">
+          <rect class="cloth" width={width} height={on_show}/>
+          for i, cut in layout.cuts key i { <CutPiece cut={cut}/> }
+          if layout.length > brought {
+            <rect class="missing" y={brought} width={width} height={layout.length - brought}/>
+          }
+        </g>
+        for i, cut in layout.cuts key i { <Tag cut={cut} em={em}/> }
+        <Dimension length={layout.length} y={-width - em} em={em}/>
         if layout.length > brought {
-          <rect class="missing" y={brought} width={width} height={layout.length - brought}/>
+          <text
+            class="cloth-end"
+            x={brought}
+            y={7 * em / 2}
+            text-anchor={if brought > shown / 2 { "end" } else { "start" }}
+          >
+            "The cloth ends at {meters(brought)}"
+          </text>
         }
-      </g>
-      for i, cut in layout.cuts key i { <Tag cut={cut} em={em}/> }
-      <Dimension length={layout.length} y={-width - em} em={em}/>
-      <Tape length={shown} em={em}/>
-    </svg>
-  </Zoomable>
+        <Tape length={shown} em={em}/>
+      </svg>
+    </Zoomable>
+  </div>
 }
 
 view CutPiece(cut: Cut) {
@@ -86,7 +98,7 @@ view Outline(area: Area, inset: Int, ...rect) {
 }
 
 view Tag(cut: Cut, em: Int) {
-  (along, across) = tag_place(cut)
+  (along, across) = tag_place(cut, em)
   narrowest = min(cut.area.end - cut.area.start, cut.area.far - cut.area.near)
   radius = (narrowest * 2 / 5).clamp(em * 6 / 10, em * 9 / 10)
 
@@ -99,11 +111,19 @@ view Tag(cut: Cut, em: Int) {
   </g>
 }
 
-// Piping strips lie closer together than their tags are wide, so those tags are staggered.
-fn tag_place(cut: Cut) -> (Int, Int) {
-  (along, across) = (cut.area.end - cut.area.start, cut.area.far - cut.area.near)
-  tenths = if min(along, across) < 60 { 1 + cut.piece.twin % 5 * 2 } else { 5 }
-  (cut.area.start + along * tenths / 10, cut.area.near + across * tenths / 10)
+// Narrow pieces lie closer together than their tags are wide, so those tags are staggered.
+fn tag_place(cut: Cut, em: Int) -> (Int, Int) {
+  area = cut.area
+  (along, across) = (area.end - area.start, area.far - area.near)
+  if along < 2 * em and across > 5 * em {
+    return (area.start + along / 2, area.near + across * (1 + area.start / along % 3) / 4)
+  }
+
+  if across < em and along > 5 * em {
+    return (area.start + along * (1 + area.near / across % 4) / 5, area.near + across / 2)
+  }
+
+  (area.start + along / 2, area.near + across / 2)
 }
 
 view Dimension(length: Int, y: Int, em: Int) {

@@ -30,6 +30,14 @@ pub view Toolbar() {
     >
       <Icon name={icons.eraser}/>
     </button>
+    <button
+      class="ghost icon"
+      aria-label="Print"
+      data-tip="Print the cutting sheet"
+      on.click={Window.print()}
+    >
+      <Icon name={icons.printer}/>
+    </button>
     <tooltips.Tooltips/>
   </div>
 }

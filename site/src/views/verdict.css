@@ -1,4 +1,4 @@
-.verdict { --tone: var(--green); display: flex; align-items: center; gap: 2rem; }
+.verdict { --tone: var(--green); display: flex; align-items: center; gap: 2vw; }
 .verdict.short { --tone: var(--red); }
 
 .stamp {
@@ -12,15 +12,22 @@
   rotate: -2deg;
 }
 
-dl { display: flex; gap: 2rem; margin: 0; }
-dt { color: var(--ink-faint); }
+dl { display: flex; gap: 2vw; margin: 0; }
+dt { color: var(--ink-faint); white-space: nowrap; }
 dd { margin: 0; font-size: 1.6rem; line-height: 1.15; white-space: nowrap; }
 dl > :nth-child(3) dd { color: var(--tone); font-weight: 700; }
 
-@media (max-width: 700px) {
+@media (max-width: 1340px) {
+  .verdict, dl { gap: 1.2vw; }
+  .stamp { width: min-content; padding: 0.2rem 0.5rem; font-size: 0.8rem; }
+  dt.caps { letter-spacing: 0.03em; }
+  dd { font-size: 1.4rem; }
+}
+
+@media screen and (max-width: 700px) {
   .verdict { gap: 0.7rem; }
   .stamp { width: min-content; padding: 0.2rem 0.3rem; font-size: 0.65rem; }
   dl { flex: 1; justify-content: space-between; align-items: end; gap: 0.5rem; }
-  dt.caps { font-size: 0.55rem; letter-spacing: 0.02em; }
-  dd { font-size: 1.05rem; }
+  dt.caps { font-size: 0.55rem; letter-spacing: 0.02em; white-space: normal; }
+  dd { font-size: 1rem; }
 }

@@ -1,0 +1,26 @@
+// The job in words, which stands in for the controls on a printout.
+import ../rules/choice { Topic }
+import ../rules/cloth { Cloth, Sample }
+import ../rules/units { cm }
+import ../words
+import ../workshop
+
+pub view Ticket(...p) {
+  job = workshop.job
+  finish = Topic.all.map(topic => words.label(topic.chosen_in(job.finish)))
+
+  <p ...><b>"{job.frame.label}. "</b>"{describe(job.cloth)}. {finish.join(". ")}."</p>
+}
+
+fn describe(cloth: Cloth) -> Text {
+  var text = "{cloth.pattern.label} cloth, {cm(cloth.width)} wide"
+  if cloth.step_across() > 1 { text += ", repeating every {cm(cloth.repeat_across)} across" }
+  if cloth.step_along() > 1 { text += " and {cm(cloth.repeat_along)} along" }
+  if cloth.has_nap { text += ", with a nap" }
+  text
+}
+
+expect describe(Sample.ticking.cloth(1000))
+  == "Stripe cloth, 137 cm wide, repeating every 9.5 cm across"
+
+expect describe(Sample.damask.cloth(1000)).ends_with("46.5 cm across and 64 cm along, with a nap")

@@ -1,0 +1,1 @@
+.toolbar { display: flex; justify-content: end; }
