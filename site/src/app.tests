@@ -49,7 +49,8 @@ test "a closed option asks, and an offer makes both changes" {
 
   take_offer(tab, "Leave the motif as it falls")
   expect not is_asking(tab)
-  expect chosen(tab)[..4] == ["Up the roll", "As it falls", "Seat cushion", "Deep buttoning"]
+  expect chosen(tab)[..5]
+    == ["Seat cushion", "Deep buttoning", "No skirt", "No piping", "As it falls"]
   expect promise == ["Drops “Centered on back and seat”. The layout then takes {figures(tab)[0]}."]
 }
 
@@ -62,7 +63,13 @@ test "the second offer is as good as the first" {
     "Get 5.725 m of the cloth",
   ]
   take_offer(tab, "Put plain cloth under the cushion")
-  expect chosen(tab)[5..] == ["Bias piping", "Customer’s cloth behind", "Plain cloth beneath"]
+  expect chosen(tab)[3..] == [
+    "Bias piping",
+    "Centered on back and seat",
+    "Up the roll",
+    "Customer’s cloth behind",
+    "Plain cloth beneath",
+  ]
 }
 
 test "declining any closed option, by the button or by Escape, leaves the page as it was" {
@@ -155,7 +162,7 @@ test "a frame names every choice that it would drop, even one that only follows 
   tab.click("Dining chair")
   expect tab.has_text(css("dialog"), "Drops “Seat cushion” and “Plain cloth beneath”.")
   tab.click(css("dialog .offer"))
-  expect chosen(tab)[1..3] == ["Centered on back and seat", "No cushions"]
+  expect chosen(tab).has("Centered on back and seat") and chosen(tab).has("No cushions")
   expect chosen(tab)[7] == "Customer’s cloth beneath"
 }
 

@@ -51,11 +51,7 @@ fn part_seen_at(spot: Spot, patches: [Patch]) -> Part? {
 
 fn target_on(part: Part, shapes: [Shape], patches: [Patch]) -> Spot {
   spots = patches.filter(patch => patch.part == part).flat_map(patch => patch.inner_spots())
-
-  // Of two that show equally well, the nearer is better, and it's painted later.
-  if spots.reversed().max_by(spot => showing_round(spot, part, patches)) is some(best) {
-    return best
-  }
+  if spots.max_by(spot => clarity(spot, part, patches)) is some(best) { return best }
 
   // Piping and buttons have no facets.
   trimming = shapes.first_where(shape => shape.part == part) else panic("every panel is drawn")
@@ -68,10 +64,12 @@ fn Patch.inner_spots(self) -> List<Spot> {
   @corners.map(it => Spot((center.x + it.x) / 2.0, (center.y + it.y) / 2.0)) + [center]
 }
 
-// How much of the part shows round this spot, where 0 means that the spot itself is hidden.
-fn showing_round(spot: Spot, part: Part, patches: [Patch]) -> Int {
+// It's highest well inside the part with blank paper nearby, and 0 where the part is hidden.
+fn clarity(spot: Spot, part: Part, patches: [Patch]) -> Int {
   if part_seen_at(spot, patches) != part { return 0 }
-  1 + (ring(spot, 35.0, 6) + ring(spot, 90.0, 4)).count(it => part_seen_at(it, patches) == part)
+  inside =
+    (ring(spot, 35.0, 6) + ring(spot, 90.0, 4)).count(it => part_seen_at(it, patches) == part)
+  1 + 2 * inside + ring(spot, 240.0, 6).count(it => is_blank(it, patches))
 }
 
 fn ring(center: Spot, radius: F64, count: Size) -> List<Spot> {

@@ -2,12 +2,12 @@
 import ./finish { Back, Cushions, Finish, Motif, Piping, Run, Skirt, Source }
 
 pub table Topic | label: Str {
-  run           | "Run of the cloth"
-  motif         | "Motif"
   cushions      | "Cushions"
   back          | "Buttoning"
   skirt         | "Skirt"
   piping        | "Piping"
+  motif         | "Motif"
+  run           | "Run of the cloth"
   outside_back  | "Outside back"
   platform      | "Under the cushion"
 }

@@ -17,11 +17,11 @@ fn ruled_out(
 test "each cloth closes off its own options" {
   expect ruled_out(:club, :rosette) == []
   expect ruled_out(:club, :tulip) == [:run(:sideways), :run(:either)]
-  expect ruled_out(:club, :ticking) == [:run(:sideways), :run(:either), :back(:buttoned)]
-  expect ruled_out(:club, :damask) == [:run(:sideways), :run(:either), :skirt(:box_pleat)]
+  expect ruled_out(:club, :ticking) == [:back(:buttoned), :run(:sideways), :run(:either)]
+  expect ruled_out(:club, :damask) == [:skirt(:box_pleat), :run(:sideways), :run(:either)]
   expect ruled_out(:club, :linen) == [:motif(:centered), :motif(:everywhere)]
   expect ruled_out(:club, :velvet)
-    == [:run(:sideways), :run(:either), :motif(:centered), :motif(:everywhere), :skirt(:box_pleat)]
+    == [:skirt(:box_pleat), :motif(:centered), :motif(:everywhere), :run(:sideways), :run(:either)]
 }
 
 test "each frame closes off its own options" {
@@ -33,7 +33,7 @@ test "each frame closes off its own options" {
 
 test "choices close off other choices" {
   expect ruled_out(:club, :rosette, Finish { cushions: :seat, back: :buttoned })
-    == [:motif(:centered), :motif(:everywhere), :cushions(:seat_and_back)]
+    == [:cushions(:seat_and_back), :motif(:centered), :motif(:everywhere)]
   expect ruled_out(:club, :rosette, Finish { cushions: :seat, platform: :plain })
     == [:cushions(:tight)]
 }

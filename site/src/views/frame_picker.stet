@@ -24,13 +24,13 @@ view FrameTile(frame: Frame) {
     on.click={workshop.request(:frame(frame))}
   >
     <Sketch frame={frame}/>
-    <span>{frame.label}</span>
+    <span>{frame.label.cut(' ').0}</span>
     <small id="takes-{frame.name}">
       if is_sound(@next) {
         needed = length_needed(@next)
         <span class.too-long={needed > @next.cloth.length}>{meters(needed)}</span>
       } else {
-        <i>"other finish"</i>
+        <i>"asks first"</i>
       }
     </small>
   </button>

@@ -21,6 +21,7 @@ pub view QuestionDialog() {
       <p id="question-reason">
         {words.explain(question.obstacle, question.wanted.applied_to(workshop.job))}
       </p>
+      <p class="caps">"Go ahead, and also"</p>
       for i, offer in question.offers key i {
         <Offer
           changes={offer}

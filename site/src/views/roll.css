@@ -20,14 +20,14 @@ rect, path { vector-effect: non-scaling-stroke; }
 
 /* The zoom buttons sit beside the caption, where they don't cover the tape. */
 figure { position: relative; }
-figure :global(.zoomable) { position: static; }
+.table-top, figure :global(.zoomable) { position: static; }
 figure :global(.zoomable-buttons) { inset: auto 0 0 auto; }
 figure :global(.zoomable-buttons button) { border: 1px solid var(--hairline); background: var(--paper-bright); }
 figcaption { min-height: 2.3rem; padding-right: 8rem; }
 
 /* A whole roll is too small to read on a phone, so there it's swiped along instead of zoomed. */
 @media screen and (max-width: 700px) {
-  .table-top { overflow-x: auto; }
+  .table-top { position: relative; overflow-x: auto; }
   figure :global(.zoomable) { width: 52rem; max-width: none; pointer-events: none; }
   figure :global(.zoomable-buttons) { display: none; }
   figcaption { padding: 0; }
