@@ -139,12 +139,18 @@ fn Layout.slide(self, piece: Piece, heading: Heading, edge: Int) -> Cut {
 
   near = piece.line_up_across(@cloth, heading, edge)
   far = near + piece.cut_across(heading)
+  lane = @cuts.filter_map(cut => if cut.area.near < far and near < cut.area.far {
+    some(cut.area)
+  } else {
+    none
+  })
+
   var clear_from = 0
   loop {
     start = piece.line_up_along(@cloth, heading, clear_from)
     area = Area { start, end: start + piece.cut_along(heading), near, far }
-    in_the_way = @cuts.last_where(other => other.area.overlaps(area))
+    in_the_way = lane.last_where(other => other.start < area.end and start < other.end)
       else return Cut { piece, heading, area }
-    clear_from = in_the_way.area.end
+    clear_from = in_the_way.end
   }
 }

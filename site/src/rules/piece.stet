@@ -28,10 +28,6 @@ pub data Piece {
 // `far` from the near selvedge.
 pub data Area { start: Int, end: Int, near: Int, far: Int }
 
-pub fn Area.overlaps(self, other: Area) -> Bool {
-  @near < other.far and other.near < @far and @start < other.end and other.start < @end
-}
-
 pub fn Piece.cut_across(self, heading: Heading) -> Int {
   2 * seam_allowance + (if heading == :upright { @width } else { @height })
 }
