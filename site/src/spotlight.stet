@@ -19,9 +19,10 @@ pub fn toggle_pin(part: Part?) {
 
 pub fn is_on(part: Part?) -> Bool { @panel is some(lit) and part == lit.part }
 
-// Something in a drawing that belongs to a panel.
+// Something in a drawing that belongs to a panel. The cutting list has buttons for the keyboard.
 pub view Lightable(part: Part?, children: view(), ...g) {
   <g
+    role="presentation"
     class.lit={is_on(part)}
     on.pointerenter={point_at(part)}
     on.pointerleave={point_at(none)}

@@ -25,6 +25,9 @@ pub fn Bench.request(edit self, wanted: Change) {
   claim @job == if @question is none { wanted.applied_to(old @job) } else { old @job }
   claim if @question is some(question) { question.wanted == wanted }
 
+  // A new frame or cloth is only questioned if it conflicts.
+  claim if wanted.topic() is none { (@question is none) == is_sound(wanted.applied_to(old @job)) }
+
   // No earlier choice is dropped without asking.
   claim every topic: Topic {
     wanted.topic() == topic or topic.chosen_in(@job.finish) == topic.chosen_in(old @job.finish)

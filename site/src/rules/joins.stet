@@ -45,3 +45,15 @@ fn full_width(panel_width: Int, cloth: Cloth) -> Int {
 
   widest
 }
+
+test "at every repeat, each piece of a joined panel has a place on the roll where it matches" {
+  (width, panel_width) = (each(750, 751, 1370, 1399), each(1400, 1915, 4800))
+  for repeat_across in 10..=720 {
+    narrow = Cloth { look: :tulip, width, length: 1000, pattern: :upright, repeat_across }
+    pieces = divide(Piece { number: 1, width: panel_width, height: 500 }, 250, narrow)
+    expect pieces.all(it => it.can_be_cut_from(narrow))
+
+    // Each one is tagged with a letter.
+    expect pieces.size <= 26
+  }
+}

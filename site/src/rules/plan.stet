@@ -14,6 +14,7 @@ pub data Plan { panels: List<Panel>, own: Layout, plain: Layout }
 
 pub fn plan_for(job: Job) -> Plan {
   claim result.own.cloth == job.cloth
+  claim result.own.length == length_needed(job)
 
   Plan {
     panels: panels_for(job),
