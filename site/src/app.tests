@@ -197,3 +197,10 @@ test "the page fits a phone, a tablet and a small laptop" {
     expect not tab.overflows_horizontally(css(".answer"))
   }
 }
+
+test "an offer that would leave the cloth short says by how much" {
+  tab = open_tab("/")
+  enter(tab, "Length", "4")
+  tab.click("Linen")
+  expect tab.has_text(css("dialog"), "takes 4.87 m, which is 0.87 m more than there is.")
+}

@@ -116,3 +116,21 @@ test "a panel that's pointed at lights up everywhere, and a click keeps it lit" 
   tab.click("No cushions")
   expect tab.count(css(".lit")) == 0
 }
+
+test "the inside back is drawn over a tulip, under its own tag, and on the chair" {
+  tab = open_tab("/")
+
+  // A tulip is in the middle of this tile, so there's one at 70 cm across and 21 + 42 cm along.
+  expect rectangle(tab, "#weave-0") == Drawn { x: 525, y: 0, width: 350, height: 420 }
+  expect outlines(tab, "cut")[0] == Drawn { x: 315, y: 105, width: 770, height: 1030 }
+  expect tab.texts(css(".tag[transform^='translate(620 -700)']")) == ["1"]
+  expect tab.count(css("#finished [transform$='translate(-700 -630)'][fill='url(#weave-0)']")) > 0
+}
+
+test "the finished chair shows plain cloth only where it's used" {
+  tab = open_tab("/")
+  plain = css("#finished [fill='url(#weave-1)']")
+  expect tab.count(plain) == 0
+  tab.click("Plain cloth beneath")
+  expect tab.count(plain) == 1
+}
