@@ -69,8 +69,8 @@ pub fn wing(build: Build, side: Side) -> List<Shape> {
   border = if side == :near { band(inner, outer) } else { band(outer, inner) }
   outward: List<Shape> = [
     Shape { ..wing_face(build, inner, side.right().times(-1.0)), part: :inside_wing },
-    Shape { part: :wing_border, facets: border, cords: [inner, outer] },
-    Shape { ..wing_face(build, outer, side.right()), part: :outside_wing },
+    Shape { part: :wing_border, facets: border, cords: [outer] },
+    Shape { ..wing_face(build, outer, side.right()), part: :outside_wing, cords: [outer] },
   ]
 
   pulled = List.filled_by(3, i => {
@@ -83,5 +83,5 @@ pub fn wing(build: Build, side: Side) -> List<Shape> {
 
 fn wing_face(build: Build, edge: List<Vector>, right: Vector) -> Shape {
   heel = Vector(edge[0].x, build.arm_y - 10.0, lean(build.arm_y))
-  Shape { part: none, facets: [flat(edge + [heel], right, downward)], cords: [edge] }
+  Shape { part: none, facets: [flat(edge + [heel], right, downward)] }
 }

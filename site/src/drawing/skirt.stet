@@ -22,7 +22,7 @@ pub fn panel(build: Build, skirt: Skirt, edge: Edge) -> Shape {
   top = right.minus(left)
 
   Shape {
-    ..plain,
+    facets: plain.facets,
     part: if edge is :front | :rear { :front_skirt } else { :side_skirt },
     twin: Int(edge) / 2,
     pull: plain.facets[0].outward().times(360.0).plus(Vector(0.0, -150.0, 0.0)),
