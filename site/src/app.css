@@ -48,7 +48,7 @@ main { display: grid; grid-template-columns: minmax(0, 1fr); align-content: star
   .manual { --paper: white; print-color-adjust: exact; }
   header { background: none; color: var(--ink); }
   header p { color: var(--red); }
-  header, .answer, main { padding-inline: 0; }
+  header, .answer, main { padding-inline: 0.8rem; }
   aside, .tools { display: none; }
   main, .ticket { display: block; }
   main > :global(*) { margin-bottom: 1rem; }

@@ -122,6 +122,7 @@ test "the inside back is drawn over a tulip, under its own tag, and on the chair
 
   // A tulip is in the middle of this tile, so there's one at 70 cm across and 21 + 42 cm along.
   expect rectangle(tab, "#weave-0") == Drawn { x: 525, y: 0, width: 350, height: 420 }
+  expect tab.has_text(css("#own-roll figcaption"), "zero 21 cm before a motif’s center")
   expect outlines(tab, "cut")[0] == Drawn { x: 315, y: 105, width: 770, height: 1030 }
   expect tab.texts(css(".tag[transform^='translate(620 -700)']")) == ["1"]
   expect tab.count(css("#finished [transform$='translate(-700 -630)'][fill='url(#weave-0)']")) > 0

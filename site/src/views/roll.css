@@ -23,7 +23,7 @@ figure { position: relative; }
 .table-top, figure :global(.zoomable) { position: static; }
 figure :global(.zoomable-buttons) { inset: auto 0 0 auto; }
 figure :global(.zoomable-buttons button) { border: 1px solid var(--hairline); background: var(--paper-bright); }
-figcaption { min-height: 2.3rem; padding-right: 8rem; }
+figcaption { min-height: 2.3rem; margin-top: 0.3rem; padding-right: 8rem; }
 
 /* A whole roll is too small to read on a phone, so there it's swiped along instead of zoomed. */
 @media screen and (max-width: 700px) {

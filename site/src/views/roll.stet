@@ -20,6 +20,9 @@ pub view CuttingLayout() {
       <b class="caps">"Fig. 3"</b>
       "Cutting layout, on cloth {cm(workshop.job.cloth.width)} wide. Each tag points to its panel’s top. "
       "Cut on the solid line, and sew on the dashed one, {cm(seam_allowance)} inside."
+      if workshop.job.cloth.step_along() > 1 {
+        " Set the tape’s zero {cm(workshop.job.cloth.repeat_along / 2)} before a motif’s center."
+      }
       if workshop.job.cloth.has_nap { " The nap smooths from left to right." }
     </figcaption>
   </figure>

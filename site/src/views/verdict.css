@@ -18,7 +18,7 @@ dd { margin: 0; font-size: 1.6rem; line-height: 1.15; white-space: nowrap; }
 dl > :nth-child(3) dd { color: var(--tone); font-weight: 700; }
 
 @media (max-width: 1340px) {
-  .verdict, dl { gap: 1.2vw; }
+  .verdict, dl { gap: max(0.9rem, 1.2vw); }
   .stamp { width: min-content; padding: 0.2rem 0.5rem; font-size: 0.8rem; }
   dt.caps { letter-spacing: 0.03em; }
   dd { font-size: 1.4rem; }
