@@ -39,6 +39,12 @@ test "plain cloth takes its panels off the customer's roll" {
   expect not plan.own.cuts.any(cut => cut.piece.number is 2 | 4 | 11)
 }
 
+test "a plain panel is left upright if the piping then fits beside it" {
+  // As cut, the outside back is 77 cm wide and 97 cm high, and the piping's square is 58 cm.
+  finish = Finish { outside_back: :plain, piping: :contrast }
+  expect plan_for(job_of(:wing, :tulip, finish)).plain.length == 970
+}
+
 fn centered(finish: Finish) -> List<Int> {
   cuts = plan_for(job_of(:slipper, :tulip, finish)).own.cuts
   cuts.filter(cut => cut.piece.motif is not none).map(cut => cut.piece.number).sorted()
