@@ -58,6 +58,9 @@ spec fn is_on_a_motif(cut: Cut, cloth: Cloth) -> Bool {
     and (along - cloth.repeat_along / 2).floor_mod(cloth.step_along()) == 0
 }
 
+// How many seams it takes to make whole panels of the pieces.
+pub fn Layout.joins(self) -> Int { @cuts.count(cut => (cut.piece.section else 0) > 0) }
+
 // Tries the pieces in three orders and keeps the shortest layout. A shorter one may still exist.
 pub fn lay_out(cloth: Cloth, pieces: [Piece]) -> Layout {
   require pieces.all(piece => piece.can_be_cut_from(cloth))

@@ -1,5 +1,5 @@
 import ./cloth { Sample }
-import ./finish { Finish }
+import ./finish { Cushions, Finish, Piping }
 import ./frame { Frame }
 
 fn job_of(frame: Frame, sample: Sample, finish: Finish = Finish {}) -> Job {
@@ -43,6 +43,23 @@ test "a plain panel is left upright if the piping then fits beside it" {
   // As cut, the outside back is 77 cm wide and 97 cm high, and the piping's square is 58 cm.
   finish = Finish { outside_back: :plain, piping: :contrast }
   expect plan_for(job_of(:wing, :tulip, finish)).plain.length == 970
+}
+
+test "the plain roll never takes more than its pieces would if they all lay one way" {
+  finish = Finish {
+    cushions: each(Cushions.all),
+    piping: each(Piping.unpiped, Piping.contrast),
+    outside_back: each(Source.all),
+    platform: each(Source.all),
+  }
+
+  plain = plan_for(job_of(each(Frame.all), :linen, finish)).plain
+  expect plain.joins() == 0
+  for heading in Heading.all {
+    pieces = plain.cuts.map(cut => Piece { ..cut.piece, heading })
+    if not pieces.all(piece => piece.can_be_cut_from(plain_cloth)) { continue }
+    expect plain.length <= lay_out(plain_cloth, pieces).length
+  }
 }
 
 fn centered(finish: Finish) -> List<Int> {
