@@ -23,6 +23,11 @@ It's written in Stet, whose pages are experimental, and it has only been tried i
 - A piece that asks for a motif at some point gets one there.
 - The layout has exactly the pieces that it was given, and its length is where the last one ends. The length that's quoted for a job is that of its layout.
 
+**Proved of "Whichever way fits"** (site/src/rules/turning.stet and plan.stet):
+
+- It never takes more of the customer's cloth than "Up the roll", than "Sideways" where that can be cut, or than turning the panels one by one. If it takes the same length as one of those, it has no more joins.
+- A nap, a stripe or an upright pattern closes it, and nothing else does, however short the cloth is.
+
 **Proved of the changes to a job** (site/src/rules/bench.stet):
 
 - A job never holds one of the conflicts that conflict.stet lists.
@@ -35,7 +40,8 @@ The proofs are about calls that return. That nothing panics or hangs is only tes
 **Only tested:**
 
 - The panels' sizes and the piping's yield, and that the pieces add up to every panel the chair needs, with the right ones centered and their joins matched.
-- That the list of conflicts is the right one, and when an option is closed for lack of length.
+- That the list of conflicts is the right one, and when the other options are closed for lack of length.
+- That the plain cloth's layout is no longer than with its panels whole and all one way.
 - That every closed option has a remedy, and that each remedy frees it. This is tried on generated jobs. That an offer leaves no conflict is also checked on every request.
 - All that the page draws and says, and saving and undoing. Page tests read the drawn rectangles back, and compare them with the quoted length, the cutting list and the exploded drawing's numbers.
 
@@ -44,10 +50,11 @@ The proofs are about calls that return. That nothing panics or hangs is only tes
 - **Where the pattern starts.** The layout expects a motif in the middle of the roll, half a repeat from the cut end. Enter the length from that point, and the width between the selvedges. Half-drop repeats aren't handled.
 - **Limits.** Cloth can be 75 to 320 cm wide, with repeats of up to 150 cm along and 72 cm across. Measurements are metric, in whole millimeters, and a quote is never rounded.
 - **The layout** cuts each panel as a rectangle, and puts it in the first gap that takes it. It keeps the best of three orders, which may not be the shortest possible. So once in a while a plainer finish comes out a little longer.
+- **"Whichever way fits"** takes the shortest of three layouts: with the panels turned one by one, all up the roll, and all sideways. Between two of equal length, it takes the one with fewer joins. So it may join a wide panel where that saves cloth, and "Sideways" is the way to avoid those seams.
 - **A panel that's wider than the cloth** is joined at both sides, never down the middle, and its pattern is always centered and matched.
 - **Too little cloth drops nothing.** The page says how much is missing and suggests ways to make do. Only an option that would make the shortage worse is closed, and leaving something off is never closed for length.
 - **Frames and cloths are never closed,** since they're what the customer brought. One that conflicts with the finish asks first.
-- **Plain cloth** is the workshop's own, 140 cm wide. It has its own layout and length.
+- **Plain cloth** is the workshop's own, 140 cm wide. It has its own layout and length, whatever the run. Its panels are never joined, and are turned one by one or all the same way, whichever is shortest.
 - The frames' measurements are typical ones, and not those of any real chair.
 
 ## The code

@@ -39,6 +39,7 @@ const jobs: List<Text> = [
   "Bias piping",
   "Settee|Seat and back cushions|Box pleats|Straight piping|Plain cloth behind",
   "Club chair|As it falls|Linen|Whichever way fits|Deep buttoning|Kick pleats",
+  "Settee|Rosette|Whichever way fits",
 ]
 
 test "the pieces that are drawn are apart, have seam allowance, and end at the quoted length" {

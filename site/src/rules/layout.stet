@@ -61,6 +61,10 @@ spec fn is_on_a_motif(cut: Cut, cloth: Cloth) -> Bool {
 // How many seams it takes to make whole panels of the pieces.
 pub fn Layout.joins(self) -> Int { @cuts.count(cut => (cut.piece.section else 0) > 0) }
 
+pub spec fn Layout.is_as_good_as(self, other: Layout) -> Bool {
+  @length <= other.length and (@length < other.length or @joins() <= other.joins())
+}
+
 // Tries the pieces in three orders and keeps the shortest layout. A shorter one may still exist.
 pub fn lay_out(cloth: Cloth, pieces: [Piece]) -> Layout {
   require pieces.all(piece => piece.can_be_cut_from(cloth))
@@ -73,8 +77,9 @@ pub fn lay_out(cloth: Cloth, pieces: [Piece]) -> Layout {
   shorter(shorter(by_area, by_height), by_width)
 }
 
-fn shorter(take a: Layout, take b: Layout) -> Layout {
-  if b.length < a.length { b } else { a }
+// Of two that are the same length, it's the one with fewer joins.
+pub fn shorter(take a: Layout, take b: Layout) -> Layout {
+  if (b.length, b.joins()) < (a.length, a.joins()) { b } else { a }
 }
 
 fn lay_in_order(cloth: Cloth, pieces: [Piece]) -> Layout {

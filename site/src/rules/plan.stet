@@ -1,9 +1,9 @@
 // Turns a job's panels into pieces, and lays them out on the two rolls.
 import ./cloth { Cloth }
-import ./finish { Motif, Source }
+import ./finish { Finish, Motif, Run, Source }
 import ./job { Job }
 import ./joins
-import ./layout { Cut, Layout, lay_out }
+import ./layout { Cut, Layout, lay_out, shorter }
 import ./panels { Panel, Part, panels_for, source_of }
 import ./piece { Heading, Piece, Point }
 
@@ -15,15 +15,49 @@ pub data Plan { panels: List<Panel>, own: Layout, plain: Layout }
 pub fn plan_for(job: Job) -> Plan {
   claim result.own.cloth == job.cloth
   claim result.own.length == length_needed(job)
+  claim identical(result.own, own_layout(job))
 
-  Plan {
-    panels: panels_for(job),
-    own: own_layout(job),
-    plain: lay_out(plain_cloth, pieces_from(:plain, job)),
-  }
+  Plan { panels: panels_for(job), own: own_layout(job), plain: plain_layout(job) }
 }
 
-fn own_layout(job: Job) -> Layout { lay_out(job.cloth, pieces_from(:own, job)) }
+// The way that suits one piece may spoil the roll for the next, and a wide panel may take less
+// joined than turned. So "whichever way fits" tries the other two runs as well.
+fn own_layout(job: Job) -> Layout {
+  claim result.is_as_good_as(lay_out_run(job))
+  claim if job.finish.run != :either { identical(result, lay_out_run(job)) }
+  claim if job.finish.run == :either { result.is_as_good_as(lay_out_run(with_run(job, :upright))) }
+  claim if job.finish.run == :either and can_run_sideways(job) {
+    result.is_as_good_as(lay_out_run(with_run(job, :sideways)))
+  }
+
+  as_chosen = lay_out_run(job)
+  if job.finish.run != :either { return as_chosen }
+
+  best = shorter(as_chosen, lay_out_run(with_run(job, :upright)))
+  if can_run_sideways(job) { shorter(best, lay_out_run(with_run(job, :sideways))) } else { best }
+}
+
+fn can_run_sideways(job: Job) -> Bool {
+  job.cloth.can_turn() and too_tall_panel(with_run(job, :sideways)) is none
+}
+
+fn lay_out_run(job: Job) -> Layout { lay_out(job.cloth, pieces_from(:own, job)) }
+
+fn with_run(job: Job, run: Run) -> Job { Job { ..job, finish: Finish { ..job.finish, run } } }
+
+// Plain panels may turn whatever the run is, so they're tried all one way too. They stay whole.
+fn plain_layout(job: Job) -> Layout {
+  pieces = pieces_from(:plain, job)
+  var best = lay_out(plain_cloth, pieces)
+  for heading in Heading.all {
+    one_way = pieces.map(piece => Piece { ..piece, heading })
+    if one_way.all(piece => piece.can_be_cut_from(plain_cloth)) {
+      best = shorter(best, lay_out(plain_cloth, one_way))
+    }
+  }
+
+  best
+}
 
 // There's no estimate anywhere. A length is only ever found by laying the job out.
 pub fn length_needed(job: Job) -> Int { own_layout(job).length }

@@ -13,7 +13,11 @@ fn widths_of(plan: Plan, number: Int) -> List<Int> {
 test "running the cloth sideways saves the seams on a wide back" {
   expect widths_of(plan_for(job_of(:settee, :linen)), 1) == [115, 1370, 115]
   expect widths_of(plan_for(job_of(:settee, :linen, Finish { run: :sideways })), 1) == [1600]
-  expect widths_of(plan_for(job_of(:settee, :linen, Finish { run: :either })), 1) == [1600]
+}
+
+test "whichever way fits joins a wide back where that saves cloth" {
+  plan = plan_for(job_of(:settee, :linen, Finish { run: :either }))
+  expect widths_of(plan, 1) == [115, 1370, 115]
 }
 
 test "a panel that's barely too wide doesn't get slivers at its sides" {
@@ -85,7 +89,15 @@ test "a tall back can't be run sideways on narrow cloth" {
 test "on any cloth, every panel is cut in full, as often as the chair needs it" (drawn: Job) {
   var job = copy drawn
   if not job.cloth.can_turn() or too_tall_panel(job) is not none { job.finish.run = :upright }
-  plan = plan_for(job)
+  expect_cut_in_full(plan_for(job))
+
+  // Few drawn cloths can turn, so each is also tried as one that can.
+  job.cloth.has_nap = false
+  if job.cloth.has_direction() { job.cloth.pattern = :all_over }
+  expect_cut_in_full(plan_for(with_run(job, :either)))
+}
+
+fn expect_cut_in_full(plan: Plan) {
   for panel in plan.panels {
     cuts = plan.cuts_of(panel.number)
     expect cuts.all(cut => cut.piece.height == panel.height and cut.piece.twin < panel.count)

@@ -7,15 +7,16 @@ import ./remedies { obstacle_to }
 
 pub proof fn turning_never_costs_cloth(job: Job) {
   require is_sound(job)
-
-  spec before = plan_for(job).own
-  spec after = plan_for(Change.choose(:run(:either)).applied_to(job)).own
-  claim after.length <= before.length
-  claim if after.length == before.length { after.joins() <= before.joins() }
+  claim if plan_for(job) returns before {
+    if plan_for(Change.choose(:run(:either)).applied_to(job)) returns after {
+      after.own.is_as_good_as(before.own)
+    }
+  }
 }
 
 pub proof fn only_a_nap_or_a_direction_closes_turning(job: Job) {
   require is_sound(job)
-  claim (obstacle_to(:run(:either), job) is not none)
-    == (job.cloth.has_nap or job.cloth.pattern is :stripe | :upright)
+  claim if obstacle_to(:run(:either), job) returns obstacle {
+    (obstacle is not none) == (job.cloth.has_nap or job.cloth.pattern is :stripe | :upright)
+  }
 }

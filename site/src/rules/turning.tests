@@ -1,7 +1,6 @@
 import ./cloth { Sample }
 import ./finish { Finish, Run }
 import ./frame { Frame }
-import ./layout { Layout }
 import ./plan { too_tall_panel }
 
 fn with_run(job: Job, run: Run) -> Job { Change.choose(:run(run)).applied_to(job) }
@@ -19,5 +18,44 @@ test "on any cloth that can turn, no run is shorter, or as short in fewer pieces
   for run in [Run.upright, Run.sideways] {
     if too_tall_panel(with_run(job, run)) is not none { continue }
     expect length_and_pieces(job, :either) <= length_and_pieces(job, run)
+  }
+}
+
+// The length and the number of pieces up the roll, sideways, and whichever way fits.
+fn in_linen(frame: Frame, finish: Finish) -> List<(Int, Int)> {
+  Run.all.map(run => length_and_pieces(Job { frame, cloth: Sample.linen.cloth(9000), finish }, run))
+}
+
+test "directions are mixed where that beats both of the other runs" {
+  expect in_linen(:dining, Finish {}) == [(1230, 8), (1140, 8), (1130, 8)]
+}
+
+test "of two layouts of equal length, the one with fewer joins is taken" {
+  buttoned = Finish { cushions: :seat, back: :buttoned }
+  expect in_linen(:settee, buttoned) == [(7015, 33), (7795, 17), (7015, 17)]
+
+  // Mixing directions takes 3540 here, so the tie is between the other two runs.
+  skirted = Finish { ..buttoned, skirt: :box_pleat, piping: :straight }
+  expect in_linen(:slipper, Finish { ..skirted, outside_back: :plain, platform: :plain })
+    == [(3510, 33), (3510, 25), (3510, 25)]
+}
+
+test "a back and a cushion that are joined to save cloth are centered, and match at the joins" {
+  finish = Finish { run: :either, motif: :centered, cushions: :seat }
+  plan = plan_for(Job { frame: :settee, cloth: Sample.rosette.cloth(9000), finish })
+
+  // The back and the cushion's two faces, each with the middle of the part that shows.
+  for (number, twin, right, down) in [(1, 0, 800, 400), (9, 0, 700, 310), (9, 1, 700, 310)] {
+    cuts = plan.sections_of(number, twin)
+    expect cuts.size == 3
+
+    // Measured from any of its pieces, that point is on a rosette. They're 200 apart, and there's
+    // one at 700 across the roll and 100 along it.
+    for i, cut in cuts {
+      to_the_left = cuts[..i].sum(it => it.piece.width)
+      expect cut.heading == :upright
+      expect (cut.area.near + 15 + right - to_the_left - 700) % 200 == 0
+      expect (cut.area.start + 15 + down - 100) % 200 == 0
+    }
   }
 }
