@@ -204,3 +204,15 @@ test "an offer that would leave the cloth short says by how much" {
   tab.click("Linen")
   expect tab.has_text(css("dialog"), "takes 4.87 m, which is 0.87 m more than there is.")
 }
+
+// Unlike `texts`, `screen` tells a no-break space from an ordinary one.
+test "no line in the question box can begin with the unit of a length" {
+  tab = open_tab("/")
+  tab.resize(1440, 900)
+  tab.click("Bias piping")
+  for start in [
+    "would take 5.725", "only 5.50", "takes 4.775", "takes 5.035", "Get 5.725", "takes 5.725",
+  ] {
+    expect tab.screen().contains("{start}\u{a0}m")
+  }
+}
