@@ -1,4 +1,4 @@
-import test_tabs { css, open_tab }
+import test_tabs { BrowserTab, css, open_tab }
 import ./helpers { chosen, closed, enter, figures, is_asking, notes, offers, take_offer }
 
 with test_tabs
@@ -214,5 +214,41 @@ test "no line in the question box can begin with the unit of a length" {
     "would take 5.725", "only 5.50", "takes 4.775", "takes 5.035", "Get 5.725", "takes 5.725",
   ] {
     expect tab.screen().contains("{start}\u{a0}m")
+  }
+}
+
+// Each number on the page that has an ordinary space before its unit.
+fn breakable_lengths(tab: BrowserTab) -> List<Text> {
+  screen = tab.screen()
+  parts = screen.split(' ').list()
+  var found = List<Text>()
+  for i in 1..parts.size {
+    (number, rest) = (parts[i - 1], parts[i])
+    unit = rest[..rest.bytes.skip(0, letters)]
+    if number.bytes.last() is some('0'..='9') and unit is "m" | "cm" | "mm" {
+      found.push("{number} {unit}")
+    }
+  }
+
+  found
+}
+
+const letters = ascii_set_where(c => c is 'a'..='z')
+
+test "every length on the page is kept with its unit" {
+  set_time_limit(120s)
+  tab = open_tab("/")
+
+  // These bring out the captions, the notes, a shortage, a refusal and a cloth that's too narrow.
+  for step in ["Rosette", "Piping in plain cloth"] { tab.click(step) }
+  enter(tab, "Usable width", "100")
+  enter(tab, "Length", "none")
+  expect tab.count(css(".shortage, .refusal, #plain-roll")) == 3
+  expect breakable_lengths(tab) == []
+
+  for option in closed(tab) {
+    tab.click(option)
+    expect is_asking(tab) and breakable_lengths(tab) == []
+    tab.press("escape")
   }
 }
