@@ -48,7 +48,7 @@ The proofs are about calls that return. That nothing panics or hangs is only tes
 ## What was decided
 
 - **Where the pattern starts.** The layout expects a motif in the middle of the roll, half a repeat from the cut end. Enter the length from that point, and the width between the selvedges. Half-drop repeats aren't handled.
-- **Limits.** Cloth can be 75 to 320 cm wide, with repeats of up to 150 cm along and 72 cm across. Measurements are metric, in whole millimeters, and a quote is never rounded.
+- **Limits.** Cloth can be 75 to 320 cm wide, with repeats of up to 150 cm along and 72 cm across. Measurements are metric, in whole millimeters, and a quote is never rounded. A number stays on the same line as its unit.
 - **The layout** cuts each panel as a rectangle, and puts it in the first gap that takes it. It keeps the best of three orders, which may not be the shortest possible. So once in a while a plainer finish comes out a little longer.
 - **"Whichever way fits"** takes the shortest of three layouts: with the panels turned one by one, all up the roll, and all sideways. Between two of equal length, it takes the one with fewer joins. So it may join a wide panel where that saves cloth, and "Sideways" is the way to avoid those seams.
 - **A panel that's wider than the cloth** is joined at both sides, never down the middle, and its pattern is always centered and matched.

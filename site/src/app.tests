@@ -121,7 +121,7 @@ test "a cloth that's a millimeter short isn't enough, and no choice is dropped f
 test "an entry that isn't a measurement is refused, and says why" {
   tab = open_tab("/")
   enter(tab, "Usable width", each("", "wide", "-140", "74.9", "1400", "140.25"))
-  expect tab.has_text(css(".refusal"), "Give 75 to 320 cm")
+  expect tab.has_text(css(".refusal"), "Give 75 to 320\u{a0}cm")
   expect tab.value("Usable width") == "140" and figures(tab)[0] == "5.195 m"
   tab.click("Ticking")
   expect tab.count(css(".refusal")) == 0
@@ -202,7 +202,7 @@ test "an offer that would leave the cloth short says by how much" {
   tab = open_tab("/")
   enter(tab, "Length", "4")
   tab.click("Linen")
-  expect tab.has_text(css("dialog"), "takes 4.87 m, which is 0.87 m more than there is.")
+  expect tab.has_text(css("dialog"), "takes 4.87\u{a0}m, which is 0.87\u{a0}m more than there is.")
 }
 
 // Unlike `texts`, `screen` tells a no-break space from an ordinary one.

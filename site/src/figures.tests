@@ -1,7 +1,7 @@
 // Reads the drawings and the cutting list back from the page, and holds them to the rules.
 import test_tabs { BrowserTab, css, open_tab }
 import ./helpers { enter, figures, is_asking }
-import ./rules/units { in_cm, meters }
+import ./rules/units { in_cm, in_meters }
 
 with test_tabs
 
@@ -46,7 +46,7 @@ test "the pieces that are drawn are apart, have seam allowance, and end at the q
   set_time_limit(120s)
   tab = open_job(each(jobs))
   (cuts, seams) = (outlines(tab, "cut"), outlines(tab, "seam"))
-  expect figures(tab)[0] == meters(cuts.map(cut => cut.y + cut.height).max() else 0)
+  expect figures(tab)[0] == "{in_meters(cuts.map(cut => cut.y + cut.height).max() else 0)} m"
   expect tab.texts(css("#own-roll .dimension")) == [figures(tab)[0]]
 
   for i, a in cuts {
@@ -79,6 +79,7 @@ test "the cutting list gives each drawn piece's tag, size and place" {
 }
 
 test "the exploded drawing has the same numbers as the layouts" {
+  set_time_limit(120s)
   tab = open_job(each(jobs))
   tags = tab.texts(css(".tag")).map(tag => tag.to_int() else tag[..tag.size - 1].to_int() else 0)
   balloons = tab.texts(css(".balloon")).map(it => it.to_int() else -1)
@@ -123,7 +124,7 @@ test "the inside back is drawn over a tulip, under its own tag, and on the chair
 
   // A tulip is in the middle of this tile, so there's one at 70 cm across and 21 + 42 cm along.
   expect rectangle(tab, "#weave-0") == Drawn { x: 525, y: 0, width: 350, height: 420 }
-  expect tab.has_text(css("#own-roll figcaption"), "zero 21 cm before a motif’s center")
+  expect tab.has_text(css("#own-roll figcaption"), "zero 21\u{a0}cm before a motif’s center")
   expect outlines(tab, "cut")[0] == Drawn { x: 315, y: 105, width: 770, height: 1030 }
   expect tab.texts(css(".tag[transform^='translate(620 -700)']")) == ["1"]
   expect tab.count(css("#finished [transform$='translate(-700 -630)'][fill='url(#weave-0)']")) > 0

@@ -92,4 +92,4 @@ fn reason(conflict: Conflict, job: Job) -> Text {
 expect instructions([:frame(:club)]) == "Change to the club chair"
 
 expect instructions([:choose(:skirt(:bare)), :nap(false), :length(6100)])
-  == "Leave off the skirt, use a cloth with no nap and get 6.10 m of the cloth"
+  == "Leave off the skirt, use a cloth with no nap and get 6.10\u{a0}m of the cloth"

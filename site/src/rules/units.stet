@@ -19,27 +19,31 @@ pub fn in_meters(mm: Int) -> Text {
   "{mm / 1000}.{decimals}"
 }
 
-pub fn cm(mm: Int) -> Text { "{in_cm(mm)} cm" }
+// A no-break space keeps the two on one line.
+pub fn with_unit(number: Str, unit: Str) -> Text { "{number}\u{a0}{unit}" }
 
-pub fn meters(mm: Int) -> Text { "{in_meters(mm)} m" }
+pub fn cm(mm: Int) -> Text { with_unit(in_cm(mm), "cm") }
+
+pub fn meters(mm: Int) -> Text { with_unit(in_meters(mm), "m") }
 
 pub fn read_cm(entry: Str) -> Int? { Centimeters.read(number_in(entry, "cm"))?.units }
 
 pub fn read_meters(entry: Str) -> Int? { Meters.read(number_in(entry, "m"))?.units }
 
-// People may type the unit too, or a decimal comma.
+// People may type the unit too, or a decimal comma, or paste a length that the page quoted.
 fn number_in(entry: Str, unit: Str) -> Text {
-  trimmed = entry.trim()
+  spaced = entry.replace("\u{a0}", " ")
+  trimmed = spaced.trim()
   (trimmed.strip_suffix(unit) else trimmed).trim().replace(",", ".")
 }
 
 expect read_cm(" 68,5") == 685 and read_meters("6") == 6000
 expect read_cm("68.55") is none and read_meters("600 cm") is none and read_meters("") is none
-expect cm(1370) == "137 cm"
-expect cm(685) == "68.5 cm"
-expect meters(0) == "0.00 m"
-expect meters(6050) == "6.05 m"
-expect meters(6005) == "6.005 m"
+expect cm(1370) == "137\u{a0}cm"
+expect cm(685) == "68.5\u{a0}cm"
+expect meters(0) == "0.00\u{a0}m"
+expect meters(6050) == "6.05\u{a0}m"
+expect meters(6005) == "6.005\u{a0}m"
 
 test "a quoted length reads back as the same millimeters" (mm: u16) {
   expect read_meters(meters(mm)) == Int(mm)

@@ -107,7 +107,7 @@ view MeasureField(measure: Measure, mm: Int, applies: Bool = true) {
   if @refused is some(refused) {
     <p class="refusal" role="alert">
       "{measure.label} wasn’t changed to “{refused.first_bytes(20)}”. "
-      "Give {measure.limits} {measure.unit}, to the nearest millimeter."
+      "Give {units.with_unit(measure.limits, measure.unit)}, to the nearest millimeter."
     </p>
   }
 }

@@ -5,7 +5,7 @@ import ../rules/layout { Cut }
 import ../rules/panels { Panel, Part, source_of }
 import ../rules/finish { Finish }
 import ../rules/plan { Plan }
-import ../rules/units { in_cm }
+import ../rules/units { cm, in_cm }
 import ../spotlight
 import ../workshop
 
@@ -67,7 +67,7 @@ fn note_on(cut: Cut, panel: Panel, finish: Finish) -> Text {
   }
 
   if panel.part == :piping and finish.piping != :straight {
-    notes.push("cut into 4 cm strips at 45°")
+    notes.push("cut into {cm(40)} strips at 45°")
   }
 
   notes.join(", ")

@@ -3,7 +3,7 @@
 import extra/zoomable { Zoomable }
 import ../rules/layout { Cut, Layout }
 import ../rules/piece { Area, seam_allowance }
-import ../rules/units { cm, meters }
+import ../rules/units { cm, meters, with_unit }
 import ../spotlight { Lightable }
 import ../workshop
 import ./weave { Weave, own_weave, plain_weave }
@@ -144,7 +144,9 @@ view Tape(length: Int, em: Int) {
     for tick in 0..=length / (100 * step) {
       x = tick * 100 * step
       <path d="M{x} {em / 2}v{if tick % 5 == 0 { em * 2 / 3 } else { em / 3 }}"/>
-      if tick % 10 == 0 { <text x={x} y={em * 9 / 4}>"{x / 1000} m"</text> }
+      if tick % 10 == 0 {
+        <text x={x} y={em * 9 / 4}>{with_unit("{x / 1000}", "m")}</text>
+      }
     }
   </g>
 }

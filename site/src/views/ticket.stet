@@ -21,6 +21,7 @@ fn describe(cloth: Cloth) -> Text {
 }
 
 expect describe(Sample.ticking.cloth(1000))
-  == "Stripe cloth, 137 cm wide, repeating every 9.5 cm across"
+  == "Stripe cloth, 137\u{a0}cm wide, repeating every 9.5\u{a0}cm across"
 
-expect describe(Sample.damask.cloth(1000)).ends_with("46.5 cm across and 64 cm along, with a nap")
+expect describe(Sample.damask.cloth(1000))
+  .ends_with("46.5\u{a0}cm across and 64\u{a0}cm along, with a nap")
