@@ -41,7 +41,7 @@ The proofs are about calls that return. That nothing panics or hangs is only tes
 
 - The panels' sizes and the piping's yield, and that the pieces add up to every panel the chair needs, with the right ones centered and their joins matched.
 - That the list of conflicts is the right one, and when the other options are closed for lack of length.
-- That the plain cloth's layout is no longer than with its panels whole and all one way.
+- That a layout's joins are counted correctly, and that the plain cloth's layout is no longer than with its panels whole and all one way.
 - That every closed option has a remedy, and that each remedy frees it. This is tried on generated jobs. That an offer leaves no conflict is also checked on every request.
 - All that the page draws and says, and saving and undoing. Page tests read the drawn rectangles back, and compare them with the quoted length, the cutting list and the exploded drawing's numbers.
 
