@@ -47,6 +47,7 @@ spec fn has_seam_allowance(cut: Cut) -> Bool {
   }
 }
 
+// This reads the repeats as they were measured, and not the steps that the layout works in.
 spec fn is_on_a_motif(cut: Cut, cloth: Cloth) -> Bool {
   motif = cut.piece.motif else return true
   (across, along) = match cut.heading {
@@ -54,8 +55,13 @@ spec fn is_on_a_motif(cut: Cut, cloth: Cloth) -> Bool {
     :sideways => (cut.area.far - 15 - motif.down, cut.area.start + 15 + motif.right)
   }
 
-  (across - cloth.width / 2).floor_mod(cloth.step_across()) == 0
-    and (along - cloth.repeat_along / 2).floor_mod(cloth.step_along()) == 0
+  is_in_a_column = (across - cloth.width / 2).floor_mod(cloth.repeat_across) == 0
+  is_in_a_row = (along - cloth.repeat_along / 2).floor_mod(cloth.repeat_along) == 0
+  match cloth.pattern {
+    :plain => true
+    :stripe => is_in_a_column
+    :all_over | :upright => is_in_a_column and is_in_a_row
+  }
 }
 
 // How many seams it takes to make whole panels of the pieces.
