@@ -1,7 +1,7 @@
 // The job in hand, and the question that's waiting for an answer, if a change has conflicted.
 import ./change { Change, apply_all }
-import ./choice { Topic }
 import ./conflict { conflicts_in, is_sound }
+import ./effects { after, after_all, changes_only }
 import ./job { Job }
 import ./remedies { Obstacle, concessions_for, obstacle_to, remedies_for }
 
@@ -12,26 +12,27 @@ pub type Bench { pub readonly job: Job, pub readonly question: Question? = none 
   // The job never holds a conflict, and nor would it after any offer.
   claim is_sound(@job)
   claim if @question is some(question) {
-    every offer in question.offers { is_sound(question.outcome(offer, @job)) }
+    every offer in question.offers { is_sound(after_all(offer, after(question.wanted, @job))) }
   }
 
 // It's none if the job has a conflict, as one that was saved by hand might.
 pub fn Bench.of(job: Job) -> Bench? {
+  claim (result is none) == not is_sound(job)
+  claim if result is some(bench) { bench.job == job and bench.question is none }
+
   if is_sound(job) { Bench { job } } else { none }
 }
 
 // Makes the change if nothing stands in its way, and otherwise only asks.
 pub fn Bench.request(edit self, wanted: Change) {
-  claim @job == if @question is none { wanted.applied_to(old @job) } else { old @job }
+  claim @job == if @question is none { after(wanted, old @job) } else { old @job }
   claim if @question is some(question) { question.wanted == wanted }
 
   // A new frame or cloth is only questioned if it conflicts.
-  claim if wanted.topic() is none { (@question is none) == is_sound(wanted.applied_to(old @job)) }
+  claim if wanted is not :choose(_) { (@question is none) == is_sound(after(wanted, old @job)) }
 
   // No earlier choice is dropped without asking.
-  claim every topic: Topic {
-    wanted.topic() == topic or topic.chosen_in(@job.finish) == topic.chosen_in(old @job.finish)
-  }
+  claim changes_only([wanted], old @job, @job)
 
   question = question_about(wanted, @job) else {
     self = Bench { job: wanted.applied_to(@job) }
@@ -51,16 +52,16 @@ pub fn Bench.decline(edit self) {
 
 // Takes one of the question's offers. A second press finds no question, and does nothing.
 pub fn Bench.accept(edit self, offer: List<Change>) {
-  claim match old @question {
-    some(question) if question.offers.has(offer) => @job == question.outcome(offer, old @job)
-    else => @job == old @job
+  claim @question is none
+  claim @job == match old @question {
+    some(question) if question.offers.has(offer) =>
+      after_all(offer, after(question.wanted, old @job))
+    else => old @job
   }
 
-  // Only the choices that were named are changed.
-  claim every topic: Topic {
-    topic.chosen_in(@job.finish) == topic.chosen_in(old @job.finish)
-      or offer.any(it => it.topic() == topic)
-      or (old @question is some(question) and question.wanted.topic() == topic)
+  // The frame, the cloth and the finish stay as they were, but for what was named.
+  claim if old @question is some(question) {
+    changes_only([question.wanted] + offer, old @job, @job)
   }
 
   question = @question.take() else return
@@ -69,12 +70,20 @@ pub fn Bench.accept(edit self, offer: List<Change>) {
 
 // Makes several changes that were asked for together, if they leave no conflict.
 pub fn Bench.make_all(edit self, changes: [Change]) {
-  claim @job == old @job or @job == apply_all(changes, old @job)
+  claim if is_sound(after_all(changes, old @job)) {
+    @job == after_all(changes, old @job) and @question is none
+  } else {
+    identical(self, old self)
+  }
+
+  claim changes_only(changes, old @job, @job)
 
   self = Bench.of(apply_all(changes, @job)) else return
 }
 
 pub fn Question.outcome(self, offer: [Change], job: Job) -> Job {
+  claim result == after_all(offer, after(@wanted, job))
+
   apply_all(offer, @wanted.applied_to(job))
 }
 

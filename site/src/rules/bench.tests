@@ -22,6 +22,23 @@ test "a conflicting frame waits for an answer, and drops only what conflicts" {
   }
 }
 
+test "an answer that wasn't offered changes nothing, even if it would end the conflict" {
+  var bench = Bench { job: skirted }
+  bench.request(:frame(:wing))
+  bench.accept([:frame(:settee)])
+  expect bench.job == skirted and bench.question is none
+}
+
+test "changes that are asked for together are all made, or none is" {
+  var bench = Bench { job: skirted }
+  bench.make_all([:length(7000), :frame(:wing)])
+  expect bench.job == skirted
+
+  bench.make_all([:length(7000), :frame(:wing), :choose(:skirt(:bare))])
+  expect bench.job
+    == Job { frame: :wing, cloth: Sample.linen.cloth(7000), finish: Finish { run: :sideways } }
+}
+
 test "in any session, every question has an offer that can be taken" (steps: List<Step>) {
   var bench = Bench { job: skirted }
   for step in steps {

@@ -1,6 +1,7 @@
 // Everything that can be done to a job.
 import ./choice { Choice, Topic }
 import ./cloth { Length, Pattern, RepeatAcross, RepeatAlong, Sample, Width }
+import ./effects { after, after_all, changes_only, is_about }
 import ./frame { Frame }
 import ./job { Job }
 
@@ -17,11 +18,14 @@ pub type Change =
 
 // It's none for a change to the frame or the cloth.
 pub fn Change.topic(self) -> Topic? {
+  claim every topic: Topic { (result == topic) == is_about(self, topic) }
+
   :choose(choice) = self else return none
   choice.topic()
 }
 
 pub fn Change.applied_to(self, job: Job) -> Job {
+  claim result == after(self, job)
   claim every topic: Topic {
     @topic() == topic or topic.chosen_in(result.finish) == topic.chosen_in(job.finish)
   }
@@ -43,6 +47,8 @@ pub fn Change.applied_to(self, job: Job) -> Job {
 }
 
 pub fn apply_all(changes: [Change], job: Job) -> Job {
+  claim result == after_all(changes, job)
+  claim changes_only(changes, job, result)
   claim every topic: Topic {
     changes.any(change => change.topic() == topic)
       or topic.chosen_in(result.finish) == topic.chosen_in(job.finish)

@@ -1,0 +1,77 @@
+// What a change should do to a job. Claims are stated in these terms, and nothing here calls the
+// code that makes the changes, so that a slip there can't alter a claim too.
+import ./change { Change }
+import ./choice { Topic }
+import ./cloth { Cloth }
+import ./finish { Finish }
+import ./job { Job }
+
+pub spec fn after(change: Change, job: Job) -> Job {
+  (cloth, finish) = (job.cloth, job.finish)
+  match change {
+    :frame(frame) => Job { ..job, frame }
+    :sample(sample) => Job { ..job, cloth: Cloth { ..sample.cloth(100), length: cloth.length } }
+    :width(width) => Job { ..job, cloth: Cloth { ..cloth, width } }
+    :length(length) => Job { ..job, cloth: Cloth { ..cloth, length } }
+    :pattern(pattern) => Job { ..job, cloth: Cloth { ..cloth, pattern } }
+    :repeat_along(repeat_along) => Job { ..job, cloth: Cloth { ..cloth, repeat_along } }
+    :repeat_across(repeat_across) => Job { ..job, cloth: Cloth { ..cloth, repeat_across } }
+    :nap(has_nap) => Job { ..job, cloth: Cloth { ..cloth, has_nap } }
+    :choose(:run(run)) => Job { ..job, finish: Finish { ..finish, run } }
+    :choose(:motif(motif)) => Job { ..job, finish: Finish { ..finish, motif } }
+    :choose(:cushions(cushions)) => Job { ..job, finish: Finish { ..finish, cushions } }
+    :choose(:back(back)) => Job { ..job, finish: Finish { ..finish, back } }
+    :choose(:skirt(skirt)) => Job { ..job, finish: Finish { ..finish, skirt } }
+    :choose(:piping(piping)) => Job { ..job, finish: Finish { ..finish, piping } }
+    :choose(:outside_back(outside_back)) => Job { ..job, finish: Finish { ..finish, outside_back } }
+    :choose(:platform(platform)) => Job { ..job, finish: Finish { ..finish, platform } }
+  }
+}
+
+pub spec fn after_all(changes: [Change], job: Job) -> Job {
+  last = changes.last() else return job
+  after(last, after_all(changes[..changes.size - 1], job))
+}
+
+// Each thing about the job is as it was, or as one of the changes says. A sample speaks for all
+// of the cloth but its length.
+pub spec fn changes_only(named: [Change], was: Job, now: Job) -> Bool {
+  (now.frame == was.frame or named.has(:frame(now.frame)))
+    and (now.cloth.length == was.cloth.length or named.has(:length(now.cloth.length)))
+    and (named.has(:sample(now.cloth.look)) or changes_cloth_only(named, was.cloth, now.cloth))
+    and changes_finish_only(named, was.finish, now.finish)
+}
+
+spec fn changes_cloth_only(named: [Change], was: Cloth, now: Cloth) -> Bool {
+  now.look == was.look
+    and (now.width == was.width or named.has(:width(now.width)))
+    and (now.pattern == was.pattern or named.has(:pattern(now.pattern)))
+    and (now.repeat_along == was.repeat_along or named.has(:repeat_along(now.repeat_along)))
+    and (now.repeat_across == was.repeat_across or named.has(:repeat_across(now.repeat_across)))
+    and (now.has_nap == was.has_nap or named.has(:nap(now.has_nap)))
+}
+
+spec fn changes_finish_only(named: [Change], was: Finish, now: Finish) -> Bool {
+  (now.run == was.run or named.has(:choose(:run(now.run))))
+    and (now.motif == was.motif or named.has(:choose(:motif(now.motif))))
+    and (now.cushions == was.cushions or named.has(:choose(:cushions(now.cushions))))
+    and (now.back == was.back or named.has(:choose(:back(now.back))))
+    and (now.skirt == was.skirt or named.has(:choose(:skirt(now.skirt))))
+    and (now.piping == was.piping or named.has(:choose(:piping(now.piping))))
+    and (now.outside_back == was.outside_back
+      or named.has(:choose(:outside_back(now.outside_back))))
+    and (now.platform == was.platform or named.has(:choose(:platform(now.platform))))
+}
+
+pub spec fn is_about(change: Change, topic: Topic) -> Bool {
+  match topic {
+    :run => change is :choose(:run(_))
+    :motif => change is :choose(:motif(_))
+    :cushions => change is :choose(:cushions(_))
+    :back => change is :choose(:back(_))
+    :skirt => change is :choose(:skirt(_))
+    :piping => change is :choose(:piping(_))
+    :outside_back => change is :choose(:outside_back(_))
+    :platform => change is :choose(:platform(_))
+  }
+}
