@@ -3,7 +3,8 @@ import ./change { Change, apply_all }
 import ./conflict { conflicts_in, is_sound }
 import ./effects { after, after_all, changes_only }
 import ./job { Job }
-import ./remedies { Obstacle, concessions_for, obstacle_to, remedies_for }
+import ./plan { length_needed }
+import ./remedies { Obstacle, concessions_for, is_open, obstacle_to, remedies_for }
 
 // Each offer lists the other changes that would come with the one that's wanted.
 pub data Question { wanted: Change, obstacle: Obstacle, offers: List<List<Change>> }
@@ -14,6 +15,8 @@ pub type Bench { pub readonly job: Job, pub readonly question: Question? = none 
   claim if @question is some(question) {
     every offer in question.offers { is_sound(after_all(offer, after(question.wanted, @job))) }
   }
+  // A question gives the true reason for asking.
+  claim if @question is some(question) { question.obstacle.explains(after(question.wanted, @job)) }
 
 // It's none if the job has a conflict, as one that was saved by hand might.
 pub fn Bench.of(job: Job) -> Bench? {
@@ -25,11 +28,18 @@ pub fn Bench.of(job: Job) -> Bench? {
 
 // Makes the change if nothing stands in its way, and otherwise only asks.
 pub fn Bench.request(edit self, wanted: Change) {
-  claim @job == if @question is none { after(wanted, old @job) } else { old @job }
+  spec asked_for = after(wanted, old @job)
+  claim @job == if @question is none { asked_for } else { old @job }
   claim if @question is some(question) { question.wanted == wanted }
 
   // A new frame or cloth is only questioned if it conflicts.
-  claim if wanted is not :choose(_) { (@question is none) == is_sound(after(wanted, old @job)) }
+  claim if wanted is not :choose(_) { (@question is none) == is_sound(asked_for) }
+
+  // A finish is only questioned if it's closed, which it never is if it has no conflict and fits.
+  claim if wanted is :choose(choice) { (@question is none) == is_open(choice, old @job) }
+  claim if is_sound(asked_for) and length_needed(asked_for) <= asked_for.cloth.length {
+    @job == asked_for and @question is none
+  }
 
   // No earlier choice is dropped without asking.
   claim changes_only([wanted], old @job, @job)
@@ -90,7 +100,9 @@ pub fn Question.outcome(self, offer: [Change], job: Job) -> Job {
 // What would be asked before this change was made, if anything.
 pub fn question_about(wanted: Change, job: Job) -> Question? {
   claim if result is none { is_sound(wanted.applied_to(job)) }
+  claim if wanted is :choose(choice) { (result is none) == is_open(choice, job) }
   claim if result is some(question) { question.wanted == wanted }
+  claim if result is some(question) { question.obstacle.explains(after(wanted, job)) }
 
   if wanted is :choose(choice) {
     obstacle = try obstacle_to(choice, job)

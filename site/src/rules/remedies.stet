@@ -3,14 +3,41 @@ import ./change { Change, apply_all }
 import ./choice { Choice, Topic }
 import ./conflict { Conflict, conflicts_in, is_sound }
 import ./economies { ways_to_fit }
+import ./effects { after }
 import ./frame { Frame }
 import ./job { Job }
 import ./plan { length_needed }
 
 pub type Obstacle = conflicts(List<Conflict>) | too_little_cloth(needed: Int)
 
+// A choice is open if it has no conflict, and it fits, takes no more cloth or leaves something off.
+pub spec fn is_open(choice: Choice, job: Job) -> Bool {
+  next = after(:choose(choice), job)
+  if not is_sound(next) { return false }
+  choice is :motif(:as_it_falls)
+      | :cushions(:tight)
+      | :back(:smooth)
+      | :skirt(:bare)
+      | :piping(:unpiped)
+    or length_needed(next) <= job.cloth.length
+    or length_needed(next) <= length_needed(job)
+}
+
+// The obstacle is the whole truth about why this job can't be had.
+pub spec fn Obstacle.explains(self, refused: Job) -> Bool {
+  match self {
+    :conflicts(named) => not named.is_empty()
+      and every conflict: Conflict { named.has(conflict) == conflict.is_in(refused) }
+    :too_little_cloth(needed) =>
+      is_sound(refused) and needed == length_needed(refused) and needed > refused.cloth.length
+  }
+}
+
 // When the cloth is already short, a choice that makes that no worse stays available.
 pub fn obstacle_to(choice: Choice, job: Job) -> Obstacle? {
+  claim (result is none) == is_open(choice, job)
+  claim if result is some(obstacle) { obstacle.explains(after(:choose(choice), job)) }
+
   next = Change.choose(choice).applied_to(job)
   if not is_sound(next) { return :conflicts(conflicts_in(next)) }
   if leaves_something_out(choice) { return none }
