@@ -49,10 +49,15 @@ pub fn conflicts_in(job: Job) -> List<Conflict> { Conflict.all.filter(it => it.i
 // A sound job can be made, given enough cloth.
 pub fn is_sound(job: Job) -> Bool {
   claim result == every conflict: Conflict { not conflict.is_in(job) }
+  claim never panics
 
   not Conflict.all.any(it => it.is_in(job))
 }
 
 pub proof fn any_cloth_covers_any_frame(frame: Frame, cloth: Cloth) {
   claim is_sound(Job { frame, cloth })
+
+  prove every conflict in Conflict.all {
+    conflict.is_in(Job { frame, cloth }) returns _ and not conflict.is_in(Job { frame, cloth })
+  }
 }

@@ -71,16 +71,73 @@ pub fn source_of(part: Part, finish: Finish) -> Source {
   }
 }
 
+spec fn is_needed(part: Part, job: Job) -> Bool {
+  match part {
+    :inside_back | :outside_back | :back_facing | :seat | :front_border => true
+    :side_border => job.frame is :dining | :slipper
+    :inside_arm | :outside_arm | :arm_scroll => job.frame is :club | :wing | :settee
+    :inside_wing | :outside_wing | :wing_border => job.frame == :wing
+    :seat_cushion | :seat_boxing => job.finish.cushions is :seat | :seat_and_back
+    :back_cushion | :back_boxing => job.finish.cushions == :seat_and_back
+    :front_skirt | :side_skirt => job.finish.skirt is :kick_pleat | :box_pleat
+    :buttons => job.finish.back == :buttoned
+    :piping => job.finish.piping is :straight | :bias | :contrast
+  }
+}
+
+spec fn Panel.has_its_count(self) -> Bool {
+  match @part {
+    :inside_back | :outside_back | :seat | :front_border | :buttons => @count == 1
+    :piping => @count >= 1
+    else => @count == 2
+  }
+}
+
+// No panel is over 4.8 m wide, or reaches more than 60 cm above or below its middle.
+pub spec fn Panel.is_chair_sized(self) -> Bool {
+  0 < @width <= 4800
+    and 0 <= @hidden_above <= @height
+    and 0 <= @hidden_below < @height
+    and @height + (@hidden_above - @hidden_below).abs() <= 1200
+}
+
+// Each part that the chair needs is listed once, singly or as a pair, and they're numbered from 1.
+pub spec fn are_panels_of(panels: [Panel], job: Job) -> Bool {
+  (every part: Part {
+    panels.count(panel => panel.part == part) == Int(is_needed(part, job))
+  }) and every i, panel in panels { panel.number == i + 1 and panel.has_its_count() }
+}
+
 pub fn panels_for(job: Job) -> List<Panel> {
+  claim are_panels_of(result, job)
+  claim every panel in result { panel.is_chair_sized() }
+  claim never panics
+
   (frame, finish) = (job.frame, job.finish)
-  var panels = body(frame, finish)
+  panels = body(frame, finish)
     + sides(frame)
     + wings(frame)
     + cushions(frame, finish)
     + skirt(frame, finish)
     + trimmings(frame, finish)
-  for i in 0..panels.size { panels[i].number = i + 1 }
-  panels
+  prove every panel in panels { panel.has_its_count() and panel.is_chair_sized() }
+  prove every part: Part {
+    panels.count(panel => panel.part == part) == Int(is_needed(part, job))
+  } by {
+    cases part
+  }
+
+  numbered(panels)
+}
+
+fn numbered(panels: [Panel]) -> List<Panel> {
+  claim result.size == panels.size
+  claim every i, panel in result { panel == Panel { ..panels[i], number: i + 1 } }
+  claim every part: Part {
+    result.count(panel => panel.part == part) == panels.count(panel => panel.part == part)
+  }
+
+  List.filled_by(panels.size, i => Panel { ..panels[i], number: i + 1 })
 }
 
 fn pair(part: Part, width: Int, height: Int) -> Panel { Panel { part, count: 2, width, height } }
