@@ -11,6 +11,8 @@ pub fn divide(whole: Piece, middle: Int, cloth: Cloth) -> List<Piece> {
   require whole.width + 2 * seam_allowance > cloth.width
   claim result.sum(piece => piece.width) == whole.width
   claim every piece in result { piece.height == whole.height and piece.heading == :upright }
+  claim result.size > 1
+  claim every place, piece in result { piece.number == whole.number and piece.section == place }
 
   full = full_width(whole.width, cloth)
   left_side = (whole.width - full) / 2

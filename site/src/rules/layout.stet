@@ -64,6 +64,8 @@ spec fn is_on_a_motif(cut: Cut, cloth: Cloth) -> Bool {
   }
 }
 
+pub spec fn Layout.pieces(self) -> [Piece] { @cuts.map(cut => cut.piece) }
+
 // How many seams it takes to make whole panels of the pieces.
 pub fn Layout.joins(self) -> Int { @cuts.count(cut => (cut.piece.section else 0) > 0) }
 

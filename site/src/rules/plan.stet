@@ -1,10 +1,11 @@
 // Turns a job's panels into pieces, and lays them out on the two rolls.
 import ./cloth { Cloth }
+import ./coverage { any_heading_covers, any_order_covers, covers, make_up, pieces_of, roll_for }
 import ./finish { Finish, Motif, Run, Source }
 import ./job { Job }
 import ./joins
 import ./layout { Cut, Layout, lay_out, shorter }
-import ./panels { Panel, Part, panels_for, source_of }
+import ./panels { Panel, Part, are_panels_of, panels_for, source_of }
 import ./piece { Heading, Piece, Point }
 
 // The workshop's own cloth, of which there's always enough.
@@ -16,6 +17,12 @@ pub fn plan_for(job: Job) -> Plan {
   claim result.own.cloth == job.cloth
   claim result.own.length == length_needed(job)
   claim identical(result.own, own_layout(job))
+  claim result.plain.cloth == plain_cloth
+
+  // Between them, the two rolls hold every panel that the chair needs, each on the right one.
+  claim result.panels == panels_for(job) and are_panels_of(result.panels, job)
+  claim covers(result.own.pieces(), result.panels, :own, job.finish)
+  claim covers(result.plain.pieces(), result.panels, :plain, job.finish)
 
   Plan { panels: panels_for(job), own: own_layout(job), plain: plain_layout(job) }
 }
@@ -23,6 +30,7 @@ pub fn plan_for(job: Job) -> Plan {
 // The way that suits one piece may spoil the roll for the next, and a wide panel may take less
 // joined than turned. So "whichever way fits" tries the other two runs as well.
 fn own_layout(job: Job) -> Layout {
+  claim covers(result.pieces(), panels_for(job), :own, job.finish)
   claim result.is_as_good_as(lay_out_run(job))
   claim if job.finish.run != :either { identical(result, lay_out_run(job)) }
   claim if job.finish.run == :either { result.is_as_good_as(lay_out_run(with_run(job, :upright))) }
@@ -41,18 +49,41 @@ fn can_run_sideways(job: Job) -> Bool {
   job.cloth.can_turn() and too_tall_panel(with_run(job, :sideways)) is none
 }
 
-fn lay_out_run(job: Job) -> Layout { lay_out(job.cloth, pieces_from(:own, job)) }
+fn lay_out_run(job: Job) -> Layout {
+  claim covers(result.pieces(), panels_for(job), :own, job.finish)
+
+  lay_out_roll(:own, pieces_from(:own, job), job)
+}
+
+fn lay_out_roll(source: Source, pieces: [Piece], job: Job) -> Layout {
+  proved require covers(pieces, panels_for(job), source, job.finish)
+  claim covers(result.pieces(), panels_for(job), source, job.finish)
+
+  laid = lay_out(cloth_from(source, job), pieces)
+  proof any_order_covers(laid.pieces(), pieces, panels_for(job), source, job.finish)
+  laid
+}
+
+fn cloth_from(source: Source, job: Job) -> Cloth {
+  if source == :own { job.cloth } else { plain_cloth }
+}
 
 fn with_run(job: Job, run: Run) -> Job { Job { ..job, finish: Finish { ..job.finish, run } } }
 
 // Plain panels may turn whatever the run is, so they're tried all one way too. They stay whole.
 fn plain_layout(job: Job) -> Layout {
+  claim result.cloth == plain_cloth
+  claim covers(result.pieces(), panels_for(job), :plain, job.finish)
+
   pieces = pieces_from(:plain, job)
-  var best = lay_out(plain_cloth, pieces)
+  var best = lay_out_roll(:plain, pieces, job)
   for heading in Heading.all {
+    invariant covers(best.pieces(), panels_for(job), :plain, job.finish)
+
     one_way = pieces.map(piece => Piece { ..piece, heading })
     if one_way.all(piece => piece.can_be_cut_from(plain_cloth)) {
-      best = shorter(best, lay_out(plain_cloth, one_way))
+      proof any_heading_covers(one_way, pieces, heading, panels_for(job), job.finish)
+      best = shorter(best, lay_out_roll(:plain, one_way, job))
     }
   }
 
@@ -83,20 +114,52 @@ pub fn too_tall_panel(job: Job) -> Panel? {
 }
 
 fn pieces_from(source: Source, job: Job) -> List<Piece> {
-  cloth = if source == :own { job.cloth } else { plain_cloth }
+  claim covers(result, panels_for(job), source, job.finish)
+
+  cloth = cloth_from(source, job)
+  panels = panels_for(job)
   var pieces = List<Piece>()
-  for panel in panels_for(job) {
+  for done, panel in panels {
+    invariant covers(pieces, panels[..done], source, job.finish)
+
     if source_of(panel.part, job.finish) != source { continue }
-    whole = whole_piece(panel, job)
-    sections: List<Piece> = if whole.can_be_cut_from(cloth) {
-      [whole]
-    } else {
-      joins.divide(whole, panel.middle(), cloth)
+    pieces += twinned(sections_for(panel, job, cloth), panel)
+  }
+
+  pieces
+}
+
+fn sections_for(panel: Panel, job: Job, cloth: Cloth) -> List<Piece> {
+  claim make_up(result, panel)
+  claim every piece in result { piece.number == panel.number }
+
+  whole = whole_piece(panel, job)
+  if whole.can_be_cut_from(cloth) { [whole] } else { joins.divide(whole, panel.middle(), cloth) }
+}
+
+// One set of the sections for each time that the panel is needed.
+fn twinned(sections: [Piece], panel: Panel) -> List<Piece> {
+  proved require make_up(sections, panel)
+    and every piece in sections { piece.number == panel.number }
+  claim every piece in result {
+    piece.number == panel.number and 0 <= piece.twin < panel.count
+  }
+
+  claim every twin in 0..panel.count { make_up(pieces_of(result, panel.number, twin), panel) }
+
+  var pieces = List<Piece>()
+  for twin in 0..panel.count {
+    invariant every piece in pieces { piece.number == panel.number and 0 <= piece.twin < twin }
+    invariant every done in 0..twin { make_up(pieces_of(pieces, panel.number, done), panel) }
+
+    set = sections.map(section => Piece { ..section, twin })
+    prove make_up(set, panel)
+    prove pieces_of(pieces + set, panel.number, twin) == set
+    prove every done in 0..twin {
+      pieces_of(pieces + set, panel.number, done) == pieces_of(pieces, panel.number, done)
     }
 
-    for twin in 0..panel.count {
-      for section in sections { pieces.push(Piece { ..section, twin }) }
-    }
+    pieces += set
   }
 
   pieces

@@ -1,0 +1,103 @@
+// What it means for the pieces on a roll to cover a chair. Plans are claimed in these terms, and
+// nothing here calls the code that makes them.
+import ./finish { Finish, Source }
+import ./panels { Panel, Part }
+import ./piece { Heading, Piece }
+
+// The roll holds the whole of each panel that's meant for it, as often as it's needed, and no more.
+pub spec fn covers(pieces: [Piece], panels: [Panel], roll: Source, finish: Finish) -> Bool {
+  (every piece in pieces {
+    1 <= piece.number <= panels.size
+      and roll_for(panels[piece.number - 1].part, finish) == roll
+      and 0 <= piece.twin < panels[piece.number - 1].count
+  })
+    and every panel in panels {
+      every twin in 0..panel.count {
+        if roll_for(panel.part, finish) == roll {
+          make_up(pieces_of(pieces, panel.number, twin), panel)
+        }
+      }
+    }
+}
+
+pub spec fn roll_for(part: Part, finish: Finish) -> Source {
+  is_plain = (part == :outside_back and finish.outside_back == :plain)
+    or (part == :seat and finish.platform == :plain)
+    or (part == :piping and finish.piping == :contrast)
+  if is_plain { :plain } else { :own }
+}
+
+pub spec fn pieces_of(pieces: [Piece], number: Int, twin: Int) -> [Piece] {
+  pieces.filter(piece => piece.number == number and piece.twin == twin)
+}
+
+// Sewn side by side, they're the panel's size. If there are several, each place has one of them.
+pub spec fn make_up(pieces: [Piece], panel: Panel) -> Bool {
+  pieces.sum(piece => piece.width) == panel.width
+    and (every piece in pieces {
+      piece.height == panel.height and (piece.section is none) == (pieces.size == 1)
+    })
+    and every place in 0..pieces.size {
+      any piece in pieces { (piece.section else 0) == place }
+    }
+}
+
+pub proof fn any_order_covers(
+  laid: [Piece],
+  pieces: [Piece],
+  panels: [Panel],
+  roll: Source,
+  finish: Finish,
+) {
+  require is_permutation(laid, pieces), covers(pieces, panels, roll, finish)
+  claim covers(laid, panels, roll, finish)
+
+  prove every panel in panels {
+    every twin in 0..panel.count {
+      if roll_for(panel.part, finish) == roll {
+        make_up(pieces_of(laid, panel.number, twin), panel)
+      }
+    }
+  } by {
+    any_order_makes_up(
+      pieces_of(laid, panel.number, twin),
+      pieces_of(pieces, panel.number, twin),
+      panel,
+    )
+  }
+}
+
+proof fn any_order_makes_up(laid: [Piece], pieces: [Piece], panel: Panel) {
+  require is_permutation(laid, pieces), make_up(pieces, panel)
+  claim make_up(laid, panel)
+}
+
+pub proof fn any_heading_covers(
+  turned: [Piece],
+  pieces: [Piece],
+  heading: Heading,
+  panels: [Panel],
+  finish: Finish,
+) {
+  require turned == pieces.map(piece => Piece { ..piece, heading }),
+    covers(pieces, panels, :plain, finish)
+  claim covers(turned, panels, :plain, finish)
+
+  prove every panel in panels {
+    every twin in 0..panel.count {
+      pieces_of(turned, panel.number, twin)
+        == pieces_of(pieces, panel.number, twin).map(piece => Piece { ..piece, heading })
+    }
+  } by {
+    turning_keeps_panels(pieces, heading, panel.number, twin)
+  }
+}
+
+proof fn turning_keeps_panels(pieces: [Piece], heading: Heading, number: Int, twin: Int) {
+  claim pieces_of(pieces.map(piece => Piece { ..piece, heading }), number, twin)
+    == pieces_of(pieces, number, twin).map(piece => Piece { ..piece, heading })
+
+  if pieces.size > 0 {
+    turning_keeps_panels(pieces[..pieces.size - 1], heading, number, twin)
+  }
+}
