@@ -1,6 +1,7 @@
 // Divides a panel that's wider than the cloth. The middle is never seamed: it's cut from one width,
 // and more is joined on at each side.
 import ./cloth { Cloth }
+import ./matching { ask_to_match }
 import ./piece { Piece, Point, seam_allowance }
 
 // A narrower piece than this is avoided, unless that would double the number of joins.
@@ -13,6 +14,7 @@ pub fn divide(whole: Piece, middle: Int, cloth: Cloth) -> List<Piece> {
   claim every piece in result { piece.height == whole.height and piece.heading == :upright }
   claim result.size > 1
   claim every place, piece in result { piece.number == whole.number and piece.section == place }
+  claim ask_to_match(result, cloth)
 
   full = full_width(whole.width, cloth)
   left_side = (whole.width - full) / 2

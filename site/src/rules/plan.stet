@@ -5,6 +5,7 @@ import ./finish { Finish, Motif, Run, Source }
 import ./job { Job }
 import ./joins
 import ./layout { Cut, Layout, lay_out, shorter }
+import ./matching { ask_to_match, asking_is_enough, joins_match }
 import ./panels { Panel, Part, are_panels_of, panels_for, source_of }
 import ./piece { Heading, Piece, Point }
 
@@ -24,12 +25,16 @@ pub fn plan_for(job: Job) -> Plan {
   claim covers(result.own.pieces(), result.panels, :own, job.finish)
   claim covers(result.plain.pieces(), result.panels, :plain, job.finish)
 
+  // The pattern runs on across every join.
+  claim joins_match(result.own) by { asking_is_enough(result.own) }
+
   Plan { panels: panels_for(job), own: own_layout(job), plain: plain_layout(job) }
 }
 
 // The way that suits one piece may spoil the roll for the next, and a wide panel may take less
 // joined than turned. So "whichever way fits" tries the other two runs as well.
 fn own_layout(job: Job) -> Layout {
+  claim ask_to_match(result.pieces(), job.cloth)
   claim covers(result.pieces(), panels_for(job), :own, job.finish)
   claim result.is_as_good_as(lay_out_run(job))
   claim if job.finish.run != :either { identical(result, lay_out_run(job)) }
@@ -50,6 +55,7 @@ fn can_run_sideways(job: Job) -> Bool {
 }
 
 fn lay_out_run(job: Job) -> Layout {
+  claim ask_to_match(result.pieces(), job.cloth)
   claim covers(result.pieces(), panels_for(job), :own, job.finish)
 
   lay_out_roll(:own, pieces_from(:own, job), job)
@@ -58,6 +64,7 @@ fn lay_out_run(job: Job) -> Layout {
 fn lay_out_roll(source: Source, pieces: [Piece], job: Job) -> Layout {
   proved require covers(pieces, panels_for(job), source, job.finish)
   claim covers(result.pieces(), panels_for(job), source, job.finish)
+  claim every piece in result.pieces() { pieces.has(piece) }
 
   laid = lay_out(cloth_from(source, job), pieces)
   proof any_order_covers(laid.pieces(), pieces, panels_for(job), source, job.finish)
@@ -115,22 +122,26 @@ pub fn too_tall_panel(job: Job) -> Panel? {
 
 fn pieces_from(source: Source, job: Job) -> List<Piece> {
   claim covers(result, panels_for(job), source, job.finish)
+  claim ask_to_match(result, cloth_from(source, job))
 
   cloth = cloth_from(source, job)
   panels = panels_for(job)
   var pieces = List<Piece>()
   for done, panel in panels {
     invariant covers(pieces, panels[..done], source, job.finish)
+    invariant ask_to_match(pieces, cloth)
 
     if source_of(panel.part, job.finish) != source { continue }
-    pieces += twinned(sections_for(panel, job, cloth), panel)
+    added = twinned(sections_for(panel, job, cloth), panel)
+    prove ask_to_match(added, cloth)
+    pieces += added
   }
 
   pieces
 }
 
 fn sections_for(panel: Panel, job: Job, cloth: Cloth) -> List<Piece> {
-  claim make_up(result, panel)
+  claim make_up(result, panel) and ask_to_match(result, cloth)
   claim every piece in result { piece.number == panel.number }
 
   whole = whole_piece(panel, job)
@@ -143,6 +154,10 @@ fn twinned(sections: [Piece], panel: Panel) -> List<Piece> {
     and every piece in sections { piece.number == panel.number }
   claim every piece in result {
     piece.number == panel.number and 0 <= piece.twin < panel.count
+  }
+
+  claim every piece in result {
+    any section in sections { piece == Piece { ..section, twin: piece.twin } }
   }
 
   claim every twin in 0..panel.count { make_up(pieces_of(result, panel.number, twin), panel) }

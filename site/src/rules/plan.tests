@@ -36,6 +36,30 @@ test "the pattern runs on across a join" {
   }
 }
 
+test "on any patterned cloth, each piece matches the one that's listed next" (drawn: Job) {
+  // A settee's box-pleated skirt is wider than any cloth, so there are always joins.
+  var job = Job { ..drawn, frame: :settee }
+  (job.finish.run, job.finish.skirt) = (:upright, :box_pleat)
+  if job.cloth.pattern == :plain { job.cloth.pattern = :upright }
+
+  plan = plan_for(job)
+  var joins_seen = 0
+  for panel in plan.panels {
+    for twin in 0..panel.count {
+      cuts = plan.sections_of(panel.number, twin)
+      for i in 1..cuts.size {
+        (left, right) = (cuts[i - 1].area, cuts[i].area)
+        expect ((left.far - 15) - (right.near + 15)) % job.cloth.repeat_across == 0
+        expect job.cloth.pattern == :stripe
+          or (left.start - right.start) % job.cloth.repeat_along == 0
+        joins_seen += 1
+      }
+    }
+  }
+
+  expect joins_seen >= 4 and joins_seen == plan.own.joins()
+}
+
 test "plain cloth takes its panels off the customer's roll" {
   finish = Finish { cushions: :seat, outside_back: :plain, platform: :plain, piping: :contrast }
   plan = plan_for(job_of(:club, :tulip, finish))
