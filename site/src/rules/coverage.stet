@@ -27,6 +27,16 @@ pub spec fn roll_for(part: Part, finish: Finish) -> Source {
   if is_plain { :plain } else { :own }
 }
 
+// How many panels are cut from the roll, counting both of a pair.
+pub spec fn panels_on(roll: Source, panels: [Panel], finish: Finish) -> Int {
+  panels.sum(panel => if roll_for(panel.part, finish) == roll { panel.count } else { 0 })
+}
+
+// How many of the pieces are whole panels, or the leftmost of one that's joined.
+pub spec fn panels_begun(pieces: [Piece]) -> Int {
+  pieces.count(piece => (piece.section else 0) <= 0)
+}
+
 pub spec fn pieces_of(pieces: [Piece], number: Int, twin: Int) -> [Piece] {
   pieces.filter(piece => piece.number == number and piece.twin == twin)
 }

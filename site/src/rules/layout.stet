@@ -69,8 +69,9 @@ pub spec fn Layout.pieces(self) -> [Piece] { @cuts.map(cut => cut.piece) }
 // How many seams it takes to make whole panels of the pieces.
 pub fn Layout.joins(self) -> Int { @cuts.count(cut => (cut.piece.section else 0) > 0) }
 
+// Of two layouts of the same panels, the one with fewer pieces has fewer joins.
 pub spec fn Layout.is_as_good_as(self, other: Layout) -> Bool {
-  @length <= other.length and (@length < other.length or @joins() <= other.joins())
+  @length <= other.length and (@length < other.length or @cuts.size <= other.cuts.size)
 }
 
 // Tries the pieces in three orders and keeps the shortest layout. A shorter one may still exist.

@@ -1,6 +1,9 @@
 // Turns a job's panels into pieces, and lays them out on the two rolls.
 import ./cloth { Cloth }
-import ./coverage { any_heading_covers, any_order_covers, covers, make_up, pieces_of, roll_for }
+import ./coverage {
+  any_heading_covers, any_order_covers, covers, make_up, panels_begun, panels_on, pieces_of,
+  roll_for,
+}
 import ./finish { Finish, Motif, Run, Source }
 import ./job { Job }
 import ./joins
@@ -55,6 +58,8 @@ fn can_run_sideways(job: Job) -> Bool {
 }
 
 fn lay_out_run(job: Job) -> Layout {
+  // Each piece beyond one for each panel is counted as a join.
+  claim result.joins() == result.cuts.size - panels_on(:own, panels_for(job), job.finish)
   claim ask_to_match(result.pieces(), job.cloth)
   claim covers(result.pieces(), panels_for(job), :own, job.finish)
 
@@ -63,12 +68,23 @@ fn lay_out_run(job: Job) -> Layout {
 
 fn lay_out_roll(source: Source, pieces: [Piece], job: Job) -> Layout {
   proved require covers(pieces, panels_for(job), source, job.finish)
+  claim result.cloth == cloth_from(source, job)
   claim covers(result.pieces(), panels_for(job), source, job.finish)
   claim every piece in result.pieces() { pieces.has(piece) }
+  claim result.joins() == result.cuts.size - panels_begun(pieces)
 
   laid = lay_out(cloth_from(source, job), pieces)
   proof any_order_covers(laid.pieces(), pieces, panels_for(job), source, job.finish)
+  proof joins_are_the_other_pieces(laid, pieces)
   laid
+}
+
+proof fn joins_are_the_other_pieces(laid: Layout, pieces: [Piece]) {
+  require is_permutation(laid.pieces(), pieces)
+  claim laid.joins() == laid.cuts.size - panels_begun(pieces)
+
+  prove panels_begun(laid.pieces()) == panels_begun(pieces)
+  prove panels_begun(laid.pieces()) == laid.cuts.count(cut => (cut.piece.section else 0) <= 0)
 }
 
 fn cloth_from(source: Source, job: Job) -> Cloth {
@@ -123,6 +139,7 @@ pub fn too_tall_panel(job: Job) -> Panel? {
 fn pieces_from(source: Source, job: Job) -> List<Piece> {
   claim covers(result, panels_for(job), source, job.finish)
   claim ask_to_match(result, cloth_from(source, job))
+  claim panels_begun(result) == panels_on(source, panels_for(job), job.finish)
 
   cloth = cloth_from(source, job)
   panels = panels_for(job)
@@ -130,6 +147,7 @@ fn pieces_from(source: Source, job: Job) -> List<Piece> {
   for done, panel in panels {
     invariant covers(pieces, panels[..done], source, job.finish)
     invariant ask_to_match(pieces, cloth)
+    invariant panels_begun(pieces) == panels_on(source, panels[..done], job.finish)
 
     if source_of(panel.part, job.finish) != source { continue }
     added = twinned(sections_for(panel, job, cloth), panel)
@@ -141,7 +159,7 @@ fn pieces_from(source: Source, job: Job) -> List<Piece> {
 }
 
 fn sections_for(panel: Panel, job: Job, cloth: Cloth) -> List<Piece> {
-  claim make_up(result, panel) and ask_to_match(result, cloth)
+  claim make_up(result, panel) and ask_to_match(result, cloth) and panels_begun(result) == 1
   claim every piece in result { piece.number == panel.number }
 
   whole = whole_piece(panel, job)
@@ -160,6 +178,7 @@ fn twinned(sections: [Piece], panel: Panel) -> List<Piece> {
     any section in sections { piece == Piece { ..section, twin: piece.twin } }
   }
 
+  claim if panels_begun(sections) == 1 and panel.count >= 0 { panels_begun(result) == panel.count }
   claim every twin in 0..panel.count { make_up(pieces_of(result, panel.number, twin), panel) }
 
   var pieces = List<Piece>()
