@@ -15,6 +15,10 @@ pub fn divide(whole: Piece, middle: Int, cloth: Cloth) -> List<Piece> {
   claim result.size > 1
   claim every place, piece in result { piece.number == whole.number and piece.section == place }
   claim ask_to_match(result, cloth)
+  claim every piece in result { (piece.motif is none) == (cloth.pattern == :plain) }
+  claim if result[0].motif is some(motif) {
+    motif.down == middle and 0 <= whole.width / 2 - motif.right <= 1
+  }
 
   full = full_width(whole.width, cloth)
   left_side = (whole.width - full) / 2

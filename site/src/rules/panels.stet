@@ -96,8 +96,8 @@ spec fn Panel.has_its_count(self) -> Bool {
 // No panel is over 4.8 m wide, or reaches more than 60 cm above or below its middle.
 pub spec fn Panel.is_chair_sized(self) -> Bool {
   0 < @width <= 4800
-    and 0 <= @hidden_above <= @height
-    and 0 <= @hidden_below < @height
+    and 0 <= @hidden_above
+    and 0 <= @hidden_below < @height - @hidden_above
     and @height + (@hidden_above - @hidden_below).abs() <= 1200
 }
 

@@ -1,4 +1,5 @@
 // Turns a job's panels into pieces, and lays them out on the two rolls.
+import ./centering { is_centered_as_chosen, is_run_as_chosen }
 import ./cloth { Cloth }
 import ./coverage {
   any_heading_covers, any_order_covers, covers, make_up, panels_begun, panels_on, pieces_of,
@@ -28,10 +29,22 @@ pub fn plan_for(job: Job) -> Plan {
   claim covers(result.own.pieces(), result.panels, :own, job.finish)
   claim covers(result.plain.pieces(), result.panels, :plain, job.finish)
 
-  // The pattern runs on across every join.
+  // The pattern runs on across every join, and the plain cloth has none.
   claim joins_match(result.own) by { asking_is_enough(result.own) }
+  claim every piece in result.plain.pieces() { piece.section is none }
+
+  claim every piece in result.own.pieces() {
+    is_as_chosen(piece, result.panels[piece.number - 1], job)
+  }
 
   Plan { panels: panels_for(job), own: own_layout(job), plain: plain_layout(job) }
+}
+
+// A job that can't be run sideways has a conflict, so the page never lays it out that way.
+spec fn is_as_chosen(piece: Piece, panel: Panel, job: Job) -> Bool {
+  is_centered_as_chosen(piece, panel, job)
+    and (is_run_as_chosen(piece, panel, job)
+      or (job.finish.run == :sideways and not can_run_sideways(job)))
 }
 
 // The way that suits one piece may spoil the roll for the next, and a wide panel may take less
@@ -39,6 +52,10 @@ pub fn plan_for(job: Job) -> Plan {
 fn own_layout(job: Job) -> Layout {
   claim ask_to_match(result.pieces(), job.cloth)
   claim covers(result.pieces(), panels_for(job), :own, job.finish)
+  claim every piece in result.pieces() {
+    is_as_chosen(piece, panels_for(job)[piece.number - 1], job)
+  }
+
   claim result.is_as_good_as(lay_out_run(job))
   claim if job.finish.run != :either { identical(result, lay_out_run(job)) }
   claim if job.finish.run == :either { result.is_as_good_as(lay_out_run(with_run(job, :upright))) }
@@ -62,6 +79,9 @@ fn lay_out_run(job: Job) -> Layout {
   claim result.joins() == result.cuts.size - panels_on(:own, panels_for(job), job.finish)
   claim ask_to_match(result.pieces(), job.cloth)
   claim covers(result.pieces(), panels_for(job), :own, job.finish)
+  claim every piece in result.pieces() {
+    is_as_chosen(piece, panels_for(job)[piece.number - 1], job)
+  }
 
   lay_out_roll(:own, pieces_from(:own, job), job)
 }
@@ -97,6 +117,7 @@ fn with_run(job: Job, run: Run) -> Job { Job { ..job, finish: Finish { ..job.fin
 fn plain_layout(job: Job) -> Layout {
   claim result.cloth == plain_cloth
   claim covers(result.pieces(), panels_for(job), :plain, job.finish)
+  claim every piece in result.pieces() { piece.section is none }
 
   pieces = pieces_from(:plain, job)
   var best = lay_out_roll(:plain, pieces, job)
@@ -139,6 +160,7 @@ pub fn too_tall_panel(job: Job) -> Panel? {
 fn pieces_from(source: Source, job: Job) -> List<Piece> {
   claim covers(result, panels_for(job), source, job.finish)
   claim ask_to_match(result, cloth_from(source, job))
+  claim every piece in result { is_wanted(piece, panels_for(job)[piece.number - 1], job) }
   claim panels_begun(result) == panels_on(source, panels_for(job), job.finish)
 
   cloth = cloth_from(source, job)
@@ -147,6 +169,7 @@ fn pieces_from(source: Source, job: Job) -> List<Piece> {
   for done, panel in panels {
     invariant covers(pieces, panels[..done], source, job.finish)
     invariant ask_to_match(pieces, cloth)
+    invariant every piece in pieces { is_wanted(piece, panels[piece.number - 1], job) }
     invariant panels_begun(pieces) == panels_on(source, panels[..done], job.finish)
 
     if source_of(panel.part, job.finish) != source { continue }
@@ -158,7 +181,18 @@ fn pieces_from(source: Source, job: Job) -> List<Piece> {
   pieces
 }
 
+spec fn is_wanted(piece: Piece, panel: Panel, job: Job) -> Bool {
+  match roll_for(panel.part, job.finish) {
+    :own => is_as_chosen(piece, panel, job)
+    :plain => piece.section is none
+  }
+}
+
 fn sections_for(panel: Panel, job: Job, cloth: Cloth) -> List<Piece> {
+  proved require panel.is_chair_sized()
+    and cloth == cloth_from(roll_for(panel.part, job.finish), job)
+  proved require panels_for(job).has(panel)
+  claim every piece in result { is_wanted(piece, panel, job) }
   claim make_up(result, panel) and ask_to_match(result, cloth) and panels_begun(result) == 1
   claim every piece in result { piece.number == panel.number }
 
