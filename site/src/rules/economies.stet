@@ -3,6 +3,7 @@ import ./change { Change }
 import ./choice { Choice, Topic }
 import ./cloth { Length }
 import ./conflict { is_sound }
+import ./effects { after, after_all, is_about }
 import ./finish { Finish }
 import ./job { Job }
 import ./plan { length_needed }
@@ -41,9 +42,24 @@ fn is_a_step_down(choice: Choice, finish: Finish) -> Bool {
 
 pub fn has_enough_cloth(job: Job) -> Bool { length_needed(job) <= job.cloth.length }
 
+pub spec fn makes_it_fit(way: [Change], job: Job) -> Bool {
+  next = after_all(way, job)
+  is_sound(next) and length_needed(next) <= next.cloth.length
+}
+
 // Single economies come first, or several together if none is enough alone. The last way is to
 // find more cloth. The topics in `kept` are left as they are.
 pub fn ways_to_fit(job: Job, kept: [Topic]) -> List<List<Change>> {
+  claim if is_sound(job) {
+    every way in result { makes_it_fit(way, job) }
+  }
+
+  claim every way in result {
+    every step in way {
+      every topic in kept { not is_about(step, topic) }
+    }
+  }
+
   steps = economies
     .filter(choice => is_a_step_down(choice, job.finish) and not kept.has(choice.topic()))
     .map(choice => Change.choose(choice))
@@ -55,6 +71,10 @@ pub fn ways_to_fit(job: Job, kept: [Topic]) -> List<List<Change>> {
 }
 
 fn enough_alone(steps: [Change], job: Job) -> List<List<Change>> {
+  claim every way in result {
+    makes_it_fit(way, job) and every step in way { steps.has(step) }
+  }
+
   var ways = List<List<Change>>()
   for step in steps {
     next = step.applied_to(job)
@@ -67,13 +87,17 @@ fn enough_alone(steps: [Change], job: Job) -> List<List<Change>> {
 
 // Takes each step that saves something, until the job fits.
 fn enough_together(steps: [Change], job: Job) -> List<Change>? {
+  claim if result is some(way) {
+    makes_it_fit(way, job) and every step in way { steps.has(step) }
+  }
+
   var taken = List<Change>(), shortest = length_needed(job)
   for step in steps {
     trial = taken.filter(it => it.topic() != step.topic()) + [step]
     next = change.apply_all(trial, job)
     if not is_sound(next) { continue }
     length = length_needed(next)
-    if length <= job.cloth.length { return without_needless(trial, job) }
+    if length <= next.cloth.length { return without_needless(trial, job) }
     if length < shortest { (taken, shortest) = (trial, length) }
   }
 
@@ -82,6 +106,9 @@ fn enough_together(steps: [Change], job: Job) -> List<Change>? {
 
 // A large saving that came late may have made a small, early one pointless.
 fn without_needless(changes: [Change], job: Job) -> List<Change> {
+  proved require makes_it_fit(changes, job)
+  claim makes_it_fit(result, job) and every step in result { changes.has(step) }
+
   var needed: List<Change> = changes
   for candidate in reverse changes {
     others = needed.filter(it => it != candidate)

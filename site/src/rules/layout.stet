@@ -1,6 +1,6 @@
 // Lays pieces out along the roll. Each goes in the first gap that takes it, so small pieces fill
 // the holes that large ones leave.
-import ./cloth { Cloth }
+import ./cloth { Cloth, Length }
 import ./piece { Area, Heading, Piece }
 
 pub data Cut { piece: Piece, heading: Heading, area: Area }
@@ -84,6 +84,15 @@ pub fn lay_out(cloth: Cloth, pieces: [Piece]) -> Layout {
   by_height = lay_in_order(cloth, pieces.sorted_by(piece => -piece.height))
   by_width = lay_in_order(cloth, pieces.sorted_by(piece => -piece.width))
   shorter(shorter(by_area, by_height), by_width)
+}
+
+// The same layout, on a longer or shorter piece of the same cloth.
+pub fn Layout.on_cloth_of(take self, length: Length) -> Layout {
+  claim identical(result.cuts, old @cuts) and result.length == old @length
+  claim result.cloth == Cloth { ..old @cloth, length }
+  claim result.pieces() == old @pieces()
+
+  Layout { ..self, cloth: Cloth { ..@cloth, length } }
 }
 
 // Of two that are the same length, it's the one with fewer joins.

@@ -21,7 +21,7 @@ pub data Plan { panels: List<Panel>, own: Layout, plain: Layout }
 pub fn plan_for(job: Job) -> Plan {
   claim result.own.cloth == job.cloth
   claim result.own.length == length_needed(job)
-  claim identical(result.own, own_layout(job))
+  claim identical(result.own.cuts, own_layout(on_a_full_roll(job)).cuts)
   claim result.plain.cloth == plain_cloth
 
   // Between them, the two rolls hold every panel that the chair needs, each on the right one.
@@ -30,14 +30,27 @@ pub fn plan_for(job: Job) -> Plan {
   claim covers(result.plain.pieces(), result.panels, :plain, job.finish)
 
   // The pattern runs on across every join, and the plain cloth has none.
-  claim joins_match(result.own) by { asking_is_enough(result.own) }
+  claim joins_match(result.own)
   claim every piece in result.plain.pieces() { piece.section is none }
 
   claim every piece in result.own.pieces() {
     is_as_chosen(piece, result.panels[piece.number - 1], job)
   }
 
-  Plan { panels: panels_for(job), own: own_layout(job), plain: plain_layout(job) }
+  own = own_layout(on_a_full_roll(job))
+  proof asking_is_enough(own)
+  proof a_full_roll_is_cut_alike(job)
+  Plan { panels: panels_for(job), own: own.on_cloth_of(job.cloth.length), plain: plain_layout(job) }
+}
+
+// The layout isn't told how much cloth there is, so getting the quoted length can't change it.
+fn on_a_full_roll(job: Job) -> Job {
+  Job { ..job, cloth: Cloth { ..job.cloth, length: 1_000_000 } }
+}
+
+proof fn a_full_roll_is_cut_alike(job: Job) {
+  claim panels_for(on_a_full_roll(job)) == panels_for(job)
+  claim can_run_sideways(on_a_full_roll(job)) == can_run_sideways(job)
 }
 
 // A job that can't be run sideways has a conflict, so the page never lays it out that way.
@@ -50,6 +63,7 @@ spec fn is_as_chosen(piece: Piece, panel: Panel, job: Job) -> Bool {
 // The way that suits one piece may spoil the roll for the next, and a wide panel may take less
 // joined than turned. So "whichever way fits" tries the other two runs as well.
 fn own_layout(job: Job) -> Layout {
+  claim result.cloth == job.cloth
   claim ask_to_match(result.pieces(), job.cloth)
   claim covers(result.pieces(), panels_for(job), :own, job.finish)
   claim every piece in result.pieces() {
@@ -75,6 +89,8 @@ fn can_run_sideways(job: Job) -> Bool {
 }
 
 fn lay_out_run(job: Job) -> Layout {
+  claim result.cloth == job.cloth
+
   // Each piece beyond one for each panel is counted as a join.
   claim result.joins() == result.cuts.size - panels_on(:own, panels_for(job), job.finish)
   claim ask_to_match(result.pieces(), job.cloth)
@@ -135,7 +151,7 @@ fn plain_layout(job: Job) -> Layout {
 }
 
 // There's no estimate anywhere. A length is only ever found by laying the job out.
-pub fn length_needed(job: Job) -> Int { own_layout(job).length }
+pub fn length_needed(job: Job) -> Int { own_layout(on_a_full_roll(job)).length }
 
 pub fn Plan.part_numbered(self, number: Int) -> Part { @panels[number - 1].part }
 
