@@ -50,6 +50,7 @@ pub spec fn makes_it_fit(way: [Change], job: Job) -> Bool {
 // Single economies come first, or several together if none is enough alone. The last way is to
 // find more cloth. The topics in `kept` are left as they are.
 pub fn ways_to_fit(job: Job, kept: [Topic]) -> List<List<Change>> {
+  claim if length_needed(job) > job.cloth.length { not result.is_empty() }
   claim if is_sound(job) {
     every way in result { makes_it_fit(way, job) }
   }

@@ -12,7 +12,7 @@ pub fn divide(whole: Piece, middle: Int, cloth: Cloth) -> List<Piece> {
   require whole.width + 2 * seam_allowance > cloth.width
   claim result.sum(piece => piece.width) == whole.width
   claim every piece in result { piece.height == whole.height and piece.heading == :upright }
-  claim result.size > 1
+  claim 1 < result.size <= 2 + whole.width / 180
   claim every place, piece in result { piece.number == whole.number and piece.section == place }
   claim ask_to_match(result, cloth)
   claim every piece in result { (piece.motif is none) == (cloth.pattern == :plain) }
@@ -24,6 +24,9 @@ pub fn divide(whole: Piece, middle: Int, cloth: Cloth) -> List<Piece> {
   left_side = (whole.width - full) / 2
   var pieces = List<Piece>(), done = 0
   while done < whole.width {
+    invariant 180 * (pieces.size - 1) <= done + if done < whole.width { 0 } else { 180 }
+    invariant (done == 0) == pieces.is_empty()
+
     width = if done == 0 and left_side % full > 0 {
       left_side % full
     } else {
@@ -41,7 +44,7 @@ pub fn divide(whole: Piece, middle: Int, cloth: Cloth) -> List<Piece> {
 
 // This is a whole number of repeats, so every join falls at the same place in the pattern.
 fn full_width(panel_width: Int, cloth: Cloth) -> Int {
-  claim 0 < result <= cloth.width - 2 * seam_allowance
+  claim 180 <= result <= cloth.width - 2 * seam_allowance
 
   step = if cloth.pattern == :plain { 10 } else { cloth.repeat_across }
   widest = (cloth.width - 2 * seam_allowance) / step * step

@@ -74,11 +74,17 @@ pub spec fn Layout.is_as_good_as(self, other: Layout) -> Bool {
   @length <= other.length and (@length < other.length or @cuts.size <= other.cuts.size)
 }
 
+// At worst each piece lies beyond all the others, and waits for the longest repeat that there is.
+pub spec fn end_to_end(pieces: [Piece]) -> Int {
+  pieces.sum(piece => 1500 + piece.width + piece.height + 30)
+}
+
 // Tries the pieces in three orders and keeps the shortest layout. A shorter one may still exist.
 pub fn lay_out(cloth: Cloth, pieces: [Piece]) -> Layout {
   require pieces.all(piece => piece.can_be_cut_from(cloth))
   claim result.cloth == cloth
   claim is_permutation(result.cuts.map(cut => cut.piece), pieces)
+  claim result.length <= end_to_end(pieces)
 
   by_area = lay_in_order(cloth, pieces.sorted_by(piece => -piece.width * piece.height))
   by_height = lay_in_order(cloth, pieces.sorted_by(piece => -piece.height))
@@ -103,6 +109,7 @@ pub fn shorter(take a: Layout, take b: Layout) -> Layout {
 fn lay_in_order(cloth: Cloth, pieces: [Piece]) -> Layout {
   claim result.cloth == cloth
   claim result.cuts.map(cut => cut.piece) == pieces
+  claim result.length <= end_to_end(pieces)
 
   var layout = Layout { cloth, cuts: [], length: 0 }
   for piece in pieces { layout.add(piece) }
@@ -112,6 +119,7 @@ fn lay_in_order(cloth: Cloth, pieces: [Piece]) -> Layout {
 fn Layout.add(edit self, piece: Piece) {
   claim @cloth == old @cloth
   claim @cuts.map(cut => cut.piece) == old @cuts.map(cut => cut.piece) + [piece]
+  claim @length <= old @length + end_to_end([piece])
 
   best = @best_cut(piece)
   @length = max(@length, best.area.end)
@@ -129,7 +137,7 @@ fn Layout.best_cut(self, piece: Piece) -> Cut {
 spec fn Layout.has_room_for(self, cut: Cut) -> Bool {
   has_seam_allowance(cut)
     and is_on_a_motif(cut, @cloth)
-    and 0 <= cut.area.start
+    and 0 <= cut.area.start <= @length + 1500
     and 0 <= cut.area.near
     and cut.area.far <= @cloth.width
     and every other in @cuts { are_apart(other.area, cut.area) }

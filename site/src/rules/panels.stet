@@ -101,6 +101,14 @@ pub spec fn Panel.is_chair_sized(self) -> Bool {
     and @height + (@hidden_above - @hidden_below).abs() <= 1200
 }
 
+// More than a panel could take on any cloth. It has a piece for each 18 cm of its width and two
+// more, and each of those could take 2.73 m besides its own width.
+pub spec fn Panel.at_worst(self) -> Int { 2 * 2730 + 17 * @width }
+
+pub spec fn all_at_worst(panels: [Panel]) -> Int {
+  panels.sum(panel => panel.count * panel.at_worst())
+}
+
 // Each part that the chair needs is listed once, singly or as a pair, and they're numbered from 1.
 pub spec fn are_panels_of(panels: [Panel], job: Job) -> Bool {
   (every part: Part {
@@ -111,27 +119,45 @@ pub spec fn are_panels_of(panels: [Panel], job: Job) -> Bool {
 pub fn panels_for(job: Job) -> List<Panel> {
   claim are_panels_of(result, job)
   claim every panel in result { panel.is_chair_sized() }
+  claim all_at_worst(result) <= 1_000_000
   claim never panics
 
-  (frame, finish) = (job.frame, job.finish)
-  panels = body(frame, finish)
+  proof each_part_is_measured(job)
+  proof no_chair_is_too_large(job.frame, job.finish)
+  numbered(measured(job.frame, job.finish))
+}
+
+fn measured(frame: Frame, finish: Finish) -> List<Panel> {
+  body(frame, finish)
     + sides(frame)
     + wings(frame)
     + cushions(frame, finish)
     + skirt(frame, finish)
     + trimmings(frame, finish)
-  prove every panel in panels { panel.has_its_count() and panel.is_chair_sized() }
-  prove every part: Part {
-    panels.count(panel => panel.part == part) == Int(is_needed(part, job))
+}
+
+proof fn each_part_is_measured(job: Job) {
+  claim every part: Part {
+    measured(job.frame, job.finish).count(panel => panel.part == part) == Int(is_needed(part, job))
   } by {
     cases part
   }
+}
 
-  numbered(panels)
+proof fn no_chair_is_too_large(frame: Frame, finish: Finish) {
+  claim every panel in measured(frame, finish) { panel.has_its_count() and panel.is_chair_sized() }
+  claim all_at_worst(measured(frame, finish)) <= 1_000_000
+
+  prove all_at_worst(body(frame, finish)) <= 150_000
+  prove all_at_worst(sides(frame)) <= 90_000
+  prove all_at_worst(wings(frame)) <= 65_000
+  prove all_at_worst(cushions(frame, finish)) <= 275_000
+  prove all_at_worst(skirt(frame, finish)) <= 260_000
+  prove all_at_worst(trimmings(frame, finish)) <= 160_000
 }
 
 fn numbered(panels: [Panel]) -> List<Panel> {
-  claim result.size == panels.size
+  claim result.size == panels.size and all_at_worst(result) == all_at_worst(panels)
   claim every i, panel in result { panel == Panel { ..panels[i], number: i + 1 } }
   claim every part: Part {
     result.count(panel => panel.part == part) == panels.count(panel => panel.part == part)

@@ -8,9 +8,9 @@ import ./coverage {
 import ./finish { Finish, Motif, Run, Source }
 import ./job { Job }
 import ./joins
-import ./layout { Cut, Layout, lay_out, shorter }
+import ./layout { Cut, Layout, end_to_end, lay_out, shorter }
 import ./matching { ask_to_match, asking_is_enough, joins_match }
-import ./panels { Panel, Part, are_panels_of, panels_for, source_of }
+import ./panels { Panel, Part, all_at_worst, are_panels_of, panels_for, source_of }
 import ./piece { Heading, Piece, Point }
 
 // The workshop's own cloth, of which there's always enough.
@@ -63,7 +63,7 @@ spec fn is_as_chosen(piece: Piece, panel: Panel, job: Job) -> Bool {
 // The way that suits one piece may spoil the roll for the next, and a wide panel may take less
 // joined than turned. So "whichever way fits" tries the other two runs as well.
 fn own_layout(job: Job) -> Layout {
-  claim result.cloth == job.cloth
+  claim result.cloth == job.cloth and result.length <= 1_000_000
   claim ask_to_match(result.pieces(), job.cloth)
   claim covers(result.pieces(), panels_for(job), :own, job.finish)
   claim every piece in result.pieces() {
@@ -89,7 +89,7 @@ fn can_run_sideways(job: Job) -> Bool {
 }
 
 fn lay_out_run(job: Job) -> Layout {
-  claim result.cloth == job.cloth
+  claim result.cloth == job.cloth and result.length <= 1_000_000
 
   // Each piece beyond one for each panel is counted as a join.
   claim result.joins() == result.cuts.size - panels_on(:own, panels_for(job), job.finish)
@@ -104,7 +104,7 @@ fn lay_out_run(job: Job) -> Layout {
 
 fn lay_out_roll(source: Source, pieces: [Piece], job: Job) -> Layout {
   proved require covers(pieces, panels_for(job), source, job.finish)
-  claim result.cloth == cloth_from(source, job)
+  claim result.cloth == cloth_from(source, job) and result.length <= end_to_end(pieces)
   claim covers(result.pieces(), panels_for(job), source, job.finish)
   claim every piece in result.pieces() { pieces.has(piece) }
   claim result.joins() == result.cuts.size - panels_begun(pieces)
@@ -151,7 +151,12 @@ fn plain_layout(job: Job) -> Layout {
 }
 
 // There's no estimate anywhere. A length is only ever found by laying the job out.
-pub fn length_needed(job: Job) -> Int { own_layout(on_a_full_roll(job)).length }
+pub fn length_needed(job: Job) -> Int {
+  // It's never more than can be entered, so there's always the remedy of more cloth.
+  claim result <= 1_000_000
+
+  own_layout(on_a_full_roll(job)).length
+}
 
 pub fn Plan.part_numbered(self, number: Int) -> Part { @panels[number - 1].part }
 
@@ -178,6 +183,7 @@ fn pieces_from(source: Source, job: Job) -> List<Piece> {
   claim ask_to_match(result, cloth_from(source, job))
   claim every piece in result { is_wanted(piece, panels_for(job)[piece.number - 1], job) }
   claim panels_begun(result) == panels_on(source, panels_for(job), job.finish)
+  claim end_to_end(result) <= all_at_worst(panels_for(job))
 
   cloth = cloth_from(source, job)
   panels = panels_for(job)
@@ -187,6 +193,7 @@ fn pieces_from(source: Source, job: Job) -> List<Piece> {
     invariant ask_to_match(pieces, cloth)
     invariant every piece in pieces { is_wanted(piece, panels[piece.number - 1], job) }
     invariant panels_begun(pieces) == panels_on(source, panels[..done], job.finish)
+    invariant end_to_end(pieces) <= all_at_worst(panels[..done])
 
     if source_of(panel.part, job.finish) != source { continue }
     added = twinned(sections_for(panel, job, cloth), panel)
@@ -211,6 +218,7 @@ fn sections_for(panel: Panel, job: Job, cloth: Cloth) -> List<Piece> {
   claim every piece in result { is_wanted(piece, panel, job) }
   claim make_up(result, panel) and ask_to_match(result, cloth) and panels_begun(result) == 1
   claim every piece in result { piece.number == panel.number }
+  claim end_to_end(result) <= panel.at_worst()
 
   whole = whole_piece(panel, job)
   if whole.can_be_cut_from(cloth) { [whole] } else { joins.divide(whole, panel.middle(), cloth) }
@@ -229,6 +237,7 @@ fn twinned(sections: [Piece], panel: Panel) -> List<Piece> {
   }
 
   claim if panels_begun(sections) == 1 and panel.count >= 0 { panels_begun(result) == panel.count }
+  claim if panel.count >= 0 { end_to_end(result) == panel.count * end_to_end(sections) }
   claim every twin in 0..panel.count { make_up(pieces_of(result, panel.number, twin), panel) }
 
   var pieces = List<Piece>()
