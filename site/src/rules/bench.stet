@@ -1,10 +1,12 @@
 // The job in hand, and the question that's waiting for an answer, if a change has conflicted.
 import ./change { Change, apply_all }
 import ./conflict { conflicts_in, is_sound }
-import ./effects { after, after_all, changes_only }
+import ./effects {
+  a_choice_can_wait, after, after_all, changes_only, choices_keep_the_frame_and_cloth,
+}
 import ./job { Job }
 import ./plan { length_needed }
-import ./remedies { Obstacle, concessions_for, is_open, obstacle_to, remedies_for }
+import ./remedies { Obstacle, concessions_for, frees, is_open, obstacle_to, remedies_for }
 
 // Each offer lists the other changes that would come with the one that's wanted.
 pub data Question { wanted: Change, obstacle: Obstacle, offers: List<List<Change>> }
@@ -17,6 +19,18 @@ pub type Bench { pub readonly job: Job, pub readonly question: Question? = none 
   }
   // A question gives the true reason for asking.
   claim if @question is some(question) { question.obstacle.explains(after(question.wanted, @job)) }
+  claim if @question is some(question) {
+    every offer in question.offers { grants(offer, question.wanted, @job) }
+  }
+
+// The offer names something to change, after which the job has what was wanted, and no conflict.
+spec fn grants(offer: [Change], wanted: Change, job: Job) -> Bool {
+  outcome = after_all(offer, after(wanted, job))
+  not offer.is_empty()
+    and is_sound(outcome)
+    and after(wanted, outcome) == outcome
+    and if wanted is :choose(choice) { frees(offer, choice, job) }
+}
 
 // It's none if the job has a conflict, as one that was saved by hand might.
 pub fn Bench.of(job: Job) -> Bench? {
@@ -49,9 +63,7 @@ pub fn Bench.request(edit self, wanted: Change) {
     return
   }
 
-  // The search for offers isn't proved, so what it finds is checked here.
-  offers = question.offers.filter(offer => is_sound(question.outcome(offer, @job)))
-  @question = Question { ..question, offers }
+  @question = question
 }
 
 pub fn Bench.decline(edit self) {
@@ -103,17 +115,26 @@ pub fn question_about(wanted: Change, job: Job) -> Question? {
   claim if wanted is :choose(choice) { (result is none) == is_open(choice, job) }
   claim if result is some(question) { question.wanted == wanted }
   claim if result is some(question) { question.obstacle.explains(after(wanted, job)) }
+  claim if result is some(question) {
+    every offer in question.offers { grants(offer, wanted, job) }
+  }
 
   if wanted is :choose(choice) {
     obstacle = try obstacle_to(choice, job)
-    return Question { wanted, obstacle, offers: remedies_for(choice, job) }
+    offers = remedies_for(choice, job)
+    prove every offer in offers { grants(offer, wanted, job) } by {
+      a_choice_can_wait(choice, offer, job)
+    }
+
+    return Question { wanted, obstacle, offers }
   }
 
   next = wanted.applied_to(job)
   if is_sound(next) { return none }
-  Question {
-    wanted,
-    obstacle: :conflicts(conflicts_in(next)),
-    offers: concessions_for(wanted, job),
+  offers = concessions_for(wanted, job)
+  prove every offer in offers { grants(offer, wanted, job) } by {
+    choices_keep_the_frame_and_cloth(offer, next)
   }
+
+  Question { wanted, obstacle: :conflicts(conflicts_in(next)), offers }
 }

@@ -1,7 +1,7 @@
 // What a change should do to a job. Claims are stated in these terms, and nothing here calls the
 // code that makes the changes, so that a slip there can't alter a claim too.
 import ./change { Change }
-import ./choice { Topic }
+import ./choice { Choice, Topic }
 import ./cloth { Cloth }
 import ./finish { Finish }
 import ./job { Job }
@@ -74,4 +74,25 @@ pub spec fn is_about(change: Change, topic: Topic) -> Bool {
     :outside_back => change is :choose(:outside_back(_))
     :platform => change is :choose(:platform(_))
   }
+}
+
+pub spec fn leaves_alone(changes: [Change], topic: Topic) -> Bool {
+  every change in changes { not is_about(change, topic) }
+}
+
+pub proof fn one_after_the_other(first: [Change], second: [Change], job: Job) {
+  claim after_all(first + second, job) == after_all(second, after_all(first, job))
+}
+
+pub proof fn a_choice_can_wait(choice: Choice, others: [Change], job: Job) {
+  require leaves_alone(others, choice.topic())
+  claim after_all(others, after(:choose(choice), job))
+    == after(:choose(choice), after_all(others, job))
+
+  if others.size > 0 { a_choice_can_wait(choice, others[..others.size - 1], job) }
+}
+
+pub proof fn choices_keep_the_frame_and_cloth(changes: [Change], job: Job) {
+  require every change in changes { change is :choose(_) }
+  claim after_all(changes, job).frame == job.frame and after_all(changes, job).cloth == job.cloth
 }

@@ -3,7 +3,7 @@ import ./change { Change, apply_all }
 import ./choice { Choice, Topic }
 import ./conflict { Conflict, conflicts_in, is_sound }
 import ./economies { ways_to_fit }
-import ./effects { after }
+import ./effects { a_choice_can_wait, after, after_all, leaves_alone, one_after_the_other }
 import ./frame { Frame }
 import ./job { Job }
 import ./plan { length_needed }
@@ -55,10 +55,17 @@ fn leaves_something_out(choice: Choice) -> Bool {
     | :piping(:unpiped)
 }
 
+// The remedy opens the choice, and does it by changing other things.
+pub spec fn frees(remedy: [Change], choice: Choice, job: Job) -> Bool {
+  is_open(choice, after_all(remedy, job)) and leaves_alone(remedy, choice.topic())
+}
+
 // Each remedy is a list of changes to other things, after which the choice can be made.
 pub fn remedies_for(choice: Choice, job: Job) -> List<List<Change>> {
+  claim every remedy in result { frees(remedy, choice, job) }
+
   wanted = Change.choose(choice).applied_to(job)
-  if is_sound(wanted) { return ways_to_fit(wanted, [choice.topic()]) }
+  if is_sound(wanted) { return ways_to_afford(choice, job, []) }
 
   menus = finish_menus(job, choice.topic()) + [other_frames(job), other_cloths(job)]
   cures(wanted, menus).map(cure => with_enough_cloth(cure, choice, job))
@@ -66,41 +73,84 @@ pub fn remedies_for(choice: Choice, job: Job) -> List<List<Change>> {
 
 // Curing a conflict is no use if the choice is then out of reach for want of cloth.
 fn with_enough_cloth(cure: List<Change>, choice: Choice, job: Job) -> List<Change> {
+  proved require is_sound(after_all(cure, after(:choose(choice), job)))
+    and leaves_alone(cure, choice.topic())
+  claim frees(result, choice, job)
+
+  proof a_choice_can_wait(choice, cure, job)
   cured = apply_all(cure, job)
   if is_sound(cured) and obstacle_to(choice, cured) is none { return cure }
-  kept = cure.filter_map(it => it.topic()) + [choice.topic()]
-  ways = ways_to_fit(Change.choose(choice).applied_to(cured), kept)
-  cure + (ways.first() else return cure)
+  ways = ways_to_afford(choice, cured, cure.filter_map(it => it.topic()))
+  way = ways.first() else return cure
+  proof one_after_the_other(cure, way, job)
+  cure + way
+}
+
+fn ways_to_afford(choice: Choice, job: Job, kept: List<Topic>) -> List<List<Change>> {
+  proved require is_sound(after(:choose(choice), job))
+  claim every way in result { frees(way, choice, job) } by { a_choice_can_wait(choice, way, job) }
+  claim is_open(choice, job) or not result.is_empty()
+
+  ways_to_fit(Change.choose(choice).applied_to(job), kept + [choice.topic()])
 }
 
 // The ways to give up earlier choices, so that a new frame or cloth can be used.
 pub fn concessions_for(wanted: Change, job: Job) -> List<List<Change>> {
+  claim every way in result {
+    is_sound(after_all(way, after(wanted, job))) and every step in way { step is :choose(_) }
+  }
+
   cures(wanted.applied_to(job), finish_menus(job, none))
 }
 
 // Ends the first conflict with one change from one of the menus, and the rest from the others.
 // It gives the shortest cure that begins with each menu.
 fn cures(job: Job, menus: [List<Change>]) -> List<List<Change>> {
+  claim every cure in result { is_a_cure(cure, job, menus) }
+
   found = conflicts_in(job)
   first = found.first() else return [[]]
   var best = List<List<Change>>()
   for menu in menus {
-    others = menus.filter(it => it != menu)
-    options = menu.filter_map(step => {
-      next = step.applied_to(job)
-      if first.is_in(next) { return none }
-      rest = cures(next, others)
-      some([step] + (try rest.first()))
-    })
+    invariant every cure in best { is_a_cure(cure, job, menus) }
 
+    others = menus.filter(it => it != menu)
+    options = menu.filter_map(step => cure_from(step, first, job, others))
+    prove every cure in options { is_a_cure(cure, job, menus) }
     if options.min_by(it => it.size) is some(shortest) { best.push(shortest) }
   }
 
   best.sorted_by(it => it.size)
 }
 
+spec fn is_a_cure(cure: [Change], job: Job, menus: [List<Change>]) -> Bool {
+  is_sound(after_all(cure, job)) and every step in cure { is_offered(step, menus) }
+}
+
+spec fn is_offered(step: Change, menus: [List<Change>]) -> Bool {
+  any menu in menus { menu.has(step) }
+}
+
+// The shortest cure that begins with this step, if the step ends this conflict.
+fn cure_from(step: Change, conflict: Conflict, job: Job, others: [List<Change>]) -> List<Change>? {
+  claim if result is some(cure) {
+    is_sound(after_all(cure, job)) and every it in cure { it == step or is_offered(it, others) }
+  }
+
+  next = step.applied_to(job)
+  if conflict.is_in(next) { return none }
+  ways = cures(next, others)
+  rest = try ways.first()
+  proof one_after_the_other([step], rest, job)
+  [step] + rest
+}
+
 // For each topic but one, its other choices, beginning with the most like the present one.
 fn finish_menus(job: Job, kept: Topic?) -> List<List<Change>> {
+  claim every menu in result {
+    every step in menu { step is :choose(choice) and kept != choice.topic() }
+  }
+
   Topic.all.filter(topic => kept != topic).map(topic => {
     choices = topic.choices()
     at = choices.find(topic.chosen_in(job.finish)) else panic("a topic lists all its choices")
