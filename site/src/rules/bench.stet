@@ -19,8 +19,10 @@ pub type Bench { pub readonly job: Job, pub readonly question: Question? = none 
   }
   // A question gives the true reason for asking.
   claim if @question is some(question) { question.obstacle.explains(after(question.wanted, @job)) }
+  // A question always has an offer, and each one grants what was wanted.
   claim if @question is some(question) {
-    every offer in question.offers { grants(offer, question.wanted, @job) }
+    not question.offers.is_empty()
+      and every offer in question.offers { grants(offer, question.wanted, @job) }
   }
 
 // The offer names something to change, after which the job has what was wanted, and no conflict.
@@ -116,7 +118,7 @@ pub fn question_about(wanted: Change, job: Job) -> Question? {
   claim if result is some(question) { question.wanted == wanted }
   claim if result is some(question) { question.obstacle.explains(after(wanted, job)) }
   claim if result is some(question) {
-    every offer in question.offers { grants(offer, wanted, job) }
+    not question.offers.is_empty() and every offer in question.offers { grants(offer, wanted, job) }
   }
 
   if wanted is :choose(choice) {

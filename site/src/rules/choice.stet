@@ -36,6 +36,8 @@ pub fn Choice.topic(self) -> Topic {
 }
 
 pub fn Topic.choices(self) -> List<Choice> {
+  claim every choice: Choice { result.has(choice) == (choice.topic() == self) }
+
   match self {
     :run => Run.all.map(it => Choice.run(it))
     :motif => Motif.all.map(it => Choice.motif(it))

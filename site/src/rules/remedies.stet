@@ -7,6 +7,7 @@ import ./effects { a_choice_can_wait, after, after_all, leaves_alone, one_after_
 import ./frame { Frame }
 import ./job { Job }
 import ./plan { length_needed }
+import ./way_out { has_a_way_out, is_about_one_thing, is_offered, sure_step }
 
 pub type Obstacle = conflicts(List<Conflict>) | too_little_cloth(needed: Int)
 
@@ -63,11 +64,13 @@ pub spec fn frees(remedy: [Change], choice: Choice, job: Job) -> Bool {
 // Each remedy is a list of changes to other things, after which the choice can be made.
 pub fn remedies_for(choice: Choice, job: Job) -> List<List<Change>> {
   claim every remedy in result { frees(remedy, choice, job) }
+  claim is_open(choice, job) or not result.is_empty()
 
   wanted = Change.choose(choice).applied_to(job)
   if is_sound(wanted) { return ways_to_afford(choice, job, []) }
 
   menus = finish_menus(job, choice.topic()) + [other_frames(job), other_cloths(job)]
+  prove has_a_way_out(wanted, menus, :choose(choice))
   cures(wanted, menus).map(cure => with_enough_cloth(cure, choice, job))
 }
 
@@ -96,45 +99,101 @@ fn ways_to_afford(choice: Choice, job: Job, kept: List<Topic>) -> List<List<Chan
 
 // The ways to give up earlier choices, so that a new frame or cloth can be used.
 pub fn concessions_for(wanted: Change, job: Job) -> List<List<Change>> {
+  claim wanted is :choose(_) or not result.is_empty()
   claim every way in result {
     is_sound(after_all(way, after(wanted, job))) and every step in way { step is :choose(_) }
   }
 
-  cures(wanted.applied_to(job), finish_menus(job, none))
+  menus = finish_menus(job, none)
+  prove wanted is :choose(_) or has_a_way_out(after(wanted, job), menus, wanted)
+  cures(wanted.applied_to(job), menus)
 }
 
 // Ends the first conflict with one change from one of the menus, and the rest from the others.
 // It gives the shortest cure that begins with each menu.
 fn cures(job: Job, menus: [List<Change>]) -> List<List<Change>> {
   claim every cure in result { is_a_cure(cure, job, menus) }
+  claim every wanted: Change {
+    if has_a_way_out(job, menus, wanted) { not result.is_empty() }
+  }
 
   found = conflicts_in(job)
   first = found.first() else return [[]]
   var best = List<List<Change>>()
-  for menu in menus {
+  for done, menu in menus {
     invariant every cure in best { is_a_cure(cure, job, menus) }
+    invariant every wanted: Change {
+      if has_a_way_out(job, menus, wanted) and is_offered(sure_step(first, wanted), menus[..done]) {
+        not best.is_empty()
+      }
+    }
 
-    others = menus.filter(it => it != menu)
-    options = menu.filter_map(step => cure_from(step, first, job, others))
-    prove every cure in options { is_a_cure(cure, job, menus) }
-    if options.min_by(it => it.size) is some(shortest) { best.push(shortest) }
+    if cure_from_menu(menu, first, job, menus) is some(shortest) { best.push(shortest) }
+  }
+
+  prove every wanted: Change {
+    if has_a_way_out(job, menus, wanted) { is_offered(sure_step(first, wanted), menus) }
+  } by {
+    way_out.a_sure_step_is_offered(first, wanted, job, menus)
   }
 
   best.sorted_by(it => it.size)
+}
+
+// The shortest cure that begins by ending this conflict with a step from this menu.
+fn cure_from_menu(
+  menu: List<Change>,
+  conflict: Conflict,
+  job: Job,
+  menus: [List<Change>],
+) -> List<Change>? {
+  proved require menus.has(menu)
+  claim if result is some(cure) { is_a_cure(cure, job, menus) }
+  claim every wanted: Change {
+    if has_a_way_out(job, menus, wanted) and menu.has(sure_step(conflict, wanted)) {
+      result is not none
+    }
+  }
+
+  others = menus.filter(it => it != menu)
+  var options = List<List<Change>>()
+  for done, step in menu {
+    invariant every cure in options { is_a_cure(cure, job, menus) }
+    invariant every wanted: Change {
+      if has_a_way_out(job, menus, wanted) and menu[..done].has(sure_step(conflict, wanted)) {
+        not options.is_empty()
+      }
+    }
+
+    prove every wanted: Change {
+      if has_a_way_out(job, menus, wanted) and step == sure_step(conflict, wanted) {
+        has_a_way_out(after(step, job), others, wanted) and not conflict.is_in(after(step, job))
+      }
+    } by {
+      way_out.a_sure_step_ends_its_conflict(conflict, wanted, job)
+      way_out.a_sure_step_keeps_the_way_out(conflict, wanted, job, menu, menus)
+    }
+
+    if cure_from(step, conflict, job, others) is some(cure) { options.push(cure) }
+  }
+
+  options.min_by(it => it.size)
 }
 
 spec fn is_a_cure(cure: [Change], job: Job, menus: [List<Change>]) -> Bool {
   is_sound(after_all(cure, job)) and every step in cure { is_offered(step, menus) }
 }
 
-spec fn is_offered(step: Change, menus: [List<Change>]) -> Bool {
-  any menu in menus { menu.has(step) }
-}
-
 // The shortest cure that begins with this step, if the step ends this conflict.
 fn cure_from(step: Change, conflict: Conflict, job: Job, others: [List<Change>]) -> List<Change>? {
   claim if result is some(cure) {
     is_sound(after_all(cure, job)) and every it in cure { it == step or is_offered(it, others) }
+  }
+
+  claim every wanted: Change {
+    if has_a_way_out(after(step, job), others, wanted) and not conflict.is_in(after(step, job)) {
+      result is not none
+    }
   }
 
   next = step.applied_to(job)
@@ -147,15 +206,27 @@ fn cure_from(step: Change, conflict: Conflict, job: Job, others: [List<Change>])
 
 // For each topic but one, its other choices, beginning with the most like the present one.
 fn finish_menus(job: Job, kept: Topic?) -> List<List<Change>> {
+  claim every menu in result { is_about_one_thing(menu) }
+  claim every choice: Choice {
+    kept == choice.topic() or choice.is_in(job.finish) or is_offered(:choose(choice), result)
+  }
+
   claim every menu in result {
     every step in menu { step is :choose(choice) and kept != choice.topic() }
   }
 
-  Topic.all.filter(topic => kept != topic).map(topic => {
-    choices = topic.choices()
-    at = choices.find(topic.chosen_in(job.finish)) else panic("a topic lists all its choices")
-    (choices[at + 1..] + choices[..at].reversed()).map(it => Change.choose(it))
-  })
+  Topic.all.filter(topic => kept != topic).map(topic => other_choices(topic, job))
+}
+
+fn other_choices(topic: Topic, job: Job) -> List<Change> {
+  claim every step in result { step is :choose(choice) and choice.topic() == topic }
+  claim every choice: Choice {
+    choice.topic() != topic or choice.is_in(job.finish) or result.has(:choose(choice))
+  }
+
+  choices = topic.choices()
+  at = choices.find(topic.chosen_in(job.finish)) else panic("a topic lists all its choices")
+  (choices[at + 1..] + choices[..at].reversed()).map(it => Change.choose(it))
 }
 
 fn other_frames(job: Job) -> List<Change> {
