@@ -1,31 +1,9 @@
 // Reads the drawings and the cutting list back from the page, and holds them to the rules.
 import test_tabs { BrowserTab, css, open_tab }
-import ./helpers { enter, figures, is_asking }
+import ./helpers { Drawn, enter, figures, is_asking, listed, outlines, rectangle }
 import ./rules/units { in_cm, in_meters }
 
 with test_tabs
-
-// As the layout is drawn, x is across the roll and y is along it.
-data Drawn { x: Int, y: Int, width: Int, height: Int }
-
-fn rectangle(tab: BrowserTab, selector: Str) -> Drawn {
-  read = ["x", "y", "width", "height"].map(
-    name => (tab.attribute(css(selector), name) else "0").to_int() else panic("it's a number")
-  )
-  Drawn { x: read[0], y: read[1], width: read[2], height: read[3] }
-}
-
-fn outlines(tab: BrowserTab, class: Str) -> List<Drawn> {
-  List.filled_by(
-    tab.count(css("#own-roll .piece")),
-    i => rectangle(tab, "#own-roll .piece:nth-of-type({i + 1}) .{class}"),
-  )
-}
-
-fn listed(tab: BrowserTab) -> List<Text> {
-  cells = tab.texts(css("#cutting-list tbody td"))
-  List.filled_by(cells.size / 7, row => cells[7 * row..7 * row + 7].join("|"))
-}
 
 fn open_job(steps: Str) -> BrowserTab {
   tab = open_tab("/")
@@ -45,7 +23,7 @@ const jobs: List<Text> = [
 test "the pieces that are drawn are apart, have seam allowance, and end at the quoted length" {
   set_time_limit(120s)
   tab = open_job(each(jobs))
-  (cuts, seams) = (outlines(tab, "cut"), outlines(tab, "seam"))
+  (cuts, seams) = (outlines(tab, "#own-roll", "cut"), outlines(tab, "#own-roll", "seam"))
   expect figures(tab)[0] == "{in_meters(cuts.map(cut => cut.y + cut.height).max() else 0)} m"
   expect tab.texts(css("#own-roll .dimension")) == [figures(tab)[0]]
 
@@ -69,7 +47,7 @@ test "the cutting list gives each drawn piece's tag, size and place" {
     (listed(tab).filter(it => not it.contains("plain")), tab.texts(css("#own-roll .tag")))
   expect lines.size == tags.size
 
-  for i, cut in outlines(tab, "cut") {
+  for i, cut in outlines(tab, "#own-roll", "cut") {
     (across, along, place) = (in_cm(cut.width), in_cm(cut.height), "{in_cm(cut.y)}|{in_cm(cut.x)}")
     expect 1 == lines.count(line => {
       size = if line.contains("sideways") { "{along}|{across}" } else { "{across}|{along}" }
@@ -125,7 +103,7 @@ test "the inside back is drawn over a tulip, under its own tag, and on the chair
   // A tulip is in the middle of this tile, so there's one at 70 cm across and 21 + 42 cm along.
   expect rectangle(tab, "#weave-0") == Drawn { x: 525, y: 0, width: 350, height: 420 }
   expect tab.has_text(css("#own-roll figcaption"), "zero 21\u{a0}cm before a motif’s center")
-  expect outlines(tab, "cut")[0] == Drawn { x: 315, y: 105, width: 770, height: 1030 }
+  expect outlines(tab, "#own-roll", "cut")[0] == Drawn { x: 315, y: 105, width: 770, height: 1030 }
   expect tab.texts(css(".tag[transform^='translate(620 -700)']")) == ["1"]
   expect tab.count(css("#finished [transform$='translate(-700 -630)'][fill='url(#weave-0)']")) > 0
 }

@@ -24,3 +24,25 @@ pub fn enter(tab: BrowserTab, field: Str, entry: Str) {
   tab.type(field, entry)
   tab.press_in(field, "enter")
 }
+
+// As a layout is drawn, x is across the roll and y is along it.
+pub data Drawn { x: Int, y: Int, width: Int, height: Int }
+
+pub fn rectangle(tab: BrowserTab, selector: Str) -> Drawn {
+  read = ["x", "y", "width", "height"].map(
+    name => (tab.attribute(css(selector), name) else "0").to_int() else panic("it's a number")
+  )
+  Drawn { x: read[0], y: read[1], width: read[2], height: read[3] }
+}
+
+pub fn outlines(tab: BrowserTab, roll: Str, class: Str) -> List<Drawn> {
+  List.filled_by(
+    tab.count(css("{roll} .piece")),
+    i => rectangle(tab, "{roll} .piece:nth-of-type({i + 1}) .{class}"),
+  )
+}
+
+pub fn listed(tab: BrowserTab) -> List<Text> {
+  cells = tab.texts(css("#cutting-list tbody td"))
+  List.filled_by(cells.size / 7, row => cells[7 * row..7 * row + 7].join("|"))
+}

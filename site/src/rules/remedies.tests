@@ -1,6 +1,7 @@
 import ./cloth { Cloth, Length, Sample }
 import ./economies { has_enough_cloth }
 import ./finish { Finish }
+import ./drawn_jobs { made_sound }
 
 type Spare = Int where -3000 <= it <= 600
 
@@ -10,17 +11,6 @@ fn job_of(frame: Frame, sample: Sample, finish: Finish) -> Job {
 
 fn with_spare(job: Job, spare: Int) -> Job {
   Change.length(max(100, length_needed(job) + spare)).applied_to(job)
-}
-
-// Keeps as many of a generated job's choices as can stand together.
-fn made_sound(drawn: Job) -> Job {
-  var job = Job { ..drawn, finish: Finish {} }
-  for topic in Topic.all {
-    next = Change.choose(topic.chosen_in(drawn.finish)).applied_to(job)
-    if is_sound(next) { job = next }
-  }
-
-  job
 }
 
 fn expect_working_remedies(job: Job) {

@@ -1,0 +1,113 @@
+// The claims stop at the plan. These tests read both rolls back, to see that the page shows it.
+import json
+import test_tabs { BrowserTab, css, open_blank_tab }
+import ./helpers { Drawn, figures, listed, outlines, rectangle }
+import ./rules/cloth { Cloth, Sample }
+import ./rules/drawn_jobs { job_from_seed, made_sound }
+import ./rules/finish { Finish }
+import ./rules/frame { Frame }
+import ./rules/job { Job }
+import ./rules/layout { Cut, Layout }
+import ./rules/plan { plan_for }
+import ./rules/units { in_cm, in_meters }
+
+with test_tabs
+
+fn open_saved(job: Job) -> BrowserTab {
+  tab = open_blank_tab()
+  tab.store(:local, "job", json.encode(job))
+  tab.visit("/")
+  tab
+}
+
+test "the plain roll is drawn and listed as it was worked out by hand" {
+  finish = Finish { outside_back: :plain, piping: :contrast }
+  tab = open_saved(Job { frame: :wing, cloth: Sample.ticking.cloth(9000), finish })
+
+  // As cut, the outside back is 77 cm wide and 97 cm high, and the piping's square is 58 cm.
+  expect outlines(tab, "#plain-roll", "cut") == [
+    Drawn { x: 0, y: 0, width: 770, height: 970 },
+    Drawn { x: 770, y: 0, width: 580, height: 580 },
+  ]
+  expect rectangle(tab, "#plain-roll .cloth") == Drawn { x: 0, y: 0, width: 1400, height: 970 }
+  expect figures(tab)[3] == "0.97 m"
+  expect listed(tab).filter(line => line.contains("plain")) == [
+    "2|Outside back|77|97|0|0|plain cloth",
+    "12|Piping|58|58|0|77|plain cloth, cut into 4 cm strips at 45°",
+  ]
+}
+
+test "the page shows the plan of each frame, with all the plain cloth that it can have" {
+  set_time_limit(120s)
+  finish = Finish {
+    cushions: :seat,
+    outside_back: :plain,
+    platform: :plain,
+    piping: :contrast,
+    run: :either,
+  }
+
+  cloth = Cloth { ..Sample.linen.cloth(3000), width: 1200 }
+  expect_plan_shown(made_sound(Job { frame: each(Frame.all), cloth, finish }))
+}
+
+test "the page shows the plan of a random job, for each frame in each kind of pattern" {
+  set_time_limit(120s)
+  expect_plan_shown(job_from_seed(each(0..20)))
+}
+
+fn expect_plan_shown(job: Job) {
+  (tab, planned) = (open_saved(job), plan_for(job))
+  (needed, brought) = (planned.own.length, Int(job.cloth.length))
+  expect tab.texts(css(".stamp")) == [if needed <= brought { "Enough cloth" } else { "Not enough" }]
+
+  var lengths: List<Int> = [needed, brought, (brought - needed).abs()]
+  expect_roll_shown(tab, "#own-roll", planned.own)
+  if planned.plain.cuts.is_empty() {
+    expect tab.count(css("#plain-roll")) == 0
+  } else {
+    expect_roll_shown(tab, "#plain-roll", planned.plain)
+    lengths.push(planned.plain.length)
+  }
+
+  expect figures(tab) == lengths.map(length => "{in_meters(length)} m")
+
+  lines = listed(tab)
+  expect_listed(lines.filter(line => not line.contains("plain cloth")), planned.own)
+  expect_listed(lines.filter(line => line.contains("plain cloth")), planned.plain)
+}
+
+fn expect_roll_shown(tab: BrowserTab, roll: Str, laid: Layout) {
+  expect rectangle(tab, "{roll} .cloth").width == laid.cloth.width
+  expect tab.texts(css("{roll} .dimension")) == ["{in_meters(laid.length)} m"]
+  expect outlines(tab, roll, "cut") == laid.cuts.map(cut => inside(cut, 0))
+  expect outlines(tab, roll, "seam") == laid.cuts.map(cut => inside(cut, 15))
+  expect tab.texts(css("{roll} .tag")) == laid.cuts.map(tag_of)
+
+  // These are the tags that point to the cut end of the roll.
+  expect tab.texts(css("{roll} .tag path[transform='rotate(-90)'] + text"))
+    == laid.cuts.filter(cut => cut.heading == :upright).map(tag_of)
+  expect tab.has_text(css("{roll} figcaption"), "The nap smooths") == laid.cloth.has_nap
+}
+
+fn expect_listed(lines: [Text], laid: Layout) {
+  expect lines.size == laid.cuts.size
+  for cut in laid.cuts {
+    numbers = [cut.piece.width + 30, cut.piece.height + 30, cut.area.start, cut.area.near]
+    expect 1 == lines.count(line => {
+      line.starts_with("{tag_of(cut)}|")
+        and line.contains("|{numbers.map(in_cm).join("|")}|")
+        and line.contains("sideways") == (cut.heading == :sideways)
+    })
+  }
+}
+
+fn inside(cut: Cut, inset: Int) -> Drawn {
+  (x, y) = (cut.area.near + inset, cut.area.start + inset)
+  Drawn { x, y, width: cut.area.far - inset - x, height: cut.area.end - inset - y }
+}
+
+fn tag_of(cut: Cut) -> Text {
+  place = cut.piece.section else return "{cut.piece.number}"
+  "{cut.piece.number}{"abcdefghijklmnopqrstuvwxyz"[place..place + 1]}"
+}
