@@ -1,5 +1,14 @@
 // Reads the page back, for the page tests.
-import test_tabs { BrowserTab, css }
+import json
+import test_tabs { BrowserTab, css, open_blank_tab }
+import ./rules/job { Job }
+
+pub fn open_saved(job: Job) -> BrowserTab {
+  tab = open_blank_tab()
+  tab.store(:local, "job", json.encode(job))
+  tab.visit("/")
+  tab
+}
 
 pub fn figures(tab: BrowserTab) -> List<Text> { tab.texts(css(".verdict dd")) }
 

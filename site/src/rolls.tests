@@ -1,7 +1,6 @@
 // The claims stop at the plan. These tests read both rolls back, to see that the page shows it.
-import json
-import test_tabs { BrowserTab, css, open_blank_tab }
-import ./helpers { Drawn, figures, listed, outlines, rectangle }
+import test_tabs { BrowserTab, css }
+import ./helpers { Drawn, figures, listed, open_saved, outlines, rectangle }
 import ./rules/cloth { Cloth, Sample }
 import ./rules/drawn_jobs { job_from_seed, made_sound }
 import ./rules/finish { Finish }
@@ -12,13 +11,6 @@ import ./rules/plan { plan_for }
 import ./rules/units { in_cm, in_meters }
 
 with test_tabs
-
-fn open_saved(job: Job) -> BrowserTab {
-  tab = open_blank_tab()
-  tab.store(:local, "job", json.encode(job))
-  tab.visit("/")
-  tab
-}
 
 test "the plain roll is drawn and listed as it was worked out by hand" {
   finish = Finish { outside_back: :plain, piping: :contrast }

@@ -1,0 +1,59 @@
+// The claims say which conflict closes an option, and what frees it. These read the words for both.
+import test_tabs
+import ./helpers { chosen, is_asking, notes, open_saved, take_offer }
+import ./rules/cloth { Sample }
+import ./rules/finish { Finish }
+import ./rules/frame { Frame }
+
+// A job in which this conflict alone closes an option.
+table closing(conflict: Conflict) -> (Frame, Sample, Finish, Literal) {
+  :turned_pattern       => (:dining, :tulip, Finish {}, "Sideways")
+  :turned_stripe        => (:dining, :ticking, Finish {}, "Sideways")
+  :turned_nap           => (:dining, :velvet, Finish {}, "Whichever way fits")
+  :too_tall_to_turn     => (:slipper, :linen, Finish {}, "Sideways")
+  :no_motif             => (:dining, :linen, Finish {}, "Centered on every panel")
+  :no_room_for_cushion  => (:dining, :linen, Finish {}, "Seat cushion")
+  :nothing_hides_seat   => (:slipper, :linen, Finish {}, "Plain cloth beneath")
+  :back_too_thin        => (:dining, :linen, Finish {}, "Deep buttoning")
+  :buttoned_stripe      => (:slipper, :ticking, Finish {}, "Deep buttoning")
+  :buttoned_motif       => (:slipper, :tulip, Finish { back: :buttoned }, "Centered on back and seat")
+  :hidden_buttons       => (:slipper, :linen, Finish { cushions: :seat_and_back }, "Deep buttoning")
+  :skirt_over_show_wood => (:wing, :linen, Finish {}, "Kick pleats")
+  :pleated_nap          => (:dining, :velvet, Finish {}, "Box pleats")
+  :straight_round_wings => (:wing, :linen, Finish {}, "Straight piping")
+}
+
+// Words that are in this conflict's reason and no other, and the remedy.
+table wording(conflict: Conflict) -> (Literal, Literal) {
+  :turned_pattern       => ("lie on its side", "Change to the rosette cloth")
+  :turned_stripe        => ("run across", "Change to the rosette cloth")
+  :turned_nap           => ("smooth down", "Change to the linen cloth")
+  :too_tall_to_turn     => ("inside back won’t fit", "Change to the dining chair")
+  :no_motif             => ("no motif", "Change to the rosette cloth")
+  :no_room_for_cushion  => ("too high", "Change to the slipper chair")
+  :nothing_hides_seat   => ("would show", "Have one cushion, on the seat")
+  :back_too_thin        => ("thinly stuffed", "Change to the slipper chair")
+  :buttoned_stripe      => ("crooked", "Change to the rosette cloth")
+  :buttoned_motif       => ("swallow", "Leave off the buttoning")
+  :hidden_buttons       => ("hide deep buttoning", "Have one cushion, on the seat")
+  :skirt_over_show_wood => ("polished legs", "Change to the club chair")
+  :pleated_nap          => ("crush", "Change to the linen cloth")
+  :straight_round_wings => ("puckers", "Change to the club chair")
+}
+
+test "each conflict gives its own reason, and a remedy that gets the option" with test_tabs {
+  set_time_limit(120s)
+  conflict = each(Conflict.all)
+  (frame, sample, finish, option) = closing(conflict)
+  (because, remedy) = wording(conflict)
+  var job = Job { frame, cloth: sample.cloth(30_000), finish }
+  if conflict == :too_tall_to_turn { job.cloth.width = 750 }
+
+  tab = open_saved(job)
+  written = notes(tab, option)
+  expect written[0].contains(because) and written[1..] == ["To free it: {remedy}."]
+
+  tab.click(option)
+  take_offer(tab, remedy)
+  expect chosen(tab).has(option) and not is_asking(tab)
+}
