@@ -56,8 +56,4 @@ pub fn is_sound(job: Job) -> Bool {
 
 pub proof fn any_cloth_covers_any_frame(frame: Frame, cloth: Cloth) {
   claim is_sound(Job { frame, cloth })
-
-  prove every conflict in Conflict.all {
-    conflict.is_in(Job { frame, cloth }) returns _ and not conflict.is_in(Job { frame, cloth })
-  }
 }

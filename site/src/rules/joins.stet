@@ -25,7 +25,6 @@ pub fn divide(whole: Piece, middle: Int, cloth: Cloth) -> List<Piece> {
   var pieces = List<Piece>(), done = 0
   while done < whole.width {
     invariant 180 * (pieces.size - 1) <= done + if done < whole.width { 0 } else { 180 }
-    invariant (done == 0) == pieces.is_empty()
 
     width = if done == 0 and left_side % full > 0 {
       left_side % full

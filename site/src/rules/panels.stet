@@ -139,8 +139,6 @@ fn measured(frame: Frame, finish: Finish) -> List<Panel> {
 proof fn each_part_is_measured(job: Job) {
   claim every part: Part {
     measured(job.frame, job.finish).count(panel => panel.part == part) == Int(is_needed(part, job))
-  } by {
-    cases part
   }
 }
 

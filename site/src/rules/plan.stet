@@ -39,6 +39,8 @@ pub fn plan_for(job: Job) -> Plan {
 
   own = own_layout(on_a_full_roll(job))
   proof asking_is_enough(own)
+
+  // This carries own_layout's claims over to the customer's length.
   proof a_full_roll_is_cut_alike(job)
   Plan { panels: panels_for(job), own: own.on_cloth_of(job.cloth.length), plain: plain_layout(job) }
 }
@@ -120,7 +122,6 @@ proof fn joins_are_the_other_pieces(laid: Layout, pieces: [Piece]) {
   claim laid.joins() == laid.cuts.size - panels_begun(pieces)
 
   prove panels_begun(laid.pieces()) == panels_begun(pieces)
-  prove panels_begun(laid.pieces()) == laid.cuts.count(cut => (cut.piece.section else 0) <= 0)
 }
 
 fn cloth_from(source: Source, job: Job) -> Cloth {
@@ -138,8 +139,6 @@ fn plain_layout(job: Job) -> Layout {
   pieces = pieces_from(:plain, job)
   var best = lay_out_roll(:plain, pieces, job)
   for heading in Heading.all {
-    invariant covers(best.pieces(), panels_for(job), :plain, job.finish)
-
     one_way = pieces.map(piece => Piece { ..piece, heading })
     if one_way.all(piece => piece.can_be_cut_from(plain_cloth)) {
       proof any_heading_covers(one_way, pieces, heading, panels_for(job), job.finish)
@@ -198,6 +197,18 @@ fn pieces_from(source: Source, job: Job) -> List<Piece> {
     if source_of(panel.part, job.finish) != source { continue }
     added = twinned(sections_for(panel, job, cloth), panel)
     prove ask_to_match(added, cloth)
+
+    // Each panel has its own number, so the new pieces don't mix with the others.
+    prove every twin: Int {
+      pieces_of(pieces + added, panel.number, twin) == pieces_of(added, panel.number, twin)
+    }
+
+    prove every number in 1..=done {
+      every twin: Int {
+        pieces_of(pieces + added, number, twin) == pieces_of(pieces, number, twin)
+      }
+    }
+
     pieces += added
   }
 
@@ -246,7 +257,6 @@ fn twinned(sections: [Piece], panel: Panel) -> List<Piece> {
     invariant every done in 0..twin { make_up(pieces_of(pieces, panel.number, done), panel) }
 
     set = sections.map(section => Piece { ..section, twin })
-    prove make_up(set, panel)
     prove pieces_of(pieces + set, panel.number, twin) == set
     prove every done in 0..twin {
       pieces_of(pieces + set, panel.number, done) == pieces_of(pieces, panel.number, done)

@@ -105,6 +105,8 @@ pub fn concessions_for(wanted: Change, job: Job) -> List<List<Change>> {
   }
 
   menus = finish_menus(job, none)
+
+  // The sure steps for a new frame or cloth are all choices of finish.
   prove wanted is :choose(_) or has_a_way_out(after(wanted, job), menus, wanted)
   cures(wanted.applied_to(job), menus)
 }

@@ -56,7 +56,7 @@ pub spec fn has_a_way_out(job: Job, menus: [List<Change>], wanted: Change) -> Bo
 }
 
 pub proof fn a_sure_step_ends_its_conflict(conflict: Conflict, wanted: Change, job: Job) {
-  claim not conflict.is_in(after(sure_step(conflict, wanted), job)) by { cases conflict }
+  claim not conflict.is_in(after(sure_step(conflict, wanted), job))
 }
 
 proof fn sure_steps_agree(a: Conflict, b: Conflict, wanted: Change) {
