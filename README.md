@@ -20,30 +20,51 @@ It's written in Stet, whose pages are experimental, and it has only been tried i
 - No two pieces overlap, and each lies within the cloth's width.
 - Each piece has 1.5 cm of seam allowance on all four sides.
 - On a cloth with a nap, a stripe or an upright pattern, every piece has its top toward the same end of the roll.
-- A piece that asks for a motif at some point gets one there.
+- A piece that asks for a motif at some point gets one there, going by the repeats that were entered.
 - The layout has exactly the pieces that it was given, and its length is where the last one ends. The length that's quoted for a job is that of its layout.
+
+**Proved of every job's plan** (site/src/rules/plan.stet and panels.stet):
+
+- It lists each part that the frame and the finish need, singly or as a pair, and no other. Piping has at least one strip or square.
+- Each listed panel is cut in full, as often as it's listed, and nothing else is cut.
+- The plain roll holds the outside back, the seat and the piping where plain cloth was chosen for them, each unjoined. The customer's roll holds all the rest.
+- The pattern matches across every join.
+- Each panel that was chosen for centering has a motif in the middle of the part that shows. So does a joined panel in any patterned cloth, to within a millimeter.
+- Apart from piping and button covers, "Up the roll" cuts the customer's panels upright, and "Sideways" cuts them sideways and unjoined.
 
 **Proved of "Whichever way fits"** (site/src/rules/turning.stet and plan.stet):
 
-- It never takes more of the customer's cloth than "Up the roll", than "Sideways" where that can be cut, or than turning the panels one by one. If it takes the same length as one of those, it has no more joins.
+- It never takes more of the customer's cloth than "Up the roll", than "Sideways" where that can be cut, or than turning the panels one by one. If it takes the same length as one of those, it has no more pieces, and so no more joins.
 - A nap, a stripe or an upright pattern closes it, and nothing else does, however short the cloth is.
+
+**Proved of the options** (site/src/rules/remedies.stet and economies.stet):
+
+- An option is closed exactly when it has a conflict, or would take more cloth than there is and more than the job takes now. Leaving something off is never closed for length.
+- The reason that's found for it is true: all of its conflicts, or the length that it would take.
+- Every closed option has at least one remedy. A remedy changes only other things, and once all its changes are made, the option is open.
+- A cloth that's too short has at least one way to make do, and each way leaves enough cloth and no conflict.
 
 **Proved of the changes to a job** (site/src/rules/bench.stet):
 
 - A job never holds one of the conflicts that conflict.stet lists.
 - A request either makes just that change, or changes nothing and asks.
+- It asks only about a closed option, or a frame or a cloth that conflicts. So any change that has no conflict and fits the cloth is made at once.
+- Every question has an offer, and accepting any of them gives what was asked for.
 - Declining leaves the job as it was.
-- Accepting changes only the choices that the request and the offer name.
+- Accepting makes the changes that the request and the offer name, and leaves the rest of the frame, the cloth and the finish as they were.
+- Making do makes all its changes and no others, or none if they'd leave a conflict.
 
-The proofs are about calls that return. That nothing panics or hangs is only tested.
+**Where the proofs stop.** They're about calls that return, and those that mention a length assume that laying the job out returns. Listing the panels and deciding whether a job has a conflict are proved never to panic. That nothing else panics, and that nothing hangs, is only tested. The proofs end at the plan and the question, so they don't cover what the page does with those.
 
 **Only tested:**
 
-- The panels' sizes and the piping's yield, and that the pieces add up to every panel the chair needs, with the right ones centered and their joins matched.
-- That the list of conflicts is the right one, and when the other options are closed for lack of length.
-- That a layout's joins are counted correctly, and that the plain cloth's layout is no longer than with its panels whole and all one way.
-- That every closed option has a remedy, and that each remedy frees it. This is tried on generated jobs. That an offer leaves no conflict is also checked on every request.
-- All that the page draws and says, and saving and undoing. Page tests read the drawn rectangles back, and compare them with the quoted length, the cutting list and the exploded drawing's numbers.
+- The panels' sizes and how much of each shows, the amount of piping, and the samples' measurements.
+- That the list of conflicts is the right one, including when a panel is too tall to run sideways.
+- That a remedy is the nearest one, and that a new frame or cloth drops no more choices than it has to.
+- How tightly the pieces are packed, and that the plain cloth's layout is no longer than with its panels all one way.
+- All that the page draws and says, which change each control asks for, and saving and undoing. Page tests read back both rolls, the quoted lengths and the cutting list, and compare them with the plan for each frame and for twenty random jobs. Others read the exploded drawing's numbers, and each conflict's reason and remedy.
+
+**Checked as the page runs:** a measurement has to be within its limits, and a saved job is set aside if it's outside them or has a conflict.
 
 ## What was decided
 
@@ -62,6 +83,7 @@ The proofs are about calls that return. That nothing panics or hangs is only tes
 | In site/src | |
 |-|-|
 | rules/ | Cloth, panels, layout, conflicts and remedies, with no vars or views |
+| rules/effects, coverage, matching, centering, way_out | The terms that the claims are stated in, and their lemmas. They never run, and are kept apart from the code that they judge |
 | drawing/ | The chair's geometry, for both drawings |
 | views/ | The controls and the figures |
 | workshop.stet, spotlight.stet | The page's state |
