@@ -1,6 +1,6 @@
 // The claims say which conflict closes an option, and what frees it. These read the words for both.
-import test_tabs
-import ./helpers { chosen, is_asking, notes, open_saved, take_offer }
+import test_tabs { open_tab }
+import ./helpers { chosen, enter, is_asking, notes, open_saved, take_offer }
 import ./rules/cloth { Sample }
 import ./rules/finish { Finish }
 import ./rules/frame { Frame }
@@ -56,4 +56,12 @@ test "each conflict gives its own reason, and a remedy that gets the option" wit
   tab.click(option)
   take_offer(tab, remedy)
   expect chosen(tab).has(option) and not is_asking(tab)
+}
+
+test "someone who has measured a linen is told that it would take another one" with test_tabs {
+  tab = open_tab("/")
+  for step in ["As it falls", "Linen", "Has a nap"] { tab.click(step) }
+  enter(tab, "Usable width", "120")
+  expect notes(tab, "Sideways")[1]
+    == "To free it: Change to another linen cloth (140 cm wide, no nap)."
 }
