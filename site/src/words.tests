@@ -1,7 +1,7 @@
 // The claims say which conflict closes an option, and what frees it. These read the words for both.
 import test_tabs { open_tab }
-import ./helpers { chosen, enter, is_asking, notes, open_saved, take_offer }
-import ./rules/cloth { Sample }
+import ./helpers { chosen, enter, is_asking, notes, offers, open_saved, take_offer }
+import ./rules/cloth { Cloth, Sample }
 import ./rules/finish { Finish }
 import ./rules/frame { Frame }
 
@@ -64,4 +64,38 @@ test "someone who has measured a linen is told that it would take another one" w
   enter(tab, "Usable width", "120")
   expect notes(tab, "Sideways")[1]
     == "To free it: Change to another linen cloth (140 cm wide, no nap)."
+}
+
+test "an offer of another cloth names each entry that it would replace" with test_tabs {
+  set_time_limit(120s)
+  as_it_came = each(Sample.linen, Sample.rosette, Sample.tulip).cloth(30_000)
+  entered = each(
+    Cloth { ..as_it_came, width: 900 },
+    Cloth { ..as_it_came, has_nap: true },
+    Cloth { ..as_it_came, pattern: :stripe, repeat_across: 333 },
+    Cloth { ..as_it_came, pattern: :upright, repeat_along: 555, width: 2800 },
+  )
+
+  tab = open_saved(Job { frame: :wing, cloth: entered })
+  tab.click("Sideways")
+  offer = offers(tab).last_where(it => it.contains(" cloth")) else panic("a cloth is offered")
+  take_offer(tab, offer)
+
+  if entered.width != as_it_came.width {
+    expect offer.contains("{tab.value("Usable width")} cm wide")
+  }
+
+  if entered.pattern != as_it_came.pattern {
+    expect offer.contains(tab.value("Pattern").replace("_", "-"))
+  }
+
+  if entered.repeat_along != as_it_came.repeat_along {
+    expect offer.contains("{tab.value("Repeat along")} cm repeat along")
+  }
+
+  if entered.repeat_across != as_it_came.repeat_across {
+    expect offer.contains("{tab.value("Repeat across")} cm repeat across")
+  }
+
+  expect offer.contains("no nap") == (entered.has_nap and not tab.is_checked("Has a nap"))
 }
