@@ -75,6 +75,7 @@ It's written in Stet, whose pages are experimental, and it has only been tried i
 - **A panel that's wider than the cloth** is joined at both sides, never down the middle, and its pattern is always centered and matched.
 - **Too little cloth drops nothing.** The page says how much is missing and suggests ways to make do. Only an option that would make the shortage worse is closed, and leaving something off is never closed for length.
 - **Frames and cloths are never closed,** since they're what the customer brought. One that conflicts with the finish asks first.
+- **A sample cloth replaces every measurement but the length.** An offer to change to one names each entry that it would replace, as in "Change to another linen cloth (140 cm wide, no nap)".
 - **Plain cloth** is the workshop's own, 140 cm wide. It has its own layout and length, whatever the run. Its panels are never joined, and are turned one by one or all the same way, whichever is shortest.
 - The frames' measurements are typical ones, and not those of any real chair.
 

@@ -1,6 +1,7 @@
 // What the page calls each choice, and how it explains a conflict and its remedy.
 import ./rules/change { Change }
 import ./rules/choice { Choice }
+import ./rules/cloth { Cloth, Sample }
 import ./rules/conflict { Conflict }
 import ./rules/job { Job }
 import ./rules/plan { too_tall_panel }
@@ -35,11 +36,11 @@ table names(choice: Choice) -> (Literal, Literal) {
 
 pub fn label(choice: Choice) -> Text { names(choice).0 }
 
-fn instruction(change: Change) -> Text {
+fn instruction(change: Change, cloth: Cloth) -> Text {
   match change {
     :choose(choice) => names(choice).1
     :frame(frame) => "change to the {frame.label.lower_ascii()}"
-    :sample(sample) => "change to the {sample.label.lower_ascii()} cloth"
+    :sample(sample) => change_of_cloth(cloth, sample)
     :width(width) => "make the width {cm(width)}"
     :length(length) => "get {meters(length)} of the cloth"
     :pattern(pattern) => "make the pattern {pattern.label.lower_ascii()}"
@@ -50,9 +51,37 @@ fn instruction(change: Change) -> Text {
   }
 }
 
-// Such as "Leave off the skirt and cut the piping on the bias", with no full stop.
-pub fn instructions(changes: [Change]) -> Text {
-  var steps = changes.map(instruction)
+// A sample brings its own measurements, so this names any that would replace one that was entered.
+fn change_of_cloth(cloth: Cloth, sample: Sample) -> Text {
+  (as_it_came, next) = (cloth.look.cloth(cloth.length), sample.cloth(cloth.length))
+  (entered, preset, offered) = (features(cloth), features(as_it_came), features(next))
+  var replacements = List<Text>()
+  for i, feature in offered {
+    if entered[i] != preset[i] and entered[i] != feature and feature is some(text) {
+      replacements.push(text)
+    }
+  }
+
+  name = "{if sample == cloth.look { "another" } else { "the" }} {sample.label.lower_ascii()} cloth"
+  if replacements.is_empty() { return "change to {name}" }
+  "change to {name} ({replacements.join(", ")})"
+}
+
+// There's one for each field that a sample fills in. It's none for a repeat that doesn't apply.
+fn features(cloth: Cloth) -> List<Text?> {
+  [
+    "{cm(cloth.width)} wide",
+    cloth.pattern.label.lower_ascii(),
+    if cloth.step_along() > 1 { "{cm(cloth.repeat_along)} repeat along" } else { none },
+    if cloth.step_across() > 1 { "{cm(cloth.repeat_across)} repeat across" } else { none },
+    if cloth.has_nap { "with a nap" } else { "no nap" },
+  ]
+}
+
+// Such as "Leave off the skirt and cut the piping on the bias", with no full stop. `cloth` is the
+// one that's on the bench now.
+pub fn instructions(changes: [Change], cloth: Cloth) -> Text {
+  var steps = changes.map(change => instruction(change, cloth))
   last = steps.pop() else return ""
   sentence = if steps.is_empty() { last } else { "{steps.join(", ")} and {last}" }
   sentence[..1].upper_ascii() + sentence[1..]
@@ -89,7 +118,7 @@ fn reason(conflict: Conflict, job: Job) -> Text {
   }
 }
 
-expect instructions([:frame(:club)]) == "Change to the club chair"
+expect instructions([:frame(:club)], Sample.velvet.cloth(5000)) == "Change to the club chair"
 
-expect instructions([:choose(:skirt(:bare)), :nap(false), :length(6100)])
+expect instructions([:choose(:skirt(:bare)), :nap(false), :length(6100)], Sample.velvet.cloth(5000))
   == "Leave off the skirt, use a cloth with no nap and get 6.10\u{a0}m of the cloth"

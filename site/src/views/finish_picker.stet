@@ -43,7 +43,7 @@ view Option(choice: Choice, note_id: HtmlName) {
       <span class="why" id={note_id}>
         <span class="reason">{words.explain(question.obstacle, @next)}</span>
         if question.offers.first() is some(offer) {
-          <span class="remedy">"To free it: {words.instructions(offer)}."</span>
+          <span class="remedy">"To free it: {words.instructions(offer, workshop.job.cloth)}."</span>
         }
       </span>
     } else {

@@ -17,7 +17,7 @@ pub view QuestionDialog() {
   >
     <div class="question">
       <p class="caps">"Something has to give"</p>
-      <h2 id="question">"{words.instructions([question.wanted])}?"</h2>
+      <h2 id="question">"{words.instructions([question.wanted], workshop.job.cloth)}?"</h2>
       <p id="question-reason">
         {words.explain(question.obstacle, question.wanted.applied_to(workshop.job))}
       </p>
@@ -43,7 +43,7 @@ pub view Offer(changes: List<Change>, outcome: Job, ...button) {
   needed = length_needed(outcome)
 
   <button class="plain offer" ...>
-    <strong>{words.instructions(changes)}</strong>
+    <strong>{words.instructions(changes, workshop.job.cloth)}</strong>
     <small>
       if not dropped.is_empty() { "Drops {dropped.join(" and ")}. " }
       "The layout then takes {meters(needed)}"
