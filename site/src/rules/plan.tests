@@ -26,6 +26,11 @@ test "a panel that's barely too wide doesn't get slivers at its sides" {
   expect widths_of(plan_for(job), 1) == [80, 1440, 80]
 }
 
+test "a joined panel has its stripe in the very middle" {
+  // The front border is 140 cm wide, and its middle piece takes 13 repeats of 9.5 cm.
+  expect plan_for(job_of(:settee, :ticking)).sections_of(5, 0)[0].piece.motif?.right == 700
+}
+
 test "the pattern runs on across a join" {
   cuts = plan_for(job_of(:settee, :tulip)).sections_of(1, 0)
   expect cuts.map(cut => cut.piece.width) == [275, 1050, 275]
