@@ -4,8 +4,7 @@ import ./job { Job }
 import ./panels { Panel, Part }
 import ./piece { Piece }
 
-// A panel's leftmost piece speaks for the others, which match it. Halving twice can put a joined
-// panel's motif a millimeter to the left.
+// A panel's leftmost piece speaks for the others, which match it.
 pub spec fn is_centered_as_chosen(piece: Piece, panel: Panel, job: Job) -> Bool {
   middle = panel.hidden_above + (panel.height - panel.hidden_above - panel.hidden_below) / 2
   match (piece.section, piece.motif) {
@@ -14,7 +13,7 @@ pub spec fn is_centered_as_chosen(piece: Piece, panel: Panel, job: Job) -> Bool 
       wants_a_motif(panel.part, job) and motif.down == middle and motif.right == panel.width / 2
     (some(_), none) => job.cloth.pattern == :plain
     (some(place), some(motif)) =>
-      place > 0 or (motif.down == middle and 0 <= panel.width / 2 - motif.right <= 1)
+      place > 0 or (motif.down == middle and motif.right == panel.width / 2)
   }
 }
 

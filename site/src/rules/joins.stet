@@ -17,7 +17,7 @@ pub fn divide(whole: Piece, middle: Int, cloth: Cloth) -> List<Piece> {
   claim ask_to_match(result, cloth)
   claim every piece in result { (piece.motif is none) == (cloth.pattern == :plain) }
   claim if result[0].motif is some(motif) {
-    motif.down == middle and 0 <= whole.width / 2 - motif.right <= 1
+    motif.down == middle and motif.right == whole.width / 2
   }
 
   full = full_width(whole.width, cloth)
