@@ -29,7 +29,7 @@ It's written in Stet, whose pages are experimental, and it has only been tried i
 - Each listed panel is cut in full, as often as it's listed, and nothing else is cut.
 - The plain roll holds the outside back, the seat and the piping where plain cloth was chosen for them, each unjoined. The customer's roll holds all the rest.
 - The pattern matches across every join.
-- Each panel that was chosen for centering has a motif in the middle of the part that shows. So does a joined panel in any patterned cloth, to within a millimeter.
+- Each panel that was chosen for centering has a motif in the middle of the part that shows. So does a joined panel in any patterned cloth.
 - Apart from piping and button covers, "Up the roll" cuts the customer's panels upright, and "Sideways", where the cloth allows it, cuts them sideways and unjoined.
 
 **Proved of "Whichever way fits"** (site/src/rules/turning.stet and plan.stet):

@@ -21,7 +21,7 @@ pub fn divide(whole: Piece, middle: Int, cloth: Cloth) -> List<Piece> {
   }
 
   full = full_width(whole.width, cloth)
-  left_side = (whole.width - full) / 2
+  left_side = whole.width / 2 - full / 2
   var pieces = List<Piece>(), done = 0
   while done < whole.width {
     invariant 180 * (pieces.size - 1) <= done + if done < whole.width { 0 } else { 180 }
@@ -32,7 +32,7 @@ pub fn divide(whole: Piece, middle: Int, cloth: Cloth) -> List<Piece> {
       min(full, whole.width - done)
     }
 
-    center = Point { right: left_side + full / 2 - done, down: middle }
+    center = Point { right: whole.width / 2 - done, down: middle }
     motif = if cloth.pattern == :plain { none } else { some(center) }
     pieces.push(Piece { ..whole, section: pieces.size, width, heading: :upright, motif })
     done += width
