@@ -26,6 +26,12 @@ test "a panel that's barely too wide doesn't get slivers at its sides" {
   expect widths_of(plan_for(job), 1) == [80, 1440, 80]
 }
 
+test "nor does it on a cloth that's only two repeats wide" {
+  var job = job_of(:settee, :damask, Finish { cushions: :seat })
+  (job.cloth.width, job.cloth.repeat_across) = each((1400, 685), (1429, 699))
+  expect widths_of(plan_for(job), 9) == [80, 1240, 80]
+}
+
 test "a joined panel has its stripe in the very middle" {
   // The front border is 140 cm wide, and its middle piece takes 13 repeats of 9.5 cm.
   expect plan_for(job_of(:settee, :ticking)).sections_of(5, 0)[0].piece.motif?.right == 700
