@@ -20,6 +20,11 @@ pub fn divide(whole: Piece, middle: Int, cloth: Cloth) -> List<Piece> {
     motif.down == middle and motif.right == whole.width / 2
   }
 
+  // No piece is too narrow to sew, unless the cloth is hardly wider than one repeat.
+  claim if cloth.pattern == :plain or cloth.width - cloth.repeat_across > 110 {
+    every piece in result { piece.width >= 80 }
+  }
+
   full = full_width(whole.width, cloth)
   left_side = whole.width / 2 - full / 2
   var pieces = List<Piece>(), done = 0
