@@ -32,6 +32,10 @@ It's written in Stet, whose pages are experimental, and it has only been tried i
 - Each panel that was chosen for centering has a motif in the middle of the part that shows. So does a joined panel in any patterned cloth.
 - Apart from piping and button covers, "Up the roll" cuts the customer's panels upright, and "Sideways", where the cloth allows it, cuts them sideways and unjoined.
 
+**Proved of dividing a wide panel** (site/src/rules/joins.stet):
+
+- No piece is under 8 cm wide, if the cloth is plain or over 11 cm wider than its repeat. Any cloth over 83 cm wide is.
+
 **Proved of "Whichever way fits"** (site/src/rules/turning.stet and plan.stet):
 
 - It never takes more of the customer's cloth than "Up the roll", than "Sideways" where that can be cut, or than turning the panels one by one. If it takes the same length as one of those, it has no more pieces, and so no more joins.
@@ -72,7 +76,7 @@ It's written in Stet, whose pages are experimental, and it has only been tried i
 - **Limits.** Cloth can be 75 to 320 cm wide, with repeats of up to 150 cm along and 72 cm across. Measurements are metric, in whole millimeters, and a quote is never rounded. A number stays on the same line as its unit.
 - **The layout** cuts each panel as a rectangle, and puts it in the first gap that takes it. It keeps the best of three orders, which may not be the shortest possible. So once in a while a plainer finish comes out a little longer.
 - **"Whichever way fits"** takes the shortest of three layouts: with the panels turned one by one, all up the roll, and all sideways. Between two of equal length, it takes the one with fewer joins. So it may join a wide panel where that saves cloth, and "Sideways" is the way to avoid those seams.
-- **A panel that's wider than the cloth** is joined at both sides, never down the middle, and its pattern is always centered and matched.
+- **A panel that's wider than the cloth** is joined toward its sides, never down the middle, and its pattern is always centered and matched. A join that would leave a piece under 8 cm wide is moved inward.
 - **Too little cloth drops nothing.** The page says how much is missing and suggests ways to make do. Only an option that would make the shortage worse is closed, and leaving something off is never closed for length.
 - **Frames and cloths are never closed,** since they're what the customer brought. One that conflicts with the finish asks first.
 - **A sample cloth replaces every measurement but the length.** An offer to change to one names each entry that it would replace, as in "Change to another linen cloth (140 cm wide, no nap)".

@@ -4,7 +4,7 @@ import ./cloth { Cloth }
 import ./matching { ask_to_match }
 import ./piece { Piece, Point, seam_allowance }
 
-// A narrower piece than this is avoided, unless that would double the number of joins.
+// A narrower piece than this is awkward to sew, and looks like a mistake.
 const sliver = 80
 
 // `middle` is how far down a motif should fall. The pattern always runs on across the joins.
@@ -25,44 +25,53 @@ pub fn divide(whole: Piece, middle: Int, cloth: Cloth) -> List<Piece> {
     every piece in result { piece.width >= 80 }
   }
 
-  full = full_width(whole.width, cloth)
+  (full, narrowest) = (full_width(cloth), narrowest_piece(cloth))
   left_side = whole.width / 2 - full / 2
+  var join = if left_side % full > 0 { left_side % full } else { full }
   var pieces = List<Piece>(), done = 0
   while done < whole.width {
-    invariant 180 * (pieces.size - 1) <= done + if done < whole.width { 0 } else { 180 }
-
-    width = if done == 0 and left_side % full > 0 {
-      left_side % full
+    invariant 360 * pieces.size < join
+    invariant if done < whole.width {
+      join - full < whole.width
     } else {
-      min(full, whole.width - done)
+      1 < pieces.size <= 2 + whole.width / 180
     }
 
+    invariant if pieces.is_empty() { join < whole.width }
+
+    // A join that would leave a sliver is moved inward.
+    end = if join < whole.width {
+      join.clamp(narrowest, whole.width - narrowest)
+    } else {
+      whole.width
+    }
+
+    width = end - done
     center = Point { right: whole.width / 2 - done, down: middle }
     motif = if cloth.pattern == :plain { none } else { some(center) }
     pieces.push(Piece { ..whole, section: pieces.size, width, heading: :upright, motif })
-    done += width
+    (done, join) = (end, join + full)
   }
 
   pieces
 }
 
-// This is a whole number of repeats, so every join falls at the same place in the pattern.
-fn full_width(panel_width: Int, cloth: Cloth) -> Int {
-  claim 180 <= result <= cloth.width - 2 * seam_allowance
+// This is a whole number of repeats, so each full width has its place in the middle of the roll.
+fn full_width(cloth: Cloth) -> Int {
+  claim 360 <= result <= cloth.width - 2 * seam_allowance
 
   step = if cloth.pattern == :plain { 10 } else { cloth.repeat_across }
-  widest = (cloth.width - 2 * seam_allowance) / step * step
-  var full = widest
-  while full > widest / 2 {
-    if (panel_width - full) / 2 % full >= sliver { return full }
-    full -= step
-  }
+  (cloth.width - 2 * seam_allowance) / step * step
+}
 
-  widest
+// A widened piece may begin anywhere in the pattern, so it needs that much room beside one repeat.
+fn narrowest_piece(cloth: Cloth) -> Int {
+  room = cloth.width - cloth.step_across() - 2 * seam_allowance
+  if room > sliver { sliver } else { 1 }
 }
 
 test "at every repeat, each piece of a joined panel has a place on the roll where it matches" {
-  (width, panel_width) = (each(750, 751, 1370, 1399), each(1400, 1915, 4800))
+  (width, panel_width) = (each(750, 751, 829, 830, 1370, 1399, 1429), each(1400, 1915, 2190, 4800))
   for repeat_across in 10..=720 {
     narrow = Cloth { look: :tulip, width, length: 1000, pattern: :upright, repeat_across }
     pieces = divide(Piece { number: 1, width: panel_width, height: 500 }, 250, narrow)
