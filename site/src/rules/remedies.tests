@@ -95,3 +95,10 @@ test "a conflict is cured by the nearest change" {
     == [[:choose(:skirt(:bare)), :choose(:piping(:bias))]]
   expect concessions_for(:nap(true), piped) == [[:choose(:skirt(:kick_pleat))]]
 }
+
+test "buttoning doesn't cost the run or the frame, when giving up the motif is enough" {
+  // Buttoned and centered, the back would also be too tall to run sideways on this cloth.
+  var job = job_of(:club, :rosette, Finish { run: :sideways, motif: :centered })
+  job.cloth.width = 920
+  expect remedies_for(:back(:buttoned), job) == [[:choose(:motif(:as_it_falls))]]
+}
