@@ -1,6 +1,6 @@
 import ./cloth { Cloth, Length, Sample }
 import ./economies { has_enough_cloth }
-import ./finish { Finish }
+import ./finish { Back, Cushions, Finish, Motif }
 import ./drawn_jobs { made_sound }
 
 type Spare = Int where -3000 <= it <= 600
@@ -101,4 +101,37 @@ test "buttoning doesn't cost the run or the frame, when giving up the motif is e
   var job = job_of(:club, :rosette, Finish { run: :sideways, motif: :centered })
   job.cloth.width = 920
   expect remedies_for(:back(:buttoned), job) == [[:choose(:motif(:as_it_falls))]]
+}
+
+// With cloth to spare, a step can only be there to end a conflict.
+fn expect_no_needless_steps(job: Job) {
+  ample = Change.length(1_000_000).applied_to(job)
+  for choice in Topic.all.flat_map(topic => topic.choices()) {
+    wanted = Change.choose(choice).applied_to(ample)
+    if is_sound(wanted) { continue }
+    for remedy in remedies_for(choice, ample) {
+      for step in remedy {
+        expect not is_sound(apply_all(remedy.filter(it => it != step), wanted))
+      }
+    }
+  }
+}
+
+test "a conflict's remedy has no step that could be left out" (drawn: Job) {
+  expect_no_needless_steps(made_sound(drawn))
+}
+
+test "nor has it on a narrow cloth that's run sideways, where one step can end two conflicts" {
+  set_time_limit(120s)
+  finish = Finish {
+    run: :sideways,
+    motif: each(Motif.all),
+    back: each(Back.all),
+    cushions: each(Cushions.all),
+  }
+
+  job = job_of(each(Frame.all), :rosette, finish)
+  for width in 750..1300 by 10 {
+    expect_no_needless_steps(made_sound(Change.width(width).applied_to(job)))
+  }
 }
