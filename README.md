@@ -64,7 +64,7 @@ It's written in Stet, whose pages are experimental, and it has only been tried i
 
 - The panels' sizes and how much of each shows, the amount of piping, and the samples' measurements.
 - That the list of conflicts is the right one, including when a panel is too tall to run sideways.
-- That a remedy is the nearest one, and that a new frame or cloth drops no more choices than it has to.
+- That a remedy is the nearest one, and that ending a conflict drops no more choices than it has to.
 - How tightly the pieces are packed, and that the plain cloth's layout is no longer than with its panels all one way.
 - All that the page draws and says, which change each control asks for, and saving and undoing. Page tests read back both rolls, the quoted lengths and the cutting list, and compare them with the plan for each frame and for twenty random jobs. Others read the exploded drawing's numbers, and each conflict's reason and remedy.
 

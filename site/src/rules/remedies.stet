@@ -112,7 +112,7 @@ pub fn concessions_for(wanted: Change, job: Job) -> List<List<Change>> {
 }
 
 // Ends the first conflict with one change from one of the menus, and the rest from the others.
-// It gives the shortest cure that begins with each menu.
+// It gives the shortest cure that begins with each menu, unless a part of that would do.
 fn cures(job: Job, menus: [List<Change>]) -> List<List<Change>> {
   claim every cure in result { is_a_cure(cure, job, menus) }
   claim every wanted: Change {
@@ -139,7 +139,20 @@ fn cures(job: Job, menus: [List<Change>]) -> List<List<Change>> {
     way_out.a_sure_step_is_offered(first, wanted, job, menus)
   }
 
-  best.sorted_by(it => it.size)
+  without_detours(best.sorted_by(it => it.size))
+}
+
+// A later step may end the first conflict too. Such a cure has all of a shorter one, and more.
+fn without_detours(shortest_first: [List<Change>]) -> List<List<Change>> {
+  claim every cure in result { shortest_first.has(cure) }
+  claim result.is_empty() == shortest_first.is_empty()
+
+  var kept = List<List<Change>>()
+  for cure in shortest_first {
+    if not kept.any(shorter => shorter.all(step => cure.has(step))) { kept.push(cure) }
+  }
+
+  kept
 }
 
 // The shortest cure that begins by ending this conflict with a step from this menu.
