@@ -1,0 +1,34 @@
+// Tests of clicking straight after typing. A press takes the focus from the field, which enters the
+// measurement, and that can rearrange the page before the release.
+import test_tabs { BrowserTab, css, open_tab }
+import ./helpers { chosen, enter, figures }
+
+with test_tabs
+
+// Measuring something moves the test to Chromium, where things have places.
+fn open_laid_out(width: Int) -> BrowserTab {
+  tab = open_tab("/")
+  tab.resize(width, 900)
+  expect tab.bounding_box(css("aside")).width > 0.0
+  tab
+}
+
+test "an option that's clicked straight after a length is typed is chosen" {
+  set_time_limit(120s)
+  tab = open_laid_out(1440)
+  tab.type("Length", "9")
+  tab.click("Bias piping")
+  expect chosen(tab).has("Bias piping") and figures(tab)[1] == "9.00 m"
+}
+
+test "a way to make do isn't swapped for another while it's pressed" {
+  set_time_limit(120s)
+  tab = open_laid_out(1440)
+  enter(tab, "Length", "5")
+  expect tab.texts(css(".shortage strong"))[0] == "Put plain cloth on the outside back"
+  tab.type("Length", "4.2")
+  tab.point_at(css(".shortage .offer:first-of-type"), 20.0, 15.0)
+  tab.pointer_down()
+  tab.pointer_up()
+  expect chosen(tab).has("Customer’s cloth beneath") and figures(tab)[1] == "4.20 m"
+}
