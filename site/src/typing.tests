@@ -1,7 +1,7 @@
 // Tests of clicking straight after typing. A press takes the focus from the field, which enters the
 // measurement, and that can rearrange the page before the release.
 import test_tabs { BrowserTab, css, open_tab }
-import ./helpers { chosen, enter, figures }
+import ./helpers { chosen, enter, figures, is_asking }
 
 with test_tabs
 
@@ -31,4 +31,30 @@ test "a way to make do isn't swapped for another while it's pressed" {
   tab.pointer_down()
   tab.pointer_up()
   expect chosen(tab).has("Customer’s cloth beneath") and figures(tab)[1] == "4.20 m"
+}
+
+test "a click after any entry does what it would have done after Enter" {
+  set_time_limit(120s)
+  (field, entry) = each(("Length", "9"), ("Length", "4"), ("Usable width", "wide"))
+  control = each("Club chair", "Cut velvet", "Has a nap", "Plain cloth behind", "Sideways")
+  tab = open_laid_out(each(1440, 800))
+  enter(tab, field, entry)
+  tab.click(control)
+  after_enter = (figures(tab), chosen(tab), is_asking(tab), tab.stored(:local, "job"))
+
+  tab.store(:local, "job", none)
+  tab.reload()
+  tab.type(field, entry)
+  tab.click(control)
+  expect (figures(tab), chosen(tab), is_asking(tab), tab.stored(:local, "job")) == after_enter
+}
+
+test "an entry's question isn't swept aside by the click that entered it" {
+  set_time_limit(120s)
+  tab = open_laid_out(1440)
+  for step in ["As it falls", "Linen", "Sideways"] { tab.click(step) }
+  tab.type("Usable width", "90")
+  tab.click("No cushions")
+  expect tab.texts(css("dialog h2")) == ["Make the width 90 cm?"]
+  expect chosen(tab).has("Seat cushion")
 }
