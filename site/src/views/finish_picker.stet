@@ -1,5 +1,6 @@
 // The finish's options. Each says what it would cost, or why it can't be had and what would free
 // it.
+import browser
 import icons { Icon }
 import ../rules/bench { question_about }
 import ../rules/change { Change }
@@ -14,26 +15,38 @@ pub view FinishPicker() {
     <fieldset>
       <legend class="caps">{topic.label}</legend>
       for i, choice in topic.choices() key i {
-        <Option choice={choice} note_id="note-{topic.name}-{i}"/>
+        <Option choice={choice} id="option-{topic.name}-{i}" note_id="note-{topic.name}-{i}"/>
       }
     </fieldset>
   }
 }
 
 // This isn't a radio button, since an arrow key would then raise a question at each closed option.
-view Option(choice: Choice, note_id: HtmlName) {
+view Option(choice: Choice, id: HtmlName, note_id: HtmlName) {
   live change = Change.choose(choice)
   live next = @change.applied_to(workshop.job)
   live is_chosen = choice.is_in(workshop.job.finish)
   live question = if @is_chosen { none } else { question_about(@change, workshop.job) }
 
+  // Leaving a field enters what was typed there, which can move the options. So an option takes the
+  // focus only once its click has landed, and gives way if that entry raises a question.
+  action choose() {
+    skip if running
+
+    document.element("button#{id}").focus(prevent_scroll: true)
+    await next_draw()
+    if workshop.question is none { workshop.request(@change) }
+  }
+
   <button
+    id={id}
     class="plain option"
     class.closed={@question is not none}
     aria-pressed={@is_chosen}
     aria-label={words.label(choice)}
     aria-describedby={note_id}
-    on.click={workshop.request(@change)}
+    on.mousedown={event.prevent_default()}
+    on.click={choose()}
   >
     <span class="mark">
       if @question is not none { <Icon name={icons.x}/> }

@@ -8,7 +8,8 @@ pub view Shortage() {
   if workshop.plan.own.length > workshop.job.cloth.length {
     <section class="shortage" aria-labelledby="make-do">
       <h2 id="make-do" class="caps">"To make it fit"</h2>
-      for i, way in ways_to_fit(workshop.job, []) key i {
+      // Each way has a button of its own, so a press on one can't end as a click on another.
+      for way in ways_to_fit(workshop.job, []) key way {
         <Offer
           changes={way}
           outcome={apply_all(way, workshop.job)}
