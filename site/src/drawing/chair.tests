@@ -14,3 +14,25 @@ test "the drawing has a shape for each panel that's cut, and no others" {
 
   expect drawn.size == listed.sum(panel => panel.count)
 }
+
+// Two shapes may each draw the cord that runs between them, so each stretch is counted once.
+fn piping_drawn(frame: Frame, finish: Finish) -> F64 {
+  var middles = List<Vector>(), length = 0.0
+  for cord in assembled(frame, finish).flat_map(shape => shape.cords) {
+    for i in 1..cord.size {
+      middle = cord[i].plus(cord[i - 1]).times(0.5)
+      if middles.any(seen => seen.minus(middle).length() < 0.1) { continue }
+      middles.push(middle)
+      length += cord[i].minus(cord[i - 1]).length()
+    }
+  }
+
+  length
+}
+
+test "a dining chair's strips of piping reach round all that the drawing shows piped" {
+  finish = Finish { piping: :straight }
+  strips = panels.panels_for(Job { frame: :dining, finish, cloth: Sample.linen.cloth(1000) })[6]
+  expect strips.part == :piping
+  expect piping_drawn(:dining, finish) <= F64(strips.count * strips.height)
+}
