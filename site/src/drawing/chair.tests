@@ -1,4 +1,5 @@
 import ../rules/cloth { Sample }
+import ../rules/finish { Cushions }
 import ../rules/job { Job }
 
 test "the drawing has a shape for each panel that's cut, and no others" {
@@ -35,4 +36,10 @@ test "a dining chair's strips of piping reach round all that the drawing shows p
   strips = panels.panels_for(Job { frame: :dining, finish, cloth: Sample.linen.cloth(1000) })[6]
   expect strips.part == :piping
   expect piping_drawn(:dining, finish) <= F64(strips.count * strips.height)
+}
+
+test "no chair is drawn with more piping than it's measured for" {
+  (frame, finish) =
+    (each(Frame.all), Finish { piping: :bias, cushions: each(Cushions.all), skirt: :kick_pleat })
+  expect piping_drawn(frame, finish) <= F64(panels.piped_length(frame, finish))
 }
