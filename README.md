@@ -81,6 +81,7 @@ It's written in Stet, whose pages are experimental, and it has only been tried i
 - **Frames and cloths are never closed,** since they're what the customer brought. One that conflicts with the finish asks first.
 - **A sample cloth replaces every measurement but the length.** An offer to change to one names each entry that it would replace, as in "Change to another linen cloth (140 cm wide, no nap)".
 - **Plain cloth** is the workshop's own, 140 cm wide. It has its own layout and length, whatever the run. Its panels are never joined, and are turned one by one or all the same way, whichever is shortest.
+- **Piping** goes up and over the outside back, along the seat's edge, and round the scrolls, the wings and each cushion's two faces. Straight strips are joined square, and bias strips on a slant.
 - The frames' measurements are typical ones, and not those of any real chair.
 
 ## The code

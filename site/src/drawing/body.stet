@@ -17,21 +17,21 @@ fn rear_edge(build: Build, x: F64) -> List<Vector> {
 }
 
 pub fn inside_back(build: Build, buttoning: Buttoning) -> Shape {
-  far_edge = back_edge(build, -build.outer_x)
   Shape {
     part: :inside_back,
-    facets: band(far_edge, back_edge(build, build.outer_x)),
+    facets: band(back_edge(build, -build.outer_x), back_edge(build, build.outer_x)),
     pull: Vector(0.0, 300.0, 0.0),
     folds: button_folds(build, buttoning),
-    cords: [far_edge],
   }
 }
 
 pub fn outside_back(build: Build) -> Shape {
+  (near_edge, far_edge) = (rear_edge(build, build.outer_x), rear_edge(build, -build.outer_x))
   Shape {
     part: :outside_back,
-    facets: band(rear_edge(build, build.outer_x), rear_edge(build, -build.outer_x)),
+    facets: band(near_edge, far_edge),
     pull: Vector(0.0, 0.0, -1000.0),
+    cords: [near_edge.reversed() + far_edge],
   }
 }
 
@@ -47,7 +47,7 @@ pub fn back_facing(build: Build, side: Side) -> Shape {
     } else {
       Vector(-110.0, 300.0, 0.0)
     },
-    cords: [outline],
+    cords: [rear_edge(build, x)],
   }
 }
 

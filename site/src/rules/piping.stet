@@ -4,7 +4,7 @@ import ./piece { seam_allowance }
 const round_the_cord = 10
 const strip_length = 870
 
-// Strips are joined on a slant, which costs a strip's width and two seam allowances.
+// Bias strips are joined on a slant, which costs a strip's width and two seam allowances.
 const lost_at_a_join = 70
 
 // A 40 mm strip at 45° takes this much of a square's edge.
