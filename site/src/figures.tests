@@ -1,5 +1,5 @@
 // Reads the drawings and the cutting list back from the page, and holds them to the rules.
-import test_tabs { BrowserTab, css, open_tab }
+import test_tabs { BrowserTab, css, open_tab, wait }
 import ./helpers { Drawn, enter, figures, is_asking, listed, outlines, rectangle }
 import ./rules/units { in_cm, in_meters }
 
@@ -114,4 +114,24 @@ test "the finished chair shows plain cloth only where it's used" {
   expect tab.count(plain) == 0
   tab.click("Plain cloth beneath")
   expect tab.count(plain) == 1
+}
+
+fn shows_whole(tab: BrowserTab, roll: Str) -> Bool {
+  frame = tab.bounding_box(css("{roll} .zoomable-frame"))
+  drawn = tab.bounding_box(css("{roll} .roll"))
+  [
+    drawn.x - frame.x,
+    drawn.y - frame.y,
+    drawn.width - frame.width,
+    drawn.height - frame.height,
+  ].all(pixels => pixels.abs() < 1.0)
+}
+
+test "the whole layout is printed, even while it's zoomed in" {
+  set_time_limit(120s)
+  tab = open_tab("/")
+  tab.click("Zoom in")
+  wait(1s)
+  tab.set_printing(true)
+  expect shows_whole(tab, "#own-roll")
 }
