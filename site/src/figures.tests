@@ -135,3 +135,17 @@ test "the whole layout is printed, even while it's zoomed in" {
   tab.set_printing(true)
   expect shows_whole(tab, "#own-roll")
 }
+
+test "each roll is shown whole wherever it has no buttons to zoom out with" {
+  set_time_limit(120s)
+  (tab, roll) = (open_job("Plain cloth behind"), each("#own-roll", "#plain-roll"))
+  tab.resize(800, 600)
+  tab.click(css("{roll} [aria-label='Zoom in']"))
+  tab.press_in(css("{roll} .zoomable-frame"), "right")
+  wait(1s)
+  expect not shows_whole(tab, roll) and tab.is_visible(css("{roll} .zoomable-buttons"))
+
+  is_printed = each(false, true)
+  if is_printed { tab.set_printing(true) } else { tab.resize(600, 800) }
+  expect shows_whole(tab, roll) and not tab.is_visible(css("{roll} .zoomable-buttons"))
+}
