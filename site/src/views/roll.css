@@ -29,11 +29,11 @@ figcaption { min-height: 2.3rem; margin-top: 0.3rem; padding-right: 8rem; }
 @media screen and (max-width: 700px) {
   .table-top { position: relative; overflow-x: auto; }
   figure :global(.zoomable) { width: 52rem; max-width: none; pointer-events: none; }
-  figure :global(.zoomable-buttons) { display: none; }
-  figcaption { padding: 0; }
 }
 
-@media print {
+/* Wherever a roll can't be zoomed out, all of it is shown. */
+@media print, screen and (max-width: 700px) {
+  figure :global(.zoomable-picture) { translate: none !important; scale: none !important; transition: none !important; }
   figure :global(.zoomable-buttons) { display: none; }
   figcaption { padding: 0; }
 }
