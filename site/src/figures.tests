@@ -149,3 +149,9 @@ test "each roll is shown whole wherever it has no buttons to zoom out with" {
   if is_printed { tab.set_printing(true) } else { tab.resize(600, 800) }
   expect shows_whole(tab, roll) and not tab.is_visible(css("{roll} .zoomable-buttons"))
 }
+
+test "the page says where to measure a patterned cloth from" {
+  tab = open_tab("/")
+  expect tab.has_text(css("aside"), "length from 21\u{a0}cm before a motif’s center")
+  expect tab.has_text(css("#own-roll figcaption"), "center has to be 70\u{a0}cm from the edge")
+}
