@@ -8,7 +8,7 @@ import ./rules/frame { Frame }
 import ./rules/job { Job }
 import ./rules/layout { Cut, Layout }
 import ./rules/plan { plan_for }
-import ./rules/units { in_cm, in_meters }
+import ./rules/units { cm, in_cm, in_meters }
 
 with test_tabs
 
@@ -64,6 +64,8 @@ fn expect_plan_shown(job: Job) {
 
   expect figures(tab) == lengths.map(length => "{in_meters(length)} m")
 
+  expect_pattern_placed(tab, job.cloth)
+
   lines = listed(tab)
   expect_listed(lines.filter(line => not line.contains("plain cloth")), planned.own)
   expect_listed(lines.filter(line => line.contains("plain cloth")), planned.plain)
@@ -80,6 +82,17 @@ fn expect_roll_shown(tab: BrowserTab, roll: Str, laid: Layout) {
   expect tab.texts(css("{roll} .tag path[transform='rotate(-90)'] + text"))
     == laid.cuts.filter(cut => cut.heading == :upright).map(tag_of)
   expect tab.has_text(css("{roll} figcaption"), "The nap smooths") == laid.cloth.has_nap
+}
+
+// Wherever the layout relies on the pattern's place, the fields and the caption both say so.
+fn expect_pattern_placed(tab: BrowserTab, cloth: Cloth) {
+  (fields, caption) = (css(".measures"), css("#own-roll figcaption"))
+  (has_columns, has_rows) = (cloth.pattern != :plain, cloth.pattern is :all_over | :upright)
+  (across, along) = (cm(cloth.width / 2), cm(cloth.repeat_along / 2))
+  expect tab.has_text(fields, "in the middle") == has_columns
+  expect tab.has_text(caption, "has to be {across} from the edge") == has_columns
+  expect tab.has_text(fields, "length from {along} before") == has_rows
+  expect tab.has_text(caption, "zero {along} before") == has_rows
 }
 
 fn expect_listed(lines: [Text], laid: Layout) {
