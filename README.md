@@ -72,7 +72,7 @@ It's written in Stet, whose pages are experimental, and it has only been tried i
 
 ## What was decided
 
-- **Where the pattern starts.** The layout expects a motif in the middle of the roll, half a repeat from the cut end. Enter the length from that point, and the width between the selvedges. Half-drop repeats aren't handled.
+- **Where the pattern starts.** The layout expects a motif in the middle of the roll, half a repeat from the cut end. So the page asks for the length from that point, and for a width that has a motif in its middle. Half-drop repeats aren't handled.
 - **Limits.** Cloth can be 75 to 320 cm wide, with repeats of up to 150 cm along and 72 cm across. Measurements are metric, in whole millimeters, and a quote is never rounded. A number stays on the same line as its unit.
 - **The layout** cuts each panel as a rectangle, and puts it in the first gap that takes it. It keeps the best of three orders, which may not be the shortest possible. So once in a while a plainer finish comes out a little longer.
 - **"Whichever way fits"** takes the shortest of three layouts: with the panels turned one by one, all up the roll, and all sideways. Between two of equal length, it takes the one with fewer joins. So it may join a wide panel where that saves cloth, and "Sideways" is the way to avoid those seams.

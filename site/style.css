@@ -40,6 +40,8 @@
   text-transform: uppercase;
 }
 
+.advice { margin: 0; color: var(--ink-faint); font-size: 0.87rem; line-height: 1.25; }
+
 figure { margin: 0; min-width: 0; }
 figcaption { color: var(--ink-faint); font-size: 0.9rem; line-height: 1.3; }
 figcaption b { color: var(--red); margin-right: 0.5em; }

@@ -5,3 +5,4 @@ input:not([type="checkbox"]), select { width: 100%; min-width: 0; }
 .input { padding-right: 0.5rem; }
 .nap { gap: 0.4rem; align-self: end; padding-bottom: 0.5rem; }
 .refusal { grid-column: 1 / -1; order: 1; margin: 0; color: var(--red); font-size: 0.9rem; line-height: 1.25; }
+.advice { grid-column: 1 / -1; }

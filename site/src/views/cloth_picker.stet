@@ -64,6 +64,15 @@ pub view ClothPicker() {
       <input type="checkbox" checked={@cloth.has_nap} on.change={workshop.request(:nap(checked))}/>
       "Has a nap"
     </label>
+    if @cloth.step_across() > 1 {
+      <p class="advice">
+        "Measure a width that has a motif in the middle"
+        if @cloth.step_along() > 1 {
+          ", and the length from {units.cm(@cloth.repeat_along / 2)} before a motif’s center"
+        }
+        "."
+      </p>
+    }
   </div>
 }
 

@@ -23,6 +23,9 @@ pub view CuttingLayout() {
       if workshop.job.cloth.step_along() > 1 {
         " Set the tape’s zero {cm(workshop.job.cloth.repeat_along / 2)} before a motif’s center."
       }
+      if workshop.job.cloth.step_across() > 1 {
+        " A motif’s center has to be {cm(workshop.job.cloth.width / 2)} from the edge."
+      }
       if workshop.job.cloth.has_nap { " The nap smooths from left to right." }
     </figcaption>
   </figure>
