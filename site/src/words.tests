@@ -1,5 +1,5 @@
 // The claims say which conflict closes an option, and what frees it. These read the words for both.
-import test_tabs { open_tab }
+import test_tabs { css, open_tab }
 import ./helpers { chosen, enter, is_asking, notes, offers, open_saved, take_offer }
 import ./rules/cloth { Cloth, Sample }
 import ./rules/finish { Finish }
@@ -98,4 +98,12 @@ test "an offer of another cloth names each entry that it would replace" with tes
   }
 
   expect offer.contains("no nap") == (entered.has_nap and not tab.is_checked("Has a nap"))
+}
+
+test "two closed options that each name the other aren't a dead end" with test_tabs {
+  finish = Finish { motif: :centered, outside_back: :plain }
+  tab = open_saved(Job { frame: :wing, cloth: Sample.tulip.cloth(4400), finish })
+  expect notes(tab, "Seat cushion")[1] == "To free it: Put plain cloth under the cushion."
+  expect notes(tab, "Plain cloth beneath")[1] == "To free it: Have one cushion, on the seat."
+  expect tab.has_text(css("aside"), "Press a crossed-out option")
 }
