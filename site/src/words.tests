@@ -1,9 +1,11 @@
 // The claims say which conflict closes an option, and what frees it. These read the words for both.
 import test_tabs { css, open_tab }
-import ./helpers { chosen, enter, is_asking, notes, offers, open_saved, take_offer }
+import ./helpers { chosen, closed, enter, is_asking, notes, offers, open_saved, take_offer }
 import ./rules/cloth { Cloth, Sample }
+import ./rules/drawn_jobs { job_from_seed }
 import ./rules/finish { Finish }
 import ./rules/frame { Frame }
+import ./rules/plan { length_needed }
 
 // A job in which this conflict alone closes an option.
 table closing(conflict: Conflict) -> (Frame, Sample, Finish, Literal) {
@@ -106,4 +108,21 @@ test "two closed options that each name the other aren't a dead end" with test_t
   expect notes(tab, "Seat cushion")[1] == "To free it: Put plain cloth under the cushion."
   expect notes(tab, "Plain cloth beneath")[1] == "To free it: Have one cushion, on the seat."
   expect tab.has_text(css("aside"), "Press a crossed-out option")
+}
+
+test "doing as the page says gets any closed option, with no cloth to spare" with test_tabs {
+  set_time_limit(120s)
+  var job = job_from_seed(each(0..4))
+  job.cloth.length = length_needed(job)
+  tab = open_saved(job)
+  expect not closed(tab).is_empty() and tab.has_text(css("aside"), "Press a crossed-out option")
+  for option in closed(tab) {
+    written = notes(tab, option)[1]
+    tab.click(option)
+    first = offers(tab)[0]
+    expect written == "To free it: {first}."
+    take_offer(tab, first)
+    expect chosen(tab).has(option) and not is_asking(tab)
+    tab.press("ctrl+z")
+  }
 }
