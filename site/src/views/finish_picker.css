@@ -1,3 +1,4 @@
+.advice { margin-bottom: 0.7rem; }
 fieldset { display: grid; gap: 0; margin: 0 0 0.9rem; padding: 0; border: 0; }
 legend { width: 100%; margin-bottom: 0.2rem; padding: 0 0 0.2rem; border-bottom: 1px solid var(--hairline); color: var(--ink-faint); }
 

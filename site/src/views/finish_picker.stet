@@ -11,6 +11,7 @@ import ../words
 import ../workshop
 
 pub view FinishPicker() {
+  <p class="advice">"Press a crossed-out option to take it with the change that frees it."</p>
   for topic in Topic.all {
     <fieldset>
       <legend class="caps">{topic.label}</legend>
