@@ -13,6 +13,13 @@ It's written in Stet, whose pages are experimental, and it has only been tried i
     stet test           # runs the tests
     stet release        # writes the site to site/dist
 
+## Open questions for the owner
+
+- **May "Not enough" be wrong?** The layout isn't always the shortest, so a plainer finish can take more cloth than a grander one. That's so for about 2% of the jobs in the sample cloths, by up to 64 cm. A dining chair in ticking, with kick pleats, straight piping and plain cloth behind, takes 2.20 m centered on every panel, and 2.62 m as it falls. A wider search would make this rarer, but the page slower.
+- **Should the page ask where the first motif is?** Now it tells the upholsterer where to measure from. If he enters the whole piece instead, "Enough cloth" can be out by up to a repeat, and the motifs off center. Asking would take two more fields, and a third for half-drop repeats.
+- **Should a sample's tile ask before it replaces measurements that were typed?** Now it doesn't, even if it's the one that's chosen, and nor does Start over. Undo brings them back, but not after a reload.
+- **Should the back's facings be piped all round?** Now only the outside back's edge is. Piping round them in its place would take up to a meter more piping.
+
 ## The rules that it keeps
 
 **Proved of every layout** (site/src/rules/layout.stet):
@@ -45,7 +52,7 @@ It's written in Stet, whose pages are experimental, and it has only been tried i
 
 - An option is closed exactly when it has a conflict, or would take more cloth than there is and more than the job takes now. Leaving something off is never closed for length.
 - The reason that's found for it is true: all of its conflicts, or the length that it would take.
-- Every closed option has at least one remedy. A remedy changes only other things, and once all its changes are made, the option is open.
+- Every closed option has at least one remedy. A remedy changes only other things, and once all its changes are made, the option is open. Those changes may themselves be closed, so some remedies can only be taken together with the option, by pressing it.
 - A cloth that's too short has at least one way to make do, and each way leaves enough cloth and no conflict.
 
 **Proved of the changes to a job** (site/src/rules/bench.stet):
@@ -58,15 +65,16 @@ It's written in Stet, whose pages are experimental, and it has only been tried i
 - Accepting makes the changes that the request and the offer name, and leaves the rest of the frame, the cloth and the finish as they were.
 - Making do makes all its changes and no others, or none if they'd leave a conflict.
 
-**Where the proofs stop.** They're about calls that return, and those that mention a length assume that laying the job out returns. Listing the panels and deciding whether a job has a conflict are proved never to panic. That nothing else panics, and that nothing hangs, is only tested. The proofs end at the plan and the question, so they don't cover what the page does with those.
+**Where the proofs stop.** They're about calls that return, and those that mention a length assume that laying the job out returns. Listing the panels and deciding whether a job has a conflict are proved never to panic. That nothing else panics, and that nothing hangs, is only tested. Those about motifs take the pattern to lie where the page asks for it. The proofs end at the plan and the question, so they don't cover what the page does with those.
 
 **Only tested:**
 
 - The panels' sizes and how much of each shows, the amount of piping, and the samples' measurements.
 - That the list of conflicts is the right one, including when a panel is too tall to run sideways.
 - That a remedy is the nearest one, and that ending a conflict drops no more choices than it has to.
+- That a wide panel's joins keep away from its middle.
 - How tightly the pieces are packed, and that the plain cloth's layout is no longer than with its panels all one way.
-- All that the page draws and says, which change each control asks for, and saving and undoing. Page tests read back both rolls, the quoted lengths and the cutting list, and compare them with the plan for each frame and for twenty random jobs. Others read the exploded drawing's numbers, and each conflict's reason and remedy.
+- All that the page draws and says, which change each control asks for, and saving and undoing. Page tests read back both rolls, the quoted lengths and the cutting list, and compare them with the plan for each frame and for twenty random jobs. Others read the exploded drawing's numbers, each conflict's reason and remedy, and what an offer of another cloth replaces. Some click straight after typing, and some print.
 
 **Checked as the page runs:** a measurement has to be within its limits, and a saved job is set aside if it's outside them or has a conflict.
 
@@ -74,7 +82,7 @@ It's written in Stet, whose pages are experimental, and it has only been tried i
 
 - **Where the pattern starts.** The layout expects a motif in the middle of the roll, half a repeat from the cut end. So the page asks for the length from that point, and for a width that has a motif in its middle. Half-drop repeats aren't handled.
 - **Limits.** Cloth can be 75 to 320 cm wide, with repeats of up to 150 cm along and 72 cm across. Measurements are metric, in whole millimeters, and a quote is never rounded. A number stays on the same line as its unit.
-- **The layout** cuts each panel as a rectangle, and puts it in the first gap that takes it. It keeps the best of three orders, which may not be the shortest possible. So once in a while a plainer finish comes out a little longer.
+- **The layout** cuts each panel as a rectangle, and puts it in the first gap that takes it. It keeps the best of three orders, which may not be the shortest possible.
 - **"Whichever way fits"** takes the shortest of three layouts: with the panels turned one by one, all up the roll, and all sideways. Between two of equal length, it takes the one with fewer joins. So it may join a wide panel where that saves cloth, and "Sideways" is the way to avoid those seams.
 - **A panel that's wider than the cloth** is joined toward its sides, never down the middle, and its pattern is always centered and matched. A join that would leave a piece under 8 cm wide is moved inward.
 - **Too little cloth drops nothing.** The page says how much is missing and suggests ways to make do. Only an option that would make the shortage worse is closed, and leaving something off is never closed for length.
