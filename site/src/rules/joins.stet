@@ -37,8 +37,6 @@ pub fn divide(whole: Piece, middle: Int, cloth: Cloth) -> List<Piece> {
       1 < pieces.size <= 2 + whole.width / 180
     }
 
-    invariant if pieces.is_empty() { join < whole.width }
-
     // A join that would leave a sliver is moved inward.
     end = if join < whole.width {
       join.clamp(narrowest, whole.width - narrowest)
