@@ -30,7 +30,7 @@ view Option(choice: Choice, id: HtmlName, note_id: HtmlName) {
   live question = if @is_chosen { none } else { question_about(@change, workshop.job) }
 
   // Leaving a field enters what was typed there, which can move the options. So an option takes the
-  // focus only once its click has landed, and gives way if that entry raises a question.
+  // focus from one only once its click has landed, and gives way if the entry raises a question.
   action choose() {
     skip if running
 
@@ -46,7 +46,7 @@ view Option(choice: Choice, id: HtmlName, note_id: HtmlName) {
     aria-pressed={@is_chosen}
     aria-label={words.label(choice)}
     aria-describedby={note_id}
-    on.mousedown={event.prevent_default()}
+    on.mousedown={if document.query_selector("input:focus") is not none { event.prevent_default() }}
     on.click={choose()}
   >
     <span class="mark">
