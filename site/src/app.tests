@@ -1,5 +1,10 @@
 import test_tabs { BrowserTab, css, open_tab }
-import ./helpers { chosen, closed, enter, figures, is_asking, notes, offers, take_offer }
+import ./helpers {
+  chosen, closed, enter, figures, is_asking, notes, offers, open_saved, take_offer,
+}
+import ./rules/cloth { Sample }
+import ./rules/finish { Finish }
+import ./rules/job { Job }
 
 with test_tabs
 
@@ -251,4 +256,20 @@ test "every length on the page is kept with its unit" {
     expect is_asking(tab) and breakable_lengths(tab) == []
     tab.press("escape")
   }
+}
+
+test "piping in plain cloth is open, though the customer's cloth is short" {
+  finish = Finish { skirt: :kick_pleat, piping: :bias, outside_back: :plain }
+  tab = open_saved(Job { frame: :slipper, cloth: Sample.tulip.cloth(2100), finish })
+  expect not closed(tab).has("Piping in plain cloth")
+  expect notes(tab, "Plain cloth beneath")[0]
+    == "Plain cloth on the seat would show without a cushion."
+}
+
+test "plain cloth beneath a cushion is chosen at once, however little cloth there is" {
+  finish = Finish { cushions: :seat_and_back, piping: :bias, outside_back: :plain }
+  tab = open_saved(Job { frame: :slipper, cloth: Sample.velvet.cloth(each(3300, 100)), finish })
+  expect not closed(tab).has("Plain cloth beneath")
+  tab.click("Plain cloth beneath")
+  expect chosen(tab).has("Plain cloth beneath") and not is_asking(tab)
 }
