@@ -2,10 +2,12 @@
 import ./change { Change, apply_all }
 import ./choice { Choice, Topic }
 import ./conflict { Conflict, conflicts_in, is_sound }
+import ./coverage { roll_for }
 import ./economies { ways_to_fit }
 import ./effects { a_choice_can_wait, after, after_all, leaves_alone, one_after_the_other }
 import ./frame { Frame }
 import ./job { Job }
+import ./panels { Part }
 import ./plan { length_needed }
 import ./way_out { has_a_way_out, is_about_one_thing, is_offered, sure_step }
 
@@ -38,6 +40,14 @@ pub spec fn Obstacle.explains(self, refused: Job) -> Bool {
 pub fn obstacle_to(choice: Choice, job: Job) -> Obstacle? {
   claim (result is none) == is_open(choice, job)
   claim if result is some(obstacle) { obstacle.explains(after(:choose(choice), job)) }
+
+  // Nobody is kept from moving a part off the customer's roll because that roll is too short.
+  claim every part: Part {
+    if roll_for(part, job.finish) == :own
+        and roll_for(part, after(:choose(choice), job).finish) == :plain {
+      result is not some(:too_little_cloth(_))
+    }
+  }
 
   next = Change.choose(choice).applied_to(job)
   if not is_sound(next) { return :conflicts(conflicts_in(next)) }
