@@ -50,7 +50,7 @@ It's written in Stet, whose pages are experimental, and it has only been tried i
 
 **Proved of the options** (site/src/rules/remedies.stet and economies.stet):
 
-- An option is closed exactly when it has a conflict, or would take more cloth than there is and more than the job takes now. Leaving something off is never closed for length.
+- An option is closed exactly when it has a conflict, or would take more cloth than there is and more than the job takes now. Leaving something off, or moving it to plain cloth, is never closed for length.
 - The reason that's found for it is true: all of its conflicts, or the length that it would take.
 - Every closed option has at least one remedy. A remedy changes only other things, and once all its changes are made, the option is open. Those changes may themselves be closed, so some remedies can only be taken together with the option, by pressing it.
 - A cloth that's too short has at least one way to make do, and each way leaves enough cloth and no conflict.
@@ -85,7 +85,7 @@ It's written in Stet, whose pages are experimental, and it has only been tried i
 - **The layout** cuts each panel as a rectangle, and puts it in the first gap that takes it. It keeps the best of three orders, which may not be the shortest possible.
 - **"Whichever way fits"** takes the shortest of three layouts: with the panels turned one by one, all up the roll, and all sideways. Between two of equal length, it takes the one with fewer joins. So it may join a wide panel where that saves cloth, and "Sideways" is the way to avoid those seams.
 - **A panel that's wider than the cloth** is joined toward its sides, never down the middle, and its pattern is always centered and matched. A join that would leave a piece under 8 cm wide is moved inward.
-- **Too little cloth drops nothing.** The page says how much is missing and suggests ways to make do. Only an option that would make the shortage worse is closed, and leaving something off is never closed for length.
+- **Too little cloth drops nothing.** The page says how much is missing and suggests ways to make do. Only an option that would make the shortage worse is closed. Leaving something off is never closed for length, and nor are the three plain cloth options.
 - **Frames and cloths are never closed,** since they're what the customer brought. One that conflicts with the finish asks first.
 - **A sample cloth replaces every measurement but the length.** An offer to change to one names each entry that it would replace, as in "Change to another linen cloth (140 cm wide, no nap)".
 - **Plain cloth** is the workshop's own, 140 cm wide. It has its own layout and length, whatever the run. Its panels are never joined, and are turned one by one or all the same way, whichever is shortest.

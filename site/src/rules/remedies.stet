@@ -13,7 +13,8 @@ import ./way_out { has_a_way_out, is_about_one_thing, is_offered, sure_step }
 
 pub type Obstacle = conflicts(List<Conflict>) | too_little_cloth(needed: Int)
 
-// A choice is open if it has no conflict, and it fits, takes no more cloth or leaves something off.
+// A choice is open if it has no conflict, and it fits, takes no more cloth, leaves something off or
+// moves something to plain cloth.
 pub spec fn is_open(choice: Choice, job: Job) -> Bool {
   next = after(:choose(choice), job)
   if not is_sound(next) { return false }
@@ -22,6 +23,7 @@ pub spec fn is_open(choice: Choice, job: Job) -> Bool {
       | :back(:smooth)
       | :skirt(:bare)
       | :piping(:unpiped)
+    or choice is :piping(:contrast) | :outside_back(:plain) | :platform(:plain)
     or length_needed(next) <= job.cloth.length
     or length_needed(next) <= length_needed(job)
 }
@@ -51,19 +53,21 @@ pub fn obstacle_to(choice: Choice, job: Job) -> Obstacle? {
 
   next = Change.choose(choice).applied_to(job)
   if not is_sound(next) { return :conflicts(conflicts_in(next)) }
-  if leaves_something_out(choice) { return none }
+  if asks_less_of_the_cloth(choice) { return none }
   needed = length_needed(next)
   if needed <= job.cloth.length or needed <= length_needed(job) { return none }
   :too_little_cloth(needed)
 }
 
 // Now and then fewer pieces happen to pack worse, which is no reason to make someone keep a skirt.
-fn leaves_something_out(choice: Choice) -> Bool {
+fn asks_less_of_the_cloth(choice: Choice) -> Bool {
   choice is :motif(:as_it_falls)
     | :cushions(:tight)
     | :back(:smooth)
     | :skirt(:bare)
-    | :piping(:unpiped)
+    | :piping(:unpiped | :contrast)
+    | :outside_back(:plain)
+    | :platform(:plain)
 }
 
 // The remedy opens the choice, and does it by changing other things.
