@@ -17,7 +17,7 @@ table names(choice: Choice) -> (Literal, Literal) {
   :motif(:centered)         => ("Centered on back and seat", "center the motif on just the back and seat")
   :motif(:everywhere)       => ("Centered on every panel", "center the motif on every panel")
   :cushions(:tight)         => ("No cushions", "do without cushions")
-  :cushions(:seat)          => ("Seat cushion", "have one cushion, on the seat")
+  :cushions(:seat)          => ("Seat cushion", "have just a seat cushion")
   :cushions(:seat_and_back) => ("Seat and back cushions", "have seat and back cushions")
   :back(:smooth)            => ("Smooth back", "leave off the buttoning")
   :back(:buttoned)          => ("Deep buttoning", "deep-button the back")
@@ -122,3 +122,10 @@ expect instructions([:frame(:club)], Sample.velvet.cloth(5000)) == "Change to th
 
 expect instructions([:choose(:skirt(:bare)), :nap(false), :length(6100)], Sample.velvet.cloth(5000))
   == "Leave off the skirt, use a cloth with no nap and get 6.10\u{a0}m of the cloth"
+
+expect instructions([:choose(:cushions(:seat)), :choose(:skirt(:bare))], Sample.linen.cloth(5000))
+  == "Have just a seat cushion and leave off the skirt"
+
+test "no choice's instruction has a comma, since commas part the steps" (choice: Choice) {
+  expect not names(choice).1.contains(",")
+}

@@ -33,11 +33,11 @@ table wording(conflict: Conflict) -> (Literal, Literal) {
   :too_tall_to_turn     => ("inside back won’t fit", "Change to the dining chair")
   :no_motif             => ("no motif", "Change to the rosette cloth")
   :no_room_for_cushion  => ("too high", "Change to the slipper chair")
-  :nothing_hides_seat   => ("would show", "Have one cushion, on the seat")
+  :nothing_hides_seat   => ("would show", "Have just a seat cushion")
   :back_too_thin        => ("thinly stuffed", "Change to the slipper chair")
   :buttoned_stripe      => ("crooked", "Change to the rosette cloth")
   :buttoned_motif       => ("swallow", "Leave off the buttoning")
-  :hidden_buttons       => ("hide deep buttoning", "Have one cushion, on the seat")
+  :hidden_buttons       => ("hide deep buttoning", "Have just a seat cushion")
   :skirt_over_show_wood => ("polished legs", "Change to the club chair")
   :pleated_nap          => ("crush", "Change to the linen cloth")
   :straight_round_wings => ("puckers", "Change to the club chair")
@@ -106,7 +106,7 @@ test "two closed options that each name the other aren't a dead end" with test_t
   finish = Finish { motif: :centered, outside_back: :plain }
   tab = open_saved(Job { frame: :wing, cloth: Sample.tulip.cloth(4400), finish })
   expect notes(tab, "Seat cushion")[1] == "To free it: Put plain cloth under the cushion."
-  expect notes(tab, "Plain cloth beneath")[1] == "To free it: Have one cushion, on the seat."
+  expect notes(tab, "Plain cloth beneath")[1] == "To free it: Have just a seat cushion."
   expect tab.has_text(css("aside"), "Press a crossed-out option")
 }
 
