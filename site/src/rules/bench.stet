@@ -3,7 +3,9 @@ import ./change { Change, apply_all }
 import ./conflict { conflicts_in, is_sound }
 import ./effects {
   a_choice_can_wait, after, after_all, changes_only, choices_keep_the_frame_and_cloth,
+  is_overwritten,
 }
+import ./entry { Entry }
 import ./job { Job }
 import ./plan { length_needed }
 import ./remedies { Obstacle, concessions_for, frees, is_open, obstacle_to, remedies_for }
@@ -59,6 +61,11 @@ pub fn Bench.request(edit self, wanted: Change) {
 
   // No earlier choice is dropped without asking.
   claim changes_only([wanted], old @job, @job)
+
+  // Nor does a sample take away any of the upholsterer's own entries.
+  claim if wanted is :sample(_) {
+    every entry: Entry { not is_overwritten(entry, old @job.cloth, @job.cloth) }
+  }
 
   question = question_about(wanted, @job) else {
     self = Bench { job: wanted.applied_to(@job) }

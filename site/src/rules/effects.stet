@@ -3,6 +3,7 @@
 import ./change { Change }
 import ./choice { Choice, Topic }
 import ./cloth { Cloth }
+import ./entry { Entry }
 import ./finish { Finish }
 import ./job { Job }
 
@@ -61,6 +62,32 @@ spec fn changes_finish_only(named: [Change], was: Finish, now: Finish) -> Bool {
     and (now.outside_back == was.outside_back
       or named.has(:choose(:outside_back(now.outside_back))))
     and (now.platform == was.platform or named.has(:choose(:platform(now.platform))))
+}
+
+// The entry was the upholsterer's own, since it differed from the chosen sample's, and now it's
+// gone.
+pub spec fn is_overwritten(entry: Entry, was: Cloth, now: Cloth) -> Bool {
+  is_in_use(entry, was)
+    and not is_shared(entry, was, was.look.cloth(100))
+    and not is_shared(entry, was, now)
+}
+
+spec fn is_in_use(entry: Entry, cloth: Cloth) -> Bool {
+  match entry {
+    :repeat_along => cloth.pattern is :all_over | :upright
+    :repeat_across => cloth.pattern != :plain
+    :width | :pattern | :nap => true
+  }
+}
+
+spec fn is_shared(entry: Entry, cloth: Cloth, other: Cloth) -> Bool {
+  is_in_use(entry, other) and match entry {
+    :width => other.width == cloth.width
+    :pattern => other.pattern == cloth.pattern
+    :repeat_along => other.repeat_along == cloth.repeat_along
+    :repeat_across => other.repeat_across == cloth.repeat_across
+    :nap => other.has_nap == cloth.has_nap
+  }
 }
 
 pub spec fn is_about(change: Change, topic: Topic) -> Bool {
