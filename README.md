@@ -17,7 +17,6 @@ It's written in Stet, whose pages are experimental, and it has only been tried i
 
 - **May "Not enough" be wrong?** The layout isn't always the shortest, so a plainer finish can take more cloth than a grander one. That's so for about 2% of the jobs in the sample cloths, by up to 64 cm. A dining chair in ticking, with kick pleats, straight piping and plain cloth behind, takes 2.20 m centered on every panel, and 2.62 m as it falls. A wider search would make this rarer, but the page slower.
 - **Should the page ask where the first motif is?** Now it tells the upholsterer where to measure from. If he enters the whole piece instead, "Enough cloth" can be out by up to a repeat, and the motifs off center. Asking would take two more fields, and a third for half-drop repeats.
-- **Should a sample's tile ask before it replaces measurements that were typed?** Now it doesn't, even if it's the one that's chosen, and nor does Start over. Undo brings them back, but not after a reload.
 - **Should the back's facings be piped all round?** Now only the outside back's edge is. Piping round them in its place would take up to a meter more piping.
 
 ## The rules that it keeps
@@ -59,7 +58,8 @@ It's written in Stet, whose pages are experimental, and it has only been tried i
 
 - A job never holds one of the conflicts that conflict.stet lists.
 - A request either makes just that change, or changes nothing and asks.
-- It asks only about a closed option, or a frame or a cloth that conflicts. So any change that has no conflict and fits the cloth is made at once.
+- A sample that would replace or lose an entry of the upholsterer's own always asks, and the question lists exactly those entries.
+- Otherwise it asks only about a closed option, or a frame or a cloth that conflicts. So any other change that has no conflict and fits the cloth is made at once.
 - Every question has an offer, and accepting any of them gives what was asked for.
 - Declining leaves the job as it was.
 - Accepting makes the changes that the request and the offer name, and leaves the rest of the frame, the cloth and the finish as they were.
@@ -74,7 +74,7 @@ It's written in Stet, whose pages are experimental, and it has only been tried i
 - That a remedy is the nearest one, and that ending a conflict drops no more choices than it has to.
 - That a wide panel's joins keep away from its middle.
 - How tightly the pieces are packed, and that the plain cloth's layout is no longer than with its panels all one way.
-- All that the page draws and says, which change each control asks for, and saving and undoing. Page tests read back both rolls, the quoted lengths and the cutting list, and compare them with the plan for each frame and for twenty random jobs. Others read the exploded drawing's numbers, each conflict's reason and remedy, and what an offer of another cloth replaces. Some click straight after typing, and some print.
+- All that the page draws and says, which change each control asks for, and saving and undoing. Page tests read back both rolls, the quoted lengths and the cutting list, and compare them with the plan for each frame and for twenty random jobs. Others read the exploded drawing's numbers, each conflict's reason and remedy, and what a tile or an offer of another cloth replaces. Some click straight after typing, and some print.
 
 **Checked as the page runs:** a measurement has to be within its limits, and a saved job is set aside if it's outside them or has a conflict.
 
@@ -87,7 +87,7 @@ It's written in Stet, whose pages are experimental, and it has only been tried i
 - **A panel that's wider than the cloth** is joined toward its sides, never down the middle, and its pattern is always centered and matched. A join that would leave a piece under 8 cm wide is moved inward.
 - **Too little cloth drops nothing.** The page says how much is missing and suggests ways to make do. Only an option that would make the shortage worse is closed. Leaving something off is never closed for length, and nor are the three plain cloth options.
 - **Frames and cloths are never closed,** since they're what the customer brought. One that conflicts with the finish asks first.
-- **A sample cloth replaces every measurement but the length.** An offer to change to one names each entry that it would replace, as in "Change to another linen cloth (140 cm wide, no nap)".
+- **A sample cloth replaces every measurement but the length.** An entry is the upholsterer's own if it's a width, pattern, repeat in use or nap that differs from the chosen sample's. A repeat that the sample doesn't have counts as differing. A tile that would replace or lose such an entry asks first, even the chosen one, in the same question as any conflict. Start over doesn't ask. An offer to change to a sample names those entries too, as in "Change to another linen cloth (140 cm wide, no nap)".
 - **Plain cloth** is the workshop's own, 140 cm wide. It has its own layout and length, whatever the run. Its panels are never joined, and are turned one by one or all the same way, whichever is shortest.
 - **Piping** goes up and over the outside back, along the seat's edge, and round the scrolls, the wings and each cushion's two faces. Straight strips are joined square, and bias strips on a slant.
 - The frames' measurements are typical ones, and not those of any real chair.

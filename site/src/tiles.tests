@@ -1,6 +1,8 @@
 // Tests of pressing a sample's tile, once the upholsterer has made entries of his own.
 import test_tabs { BrowserTab, css, open_tab }
-import ./helpers { enter, is_asking }
+import ./helpers { chosen, enter, figures, is_asking, offers, open_saved, take_offer }
+import ./rules/cloth { Cloth, Sample }
+import ./rules/job { Job }
 
 with test_tabs
 
@@ -23,4 +25,75 @@ test "the chosen tile asks before it replaces entries, and declining keeps them"
   if each(true, false) { tab.click("Leave everything as it was") } else { tab.press("escape") }
   expect measures(tab) == ["5.50", "120", "64"]
   expect (tab.screen(), tab.stored(:local, "job")) == before
+}
+
+fn question(tab: BrowserTab) -> List<Text> { tab.texts(css("#question, #question-reason")) }
+
+test "the question names each entry and the new length, and accepting is one step to undo" {
+  tab = open_measured()
+  tab.click("Tulip print")
+  expect question(tab) == [
+    "Change to another tulip print cloth (140 cm wide, 42 cm repeat along)?",
+    "That would lose what you entered: a usable width of 120 cm and a repeat along of 64 cm.",
+  ]
+
+  promise = tab.texts(css("dialog .offer small"))
+  take_offer(tab, "Go ahead")
+  expect measures(tab) == ["5.50", "140", "42"] and not is_asking(tab)
+  expect promise == ["The layout then takes {figures(tab)[0]}."]
+  tab.click("Undo")
+  expect measures(tab) == ["5.50", "120", "64"]
+}
+
+test "one question covers both the entries and a conflict" {
+  tab = open_measured()
+  tab.click("Linen")
+  expect question(tab) == [
+    "Change to the linen cloth (140 cm wide, no repeat along)?",
+    "That would lose what you entered: a usable width of 120 cm and a repeat along of 64 cm. "
+      + "A plain cloth has no motif to center.",
+  ]
+  expect offers(tab) == ["Leave the motif as it falls"]
+
+  take_offer(tab, "Leave the motif as it falls")
+  expect measures(tab) == ["5.50", "140", ""] and not is_asking(tab)
+  tab.click("Undo")
+  expect measures(tab) == ["5.50", "120", "64"] and chosen(tab).has("Centered on back and seat")
+}
+
+test "a tile acts at once if it keeps all that was entered" {
+  tab = open_tab("/")
+  enter(tab, "Length", "8")
+  tab.click("Rosette")
+  expect measures(tab) == ["8.00", "140", "20"] and not is_asking(tab)
+  enter(tab, "Usable width", "137")
+  tab.click("Ticking")
+  expect measures(tab) == ["8.00", "137", ""] and not is_asking(tab)
+
+  tab.click("Has a nap")
+  tab.click("Tulip print")
+  expect question(tab)
+    == ["Change to the tulip print cloth (no nap)?", "That would lose what you entered: a nap."]
+}
+
+test "a pattern and the lack of a nap are entries, but a repeat that isn't in use is not" {
+  velvet = Sample.damask.cloth(5000)
+  cloth = Cloth {
+    ..velvet,
+    pattern: :stripe,
+    repeat_along: 555,
+    repeat_across: 333,
+    has_nap: false,
+  }
+
+  tab = open_saved(Job { frame: :dining, cloth })
+  tab.click("Cut velvet")
+  expect question(tab)[1]
+    == "That would lose what you entered: the pattern “Stripe”, a repeat across of 33.3 cm and no nap."
+}
+
+test "starting over doesn't ask" {
+  tab = open_measured()
+  tab.click("Start over")
+  expect measures(tab) == ["5.50", "140", "42"] and not is_asking(tab)
 }

@@ -1,6 +1,6 @@
 // Tests of clicking straight after typing. A press takes the focus from the field, which enters the
 // measurement, and that can rearrange the page before the release.
-import test_tabs { BrowserTab, css, open_tab }
+import test_tabs { BrowserTab, css, open_blank_tab, open_tab }
 import ./helpers { chosen, enter, figures, is_asking }
 
 with test_tabs
@@ -57,4 +57,20 @@ test "an entry's question isn't swept aside by the click that entered it" {
   tab.click("No cushions")
   expect tab.texts(css("dialog h2")) == ["Make the width 90 cm?"]
   expect chosen(tab).has("Seat cushion")
+}
+
+test "a tile doesn't replace a width that has only just been typed, by a click or a tap" {
+  set_time_limit(120s)
+  tab = open_blank_tab()
+  tab.add_touch_screen()
+  tab.visit("/")
+  expect tab.bounding_box(css("aside")).width > 0.0
+  for step in ["As it falls", "Linen", "Sideways"] { tab.click(step) }
+
+  // The narrower width raises a question of its own.
+  (width, asked) =
+    each(("120", "Change to the rosette cloth (140 cm wide)?"), ("90", "Make the width 90 cm?"))
+  tab.type("Usable width", width)
+  if each(true, false) { tab.click("Rosette") } else { tab.tap("Rosette") }
+  expect tab.texts(css("dialog h2")) == [asked]
 }

@@ -1,8 +1,10 @@
 // What the page calls each choice, and how it explains a conflict and its remedy.
+import ./rules/bench { Question }
 import ./rules/change { Change }
 import ./rules/choice { Choice }
 import ./rules/cloth { Cloth, Sample }
 import ./rules/conflict { Conflict }
+import ./rules/entry { Entry, overwritten_by }
 import ./rules/job { Job }
 import ./rules/plan { too_tall_panel }
 import ./rules/remedies { Obstacle }
@@ -53,42 +55,66 @@ fn instruction(change: Change, cloth: Cloth) -> Text {
 
 // A sample brings its own measurements, so this names any that would replace one that was entered.
 fn change_of_cloth(cloth: Cloth, sample: Sample) -> Text {
-  (as_it_came, next) = (cloth.look.cloth(cloth.length), sample.cloth(cloth.length))
-  (entered, preset, offered) = (features(cloth), features(as_it_came), features(next))
-  var replacements = List<Text>()
-  for i, feature in offered {
-    if entered[i] != preset[i] and entered[i] != feature and feature is some(text) {
-      replacements.push(text)
-    }
-  }
-
+  next = sample.cloth(cloth.length)
+  replacements = overwritten_by(sample, cloth).map(entry => as_offered(entry, next))
   name = "{if sample == cloth.look { "another" } else { "the" }} {sample.label.lower_ascii()} cloth"
   if replacements.is_empty() { return "change to {name}" }
   "change to {name} ({replacements.join(", ")})"
 }
 
-// There's one for each field that a sample fills in. It's none for a repeat that doesn't apply.
-fn features(cloth: Cloth) -> List<Text?> {
-  [
-    "{cm(cloth.width)} wide",
-    cloth.pattern.label.lower_ascii(),
-    if cloth.step_along() > 1 { "{cm(cloth.repeat_along)} repeat along" } else { none },
-    if cloth.step_across() > 1 { "{cm(cloth.repeat_across)} repeat across" } else { none },
-    if cloth.has_nap { "with a nap" } else { "no nap" },
-  ]
+fn as_offered(entry: Entry, cloth: Cloth) -> Text {
+  match entry {
+    :width => "{cm(cloth.width)} wide"
+    :pattern => cloth.pattern.label.lower_ascii()
+    :repeat_along if cloth.step_along() > 1 => "{cm(cloth.repeat_along)} repeat along"
+    :repeat_along => "no repeat along"
+    :repeat_across if cloth.step_across() > 1 => "{cm(cloth.repeat_across)} repeat across"
+    :repeat_across => "no repeat across"
+    :nap => if cloth.has_nap { "with a nap" } else { "no nap" }
+  }
+}
+
+fn as_entered(entry: Entry, cloth: Cloth) -> Text {
+  match entry {
+    :width => "a usable width of {cm(cloth.width)}"
+    :pattern => "the pattern “{cloth.pattern.label}”"
+    :repeat_along => "a repeat along of {cm(cloth.repeat_along)}"
+    :repeat_across => "a repeat across of {cm(cloth.repeat_across)}"
+    :nap => if cloth.has_nap { "a nap" } else { "no nap" }
+  }
 }
 
 // Such as "Leave off the skirt and cut the piping on the bias", with no full stop. `cloth` is the
 // one that's on the bench now.
 pub fn instructions(changes: [Change], cloth: Cloth) -> Text {
-  var steps = changes.map(change => instruction(change, cloth))
-  last = steps.pop() else return ""
-  sentence = if steps.is_empty() { last } else { "{steps.join(", ")} and {last}" }
+  require not changes.is_empty()
+
+  sentence = with_and(changes.map(change => instruction(change, cloth)))
   sentence[..1].upper_ascii() + sentence[1..]
 }
 
+fn with_and(take items: List<Text>) -> Text {
+  last = items.pop() else return ""
+  if items.is_empty() { last } else { "{items.join(", ")} and {last}" }
+}
+
+// Why the question is asked. `job` is the one that's on the bench now.
+pub fn explain(question: Question, job: Job) -> Text {
+  var reasons = List<Text>()
+  if not question.overwritten.is_empty() {
+    entries = question.overwritten.map(entry => as_entered(entry, job.cloth))
+    reasons.push("That would lose what you entered: {with_and(entries)}.")
+  }
+
+  if question.obstacle is some(obstacle) {
+    reasons.push(explain_obstacle(obstacle, question.wanted.applied_to(job)))
+  }
+
+  reasons.join(" ")
+}
+
 // `job` is the one that can't be had.
-pub fn explain(obstacle: Obstacle, job: Job) -> Text {
+fn explain_obstacle(obstacle: Obstacle, job: Job) -> Text {
   match obstacle {
     :conflicts(conflicts) => conflicts.map(conflict => reason(conflict, job)).join(" ")
     :too_little_cloth(needed) =>

@@ -1,17 +1,24 @@
-// The job in hand, and the question that's waiting for an answer, if a change has conflicted.
+// The job in hand, and the question that's waiting for an answer, if a change has raised one.
 import ./change { Change, apply_all }
 import ./conflict { conflicts_in, is_sound }
 import ./effects {
   a_choice_can_wait, after, after_all, changes_only, choices_keep_the_frame_and_cloth,
   is_overwritten,
 }
-import ./entry { Entry }
+import ./entry { Entry, overwritten_by }
 import ./job { Job }
 import ./plan { length_needed }
 import ./remedies { Obstacle, concessions_for, frees, is_open, obstacle_to, remedies_for }
 
-// Each offer lists the other changes that would come with the one that's wanted.
-pub data Question { wanted: Change, obstacle: Obstacle, offers: List<List<Change>> }
+pub data Question {
+  wanted: Change,
+  // It's none if the only reason to ask is that entries would be overwritten.
+  obstacle: Obstacle?,
+  // The upholsterer's own entries that a wanted sample would replace or lose.
+  overwritten: List<Entry> = [],
+  // Each offer lists the other changes that would come with the one that's wanted.
+  offers: List<List<Change>>,
+}
 
 pub type Bench { pub readonly job: Job, pub readonly question: Question? = none }
   // The job never holds a conflict, and nor would it after any offer.
@@ -19,19 +26,38 @@ pub type Bench { pub readonly job: Job, pub readonly question: Question? = none 
   claim if @question is some(question) {
     every offer in question.offers { is_sound(after_all(offer, after(question.wanted, @job))) }
   }
-  // A question gives the true reason for asking.
-  claim if @question is some(question) { question.obstacle.explains(after(question.wanted, @job)) }
+  // A question gives the true reasons for asking.
+  claim if @question is some(question) { question.is_true_of(@job) }
   // A question always has an offer, and each one grants what was wanted.
   claim if @question is some(question) {
     not question.offers.is_empty()
       and every offer in question.offers { grants(offer, question.wanted, @job) }
   }
 
-// The offer names something to change, after which the job has what was wanted, and no conflict.
+// It has a reason, and leaves none out. An offer changes other things only if they're in the way.
+spec fn Question.is_true_of(self, job: Job) -> Bool {
+  asked_for = after(@wanted, job)
+  names_each_entry = every entry: Entry {
+    @overwritten.has(entry) == overwrites(@wanted, entry, job)
+  }
+
+  names_each_entry and match @obstacle {
+    some(obstacle) => obstacle.explains(asked_for)
+      and every offer in @offers { not offer.is_empty() }
+    none => is_sound(asked_for)
+      and not @overwritten.is_empty()
+      and every offer in @offers { offer.is_empty() }
+  }
+}
+
+spec fn overwrites(wanted: Change, entry: Entry, job: Job) -> Bool {
+  wanted is :sample(_) and is_overwritten(entry, job.cloth, after(wanted, job).cloth)
+}
+
+// After the offer, the job has what was wanted, and no conflict.
 spec fn grants(offer: [Change], wanted: Change, job: Job) -> Bool {
   outcome = after_all(offer, after(wanted, job))
-  not offer.is_empty()
-    and is_sound(outcome)
+  is_sound(outcome)
     and after(wanted, outcome) == outcome
     and if wanted is :choose(choice) { frees(offer, choice, job) }
 }
@@ -50,12 +76,18 @@ pub fn Bench.request(edit self, wanted: Change) {
   claim @job == if @question is none { asked_for } else { old @job }
   claim if @question is some(question) { question.wanted == wanted }
 
-  // A new frame or cloth is only questioned if it conflicts.
-  claim if wanted is not :choose(_) { (@question is none) == is_sound(asked_for) }
+  // A new frame or cloth is only questioned if it conflicts, or is a sample that overwrites
+  // entries.
+  spec keeps_entries = every entry: Entry { not overwrites(wanted, entry, old @job) }
+  claim if wanted is not :choose(_) {
+    (@question is none) == (is_sound(asked_for) and keeps_entries)
+  }
 
   // A finish is only questioned if it's closed, which it never is if it has no conflict and fits.
   claim if wanted is :choose(choice) { (@question is none) == is_open(choice, old @job) }
-  claim if is_sound(asked_for) and length_needed(asked_for) <= asked_for.cloth.length {
+  claim if is_sound(asked_for)
+      and keeps_entries
+      and length_needed(asked_for) <= asked_for.cloth.length {
     @job == asked_for and @question is none
   }
 
@@ -122,8 +154,7 @@ pub fn Question.outcome(self, offer: [Change], job: Job) -> Job {
 pub fn question_about(wanted: Change, job: Job) -> Question? {
   claim if result is none { is_sound(wanted.applied_to(job)) }
   claim if wanted is :choose(choice) { (result is none) == is_open(choice, job) }
-  claim if result is some(question) { question.wanted == wanted }
-  claim if result is some(question) { question.obstacle.explains(after(wanted, job)) }
+  claim if result is some(question) { question.wanted == wanted and question.is_true_of(job) }
   claim if result is some(question) {
     not question.offers.is_empty() and every offer in question.offers { grants(offer, wanted, job) }
   }
@@ -139,11 +170,21 @@ pub fn question_about(wanted: Change, job: Job) -> Question? {
   }
 
   next = wanted.applied_to(job)
-  if is_sound(next) { return none }
+  overwritten: List<Entry> = if wanted is :sample(sample) {
+    overwritten_by(sample, job.cloth)
+  } else {
+    []
+  }
+
+  if is_sound(next) {
+    if overwritten.is_empty() { return none }
+    return Question { wanted, obstacle: none, overwritten, offers: [[]] }
+  }
+
   offers = concessions_for(wanted, job)
   prove every offer in offers { grants(offer, wanted, job) } by {
     choices_keep_the_frame_and_cloth(offer, next)
   }
 
-  Question { wanted, obstacle: :conflicts(conflicts_in(next)), offers }
+  Question { wanted, obstacle: :conflicts(conflicts_in(next)), overwritten, offers }
 }

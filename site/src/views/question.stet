@@ -18,10 +18,8 @@ pub view QuestionDialog() {
     <div class="question">
       <p class="caps">"Something has to give"</p>
       <h2 id="question">"{words.instructions([question.wanted], workshop.job.cloth)}?"</h2>
-      <p id="question-reason">
-        {words.explain(question.obstacle, question.wanted.applied_to(workshop.job))}
-      </p>
-      <p class="caps">"Go ahead, and also"</p>
+      <p id="question-reason">{words.explain(question, workshop.job)}</p>
+      if question.obstacle is not none { <p class="caps">"Go ahead, and also"</p> }
       for i, offer in question.offers key i {
         <Offer
           changes={offer}
@@ -43,7 +41,13 @@ pub view Offer(changes: List<Change>, outcome: Job, ...button) {
   needed = length_needed(outcome)
 
   <button class="plain offer" ...>
-    <strong>{words.instructions(changes, workshop.job.cloth)}</strong>
+    <strong>
+      if changes.is_empty() {
+        "Go ahead"
+      } else {
+        "{words.instructions(changes, workshop.job.cloth)}"
+      }
+    </strong>
     <small>
       if not dropped.is_empty() { "Drops {dropped.join(" and ")}. " }
       "The layout then takes {meters(needed)}"
