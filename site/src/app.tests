@@ -1,6 +1,6 @@
 import test_tabs { BrowserTab, css, open_tab }
 import ./helpers {
-  chosen, closed, enter, figures, is_asking, notes, offers, open_saved, take_offer,
+  chosen, closed, enter, figures, is_asking, listed, notes, offers, open_saved, take_offer,
 }
 import ./rules/cloth { Sample }
 import ./rules/finish { Finish }
@@ -272,4 +272,18 @@ test "plain cloth beneath a cushion is chosen at once, however little cloth ther
   expect not closed(tab).has("Plain cloth beneath")
   tab.click("Plain cloth beneath")
   expect chosen(tab).has("Plain cloth beneath") and not is_asking(tab)
+}
+
+test "six meters will do for a box-pleated dining chair, whose layout ignores the length" {
+  finish = Finish { skirt: :box_pleat, piping: :bias }
+  tab = open_saved(Job { frame: :dining, cloth: Sample.tulip.cloth(6000), finish })
+  expect tab.texts(css(".stamp")) == ["Enough cloth"]
+  before = listed(tab)
+  for length in ["1.00", "900"] {
+    enter(tab, "Length", length)
+    expect listed(tab) == before
+  }
+
+  tab.reload()
+  expect listed(tab) == before
 }
