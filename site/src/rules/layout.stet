@@ -1,6 +1,7 @@
 // Lays pieces out along the roll. Each goes in the first gap that takes it, so small pieces fill
 // the holes that large ones leave.
 import ./cloth { Cloth, Length }
+import ./gaps { cut_out }
 import ./piece { Area, Heading, Piece }
 
 pub data Cut { piece: Piece, heading: Heading, area: Area }
@@ -112,79 +113,69 @@ fn lay_in_order(cloth: Cloth, pieces: [Piece]) -> Layout {
   claim result.length <= end_to_end(pieces)
 
   var layout = Layout { cloth, cuts: [], length: 0 }
-  for piece in pieces { layout.add(piece) }
+  var free: List<Area> = [Area { start: 0, end: 1_000_000, near: 0, far: cloth.width }]
+  for piece in pieces {
+    invariant every gap in free { layout.is_free(gap) }
+
+    layout.add(piece, edit free)
+  }
+
   layout
 }
 
-fn Layout.add(edit self, piece: Piece) {
+fn Layout.add(edit self, piece: Piece, edit free: List<Area>) {
+  proved require every gap in free { @is_free(gap) }
+  claim every gap in free { @is_free(gap) }
   claim @cloth == old @cloth
   claim @cuts.map(cut => cut.piece) == old @cuts.map(cut => cut.piece) + [piece]
   claim @length <= old @length + end_to_end([piece])
 
-  best = @best_cut(piece)
+  best = @best_cut(piece, free)
+  cut_out(edit free, best.area)
   @length = max(@length, best.area.end)
   @cuts.push(best)
 }
 
-fn Layout.best_cut(self, piece: Piece) -> Cut {
-  if not piece.can_lie(@cloth, :sideways) { return @earliest_cut(piece, :upright) }
-  sideways = @earliest_cut(piece, :sideways)
+fn Layout.best_cut(self, piece: Piece, free: [Area]) -> Cut {
+  proved require every gap in free { @is_free(gap) }
+
+  if not piece.can_lie(@cloth, :sideways) { return @earliest_cut(piece, :upright, free) }
+  sideways = @earliest_cut(piece, :sideways, free)
   if not piece.can_lie(@cloth, :upright) { return sideways }
-  upright = @earliest_cut(piece, :upright)
+  upright = @earliest_cut(piece, :upright, free)
   if sideways.area.end < upright.area.end { sideways } else { upright }
 }
 
 spec fn Layout.has_room_for(self, cut: Cut) -> Bool {
   has_seam_allowance(cut)
     and is_on_a_motif(cut, @cloth)
-    and 0 <= cut.area.start <= @length + 1500
-    and 0 <= cut.area.near
-    and cut.area.far <= @cloth.width
-    and every other in @cuts { are_apart(other.area, cut.area) }
+    and cut.area.start <= @length + 1500
+    and @is_free(cut.area)
 }
 
-// Tries the piece against the near selvedge, and beside each piece that's already there.
-fn Layout.earliest_cut(self, piece: Piece, heading: Heading) -> Cut {
+spec fn Layout.is_free(self, area: Area) -> Bool {
+  0 <= area.start
+    and 0 <= area.near
+    and area.far <= @cloth.width
+    and every other in @cuts { are_apart(other.area, area) }
+}
+
+// Tries the piece in the near corner of each gap. There's always room beyond the last piece.
+fn Layout.earliest_cut(self, piece: Piece, heading: Heading, free: [Area]) -> Cut {
   require piece.can_lie(@cloth, heading)
+  proved require every gap in free { @is_free(gap) }
   claim result.piece == piece and result.heading == heading and @has_room_for(result)
 
-  var best = @slide(piece, heading, 0)
-  var tried = List<Int>()
-  for other in @cuts {
-    edge = other.area.far
-    if piece.line_up_across(@cloth, heading, edge) + piece.cut_across(heading) > @cloth.width {
+  (along, across) = (piece.cut_along(heading), piece.cut_across(heading))
+  var best = piece.lined_up(@cloth, heading, @length, 0)
+  for gap in free {
+    if gap.start > best.start or gap.far - gap.near < across or gap.end - gap.start < along {
       continue
     }
 
-    if tried.has(edge) { continue }
-    tried.push(edge)
-    cut = @slide(piece, heading, edge)
-    if (cut.area.start, cut.area.near) < (best.area.start, best.area.near) { best = cut }
+    area = piece.lined_up(@cloth, heading, gap.start, gap.near)
+    if gap.holds(area) and (area.start, area.near) < (best.start, best.near) { best = area }
   }
 
-  best
-}
-
-// Puts the piece just beyond `edge`, and slides it along the roll until it's clear of the others.
-fn Layout.slide(self, piece: Piece, heading: Heading, edge: Int) -> Cut {
-  require edge >= 0
-  require piece.line_up_across(@cloth, heading, edge) + piece.cut_across(heading) <= @cloth.width
-  claim result.piece == piece and result.heading == heading and @has_room_for(result)
-
-  near = piece.line_up_across(@cloth, heading, edge)
-  far = near + piece.cut_across(heading)
-  lane = @cuts.filter_map(cut => if cut.area.near < far and near < cut.area.far {
-    some(cut.area)
-  } else {
-    none
-  })
-
-  var clear_from = 0
-  loop {
-    start = piece.line_up_along(@cloth, heading, clear_from)
-    area = Area { start, end: start + piece.cut_along(heading), near, far }
-    in_the_way = lane.last_where(other => other.start < area.end and start < other.end)
-      else return Cut { piece, heading, area }
-    clear_from = in_the_way.end
-  }
+  Cut { piece, heading, area: best }
 }

@@ -28,6 +28,14 @@ pub data Piece {
 // `far` from the near selvedge.
 pub data Area { start: Int, end: Int, near: Int, far: Int }
 
+pub fn Area.holds(self, inner: Area) -> Bool {
+  @start <= inner.start and inner.end <= @end and @near <= inner.near and inner.far <= @far
+}
+
+pub fn Area.overlaps(self, other: Area) -> Bool {
+  other.start < @end and @start < other.end and @near < other.far and other.near < @far
+}
+
 pub fn Piece.cut_across(self, heading: Heading) -> Int {
   2 * seam_allowance + (if heading == :upright { @width } else { @height })
 }
@@ -48,6 +56,13 @@ pub fn Piece.line_up_along(self, cloth: Cloth, heading: Heading, start: Int) -> 
   motif = @motif else return start
   inset = seam_allowance + (if heading == :upright { motif.down } else { motif.right })
   start + (cloth.repeat_along / 2 - inset - start).floor_mod(cloth.step_along())
+}
+
+// The cloth that the piece takes, at the first place from this corner where its motif lines up.
+pub fn Piece.lined_up(self, cloth: Cloth, heading: Heading, along: Int, across: Int) -> Area {
+  start = @line_up_along(cloth, heading, along)
+  near = @line_up_across(cloth, heading, across)
+  Area { start, end: start + @cut_along(heading), near, far: near + @cut_across(heading) }
 }
 
 // Whether the piece may be cut this way round, and the roll is wide enough for that.
