@@ -15,7 +15,6 @@ It's written in Stet, whose pages are experimental, and it has only been tried i
 
 ## Open questions for the owner
 
-- **May "Not enough" be wrong?** The layout isn't always the shortest, so a plainer finish can take more cloth than a grander one. That's so for about 2% of the jobs in the sample cloths, by up to 64 cm. A dining chair in ticking, with kick pleats, straight piping and plain cloth behind, takes 2.20 m centered on every panel, and 2.62 m as it falls. A wider search would make this rarer, but the page slower.
 - **Should the page ask where the first motif is?** Now it tells the upholsterer where to measure from. If he enters the whole piece instead, "Enough cloth" can be out by up to a repeat, and the motifs off center. Asking would take two more fields, and a third for half-drop repeats.
 - **Should the back's facings be piped all round?** Now only the outside back's edge is. Piping round them in its place would take up to a meter more piping.
 
@@ -73,7 +72,8 @@ It's written in Stet, whose pages are experimental, and it has only been tried i
 - That the list of conflicts is the right one, including when a panel is too tall to run sideways.
 - That a remedy is the nearest one, and that ending a conflict drops no more choices than it has to.
 - That a wide panel's joins keep away from its middle.
-- How tightly the pieces are packed, and that the plain cloth's layout is no longer than with its panels all one way.
+- How tightly the pieces are packed. Both rolls are compared with a slow model in five plain orders, and 300 jobs with shuffled orders.
+- That the plain cloth's layout is no longer than with its panels all one way.
 - All that the page draws and says, which change each control asks for, and saving and undoing. Page tests read back both rolls, the quoted lengths and the cutting list, and compare them with the plan for each frame and for twenty random jobs. Others read the exploded drawing's numbers, each conflict's reason and remedy, and what a tile or an offer of another cloth replaces. Some click straight after typing, and some print.
 
 **Checked as the page runs:** a measurement has to be within its limits, and a saved job is set aside if it's outside them or has a conflict.
@@ -82,7 +82,8 @@ It's written in Stet, whose pages are experimental, and it has only been tried i
 
 - **Where the pattern starts.** The layout expects a motif in the middle of the roll, half a repeat from the cut end. So the page asks for the length from that point, and for a width that has a motif in its middle. Half-drop repeats aren't handled.
 - **Limits.** Cloth can be 75 to 320 cm wide, with repeats of up to 150 cm along and 72 cm across. Measurements are metric, in whole millimeters, and a quote is never rounded. A number stays on the same line as its unit.
-- **The layout** cuts each panel as a rectangle, and puts it in the first gap that takes it. It keeps the best of three orders, which may not be the shortest possible.
+- **The layout** cuts each panel as a rectangle, and puts it in the first gap that takes it. It tries the pieces largest first by five measures, then makes up to about 150 changes to the order, and keeps each one that saves cloth. A job with many pieces gets fewer tries. The same job always gets the same layout, whatever length is entered.
+- **The layout isn't always the shortest,** so "Not enough" can still be wrong, and a plainer finish can take more than a grander one. For 304 of the 10,558 jobs in the sample cloths, or 2.9%, making one choice plainer or moving one part to plain cloth takes more of the customer's cloth. That's typically by 7 cm, by 30 cm or more for 27 of them, and by 73 cm at worst: a club chair in the tulip print, centered on every panel and with kick pleats, takes 7.46 m with straight piping and 8.19 m without.
 - **"Whichever way fits"** takes the shortest of three layouts: with the panels turned one by one, all up the roll, and all sideways. Between two of equal length, it takes the one with fewer joins. So it may join a wide panel where that saves cloth, and "Sideways" is the way to avoid those seams.
 - **A panel that's wider than the cloth** is joined toward its sides, never down the middle, and its pattern is always centered and matched. A join that would leave a piece under 8 cm wide is moved inward.
 - **Too little cloth drops nothing.** The page says how much is missing and suggests ways to make do. Only an option that would make the shortage worse is closed. Leaving something off is never closed for length, and nor are the three plain cloth options.

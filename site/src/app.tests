@@ -11,30 +11,37 @@ with test_tabs
 test "the first job has enough cloth" {
   tab = open_tab("/")
   expect tab.texts(css(".stamp")) == ["Enough cloth"]
-  expect figures(tab) == ["5.195 m", "5.50 m", "0.305 m"]
-  expect tab.texts(css(".dimension")) == ["5.195 m"]
+  expect figures(tab) == ["5.135 m", "5.50 m", "0.365 m"]
+  expect tab.texts(css(".dimension")) == ["5.135 m"]
   expect tab.count(css("#own-roll .cut")) == 22
 }
 
-test "centering the motif eats the length that bias piping needs" {
+// The first job, with too little to spare for bias piping.
+fn open_tight() -> BrowserTab {
   tab = open_tab("/")
+  enter(tab, "Length", "5.40")
+  tab
+}
+
+test "centering the motif eats the length that bias piping needs" {
+  tab = open_tight()
   expect notes(tab, "Bias piping") == [
-    "That would take 5.725 m, and there’s only 5.50 m.",
+    "That would take 5.475 m, and there’s only 5.40 m.",
     "To free it: Put plain cloth on the outside back.",
   ]
 
-  expect notes(tab, "As it falls") == ["saves 0.325 m"]
+  expect notes(tab, "As it falls") == ["saves 0.455 m"]
   tab.click("As it falls")
-  expect figures(tab)[0] == "4.87 m"
+  expect figures(tab)[0] == "4.68 m"
 
   expect notes(tab, "Bias piping") == ["+0.44 m"]
   tab.click("Bias piping")
-  expect figures(tab)[0] == "5.31 m" and not is_asking(tab)
+  expect figures(tab)[0] == "5.12 m" and not is_asking(tab)
   expect closed(tab).has("Centered on back and seat")
 }
 
 test "making the named change by hand frees the option" {
-  tab = open_tab("/")
+  tab = open_tight()
   expect closed(tab).has("Bias piping")
   tab.click("Plain cloth behind")
   expect not closed(tab).has("Bias piping")
@@ -60,12 +67,12 @@ test "a closed option asks, and an offer makes both changes" {
 }
 
 test "the second offer is as good as the first" {
-  tab = open_tab("/")
+  tab = open_tight()
   tab.click("Bias piping")
   expect offers(tab) == [
     "Put plain cloth on the outside back",
     "Put plain cloth under the cushion",
-    "Get 5.725 m of the cloth",
+    "Get 5.475 m of the cloth",
   ]
   take_offer(tab, "Put plain cloth under the cushion")
   expect chosen(tab)[3..] == [
@@ -78,7 +85,7 @@ test "the second offer is as good as the first" {
 }
 
 test "declining any closed option, by the button or by Escape, leaves the page as it was" {
-  tab = open_tab("/")
+  tab = open_tight()
   before = tab.screen()
   expect closed(tab).size == 9
   for option in closed(tab) {
@@ -116,9 +123,9 @@ test "each frame takes the length on its tile" {
 test "a cloth that's a millimeter short isn't enough, and no choice is dropped for it" {
   tab = open_tab("/")
   before = chosen(tab)
-  enter(tab, "Length", "5.195")
+  enter(tab, "Length", "5.135")
   expect tab.texts(css(".stamp")) == ["Enough cloth"] and figures(tab)[2] == "0.00 m"
-  enter(tab, "Length", "5,194 m")
+  enter(tab, "Length", "5,134 m")
   expect tab.texts(css(".stamp")) == ["Not enough"] and figures(tab)[2] == "0.001 m"
   expect chosen(tab) == before and not is_asking(tab)
 }
@@ -127,7 +134,7 @@ test "an entry that isn't a measurement is refused, and says why" {
   tab = open_tab("/")
   enter(tab, "Usable width", each("", "wide", "-140", "74.9", "1400", "140.25"))
   expect tab.has_text(css(".refusal"), "Give 75 to 320\u{a0}cm")
-  expect tab.value("Usable width") == "140" and figures(tab)[0] == "5.195 m"
+  expect tab.value("Usable width") == "140" and figures(tab)[0] == "5.135 m"
   tab.click("Ticking")
   expect tab.count(css(".refusal")) == 0
 }
@@ -174,17 +181,17 @@ test "a frame names every choice that it would drop, even one that only follows 
 test "a short cloth is marked on the roll, and each suggestion makes it enough" {
   tab = open_tab("/")
   enter(tab, "Length", "4.2")
-  expect figures(tab) == ["5.195 m", "4.20 m", "0.995 m"]
+  expect figures(tab) == ["5.135 m", "4.20 m", "0.935 m"]
   expect tab.attribute(css(".missing"), "y") == "4200"
-  expect tab.attribute(css(".missing"), "height") == "995"
+  expect tab.attribute(css(".missing"), "height") == "935"
 
   // A choice that helps stays open, even though it isn't enough by itself.
-  expect notes(tab, "As it falls") == ["saves 0.325 m"]
+  expect notes(tab, "As it falls") == ["saves 0.455 m"]
 
   ways = tab.texts(css(".shortage strong"))
   expect ways == [
     "Put plain cloth on the outside back and put plain cloth under the cushion",
-    "Get 5.195 m of the cloth",
+    "Get 5.135 m of the cloth",
   ]
   tab.click(css(".shortage strong", text: ways[each(0, 1)]))
   expect tab.texts(css(".stamp")) == ["Enough cloth"]
@@ -207,16 +214,16 @@ test "an offer that would leave the cloth short says by how much" {
   tab = open_tab("/")
   enter(tab, "Length", "4")
   tab.click("Linen")
-  expect tab.has_text(css("dialog"), "takes 4.87\u{a0}m, which is 0.87\u{a0}m more than there is.")
+  expect tab.has_text(css("dialog"), "takes 4.68\u{a0}m, which is 0.68\u{a0}m more than there is.")
 }
 
 // Unlike `texts`, `screen` tells a no-break space from an ordinary one.
 test "no line in the question box can begin with the unit of a length" {
-  tab = open_tab("/")
+  tab = open_tight()
   tab.resize(1440, 900)
   tab.click("Bias piping")
   for start in [
-    "would take 5.725", "only 5.50", "takes 4.775", "takes 5.035", "Get 5.725", "takes 5.725",
+    "would take 5.475", "only 5.40", "takes 4.775", "takes 5.035", "Get 5.475", "takes 5.475",
   ] {
     expect tab.screen().contains("{start}\u{a0}m")
   }

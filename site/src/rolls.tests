@@ -18,14 +18,14 @@ test "the plain roll is drawn and listed as it was worked out by hand" {
 
   // As cut, the outside back is 77 cm wide and 97 cm high, and the piping's square is 58 cm.
   expect outlines(tab, "#plain-roll", "cut") == [
-    Drawn { x: 0, y: 0, width: 770, height: 970 },
-    Drawn { x: 770, y: 0, width: 580, height: 580 },
+    Drawn { x: 0, y: 0, width: 580, height: 580 },
+    Drawn { x: 580, y: 0, width: 770, height: 970 },
   ]
   expect rectangle(tab, "#plain-roll .cloth") == Drawn { x: 0, y: 0, width: 1400, height: 970 }
   expect figures(tab)[3] == "0.97 m"
   expect listed(tab).filter(line => line.contains("plain")) == [
-    "2|Outside back|77|97|0|0|plain cloth",
-    "12|Piping|58|58|0|77|plain cloth, cut into 4 cm strips at 45°",
+    "2|Outside back|77|97|0|58|plain cloth",
+    "12|Piping|58|58|0|0|plain cloth, cut into 4 cm strips at 45°",
   ]
 }
 

@@ -16,6 +16,7 @@ fn open_laid_out(width: Int) -> BrowserTab {
 test "an option that's clicked straight after a length is typed is chosen" {
   set_time_limit(120s)
   tab = open_laid_out(1440)
+  enter(tab, "Length", "5.40")
   tab.type("Length", "9")
   tab.click("Bias piping")
   expect chosen(tab).has("Bias piping") and figures(tab)[1] == "9.00 m"

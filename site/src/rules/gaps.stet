@@ -1,8 +1,14 @@
 // The cloth that's still free, as its largest rectangles. These gaps may overlap one another.
+import ./cloth { Cloth }
 import ./piece { Area, seam_allowance }
 
 // Every piece is larger than this, both ways.
 const scrap = 2 * seam_allowance
+
+// A layout may run past the end of the cloth, so this is the longest roll that there can be.
+pub fn uncut(cloth: Cloth) -> List<Area> {
+  [Area { start: 0, end: 1_000_000, near: 0, far: cloth.width }]
+}
 
 // Each gap that the cut reaches into gives way to what's left of it on the cut's four sides.
 pub fn cut_out(edit gaps: List<Area>, cut: Area) {

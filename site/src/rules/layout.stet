@@ -1,7 +1,9 @@
 // Lays pieces out along the roll. Each goes in the first gap that takes it, so small pieces fill
 // the holes that large ones leave.
+import random
 import ./cloth { Cloth, Length }
 import ./gaps { cut_out }
+import ./orders { Measure, largest_first, rearranged, rearrangements_for }
 import ./piece { Area, Heading, Piece }
 
 pub data Cut { piece: Piece, heading: Heading, area: Area }
@@ -80,17 +82,40 @@ pub spec fn end_to_end(pieces: [Piece]) -> Int {
   pieces.sum(piece => 1500 + piece.width + piece.height + 30)
 }
 
-// Tries the pieces in three orders and keeps the shortest layout. A shorter one may still exist.
+// Begins with the largest pieces first, and keeps each change of order that saves cloth. A shorter
+// layout may still exist.
 pub fn lay_out(cloth: Cloth, pieces: [Piece]) -> Layout {
   require pieces.all(piece => piece.can_be_cut_from(cloth))
   claim result.cloth == cloth
   claim is_permutation(result.cuts.map(cut => cut.piece), pieces)
   claim result.length <= end_to_end(pieces)
 
-  by_area = lay_in_order(cloth, pieces.sorted_by(piece => -piece.width * piece.height))
-  by_height = lay_in_order(cloth, pieces.sorted_by(piece => -piece.height))
-  by_width = lay_in_order(cloth, pieces.sorted_by(piece => -piece.width))
-  shorter(shorter(by_area, by_height), by_width)
+  var best = lay_in_order(cloth, largest_first(pieces, :area))
+  for measure in Measure.all[1..] { best.try_order(largest_first(pieces, measure)) }
+
+  // The seed is fixed, so the same pieces always get the same layout.
+  var rng = random.new(0)
+  for _ in 0..rearrangements_for(pieces.size) {
+    best.try_order(rearranged(best.cuts.map(cut => cut.piece), edit rng))
+  }
+
+  best
+}
+
+// Lays the pieces again in this order, if that's shorter.
+fn Layout.try_order(edit self, order: [Piece]) {
+  claim @cloth == old @cloth and @length <= old @length
+  claim identical(self, old self) or @pieces() == order
+
+  var trial = Layout { cloth: @cloth, cuts: [], length: 0 }, free = gaps.uncut(@cloth)
+  for piece in order {
+    invariant every gap in free { trial.is_free(gap) }
+
+    trial.add(piece, edit free)
+    if trial.length >= @length { return }
+  }
+
+  self = trial
 }
 
 // The same layout, on a longer or shorter piece of the same cloth.
@@ -112,8 +137,7 @@ fn lay_in_order(cloth: Cloth, pieces: [Piece]) -> Layout {
   claim result.cuts.map(cut => cut.piece) == pieces
   claim result.length <= end_to_end(pieces)
 
-  var layout = Layout { cloth, cuts: [], length: 0 }
-  var free: List<Area> = [Area { start: 0, end: 1_000_000, near: 0, far: cloth.width }]
+  var layout = Layout { cloth, cuts: [], length: 0 }, free = gaps.uncut(cloth)
   for piece in pieces {
     invariant every gap in free { layout.is_free(gap) }
 

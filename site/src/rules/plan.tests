@@ -144,12 +144,14 @@ fn expect_cut_in_full(plan: Plan) {
 
 test "a job isn't quoted more than another order of its pieces is known to take" {
   skirted = Finish { skirt: :kick_pleat, outside_back: :plain }
+  grand = Finish { cushions: :seat_and_back, skirt: :box_pleat, piping: :straight }
   (job, most) = each(
     (job_of(:dining, :tulip, Finish { skirt: :box_pleat, piping: :bias }), 5895),
     (job_of(:dining, :ticking, Finish { ..skirted, piping: :straight }), 2200),
     (job_of(:slipper, :linen, skirted), 1980),
     (job_of(:dining, :damask, Finish { piping: :straight, motif: :centered }), 2625),
     (job_of(:settee, :damask, skirted), 7470),
+    (job_of(:settee, :rosette, Finish { ..grand, run: :either, motif: :centered }), 11_535),
   )
   expect length_needed(job) <= most
 }

@@ -1,4 +1,4 @@
-import ./cloth { Sample }
+import ./cloth { Cloth, Sample, Width }
 import ./finish { Finish, Run }
 import ./frame { Frame }
 import ./plan { too_tall_panel }
@@ -22,8 +22,9 @@ test "on any cloth that can turn, no run is shorter, or as short in fewer pieces
 }
 
 // The length and the number of pieces up the roll, sideways, and whichever way fits.
-fn in_linen(frame: Frame, finish: Finish) -> List<(Int, Int)> {
-  Run.all.map(run => length_and_pieces(Job { frame, cloth: Sample.linen.cloth(9000), finish }, run))
+fn in_linen(frame: Frame, finish: Finish, width: Width = 1400) -> List<(Int, Int)> {
+  cloth = Cloth { ..Sample.linen.cloth(9000), width }
+  Run.all.map(run => length_and_pieces(Job { frame, cloth, finish }, run))
 }
 
 test "directions are mixed where that beats both of the other runs" {
@@ -31,13 +32,12 @@ test "directions are mixed where that beats both of the other runs" {
 }
 
 test "of two layouts of equal length, the one with fewer joins is taken" {
-  buttoned = Finish { cushions: :seat, back: :buttoned }
-  expect in_linen(:settee, buttoned) == [(7015, 33), (7795, 17), (7015, 17)]
+  cushioned = Finish { cushions: :seat_and_back, skirt: :kick_pleat }
+  expect in_linen(:settee, cushioned) == [(8860, 52), (9200, 24), (8860, 24)]
 
-  // Mixing directions takes 3540 here, so the tie is between the other two runs.
-  skirted = Finish { ..buttoned, skirt: :box_pleat, piping: :straight }
-  expect in_linen(:slipper, Finish { ..skirted, outside_back: :plain, platform: :plain })
-    == [(3510, 33), (3510, 25), (3510, 25)]
+  // Mixing directions takes 7740 here, so the tie is between the other two runs.
+  expect in_linen(:settee, Finish { cushions: :seat, piping: :bias }, width: 1380)
+    == [(7350, 34), (7350, 18), (7350, 18)]
 }
 
 test "a back and a cushion that are joined to save cloth are centered, and match at the joins" {
