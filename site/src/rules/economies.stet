@@ -6,7 +6,7 @@ import ./conflict { is_sound }
 import ./effects { after, after_all, is_about }
 import ./finish { Finish }
 import ./job { Job }
-import ./plan { length_needed }
+import ./plan { length_needed, length_without_waste }
 
 const most_economies_offered = 2
 
@@ -40,7 +40,10 @@ fn is_a_step_down(choice: Choice, finish: Finish) -> Bool {
   }
 }
 
-pub fn has_enough_cloth(job: Job) -> Bool { length_needed(job) <= job.cloth.length }
+// The first test only saves searching for a layout that couldn't fit.
+pub fn has_enough_cloth(job: Job) -> Bool {
+  length_without_waste(job) <= job.cloth.length and length_needed(job) <= job.cloth.length
+}
 
 pub spec fn makes_it_fit(way: [Change], job: Job) -> Bool {
   next = after_all(way, job)

@@ -11,7 +11,7 @@ import ./joins
 import ./layout { Cut, Layout, end_to_end, lay_out, shorter }
 import ./matching { ask_to_match, asking_is_enough, joins_match }
 import ./panels { Panel, Part, all_at_worst, are_panels_of, panels_for, source_of }
-import ./piece { Heading, Piece, Point }
+import ./piece { Heading, Piece, Point, seam_allowance }
 
 // The workshop's own cloth, of which there's always enough.
 pub const plain_cloth = Cloth { look: :linen, width: 1400, length: 1_000_000 }
@@ -155,6 +155,14 @@ pub fn length_needed(job: Job) -> Int {
   claim result <= 1_000_000
 
   own_layout(on_a_full_roll(job)).length
+}
+
+// No layout can be shorter than this, which is the customer's panels with no joins and no waste.
+pub fn length_without_waste(job: Job) -> Int {
+  margins = 2 * seam_allowance
+  own = panels_for(job).filter(panel => source_of(panel.part, job.finish) == :own)
+  own.sum(panel => panel.count * (panel.width + margins) * (panel.height + margins))
+    / job.cloth.width
 }
 
 pub fn Plan.part_numbered(self, number: Int) -> Part { @panels[number - 1].part }

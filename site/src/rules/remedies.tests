@@ -73,6 +73,11 @@ test "every way to fit a short cloth does fit it" (drawn: Job, spare: Spare) {
   }
 }
 
+test "the quoted length is always enough, and a millimeter less never is" (drawn: Job) {
+  job = made_sound(drawn)
+  expect has_enough_cloth(with_spare(job, 0)) and not has_enough_cloth(with_spare(job, -1))
+}
+
 test "an option is available down to the last millimeter" {
   job = job_of(:club, :tulip, Finish {})
   needed = length_needed(Job { ..job, finish: Finish { skirt: :box_pleat } })
