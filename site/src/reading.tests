@@ -1,0 +1,51 @@
+// Tests that a cutting layout can be read. They measure it in Chromium.
+import test_tabs { BrowserTab, css, open_tab }
+import ./helpers { open_saved }
+import ./rules/cloth { Sample }
+import ./rules/finish { Finish }
+import ./rules/job { Job }
+
+with test_tabs
+
+const long_job = Job {
+  frame: :settee,
+  cloth: Sample.tulip.cloth(22_000),
+  finish: Finish {
+    cushions: :seat_and_back,
+    skirt: :box_pleat,
+    piping: :straight,
+    motif: :everywhere,
+  },
+}
+
+// Inside a centimeter's margins, A4 is 718 pixels wide.
+fn expect_tags_readable(job: Job) {
+  tab = open_saved(job)
+  expect Set.of(tab.texts(css(".tag"))) == Set.of(tab.texts(css("#cutting-list td b")))
+  for (width, is_printed) in [(1440, false), (718, true)] {
+    tab.resize(width, 900)
+    tab.set_printing(is_printed)
+    boxes = tab.bounding_boxes(css(".tag"))
+    for i, box in boxes { expect boxes[..i].filter(other => other.overlaps(box)) == [] }
+  }
+}
+
+test "no tag covers another on a long layout, on screen or on paper" {
+  set_time_limit(120s)
+  expect_tags_readable(long_job)
+}
+
+fn expect_lengths_whole(tab: BrowserTab, width: Int) {
+  tab.resize(width, 800)
+  frame = tab.bounding_box(css("#own-roll .table-top"))
+  lengths = tab.bounding_boxes(css(".dimension text"))
+  expect not lengths.is_empty()
+  for box in lengths {
+    expect frame.x <= box.x and box.x + box.width <= frame.x + frame.width
+  }
+}
+
+test "the length over the first job's layout is whole on a phone" {
+  set_time_limit(120s)
+  expect_lengths_whole(open_tab("/"), 390)
+}
