@@ -1,7 +1,8 @@
 // Tests that a cutting layout can be read. They measure it in Chromium.
 import test_tabs { BrowserTab, css, open_tab }
 import ./helpers { open_saved }
-import ./rules/cloth { Sample }
+import ./rules/cloth { Cloth, Sample }
+import ./rules/drawn_jobs { job_from_seed }
 import ./rules/finish { Finish }
 import ./rules/job { Job }
 
@@ -35,6 +36,14 @@ test "no tag covers another on a long layout, on screen or on paper" {
   expect_tags_readable(long_job)
 }
 
+test "nor does one for a random job, or on the narrowest and the widest cloth" {
+  set_time_limit(120s)
+  narrowest = Cloth { ..long_job.cloth, width: 750, repeat_along: 1500, repeat_across: 699 }
+  widest = Cloth { ..long_job.cloth, width: 3200 }
+  extremes = [narrowest, widest].map(cloth => Job { ..long_job, cloth })
+  expect_tags_readable(each(List.filled_by(10, job_from_seed) + extremes))
+}
+
 fn expect_lengths_whole(tab: BrowserTab, width: Int) {
   tab.resize(width, 800)
   frame = tab.bounding_box(css("#own-roll .table-top"))
@@ -48,4 +57,10 @@ fn expect_lengths_whole(tab: BrowserTab, width: Int) {
 test "the length over the first job's layout is whole on a phone" {
   set_time_limit(120s)
   expect_lengths_whole(open_tab("/"), 390)
+}
+
+test "so is the length over each roll of a random job, in any narrow window" {
+  set_time_limit(120s)
+  tab = open_saved(job_from_seed(each(0..5)))
+  for width in [320, 390, 430, 700, 701] { expect_lengths_whole(tab, width) }
 }
