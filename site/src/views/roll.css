@@ -29,6 +29,9 @@ figcaption { min-height: 2.3rem; margin-top: 0.3rem; padding-right: 8rem; }
 @media screen and (max-width: 700px) {
   .table-top { position: relative; overflow-x: auto; }
   figure :global(.zoomable) { width: 52rem; max-width: none; pointer-events: none; }
+
+  /* Only the start of the roll is sure to be in sight, so the length is written there. */
+  .dimension text { transform: none; text-anchor: start; }
 }
 
 /* Wherever a roll can't be zoomed out, all of it is shown. */

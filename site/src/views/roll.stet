@@ -135,7 +135,7 @@ fn tag_place(cut: Cut, em: Int) -> (Int, Int) {
 view Dimension(length: Int, y: Int, em: Int) {
   <g class="dimension">
     <path d="M0 {y}H{length}M0 {y - em / 2}v{em * 3 / 2}M{length} {y - em / 2}v{em * 3 / 2}"/>
-    <text x={length / 2} y={y - em / 2}>{meters(length)}</text>
+    <text transform="translate({length / 2})" y={y - em / 2}>{meters(length)}</text>
   </g>
 }
 
