@@ -86,6 +86,7 @@ It's written in Stet, whose pages are experimental, and it has only been tried i
 - **The layout isn't always the shortest,** so "Not enough" can still be wrong, and a plainer finish can take more than a grander one. For 304 of the 10,558 jobs in the sample cloths, or 2.9%, making one choice plainer or moving one part to plain cloth takes more of the customer's cloth. That's typically by 7 cm, by 30 cm or more for 27 of them, and by 73 cm at worst: a club chair in the tulip print, centered on every panel and with kick pleats, takes 7.46 m with straight piping and 8.19 m without.
 - **"Whichever way fits"** takes the shortest of three layouts: with the panels turned one by one, all up the roll, and all sideways. Between two of equal length, it takes the one with fewer joins. So it may join a wide panel where that saves cloth, and "Sideways" is the way to avoid those seams.
 - **A panel that's wider than the cloth** is joined toward its sides, never down the middle, and its pattern is always centered and matched. A join that would leave a piece under 8 cm wide is moved inward.
+- **A layout over 6.3 m long** is drawn in stretches of up to 4.5 m, with the tape running on. Each break is where the fewest pieces lie across it. Such a piece is drawn on both sides, and tagged on its longer part.
 - **Too little cloth drops nothing.** The page says how much is missing and suggests ways to make do. Only an option that would make the shortage worse is closed. Leaving something off is never closed for length, and nor are the three plain cloth options.
 - **Frames and cloths are never closed,** since they're what the customer brought. One that conflicts with the finish asks first.
 - **A sample cloth replaces every measurement but the length.** An entry is the upholsterer's own if it's a width, pattern, repeat in use or nap that differs from the chosen sample's. A repeat that the sample doesn't have counts as differing. A tile that would replace or lose such an entry asks first, even the chosen one, in the same question as any conflict. Start over doesn't ask. An offer to change to a sample names those entries too, as in "Change to another linen cloth (140 cm wide, no nap)".

@@ -1,6 +1,6 @@
 // Reads the drawings and the cutting list back from the page, and holds them to the rules.
 import test_tabs { BrowserTab, css, open_tab, wait }
-import ./helpers { Drawn, enter, figures, is_asking, listed, outlines, rectangle }
+import ./helpers { Drawn, enter, figures, is_asking, listed, outlines, rectangle, tags_on }
 import ./rules/units { in_cm, in_meters }
 
 with test_tabs
@@ -25,7 +25,7 @@ test "the pieces that are drawn are apart, have seam allowance, and end at the q
   tab = open_job(each(jobs))
   (cuts, seams) = (outlines(tab, "#own-roll", "cut"), outlines(tab, "#own-roll", "seam"))
   expect figures(tab)[0] == "{in_meters(cuts.map(cut => cut.y + cut.height).max() else 0)} m"
-  expect tab.texts(css("#own-roll .dimension")) == [figures(tab)[0]]
+  expect tab.texts(css("#own-roll .dimension text")) == [figures(tab)[0]]
 
   for i, a in cuts {
     expect a.x >= 0 and a.y >= 0 and a.x + a.width <= 1400
@@ -43,15 +43,16 @@ test "the pieces that are drawn are apart, have seam allowance, and end at the q
 test "the cutting list gives each drawn piece's tag, size and place" {
   set_time_limit(120s)
   tab = open_job(each(jobs))
-  (lines, tags) =
-    (listed(tab).filter(it => not it.contains("plain")), tab.texts(css("#own-roll .tag")))
-  expect lines.size == tags.size
+  lines = listed(tab).filter(it => not it.contains("plain"))
+  cuts = outlines(tab, "#own-roll", "cut")
+  tags = tags_on(tab, "#own-roll", cuts)
+  expect lines.size == cuts.size and tags.all(it => it.size == 1)
 
-  for i, cut in outlines(tab, "#own-roll", "cut") {
+  for i, cut in cuts {
     (across, along, place) = (in_cm(cut.width), in_cm(cut.height), "{in_cm(cut.y)}|{in_cm(cut.x)}")
     expect 1 == lines.count(line => {
       size = if line.contains("sideways") { "{along}|{across}" } else { "{across}|{along}" }
-      line.starts_with("{tags[i]}|") and line.contains("|{size}|{place}|")
+      line.starts_with("{tags[i][0].label}|") and line.contains("|{size}|{place}|")
     })
   }
 }
@@ -148,6 +149,17 @@ test "each roll is shown whole wherever it has no buttons to zoom out with" {
   is_printed = each(false, true)
   if is_printed { tab.set_printing(true) } else { tab.resize(600, 800) }
   expect shows_whole(tab, roll) and not tab.is_visible(css("{roll} .zoomable-buttons"))
+}
+
+test "a long roll's tape runs on through its stretches, and the cloth's end is marked once" {
+  tab = open_job("Settee")
+  enter(tab, "Length", "6")
+  expect tab.count(css(".stretch")) == 3 and tab.count(css(".continued")) == 2
+  expect tab.texts(css(".tape text"))[..11] == List.filled_by(11, meter => "{meter} m")
+  expect tab.texts(css(".cloth-end")) == ["The cloth ends at 6.00 m"]
+  marks =
+    [1, 2, 3].map(it => tab.count(css(".stretch:nth-of-type({it}) :is(.cloth-end, .missing)")))
+  expect marks == [0, 2, 1]
 }
 
 test "the page says where to measure a patterned cloth from" {

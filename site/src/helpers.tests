@@ -44,11 +44,45 @@ pub fn rectangle(tab: BrowserTab, selector: Str) -> Drawn {
   Drawn { x: read[0], y: read[1], width: read[2], height: read[3] }
 }
 
+// A piece that's drawn on both sides of a break is given once.
 pub fn outlines(tab: BrowserTab, roll: Str, class: Str) -> List<Drawn> {
-  List.filled_by(
-    tab.count(css("{roll} .piece")),
-    i => rectangle(tab, "{roll} .piece:nth-of-type({i + 1}) .{class}"),
-  )
+  var found = List<Drawn>()
+  for stretch in 1..=tab.count(css("{roll} .stretch")) {
+    pieces = "{roll} .stretch:nth-of-type({stretch}) .piece"
+    drawn = List.filled_by(
+      tab.count(css(pieces)),
+      i => rectangle(tab, "{pieces}:nth-of-type({i + 1}) .{class}"),
+    )
+    found += drawn.filter(it => not found.has(it))
+  }
+
+  found
+}
+
+pub data DrawnTag { label: Text, is_upright: Bool }
+
+// The tags that are centered on each outline.
+pub fn tags_on(tab: BrowserTab, roll: Str, pieces: [Drawn]) -> List<List<DrawnTag>> {
+  var found = pieces.map(_ => List<DrawnTag>())
+  for stretch in 1..=tab.count(css("{roll} .stretch")) {
+    tags = "{roll} .stretch:nth-of-type({stretch}) .tag"
+    for i, label in tab.texts(css(tags)) {
+      tag = "{tags}:nth-of-type({i + 1})"
+      is_upright = tab.attribute(css("{tag} path"), "transform") == "rotate(-90)"
+      (x, y) = place_of(tab, tag)
+      at = pieces.find_where(it => it.x < x < it.x + it.width and it.y < y < it.y + it.height)
+      found[at else panic("tag {label} is on no piece")].push(DrawnTag { label, is_upright })
+    }
+  }
+
+  found
+}
+
+fn place_of(tab: BrowserTab, selector: Str) -> (Int, Int) {
+  transform = tab.attribute(css(selector), "transform") else panic("it's moved into place")
+  numbers =
+    transform.replace("translate(", "").cut(')').0.split(' ').list().filter_map(it => it.to_int())
+  (-numbers[1], numbers[0])
 }
 
 pub fn listed(tab: BrowserTab) -> List<Text> {

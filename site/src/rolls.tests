@@ -1,6 +1,6 @@
 // The claims stop at the plan. These tests read both rolls back, to see that the page shows it.
 import test_tabs { BrowserTab, css }
-import ./helpers { Drawn, figures, listed, open_saved, outlines, rectangle }
+import ./helpers { Drawn, DrawnTag, figures, listed, open_saved, outlines, rectangle, tags_on }
 import ./rules/cloth { Cloth, Sample }
 import ./rules/drawn_jobs { job_from_seed, made_sound }
 import ./rules/finish { Finish }
@@ -72,15 +72,19 @@ fn expect_plan_shown(job: Job) {
 }
 
 fn expect_roll_shown(tab: BrowserTab, roll: Str, laid: Layout) {
-  expect rectangle(tab, "{roll} .cloth").width == laid.cloth.width
-  expect tab.texts(css("{roll} .dimension")) == ["{in_meters(laid.length)} m"]
-  expect outlines(tab, roll, "cut") == laid.cuts.map(cut => inside(cut, 0))
-  expect outlines(tab, roll, "seam") == laid.cuts.map(cut => inside(cut, 15))
-  expect tab.texts(css("{roll} .tag")) == laid.cuts.map(tag_of)
+  expect tab.count(css("{roll} .cloth[width='{laid.cloth.width}']"))
+    == tab.count(css("{roll} .stretch"))
+  expect tab.texts(css("{roll} .dimension text")) == ["{in_meters(laid.length)} m"]
 
-  // These are the tags that point to the cut end of the roll.
-  expect tab.texts(css("{roll} .tag path[transform='rotate(-90)'] + text"))
-    == laid.cuts.filter(cut => cut.heading == :upright).map(tag_of)
+  (cuts, seams) = (outlines(tab, roll, "cut"), outlines(tab, roll, "seam"))
+  tags = tags_on(tab, roll, cuts)
+  expect cuts.size == laid.cuts.size and seams.size == cuts.size
+  for cut in laid.cuts {
+    at = cuts.find(inside(cut, 0)) else panic("piece {tag_of(cut)} isn't drawn")
+    expect seams[at] == inside(cut, 15)
+    expect tags[at] == [DrawnTag { label: tag_of(cut), is_upright: cut.heading == :upright }]
+  }
+
   expect tab.has_text(css("{roll} figcaption"), "The nap smooths") == laid.cloth.has_nap
 }
 

@@ -1,4 +1,6 @@
-.roll { display: block; width: 100%; font-family: var(--font-label); text-anchor: middle; }
+.roll { width: 100%; font-family: var(--font-label); text-anchor: middle; }
+figure :global(.zoomable-frame > :has(.roll)) { width: 100%; }
+.stretch { display: block; width: 100%; break-inside: avoid; }
 rect, path { vector-effect: non-scaling-stroke; }
 
 .cloth { fill-opacity: 0.22; stroke: var(--ink-faint); stroke-width: 0.75; }
@@ -12,8 +14,9 @@ rect, path { vector-effect: non-scaling-stroke; }
 .tag text { fill: var(--ink); font-size: 12.5px; font-weight: 700; dominant-baseline: central; }
 .tag text.long { font-size: 10px; }
 
-.dimension path { stroke: var(--red); stroke-width: 1.2; }
+.dimension path { fill: none; stroke: var(--red); stroke-width: 1.2; }
 .dimension text { fill: var(--red); font-size: 1.2em; font-weight: 700; }
+.continued { fill: var(--red); text-anchor: end; }
 .cloth-end { fill: var(--red); font-weight: 700; }
 .tape path { stroke: var(--ink-faint); stroke-width: 0.75; }
 .tape text { fill: var(--ink-faint); font-size: 0.9em; }

@@ -1,6 +1,7 @@
 // The cutting layout. It's drawn in millimeters, with the cut end of the roll on the left and the
 // near selvedge at the bottom.
 import extra/zoomable { Zoomable }
+import ../drawing/stretches { Stretch, span_for, stretches_of }
 import ../rules/layout { Cut, Layout }
 import ../rules/piece { Area, seam_allowance }
 import ../rules/units { cm, meters, with_unit }
@@ -42,48 +43,73 @@ pub view CuttingLayout() {
 }
 
 view Roll(weave: Int, label: Str, layout: Layout, brought: Int) {
-  width = Int(layout.cloth.width)
-
-  // A long remnant runs off the edge of the figure, so that the panels stay large enough to read.
-  shown = max(max(layout.length, min(brought, layout.length * 5 / 4)), 9 * width / 2)
-  on_show = min(brought, shown * 11 / 10)
-
-  // Lettering is measured in this, so it's the same size however long the roll is.
-  em = shown / 80
+  span = span_for(layout, brought)
 
   <div class="table-top">
     <Zoomable label={label}>
-      <svg
-        class="roll"
-        viewBox="{-em} {-width - 3 * em} {shown + 2 * em} {width + 7 * em}"
-        font-size={em}
-        role="img"
-        aria-label="{label}, {meters(layout.length)} long"
-      >
-        <defs><Weave number={weave} cloth={layout.cloth}/></defs>
-        <g transform="rotate(-90)" fill="url(#weave-{weave})">
-          <rect class="cloth" width={width} height={on_show}/>
-          for i, cut in layout.cuts key i { <CutPiece cut={cut}/> }
-          if layout.length > brought {
-            <rect class="missing" y={brought} width={width} height={layout.length - brought}/>
-          }
-        </g>
-        for i, cut in layout.cuts key i { <Tag cut={cut} em={em}/> }
-        <Dimension length={layout.length} y={-width - em} em={em}/>
-        if layout.length > brought {
-          <text
-            class="cloth-end"
-            x={brought}
-            y={7 * em / 2}
-            text-anchor={if brought > shown / 2 { "end" } else { "start" }}
-          >
-            "The cloth ends at {meters(brought)}"
-          </text>
+      <div class="roll" role="img" aria-label="{label}, {meters(layout.length)} long">
+        for i, stretch in stretches_of(layout, span) key i {
+          <RollStretch
+            weave={weave}
+            layout={layout}
+            brought={brought}
+            stretch={stretch}
+            span={span}
+          />
         }
-        <Tape length={shown} em={em}/>
-      </svg>
+      </div>
     </Zoomable>
   </div>
+}
+
+view RollStretch(weave: Int, layout: Layout, brought: Int, stretch: Stretch, span: Int) {
+  width = Int(layout.cloth.width)
+  (is_first, is_last) = (stretch.start == 0, stretch.end >= layout.length)
+
+  // Lettering is measured in this, so it's the same size however long the roll is.
+  em = span / 80
+
+  // The cloth is cropped just past a break, to keep a line that's on it. Its ends use the margin.
+  left = if is_first { -em } else { stretch.start - em / 12 }
+  right = if is_last { stretch.end + 2 * em } else { stretch.end + em / 12 }
+
+  <svg
+    class="stretch"
+    viewBox="{stretch.start - em} {-width - 3 * em} {span + 2 * em} {width + 7 * em}"
+    font-size={em}
+  >
+    if is_first {
+      <defs><Weave number={weave} cloth={layout.cloth}/></defs>
+    }
+    <Cropped x={left} y={-width - em} width={right - left} height={width + 2 * em}>
+      <g transform="rotate(-90)" fill="url(#weave-{weave})">
+        <rect class="cloth" width={width} height={min(brought, right + em)}/>
+        for i, cut in layout.cuts.filter(cut => stretch.shows(cut)) key i { <CutPiece cut={cut}/> }
+        if min(layout.length, stretch.end) > brought {
+          <rect class="missing" y={brought} width={width} height={layout.length - brought}/>
+        }
+      </g>
+    </Cropped>
+    <g>
+      for i, cut in stretch.parts_to_tag(layout.cuts) key i { <Tag cut={cut} em={em}/> }
+    </g>
+    <Dimension length={layout.length} stretch={stretch} y={-width - em} em={em}/>
+    if layout.length > brought and stretch.start < brought <= stretch.end {
+      <text
+        class="cloth-end"
+        x={brought}
+        y={7 * em / 2}
+        text-anchor={if brought > stretch.start + span / 2 { "end" } else { "start" }}
+      >
+        "The cloth ends at {meters(brought)}"
+      </text>
+    }
+    <Tape stretch={stretch} em={em}/>
+  </svg>
+}
+
+view Cropped(x: Int, y: Int, width: Int, height: Int, children: view()) {
+  <svg x={x} y={y} width={width} height={height} viewBox="{x} {y} {width} {height}">children()</svg>
 }
 
 view CutPiece(cut: Cut) {
@@ -132,20 +158,32 @@ fn tag_place(cut: Cut, em: Int) -> (Int, Int) {
   (area.start + along / 2, area.near + across / 2)
 }
 
-view Dimension(length: Int, y: Int, em: Int) {
+// The line runs through every stretch, and has an arrowhead wherever it goes on in the next.
+view Dimension(length: Int, stretch: Stretch, y: Int, em: Int) {
+  end = min(length, stretch.end)
+
   <g class="dimension">
-    <path d="M0 {y}H{length}M0 {y - em / 2}v{em * 3 / 2}M{length} {y - em / 2}v{em * 3 / 2}"/>
-    <text transform="translate({length / 2})" y={y - em / 2}>{meters(length)}</text>
+    <path d="M{stretch.start} {y}H{end}"/>
+    if stretch.start == 0 {
+      <path d="M0 {y - em / 2}v{em * 3 / 2}"/>
+      <text transform="translate({end / 2})" y={y - em / 2}>{meters(length)}</text>
+    }
+    if end == length {
+      <path d="M{end} {y - em / 2}v{em * 3 / 2}"/>
+    } else {
+      <path d="M{end - em} {y - em / 3}L{end} {y}L{end - em} {y + em / 3}"/>
+    }
   </g>
+  if end < length {
+    <text class="continued" x={end} y={y - 2 * em / 3}>"continues below"</text>
+  }
 }
 
-view Tape(length: Int, em: Int) {
-  step = length.ceil_div(16_000)
-
+view Tape(stretch: Stretch, em: Int) {
   <g class="tape">
-    <path d="M0 {em / 2}H{length}"/>
-    for tick in 0..=length / (100 * step) {
-      x = tick * 100 * step
+    <path d="M{stretch.start} {em / 2}H{stretch.end}"/>
+    for tick in stretch.start.ceil_div(100)..=stretch.end / 100 {
+      x = tick * 100
       <path d="M{x} {em / 2}v{if tick % 5 == 0 { em * 2 / 3 } else { em / 3 }}"/>
       if tick % 10 == 0 {
         <text x={x} y={em * 9 / 4}>{with_unit("{x / 1000}", "m")}</text>
