@@ -64,7 +64,11 @@ It's written in Stet, whose pages are experimental, and it has only been tried i
 - Accepting makes the changes that the request and the offer name, and leaves the rest of the frame, the cloth and the finish as they were.
 - Making do makes all its changes and no others, or none if they'd leave a conflict.
 
-**Where the proofs stop.** They're about calls that return, and those that mention a length assume that laying the job out returns. Listing the panels and deciding whether a job has a conflict are proved never to panic. That nothing else panics, and that nothing hangs, is only tested. Those about motifs take the pattern to lie where the page asks for it. The proofs end at the plan and the question, so they don't cover what the page does with those.
+**Proved of placing the tags** (site/src/drawing/tags.stet):
+
+- Given pieces that don't overlap, each gets a tag whose center is on it, and no tag covers another. Dividing the roll into stretches, and letting strips share a tag, come before that and are only tested.
+
+**Where the proofs stop.** They're about calls that return, and those that mention a length assume that laying the job out returns. Listing the panels and deciding whether a job has a conflict are proved never to panic. That nothing else panics, and that nothing hangs, is only tested. Those about motifs take the pattern to lie where the page asks for it. The proofs end at the plan, the question and the tags' places, so they don't cover what the page does with those.
 
 **Only tested:**
 
@@ -74,6 +78,7 @@ It's written in Stet, whose pages are experimental, and it has only been tried i
 - That a wide panel's joins keep away from its middle.
 - How tightly the pieces are packed. Both rolls are compared with a slow model in five plain orders, and 300 jobs with shuffled orders.
 - That the plain cloth's layout is no longer than with its panels all one way.
+- That the tags are large enough to read. They're measured in Chromium, on screen and in print, and so is the length over a roll on a phone.
 - All that the page draws and says, which change each control asks for, and saving and undoing. Page tests read back both rolls, the quoted lengths and the cutting list, and compare them with the plan for each frame and for twenty random jobs. Others read the exploded drawing's numbers, each conflict's reason and remedy, and what a tile or an offer of another cloth replaces. Some click straight after typing, and some print.
 
 **Checked as the page runs:** a measurement has to be within its limits, and a saved job is set aside if it's outside them or has a conflict.
@@ -87,6 +92,7 @@ It's written in Stet, whose pages are experimental, and it has only been tried i
 - **"Whichever way fits"** takes the shortest of three layouts: with the panels turned one by one, all up the roll, and all sideways. Between two of equal length, it takes the one with fewer joins. So it may join a wide panel where that saves cloth, and "Sideways" is the way to avoid those seams.
 - **A panel that's wider than the cloth** is joined toward its sides, never down the middle, and its pattern is always centered and matched. A join that would leave a piece under 8 cm wide is moved inward.
 - **A layout over 6.3 m long** is drawn in stretches of up to 4.5 m, with the tape running on. Each break is where the fewest pieces lie across it. Such a piece is drawn on both sides, and tagged on its longer part.
+- **A tag** lies within its piece, and only overhangs one that's too narrow to hold it. Piping strips that lie side by side share one. Crowded tags are drawn smaller.
 - **Too little cloth drops nothing.** The page says how much is missing and suggests ways to make do. Only an option that would make the shortage worse is closed. Leaving something off is never closed for length, and nor are the three plain cloth options.
 - **Frames and cloths are never closed,** since they're what the customer brought. One that conflicts with the finish asks first.
 - **A sample cloth replaces every measurement but the length.** An entry is the upholsterer's own if it's a width, pattern, repeat in use or nap that differs from the chosen sample's. A repeat that the sample doesn't have counts as differing. A tile that would replace or lose such an entry asks first, even the chosen one, in the same question as any conflict. Start over doesn't ask. An offer to change to a sample names those entries too, as in "Change to another linen cloth (140 cm wide, no nap)".
@@ -100,7 +106,7 @@ It's written in Stet, whose pages are experimental, and it has only been tried i
 |-|-|
 | rules/ | Cloth, panels, layout, conflicts and remedies, with no vars or views |
 | rules/effects, coverage, matching, centering, way_out | The terms that the claims are stated in, and their lemmas. They never run, and are kept apart from the code that they judge |
-| drawing/ | The chair's geometry, for both drawings |
+| drawing/ | The chair's geometry, for both drawings, and the roll's stretches and tags |
 | views/ | The controls and the figures |
 | workshop.stet, spotlight.stet | The page's state |
 | words.stet | The names of the choices, and the reasons |

@@ -52,6 +52,6 @@ main { display: grid; grid-template-columns: minmax(0, 1fr); align-content: star
   aside, .tools { display: none; }
   main, .ticket { display: block; }
   main > :global(*) { margin-bottom: 1rem; }
-  main > :global(figure), .plate { break-inside: avoid; }
+  .plate { break-inside: avoid; }
   .plate :global(svg) { height: 20rem; }
 }

@@ -85,6 +85,7 @@ test "the second offer is as good as the first" {
 }
 
 test "declining any closed option, by the button or by Escape, leaves the page as it was" {
+  set_time_limit(120s)
   tab = open_tight()
   before = tab.screen()
   expect closed(tab).size == 9

@@ -61,7 +61,7 @@ pub fn outlines(tab: BrowserTab, roll: Str, class: Str) -> List<Drawn> {
 
 pub data DrawnTag { label: Text, is_upright: Bool }
 
-// The tags that are centered on each outline.
+// The tags that are centered on each outline. A strip with none shares that of a strip beside it.
 pub fn tags_on(tab: BrowserTab, roll: Str, pieces: [Drawn]) -> List<List<DrawnTag>> {
   var found = pieces.map(_ => List<DrawnTag>())
   for stretch in 1..=tab.count(css("{roll} .stretch")) {
@@ -70,12 +70,26 @@ pub fn tags_on(tab: BrowserTab, roll: Str, pieces: [Drawn]) -> List<List<DrawnTa
       tag = "{tags}:nth-of-type({i + 1})"
       is_upright = tab.attribute(css("{tag} path"), "transform") == "rotate(-90)"
       (x, y) = place_of(tab, tag)
-      at = pieces.find_where(it => it.x < x < it.x + it.width and it.y < y < it.y + it.height)
+      at = pieces.find_where(it => it.x <= x < it.x + it.width and it.y <= y < it.y + it.height)
       found[at else panic("tag {label} is on no piece")].push(DrawnTag { label, is_upright })
     }
   }
 
+  for _ in pieces {
+    for at, piece in pieces {
+      for other, beside in pieces {
+        if found[at].is_empty() and are_strips_abreast(piece, beside) { found[at] = found[other] }
+      }
+    }
+  }
+
   found
+}
+
+fn are_strips_abreast(a: Drawn, b: Drawn) -> Bool {
+  (across, along) = ((a.x - b.x).abs(), (a.y - b.y).abs())
+  (a.width == 40 and b.width == 40 and across == 40 and along <= 600)
+    or (a.height == 40 and b.height == 40 and along == 40 and across <= 600)
 }
 
 fn place_of(tab: BrowserTab, selector: Str) -> (Int, Int) {

@@ -27,6 +27,7 @@ fn expect_tags_readable(job: Job) {
     tab.resize(width, 900)
     tab.set_printing(is_printed)
     boxes = tab.bounding_boxes(css(".tag"))
+    expect boxes.all(box => min(box.width, box.height) >= 10.0)
     for i, box in boxes { expect boxes[..i].filter(other => other.overlaps(box)) == [] }
   }
 }

@@ -1,7 +1,7 @@
 // Works out the cloth that a length of piping takes.
 import ./piece { seam_allowance }
 
-const round_the_cord = 10
+pub const round_the_cord = 10
 const strip_length = 870
 
 // Bias strips are joined on a slant, which costs a strip's width and two seam allowances.

@@ -26,7 +26,7 @@ figure { position: relative; }
 .table-top, figure :global(.zoomable) { position: static; }
 figure :global(.zoomable-buttons) { inset: auto 0 0 auto; }
 figure :global(.zoomable-buttons button) { border: 1px solid var(--hairline); background: var(--paper-bright); }
-figcaption { min-height: 2.3rem; margin-top: 0.3rem; padding-right: 8rem; }
+figcaption { min-height: 2.3rem; margin-top: 0.3rem; padding-right: 8rem; break-before: avoid; break-inside: avoid; }
 
 /* A whole roll is too small to read on a phone, so there it's swiped along instead of zoomed. */
 @media screen and (max-width: 700px) {
@@ -42,4 +42,9 @@ figcaption { min-height: 2.3rem; margin-top: 0.3rem; padding-right: 8rem; }
   figure :global(.zoomable-picture) { translate: none !important; scale: none !important; transition: none !important; }
   figure :global(.zoomable-buttons) { display: none; }
   figcaption { padding: 0; }
+}
+
+/* Chromium prints a pattern at full strength whatever its fill-opacity, which hides the pieces. */
+@media print {
+  .cloth { fill-opacity: 1; opacity: 0.22; stroke: var(--ink); stroke-width: 1.5; }
 }

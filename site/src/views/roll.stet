@@ -2,6 +2,7 @@
 // near selvedge at the bottom.
 import extra/zoomable { Zoomable }
 import ../drawing/stretches { Stretch, span_for, stretches_of }
+import ../drawing/tags { Tag, tags_in }
 import ../rules/layout { Cut, Layout }
 import ../rules/piece { Area, seam_allowance }
 import ../rules/units { cm, meters, with_unit }
@@ -21,6 +22,9 @@ pub view CuttingLayout() {
       <b class="caps">"Fig. 3"</b>
       "Cutting layout, on cloth {cm(workshop.job.cloth.width)} wide. Each tag points to its panel’s top. "
       "Cut on the solid line, and sew on the dashed one, {cm(seam_allowance)} inside."
+      if workshop.job.finish.piping == :straight {
+        " Piping strips that lie side by side share a tag."
+      }
       if workshop.job.cloth.step_along() > 1 {
         " Set the tape’s zero {cm(workshop.job.cloth.repeat_along / 2)} before a motif’s center."
       }
@@ -91,7 +95,7 @@ view RollStretch(weave: Int, layout: Layout, brought: Int, stretch: Stretch, spa
       </g>
     </Cropped>
     <g>
-      for i, cut in stretch.parts_to_tag(layout.cuts) key i { <Tag cut={cut} em={em}/> }
+      for i, tag in tags_in(stretch, layout.cuts, em) key i { <PieceTag tag={tag}/> }
     </g>
     <Dimension length={layout.length} stretch={stretch} y={-width - em} em={em}/>
     if layout.length > brought and stretch.start < brought <= stretch.end {
@@ -129,33 +133,16 @@ view Outline(area: Area, inset: Int, ...rect) {
   />
 }
 
-view Tag(cut: Cut, em: Int) {
-  (along, across) = tag_place(cut, em)
-  narrowest = min(cut.area.end - cut.area.start, cut.area.far - cut.area.near)
-  radius = (narrowest * 2 / 5).clamp(em * 6 / 10, em * 9 / 10)
+view PieceTag(tag: Tag) {
+  label = tag.cut.piece.label()
 
-  <g class="tag" transform="translate({along} {-across}) scale({F64(radius) / 10.0})">
+  <g class="tag" transform="translate({tag.along} {-tag.across}) scale({F64(tag.radius) / 10.0})">
     <path
-      transform="rotate({if cut.heading == :upright { -90 } else { 0 }})"
+      transform="rotate({if tag.cut.heading == :upright { -90 } else { 0 }})"
       d="M0 -15.5L7.7 -6.4A10 10 0 1 1 -7.7 -6.4z"
     />
-    <text class.long={cut.piece.section is not none}>{cut.piece.label()}</text>
+    <text class.long={label.size > 2}>{label}</text>
   </g>
-}
-
-// Narrow pieces lie closer together than their tags are wide, so those tags are staggered.
-fn tag_place(cut: Cut, em: Int) -> (Int, Int) {
-  area = cut.area
-  (along, across) = (area.end - area.start, area.far - area.near)
-  if along < 2 * em and across > 5 * em {
-    return (area.start + along / 2, area.near + across * (1 + area.start / along % 3) / 4)
-  }
-
-  if across < em and along > 5 * em {
-    return (area.start + along * (1 + area.near / across % 4) / 5, area.near + across / 2)
-  }
-
-  (area.start + along / 2, area.near + across / 2)
 }
 
 // The line runs through every stretch, and has an arrowhead wherever it goes on in the next.

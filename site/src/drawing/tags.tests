@@ -1,0 +1,73 @@
+import ../rules/cloth { Cloth, Sample }
+import ../rules/drawn_jobs { made_sound }
+import ../rules/finish { Finish, Source }
+import ../rules/job { Job }
+import ../rules/piece { Piece }
+import ../rules/plan { plan_for }
+import ./stretches { span_for, stretches_of }
+
+// The least radius is in tenths of the lettering's height.
+fn expect_readable_tags(job: Job, tenths: Int) {
+  laid = plan_for(job).own
+  span = span_for(laid, job.cloth.length)
+  em = span / 80
+  for stretch in stretches_of(laid, span) {
+    tags = tags_in(stretch, laid.cuts, em)
+    for i, tag in tags {
+      expect tag.radius >= em * tenths / 10 and is_clear_of(tag, tags[..i])
+    }
+  }
+}
+
+fn piped(job: Job) -> Job {
+  made_sound(Job { ..job, finish: Finish { ..job.finish, piping: :straight } })
+}
+
+test "no tag is squeezed to a speck on any cloth, even among strips of piping" (drawn: Job) {
+  expect_readable_tags(piped(drawn), 4)
+}
+
+test "every tag on a sample cloth is large enough to read" (drawn: Job) {
+  expect_readable_tags(piped(Job { ..drawn, cloth: drawn.cloth.look.cloth(drawn.cloth.length) }), 6)
+}
+
+test "so is every tag on a cloth so narrow that its panels are joined with slivers" {
+  set_time_limit(120s)
+  cloth = Cloth { ..Sample.tulip.cloth(5000), width: 750, repeat_across: each(640..=720) }
+  finish = Finish { cushions: :seat_and_back, skirt: :box_pleat, piping: :straight }
+  expect_readable_tags(Job { frame: :settee, cloth, finish }, 6)
+}
+
+fn cut_at(start: Int, near: Int, width: Int, height: Int) -> Cut {
+  area = Area { start, end: start + height + 30, near, far: near + width + 30 }
+  Cut { piece: Piece { number: 1, width, height }, heading: :upright, area }
+}
+
+const first_stretch = Stretch { start: 0, end: 6300 }
+
+test "only strips that lie side by side share a tag" {
+  strips = [(0, 0), (0, 40), (0, 80), (900, 0), (0, 400)].map(
+    ((start, near)) => cut_at(start, near, 10, 870)
+  )
+  facings = [cut_at(0, 120, 110, 870), cut_at(0, 260, 110, 870)]
+  expect bundled(strips + facings).map(it => (it.area.start, it.area.near, it.area.far))
+    == [(0, 0, 120), (900, 0, 40), (0, 400, 440), (0, 120, 260), (0, 260, 400)]
+}
+
+test "a row of small pieces leaves room for the tag of a strip beside them" {
+  row = List.filled_by(5, i => cut_at(200 * i, 0, 135, 170))
+  tags = tags_in(first_stretch, row + [cut_at(0, 165, 10, 870)], 80)
+  expect tags.all(tag => tag.radius >= 40)
+}
+
+test "the tag of a boxing that's run sideways slides clear of a strip's, and stays as large" {
+  finish = Finish {
+    run: :sideways,
+    cushions: :seat_and_back,
+    piping: :straight,
+    outside_back: each(Source.all),
+    platform: each(Source.all),
+  }
+
+  expect_readable_tags(Job { frame: :club, cloth: Sample.linen.cloth(9000), finish }, 6)
+}
