@@ -13,11 +13,6 @@ It's written in Stet, whose pages are experimental, and it has only been tried i
     stet test           # runs the tests
     stet release        # writes the site to site/dist
 
-## Open questions for the owner
-
-- **Should the page ask where the first motif is?** Now it tells the upholsterer where to measure from. If he enters the whole piece instead, "Enough cloth" can be out by up to a repeat, and the motifs off center. Asking would take two more fields, and a third for half-drop repeats.
-- **Should the back's facings be piped all round?** Now only the outside back's edge is. Piping round them in its place would take up to a meter more piping.
-
 ## The rules that it keeps
 
 **Proved of every layout** (site/src/rules/layout.stet):
@@ -85,7 +80,7 @@ It's written in Stet, whose pages are experimental, and it has only been tried i
 
 ## What was decided
 
-- **Where the pattern starts.** The layout expects a motif in the middle of the roll, half a repeat from the cut end. So the page asks for the length from that point, and for a width that has a motif in its middle. Half-drop repeats aren't handled.
+- **Where the pattern starts.** The layout expects a motif in the middle of the roll, half a repeat from the cut end. So the page asks for the length from that point, and for a width that has a motif in its middle. It doesn't ask where the first motif is, or about half-drops, which aren't handled. If its advice is ignored, "Enough cloth" can be out by up to a repeat, and the motifs off center.
 - **Limits.** Cloth can be 75 to 320 cm wide, with repeats of up to 150 cm along and 72 cm across. Measurements are metric, in whole millimeters, and a quote is never rounded. A number stays on the same line as its unit.
 - **The layout** cuts each panel as a rectangle, and puts it in the first gap that takes it. It tries the pieces largest first by five measures, then makes up to about 150 changes to the order, and keeps each one that saves cloth. A job with many pieces gets fewer tries. The same job always gets the same layout, whatever length is entered.
 - **The layout isn't always the shortest,** so "Not enough" can still be wrong, and a plainer finish can take more than a grander one. For 304 of the 10,558 jobs in the sample cloths, or 2.9%, making one choice plainer or moving one part to plain cloth takes more of the customer's cloth. That's typically by 7 cm, by 30 cm or more for 27 of them, and by 73 cm at worst: a club chair in the tulip print, centered on every panel and with kick pleats, takes 7.46 m with straight piping and 8.19 m without.
@@ -97,7 +92,7 @@ It's written in Stet, whose pages are experimental, and it has only been tried i
 - **Frames and cloths are never closed,** since they're what the customer brought. One that conflicts with the finish asks first.
 - **A sample cloth replaces every measurement but the length.** An entry is the upholsterer's own if it's a width, pattern, repeat in use or nap that differs from the chosen sample's. A repeat that the sample doesn't have counts as differing. A tile that would replace or lose such an entry asks first, even the chosen one, in the same question as any conflict. Start over doesn't ask. An offer to change to a sample names those entries too, as in "Change to another linen cloth (140 cm wide, no nap)".
 - **Plain cloth** is the workshop's own, 140 cm wide. It has its own layout and length, whatever the run. Its panels are never joined, and are turned one by one or all the same way, whichever is shortest.
-- **Piping** goes up and over the outside back, along the seat's edge, and round the scrolls, the wings and each cushion's two faces. Straight strips are joined square, and bias strips on a slant.
+- **Piping** goes up and over the outside back, along the seat's edge, and round the scrolls, the wings and each cushion's two faces. The back's facings aren't piped. Straight strips are joined square, and bias strips on a slant.
 - The frames' measurements are typical ones, and not those of any real chair.
 
 ## The code
