@@ -75,3 +75,12 @@ test "a tile doesn't replace a width that has only just been typed, by a click o
   if each(true, false) { tab.click("Rosette") } else { tab.tap("Rosette") }
   expect tab.texts(css("dialog h2")) == [asked]
 }
+
+test "a click lands in one column too, when the typed width adds stretches to the roll above" {
+  set_time_limit(120s)
+  (tab, control) = (open_laid_out(800), each("Club chair", "Plain cloth behind"))
+  tab.type("Usable width", "80")
+  tab.click(control)
+  expect tab.attribute(control, "aria-pressed") == "true"
+  expect tab.count(css("#own-roll .stretch")) > 1
+}
