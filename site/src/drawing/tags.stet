@@ -61,8 +61,6 @@ fn tags_for(cuts: [Cut], em: Int) -> List<Tag> {
     invariant tags.size == cuts.size and if can_be_tagged(cuts) { are_clear(tags, cuts) }
 
     for at, cut in cuts {
-      invariant tags.size == cuts.size and if can_be_tagged(cuts) { are_clear(tags, cuts) }
-
       tags[at] = places_on(cut, em * tenths / 10, em).first_where(tag => {
         is_clear_of(tag, tags[..at]) and is_clear_of(tag, tags[at + 1..])
       }) else continue

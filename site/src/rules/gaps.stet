@@ -17,7 +17,6 @@ pub fn cut_out(edit gaps: List<Area>, cut: Area) {
   var remnants = List<Area>(), neighbors = List<Area>()
   for at in reverse 0..gaps.size {
     invariant at <= gaps.size and gaps[..at] == (old gaps)[..at]
-    invariant every gap in gaps[at..] { is_left(gap, old gaps, cut) }
     invariant every gap in remnants { is_left(gap, old gaps, cut) }
 
     if not touch(gaps[at], cut) { continue }
@@ -35,8 +34,6 @@ pub fn cut_out(edit gaps: List<Area>, cut: Area) {
 
   // A remnant adds nothing if it's part of another gap, which would have to touch the cut too.
   while remnants.pop() is some(remnant) {
-    invariant every gap in gaps + remnants { is_left(gap, old gaps, cut) }
-
     if not is_held(remnant, remnants) and not is_held(remnant, neighbors) { gaps.push(remnant) }
   }
 }

@@ -109,8 +109,6 @@ fn Layout.try_order(edit self, order: [Piece]) {
 
   var trial = Layout { cloth: @cloth, cuts: [], length: 0 }, free = gaps.uncut(@cloth)
   for piece in order {
-    invariant every gap in free { trial.is_free(gap) }
-
     trial.add(piece, edit free)
     if trial.length >= @length { return }
   }
@@ -138,12 +136,7 @@ fn lay_in_order(cloth: Cloth, pieces: [Piece]) -> Layout {
   claim result.length <= end_to_end(pieces)
 
   var layout = Layout { cloth, cuts: [], length: 0 }, free = gaps.uncut(cloth)
-  for piece in pieces {
-    invariant every gap in free { layout.is_free(gap) }
-
-    layout.add(piece, edit free)
-  }
-
+  for piece in pieces { layout.add(piece, edit free) }
   layout
 }
 
