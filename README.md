@@ -93,7 +93,12 @@ It's written in Stet, whose pages are experimental, and it has only been tried i
 - **A sample cloth replaces every measurement but the length.** An entry is the upholsterer's own if it's a width, pattern, repeat in use or nap that differs from the chosen sample's. A repeat that the sample doesn't have counts as differing. A tile that would replace or lose such an entry asks first, even the chosen one, in the same question as any conflict. Start over doesn't ask. An offer to change to a sample names those entries too, as in "Change to another linen cloth (140 cm wide, no nap)".
 - **Plain cloth** is the workshop's own, 140 cm wide. It has its own layout and length, whatever the run. Its panels are never joined, and are turned one by one or all the same way, whichever is shortest.
 - **Piping** goes up and over the outside back, along the seat's edge, and round the scrolls, the wings and each cushion's two faces. The back's facings aren't piped. Straight strips are joined square, and bias strips on a slant.
-- The frames' measurements are typical ones, and not those of any real chair.
+- **The chair's measurements** start at the frame's typical ones, in centimeters to the millimeter. Seat width is 35 to 90, or 100 to 220 on a settee, seat depth 35 to 80, back height 30 to 100, border height 5 to 30, leg height 5 to 45, and arm height 20 to 40. The back is at least 15 cm higher than any arm. An entry that breaks a limit is refused with its reason. One that conflicts with the finish asks first, and one that only leaves the cloth short is taken at once.
+- **A set** is 1 to 8 dining chairs, or 1 or 2 of another frame, with the same measurements, cloth and finish. Each chair gets the pieces that it would alone, under the same numbers, and a panel runs the same way on every chair. They're laid out together, and never take more than that many single layouts, each rounded up to a whole repeat along. Every length is for the whole set, and the drawings show one chair.
+- **The number is never refused for want of cloth.** A set that's short is also offered the most chairs that the cloth will do with its finish, if it will do any.
+- **A frame brings its typical measurements,** and keeps the number if it's allowed. A measurement is the upholsterer's own if it differs from the chosen frame's typical one. A tile that would replace or lose such a measurement, or bring the number down to 2, asks first, even the chosen one, in the same question as any conflict. A remedy that changes the frame names those losses too, and no other remedy changes a measurement or the number.
+- **The measurements and the number** are saved, undone and printed with the job, and Start over resets them. A job that was saved without them opens as one typical chair.
+- **On a phone,** the controls come before the figures, the verdict stays in view, and the cutting list fits the screen's width.
 
 ## The code
 
