@@ -1,6 +1,6 @@
 // Puts a chair's shapes in the order that they're painted, from the farthest to the nearest.
 import ../rules/finish { Finish }
-import ../rules/frame { Frame }
+import ../rules/measurements { Chair }
 import ../rules/panels { buttoning }
 import ./arms
 import ./body
@@ -10,23 +10,23 @@ import ./skirt { Edge }
 import ./space { Vector }
 import ./timber
 
-pub fn assembled(frame: Frame, finish: Finish) -> List<Shape> {
-  build = Build(frame)
+pub fn assembled(chair: Chair, finish: Finish) -> List<Shape> {
+  build = Build(chair)
   var shapes = behind(build, finish) + timber.legs(build) + skirts(build, finish, [:front, :near])
-  shapes += back(frame, finish) + [flank(frame, :far)] + arm(frame, :far)
+  shapes += back(chair, finish) + [flank(chair, :far)] + arm(chair, :far)
   shapes += [body.seat(build), body.front_border(build)] + loose_cushions(build, finish)
-  shapes + [body.back_facing(build, :near), flank(frame, :near)] + arm(frame, :near)
+  shapes + [body.back_facing(build, :near), flank(chair, :near)] + arm(chair, :near)
 }
 
-pub fn exploded(frame: Frame, finish: Finish) -> List<Shape> {
-  build = Build(frame)
-  var shapes = behind(build, finish) + [flank(frame, :far)] + arm(frame, :far)
-  shapes += timber.legs(build) + timber.side_frame(build, :far, frame.has_wings())
-  shapes += timber.cross_rails(build) + back(frame, finish) + [body.seat(build)]
-  shapes += timber.side_frame(build, :near, frame.has_wings())
+pub fn exploded(chair: Chair, finish: Finish) -> List<Shape> {
+  build = Build(chair)
+  var shapes = behind(build, finish) + [flank(chair, :far)] + arm(chair, :far)
+  shapes += timber.legs(build) + timber.side_frame(build, :far, chair.frame.has_wings())
+  shapes += timber.cross_rails(build) + back(chair, finish) + [body.seat(build)]
+  shapes += timber.side_frame(build, :near, chair.frame.has_wings())
   shapes += skirts(build, finish, [:front, :near])
   shapes += [body.front_border(build), body.back_facing(build, :near)]
-  shapes += arm(frame, :near) + [flank(frame, :near)] + loose_cushions(build, finish)
+  shapes += arm(chair, :near) + [flank(chair, :near)] + loose_cushions(build, finish)
   if finish.piping != :unpiped { shapes.push(coil_of_piping(build)) }
   shapes
 }
@@ -35,23 +35,23 @@ fn behind(build: Build, finish: Finish) -> List<Shape> {
   skirts(build, finish, [:rear, :far]) + [body.outside_back(build), body.back_facing(build, :far)]
 }
 
-fn back(frame: Frame, finish: Finish) -> List<Shape> {
-  (build, buttons) = (Build(frame), buttoning(frame, finish))
+fn back(chair: Chair, finish: Finish) -> List<Shape> {
+  (build, buttons) = (Build(chair), buttoning(chair, finish))
   cover = body.inside_back(build, buttons)
   if finish.back == :buttoned { [cover, body.buttons(build, buttons)] } else { [cover] }
 }
 
 // The panel that covers a side rail.
-fn flank(frame: Frame, side: Side) -> Shape {
-  build = Build(frame)
-  if frame.has_arms() { arms.outside_arm(build, side) } else { body.side_border(build, side) }
+fn flank(chair: Chair, side: Side) -> Shape {
+  build = Build(chair)
+  if chair.frame.has_arms() { arms.outside_arm(build, side) } else { body.side_border(build, side) }
 }
 
-fn arm(frame: Frame, side: Side) -> List<Shape> {
-  if not frame.has_arms() { return [] }
-  build = Build(frame)
+fn arm(chair: Chair, side: Side) -> List<Shape> {
+  if not chair.frame.has_arms() { return [] }
+  build = Build(chair)
   shapes: List<Shape> = [arms.inside_arm(build, side), arms.arm_scroll(build, side)]
-  if frame.has_wings() { shapes + arms.wing(build, side) } else { shapes }
+  if chair.frame.has_wings() { shapes + arms.wing(build, side) } else { shapes }
 }
 
 fn loose_cushions(build: Build, finish: Finish) -> List<Shape> {

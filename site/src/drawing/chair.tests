@@ -1,5 +1,6 @@
 import ../rules/cloth { Sample }
 import ../rules/finish { Cushions }
+import ../rules/frame { Frame }
 import ../rules/job { Job }
 
 test "the drawing has a shape for each panel that's cut, and no others" {
@@ -7,7 +8,8 @@ test "the drawing has a shape for each panel that's cut, and no others" {
     each(Frame.all),
     each(Finish {}, Finish { cushions: :seat_and_back, back: :buttoned, skirt: :kick_pleat }),
   )
-  drawn = each(assembled(frame, finish), exploded(frame, finish)).filter_map(shape => shape.part)
+  chair = Chair.typical(frame)
+  drawn = each(assembled(chair, finish), exploded(chair, finish)).filter_map(shape => shape.part)
   listed = panels.panels_for(Job { frame, finish, cloth: Sample.linen.cloth(1000) })
   for panel in listed {
     expect drawn.count(part => part == panel.part) == panel.count
@@ -17,9 +19,9 @@ test "the drawing has a shape for each panel that's cut, and no others" {
 }
 
 // Two shapes may each draw the cord that runs between them, so each stretch is counted once.
-fn piping_drawn(frame: Frame, finish: Finish) -> F64 {
+fn piping_drawn(chair: Chair, finish: Finish) -> F64 {
   var middles = List<Vector>(), length = 0.0
-  for cord in assembled(frame, finish).flat_map(shape => shape.cords) {
+  for cord in assembled(chair, finish).flat_map(shape => shape.cords) {
     for i in 1..cord.size {
       middle = cord[i].plus(cord[i - 1]).times(0.5)
       if middles.any(seen => seen.minus(middle).length() < 0.1) { continue }
@@ -35,11 +37,12 @@ test "a dining chair's strips of piping reach round all that the drawing shows p
   finish = Finish { piping: :straight }
   strips = panels.panels_for(Job { frame: :dining, finish, cloth: Sample.linen.cloth(1000) })[6]
   expect strips.part == :piping
-  expect piping_drawn(:dining, finish) <= F64(strips.count * strips.height)
+  expect piping_drawn(Chair.typical(:dining), finish) <= F64(strips.count * strips.height)
 }
 
 test "no chair is drawn with more piping than it's measured for" {
   (frame, finish) =
     (each(Frame.all), Finish { piping: :bias, cushions: each(Cushions.all), skirt: :kick_pleat })
-  expect piping_drawn(frame, finish) <= F64(panels.piped_length(frame, finish))
+  chair = Chair.typical(frame)
+  expect piping_drawn(chair, finish) <= F64(panels.piped_length(chair, finish))
 }

@@ -1,5 +1,6 @@
 // One thing in the drawing of a chair, and the chair's measurements as the drawing needs them.
-import ../rules/frame { Frame, back_thickness }
+import ../rules/frame { back_thickness }
+import ../rules/measurements { Chair }
 import ../rules/panels { Part }
 import ./facet { Facet }
 import ./space { Bounds, Spot, Vector, bounds_of }
@@ -40,16 +41,16 @@ pub data Build {
   floor_y: F64,
 }
 
-pub fn Build.new(frame: Frame) -> Build {
+pub fn Build.new(chair: Chair) -> Build {
   Build {
-    inner_x: F64(frame.width) / 2.0,
-    outer_x: F64(frame.outer_width()) / 2.0,
-    front_z: F64(frame.depth),
+    inner_x: F64(chair.width) / 2.0,
+    outer_x: F64(chair.outer_width()) / 2.0,
+    front_z: F64(chair.depth),
     rear_z: -F64(back_thickness),
-    back_y: F64(frame.back),
-    arm_y: F64(frame.arm),
-    rail_y: -F64(frame.border),
-    floor_y: -F64(frame.border + frame.leg),
+    back_y: F64(chair.back),
+    arm_y: F64(chair.arm),
+    rail_y: -F64(chair.border),
+    floor_y: -F64(chair.border + chair.leg),
   }
 }
 

@@ -7,16 +7,21 @@ const longest_drawn_whole = 6300
 const longest_stretch = 4500
 const shortest_stretch = 3300
 
+// A border or a skirt that's lower than this only holds a readable tag at a stretch's scale.
+const shallow = 100
+
 // Both are measured from the cut end of the roll.
 pub data Stretch { start: Int, end: Int }
 
 // The length of roll that the figure's width stands for.
 pub fn span_for(layout: Layout, brought: Int) -> Int {
-  if layout.length > longest_drawn_whole { return longest_stretch }
+  has_shallow_piece = layout.cuts.any(cut => cut.piece.height < shallow)
+  longest = if has_shallow_piece { longest_stretch } else { longest_drawn_whole }
+  if layout.length > longest { return longest_stretch }
 
   // A long remnant runs off the edge of the figure, so that the panels stay large enough to read.
   with_remnant = max(layout.length, min(brought, layout.length * 5 / 4))
-  min(max(with_remnant, 9 * layout.cloth.width / 2), longest_drawn_whole)
+  min(max(with_remnant, 9 * layout.cloth.width / 2), longest)
 }
 
 // Each begins where the one before it ended, and the last fills the span.

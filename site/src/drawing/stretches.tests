@@ -1,6 +1,5 @@
 import ../rules/cloth { Sample }
-import ../rules/drawn_jobs { made_sound }
-import ../rules/job { Job }
+import ../rules/drawn_jobs { DrawnJob, made_sound }
 import ../rules/piece { Piece }
 import ../rules/plan { plan_for }
 
@@ -14,8 +13,8 @@ test "a roll is broken between its pieces, and only if it's long" {
   expect ends == [[6300], [4000, 8500], [4000, 8000, 12_500]]
 }
 
-test "the stretches run on from end to end, and each piece is tagged in one" (drawn: Job) {
-  laid = plan_for(made_sound(drawn)).own
+test "the stretches run on from end to end, and each piece is tagged in one" (drawn: DrawnJob) {
+  laid = plan_for(made_sound(drawn.job())).own
   span = span_for(laid, drawn.cloth.length)
   var reached = 0, tagged = List<Piece>()
   for stretch in stretches_of(laid, span) {

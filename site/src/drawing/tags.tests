@@ -1,5 +1,5 @@
 import ../rules/cloth { Cloth, Sample }
-import ../rules/drawn_jobs { made_sound }
+import ../rules/drawn_jobs { DrawnJob, chair_at, made_sound }
 import ../rules/finish { Finish, Source }
 import ../rules/job { Job }
 import ../rules/piece { Piece }
@@ -23,12 +23,15 @@ fn piped(job: Job) -> Job {
   made_sound(Job { ..job, finish: Finish { ..job.finish, piping: :straight } })
 }
 
-test "no tag is squeezed to a speck on any cloth, even among strips of piping" (drawn: Job) {
-  expect_readable_tags(piped(drawn), 4)
+test "no tag is squeezed to a speck on any cloth, even among strips of piping" (drawn: DrawnJob) {
+  expect_readable_tags(piped(drawn.job()), 4)
 }
 
-test "every tag on a sample cloth is large enough to read" (drawn: Job) {
-  expect_readable_tags(piped(Job { ..drawn, cloth: drawn.cloth.look.cloth(drawn.cloth.length) }), 6)
+test "every tag on a sample cloth is large enough to read" (drawn: DrawnJob) {
+  expect_readable_tags(
+    piped(Job { ..drawn.job(), cloth: drawn.cloth.look.cloth(drawn.cloth.length) }),
+    6,
+  )
 }
 
 test "so is every tag on a cloth so narrow that its panels are joined with slivers" {
@@ -36,6 +39,15 @@ test "so is every tag on a cloth so narrow that its panels are joined with slive
   cloth = Cloth { ..Sample.tulip.cloth(5000), width: 750, repeat_across: each(640..=720) }
   finish = Finish { cushions: :seat_and_back, skirt: :box_pleat, piping: :straight }
   expect_readable_tags(Job { frame: :settee, cloth, finish }, 6)
+}
+
+test "and on the smallest dining chair, whose borders are hardly higher than a tag" {
+  finish = Finish { skirt: :box_pleat, piping: :straight, outside_back: :plain }
+  measured = chair_at(:dining, [0; 6])
+  expect_readable_tags(
+    Job { frame: :dining, cloth: Sample.ticking.cloth(100), finish, measured },
+    6,
+  )
 }
 
 fn cut_at(start: Int, near: Int, width: Int, height: Int) -> Cut {

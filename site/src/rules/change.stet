@@ -33,7 +33,7 @@ pub fn Change.applied_to(self, job: Job) -> Job {
   var next = job
   match self {
     :choose(choice) => next.finish = choice.applied_to(job.finish)
-    :frame(frame) => next.frame = frame
+    :frame(frame) => next = Job { ..job, frame, measured: none }
     :sample(sample) => next.cloth = sample.cloth(job.cloth.length)
     :width(width) => next.cloth.width = width
     :length(length) => next.cloth.length = length

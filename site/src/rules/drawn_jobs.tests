@@ -6,6 +6,29 @@ import ./conflict { is_sound }
 import ./finish { Finish }
 import ./frame { Frame }
 import ./job { Job }
+import ./measurements { Chair, Measurement, back_above_arm }
+
+// How far a measurement is from its least toward its most, in thousandths.
+pub type Share = Int where 0 <= it <= 1000
+
+// Six numbers that are generated freely are hardly ever a chair, so its shares are generated.
+pub data DrawnJob { frame: Frame, cloth: Cloth, finish: Finish, shares: [Share; 6]? }
+
+pub fn DrawnJob.job(self) -> Job {
+  measured = @shares.map(shares => chair_at(@frame, shares))
+  Job { frame: @frame, cloth: @cloth, finish: @finish, measured }
+}
+
+// A back that would be too low for its arms is raised.
+pub fn chair_at(frame: Frame, shares: [Share]) -> Chair {
+  mm = Measurement.all.map(measurement => {
+    (least, most) = measurement.limits(frame)
+    least + (most - least) * shares[Int(measurement)] / 1000
+  })
+
+  back = max(mm[2], mm[5] + back_above_arm)
+  Chair { frame, width: mm[0], depth: mm[1], back, border: mm[3], leg: mm[4], arm: mm[5] }
+}
 
 // Keeps as many of a generated job's choices as can stand together.
 pub fn made_sound(drawn: Job) -> Job {

@@ -10,7 +10,7 @@ import ./job { Job }
 pub spec fn after(change: Change, job: Job) -> Job {
   (cloth, finish) = (job.cloth, job.finish)
   match change {
-    :frame(frame) => Job { ..job, frame }
+    :frame(frame) => Job { ..job, frame, measured: none }
     :sample(sample) => Job { ..job, cloth: Cloth { ..sample.cloth(100), length: cloth.length } }
     :width(width) => Job { ..job, cloth: Cloth { ..cloth, width } }
     :length(length) => Job { ..job, cloth: Cloth { ..cloth, length } }

@@ -69,7 +69,8 @@ fn narrowest_piece(cloth: Cloth) -> Int {
 }
 
 test "at every repeat, each piece of a joined panel has a place on the roll where it matches" {
-  (width, panel_width) = (each(750, 751, 829, 830, 1370, 1399, 1429), each(1400, 1915, 2190, 4800))
+  width = each(750, 751, 829, 830, 1370, 1399, 1429)
+  panel_width = each(1400, 1401, 1915, 2190, 4800, 7197, 7200)
   for repeat_across in 10..=720 {
     narrow = Cloth { look: :tulip, width, length: 1000, pattern: :upright, repeat_across }
     pieces = divide(Piece { number: 1, width: panel_width, height: 500 }, 250, narrow)

@@ -1,6 +1,6 @@
 import random
 import ./cloth { Sample }
-import ./drawn_jobs { job_from_seed, made_sound }
+import ./drawn_jobs { DrawnJob, job_from_seed, made_sound }
 import ./job { Job }
 import ./piece { Point }
 import ./plan { plan_for }
@@ -76,16 +76,18 @@ fn as_listed(laid: Layout) -> List<Piece> {
   laid.cuts.map(cut => cut.piece).sorted_by(it => (it.number, it.twin, it.section else 0))
 }
 
-test "in any order, each piece takes the first place that's free" (drawn: Job, seed: u8) {
+test "in any order, each piece takes the first place that's free" (drawn: DrawnJob, seed: u8) {
   set_time_limit(120s)
-  var order = as_listed(plan_for(made_sound(drawn)).own), rng = random.new(seed)
+  var order = as_listed(plan_for(made_sound(drawn.job())).own), rng = random.new(seed)
   rng.shuffle(edit order)
   expect lay_in_order(drawn.cloth, order).length == modeled_length(drawn.cloth, order)
 }
 
-test "neither roll is longer than with its pieces laid largest first, by any measure" (drawn: Job) {
+test "neither roll is longer than with its pieces laid largest first, by any measure" (
+  drawn: DrawnJob,
+) {
   set_time_limit(120s)
-  planned = plan_for(made_sound(drawn))
+  planned = plan_for(made_sound(drawn.job()))
   for laid in [planned.own, planned.plain] {
     pieces = as_listed(laid)
     for order in [

@@ -1,7 +1,8 @@
-// Measures a frame for its finish, and gives the numbered list of panels to cut.
+// Measures a chair for its finish, and gives the numbered list of panels to cut.
 import ./finish { Finish, Source }
-import ./frame { Frame, arm_roll, arm_thickness, back_thickness, wing_depth }
+import ./frame { arm_roll, arm_thickness, back_thickness, wing_depth }
 import ./job { Job }
+import ./measurements { Chair }
 import ./piping
 
 // Cloth that's pushed down between the seat and the back or the arms.
@@ -123,35 +124,36 @@ pub fn panels_for(job: Job) -> List<Panel> {
   claim never panics
 
   proof each_part_is_measured(job)
-  proof no_chair_is_too_large(job.frame, job.finish)
-  numbered(measured(job.frame, job.finish))
+  proof no_chair_is_too_large(job.chair(), job.finish)
+  numbered(measured(job.chair(), job.finish))
 }
 
-fn measured(frame: Frame, finish: Finish) -> List<Panel> {
-  body(frame, finish)
-    + sides(frame)
-    + wings(frame)
-    + cushions(frame, finish)
-    + skirt(frame, finish)
-    + trimmings(frame, finish)
+fn measured(chair: Chair, finish: Finish) -> List<Panel> {
+  body(chair, finish)
+    + sides(chair)
+    + wings(chair)
+    + cushions(chair, finish)
+    + skirt(chair, finish)
+    + trimmings(chair, finish)
 }
 
 proof fn each_part_is_measured(job: Job) {
   claim every part: Part {
-    measured(job.frame, job.finish).count(panel => panel.part == part) == Int(is_needed(part, job))
+    measured(job.chair(), job.finish).count(panel => panel.part == part)
+      == Int(is_needed(part, job))
   }
 }
 
-proof fn no_chair_is_too_large(frame: Frame, finish: Finish) {
-  claim every panel in measured(frame, finish) { panel.has_its_count() and panel.is_chair_sized() }
-  claim all_at_worst(measured(frame, finish)) <= 1_000_000
+proof fn no_chair_is_too_large(chair: Chair, finish: Finish) {
+  claim every panel in measured(chair, finish) { panel.has_its_count() and panel.is_chair_sized() }
+  claim all_at_worst(measured(chair, finish)) <= 1_000_000
 
-  prove all_at_worst(body(frame, finish)) <= 150_000
-  prove all_at_worst(sides(frame)) <= 90_000
-  prove all_at_worst(wings(frame)) <= 65_000
-  prove all_at_worst(cushions(frame, finish)) <= 275_000
-  prove all_at_worst(skirt(frame, finish)) <= 260_000
-  prove all_at_worst(trimmings(frame, finish)) <= 160_000
+  prove all_at_worst(body(chair, finish)) <= 150_000
+  prove all_at_worst(sides(chair)) <= 90_000
+  prove all_at_worst(wings(chair)) <= 65_000
+  prove all_at_worst(cushions(chair, finish)) <= 275_000
+  prove all_at_worst(skirt(chair, finish)) <= 260_000
+  prove all_at_worst(trimmings(chair, finish)) <= 160_000
 }
 
 fn numbered(panels: [Panel]) -> List<Panel> {
@@ -177,111 +179,111 @@ fn Panel.plus_below(self, extra: Int) -> Panel {
 // Buttons are set in diamonds, so every second row has one fewer than `columns`.
 pub data Buttoning { rows: Int, columns: Int }
 
-pub fn buttoning(frame: Frame, finish: Finish) -> Buttoning {
+pub fn buttoning(chair: Chair, finish: Finish) -> Buttoning {
   if finish.back == :smooth { return Buttoning { rows: 0, columns: 0 } }
-  Buttoning { rows: frame.back / button_spacing, columns: frame.width / button_spacing }
+  Buttoning { rows: chair.back / button_spacing, columns: chair.width / button_spacing }
 }
 
 pub fn Buttoning.count(self) -> Int { @rows * @columns - @rows / 2 }
 
-fn body(frame: Frame, finish: Finish) -> List<Panel> {
-  buttons = buttoning(frame, finish)
+fn body(chair: Chair, finish: Finish) -> List<Panel> {
+  buttons = buttoning(chair, finish)
   inside_back = Panel {
     part: :inside_back,
-    width: frame.outer_width() + buttons.columns * button_fold,
-    height: frame.back + buttons.rows * button_fold,
+    width: chair.outer_width() + buttons.columns * button_fold,
+    height: chair.back + buttons.rows * button_fold,
   }
 
-  full_height = frame.back + frame.border
-  seat_width = if frame.has_arms() { frame.width + 2 * tuck_in } else { frame.width }
+  full_height = chair.back + chair.border
+  seat_width = if chair.frame.has_arms() { chair.width + 2 * tuck_in } else { chair.width }
 
   [
     inside_back.plus_above(over_back).plus_below(tuck_in),
-    Panel { part: :outside_back, width: frame.outer_width(), height: full_height }.plus_below(
+    Panel { part: :outside_back, width: chair.outer_width(), height: full_height }.plus_below(
       tacking
     ),
     pair(:back_facing, back_thickness, full_height).plus_below(tacking),
-    Panel { part: :seat, width: seat_width, height: frame.depth }.plus_above(tuck_in),
-    Panel { part: :front_border, width: frame.width, height: frame.border }.plus_below(tacking),
+    Panel { part: :seat, width: seat_width, height: chair.depth }.plus_above(tuck_in),
+    Panel { part: :front_border, width: chair.width, height: chair.border }.plus_below(tacking),
   ]
 }
 
-fn sides(frame: Frame) -> List<Panel> {
-  if not frame.has_arms() {
-    return [pair(:side_border, frame.depth, frame.border).plus_below(tacking)]
+fn sides(chair: Chair) -> List<Panel> {
+  if not chair.frame.has_arms() {
+    return [pair(:side_border, chair.depth, chair.border).plus_below(tacking)]
   }
 
-  height = frame.arm + frame.border
+  height = chair.arm + chair.border
 
   [
-    pair(:inside_arm, frame.depth + tuck_in, frame.arm).plus_above(over_arm).plus_below(tuck_in),
-    pair(:outside_arm, frame.depth + tacking, height - arm_roll).plus_below(tacking),
+    pair(:inside_arm, chair.depth + tuck_in, chair.arm).plus_above(over_arm).plus_below(tuck_in),
+    pair(:outside_arm, chair.depth + tacking, height - arm_roll).plus_below(tacking),
     pair(:arm_scroll, arm_roll, height).plus_below(tacking),
   ]
 }
 
-fn wing_edge(frame: Frame) -> Int { frame.back - frame.arm + wing_depth }
+fn wing_edge(chair: Chair) -> Int { chair.back - chair.arm + wing_depth }
 
-fn wings(frame: Frame) -> List<Panel> {
-  if not frame.has_wings() { return [] }
-  height = frame.back - frame.arm
+fn wings(chair: Chair) -> List<Panel> {
+  if not chair.frame.has_wings() { return [] }
+  height = chair.back - chair.arm
 
   [
     pair(:inside_wing, wing_depth + tuck_in, height),
     pair(:outside_wing, wing_depth + tacking, height),
-    pair(:wing_border, arm_thickness, wing_edge(frame)),
+    pair(:wing_border, arm_thickness, wing_edge(chair)),
   ]
 }
 
 // A cushion has two faces, and two strips of boxing that each go halfway round it.
-fn cushions(frame: Frame, finish: Finish) -> List<Panel> {
+fn cushions(chair: Chair, finish: Finish) -> List<Panel> {
   var panels = List<Panel>()
   if finish.cushions != :tight {
-    panels.push(pair(:seat_cushion, frame.width, frame.depth))
-    panels.push(pair(:seat_boxing, frame.width + frame.depth, boxing))
+    panels.push(pair(:seat_cushion, chair.width, chair.depth))
+    panels.push(pair(:seat_boxing, chair.width + chair.depth, boxing))
   }
 
   if finish.cushions == :seat_and_back {
-    height = frame.back - boxing
-    panels.push(pair(:back_cushion, frame.width, height))
-    panels.push(pair(:back_boxing, frame.width + height, boxing))
+    height = chair.back - boxing
+    panels.push(pair(:back_cushion, chair.width, height))
+    panels.push(pair(:back_boxing, chair.width + height, boxing))
   }
 
   panels
 }
 
-fn skirt(frame: Frame, finish: Finish) -> List<Panel> {
+fn skirt(chair: Chair, finish: Finish) -> List<Panel> {
   (front, side) = match finish.skirt {
     :bare => return []
-    :kick_pleat => (frame.outer_width() + 2 * kick_pleat, frame.outer_depth() + 2 * kick_pleat)
-    :box_pleat => (3 * frame.outer_width(), 3 * frame.outer_depth())
+    :kick_pleat => (chair.outer_width() + 2 * kick_pleat, chair.outer_depth() + 2 * kick_pleat)
+    :box_pleat => (3 * chair.outer_width(), 3 * chair.outer_depth())
   }
 
   [
-    pair(:front_skirt, front, frame.leg).plus_below(hem),
-    pair(:side_skirt, side, frame.leg).plus_below(hem),
+    pair(:front_skirt, front, chair.leg).plus_below(hem),
+    pair(:side_skirt, side, chair.leg).plus_below(hem),
   ]
 }
 
 // Piping goes round the back, along the seat's edge, and round the scrolls, wings and cushions.
-pub fn piped_length(frame: Frame, finish: Finish) -> Int {
-  var length = frame.outer_width() + 2 * (frame.back + frame.border) + frame.width
-  length += if frame.has_arms() {
-    4 * (frame.arm + frame.border) + 2 * arm_roll
+pub fn piped_length(chair: Chair, finish: Finish) -> Int {
+  var length = chair.outer_width() + 2 * (chair.back + chair.border) + chair.width
+  length += if chair.frame.has_arms() {
+    4 * (chair.arm + chair.border) + 2 * arm_roll
   } else {
-    2 * frame.depth
+    2 * chair.depth
   }
 
-  if frame.has_wings() { length += 2 * wing_edge(frame) }
-  if finish.cushions != :tight { length += 4 * (frame.width + frame.depth) }
-  if finish.cushions == :seat_and_back { length += 4 * (frame.width + frame.back - boxing) }
+  if chair.frame.has_wings() { length += 2 * wing_edge(chair) }
+  if finish.cushions != :tight { length += 4 * (chair.width + chair.depth) }
+  if finish.cushions == :seat_and_back { length += 4 * (chair.width + chair.back - boxing) }
   length
 }
 
-fn trimmings(frame: Frame, finish: Finish) -> List<Panel> {
+fn trimmings(chair: Chair, finish: Finish) -> List<Panel> {
   var panels = List<Panel>()
   if finish.back == :buttoned {
-    buttons = buttoning(frame, finish)
+    buttons = buttoning(chair, finish)
     panels.push(Panel {
       part: :buttons,
       width: buttons.columns * button_cover,
@@ -290,7 +292,7 @@ fn trimmings(frame: Frame, finish: Finish) -> List<Panel> {
   }
 
   if finish.piping != :unpiped {
-    length = piped_length(frame, finish)
+    length = piped_length(chair, finish)
     blanks = if finish.piping == :straight {
       piping.straight_strips(length)
     } else {

@@ -1,4 +1,5 @@
 import ./cloth { Sample }
+import ./frame { Frame }
 
 fn sizes(frame: Frame, finish: Finish) -> List<Text> {
   panels_for(Job { frame, finish, cloth: Sample.linen.cloth(5000) }).map(
@@ -46,7 +47,42 @@ expect sizes(:slipper, Finish { skirt: :kick_pleat, piping: :straight })[6..] ==
   "9 Piping: 5 of 10x870",
 ]
 
-expect piped_length(:dining, Finish {}) == 1670 + 470 + 880
+expect piped_length(Chair.typical(:dining), Finish {}) == 1670 + 470 + 880
 
-expect piped_length(:wing, Finish { cushions: :seat_and_back })
+expect piped_length(Chair.typical(:wing), Finish { cushions: :seat_and_back })
   == 2560 + 540 + 2020 + 1560 + 4480 + 4840
+
+test "a measured chair's panels, buttons and piping are worked out from its own measurements" {
+  measured = Chair {
+    frame: :wing,
+    width: 661,
+    depth: 700,
+    back: 900,
+    border: 180,
+    leg: 200,
+    arm: 320,
+  }
+
+  finish = Finish { cushions: :seat, back: :buttoned, skirt: :kick_pleat, piping: :straight }
+  listed = panels_for(Job { frame: :wing, cloth: Sample.linen.cloth(5000), finish, measured })
+  expect listed.map(panel => "{panel.part.label}: {panel.count} of {panel.width}x{panel.height}")
+    == [
+      "Inside back: 1 of 1001x1330",
+      "Outside back: 1 of 861x1110",
+      "Back facing: 2 of 110x1110",
+      "Seat: 1 of 861x800",
+      "Front border: 1 of 661x210",
+      "Inside arm: 2 of 800x690",
+      "Outside arm: 2 of 730x360",
+      "Arm scroll: 2 of 170x530",
+      "Inside wing: 2 of 390x580",
+      "Outside wing: 2 of 320x580",
+      "Wing border: 2 of 100x870",
+      "Seat cushion: 2 of 661x700",
+      "Seat boxing: 2 of 1361x110",
+      "Skirt, front and back: 2 of 1061x220",
+      "Skirt, side: 2 of 1010x220",
+      "Button covers: 1 of 200x300",
+      "Piping: 16 of 10x870",
+    ]
+}

@@ -1,4 +1,5 @@
 import ./cloth { Sample }
+import ./drawn_jobs { DrawnJob }
 import ./finish { Cushions, Finish, Piping }
 import ./frame { Frame }
 
@@ -47,9 +48,9 @@ test "the pattern runs on across a join" {
   }
 }
 
-test "on any patterned cloth, each piece matches the one that's listed next" (drawn: Job) {
+test "on any patterned cloth, each piece matches the one that's listed next" (drawn: DrawnJob) {
   // A settee's box-pleated skirt is wider than any cloth, so there are always joins.
-  var job = Job { ..drawn, frame: :settee }
+  var job = DrawnJob { ..drawn, frame: :settee }.job()
   (job.finish.run, job.finish.skirt) = (:upright, :box_pleat)
   if job.cloth.pattern == :plain { job.cloth.pattern = :upright }
 
@@ -121,8 +122,8 @@ test "a tall back can't be run sideways on narrow cloth" {
   expect too_tall_panel(job)?.part == :inside_back
 }
 
-test "on any cloth, every panel is cut in full, as often as the chair needs it" (drawn: Job) {
-  var job = copy drawn
+test "on any cloth, every panel is cut in full, as often as the chair needs it" (drawn: DrawnJob) {
+  var job = drawn.job()
   if not job.cloth.can_turn() or too_tall_panel(job) is not none { job.finish.run = :upright }
   expect_cut_in_full(plan_for(job))
 

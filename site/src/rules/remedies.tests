@@ -1,7 +1,7 @@
 import ./cloth { Cloth, Length, Sample }
 import ./economies { has_enough_cloth }
 import ./finish { Back, Cushions, Finish, Motif }
-import ./drawn_jobs { made_sound }
+import ./drawn_jobs { DrawnJob, made_sound }
 
 type Spare = Int where -3000 <= it <= 600
 
@@ -28,9 +28,12 @@ fn expect_working_remedies(job: Job) {
   }
 }
 
-test "every unavailable option has a remedy, and each remedy frees it" (drawn: Job, spare: Spare) {
+test "every unavailable option has a remedy, and each remedy frees it" (
+  drawn: DrawnJob,
+  spare: Spare,
+) {
   set_time_limit(120s)
-  expect_working_remedies(with_spare(made_sound(drawn), spare))
+  expect_working_remedies(with_spare(made_sound(drawn.job()), spare))
 }
 
 test "so does every option on the most wasteful cloth there could be" {
@@ -48,10 +51,10 @@ test "so does every option on the most wasteful cloth there could be" {
 }
 
 test "any frame or cloth can be had by giving up only choices that conflict" (
-  drawn: Job,
+  drawn: DrawnJob,
   wanted: Change,
 ) {
-  job = made_sound(drawn)
+  job = made_sound(drawn.job())
   if wanted is :choose(_) { return }
   ways = concessions_for(wanted, job)
   expect not ways.is_empty()
@@ -63,8 +66,8 @@ test "any frame or cloth can be had by giving up only choices that conflict" (
   }
 }
 
-test "every way to fit a short cloth does fit it" (drawn: Job, spare: Spare) {
-  job = with_spare(made_sound(drawn), spare)
+test "every way to fit a short cloth does fit it" (drawn: DrawnJob, spare: Spare) {
+  job = with_spare(made_sound(drawn.job()), spare)
   if has_enough_cloth(job) { return }
   ways = ways_to_fit(job, [])
   expect not ways.is_empty()
@@ -73,8 +76,8 @@ test "every way to fit a short cloth does fit it" (drawn: Job, spare: Spare) {
   }
 }
 
-test "the quoted length is always enough, and a millimeter less never is" (drawn: Job) {
-  job = made_sound(drawn)
+test "the quoted length is always enough, and a millimeter less never is" (drawn: DrawnJob) {
+  job = made_sound(drawn.job())
   expect has_enough_cloth(with_spare(job, 0)) and not has_enough_cloth(with_spare(job, -1))
 }
 
@@ -122,8 +125,8 @@ fn expect_no_needless_steps(job: Job) {
   }
 }
 
-test "a conflict's remedy has no step that could be left out" (drawn: Job) {
-  expect_no_needless_steps(made_sound(drawn))
+test "a conflict's remedy has no step that could be left out" (drawn: DrawnJob) {
+  expect_no_needless_steps(made_sound(drawn.job()))
 }
 
 test "nor has it on a narrow cloth that's run sideways, where one step can end two conflicts" {

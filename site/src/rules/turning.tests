@@ -1,4 +1,5 @@
 import ./cloth { Cloth, Sample, Width }
+import ./drawn_jobs { DrawnJob }
 import ./finish { Finish, Run }
 import ./frame { Frame }
 import ./plan { too_tall_panel }
@@ -11,8 +12,10 @@ fn length_and_pieces(job: Job, run: Run) -> (Int, Int) {
   (layout.length, layout.cuts.size)
 }
 
-test "on any cloth that can turn, no run is shorter, or as short in fewer pieces" (drawn: Job) {
-  var job = copy drawn
+test "on any cloth that can turn, no run is shorter, or as short in fewer pieces" (
+  drawn: DrawnJob,
+) {
+  var job = drawn.job()
   job.cloth.has_nap = false
   if job.cloth.has_direction() { job.cloth.pattern = :all_over }
   for run in [Run.upright, Run.sideways] {

@@ -1,6 +1,6 @@
 // The exploded line drawing, whose numbers are those in the cutting layout.
 import ../drawing/balloons { Balloon, balloons_for }
-import ../drawing/chair
+import ../drawing/chair { exploded }
 import ../drawing/shape { Shape }
 import ../drawing/space { bounds_of, path_on_paper, path_through }
 import ../spotlight { Lightable }
@@ -8,17 +8,21 @@ import ../workshop
 import ./marks { Marks }
 
 pub view ExplodedChair() {
-  live frame = workshop.job.frame
+  live chair = workshop.job.chair()
   live finish = workshop.job.finish
   live panels = workshop.plan.panels
-  live shapes = chair.exploded(@frame, @finish)
+  live shapes = exploded(@chair, @finish)
   live spots = @shapes.flat_map(shape => shape.pulled_out(shape.points()))
   live radius = balloon_radius(bounds_of(@spots))
   live numbers = balloons_for(@panels, @shapes, @radius)
   live bounds = bounds_of(@spots + @numbers.map(it => it.center))
 
   <figure id="exploded">
-    <svg viewBox={@bounds.view_box(1.2 * @radius)} role="img" aria-label="{@frame.label}, exploded">
+    <svg
+      viewBox={@bounds.view_box(1.2 * @radius)}
+      role="img"
+      aria-label="{@chair.frame.label}, exploded"
+    >
       for i, shape in @shapes key i { <PulledOut shape={shape}/> }
       for balloon in @numbers key balloon.number { <Number balloon={balloon} radius={@radius}/> }
     </svg>
@@ -27,7 +31,7 @@ pub view ExplodedChair() {
       if spotlight.panel is some(lit) {
         <mark>"No. {lit.number}, {lit.part.label.lower_ascii()}: cut {lit.count}."</mark>
       } else {
-        "{@frame.label}, exploded. Pick out a panel to find it on the roll."
+        "{@chair.frame.label}, exploded. Pick out a panel to find it on the roll."
       }
     </figcaption>
   </figure>

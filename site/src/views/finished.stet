@@ -11,7 +11,7 @@ import ./weave { own_weave, plain_weave }
 
 pub view FinishedChair() {
   live job = workshop.job
-  live shapes = assembled(@job.frame, @job.finish)
+  live shapes = assembled(@job.chair(), @job.finish)
 
   <figure id="finished">
     <svg

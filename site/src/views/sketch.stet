@@ -3,9 +3,10 @@ import ../drawing/chair { assembled }
 import ../drawing/shape { assembled_bounds }
 import ../rules/finish { Finish }
 import ../rules/frame { Frame }
+import ../rules/measurements { Chair }
 
 pub view Sketch(frame: Frame) {
-  live shapes = assembled(frame, Finish {})
+  live shapes = assembled(Chair.typical(frame), Finish {})
 
   <svg viewBox={assembled_bounds(@shapes).view_box(20.0)} aria-hidden="true">
     for i, facet in @shapes.flat_map(shape => shape.facets) key i {
