@@ -23,6 +23,8 @@ pub fn notes(tab: BrowserTab, option: Str) -> List<Text> {
 
 pub fn is_asking(tab: BrowserTab) -> Bool { tab.count(css("dialog")) == 1 }
 
+pub fn question(tab: BrowserTab) -> List<Text> { tab.texts(css("#question, #question-reason")) }
+
 pub fn offers(tab: BrowserTab) -> List<Text> { tab.texts(css("dialog .offer strong")) }
 
 pub fn take_offer(tab: BrowserTab, offer: Str) {

@@ -1,6 +1,6 @@
 // Tests of pressing a sample's tile, once the upholsterer has made entries of his own.
 import test_tabs { BrowserTab, css, open_tab }
-import ./helpers { chosen, enter, figures, is_asking, offers, open_saved, take_offer }
+import ./helpers { chosen, enter, figures, is_asking, offers, open_saved, question, take_offer }
 import ./rules/cloth { Cloth, Sample }
 import ./rules/job { Job }
 
@@ -26,8 +26,6 @@ test "the chosen tile asks before it replaces entries, and declining keeps them"
   expect measures(tab) == ["5.50", "120", "64"]
   expect (tab.screen(), tab.stored(:local, "job")) == before
 }
-
-fn question(tab: BrowserTab) -> List<Text> { tab.texts(css("#question, #question-reason")) }
 
 test "the question names each entry and the new length, and accepting is one step to undo" {
   tab = open_measured()

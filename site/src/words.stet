@@ -5,7 +5,9 @@ import ./rules/choice { Choice }
 import ./rules/cloth { Cloth, Sample }
 import ./rules/conflict { Conflict }
 import ./rules/entry { Entry, overwritten_by }
+import ./rules/frame { Frame }
 import ./rules/job { Job }
+import ./rules/measurements { Measurement }
 import ./rules/plan { too_tall_panel }
 import ./rules/remedies { Obstacle }
 import ./rules/units { cm, meters }
@@ -38,11 +40,11 @@ table names(choice: Choice) -> (Literal, Literal) {
 
 pub fn label(choice: Choice) -> Text { names(choice).0 }
 
-fn instruction(change: Change, cloth: Cloth) -> Text {
+fn instruction(change: Change, job: Job) -> Text {
   match change {
     :choose(choice) => names(choice).1
-    :frame(frame) => "change to the {frame.label.lower_ascii()}"
-    :sample(sample) => change_of_cloth(cloth, sample)
+    :frame(frame) => change_of_frame(job, frame)
+    :sample(sample) => change_of_cloth(job.cloth, sample)
     :width(width) => "make the width {cm(width)}"
     :length(length) => "get {meters(length)} of the cloth"
     :pattern(pattern) => "make the pattern {pattern.label.lower_ascii()}"
@@ -51,6 +53,19 @@ fn instruction(change: Change, cloth: Cloth) -> Text {
     :nap(true) => "use a cloth with a nap"
     :nap(false) => "use a cloth with no nap"
   }
+}
+
+// A frame brings its typical measurements, so this names any of the upholsterer's that would go.
+fn change_of_frame(job: Job, frame: Frame) -> Text {
+  lost = job.chair().lost_to(frame).map(measurement => as_measured(measurement, job))
+  name = frame.label.lower_ascii()
+  if lost.is_empty() { return "change to the {name}" }
+  "change to the {name} (losing {with_and(lost)})"
+}
+
+fn as_measured(measurement: Measurement, job: Job) -> Text {
+  article = if measurement == :arm { "an" } else { "a" }
+  "{article} {measurement.label.lower_ascii()} of {cm(measurement.on(job.chair()))}"
 }
 
 // A sample brings its own measurements, so this names any that would replace one that was entered.
@@ -84,12 +99,12 @@ fn as_entered(entry: Entry, cloth: Cloth) -> Text {
   }
 }
 
-// Such as "Leave off the skirt and cut the piping on the bias", with no full stop. `cloth` is the
+// Such as "Leave off the skirt and cut the piping on the bias", with no full stop. `job` is the
 // one that's on the bench now.
-pub fn instructions(changes: [Change], cloth: Cloth) -> Text {
+pub fn instructions(changes: [Change], job: Job) -> Text {
   require not changes.is_empty()
 
-  sentence = with_and(changes.map(change => instruction(change, cloth)))
+  sentence = with_and(changes.map(change => instruction(change, job)))
   sentence[..1].upper_ascii() + sentence[1..]
 }
 
@@ -98,11 +113,18 @@ fn with_and(take items: List<Text>) -> Text {
   if items.is_empty() { last } else { "{items.join(", ")} and {last}" }
 }
 
+// What's asked. A frame may lose too much for a heading, so that's left to the explanation.
+pub fn heading(question: Question, job: Job) -> Text {
+  :frame(frame) = question.wanted else return "{instructions([question.wanted], job)}?"
+  "Change to {if frame == job.frame { "a typical" } else { "the" }} {frame.label.lower_ascii()}?"
+}
+
 // Why the question is asked. `job` is the one that's on the bench now.
 pub fn explain(question: Question, job: Job) -> Text {
   var reasons = List<Text>()
-  if not question.overwritten.is_empty() {
-    entries = question.overwritten.map(entry => as_entered(entry, job.cloth))
+  entries = question.overwritten.map(entry => as_entered(entry, job.cloth))
+    + question.lost.map(measurement => as_measured(measurement, job))
+  if not entries.is_empty() {
     reasons.push("That would lose what you entered: {with_and(entries)}.")
   }
 
@@ -144,12 +166,14 @@ fn reason(conflict: Conflict, job: Job) -> Text {
   }
 }
 
-expect instructions([:frame(:club)], Sample.velvet.cloth(5000)) == "Change to the club chair"
+const in_velvet = Job { frame: :wing, cloth: Sample.velvet.cloth(5000) }
 
-expect instructions([:choose(:skirt(:bare)), :nap(false), :length(6100)], Sample.velvet.cloth(5000))
+expect instructions([:frame(:club)], in_velvet) == "Change to the club chair"
+
+expect instructions([:choose(:skirt(:bare)), :nap(false), :length(6100)], in_velvet)
   == "Leave off the skirt, use a cloth with no nap and get 6.10\u{a0}m of the cloth"
 
-expect instructions([:choose(:cushions(:seat)), :choose(:skirt(:bare))], Sample.linen.cloth(5000))
+expect instructions([:choose(:cushions(:seat)), :choose(:skirt(:bare))], in_velvet)
   == "Have just a seat cushion and leave off the skirt"
 
 test "no choice's instruction has a comma, since commas part the steps" (choice: Choice) {

@@ -2,20 +2,23 @@
 import ./change { Change, apply_all }
 import ./conflict { conflicts_in, is_sound }
 import ./effects {
-  a_choice_can_wait, after, after_all, changes_only, choices_keep_the_frame_and_cloth,
+  a_choice_can_wait, after, after_all, changes_only, choices_keep_the_frame_and_cloth, is_lost,
   is_overwritten,
 }
 import ./entry { Entry, overwritten_by }
 import ./job { Job }
+import ./measurements { Measurement }
 import ./plan { length_needed }
 import ./remedies { Obstacle, concessions_for, frees, is_open, obstacle_to, remedies_for }
 
 pub data Question {
   wanted: Change,
-  // It's none if the only reason to ask is that entries would be overwritten.
+  // It's none if the only reason to ask is that something of the upholsterer's would be lost.
   obstacle: Obstacle?,
   // The upholsterer's own entries that a wanted sample would replace or lose.
   overwritten: List<Entry> = [],
+  // His own measurements that a wanted frame would replace or lose.
+  lost: List<Measurement> = [],
   // Each offer lists the other changes that would come with the one that's wanted.
   offers: List<List<Change>>,
 }
@@ -41,17 +44,25 @@ spec fn Question.is_true_of(self, job: Job) -> Bool {
     @overwritten.has(entry) == overwrites(@wanted, entry, job)
   }
 
-  names_each_entry and match @obstacle {
+  names_each_measurement = every measurement: Measurement {
+    @lost.has(measurement) == loses(@wanted, measurement, job)
+  }
+
+  names_each_entry and names_each_measurement and match @obstacle {
     some(obstacle) => obstacle.explains(asked_for)
       and every offer in @offers { not offer.is_empty() }
     none => is_sound(asked_for)
-      and not @overwritten.is_empty()
+      and not (@overwritten.is_empty() and @lost.is_empty())
       and every offer in @offers { offer.is_empty() }
   }
 }
 
 spec fn overwrites(wanted: Change, entry: Entry, job: Job) -> Bool {
   wanted is :sample(_) and is_overwritten(entry, job.cloth, after(wanted, job).cloth)
+}
+
+spec fn loses(wanted: Change, measurement: Measurement, job: Job) -> Bool {
+  wanted is :frame(_) and is_lost(measurement, job, after(wanted, job))
 }
 
 // After the offer, the job has what was wanted, and no conflict.
@@ -76,9 +87,10 @@ pub fn Bench.request(edit self, wanted: Change) {
   claim @job == if @question is none { asked_for } else { old @job }
   claim if @question is some(question) { question.wanted == wanted }
 
-  // A new frame or cloth is only questioned if it conflicts, or is a sample that overwrites
-  // entries.
-  spec keeps_entries = every entry: Entry { not overwrites(wanted, entry, old @job) }
+  // A new frame or cloth is only questioned if it conflicts, or takes away something of the
+  // upholsterer's own.
+  spec keeps_entries = (every entry: Entry { not overwrites(wanted, entry, old @job) })
+    and every measurement: Measurement { not loses(wanted, measurement, old @job) }
   claim if wanted is not :choose(_) {
     (@question is none) == (is_sound(asked_for) and keeps_entries)
   }
@@ -98,6 +110,9 @@ pub fn Bench.request(edit self, wanted: Change) {
   claim if wanted is :sample(_) {
     every entry: Entry { not is_overwritten(entry, old @job.cloth, @job.cloth) }
   }
+
+  // Nor does any request take away one of his measurements.
+  claim every measurement: Measurement { not is_lost(measurement, old @job, @job) }
 
   question = question_about(wanted, @job) else {
     self = Bench { job: wanted.applied_to(@job) }
@@ -176,9 +191,10 @@ pub fn question_about(wanted: Change, job: Job) -> Question? {
     []
   }
 
+  lost: List<Measurement> = if wanted is :frame(frame) { job.chair().lost_to(frame) } else { [] }
   if is_sound(next) {
-    if overwritten.is_empty() { return none }
-    return Question { wanted, obstacle: none, overwritten, offers: [[]] }
+    if overwritten.is_empty() and lost.is_empty() { return none }
+    return Question { wanted, obstacle: none, overwritten, lost, offers: [[]] }
   }
 
   offers = concessions_for(wanted, job)
@@ -186,5 +202,5 @@ pub fn question_about(wanted: Change, job: Job) -> Question? {
     choices_keep_the_frame_and_cloth(offer, next)
   }
 
-  Question { wanted, obstacle: :conflicts(conflicts_in(next)), overwritten, offers }
+  Question { wanted, obstacle: :conflicts(conflicts_in(next)), overwritten, lost, offers }
 }

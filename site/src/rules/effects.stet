@@ -5,7 +5,9 @@ import ./choice { Choice, Topic }
 import ./cloth { Cloth }
 import ./entry { Entry }
 import ./finish { Finish }
+import ./frame { Frame }
 import ./job { Job }
+import ./measurements { Measurement }
 
 pub spec fn after(change: Change, job: Job) -> Job {
   (cloth, finish) = (job.cloth, job.finish)
@@ -34,13 +36,17 @@ pub spec fn after_all(changes: [Change], job: Job) -> Job {
   after(last, after_all(changes[..changes.size - 1], job))
 }
 
-// Each thing about the job is as it was, or as one of the changes says. A sample speaks for all
-// of the cloth but its length.
+// Each thing about the job is as it was, or as one of the changes says. A frame speaks for its
+// measurements, and a sample for all of the cloth but its length.
 pub spec fn changes_only(named: [Change], was: Job, now: Job) -> Bool {
-  (now.frame == was.frame or named.has(:frame(now.frame)))
+  (named.has(:frame(now.frame)) or is_the_same_chair(was, now))
     and (now.cloth.length == was.cloth.length or named.has(:length(now.cloth.length)))
     and (named.has(:sample(now.cloth.look)) or changes_cloth_only(named, was.cloth, now.cloth))
     and changes_finish_only(named, was.finish, now.finish)
+}
+
+pub spec fn is_the_same_chair(was: Job, now: Job) -> Bool {
+  now.frame == was.frame and now.measured == was.measured
 }
 
 spec fn changes_cloth_only(named: [Change], was: Cloth, now: Cloth) -> Bool {
@@ -90,6 +96,36 @@ spec fn is_shared(entry: Entry, cloth: Cloth, other: Cloth) -> Bool {
   }
 }
 
+// The measurement was the upholsterer's own, since it differed from the chosen frame's typical one,
+// and now it's gone.
+pub spec fn is_lost(measurement: Measurement, was: Job, now: Job) -> Bool {
+  size_of(measurement, was) != typical_size(measurement, was.frame)
+    and size_of(measurement, was) != size_of(measurement, now)
+}
+
+pub spec fn size_of(measurement: Measurement, job: Job) -> Int {
+  chair = job.measured else return typical_size(measurement, job.frame)
+  match measurement {
+    :width => chair.width
+    :depth => chair.depth
+    :back => chair.back
+    :border => chair.border
+    :leg => chair.leg
+    :arm => chair.arm
+  }
+}
+
+spec fn typical_size(measurement: Measurement, frame: Frame) -> Int {
+  match measurement {
+    :width => frame.width
+    :depth => frame.depth
+    :back => frame.back
+    :border => frame.border
+    :leg => frame.leg
+    :arm => frame.arm
+  }
+}
+
 pub spec fn is_about(change: Change, topic: Topic) -> Bool {
   match topic {
     :run => change is :choose(:run(_))
@@ -121,5 +157,5 @@ pub proof fn a_choice_can_wait(choice: Choice, others: [Change], job: Job) {
 
 pub proof fn choices_keep_the_frame_and_cloth(changes: [Change], job: Job) {
   require every change in changes { change is :choose(_) }
-  claim after_all(changes, job).frame == job.frame and after_all(changes, job).cloth == job.cloth
+  claim is_the_same_chair(job, after_all(changes, job)) and after_all(changes, job).cloth == job.cloth
 }

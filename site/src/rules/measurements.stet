@@ -60,3 +60,20 @@ pub fn Chair.outer_width(self) -> Int {
 }
 
 pub fn Chair.outer_depth(self) -> Int { @depth + back_thickness }
+
+pub fn Measurement.on(self, chair: Chair) -> Int {
+  match self {
+    :width => chair.width
+    :depth => chair.depth
+    :back => chair.back
+    :border => chair.border
+    :leg => chair.leg
+    :arm => chair.arm
+  }
+}
+
+// The upholsterer's own measurements that a typical chair of this frame would replace or lose.
+pub fn Chair.lost_to(self, frame: Frame) -> List<Measurement> {
+  (typical, next) = (Chair.typical(@frame), Chair.typical(frame))
+  Measurement.all.filter(it => it.on(self) != it.on(typical) and it.on(self) != it.on(next))
+}

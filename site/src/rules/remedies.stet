@@ -258,8 +258,12 @@ fn other_choices(topic: Topic, job: Job) -> List<Change> {
   (choices[at + 1..] + choices[..at].reversed()).map(it => Change.choose(it))
 }
 
+// The chosen frame isn't among them, since that would only throw away its measurements.
 fn other_frames(job: Job) -> List<Change> {
-  Frame.all.sorted_by(it => (Int(it) - Int(job.frame)).abs()).map(it => Change.frame(it))
+  Frame.all
+    .filter(it => it != job.frame)
+    .sorted_by(it => (Int(it) - Int(job.frame)).abs())
+    .map(it => Change.frame(it))
 }
 
 fn other_cloths(job: Job) -> List<Change> {

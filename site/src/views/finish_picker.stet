@@ -57,7 +57,7 @@ view Option(choice: Choice, id: HtmlName, note_id: HtmlName) {
       <span class="why" id={note_id}>
         <span class="reason">{words.explain(question, workshop.job)}</span>
         if question.offers.first() is some(offer) {
-          <span class="remedy">"To free it: {words.instructions(offer, workshop.job.cloth)}."</span>
+          <span class="remedy">"To free it: {words.instructions(offer, workshop.job)}."</span>
         }
       </span>
     } else {

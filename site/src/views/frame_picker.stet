@@ -1,6 +1,6 @@
 // The frames, each with the length that it would take in the present cloth and finish.
+import ../rules/bench { question_about }
 import ../rules/change { Change }
-import ../rules/conflict { is_sound }
 import ../rules/frame { Frame }
 import ../rules/plan { length_needed }
 import ../rules/units { meters }
@@ -15,6 +15,7 @@ pub view FramePicker() {
 
 view FrameTile(frame: Frame) {
   live next = Change.frame(frame).applied_to(workshop.job)
+  live asks = question_about(:frame(frame), workshop.job) is not none
 
   <button
     class="plain tile"
@@ -26,7 +27,7 @@ view FrameTile(frame: Frame) {
     <Sketch frame={frame}/>
     <span>{frame.label.cut(' ').0}</span>
     <small id="takes-{frame.name}">
-      if is_sound(@next) {
+      if not @asks {
         needed = length_needed(@next)
         <span class.too-long={needed > @next.cloth.length}>{meters(needed)}</span>
       } else {

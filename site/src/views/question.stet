@@ -17,7 +17,7 @@ pub view QuestionDialog() {
   >
     <div class="question">
       <p class="caps">"Something has to give"</p>
-      <h2 id="question">"{words.instructions([question.wanted], workshop.job.cloth)}?"</h2>
+      <h2 id="question">{words.heading(question, workshop.job)}</h2>
       <p id="question-reason">{words.explain(question, workshop.job)}</p>
       if question.obstacle is not none { <p class="caps">"Go ahead, and also"</p> }
       for i, offer in question.offers key i {
@@ -45,7 +45,7 @@ pub view Offer(changes: List<Change>, outcome: Job, ...button) {
       if changes.is_empty() {
         "Go ahead"
       } else {
-        "{words.instructions(changes, workshop.job.cloth)}"
+        "{words.instructions(changes, workshop.job)}"
       }
     </strong>
     <small>
