@@ -1,7 +1,9 @@
 // The customer's cloth, and the samples that he can start from.
 import json { Json }
 
-pub type Width = Int where 750 <= it <= 3200
+pub const widest = 3200
+
+pub type Width = Int where 750 <= it <= widest
 pub type Length = Int where 100 <= it <= 1_000_000
 pub type RepeatAlong = Int where 10 <= it <= 1500
 

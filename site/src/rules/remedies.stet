@@ -1,6 +1,7 @@
 // Says whether an option is available, and finds the changes that would free one that isn't.
 import ./change { Change, apply_all }
 import ./choice { Choice, Topic }
+import ./cloth { Width, widest }
 import ./conflict { Conflict, conflicts_in, is_sound }
 import ./coverage { roll_for }
 import ./economies { ways_to_fit }
@@ -8,7 +9,7 @@ import ./effects { a_choice_can_wait, after, after_all, leaves_alone, one_after_
 import ./frame { Frame }
 import ./job { Job }
 import ./panels { Part }
-import ./plan { length_needed }
+import ./plan { length_needed, too_tall_panel }
 import ./way_out { has_a_way_out, is_about_one_thing, is_offered, sure_step }
 
 pub type Obstacle = conflicts(List<Conflict>) | too_little_cloth(needed: Int)
@@ -84,8 +85,28 @@ pub fn remedies_for(choice: Choice, job: Job) -> List<List<Change>> {
   if is_sound(wanted) { return ways_to_afford(choice, job, []) }
 
   menus = finish_menus(job, choice.topic()) + [other_frames(job), other_cloths(job)]
-  prove has_a_way_out(wanted, menus, :choose(choice))
-  cures(wanted, menus).map(cure => with_enough_cloth(cure, choice, job))
+  prove choice == :run(:sideways) or has_a_way_out(wanted, menus, :choose(choice))
+  var found = cures(wanted, menus)
+  if found.is_empty() { found.push(on_wider_cloth(job, menus)) }
+  found.map(cure => with_enough_cloth(cure, choice, job))
+}
+
+// A measured chair may be too tall to run sideways on any sample. So this cures what would keep any
+// panel from turning, and then asks for as wide a cloth as it takes.
+fn on_wider_cloth(job: Job, menus: [List<Change>]) -> List<Change> {
+  turned = Change.choose(:run(:either)).applied_to(job)
+  cure = cures(turned, menus).first() else panic("any job can be turned whichever way fits")
+  sideways = Change.choose(:run(:sideways)).applied_to(apply_all(cure, job))
+  cure + [:width(width_to_turn(sideways))]
+}
+
+// The least width, in whole centimeters and from the present one up, that no panel is too tall for.
+fn width_to_turn(job: Job) -> Width {
+  for width in job.cloth.width.ceil_div(10) * 10..widest by 10 {
+    if too_tall_panel(Change.width(width).applied_to(job)) is none { return width }
+  }
+
+  widest
 }
 
 // Curing a conflict is no use if the choice is then out of reach for want of cloth.

@@ -1,7 +1,7 @@
 import ./cloth { Cloth, Length, Sample }
 import ./economies { has_enough_cloth }
 import ./finish { Back, Cushions, Finish, Motif }
-import ./drawn_jobs { DrawnJob, made_sound }
+import ./drawn_jobs { DrawnJob, chair_at, made_sound }
 
 type Spare = Int where -3000 <= it <= 600
 
@@ -23,6 +23,7 @@ fn expect_working_remedies(job: Job) {
       before = apply_all(remedy, job)
       after = Change.choose(choice).applied_to(before)
       expect is_sound(after)
+      expect after.frame != job.frame or after.measured == job.measured
       expect has_enough_cloth(after) or obstacle_to(choice, before) is none
     }
   }
@@ -48,6 +49,26 @@ test "so does every option on the most wasteful cloth there could be" {
 
   finish = Finish { motif: :everywhere, cushions: :seat_and_back, skirt: :box_pleat }
   expect_working_remedies(Job { frame: :settee, cloth, finish })
+}
+
+test "and on the largest chair of each frame, in the narrowest cloth that can turn" {
+  frame = each(Frame.all)
+  cloth = Cloth { ..Sample.rosette.cloth(1_000_000), width: 750, repeat_across: 720 }
+  finish = each(Finish {}, Finish { back: :buttoned }, Finish { motif: :everywhere })
+  expect_working_remedies(made_sound(Job {
+    frame,
+    cloth,
+    finish,
+    measured: chair_at(frame, [1000; 6]),
+  }))
+}
+
+test "a wider cloth is the remedy if no one change lets a tall back run sideways" {
+  // Buttoned, this back is cut 146 cm high, which is too much for any sample.
+  cloth = Cloth { ..Sample.linen.cloth(30_000), width: 753 }
+  measured = chair_at(:club, [1000; 6])
+  job = Job { frame: :club, cloth, finish: Finish { back: :buttoned }, measured }
+  expect remedies_for(:run(:sideways), job) == [[:width(1460)]]
 }
 
 test "any frame or cloth can be had by giving up only choices that conflict" (

@@ -5,15 +5,13 @@ import ./conflict { Conflict }
 import ./effects { after }
 import ./job { Job }
 
-// A step that ends the conflict in any job, and leaves the wanted change standing.
+// A step that ends the conflict in any job, and leaves the wanted change standing. There's none
+// for a panel that's too tall when Sideways is wanted, which has a remedy of its own.
 pub spec fn sure_step(conflict: Conflict, wanted: Change) -> Change {
   match conflict {
-    :turned_pattern | :turned_stripe | :turned_nap | :too_tall_to_turn => if wanted
-        is :choose(:run(_)) {
-      :sample(:rosette)
-    } else {
-      :choose(:run(:upright))
-    }
+    :turned_pattern | :turned_stripe | :turned_nap if wanted is :choose(:run(_)) => :sample(:rosette)
+    :too_tall_to_turn if wanted is :choose(:run(:either)) => wanted
+    :turned_pattern | :turned_stripe | :turned_nap | :too_tall_to_turn => :choose(:run(:upright))
     :no_motif if wanted is :choose(:motif(_)) => :sample(:rosette)
     :no_motif => :choose(:motif(:as_it_falls))
     :no_room_for_cushion if wanted is :choose(:cushions(_) | :platform(_)) => :frame(:club)
