@@ -1,4 +1,5 @@
 import widgets/shortcuts { Command }
+import ./views/chair_fields { ChairFields }
 import ./views/cloth_picker { ClothPicker }
 import ./views/cutting_list { CuttingList }
 import ./views/exploded { ExplodedChair }
@@ -40,7 +41,7 @@ view Page() {
     <div class="answer"><Verdict/></div>
     <div class="tools"><Toolbar/></div>
     <aside aria-label="The job">
-      <Step number={1} title="Pick a frame"><FramePicker/></Step>
+      <Step number={1} title="Pick a frame, and measure it"><FramePicker/><ChairFields/></Step>
       <Step number={2} title="Measure the cloth"><ClothPicker/></Step>
       <Step number={3} title="Try a finish"><FinishPicker/></Step>
     </aside>

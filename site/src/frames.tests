@@ -1,6 +1,8 @@
 // Tests of changing the frame, once the upholsterer has measured a chair of his own.
-import test_tabs { BrowserTab, css }
-import ./helpers { chosen, figures, is_asking, notes, offers, open_saved, question, take_offer }
+import test_tabs { BrowserTab, css, open_tab }
+import ./helpers {
+  chosen, enter, figures, is_asking, notes, offers, open_saved, question, sizes, take_offer,
+}
 import ./rules/cloth { Sample }
 import ./rules/finish { Finish }
 import ./rules/job { Job }
@@ -56,4 +58,19 @@ test "a remedy that changes the frame names the measurements that it loses" {
   tab.click("Kick pleats")
   take_offer(tab, remedy)
   expect chosen(tab).has("Kick pleats") and not is_asking(tab)
+}
+
+test "a frame brings its typical measurements, and one Undo brings back the upholsterer's" {
+  tab = open_tab("/")
+  enter(tab, "Seat width", "66")
+  enter(tab, "Back height", "90")
+  tab.click("Club chair")
+  take_offer(tab, "Go ahead")
+  expect sizes(tab) == ["56", "62", "56", "19", "15", "31"]
+  tab.click("Undo")
+  expect sizes(tab) == ["66", "58", "90", "13", "24", "29"]
+  expect tab.attribute("Wing chair", "aria-pressed") == "true"
+  tab.click("Wing chair")
+  take_offer(tab, "Go ahead")
+  expect sizes(tab) == ["54", "58", "78", "13", "24", "29"]
 }

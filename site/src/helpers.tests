@@ -2,6 +2,7 @@
 import json
 import test_tabs { BrowserTab, css, open_blank_tab }
 import ./rules/job { Job }
+import ./rules/measurements { Measurement }
 
 pub fn open_saved(job: Job) -> BrowserTab {
   tab = open_blank_tab()
@@ -11,6 +12,12 @@ pub fn open_saved(job: Job) -> BrowserTab {
 }
 
 pub fn figures(tab: BrowserTab) -> List<Text> { tab.texts(css(".verdict dd")) }
+
+// The chair's measurements, in the order of their fields.
+pub fn sizes(tab: BrowserTab) -> List<Text> {
+  labels = ["Seat width", "Seat depth", "Back height", "Border height", "Leg height", "Arm height"]
+  labels.filter(it => tab.count(css("input[aria-label='{it}']")) == 1).map(it => tab.value(it))
+}
 
 pub fn chosen(tab: BrowserTab) -> List<Text> { tab.texts(css(".option[aria-pressed=true] .name")) }
 
@@ -34,6 +41,10 @@ pub fn take_offer(tab: BrowserTab, offer: Str) {
 pub fn enter(tab: BrowserTab, field: Str, entry: Str) {
   tab.type(field, entry)
   tab.press_in(field, "enter")
+}
+
+pub fn measure(tab: BrowserTab, entries: [Int]) {
+  for i, entry in entries { enter(tab, Measurement.all[i].label, "{entry}") }
 }
 
 // As a layout is drawn, x is across the roll and y is along it.

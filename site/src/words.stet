@@ -44,6 +44,7 @@ fn instruction(change: Change, job: Job) -> Text {
   match change {
     :choose(choice) => names(choice).1
     :frame(frame) => change_of_frame(job, frame)
+    :measure(measurement, mm) => "make the {measurement.label.lower_ascii()} {cm(mm)}"
     :sample(sample) => change_of_cloth(job.cloth, sample)
     :width(width) => "make the width {cm(width)}"
     :length(length) => "get {meters(length)} of the cloth"

@@ -3,7 +3,7 @@ import ./change { Change, apply_all }
 import ./conflict { conflicts_in, is_sound }
 import ./effects {
   a_choice_can_wait, after, after_all, changes_only, choices_keep_the_frame_and_cloth, is_lost,
-  is_overwritten,
+  is_overwritten, size_of,
 }
 import ./entry { Entry, overwritten_by }
 import ./job { Job }
@@ -87,8 +87,8 @@ pub fn Bench.request(edit self, wanted: Change) {
   claim @job == if @question is none { asked_for } else { old @job }
   claim if @question is some(question) { question.wanted == wanted }
 
-  // A new frame or cloth is only questioned if it conflicts, or takes away something of the
-  // upholsterer's own.
+  // A change to the chair or the cloth is only questioned if it conflicts, or takes away something
+  // of the upholsterer's own.
   spec keeps_entries = (every entry: Entry { not overwrites(wanted, entry, old @job) })
     and every measurement: Measurement { not loses(wanted, measurement, old @job) }
   claim if wanted is not :choose(_) {
@@ -111,8 +111,12 @@ pub fn Bench.request(edit self, wanted: Change) {
     every entry: Entry { not is_overwritten(entry, old @job.cloth, @job.cloth) }
   }
 
-  // Nor does any request take away one of his measurements.
-  claim every measurement: Measurement { not is_lost(measurement, old @job, @job) }
+  // Nor does any request take away one of his measurements, unless he has entered another for it.
+  claim every measurement: Measurement {
+    if is_lost(measurement, old @job, @job) {
+      wanted == :measure(measurement, size_of(measurement, @job))
+    }
+  }
 
   question = question_about(wanted, @job) else {
     self = Bench { job: wanted.applied_to(@job) }

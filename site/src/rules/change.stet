@@ -4,10 +4,12 @@ import ./cloth { Length, Pattern, RepeatAcross, RepeatAlong, Sample, Width }
 import ./effects { after, after_all, changes_only, is_about }
 import ./frame { Frame }
 import ./job { Job }
+import ./measurements { Chair, Measurement }
 
 pub type Change =
   | choose(Choice)
   | frame(Frame)
+  | measure(Measurement, mm: Int)
   | sample(Sample)
   | width(Width)
   | length(Length)
@@ -16,7 +18,7 @@ pub type Change =
   | repeat_across(RepeatAcross)
   | nap(Bool)
 
-// It's none for a change to the frame or the cloth.
+// It's none for a change to the chair or the cloth.
 pub fn Change.topic(self) -> Topic? {
   claim every topic: Topic { (result == topic) == is_about(self, topic) }
 
@@ -34,6 +36,11 @@ pub fn Change.applied_to(self, job: Job) -> Job {
   match self {
     :choose(choice) => next.finish = choice.applied_to(job.finish)
     :frame(frame) => next = Job { ..job, frame, measured: none }
+    :measure(measurement, mm) => {
+      // One that breaks a limit changes nothing.
+      chair = job.chair().remeasured(measurement, mm) else return job
+      next.measured = if chair == Chair.typical(job.frame) { none } else { chair }
+    }
     :sample(sample) => next.cloth = sample.cloth(job.cloth.length)
     :width(width) => next.cloth.width = width
     :length(length) => next.cloth.length = length

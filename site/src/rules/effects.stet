@@ -7,12 +7,14 @@ import ./entry { Entry }
 import ./finish { Finish }
 import ./frame { Frame }
 import ./job { Job }
-import ./measurements { Measurement }
+import ./measurements { Chair, Measurement }
 
 pub spec fn after(change: Change, job: Job) -> Job {
   (cloth, finish) = (job.cloth, job.finish)
   match change {
     :frame(frame) => Job { ..job, frame, measured: none }
+    :measure(measurement, mm) =>
+      if can_measure(measurement, mm, job) { remeasured(measurement, mm, job) } else { job }
     :sample(sample) => Job { ..job, cloth: Cloth { ..sample.cloth(100), length: cloth.length } }
     :width(width) => Job { ..job, cloth: Cloth { ..cloth, width } }
     :length(length) => Job { ..job, cloth: Cloth { ..cloth, length } }
@@ -31,6 +33,34 @@ pub spec fn after(change: Change, job: Job) -> Job {
   }
 }
 
+pub spec fn can_measure(measurement: Measurement, mm: Int, job: Job) -> Bool {
+  match measurement {
+    :width => if job.frame == :settee { 1000 <= mm <= 2200 } else { 350 <= mm <= 900 }
+    :depth => 350 <= mm <= 800
+    :back => 300 <= mm <= 1000 and mm >= size_of(:arm, job) + 150
+    :border => 50 <= mm <= 300
+    :leg => 50 <= mm <= 450
+    :arm if job.frame is :dining | :slipper => mm == 0
+    :arm => 200 <= mm <= 400 and size_of(:back, job) >= mm + 150
+  }
+}
+
+spec fn remeasured(measurement: Measurement, mm: Int, job: Job) -> Job {
+  require can_measure(measurement, mm, job)
+
+  chair = Chair {
+    frame: job.frame,
+    width: if measurement == :width { mm } else { size_of(:width, job) },
+    depth: if measurement == :depth { mm } else { size_of(:depth, job) },
+    back: if measurement == :back { mm } else { size_of(:back, job) },
+    border: if measurement == :border { mm } else { size_of(:border, job) },
+    leg: if measurement == :leg { mm } else { size_of(:leg, job) },
+    arm: if measurement == :arm { mm } else { size_of(:arm, job) },
+  }
+
+  Job { ..job, measured: if chair == Chair.typical(job.frame) { none } else { chair } }
+}
+
 pub spec fn after_all(changes: [Change], job: Job) -> Job {
   last = changes.last() else return job
   after(last, after_all(changes[..changes.size - 1], job))
@@ -39,10 +69,17 @@ pub spec fn after_all(changes: [Change], job: Job) -> Job {
 // Each thing about the job is as it was, or as one of the changes says. A frame speaks for its
 // measurements, and a sample for all of the cloth but its length.
 pub spec fn changes_only(named: [Change], was: Job, now: Job) -> Bool {
-  (named.has(:frame(now.frame)) or is_the_same_chair(was, now))
+  (named.has(:frame(now.frame)) or changes_sizes_only(named, was, now))
     and (now.cloth.length == was.cloth.length or named.has(:length(now.cloth.length)))
     and (named.has(:sample(now.cloth.look)) or changes_cloth_only(named, was.cloth, now.cloth))
     and changes_finish_only(named, was.finish, now.finish)
+}
+
+spec fn changes_sizes_only(named: [Change], was: Job, now: Job) -> Bool {
+  now.frame == was.frame and every measurement: Measurement {
+    size_of(measurement, now) == size_of(measurement, was)
+      or named.has(:measure(measurement, size_of(measurement, now)))
+  }
 }
 
 pub spec fn is_the_same_chair(was: Job, now: Job) -> Bool {

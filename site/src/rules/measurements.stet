@@ -11,6 +11,10 @@ pub table Measurement | label: Str {
   arm                 | "Arm height"
 }
 
+pub fn measurements_of(frame: Frame) -> List<Measurement> {
+  Measurement.all.filter(it => it != :arm or frame.has_arms())
+}
+
 // The least and the most that it can be.
 pub fn Measurement.limits(self, frame: Frame) -> (Int, Int) {
   match self {
@@ -23,7 +27,7 @@ pub fn Measurement.limits(self, frame: Frame) -> (Int, Int) {
   }
 }
 
-fn Measurement.allows(self, mm: Int, frame: Frame) -> Bool {
+pub fn Measurement.allows(self, mm: Int, frame: Frame) -> Bool {
   (least, most) = @limits(frame)
   least <= mm <= most
 }
@@ -69,6 +73,20 @@ pub fn Measurement.on(self, chair: Chair) -> Int {
     :border => chair.border
     :leg => chair.leg
     :arm => chair.arm
+  }
+}
+
+// It's none if that would break a limit.
+pub fn Chair.remeasured(self, measurement: Measurement, mm: Int) -> Chair? {
+  if not measurement.allows(mm, @frame) { return none }
+  match measurement {
+    :width => Chair { ..self, width: mm }
+    :depth => Chair { ..self, depth: mm }
+    :border => Chair { ..self, border: mm }
+    :leg => Chair { ..self, leg: mm }
+    :back if mm - @arm >= back_above_arm => Chair { ..self, back: mm }
+    :arm if @back - mm >= back_above_arm => Chair { ..self, arm: mm }
+    :back | :arm => none
   }
 }
 

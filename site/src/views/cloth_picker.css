@@ -1,8 +1,7 @@
 .measures { display: grid; grid-template-columns: repeat(3, minmax(0, 1fr)); gap: 0.5rem 0.6rem; margin-top: 0.6rem; }
 label { gap: 0.15rem; margin: 0; }
 label .caps { color: var(--ink-faint); letter-spacing: 0.05em; }
-input:not([type="checkbox"]), select { width: 100%; min-width: 0; }
-.input { padding-right: 0.5rem; }
+select { width: 100%; min-width: 0; }
 .nap { gap: 0.4rem; align-self: end; padding-bottom: 0.5rem; }
 .refusal { grid-column: 1 / -1; order: 1; margin: 0; color: var(--red); font-size: 0.9rem; line-height: 1.25; }
 .advice { grid-column: 1 / -1; }

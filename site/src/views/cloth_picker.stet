@@ -3,6 +3,7 @@ import ../rules/change { Change }
 import ../rules/cloth { Length, Pattern, RepeatAcross, RepeatAlong, Sample, Width }
 import ../rules/units
 import ../workshop
+import ./field { Field, advice_on, refusal_of }
 import ./weave { Swatch }
 
 table Measure   | label: Str      | unit: Str | limits: Str {
@@ -98,25 +99,10 @@ view MeasureField(measure: Measure, mm: Int, applies: Bool = true) {
     @refused = none
   }
 
-  <label>
-    <span class="caps">{measure.label}</span>
-    <span class="input">
-      <input
-        aria-label={measure.label}
-        inputmode="decimal"
-        autocomplete="off"
-        placeholder="none"
-        disabled={not applies}
-        value={@shown}
-        on.change={enter(value)}
-      />
-      {measure.unit}
-    </span>
-  </label>
+  <Field label={measure.label} unit={measure.unit} shown={@shown} applies={applies} on.enter={enter(value)}/>
   if @refused is some(refused) {
     <p class="refusal" role="alert">
-      "{measure.label} wasn’t changed to “{refused.first_bytes(20)}”. "
-      "Give {units.with_unit(measure.limits, measure.unit)}, to the nearest millimeter."
+      {refusal_of(refused, measure.label, advice_on(measure.limits, measure.unit))}
     </p>
   }
 }

@@ -1,6 +1,7 @@
 // The job in words, which stands in for the controls on a printout.
 import ../rules/choice { Topic }
 import ../rules/cloth { Cloth, Sample }
+import ../rules/measurements { Chair, measurements_of }
 import ../rules/units { cm }
 import ../words
 import ../workshop
@@ -9,7 +10,11 @@ pub view Ticket(...p) {
   job = workshop.job
   finish = Topic.all.map(topic => words.label(topic.chosen_in(job.finish)))
 
-  <p ...><b>"{job.frame.label}. "</b>"{describe(job.cloth)}. {finish.join(". ")}."</p>
+  <p ...><b>"{job.frame.label}. "</b>"{sizes(job.chair())}. {describe(job.cloth)}. {finish.join(". ")}."</p>
+}
+
+fn sizes(chair: Chair) -> Text {
+  measurements_of(chair.frame).map(it => "{it.label} {cm(it.on(chair))}").join(". ")
 }
 
 fn describe(cloth: Cloth) -> Text {

@@ -1,0 +1,4 @@
+label { gap: 0.15rem; margin: 0; }
+.caps { color: var(--ink-faint); letter-spacing: 0.05em; }
+input { width: 100%; min-width: 0; }
+.input { padding-right: 0.5rem; }
