@@ -1,5 +1,6 @@
 // The shapes of the arms and the wings.
 import ../rules/frame { arm_roll, wing_depth }
+import ../rules/measurements { Chair }
 import ./body { hanging }
 import ./facet { band, flat }
 import ./shape { Build, Shape, Side, lean }
@@ -54,9 +55,13 @@ pub fn arm_scroll(build: Build, side: Side) -> Shape {
 fn wing_edge(build: Build, x: F64) -> List<Vector> {
   (top_y, radius) = (build.back_y - 35.0, 170.0)
   reach = lean(top_y) + F64(wing_depth)
-  shoulder = arc(Spot(reach - radius, top_y - radius), radius, 90.0, -18.0, 6)
+
+  // A low wing has no room for the whole curve, so that's flattened.
+  squash = min(1.0, (build.back_y - build.arm_y) / 450.0)
+  shoulder = arc(Spot(reach - radius, -radius), radius, 90.0, -18.0, 6)
+    .map(spot => Spot(spot.x, top_y + squash * spot.y))
   waist: List<Spot> = [
-    Spot(reach - 50.0, build.arm_y + 100.0),
+    Spot(reach - 50.0, build.arm_y + squash * 100.0),
     Spot(reach - 35.0, build.arm_y - 10.0),
   ]
   ([Spot(lean(top_y), top_y)] + shoulder + waist).map(spot => Vector(x, spot.y, spot.x))
@@ -84,4 +89,11 @@ pub fn wing(build: Build, side: Side) -> List<Shape> {
 fn wing_face(build: Build, edge: List<Vector>, right: Vector) -> Shape {
   heel = Vector(edge[0].x, build.arm_y - 10.0, lean(build.arm_y))
   Shape { part: none, facets: [flat(edge + [heel], right, downward)] }
+}
+
+test "a wing's edge only ever runs downward, however low the back is" {
+  for back in 440..=1000 {
+    edge = wing_edge(Build(Chair { ..Chair.typical(:wing), back }), 0.0)
+    for i in 2..edge.size { expect edge[i].y < edge[i - 1].y }
+  }
 }

@@ -9,6 +9,11 @@ pub data Balloon { number: Int, target: Spot, center: Spot }
 // A facet as it's painted on the paper.
 data Patch { part: Part?, corners: List<Spot>, bounds: Bounds }
 
+// The drawing is scaled to fit, so its balloons grow with it to stay legible.
+pub fn balloon_radius(bounds: Bounds) -> F64 {
+  max(bounds.right - bounds.left, 1.5 * (bounds.bottom - bounds.top)) / 54.0
+}
+
 pub fn balloons_for(panels: [Panel], shapes: [Shape], radius: F64) -> List<Balloon> {
   patches = patches_of(shapes)
   targets = panels.map(panel => target_on(panel.part, shapes, patches))
@@ -80,18 +85,21 @@ fn ring(center: Spot, radius: F64, count: Size) -> List<Spot> {
 fn clear_spot(target: Spot, radius: F64, patches: [Patch], marks: [Spot]) -> Spot {
   for half_radii in 5..40 {
     for spot in ring(target, F64(half_radii) * radius / 2.0, 12) {
-      if marks.any(it => it.distance_to(spot) < 2.4 * radius or is_between(it, target, spot)) {
-        continue
-      }
-
-      if is_blank(spot, patches)
-          and ring(spot, 1.35 * radius, 10).all(it => is_blank(it, patches)) {
-        return spot
-      }
+      if marks.any(it => is_between(it, target, spot)) { continue }
+      if has_room(spot, radius, patches, marks) { return spot }
     }
   }
 
-  Spot(target.x, target.y - 2.5 * radius)
+  // Every line passes a dot that's right beside this one. There's always room above the drawing.
+  var above = Spot(target.x, target.y - 2.5 * radius)
+  while not has_room(above, radius, patches, marks) { above.y -= radius / 2.0 }
+  above
+}
+
+fn has_room(spot: Spot, radius: F64, patches: [Patch], marks: [Spot]) -> Bool {
+  marks.all(it => it.distance_to(spot) >= 2.4 * radius)
+    and is_blank(spot, patches)
+    and ring(spot, 1.35 * radius, 10).all(it => is_blank(it, patches))
 }
 
 fn is_blank(spot: Spot, patches: [Patch]) -> Bool { not patches.any(patch => patch.covers(spot)) }

@@ -28,7 +28,15 @@ pub fn exploded(chair: Chair, finish: Finish) -> List<Shape> {
   shapes += [body.front_border(build), body.back_facing(build, :near)]
   shapes += arm(chair, :near) + [flank(chair, :near)] + loose_cushions(build, finish)
   if finish.piping != :unpiped { shapes.push(coil_of_piping(build)) }
+
+  // A large chair's panels are pulled further, so that they still come clear of one another.
+  spread = max(1.0, bulk(chair) / bulk(Chair.typical(chair.frame)))
+  for edit shape in shapes { shape.pull = shape.pull.times(spread) }
   shapes
+}
+
+fn bulk(chair: Chair) -> F64 {
+  F64(chair.width + chair.depth + chair.back + chair.border + chair.leg)
 }
 
 fn behind(build: Build, finish: Finish) -> List<Shape> {

@@ -1,4 +1,5 @@
 import ../rules/cloth { Sample }
+import ../rules/drawn_jobs { DrawnJob }
 import ../rules/finish { Cushions }
 import ../rules/frame { Frame }
 import ../rules/job { Job }
@@ -45,4 +46,17 @@ test "no chair is drawn with more piping than it's measured for" {
     (each(Frame.all), Finish { piping: :bias, cushions: each(Cushions.all), skirt: :kick_pleat })
   chair = Chair.typical(frame)
   expect piping_drawn(chair, finish) <= F64(panels.piped_length(chair, finish))
+}
+
+test "a chair is drawn as wide, as deep and as high as it was measured" (drawn: DrawnJob) {
+  chair = drawn.job().chair()
+  shapes = assembled(chair, Finish {})
+  seat = shapes.filter(shape => shape.part == :seat).flat_map(shape => shape.points())
+  expect seat.map(it => (2.0 * it.x.abs(), it.z)).has((F64(chair.width), F64(chair.depth)))
+
+  // The curves are drawn in straight steps, and a leg's foot is cut on a slant.
+  heights =
+    shapes.flat_map(shape => shape.points()).map(it => it.y).sorted_by(y => y.to_int() else 0)
+  expect (heights[heights.size - 1] - F64(chair.back)).abs() < 5.0
+  expect (heights[0] + F64(chair.border + chair.leg)).abs() < 5.0
 }

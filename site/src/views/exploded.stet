@@ -1,5 +1,5 @@
 // The exploded line drawing, whose numbers are those in the cutting layout.
-import ../drawing/balloons { Balloon, balloons_for }
+import ../drawing/balloons { Balloon, balloon_radius, balloons_for }
 import ../drawing/chair { exploded }
 import ../drawing/shape { Shape }
 import ../drawing/space { bounds_of, path_on_paper, path_through }
@@ -35,11 +35,6 @@ pub view ExplodedChair() {
       }
     </figcaption>
   </figure>
-}
-
-// The drawing is scaled to fit, so its balloons grow with it to stay legible.
-fn balloon_radius(bounds: space.Bounds) -> F64 {
-  max(bounds.right - bounds.left, 1.5 * (bounds.bottom - bounds.top)) / 54.0
 }
 
 view PulledOut(shape: Shape) {
