@@ -78,10 +78,15 @@ test "the back has to be 15 cm higher than the arm, whichever is entered" {
   expect sizes(tab) == ["54", "58", "44", "13", "24", "29"]
 }
 
-test "a dining chair has no arm height" {
+test "a dining chair has no arm height, in the fields or on the drawing of where to measure" {
   tab = open_saved(Job { frame: :dining, cloth: Sample.linen.cloth(9000) })
   enter(tab, "Back height", "30")
   expect sizes(tab) == ["47", "44", "30", "10", "38"]
+  expect tab.texts(css("#measuring-guide .name"))
+    == ["Seat width", "Seat depth", "Back height", "Border height", "Leg height"]
+  tab.click("Club chair")
+  take_offer(tab, "Go ahead")
+  expect tab.texts(css("#measuring-guide .name"))[5..] == ["Arm height"]
 }
 
 test "a back that's too tall to run sideways asks first, and closes that run" {

@@ -84,3 +84,11 @@ test "a click lands in one column too, when the typed width adds stretches to th
   expect tab.attribute(control, "aria-pressed") == "true"
   expect tab.count(css("#own-roll .stretch")) > 1
 }
+
+test "a click lands below the chair's fields, though the entry is refused" {
+  set_time_limit(120s)
+  tab = open_laid_out(each(1440, 390))
+  tab.type("Back height", "40")
+  tab.click("Rosette")
+  expect tab.attribute("Rosette", "aria-pressed") == "true" and tab.count(css(".refusal")) == 1
+}

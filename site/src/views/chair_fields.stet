@@ -3,6 +3,7 @@ import ../rules/measurements { Chair, Measurement, back_above_arm, measurements_
 import ../rules/units { cm, in_cm, read_cm }
 import ../workshop
 import ./field { Field, advice_on, refusal_of }
+import ./measuring_guide { MeasuringGuide }
 
 pub view ChairFields() {
   var refusal: Text? = none
@@ -34,7 +35,10 @@ pub view ChairFields() {
       />
     }
   </div>
-  if @refusal is some(refusal) { <p class="refusal" role="alert">{refusal}</p> }
+  <div class="guide">
+    if @refusal is some(refusal) { <p class="refusal" role="alert">{refusal}</p> }
+    <MeasuringGuide chair={@chair}/>
+  </div>
 }
 
 // An entry that's within its own limits can only have been refused for the back and the arm.
