@@ -35,7 +35,7 @@ pub fn Change.applied_to(self, job: Job) -> Job {
   var next = job
   match self {
     :choose(choice) => next.finish = choice.applied_to(job.finish)
-    :frame(frame) => next = Job { ..job, frame, measured: none }
+    :frame(frame) => next = Job { ..job, frame, measured: none, chairs: min(job.chairs, frame.largest_set()) }
     :measure(measurement, mm) => {
       // One that breaks a limit changes nothing.
       chair = job.chair().remeasured(measurement, mm) else return job

@@ -1,8 +1,39 @@
 // What it means for the pieces on a roll to cover a chair. Plans are claimed in these terms, and
 // nothing here calls the code that makes them.
 import ./finish { Finish, Source }
+import ./job { Job }
+import ./layout { Cut }
 import ./panels { Panel, Part }
 import ./piece { Heading, Piece }
+
+// Each chair of the job has its own pieces, which cover it, and there are no others.
+pub spec fn covers_each_chair(pieces: [Piece], panels: [Panel], roll: Source, job: Job) -> Bool {
+  (every piece in pieces { 0 <= piece.chair < job.chairs })
+    and every chair in 0..job.chairs { covers(of_chair(pieces, chair), panels, roll, job.finish) }
+}
+
+pub spec fn of_chair(pieces: [Piece], chair: Int) -> [Piece] {
+  pieces.filter(piece => piece.chair == chair)
+}
+
+// Whatever is cut for one chair is cut for every chair, the same way round.
+pub spec fn are_cut_alike(cuts: [Cut], chairs: Int) -> Bool {
+  every cut in cuts {
+    every chair in 0..chairs {
+      any other in cuts { other.piece == Piece { ..cut.piece, chair } and other.heading == cut.heading }
+    }
+  }
+}
+
+// Each chair has just the pieces of a single layout, and they have to lie as they did there.
+pub spec fn is_a_set_of(pieces: [Piece], single: [Cut], chairs: Int) -> Bool {
+  (every piece in pieces { 0 <= piece.chair < chairs })
+    and every chair in 0..chairs { is_permutation(of_chair(pieces, chair), copies(single, chair)) }
+}
+
+pub spec fn copies(single: [Cut], chair: Int) -> [Piece] {
+  single.map(cut => Piece { ..cut.piece, chair, heading: cut.heading })
+}
 
 // The roll holds the whole of each panel that's meant for it, as often as it's needed, and no more.
 pub spec fn covers(pieces: [Piece], panels: [Panel], roll: Source, finish: Finish) -> Bool {

@@ -5,18 +5,19 @@ import ./cloth { Cloth, Pattern }
 import ./conflict { is_sound }
 import ./finish { Finish }
 import ./frame { Frame }
-import ./job { Job }
+import ./job { Count, Job }
 import ./measurements { Chair, Measurement, back_above_arm }
 
 // How far a measurement is from its least toward its most, in thousandths.
 pub type Share = Int where 0 <= it <= 1000
 
 // Six numbers that are generated freely are hardly ever a chair, so its shares are generated.
-pub data DrawnJob { frame: Frame, cloth: Cloth, finish: Finish, shares: [Share; 6]? }
+pub data DrawnJob { frame: Frame, cloth: Cloth, finish: Finish, shares: [Share; 6]?, chairs: Count }
 
 pub fn DrawnJob.job(self) -> Job {
   measured = @shares.map(shares => chair_at(@frame, shares))
-  Job { frame: @frame, cloth: @cloth, finish: @finish, measured }
+  chairs = 1 + (@chairs - 1) % @frame.largest_set()
+  Job { frame: @frame, cloth: @cloth, finish: @finish, measured, chairs }
 }
 
 // A back that would be too low for its arms is raised.

@@ -6,6 +6,7 @@ import ./conflict { is_sound }
 import ./effects { after, after_all, is_about }
 import ./finish { Finish }
 import ./job { Job }
+import ./panels { is_a_possible_set }
 import ./plan { length_needed, length_without_waste }
 
 const most_economies_offered = 2
@@ -53,7 +54,7 @@ pub spec fn makes_it_fit(way: [Change], job: Job) -> Bool {
 // Single economies come first, or several together if none is enough alone. The last way is to
 // find more cloth. The topics in `kept` are left as they are.
 pub fn ways_to_fit(job: Job, kept: [Topic]) -> List<List<Change>> {
-  claim if length_needed(job) > job.cloth.length { not result.is_empty() }
+  claim if is_a_possible_set(job) and length_needed(job) > job.cloth.length { not result.is_empty() }
   claim if is_sound(job) {
     every way in result { makes_it_fit(way, job) }
   }

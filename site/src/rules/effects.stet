@@ -12,7 +12,10 @@ import ./measurements { Chair, Measurement }
 pub spec fn after(change: Change, job: Job) -> Job {
   (cloth, finish) = (job.cloth, job.finish)
   match change {
-    :frame(frame) => Job { ..job, frame, measured: none }
+    :frame(frame) => {
+      chairs = if frame != :dining and job.chairs > 2 { 2 } else { job.chairs }
+      Job { ..job, frame, measured: none, chairs }
+    }
     :measure(measurement, mm) =>
       if can_measure(measurement, mm, job) { remeasured(measurement, mm, job) } else { job }
     :sample(sample) => Job { ..job, cloth: Cloth { ..sample.cloth(100), length: cloth.length } }

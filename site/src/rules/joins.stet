@@ -12,7 +12,8 @@ pub fn divide(whole: Piece, middle: Int, cloth: Cloth) -> List<Piece> {
   require whole.width + 2 * seam_allowance > cloth.width
   claim result.sum(piece => piece.width) == whole.width
   claim every piece in result { piece.height == whole.height and piece.heading == :upright }
-  claim 1 < result.size <= 2 + whole.width / 180
+  claim 1 < result.size <= 2 + whole.width / 360 and if whole.width <= 1000 { result.size <= 3 }
+  claim every piece in result { piece.chair == whole.chair }
   claim every place, piece in result { piece.number == whole.number and piece.section == place }
   claim ask_to_match(result, cloth)
   claim every piece in result { (piece.motif is none) == (cloth.pattern == :plain) }
@@ -27,14 +28,14 @@ pub fn divide(whole: Piece, middle: Int, cloth: Cloth) -> List<Piece> {
 
   (full, narrowest) = (full_width(cloth), narrowest_piece(cloth))
   left_side = whole.width / 2 - full / 2
-  var join = if left_side % full > 0 { left_side % full } else { full }
-  var pieces = List<Piece>(), done = 0
+  first = if left_side % full > 0 { left_side % full } else { full }
+  var pieces = List<Piece>(), done = 0, join = first
   while done < whole.width {
-    invariant 360 * pieces.size < join
+    invariant first + 360 * pieces.size + (if pieces.is_empty() { 0 } else { full - 360 }) <= join
     invariant if done < whole.width {
       join - full < whole.width
     } else {
-      1 < pieces.size <= 2 + whole.width / 180
+      1 < pieces.size <= 2 + whole.width / 360 and if whole.width <= 1000 { pieces.size <= 3 }
     }
 
     // A join that would leave a sliver is moved inward.

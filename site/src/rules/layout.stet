@@ -2,7 +2,9 @@
 // the holes that large ones leave.
 import random
 import ./cloth { Cloth, Length }
+import ./coverage { is_a_set_of }
 import ./gaps { cut_out }
+import ./job { Count }
 import ./orders { Measure, largest_first, rearranged, rearrangements_for }
 import ./piece { Area, Heading, Piece }
 
@@ -79,7 +81,20 @@ pub spec fn Layout.is_as_good_as(self, other: Layout) -> Bool {
 
 // At worst each piece lies beyond all the others, and waits for the longest repeat that there is.
 pub spec fn end_to_end(pieces: [Piece]) -> Int {
-  pieces.sum(piece => 1500 + piece.width + piece.height + 30)
+  pieces.sum(piece => {
+    along = if piece.heading == :upright { piece.height } else { max(piece.width, piece.height) }
+    longest_wait(piece) + along + 30
+  })
+}
+
+spec fn longest_wait(piece: Piece) -> Int {
+  if piece.motif is none { 0 } else { 1500 }
+}
+
+// The length, rounded up to a whole repeat along.
+pub spec fn in_whole_repeats(length: Int, cloth: Cloth) -> Int {
+  if cloth.pattern is :plain | :stripe { return length }
+  length.ceil_div(cloth.repeat_along) * cloth.repeat_along
 }
 
 // Begins with the largest pieces first, and keeps each change of order that saves cloth. A shorter
@@ -114,6 +129,42 @@ fn Layout.try_order(edit self, order: [Piece]) {
   }
 
   self = trial
+}
+
+// Lays these pieces out for each chair of a set, the same way round as they lie here.
+pub fn Layout.for_set(self, chairs: Count) -> Layout {
+  claim result.cloth == @cloth and is_a_set_of(result.pieces(), @cuts, chairs)
+  claim result.length <= chairs * in_whole_repeats(@length, @cloth)
+  claim result.length <= chairs * end_to_end(@pieces())
+  claim result.cuts.size - result.joins() == chairs * (@cuts.size - @joins())
+
+  row = @in_a_row(chairs)
+  pieces = row.cuts.map(cut => cut.piece)
+  var best = lay_out(@cloth, pieces.sorted_by(it => (it.number, it.twin, it.section else 0)))
+  best.try_order(pieces)
+  shorter(best, row)
+}
+
+// The layout over and over. Each begins a whole number of repeats on, so its motifs fall the same.
+fn Layout.in_a_row(self, chairs: Count) -> Layout {
+  claim result.cloth == @cloth and is_a_set_of(result.pieces(), @cuts, chairs)
+  claim result.length <= chairs * in_whole_repeats(@length, @cloth)
+  claim end_to_end(result.pieces()) <= chairs * end_to_end(@pieces())
+  claim result.cuts.size - result.joins() == chairs * (@cuts.size - @joins())
+
+  pitch = @length.ceil_div(@cloth.step_along()) * @cloth.step_along()
+  var row = Layout { cloth: @cloth, cuts: [], length: 0 }
+  for chair in 0..chairs {
+    row.cuts += @cuts.map(cut => cut.moved(chair * pitch, chair))
+    row.length = chair * pitch + @length
+  }
+
+  row
+}
+
+fn Cut.moved(self, distance: Int, chair: Int) -> Cut {
+  area = Area { ..@area, start: @area.start + distance, end: @area.end + distance }
+  Cut { ..self, piece: Piece { ..@piece, chair, heading: @heading }, area }
 }
 
 // The same layout, on a longer or shorter piece of the same cloth.
@@ -166,7 +217,7 @@ fn Layout.best_cut(self, piece: Piece, free: [Area]) -> Cut {
 spec fn Layout.has_room_for(self, cut: Cut) -> Bool {
   has_seam_allowance(cut)
     and is_on_a_motif(cut, @cloth)
-    and cut.area.start <= @length + 1500
+    and cut.area.start <= @length + longest_wait(cut.piece)
     and @is_free(cut.area)
 }
 

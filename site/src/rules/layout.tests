@@ -73,7 +73,7 @@ fn first_free_place(piece: Piece, heading: Heading, cloth: Cloth, taken: [Area])
 }
 
 fn as_listed(laid: Layout) -> List<Piece> {
-  laid.cuts.map(cut => cut.piece).sorted_by(it => (it.number, it.twin, it.section else 0))
+  laid.cuts.map(cut => cut.piece).sorted_by(it => (it.number, it.twin, it.section else 0, it.chair))
 }
 
 test "in any order, each piece takes the first place that's free" (drawn: DrawnJob, seed: u8) {

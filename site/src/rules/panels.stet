@@ -94,17 +94,28 @@ spec fn Panel.has_its_count(self) -> Bool {
   }
 }
 
-// No panel is over 4.8 m wide, or reaches more than 60 cm above or below its middle.
+// No panel is over 7.2 m wide or 1.43 m high, and a trimming fits on the narrowest cloth.
 pub spec fn Panel.is_chair_sized(self) -> Bool {
-  0 < @width <= 4800
+  0 < @width <= (if @part is :buttons | :piping { 720 } else { 7200 })
     and 0 <= @hidden_above
     and 0 <= @hidden_below < @height - @hidden_above
-    and @height + (@hidden_above - @hidden_below).abs() <= 1200
+    and @height <= 1430
 }
 
-// More than a panel could take on any cloth. It has a piece for each 18 cm of its width and two
-// more, and each of those could take 2.73 m besides its own width.
-pub spec fn Panel.at_worst(self) -> Int { 2 * 2730 + 17 * @width }
+// The most that a panel could take on any cloth. Each of its pieces may wait 1.5 m for a motif. One
+// that's joined has three pieces, or if it's wide, one for each 36 cm and two more.
+pub spec fn Panel.at_worst(self) -> Int {
+  if @part is :buttons | :piping { return 30 + max(@width, @height) }
+  if @width <= 720 { return 1530 + max(@width, @height) }
+  if @width <= 1000 { return 3 * (1530 + @height) }
+  pieces = 2 + @width / 360
+  if @height <= 470 { pieces * 2000 } else { pieces * 2960 }
+}
+
+// More than two are dining chairs, which can't have cushions or buttons.
+pub spec fn is_a_possible_set(job: Job) -> Bool {
+  job.chairs <= 2 or (job.finish.cushions == :tight and job.finish.back == :smooth)
+}
 
 pub spec fn all_at_worst(panels: [Panel]) -> Int {
   panels.sum(panel => panel.count * panel.at_worst())
@@ -120,11 +131,12 @@ pub spec fn are_panels_of(panels: [Panel], job: Job) -> Bool {
 pub fn panels_for(job: Job) -> List<Panel> {
   claim are_panels_of(result, job)
   claim every panel in result { panel.is_chair_sized() }
-  claim all_at_worst(result) <= 1_000_000
+  claim if is_a_possible_set(job) { job.chairs * all_at_worst(result) <= 1_000_000 }
   claim never panics
 
   proof each_part_is_measured(job)
   proof no_chair_is_too_large(job.chair(), job.finish)
+  proof if job.chairs > 2 and is_a_possible_set(job) { nor_is_a_dining_chair(job.chair(), job.finish) }
   numbered(measured(job.chair(), job.finish))
 }
 
@@ -146,14 +158,23 @@ proof fn each_part_is_measured(job: Job) {
 
 proof fn no_chair_is_too_large(chair: Chair, finish: Finish) {
   claim every panel in measured(chair, finish) { panel.has_its_count() and panel.is_chair_sized() }
-  claim all_at_worst(measured(chair, finish)) <= 1_000_000
+  claim all_at_worst(measured(chair, finish)) <= 500_000
 
-  prove all_at_worst(body(chair, finish)) <= 150_000
-  prove all_at_worst(sides(chair)) <= 90_000
-  prove all_at_worst(wings(chair)) <= 65_000
-  prove all_at_worst(cushions(chair, finish)) <= 275_000
-  prove all_at_worst(skirt(chair, finish)) <= 260_000
-  prove all_at_worst(trimmings(chair, finish)) <= 160_000
+  prove all_at_worst(body(chair, finish)) <= 99_000
+  prove all_at_worst(sides(chair)) + all_at_worst(wings(chair)) <= 50_000
+  prove all_at_worst(cushions(chair, finish)) <= 175_000
+  prove all_at_worst(skirt(chair, finish)) <= 124_000
+  prove all_at_worst(trimmings(chair, finish)) <= 50_000
+}
+
+proof fn nor_is_a_dining_chair(chair: Chair, finish: Finish) {
+  require chair.frame == :dining, finish.cushions == :tight, finish.back == :smooth
+  claim all_at_worst(measured(chair, finish)) <= 125_000
+
+  prove all_at_worst(body(chair, finish)) <= 35_420
+  prove all_at_worst(sides(chair)) <= 11_160
+  prove all_at_worst(skirt(chair, finish)) <= 72_000
+  prove all_at_worst(trimmings(chair, finish)) <= 6300
 }
 
 fn numbered(panels: [Panel]) -> List<Panel> {

@@ -13,6 +13,8 @@ pub data Piece {
   // The number of the panel that it's for, and which one of a pair.
   number: Int,
   twin: Int = 0,
+  // Which chair of a set it's for, counting from 0.
+  chair: Int = 0,
   // If the panel is joined from several pieces, which this is, counting from the left.
   section: Int? = none,
   // The size between the seams.

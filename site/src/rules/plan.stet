@@ -2,15 +2,17 @@
 import ./centering { is_centered_as_chosen, is_run_as_chosen }
 import ./cloth { Cloth }
 import ./coverage {
-  any_heading_covers, any_order_covers, covers, make_up, panels_begun, panels_on, pieces_of,
-  roll_for,
+  any_heading_covers, any_order_covers, are_cut_alike, covers, covers_each_chair, make_up,
+  panels_begun, panels_on, pieces_of, roll_for,
 }
 import ./finish { Finish, Motif, Run, Source }
 import ./job { Job }
 import ./joins
-import ./layout { Cut, Layout, end_to_end, lay_out, shorter }
+import ./layout { Cut, Layout, end_to_end, in_whole_repeats, lay_out, shorter }
 import ./matching { ask_to_match, asking_is_enough, joins_match }
-import ./panels { Panel, Part, all_at_worst, are_panels_of, panels_for, source_of }
+import ./panels {
+  Panel, Part, all_at_worst, are_panels_of, is_a_possible_set, panels_for, source_of,
+}
 import ./piece { Heading, Piece, Point, seam_allowance }
 
 // The workshop's own cloth, of which there's always enough.
@@ -24,10 +26,11 @@ pub fn plan_for(job: Job) -> Plan {
   claim identical(result.own.cuts, own_layout(on_a_full_roll(job)).cuts)
   claim result.plain.cloth == plain_cloth
 
-  // Between them, the two rolls hold every panel that the chair needs, each on the right one.
+  // Between them, the two rolls hold every panel that each chair needs, each on the right one.
   claim result.panels == panels_for(job) and are_panels_of(result.panels, job)
-  claim covers(result.own.pieces(), result.panels, :own, job.finish)
-  claim covers(result.plain.pieces(), result.panels, :plain, job.finish)
+  claim covers_each_chair(result.own.pieces(), result.panels, :own, job)
+  claim covers_each_chair(result.plain.pieces(), result.panels, :plain, job)
+  claim are_cut_alike(result.own.cuts, job.chairs) and are_cut_alike(result.plain.cuts, job.chairs)
 
   // The pattern runs on across every join, and the plain cloth has none.
   claim joins_match(result.own)
@@ -65,9 +68,10 @@ spec fn is_as_chosen(piece: Piece, panel: Panel, job: Job) -> Bool {
 // The way that suits one piece may spoil the roll for the next, and a wide panel may take less
 // joined than turned. So "whichever way fits" tries the other two runs as well.
 fn own_layout(job: Job) -> Layout {
-  claim result.cloth == job.cloth and result.length <= 1_000_000
+  claim result.cloth == job.cloth and if is_a_possible_set(job) { result.length <= 1_000_000 }
   claim ask_to_match(result.pieces(), job.cloth)
-  claim covers(result.pieces(), panels_for(job), :own, job.finish)
+  claim covers_each_chair(result.pieces(), panels_for(job), :own, job)
+  claim are_cut_alike(result.cuts, job.chairs)
   claim every piece in result.pieces() {
     is_as_chosen(piece, panels_for(job)[piece.number - 1], job)
   }
@@ -91,30 +95,43 @@ fn can_run_sideways(job: Job) -> Bool {
 }
 
 fn lay_out_run(job: Job) -> Layout {
-  claim result.cloth == job.cloth and result.length <= 1_000_000
+  claim result.cloth == job.cloth and if is_a_possible_set(job) { result.length <= 1_000_000 }
 
   // Each piece beyond one for each panel is counted as a join.
-  claim result.joins() == result.cuts.size - panels_on(:own, panels_for(job), job.finish)
+  claim result.joins()
+    == result.cuts.size - job.chairs * panels_on(:own, panels_for(job), job.finish)
   claim ask_to_match(result.pieces(), job.cloth)
-  claim covers(result.pieces(), panels_for(job), :own, job.finish)
+  claim covers_each_chair(result.pieces(), panels_for(job), :own, job)
+  claim are_cut_alike(result.cuts, job.chairs)
   claim every piece in result.pieces() {
     is_as_chosen(piece, panels_for(job)[piece.number - 1], job)
   }
 
-  lay_out_roll(:own, pieces_from(:own, job), job)
+  lay_out_roll(:own, pieces_from(:own, job.alone()), job)
 }
 
+// The pieces are one chair's. Laying those out first settles which way round each of them goes.
 fn lay_out_roll(source: Source, pieces: [Piece], job: Job) -> Layout {
   proved require covers(pieces, panels_for(job), source, job.finish)
-  claim result.cloth == cloth_from(source, job) and result.length <= end_to_end(pieces)
-  claim covers(result.pieces(), panels_for(job), source, job.finish)
-  claim every piece in result.pieces() { pieces.has(piece) }
-  claim result.joins() == result.cuts.size - panels_begun(pieces)
+  proved require every piece in pieces { piece.chair == 0 }
+  claim result.cloth == cloth_from(source, job) and result.length <= job.chairs * end_to_end(pieces)
+  claim covers_each_chair(result.pieces(), panels_for(job), source, job)
+  claim are_cut_alike(result.cuts, job.chairs)
+  claim every piece in result.pieces() {
+    any asked in pieces { is_cut_as(piece, asked) }
+  }
+
+  claim result.joins() == result.cuts.size - job.chairs * panels_begun(pieces)
 
   laid = lay_out(cloth_from(source, job), pieces)
   proof any_order_covers(laid.pieces(), pieces, panels_for(job), source, job.finish)
   proof joins_are_the_other_pieces(laid, pieces)
-  laid
+  if job.chairs == 1 { laid } else { laid.for_set(job.chairs) }
+}
+
+spec fn is_cut_as(piece: Piece, asked: Piece) -> Bool {
+  piece == Piece { ..asked, chair: piece.chair, heading: piece.heading }
+    and (asked.heading is none or piece.heading == asked.heading)
 }
 
 proof fn joins_are_the_other_pieces(laid: Layout, pieces: [Piece]) {
@@ -133,7 +150,8 @@ fn with_run(job: Job, run: Run) -> Job { Job { ..job, finish: Finish { ..job.fin
 // Plain panels may turn whatever the run is, so they're tried all one way too. They stay whole.
 fn plain_layout(job: Job) -> Layout {
   claim result.cloth == plain_cloth
-  claim covers(result.pieces(), panels_for(job), :plain, job.finish)
+  claim covers_each_chair(result.pieces(), panels_for(job), :plain, job)
+  claim are_cut_alike(result.cuts, job.chairs)
   claim every piece in result.pieces() { piece.section is none }
 
   pieces = pieces_from(:plain, job)
@@ -152,7 +170,7 @@ fn plain_layout(job: Job) -> Layout {
 // There's no estimate anywhere. A length is only ever found by laying the job out.
 pub fn length_needed(job: Job) -> Int {
   // It's never more than can be entered, so there's always the remedy of more cloth.
-  claim result <= 1_000_000
+  claim if is_a_possible_set(job) { result <= 1_000_000 }
 
   own_layout(on_a_full_roll(job)).length
 }
@@ -161,7 +179,7 @@ pub fn length_needed(job: Job) -> Int {
 pub fn length_without_waste(job: Job) -> Int {
   margins = 2 * seam_allowance
   own = panels_for(job).filter(panel => source_of(panel.part, job.finish) == :own)
-  own.sum(panel => panel.count * (panel.width + margins) * (panel.height + margins))
+  job.chairs * own.sum(panel => panel.count * (panel.width + margins) * (panel.height + margins))
     / job.cloth.width
 }
 
@@ -171,9 +189,11 @@ pub fn Plan.cuts_of(self, number: Int) -> List<Cut> {
   (@own.cuts + @plain.cuts).filter(cut => cut.piece.number == number)
 }
 
-// The pieces that make up one panel, from left to right.
-pub fn Plan.sections_of(self, number: Int, twin: Int) -> List<Cut> {
-  @cuts_of(number).filter(cut => cut.piece.twin == twin).sorted_by(cut => cut.piece.section else 0)
+// The pieces that make up one panel of one chair, from left to right.
+pub fn Plan.sections_of(self, number: Int, twin: Int, chair: Int = 0) -> List<Cut> {
+  @cuts_of(number)
+    .filter(cut => cut.piece.twin == twin and cut.piece.chair == chair)
+    .sorted_by(cut => cut.piece.section else 0)
 }
 
 // A panel that's too wide is joined, but one that's run sideways and is too tall can't be cut.
@@ -224,7 +244,7 @@ fn pieces_from(source: Source, job: Job) -> List<Piece> {
 }
 
 spec fn is_wanted(piece: Piece, panel: Panel, job: Job) -> Bool {
-  match roll_for(panel.part, job.finish) {
+  piece.chair == 0 and match roll_for(panel.part, job.finish) {
     :own => is_as_chosen(piece, panel, job)
     :plain => piece.section is none
   }

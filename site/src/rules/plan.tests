@@ -57,8 +57,8 @@ test "on any patterned cloth, each piece matches the one that's listed next" (dr
   plan = plan_for(job)
   var joins_seen = 0
   for panel in plan.panels {
-    for twin in 0..panel.count {
-      cuts = plan.sections_of(panel.number, twin)
+    for which in 0..panel.count * job.chairs {
+      cuts = plan.sections_of(panel.number, which % panel.count, chair: which / panel.count)
       for i in 1..cuts.size {
         (left, right) = (cuts[i - 1].area, cuts[i].area)
         expect ((left.far - 15) - (right.near + 15)) % job.cloth.repeat_across == 0
@@ -125,20 +125,22 @@ test "a tall back can't be run sideways on narrow cloth" {
 test "on any cloth, every panel is cut in full, as often as the chair needs it" (drawn: DrawnJob) {
   var job = drawn.job()
   if not job.cloth.can_turn() or too_tall_panel(job) is not none { job.finish.run = :upright }
-  expect_cut_in_full(plan_for(job))
+  expect_cut_in_full(plan_for(job), job.chairs)
 
   // Few drawn cloths can turn, so each is also tried as one that can.
   job.cloth.has_nap = false
   if job.cloth.has_direction() { job.cloth.pattern = :all_over }
-  expect_cut_in_full(plan_for(with_run(job, :either)))
+  expect_cut_in_full(plan_for(with_run(job, :either)), job.chairs)
 }
 
-fn expect_cut_in_full(plan: Plan) {
+fn expect_cut_in_full(plan: Plan, chairs: Int) {
   for panel in plan.panels {
     cuts = plan.cuts_of(panel.number)
     expect cuts.all(cut => cut.piece.height == panel.height and cut.piece.twin < panel.count)
-    for twin in 0..panel.count {
-      expect cuts.filter(cut => cut.piece.twin == twin).sum(cut => cut.piece.width) == panel.width
+    expect cuts.all(cut => cut.piece.chair < chairs)
+    for which in 0..panel.count * chairs {
+      pieces = cuts.filter(cut => cut.piece.chair * panel.count + cut.piece.twin == which)
+      expect pieces.sum(cut => cut.piece.width) == panel.width
     }
   }
 }

@@ -3,7 +3,7 @@ import fields
 import extra/data_table { Column, Query, column }
 import ../rules/layout { Cut }
 import ../rules/panels { Panel, Part, source_of }
-import ../rules/finish { Finish }
+import ../rules/job { Job }
 import ../rules/plan { Plan }
 import ../rules/units { cm, in_cm }
 import ../spotlight
@@ -33,31 +33,32 @@ const columns: List<Column> = [
   column("note", "Note", sortable: false),
 ]
 
-fn lines_of(plan: Plan, finish: Finish) -> List<Line> {
+fn lines_of(plan: Plan, job: Job) -> List<Line> {
   var lines = List<Line>()
   for panel in plan.panels {
-    for twin in 0..panel.count {
-      for cut in plan.sections_of(panel.number, twin) {
-        lines.push(Line {
-          order: lines.size,
-          part: panel.part,
-          tag: cut.piece.label(),
-          panel: panel.part.label,
-          width: cut.piece.cut_across(:upright),
-          height: cut.piece.cut_along(:upright),
-          start: cut.area.start,
-          near: cut.area.near,
-          note: note_on(cut, panel, finish),
-        })
-      }
+    cuts = plan.cuts_of(panel.number)
+    for cut in cuts.sorted_by(it => (it.piece.chair, it.piece.twin, it.piece.section else 0)) {
+      lines.push(Line {
+        order: lines.size,
+        part: panel.part,
+        tag: cut.piece.label(),
+        panel: panel.part.label,
+        width: cut.piece.cut_across(:upright),
+        height: cut.piece.cut_along(:upright),
+        start: cut.area.start,
+        near: cut.area.near,
+        note: note_on(cut, panel, job),
+      })
     }
   }
 
   lines
 }
 
-fn note_on(cut: Cut, panel: Panel, finish: Finish) -> Text {
+fn note_on(cut: Cut, panel: Panel, job: Job) -> Text {
+  finish = job.finish
   var notes = List<Text>()
+  if job.chairs > 1 { notes.push("chair {cut.piece.chair + 1}") }
   if source_of(panel.part, finish) == :plain { notes.push("plain cloth") }
   if cut.heading == :sideways { notes.push("sideways") }
   if cut.piece.section is not none {
@@ -74,9 +75,9 @@ fn note_on(cut: Cut, panel: Panel, finish: Finish) -> Text {
 }
 
 pub view CuttingList() {
-  // No chair has this many pieces, so the whole list is on one page.
+  // No job has this many pieces, so the whole list is on one page.
   var query = Query { page_size: 1000 }
-  live lines = lines_of(workshop.plan, workshop.job.finish)
+  live lines = lines_of(workshop.plan, workshop.job)
   live table =
     data_table.table(@lines, line => "{line.order}", columns, @query, on.query: @query = value)
 
