@@ -126,6 +126,7 @@ test "a job that was saved before chairs were measured opens as a typical one" {
   tab.store(:local, "job", `{"frame":"dining","cloth":` + cloth + `,"finish":{"run":"upright"}}`)
   tab.visit("/")
   expect sizes(tab) == ["47", "44", "50", "10", "38"] and figures(tab)[0] == "1.23 m"
+  expect tab.value("Number of chairs") == "1"
 }
 
 test "a saved chair that breaks a limit, or isn't of the job's frame, isn't used" {

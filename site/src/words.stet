@@ -40,11 +40,14 @@ table names(choice: Choice) -> (Literal, Literal) {
 
 pub fn label(choice: Choice) -> Text { names(choice).0 }
 
+pub fn chairs(count: Int) -> Text { count.with_noun("chair", "chairs") }
+
 fn instruction(change: Change, job: Job) -> Text {
   match change {
     :choose(choice) => names(choice).1
     :frame(frame) => change_of_frame(job, frame)
     :measure(measurement, mm) => "make the {measurement.label.lower_ascii()} {cm(mm)}"
+    :chairs(count) => "cover just {chairs(count)}"
     :sample(sample) => change_of_cloth(job.cloth, sample)
     :width(width) => "make the width {cm(width)}"
     :length(length) => "get {meters(length)} of the cloth"
@@ -56,12 +59,20 @@ fn instruction(change: Change, job: Job) -> Text {
   }
 }
 
-// A frame brings its typical measurements, so this names any of the upholsterer's that would go.
+// A frame brings its typical measurements, and may allow fewer chairs, so this names what would go.
 fn change_of_frame(job: Job, frame: Frame) -> Text {
   lost = job.chair().lost_to(frame).map(measurement => as_measured(measurement, job))
+  var costs = List<Text>()
+  if not lost.is_empty() { costs.push("losing {with_and(lost)}") }
+  if job.chairs > frame.largest_set() { costs.push("going {drop_in_number(job, frame)}") }
+
   name = frame.label.lower_ascii()
-  if lost.is_empty() { return "change to the {name}" }
-  "change to the {name} (losing {with_and(lost)})"
+  if costs.is_empty() { return "change to the {name}" }
+  "change to the {name} ({costs.join(", and ")})"
+}
+
+fn drop_in_number(job: Job, frame: Frame) -> Text {
+  "down from {job.chairs} to {chairs(frame.largest_set())}"
 }
 
 fn as_measured(measurement: Measurement, job: Job) -> Text {
@@ -127,6 +138,10 @@ pub fn explain(question: Question, job: Job) -> Text {
     + question.lost.map(measurement => as_measured(measurement, job))
   if not entries.is_empty() {
     reasons.push("That would lose what you entered: {with_and(entries)}.")
+  }
+
+  if question.drops_chairs and question.wanted is :frame(frame) {
+    reasons.push("It would bring the set {drop_in_number(job, frame)}.")
   }
 
   if question.obstacle is some(obstacle) {

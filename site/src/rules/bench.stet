@@ -19,6 +19,8 @@ pub data Question {
   overwritten: List<Entry> = [],
   // His own measurements that a wanted frame would replace or lose.
   lost: List<Measurement> = [],
+  // Whether a wanted frame would bring the number of chairs down.
+  drops_chairs: Bool = false,
   // Each offer lists the other changes that would come with the one that's wanted.
   offers: List<List<Change>>,
 }
@@ -48,11 +50,12 @@ spec fn Question.is_true_of(self, job: Job) -> Bool {
     @lost.has(measurement) == loses(@wanted, measurement, job)
   }
 
-  names_each_entry and names_each_measurement and match @obstacle {
+  names_the_drop = @drops_chairs == drops_a_chair(@wanted, job)
+  names_each_entry and names_each_measurement and names_the_drop and match @obstacle {
     some(obstacle) => obstacle.explains(asked_for)
       and every offer in @offers { not offer.is_empty() }
     none => is_sound(asked_for)
-      and not (@overwritten.is_empty() and @lost.is_empty())
+      and (@drops_chairs or not (@overwritten.is_empty() and @lost.is_empty()))
       and every offer in @offers { offer.is_empty() }
   }
 }
@@ -63,6 +66,10 @@ spec fn overwrites(wanted: Change, entry: Entry, job: Job) -> Bool {
 
 spec fn loses(wanted: Change, measurement: Measurement, job: Job) -> Bool {
   wanted is :frame(_) and is_lost(measurement, job, after(wanted, job))
+}
+
+spec fn drops_a_chair(wanted: Change, job: Job) -> Bool {
+  wanted is :frame(_) and after(wanted, job).chairs < job.chairs
 }
 
 // After the offer, the job has what was wanted, and no conflict.
@@ -90,6 +97,7 @@ pub fn Bench.request(edit self, wanted: Change) {
   // A change to the chair or the cloth is only questioned if it conflicts, or takes away something
   // of the upholsterer's own.
   spec keeps_entries = (every entry: Entry { not overwrites(wanted, entry, old @job) })
+    and not drops_a_chair(wanted, old @job)
     and every measurement: Measurement { not loses(wanted, measurement, old @job) }
   claim if wanted is not :choose(_) {
     (@question is none) == (is_sound(asked_for) and keeps_entries)
@@ -117,6 +125,10 @@ pub fn Bench.request(edit self, wanted: Change) {
       wanted == :measure(measurement, size_of(measurement, @job))
     }
   }
+
+  // The number of chairs only changes to one that he has entered, and that's never questioned.
+  claim @job.chairs == old @job.chairs or wanted == :chairs(@job.chairs)
+  claim if wanted is :chairs(_) { @question is none }
 
   question = question_about(wanted, @job) else {
     self = Bench { job: wanted.applied_to(@job) }
@@ -196,9 +208,10 @@ pub fn question_about(wanted: Change, job: Job) -> Question? {
   }
 
   lost: List<Measurement> = if wanted is :frame(frame) { job.chair().lost_to(frame) } else { [] }
+  drops_chairs = wanted is :frame(_) and next.chairs < job.chairs
   if is_sound(next) {
-    if overwritten.is_empty() and lost.is_empty() { return none }
-    return Question { wanted, obstacle: none, overwritten, lost, offers: [[]] }
+    if overwritten.is_empty() and lost.is_empty() and not drops_chairs { return none }
+    return Question { wanted, obstacle: none, overwritten, lost, drops_chairs, offers: [[]] }
   }
 
   offers = concessions_for(wanted, job)
@@ -206,5 +219,12 @@ pub fn question_about(wanted: Change, job: Job) -> Question? {
     choices_keep_the_frame_and_cloth(offer, next)
   }
 
-  Question { wanted, obstacle: :conflicts(conflicts_in(next)), overwritten, lost, offers }
+  Question {
+    wanted,
+    obstacle: :conflicts(conflicts_in(next)),
+    overwritten,
+    lost,
+    drops_chairs,
+    offers,
+  }
 }

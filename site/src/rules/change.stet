@@ -3,13 +3,14 @@ import ./choice { Choice, Topic }
 import ./cloth { Length, Pattern, RepeatAcross, RepeatAlong, Sample, Width }
 import ./effects { after, after_all, changes_only, is_about }
 import ./frame { Frame }
-import ./job { Job }
+import ./job { Count, Job }
 import ./measurements { Chair, Measurement }
 
 pub type Change =
   | choose(Choice)
   | frame(Frame)
   | measure(Measurement, mm: Int)
+  | chairs(Count)
   | sample(Sample)
   | width(Width)
   | length(Length)
@@ -32,15 +33,16 @@ pub fn Change.applied_to(self, job: Job) -> Job {
     @topic() == topic or topic.chosen_in(result.finish) == topic.chosen_in(job.finish)
   }
 
+  // A measurement or a number that breaks a limit changes nothing.
   var next = job
   match self {
     :choose(choice) => next.finish = choice.applied_to(job.finish)
     :frame(frame) => next = Job { ..job, frame, measured: none, chairs: min(job.chairs, frame.largest_set()) }
     :measure(measurement, mm) => {
-      // One that breaks a limit changes nothing.
       chair = job.chair().remeasured(measurement, mm) else return job
       next.measured = if chair == Chair.typical(job.frame) { none } else { chair }
     }
+    :chairs(chairs) => if chairs <= job.frame.largest_set() { next.chairs = chairs }
     :sample(sample) => next.cloth = sample.cloth(job.cloth.length)
     :width(width) => next.cloth.width = width
     :length(length) => next.cloth.length = length

@@ -18,6 +18,7 @@ pub spec fn after(change: Change, job: Job) -> Job {
     }
     :measure(measurement, mm) =>
       if can_measure(measurement, mm, job) { remeasured(measurement, mm, job) } else { job }
+    :chairs(chairs) => if job.frame == :dining or chairs <= 2 { Job { ..job, chairs } } else { job }
     :sample(sample) => Job { ..job, cloth: Cloth { ..sample.cloth(100), length: cloth.length } }
     :width(width) => Job { ..job, cloth: Cloth { ..cloth, width } }
     :length(length) => Job { ..job, cloth: Cloth { ..cloth, length } }
@@ -70,9 +71,12 @@ pub spec fn after_all(changes: [Change], job: Job) -> Job {
 }
 
 // Each thing about the job is as it was, or as one of the changes says. A frame speaks for its
-// measurements, and a sample for all of the cloth but its length.
+// measurements and may bring the number down to 2. A sample speaks for the cloth but its length.
 pub spec fn changes_only(named: [Change], was: Job, now: Job) -> Bool {
   (named.has(:frame(now.frame)) or changes_sizes_only(named, was, now))
+    and (now.chairs == was.chairs
+      or named.has(:chairs(now.chairs))
+      or (now.chairs == 2 and named.has(:frame(now.frame))))
     and (now.cloth.length == was.cloth.length or named.has(:length(now.cloth.length)))
     and (named.has(:sample(now.cloth.look)) or changes_cloth_only(named, was.cloth, now.cloth))
     and changes_finish_only(named, was.finish, now.finish)
@@ -85,8 +89,8 @@ spec fn changes_sizes_only(named: [Change], was: Job, now: Job) -> Bool {
   }
 }
 
-pub spec fn is_the_same_chair(was: Job, now: Job) -> Bool {
-  now.frame == was.frame and now.measured == was.measured
+pub spec fn has_the_same_chairs(was: Job, now: Job) -> Bool {
+  now.frame == was.frame and now.measured == was.measured and now.chairs == was.chairs
 }
 
 spec fn changes_cloth_only(named: [Change], was: Cloth, now: Cloth) -> Bool {
@@ -197,5 +201,5 @@ pub proof fn a_choice_can_wait(choice: Choice, others: [Change], job: Job) {
 
 pub proof fn choices_keep_the_frame_and_cloth(changes: [Change], job: Job) {
   require every change in changes { change is :choose(_) }
-  claim is_the_same_chair(job, after_all(changes, job)) and after_all(changes, job).cloth == job.cloth
+  claim has_the_same_chairs(job, after_all(changes, job)) and after_all(changes, job).cloth == job.cloth
 }

@@ -1,4 +1,4 @@
-// The measurements of the customer's own chair.
+// The measurements of the customer's own chair, and how many there are.
 import ../rules/measurements { Chair, Measurement, back_above_arm, measurements_of }
 import ../rules/units { cm, in_cm, read_cm }
 import ../workshop
@@ -8,9 +8,10 @@ import ./measuring_guide { MeasuringGuide }
 pub view ChairFields() {
   var refusal: Text? = none
   live chair = workshop.job.chair()
+  live chairs = workshop.job.chairs
 
   task forget_refusal {
-    restart on @chair
+    restart on @chair, @chairs
 
     @refusal = none
   }
@@ -25,6 +26,16 @@ pub view ChairFields() {
     }
   }
 
+  fn count(entry: Str) {
+    most = @chair.frame.largest_set()
+    if entry.trim().to_int() is some(number) and 1 <= number <= most {
+      @refusal = none
+      workshop.request(:chairs(number))
+    } else {
+      @refusal = refusal_of(entry, "Number of chairs", "Give a whole number from 1 to {most}.")
+    }
+  }
+
   <div class="sizes">
     for measurement in measurements_of(@chair.frame) {
       <Field
@@ -34,6 +45,7 @@ pub view ChairFields() {
         on.enter={measure(measurement, value)}
       />
     }
+    <Field label="Number of chairs" unit="" shown="{@chairs}" on.enter={count(value)}/>
   </div>
   <div class="guide">
     if @refusal is some(refusal) { <p class="refusal" role="alert">{refusal}</p> }

@@ -29,7 +29,12 @@ pub view ExplodedChair() {
     <figcaption>
       <b class="caps">"Fig. 1"</b>
       if spotlight.panel is some(lit) {
-        <mark>"No. {lit.number}, {lit.part.label.lower_ascii()}: cut {lit.count}."</mark>
+        chairs = workshop.job.chairs
+        <mark>
+          "No. {lit.number}, {lit.part.label.lower_ascii()}: cut {chairs * lit.count}"
+          if chairs > 1 { ", which is {lit.count} for each chair" }
+          "."
+        </mark>
       } else {
         "{@chair.frame.label}, exploded. Pick out a panel to find it on the roll."
       }

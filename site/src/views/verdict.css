@@ -1,8 +1,11 @@
 .verdict { --tone: var(--green); display: flex; align-items: center; gap: 2vw; }
 .verdict.short { --tone: var(--red); }
 
+.ruling { display: grid; justify-items: center; gap: 0.1rem; }
+.set { color: var(--tone); font-weight: 700; line-height: 1.1; white-space: nowrap; }
+
 .stamp {
-  padding: 0.4rem 0.8rem;
+  padding: 0.2rem 0.8rem;
   border: 4px double var(--tone);
   color: var(--tone);
   font: 700 1.05rem/1.1 var(--font-label);
@@ -30,4 +33,5 @@ dl > :nth-child(3) dd { color: var(--tone); font-weight: 700; }
   dl { flex: 1; justify-content: space-between; align-items: end; gap: 0.5rem; }
   dt.caps { font-size: 0.55rem; letter-spacing: 0.02em; white-space: normal; }
   dd { font-size: 1rem; }
+  .set { font-size: 0.8rem; }
 }

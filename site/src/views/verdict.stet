@@ -1,5 +1,6 @@
 // The answer to the customer's question.
 import ../rules/units { meters }
+import ../words
 import ../workshop
 
 pub view Verdict() {
@@ -9,9 +10,12 @@ pub view Verdict() {
   live is_short = @needed > @brought
 
   <div class="verdict" class.short={@is_short} role="status">
-    <strong class="stamp">
-      if @is_short { "Not enough" } else { "Enough cloth" }
-    </strong>
+    <div class="ruling">
+      <strong class="stamp">
+        if @is_short { "Not enough" } else { "Enough cloth" }
+      </strong>
+      <span class="set">"for {words.chairs(workshop.job.chairs)}"</span>
+    </div>
     <dl>
       <Figure label="Layout takes" length={@needed}/>
       <Figure label="Customer has" length={@brought}/>
