@@ -2,7 +2,7 @@
 import test_tabs { BrowserTab, css, open_tab }
 import ./helpers { open_saved }
 import ./rules/cloth { Cloth, Sample }
-import ./rules/drawn_jobs { job_from_seed }
+import ./rules/drawn_jobs { chair_at, job_from_seed }
 import ./rules/finish { Finish }
 import ./rules/job { Job }
 
@@ -43,6 +43,22 @@ test "nor does one for a random job, or on the narrowest and the widest cloth" {
   widest = Cloth { ..long_job.cloth, width: 3200 }
   extremes = [narrowest, widest].map(cloth => Job { ..long_job, cloth })
   expect_tags_readable(each(List.filled_by(10, job_from_seed) + extremes))
+}
+
+test "nor for two of the largest settees, or eight of the smallest dining chairs" {
+  set_time_limit(120s)
+  finish = Finish { ..long_job.finish, motif: :centered, run: :either, outside_back: :plain }
+  (cloth, measured) = (Sample.rosette.cloth(5000), chair_at(:settee, [1000; 6]))
+  settees = Job { frame: :settee, cloth, finish, measured, chairs: 2 }
+  dining = Job {
+    frame: :dining,
+    cloth: Sample.linen.cloth(900_000),
+    finish: Finish { skirt: :kick_pleat, piping: :straight },
+    measured: chair_at(:dining, [0; 6]),
+    chairs: 8,
+  }
+
+  expect_tags_readable(each(settees, dining))
 }
 
 fn expect_lengths_whole(tab: BrowserTab, width: Int) {

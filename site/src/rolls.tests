@@ -2,7 +2,7 @@
 import test_tabs { BrowserTab, css }
 import ./helpers { Drawn, DrawnTag, figures, listed, open_saved, outlines, rectangle, tags_on }
 import ./rules/cloth { Cloth, Sample }
-import ./rules/drawn_jobs { job_from_seed, made_sound }
+import ./rules/drawn_jobs { chair_at, job_from_seed, made_sound }
 import ./rules/finish { Finish }
 import ./rules/frame { Frame }
 import ./rules/job { Job }
@@ -46,6 +46,14 @@ test "the page shows the plan of each frame, with all the plain cloth that it ca
 test "the page shows the plan of a random job, for each frame in each kind of pattern" {
   set_time_limit(120s)
   expect_plan_shown(job_from_seed(each(0..20)))
+}
+
+test "the page shows the plan of a measured set, on both rolls" {
+  set_time_limit(120s)
+  (frame, chairs) = each((Frame.dining, 3), (Frame.club, 2))
+  finish = Finish { outside_back: :plain, piping: :contrast, run: :either, motif: :centered }
+  measured = chair_at(frame, [731, 217, 409, 55, 600, 333])
+  expect_plan_shown(Job { frame, cloth: Sample.rosette.cloth(6000), finish, measured, chairs })
 }
 
 fn expect_plan_shown(job: Job) {

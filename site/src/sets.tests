@@ -1,9 +1,10 @@
 // Tests of covering several chairs at once.
 import test_tabs { BrowserTab, css, open_tab }
 import ./helpers {
-  chosen, enter, figures, is_asking, listed, notes, open_saved, question, sizes, take_offer,
+  chosen, enter, figures, is_asking, listed, notes, offers, open_saved, question, sizes, take_offer,
 }
 import ./rules/cloth { Sample }
+import ./rules/drawn_jobs { chair_at }
 import ./rules/finish { Finish }
 import ./rules/job { Job }
 
@@ -88,4 +89,44 @@ test "one question names a measurement, the number and a conflict, and so does a
   expect chosen(tab).has("No skirt") and tab.value("Number of chairs") == "2"
   tab.click("Undo")
   expect sizes(tab)[1] == "45" and tab.value("Number of chairs") == "3"
+}
+
+fn ways(tab: BrowserTab) -> List<Text> { tab.texts(css(".shortage strong")) }
+
+test "a set that's short is taken at once, and offered the most chairs that the cloth will do" {
+  set_time_limit(120s)
+  tab = open_saved(Job { frame: :dining, cloth: Sample.linen.cloth(4000) })
+  enter(tab, "Number of chairs", "6")
+  expect verdict(tab) == "Not enough for 6 chairs" and not is_asking(tab)
+  expect ways(tab) == ["Get 7.38 m of the cloth", "Cover just 3 chairs"]
+
+  tab.click(css(".shortage strong", text: "Cover just 3 chairs"))
+  expect verdict(tab) == "Enough cloth for 3 chairs" and figures(tab)[0] == "3.69 m"
+  tab.click("Undo")
+  expect tab.value("Number of chairs") == "6"
+
+  enter(tab, "Length", "1.23")
+  expect ways(tab) == ["Get 7.38 m of the cloth", "Cover just 1 chair"]
+  enter(tab, "Length", "1.00")
+  expect ways(tab) == ["Get 7.38 m of the cloth"]
+}
+
+test "an option's reason and remedy are for the whole set, and never drop a chair" {
+  tab = open_saved(Job { frame: :dining, cloth: Sample.velvet.cloth(7380), chairs: 6 })
+  tab.click("Kick pleats")
+  expect offers(tab).all(it => not it.contains("chair"))
+  take_offer(tab, offers(tab).last() else panic("there's always more cloth"))
+  expect verdict(tab) == "Enough cloth for 6 chairs" and figures(tab)[2] == "0.00 m"
+}
+
+test "two of the largest settees each have a plain back in one piece" {
+  set_time_limit(120s)
+  finish = Finish { outside_back: :plain }
+  measured = chair_at(:settee, [1000; 6])
+  tab = open_saved(Job { frame: :settee, cloth: Sample.linen.cloth(900_000), finish, measured })
+  expect listed(tab).filter(it => it.contains("Outside back"))
+    == ["2|Outside back|243|136|0|0|plain cloth, sideways"]
+  expect figures(tab)[3] == "2.43 m"
+  enter(tab, "Number of chairs", "2")
+  expect figures(tab)[3] == "4.86 m"
 }

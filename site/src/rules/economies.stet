@@ -5,7 +5,7 @@ import ./cloth { Length }
 import ./conflict { is_sound }
 import ./effects { after, after_all, is_about }
 import ./finish { Finish }
-import ./job { Job }
+import ./job { Count, Job }
 import ./panels { is_a_possible_set }
 import ./plan { length_needed, length_without_waste }
 
@@ -51,6 +51,38 @@ pub spec fn makes_it_fit(way: [Change], job: Job) -> Bool {
   is_sound(next) and length_needed(next) <= next.cloth.length
 }
 
+// For a job that's short as it stands. Covering fewer chairs is never the remedy for an option.
+pub fn ways_to_make_do(job: Job) -> List<List<Change>> {
+  claim if is_sound(job) and length_needed(job) > job.cloth.length { not result.is_empty() }
+  claim if is_sound(job) {
+    every way in result { makes_it_fit(way, job) }
+  }
+
+  claim every chairs: Count { result.has([:chairs(chairs)]) == (fewer_that_fit(job) == chairs) }
+
+  ways = ways_to_fit(job, [])
+  fewer = fewer_that_fit(job) else return ways
+  ways + [[Change.chairs(fewer)]]
+}
+
+// The most chairs, short of the whole set, that the cloth will do with this finish.
+fn fewer_that_fit(job: Job) -> Count? {
+  claim if result is some(most) { most < job.chairs and will_do(most, job) }
+  claim every chairs in (result else 0) + 1..job.chairs { not will_do(chairs, job) }
+
+  for chairs in reverse 1..job.chairs {
+    if length_needed(Job { ..job, chairs }) <= job.cloth.length { return chairs }
+  }
+
+  none
+}
+
+spec fn will_do(chairs: Int, job: Job) -> Bool {
+  require 1 <= chairs <= job.chairs
+
+  length_needed(Job { ..job, chairs }) <= job.cloth.length
+}
+
 // Single economies come first, or several together if none is enough alone. The last way is to
 // find more cloth. The topics in `kept` are left as they are.
 pub fn ways_to_fit(job: Job, kept: [Topic]) -> List<List<Change>> {
@@ -61,7 +93,7 @@ pub fn ways_to_fit(job: Job, kept: [Topic]) -> List<List<Change>> {
 
   claim every way in result {
     every step in way {
-      every topic in kept { not is_about(step, topic) }
+      step is :choose(_) | :length(_) and every topic in kept { not is_about(step, topic) }
     }
   }
 

@@ -1,5 +1,5 @@
 import ./cloth { Cloth, Length, Sample }
-import ./economies { has_enough_cloth }
+import ./economies { has_enough_cloth, ways_to_make_do }
 import ./finish { Back, Cushions, Finish, Motif }
 import ./drawn_jobs { DrawnJob, chair_at, made_sound }
 
@@ -23,7 +23,8 @@ fn expect_working_remedies(job: Job) {
       before = apply_all(remedy, job)
       after = Change.choose(choice).applied_to(before)
       expect is_sound(after)
-      expect after.frame != job.frame or after.measured == job.measured
+      expect after.frame != job.frame
+        or (after.measured, after.chairs) == (job.measured, job.chairs)
       expect has_enough_cloth(after) or obstacle_to(choice, before) is none
     }
   }
@@ -88,9 +89,10 @@ test "any frame or cloth can be had by giving up only choices that conflict" (
 }
 
 test "every way to fit a short cloth does fit it" (drawn: DrawnJob, spare: Spare) {
+  set_time_limit(120s)
   job = with_spare(made_sound(drawn.job()), spare)
   if has_enough_cloth(job) { return }
-  ways = ways_to_fit(job, [])
+  ways = ways_to_make_do(job)
   expect not ways.is_empty()
   for way in ways {
     expect is_sound(apply_all(way, job)) and has_enough_cloth(apply_all(way, job))

@@ -45,11 +45,16 @@ pub spec fn is_about_one_thing(menu: [Change]) -> Bool {
   }
 }
 
+// A frame counts as taken whatever it measures.
+spec fn is_taken(step: Change, job: Job) -> Bool {
+  if step is :frame(frame) { job.frame == frame } else { after(step, job) == job }
+}
+
 // Each sure step has been taken already, or is still on a menu.
 pub spec fn has_a_way_out(job: Job, menus: [List<Change>], wanted: Change) -> Bool {
   opaque
   (every menu in menus { is_about_one_thing(menu) }) and every conflict: Conflict {
-    after(sure_step(conflict, wanted), job) == job or is_offered(sure_step(conflict, wanted), menus)
+    is_taken(sure_step(conflict, wanted), job) or is_offered(sure_step(conflict, wanted), menus)
   }
 }
 
@@ -66,8 +71,8 @@ proof fn sure_steps_agree(a: Conflict, b: Conflict, wanted: Change) {
 
 proof fn a_step_stays_taken(taken: Change, other: Change, job: Job) {
   require taken is :choose(_) | :frame(_) | :sample(_), other is :choose(_) | :frame(_) | :sample(_)
-  claim if taken == other or (after(taken, job) == job and not are_alike(taken, other)) {
-    after(taken, after(other, job)) == after(other, job)
+  claim if taken == other or (is_taken(taken, job) and not are_alike(taken, other)) {
+    is_taken(taken, after(other, job))
   }
 }
 
@@ -87,7 +92,7 @@ pub proof fn a_sure_step_keeps_the_way_out(
 
   next = after(sure_step(conflict, wanted), job)
   prove every other: Conflict {
-    after(sure_step(other, wanted), next) == next
+    is_taken(sure_step(other, wanted), next)
       or is_offered(sure_step(other, wanted), menus.filter(it => it != menu))
   } by {
     sure_steps_agree(other, conflict, wanted)
