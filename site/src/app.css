@@ -25,16 +25,14 @@ main { display: grid; grid-template-columns: minmax(0, 1fr); align-content: star
   aside { border-right: 1px solid var(--ink); }
 }
 
-/* In one column, the choices come after the drawings and before the long list. */
+/* In one column, the choices come before the figures, and the verdict stays over them. */
 @media screen and (max-width: 1099.9px) {
   .manual { display: flex; flex-direction: column; }
   .answer { position: sticky; top: 0; z-index: 5; }
   .answer, header, aside { padding-inline: 0.9rem; }
-  .tools { padding-block: 0.2rem 0; border: 0; }
-  main { display: contents; }
-  main > :global(*) { margin: 0 0.9rem 1rem; }
-  aside { order: 1; }
-  main > .appendix { order: 2; }
+  .tools { padding-block: 0.2rem; border: 0; }
+  aside :global(:is(button, input, select)) { scroll-margin-top: 6.5rem; }
+  main { padding: 0.9rem; }
 }
 
 @media screen and (max-width: 700px) {

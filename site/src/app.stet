@@ -50,7 +50,7 @@ view Page() {
       <Shortage/>
       <div class="plate"><ExplodedChair/><FinishedChair/></div>
       <CuttingLayout/>
-      <div class="appendix"><CuttingList/></div>
+      <CuttingList/>
     </main>
     <QuestionDialog/>
   </div>

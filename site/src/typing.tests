@@ -76,7 +76,7 @@ test "a tile doesn't replace a width that has only just been typed, by a click o
   expect tab.texts(css("dialog h2")) == [asked]
 }
 
-test "a click lands in one column too, when the typed width adds stretches to the roll above" {
+test "a click lands in one column too, when the typed width adds stretches to the roll" {
   set_time_limit(120s)
   (tab, control) = (open_laid_out(800), each("Club chair", "Plain cloth behind"))
   tab.type("Usable width", "80")

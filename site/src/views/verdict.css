@@ -30,8 +30,9 @@ dl > :nth-child(3) dd { color: var(--tone); font-weight: 700; }
 @media screen and (max-width: 700px) {
   .verdict { gap: 0.7rem; }
   .stamp { width: min-content; padding: 0.2rem 0.3rem; font-size: 0.65rem; }
-  dl { flex: 1; justify-content: space-between; align-items: end; gap: 0.5rem; }
+  dl { flex: 1; flex-wrap: wrap; align-items: end; gap: 0 0.5rem; }
+  dl > div { flex: 1 1 min-content; }
   dt.caps { font-size: 0.55rem; letter-spacing: 0.02em; white-space: normal; }
-  dd { font-size: 1rem; }
+  dd { font-size: min(1rem, 3.8vw); }
   .set { font-size: 0.8rem; }
 }
