@@ -2,8 +2,8 @@
 import ./change { Change, apply_all }
 import ./conflict { conflicts_in, is_sound }
 import ./effects {
-  a_choice_can_wait, after, after_all, changes_only, choices_keep_the_frame_and_cloth, is_lost,
-  is_overwritten, size_of,
+  a_choice_can_wait, after, after_all, changes_only, choices_keep_the_frame_and_cloth,
+  has_the_same_chairs, is_lost, is_overwritten, only_a_frame_changes_the_chairs, size_of,
 }
 import ./entry { Entry, overwritten_by }
 import ./job { Job }
@@ -72,11 +72,14 @@ spec fn drops_a_chair(wanted: Change, job: Job) -> Bool {
   wanted is :frame(_) and after(wanted, job).chairs < job.chairs
 }
 
-// After the offer, the job has what was wanted, and no conflict.
+// After the offer, the job has what was wanted, and no conflict. Only an offer of another frame
+// changes a measurement or the number of chairs.
 spec fn grants(offer: [Change], wanted: Change, job: Job) -> Bool {
-  outcome = after_all(offer, after(wanted, job))
+  asked_for = after(wanted, job)
+  outcome = after_all(offer, asked_for)
   is_sound(outcome)
     and after(wanted, outcome) == outcome
+    and (outcome.frame != asked_for.frame or has_the_same_chairs(asked_for, outcome))
     and if wanted is :choose(choice) { frees(offer, choice, job) }
 }
 
@@ -195,6 +198,7 @@ pub fn question_about(wanted: Change, job: Job) -> Question? {
     offers = remedies_for(choice, job)
     prove every offer in offers { grants(offer, wanted, job) } by {
       a_choice_can_wait(choice, offer, job)
+      only_a_frame_changes_the_chairs(offer, after(wanted, job))
     }
 
     return Question { wanted, obstacle, offers }

@@ -37,7 +37,12 @@ pub fn Change.applied_to(self, job: Job) -> Job {
   var next = job
   match self {
     :choose(choice) => next.finish = choice.applied_to(job.finish)
-    :frame(frame) => next = Job { ..job, frame, measured: none, chairs: min(job.chairs, frame.largest_set()) }
+    :frame(frame) => next = Job {
+      ..job,
+      frame,
+      measured: none,
+      chairs: min(job.chairs, frame.largest_set()),
+    }
     :measure(measurement, mm) => {
       chair = job.chair().remeasured(measurement, mm) else return job
       next.measured = if chair == Chair.typical(job.frame) { none } else { chair }

@@ -1,8 +1,8 @@
 // What it means for the pieces on a roll to cover a chair. Plans are claimed in these terms, and
 // nothing here calls the code that makes them.
 import ./finish { Finish, Source }
-import ./job { Job }
-import ./layout { Cut }
+import ./job { Count, Job }
+import ./layout { Cut, Layout }
 import ./panels { Panel, Part }
 import ./piece { Heading, Piece }
 
@@ -20,15 +20,18 @@ pub spec fn of_chair(pieces: [Piece], chair: Int) -> [Piece] {
 pub spec fn are_cut_alike(cuts: [Cut], chairs: Int) -> Bool {
   every cut in cuts {
     every chair in 0..chairs {
-      any other in cuts { other.piece == Piece { ..cut.piece, chair } and other.heading == cut.heading }
+      any other in cuts {
+        other.piece == Piece { ..cut.piece, chair } and other.heading == cut.heading
+      }
     }
   }
 }
 
 // Each chair has just the pieces of a single layout, and they have to lie as they did there.
 pub spec fn is_a_set_of(pieces: [Piece], single: [Cut], chairs: Int) -> Bool {
-  (every piece in pieces { 0 <= piece.chair < chairs })
-    and every chair in 0..chairs { is_permutation(of_chair(pieces, chair), copies(single, chair)) }
+  (every piece in pieces { 0 <= piece.chair < chairs }) and every chair in 0..chairs {
+    is_permutation(of_chair(pieces, chair), copies(single, chair))
+  }
 }
 
 pub spec fn copies(single: [Cut], chair: Int) -> [Piece] {
@@ -141,4 +144,87 @@ proof fn turning_keeps_panels(pieces: [Piece], heading: Heading, number: Int, tw
   if pieces.size > 0 {
     turning_keeps_panels(pieces[..pieces.size - 1], heading, number, twin)
   }
+}
+
+pub proof fn one_more_chair(pieces: [Piece], single: [Cut], chairs: Int) {
+  require 0 <= chairs < 8, is_a_set_of(pieces, single, chairs)
+  claim is_a_set_of(pieces + copies(single, chairs), single, chairs + 1)
+
+  added = copies(single, chairs)
+  prove of_chair(pieces + added, chairs) == added
+  prove every chair in 0..chairs { of_chair(pieces + added, chair) == of_chair(pieces, chair) }
+}
+
+pub proof fn a_set_covers_each_chair(
+  set: [Piece],
+  single: Layout,
+  panels: [Panel],
+  roll: Source,
+  job: Job,
+) {
+  require is_a_set_of(set, single.cuts, job.chairs),
+    covers(single.pieces(), panels, roll, job.finish)
+  claim covers_each_chair(set, panels, roll, job)
+
+  prove every chair in 0..job.chairs { covers(of_chair(set, chair), panels, roll, job.finish) } by {
+    a_copy_covers(single.cuts, chair, panels, roll, job.finish)
+    any_order_covers(of_chair(set, chair), copies(single.cuts, chair), panels, roll, job.finish)
+  }
+}
+
+proof fn a_copy_covers(single: [Cut], chair: Int, panels: [Panel], roll: Source, finish: Finish) {
+  require 0 <= chair < 8, covers(single.map(cut => cut.piece), panels, roll, finish)
+  claim covers(copies(single, chair), panels, roll, finish)
+
+  prove every panel in panels {
+    every twin in 0..panel.count {
+      if roll_for(panel.part, finish) == roll {
+        make_up(pieces_of(copies(single, chair), panel.number, twin), panel)
+      }
+    }
+  } by {
+    copying_keeps_panels(single, chair, panel.number, twin)
+    a_copy_makes_up(cuts_of(single, panel.number, twin), chair, panel)
+  }
+}
+
+spec fn cuts_of(cuts: [Cut], number: Int, twin: Int) -> [Cut] {
+  cuts.filter(cut => cut.piece.number == number and cut.piece.twin == twin)
+}
+
+proof fn copying_keeps_panels(single: [Cut], chair: Int, number: Int, twin: Int) {
+  require 0 <= chair < 8
+  claim pieces_of(copies(single, chair), number, twin)
+    == copies(cuts_of(single, number, twin), chair)
+  claim pieces_of(single.map(cut => cut.piece), number, twin)
+    == cuts_of(single, number, twin).map(cut => cut.piece)
+
+  if single.size > 0 {
+    copying_keeps_panels(single[..single.size - 1], chair, number, twin)
+  }
+}
+
+proof fn a_copy_makes_up(cuts: [Cut], chair: Int, panel: Panel) {
+  require 0 <= chair < 8, make_up(cuts.map(cut => cut.piece), panel)
+  claim make_up(copies(cuts, chair), panel)
+}
+
+pub proof fn a_set_is_cut_alike(set: Layout, single: [Cut], chairs: Count) {
+  require is_a_set_of(set.pieces(), single, chairs)
+  claim every piece in set.pieces() { copies(single, piece.chair).has(piece) }
+  claim are_cut_alike(set.cuts, chairs)
+
+  prove every piece in set.pieces() { copies(single, piece.chair).has(piece) } by {
+    prove of_chair(set.pieces(), piece.chair).has(piece)
+  }
+
+  prove every cut in set.cuts {
+    every chair in 0..chairs { set.pieces().has(Piece { ..cut.piece, chair }) }
+  } by {
+    prove copies(single, cut.piece.chair).has(cut.piece)
+    prove copies(single, chair).has(Piece { ..cut.piece, chair })
+    prove of_chair(set.pieces(), chair).has(Piece { ..cut.piece, chair })
+  }
+
+  prove every cut in set.cuts { cut.piece.heading == cut.heading }
 }

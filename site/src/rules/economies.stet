@@ -58,7 +58,9 @@ pub fn ways_to_make_do(job: Job) -> List<List<Change>> {
     every way in result { makes_it_fit(way, job) }
   }
 
-  claim every chairs: Count { result.has([:chairs(chairs)]) == (fewer_that_fit(job) == chairs) }
+  claim every chairs: Count {
+    result.has([:chairs(chairs)]) == (fewer_that_fit(job) == chairs)
+  }
 
   ways = ways_to_fit(job, [])
   fewer = fewer_that_fit(job) else return ways
@@ -86,7 +88,10 @@ spec fn will_do(chairs: Int, job: Job) -> Bool {
 // Single economies come first, or several together if none is enough alone. The last way is to
 // find more cloth. The topics in `kept` are left as they are.
 pub fn ways_to_fit(job: Job, kept: [Topic]) -> List<List<Change>> {
-  claim if is_a_possible_set(job) and length_needed(job) > job.cloth.length { not result.is_empty() }
+  claim if is_a_possible_set(job) and length_needed(job) > job.cloth.length {
+    not result.is_empty()
+  }
+
   claim if is_sound(job) {
     every way in result { makes_it_fit(way, job) }
   }

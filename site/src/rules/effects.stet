@@ -16,8 +16,11 @@ pub spec fn after(change: Change, job: Job) -> Job {
       chairs = if frame != :dining and job.chairs > 2 { 2 } else { job.chairs }
       Job { ..job, frame, measured: none, chairs }
     }
-    :measure(measurement, mm) =>
-      if can_measure(measurement, mm, job) { remeasured(measurement, mm, job) } else { job }
+    :measure(measurement, mm) => if can_measure(measurement, mm, job) {
+      remeasured(measurement, mm, job)
+    } else {
+      job
+    }
     :chairs(chairs) => if job.frame == :dining or chairs <= 2 { Job { ..job, chairs } } else { job }
     :sample(sample) => Job { ..job, cloth: Cloth { ..sample.cloth(100), length: cloth.length } }
     :width(width) => Job { ..job, cloth: Cloth { ..cloth, width } }
@@ -201,5 +204,23 @@ pub proof fn a_choice_can_wait(choice: Choice, others: [Change], job: Job) {
 
 pub proof fn choices_keep_the_frame_and_cloth(changes: [Change], job: Job) {
   require every change in changes { change is :choose(_) }
-  claim has_the_same_chairs(job, after_all(changes, job)) and after_all(changes, job).cloth == job.cloth
+  claim has_the_same_chairs(job, after_all(changes, job))
+    and after_all(changes, job).cloth == job.cloth
+}
+
+// None of them is a measurement, a number of chairs or the frame that the job already has.
+pub spec fn spares_the_chairs(changes: [Change], job: Job) -> Bool {
+  every change in changes {
+    change is not :measure(_, _) | :chairs(_) and change != :frame(job.frame)
+  }
+}
+
+pub proof fn only_a_frame_changes_the_chairs(changes: [Change], job: Job) {
+  require spares_the_chairs(changes, job)
+  claim after_all(changes, job).frame != job.frame
+    or has_the_same_chairs(job, after_all(changes, job))
+
+  if changes.size > 0 {
+    only_a_frame_changes_the_chairs(changes[..changes.size - 1], job)
+  }
 }

@@ -19,4 +19,6 @@ pub fn Frame.has_arms(self) -> Bool { @arm > 0 }
 
 pub fn Frame.has_wings(self) -> Bool { self == :wing }
 
-pub fn Frame.largest_set(self) -> Int { if self == :dining { 8 } else { 2 } }
+pub fn Frame.largest_set(self) -> Int {
+  if self == :dining { 8 } else { 2 }
+}

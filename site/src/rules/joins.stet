@@ -33,7 +33,7 @@ pub fn divide(whole: Piece, middle: Int, cloth: Cloth) -> List<Piece> {
   while done < whole.width {
     invariant first + 360 * pieces.size + (if pieces.is_empty() { 0 } else { full - 360 }) <= join
     invariant if done < whole.width {
-      join - full < whole.width
+      join - full < whole.width and if whole.width <= 1000 { pieces.size <= 2 }
     } else {
       1 < pieces.size <= 2 + whole.width / 360 and if whole.width <= 1000 { pieces.size <= 3 }
     }

@@ -2,7 +2,7 @@
 // the holes that large ones leave.
 import random
 import ./cloth { Cloth, Length }
-import ./coverage { is_a_set_of }
+import ./coverage { copies, is_a_set_of, one_more_chair }
 import ./gaps { cut_out }
 import ./job { Count }
 import ./orders { Measure, largest_first, rearranged, rearrangements_for }
@@ -142,7 +142,16 @@ pub fn Layout.for_set(self, chairs: Count) -> Layout {
   pieces = row.cuts.map(cut => cut.piece)
   var best = lay_out(@cloth, pieces.sorted_by(it => (it.number, it.twin, it.section else 0)))
   best.try_order(pieces)
+  proof as_many_joins(best, row)
   shorter(best, row)
+}
+
+proof fn as_many_joins(a: Layout, b: Layout) {
+  require is_permutation(a.pieces(), b.pieces())
+  claim a.cuts.size == b.cuts.size and a.joins() == b.joins()
+
+  prove a.pieces().count(it => (it.section else 0) > 0)
+    == b.pieces().count(it => (it.section else 0) > 0)
 }
 
 // The layout over and over. Each begins a whole number of repeats on, so its motifs fall the same.
@@ -152,14 +161,49 @@ fn Layout.in_a_row(self, chairs: Count) -> Layout {
   claim end_to_end(result.pieces()) <= chairs * end_to_end(@pieces())
   claim result.cuts.size - result.joins() == chairs * (@cuts.size - @joins())
 
-  pitch = @length.ceil_div(@cloth.step_along()) * @cloth.step_along()
+  repeats = @length.ceil_div(@cloth.step_along())
+  pitch = repeats * @cloth.step_along()
+  prove pitch == in_whole_repeats(@length, @cloth) and pitch >= @length
+
   var row = Layout { cloth: @cloth, cuts: [], length: 0 }
   for chair in 0..chairs {
-    row.cuts += @cuts.map(cut => cut.moved(chair * pitch, chair))
-    row.length = chair * pitch + @length
+    invariant row.cloth == @cloth and row.length <= chair * pitch
+    invariant is_a_set_of(row.pieces(), @cuts, chair)
+    invariant end_to_end(row.pieces()) <= chair * end_to_end(@pieces())
+    invariant row.cuts.size - row.joins() == chair * (@cuts.size - @joins())
+
+    proof one_more_chair(row.pieces(), @cuts, chair)
+    row.append(self, chair * repeats, chair)
   }
 
   row
+}
+
+fn Layout.append(edit self, single: Layout, repeats: Int, chair: Int) {
+  proved require single.cloth == @cloth and @length <= repeats * @cloth.step_along()
+  claim @cloth == old @cloth and @length <= repeats * @cloth.step_along() + single.length
+  claim @pieces() == old @pieces() + copies(single.cuts, chair)
+  claim end_to_end(@pieces()) <= end_to_end(old @pieces()) + end_to_end(single.pieces())
+  claim @cuts.size == old @cuts.size + single.cuts.size
+    and @joins() == old @joins() + single.joins()
+
+  if single.cuts.is_empty() { return }
+  distance = repeats * @cloth.step_along()
+  moved = single.cuts.map(cut => cut.moved(distance, chair))
+  prove every i, cut in moved { is_on_a_motif(cut, @cloth) } by {
+    a_motif_repeats(single.cuts[i], cut, @cloth, repeats)
+  }
+
+  @cuts += moved
+  @length = distance + single.length
+}
+
+proof fn a_motif_repeats(cut: Cut, moved: Cut, cloth: Cloth, repeats: Int) {
+  require is_on_a_motif(cut, cloth), moved.heading == cut.heading
+  require moved.piece.motif == cut.piece.motif
+  require moved.area.near == cut.area.near, moved.area.far == cut.area.far
+  require moved.area.start == cut.area.start + repeats * cloth.step_along()
+  claim is_on_a_motif(moved, cloth)
 }
 
 fn Cut.moved(self, distance: Int, chair: Int) -> Cut {

@@ -136,7 +136,10 @@ pub fn panels_for(job: Job) -> List<Panel> {
 
   proof each_part_is_measured(job)
   proof no_chair_is_too_large(job.chair(), job.finish)
-  proof if job.chairs > 2 and is_a_possible_set(job) { nor_is_a_dining_chair(job.chair(), job.finish) }
+  proof if job.chairs > 2 and is_a_possible_set(job) {
+    nor_is_a_dining_chair(job.chair(), job.finish)
+  }
+
   numbered(measured(job.chair(), job.finish))
 }
 
@@ -161,7 +164,8 @@ proof fn no_chair_is_too_large(chair: Chair, finish: Finish) {
   claim all_at_worst(measured(chair, finish)) <= 500_000
 
   prove all_at_worst(body(chair, finish)) <= 99_000
-  prove all_at_worst(sides(chair)) + all_at_worst(wings(chair)) <= 50_000
+  prove all_at_worst(sides(chair)) <= 32_000
+  prove all_at_worst(wings(chair)) <= 16_000
   prove all_at_worst(cushions(chair, finish)) <= 175_000
   prove all_at_worst(skirt(chair, finish)) <= 124_000
   prove all_at_worst(trimmings(chair, finish)) <= 50_000

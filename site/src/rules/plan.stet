@@ -2,8 +2,8 @@
 import ./centering { is_centered_as_chosen, is_run_as_chosen }
 import ./cloth { Cloth }
 import ./coverage {
-  any_heading_covers, any_order_covers, are_cut_alike, covers, covers_each_chair, make_up,
-  panels_begun, panels_on, pieces_of, roll_for,
+  a_set_covers_each_chair, a_set_is_cut_alike, any_heading_covers, any_order_covers, are_cut_alike,
+  covers, covers_each_chair, make_up, panels_begun, panels_on, pieces_of, roll_for,
 }
 import ./finish { Finish, Motif, Run, Source }
 import ./job { Job }
@@ -37,7 +37,8 @@ pub fn plan_for(job: Job) -> Plan {
   claim every piece in result.plain.pieces() { piece.section is none }
 
   claim every piece in result.own.pieces() {
-    is_as_chosen(piece, result.panels[piece.number - 1], job)
+    1 <= piece.number <= result.panels.size
+      and is_as_chosen(piece, result.panels[piece.number - 1], job)
   }
 
   own = own_layout(on_a_full_roll(job))
@@ -73,9 +74,13 @@ fn own_layout(job: Job) -> Layout {
   claim covers_each_chair(result.pieces(), panels_for(job), :own, job)
   claim are_cut_alike(result.cuts, job.chairs)
   claim every piece in result.pieces() {
-    is_as_chosen(piece, panels_for(job)[piece.number - 1], job)
+    1 <= piece.number <= panels_for(job).size
+      and is_as_chosen(piece, panels_for(job)[piece.number - 1], job)
   }
 
+  claim result.length == lay_out_run(job).length
+    or result.length == lay_out_run(with_run(job, :upright)).length
+    or (can_run_sideways(job) and result.length == lay_out_run(with_run(job, :sideways)).length)
   claim result.is_as_good_as(lay_out_run(job))
   claim if job.finish.run != :either { identical(result, lay_out_run(job)) }
   claim if job.finish.run == :either { result.is_as_good_as(lay_out_run(with_run(job, :upright))) }
@@ -104,10 +109,35 @@ fn lay_out_run(job: Job) -> Layout {
   claim covers_each_chair(result.pieces(), panels_for(job), :own, job)
   claim are_cut_alike(result.cuts, job.chairs)
   claim every piece in result.pieces() {
-    is_as_chosen(piece, panels_for(job)[piece.number - 1], job)
+    1 <= piece.number <= panels_for(job).size
+      and is_as_chosen(piece, panels_for(job)[piece.number - 1], job)
   }
 
   lay_out_roll(:own, pieces_from(:own, job.alone()), job)
+}
+
+// Whichever run is shortest for one chair, the set has been tried in that run too.
+pub proof fn each_run_is_shared_fairly(job: Job) {
+  claim if length_needed(job) returns together {
+    if length_needed(job.alone()) returns alone { is_fair_to(job, together, alone) }
+  }
+
+  full = on_a_full_roll(job)
+  prove on_a_full_roll(job.alone()) == full.alone()
+  prove can_run_sideways(full.alone()) == can_run_sideways(full)
+  one_run_is_fair(full)
+  one_run_is_fair(with_run(full, :upright))
+  one_run_is_fair(with_run(full, :sideways))
+}
+
+proof fn one_run_is_fair(job: Job) {
+  claim if lay_out_run(job) returns set {
+    if lay_out_run(job.alone()) returns one { is_fair_to(job, set.length, one.length) }
+  }
+}
+
+spec fn is_fair_to(job: Job, together: Int, alone: Int) -> Bool {
+  together <= job.chairs * in_whole_repeats(alone, job.cloth)
 }
 
 // The pieces are one chair's. Laying those out first settles which way round each of them goes.
@@ -126,7 +156,13 @@ fn lay_out_roll(source: Source, pieces: [Piece], job: Job) -> Layout {
   laid = lay_out(cloth_from(source, job), pieces)
   proof any_order_covers(laid.pieces(), pieces, panels_for(job), source, job.finish)
   proof joins_are_the_other_pieces(laid, pieces)
-  if job.chairs == 1 { laid } else { laid.for_set(job.chairs) }
+  if job.chairs == 1 { return laid }
+
+  set = laid.for_set(job.chairs)
+  proof a_set_covers_each_chair(set.pieces(), laid, panels_for(job), source, job)
+  proof a_set_is_cut_alike(set, laid.cuts, job.chairs)
+  prove every cut in laid.cuts { pieces.has(cut.piece) }
+  set
 }
 
 spec fn is_cut_as(piece: Piece, asked: Piece) -> Bool {

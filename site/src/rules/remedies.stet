@@ -5,7 +5,9 @@ import ./cloth { Width, widest }
 import ./conflict { Conflict, conflicts_in, is_sound }
 import ./coverage { roll_for }
 import ./economies { ways_to_fit }
-import ./effects { a_choice_can_wait, after, after_all, leaves_alone, one_after_the_other }
+import ./effects {
+  a_choice_can_wait, after, after_all, leaves_alone, one_after_the_other, spares_the_chairs,
+}
 import ./frame { Frame }
 import ./job { Job }
 import ./panels { Part }
@@ -80,28 +82,45 @@ pub spec fn frees(remedy: [Change], choice: Choice, job: Job) -> Bool {
 pub fn remedies_for(choice: Choice, job: Job) -> List<List<Change>> {
   claim every remedy in result { frees(remedy, choice, job) }
   claim is_open(choice, job) or not result.is_empty()
+  claim every remedy in result { spares_the_chairs(remedy, job) }
 
   wanted = Change.choose(choice).applied_to(job)
   if is_sound(wanted) { return ways_to_afford(choice, job, []) }
 
   menus = finish_menus(job, choice.topic()) + [other_frames(job), other_cloths(job)]
-  prove choice == :run(:sideways) or has_a_way_out(wanted, menus, :choose(choice))
+
+  // Sideways has no sure way out of its own, so it borrows that of "whichever way fits".
+  spec surely: Choice = if choice == :run(:sideways) { :run(:either) } else { choice }
+  prove has_a_way_out(after(:choose(surely), job), menus, :choose(surely))
+  prove every menu in menus { spares_the_chairs(menu, job) }
   var found = cures(wanted, menus)
   if found.is_empty() { found.push(on_wider_cloth(job, menus)) }
+  prove every cure in found { spares_the_chairs(cure, job) }
   found.map(cure => with_enough_cloth(cure, choice, job))
 }
 
 // A measured chair may be too tall to run sideways on any sample. So this cures what would keep any
 // panel from turning, and then asks for as wide a cloth as it takes.
 fn on_wider_cloth(job: Job, menus: [List<Change>]) -> List<Change> {
+  proved require every menu in menus { leaves_alone(menu, :run) }
+  proved require has_a_way_out(after(:choose(:run(:either)), job), menus, :choose(:run(:either)))
+  claim is_sound(after_all(result, after(:choose(:run(:sideways)), job)))
+  claim every step in result { step is :width(_) or is_offered(step, menus) }
+
   turned = Change.choose(:run(:either)).applied_to(job)
-  cure = cures(turned, menus).first() else panic("any job can be turned whichever way fits")
+  ways = cures(turned, menus)
+  prove not ways.is_empty()
+  cure = ways[0]
+  proof a_choice_can_wait(:run(:either), cure, job)
+  proof a_choice_can_wait(:run(:sideways), cure, job)
   sideways = Change.choose(:run(:sideways)).applied_to(apply_all(cure, job))
   cure + [:width(width_to_turn(sideways))]
 }
 
 // The least width, in whole centimeters and from the present one up, that no panel is too tall for.
 fn width_to_turn(job: Job) -> Width {
+  claim too_tall_panel(after(:width(result), job)) is none
+
   for width in job.cloth.width.ceil_div(10) * 10..widest by 10 {
     if too_tall_panel(Change.width(width).applied_to(job)) is none { return width }
   }
@@ -114,6 +133,7 @@ fn with_enough_cloth(cure: List<Change>, choice: Choice, job: Job) -> List<Chang
   proved require is_sound(after_all(cure, after(:choose(choice), job)))
     and leaves_alone(cure, choice.topic())
   claim frees(result, choice, job)
+  claim if spares_the_chairs(cure, job) { spares_the_chairs(result, job) }
 
   proof a_choice_can_wait(choice, cure, job)
   cured = apply_all(cure, job)
@@ -127,6 +147,10 @@ fn with_enough_cloth(cure: List<Change>, choice: Choice, job: Job) -> List<Chang
 fn ways_to_afford(choice: Choice, job: Job, kept: List<Topic>) -> List<List<Change>> {
   proved require is_sound(after(:choose(choice), job))
   claim every way in result { frees(way, choice, job) } by { a_choice_can_wait(choice, way, job) }
+  claim every way in result {
+    every step in way { step is :choose(_) | :length(_) }
+  }
+
   claim is_open(choice, job) or not result.is_empty()
 
   ways_to_fit(Change.choose(choice).applied_to(job), kept + [choice.topic()])
@@ -281,6 +305,9 @@ fn other_choices(topic: Topic, job: Job) -> List<Change> {
 
 // The chosen frame isn't among them, since that would only throw away its measurements.
 fn other_frames(job: Job) -> List<Change> {
+  claim every step in result { step is :frame(frame) and frame != job.frame }
+  claim every frame: Frame { frame == job.frame or result.has(:frame(frame)) }
+
   Frame.all
     .filter(it => it != job.frame)
     .sorted_by(it => (Int(it) - Int(job.frame)).abs())

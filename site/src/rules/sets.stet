@@ -2,7 +2,7 @@
 import ./coverage { is_a_set_of }
 import ./job { Job }
 import ./layout { in_whole_repeats }
-import ./plan { length_needed, plan_for }
+import ./plan { each_run_is_shared_fairly, length_needed, plan_for }
 
 pub proof fn a_set_takes_no_more_than_its_chairs_would(job: Job) {
   claim if length_needed(job) returns together {
@@ -10,6 +10,8 @@ pub proof fn a_set_takes_no_more_than_its_chairs_would(job: Job) {
       together <= job.chairs * in_whole_repeats(alone, job.cloth)
     }
   }
+
+  each_run_is_shared_fairly(job)
 }
 
 // "Whichever way fits" takes the run that's shortest for the set, which may not be so for one

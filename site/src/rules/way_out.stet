@@ -9,7 +9,8 @@ import ./job { Job }
 // for a panel that's too tall when Sideways is wanted, which has a remedy of its own.
 pub spec fn sure_step(conflict: Conflict, wanted: Change) -> Change {
   match conflict {
-    :turned_pattern | :turned_stripe | :turned_nap if wanted is :choose(:run(_)) => :sample(:rosette)
+    :turned_pattern | :turned_stripe | :turned_nap if wanted is :choose(:run(_)) =>
+      :sample(:rosette)
     :too_tall_to_turn if wanted is :choose(:run(:either)) => wanted
     :turned_pattern | :turned_stripe | :turned_nap | :too_tall_to_turn => :choose(:run(:upright))
     :no_motif if wanted is :choose(:motif(_)) => :sample(:rosette)

@@ -99,7 +99,13 @@ view MeasureField(measure: Measure, mm: Int, applies: Bool = true) {
     @refused = none
   }
 
-  <Field label={measure.label} unit={measure.unit} shown={@shown} applies={applies} on.enter={enter(value)}/>
+  <Field
+    label={measure.label}
+    unit={measure.unit}
+    shown={@shown}
+    applies={applies}
+    on.enter={enter(value)}
+  />
   if @refused is some(refused) {
     <p class="refusal" role="alert">
       {refusal_of(refused, measure.label, advice_on(measure.limits, measure.unit))}

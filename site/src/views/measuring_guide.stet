@@ -26,10 +26,14 @@ pub view MeasuringGuide(chair: Chair) {
   live scale = room / max(@bounds.right - @bounds.left + 160.0, @bounds.bottom - @bounds.top)
 
   <svg id="measuring-guide" viewBox="-185 -80 370 160" role="img" aria-label="Where to measure">
-    <g transform="scale({@scale}) translate({-@center.x} {-@center.y})"><Lines shapes={@shapes}/></g>
+    <g transform="scale({@scale}) translate({-@center.x} {-@center.y})">
+      <Lines shapes={@shapes}/>
+    </g>
     for measurement in measurements_of(chair.frame) {
       (from, to) = tape_for(measurement, Build(chair))
-      ends = [from.on_paper(), to.on_paper()].map(it => Spot((it.x - @center.x) * @scale, (it.y - @center.y) * @scale))
+      ends = [from.on_paper(), to.on_paper()].map(
+        it => Spot((it.x - @center.x) * @scale, (it.y - @center.y) * @scale)
+      )
       <Tape measurement={measurement} from={ends[0]} to={ends[1]}/>
     }
   </svg>

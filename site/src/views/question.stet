@@ -42,11 +42,7 @@ pub view Offer(changes: List<Change>, outcome: Job, ...button) {
 
   <button class="plain offer" ...>
     <strong>
-      if changes.is_empty() {
-        "Go ahead"
-      } else {
-        "{words.instructions(changes, workshop.job)}"
-      }
+      if changes.is_empty() { "Go ahead" } else { "{words.instructions(changes, workshop.job)}" }
     </strong>
     <small>
       if not dropped.is_empty() { "Drops {dropped.join(" and ")}. " }

@@ -10,7 +10,10 @@ pub view Ticket(...p) {
   job = workshop.job
   finish = Topic.all.map(topic => words.label(topic.chosen_in(job.finish)))
 
-  <p ...><b>"{job.frame.label}. Number of chairs: {job.chairs}. "</b>"{sizes(job.chair())}. {describe(job.cloth)}. {finish.join(". ")}."</p>
+  <p ...>
+    <b>"{job.frame.label}. Number of chairs: {job.chairs}. "</b>
+    "{sizes(job.chair())}. {describe(job.cloth)}. {finish.join(". ")}."
+  </p>
 }
 
 fn sizes(chair: Chair) -> Text {
