@@ -152,7 +152,6 @@ pub proof fn one_more_chair(pieces: [Piece], single: [Cut], chairs: Int) {
 
   added = copies(single, chairs)
   prove of_chair(pieces + added, chairs) == added
-  prove every chair in 0..chairs { of_chair(pieces + added, chair) == of_chair(pieces, chair) }
 }
 
 pub proof fn a_set_covers_each_chair(
@@ -214,14 +213,11 @@ pub proof fn a_set_is_cut_alike(set: Layout, single: [Cut], chairs: Count) {
   claim every piece in set.pieces() { copies(single, piece.chair).has(piece) }
   claim are_cut_alike(set.cuts, chairs)
 
-  prove every piece in set.pieces() { copies(single, piece.chair).has(piece) } by {
-    prove of_chair(set.pieces(), piece.chair).has(piece)
-  }
+  prove every piece in set.pieces() { copies(single, piece.chair).has(piece) }
 
   prove every cut in set.cuts {
     every chair in 0..chairs { set.pieces().has(Piece { ..cut.piece, chair }) }
   } by {
-    prove copies(single, cut.piece.chair).has(cut.piece)
     prove copies(single, chair).has(Piece { ..cut.piece, chair })
     prove of_chair(set.pieces(), chair).has(Piece { ..cut.piece, chair })
   }

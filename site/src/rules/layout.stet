@@ -167,6 +167,7 @@ fn Layout.in_a_row(self, chairs: Count) -> Layout {
 
   var row = Layout { cloth: @cloth, cuts: [], length: 0 }
   for chair in 0..chairs {
+    // So far, the row is a set of this many chairs.
     invariant row.cloth == @cloth and row.length <= chair * pitch
     invariant is_a_set_of(row.pieces(), @cuts, chair)
     invariant end_to_end(row.pieces()) <= chair * end_to_end(@pieces())
