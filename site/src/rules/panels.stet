@@ -1,4 +1,5 @@
 // Measures a chair for its finish, and gives the numbered list of panels to cut.
+import ./effects { size_of }
 import ./finish { Finish, Source }
 import ./frame { arm_roll, arm_thickness, back_thickness, wing_depth }
 import ./job { Job }
@@ -179,6 +180,38 @@ proof fn nor_is_a_dining_chair(chair: Chair, finish: Finish) {
   prove all_at_worst(sides(chair)) <= 11_160
   prove all_at_worst(skirt(chair, finish)) <= 72_000
   prove all_at_worst(trimmings(chair, finish)) <= 6300
+}
+
+// No panel is cut too small for the part of the chair that was measured for it.
+pub proof fn panels_span_the_measurements(job: Job) {
+  claim every panel in panels_for(job) { spans(panel, job) }
+
+  prove every panel in measured(job.chair(), job.finish) { spans(panel, job) }
+}
+
+spec fn spans(panel: Panel, job: Job) -> Bool {
+  (width, depth, back) = (size_of(:width, job), size_of(:depth, job), size_of(:back, job))
+  (border, leg, arm) = (size_of(:border, job), size_of(:leg, job), size_of(:arm, job))
+  (across, down) = match panel.part {
+    :inside_back => (width, back)
+    :outside_back => (width, back + border)
+    :back_facing => (0, back + border)
+    :seat | :seat_cushion => (width, depth)
+    :front_border => (width, border)
+    :side_border => (depth, border)
+    :inside_arm => (depth, arm)
+    :outside_arm => (depth, arm + border - 170)
+    :arm_scroll => (0, arm + border)
+    :inside_wing | :outside_wing | :wing_border => (0, back - arm)
+    :seat_boxing => (width + depth, 0)
+    :back_cushion => (width, back - 110)
+    :back_boxing => (width + back - 110, 0)
+    :front_skirt => (width, leg)
+    :side_skirt => (depth, leg)
+    :buttons | :piping => (0, 0)
+  }
+
+  panel.width >= across and panel.height - panel.hidden_above - panel.hidden_below >= down
 }
 
 fn numbered(panels: [Panel]) -> List<Panel> {
