@@ -138,7 +138,15 @@ fn places_on(cut: Cut, radius: Int, em: Int) -> List<Tag> {
   size = if is_too_narrow { min(radius, em * 7 / 10) } else { fitted.radius }
   places: List<Tag> = [8, 2, 3, 4, 5, 6, 7, 9, 10, 11, 12, 13, 14].map(it => fitted.slid(it, size))
   if is_too_narrow { return places }
-  [fitted] + places.filter(tag => cut.area.holds(tag.bounds()))
+  ([fitted] + places + [fitted.at_the_foot()]).filter(tag => cut.area.holds(tag.bounds()))
+}
+
+// On a low piece, a tag's point reaches the top edge, where a strip's tag may overhang.
+fn Tag.at_the_foot(self) -> Tag {
+  match @cut.heading {
+    :upright => Tag { ..self, along: max(@along, @cut.area.end - to_rim(@radius)) }
+    :sideways => Tag { ..self, across: min(@across, @cut.area.near + to_rim(@radius)) }
+  }
 }
 
 // The tag at another size, this far down its piece's longer side.

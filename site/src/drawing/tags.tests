@@ -50,6 +50,12 @@ test "and on the smallest dining chair, whose borders are hardly higher than a t
   )
 }
 
+test "and on a set of them, where the slivers of a low skirt lie among strips of piping" {
+  finish = Finish { motif: :everywhere, skirt: :box_pleat, piping: :straight, outside_back: :plain }
+  (cloth, measured) = (Sample.ticking.cloth(100), chair_at(:dining, [0, 3, 0, 0, 0, 0]))
+  expect_readable_tags(Job { frame: :dining, cloth, finish, measured, chairs: 5 }, 6)
+}
+
 fn cut_at(start: Int, near: Int, width: Int, height: Int) -> Cut {
   area = Area { start, end: start + height + 30, near, far: near + width + 30 }
   Cut { piece: Piece { number: 1, width, height }, heading: :upright, area }
