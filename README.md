@@ -1,6 +1,6 @@
 # Chair Cover Cutting Planner
 
-Will this length of cloth cover that chair? Pick one of five frames, measure the cloth, and try cushions, buttoning, skirts and piping. The page answers with an exploded drawing, a cutting layout that has the same numbers, a cutting list, and the finished chair with its motifs where they'd really fall.
+Will this length of cloth cover that chair? Pick one of five frames, enter the chair's own measurements and how many there are, measure the cloth, and try cushions, buttoning, skirts and piping. The page answers with an exploded drawing, a cutting layout that has the same numbers, a cutting list, and the finished chair with its motifs where they'd really fall.
 
 - An open option says how much cloth it costs or saves. A crossed-out one says why it's closed and what would free it, and pressing it offers to make that change.
 - Point at a panel to light it up in the drawing, the layout and the list. Click its number in the drawing, or its name in the list, to keep it lit.
@@ -12,6 +12,10 @@ It's written in Stet, whose pages are experimental, and it has only been tried i
     stet prove          # proves the claims
     stet test           # runs the tests
     stet release        # writes the site to site/dist
+
+## A question for the owner
+
+**Should a set in "Whichever way fits" be joined just as one chair alone would be?** Two rules clash there. Each chair is to get the pieces that it would alone, but that run must never take more than "Up the roll" or "Sideways", and the shortest run for a set isn't always the shortest for one chair. The second rule is kept. So in about 3% of such sets in the sample cloths, a wide panel is joined on every chair where one chair alone would have it whole, or the other way round. The panels, their sizes and their numbers are the same either way.
 
 ## The rules that it keeps
 
@@ -26,11 +30,18 @@ It's written in Stet, whose pages are experimental, and it has only been tried i
 **Proved of every job's plan** (site/src/rules/plan.stet and panels.stet):
 
 - It lists each part that the frame and the finish need, singly or as a pair, and no other. Piping has at least one strip or square.
-- Each listed panel is cut in full, as often as it's listed, and nothing else is cut.
+- Each panel, apart from piping and button covers, is at least as large as the measurements that it has to span. Its exact size is only tested.
+- Each chair gets each listed panel in full, as often as it's listed, and nothing else is cut.
+- Whatever is cut for one chair is cut for every chair, the same way round, on both rolls.
 - The plain roll holds the outside back, the seat and the piping where plain cloth was chosen for them, each unjoined. The customer's roll holds all the rest.
 - The pattern matches across every join.
 - Each panel that was chosen for centering has a motif in the middle of the part that shows. So does a joined panel in any patterned cloth.
 - Apart from piping and button covers, "Up the roll" cuts the customer's panels upright, and "Sideways", where the cloth allows it, cuts them sideways and unjoined.
+
+**Proved of a set, on the customer's roll** (site/src/rules/sets.stet):
+
+- It never takes more than that many single layouts, each rounded up to a whole repeat along.
+- With "Up the roll" or "Sideways", each chair has exactly the pieces that it would alone.
 
 **Proved of dividing a wide panel** (site/src/rules/joins.stet):
 
@@ -41,22 +52,26 @@ It's written in Stet, whose pages are experimental, and it has only been tried i
 - It never takes more of the customer's cloth than "Up the roll", than "Sideways" where that can be cut, or than turning the panels one by one. If it takes the same length as one of those, it has no more pieces, and so no more joins.
 - A nap, a stripe or an upright pattern closes it, and nothing else does, however short the cloth is.
 
-**Proved of the options** (site/src/rules/remedies.stet and economies.stet):
+**Proved of the options** (site/src/rules/remedies.stet and economies.stet), at any size and number:
 
 - An option is closed exactly when it has a conflict, or would take more cloth than there is and more than the job takes now. Leaving something off, or moving it to plain cloth, is never closed for length.
 - The reason that's found for it is true: all of its conflicts, or the length that it would take.
 - Every closed option has at least one remedy. A remedy changes only other things, and once all its changes are made, the option is open. Those changes may themselves be closed, so some remedies can only be taken together with the option, by pressing it.
+- A remedy changes a measurement or the number of chairs only by changing to another frame.
 - A cloth that's too short has at least one way to make do, and each way leaves enough cloth and no conflict.
+- Covering fewer chairs is among those ways exactly when the cloth will do some, and it's the most that it will do.
 
 **Proved of the changes to a job** (site/src/rules/bench.stet):
 
 - A job never holds one of the conflicts that conflict.stet lists.
 - A request either makes just that change, or changes nothing and asks.
 - A sample that would replace or lose an entry of the upholsterer's own always asks, and the question lists exactly those entries.
-- Otherwise it asks only about a closed option, or a frame or a cloth that conflicts. So any other change that has no conflict and fits the cloth is made at once.
+- So does a frame that would replace or lose a measurement of his own, or bring the number down. The question lists exactly those measurements, and says whether the number drops.
+- Otherwise it asks only about a closed option, or a frame, a measurement or a cloth that conflicts. So any other change that has no conflict and fits the cloth is made at once, and so is a measurement or a number that only leaves it short.
+- A measurement or a number that breaks a limit changes nothing.
 - Every question has an offer, and accepting any of them gives what was asked for.
 - Declining leaves the job as it was.
-- Accepting makes the changes that the request and the offer name, and leaves the rest of the frame, the cloth and the finish as they were.
+- Accepting makes the changes that the request and the offer name, and leaves the rest of the chairs, the cloth and the finish as they were.
 - Making do makes all its changes and no others, or none if they'd leave a conflict.
 
 **Proved of placing the tags** (site/src/drawing/tags.stet):
@@ -72,43 +87,46 @@ It's written in Stet, whose pages are experimental, and it has only been tried i
 - That a remedy is the nearest one, and that ending a conflict drops no more choices than it has to.
 - That a wide panel's joins keep away from its middle.
 - How tightly the pieces are packed. Both rolls are compared with a slow model in five plain orders, and 300 jobs with shuffled orders.
-- That the plain cloth's layout is no longer than with its panels all one way.
+- That the plain cloth's layout is no longer than with its panels all one way, and a set's no longer than that many single ones.
+- That the drawings have the chair's proportions, and that no panel's number covers another. The numbers are tried at every mix of the limits, and on random chairs.
+- That the page fits a phone, which is measured in Chromium.
 - That the tags are large enough to read. They're measured in Chromium, on screen and in print, and so is the length over a roll on a phone.
 - All that the page draws and says, which change each control asks for, and saving and undoing. Page tests read back both rolls, the quoted lengths and the cutting list, and compare them with the plan for each frame and for twenty random jobs. Others read the exploded drawing's numbers, each conflict's reason and remedy, and what a tile or an offer of another cloth replaces. Some click straight after typing, and some print.
 
-**Checked as the page runs:** a measurement has to be within its limits, and a saved job is set aside if it's outside them or has a conflict.
+**Checked as the page runs:** a measurement or a number has to be within its limits, and a saved job is set aside if it's outside them or has a conflict.
 
 ## What was decided
 
 - **Where the pattern starts.** The layout expects a motif in the middle of the roll, half a repeat from the cut end. So the page asks for the length from that point, and for a width that has a motif in its middle. It doesn't ask where the first motif is, or about half-drops, which aren't handled. If its advice is ignored, "Enough cloth" can be out by up to a repeat, and the motifs off center.
 - **Limits.** Cloth can be 75 to 320 cm wide, with repeats of up to 150 cm along and 72 cm across. Measurements are metric, in whole millimeters, and a quote is never rounded. A number stays on the same line as its unit.
-- **The layout** cuts each panel as a rectangle, and puts it in the first gap that takes it. It tries the pieces largest first by five measures, then makes up to about 150 changes to the order, and keeps each one that saves cloth. A job with many pieces gets fewer tries. The same job always gets the same layout, whatever length is entered.
-- **The layout isn't always the shortest,** so "Not enough" can still be wrong, and a plainer finish can take more than a grander one. For 304 of the 10,558 jobs in the sample cloths, or 2.9%, making one choice plainer or moving one part to plain cloth takes more of the customer's cloth. That's typically by 7 cm, by 30 cm or more for 27 of them, and by 73 cm at worst: a club chair in the tulip print, centered on every panel and with kick pleats, takes 7.46 m with straight piping and 8.19 m without.
+- **The layout** cuts each panel as a rectangle, and puts it in the first gap that takes it. It tries the pieces largest first by five measures, then makes up to about 150 changes to the order, and keeps each one that saves cloth. A job with many pieces gets fewer tries. A set begins from one chair's layout, which settles the way that each piece runs. Then all its pieces are laid out afresh, and that's kept unless the single layouts end to end are shorter. The same job always gets the same layout, whatever length is entered.
+- **The layout isn't always the shortest,** so "Not enough" can still be wrong, and a plainer finish can take more than a grander one. For 304 of the 10,558 jobs for one typical chair in the sample cloths, or 2.9%, making one choice plainer or moving one part to plain cloth takes more of the customer's cloth. That's typically by 7 cm, by 30 cm or more for 27 of them, and by 73 cm at worst: a club chair in the tulip print, centered on every panel and with kick pleats, takes 7.46 m with straight piping and 8.19 m without.
 - **"Whichever way fits"** takes the shortest of three layouts: with the panels turned one by one, all up the roll, and all sideways. Between two of equal length, it takes the one with fewer joins. So it may join a wide panel where that saves cloth, and "Sideways" is the way to avoid those seams.
 - **A panel that's wider than the cloth** is joined toward its sides, never down the middle, and its pattern is always centered and matched. A join that would leave a piece under 8 cm wide is moved inward.
-- **A layout over 6.3 m long** is drawn in stretches of up to 4.5 m, with the tape running on. Each break is where the fewest pieces lie across it. Such a piece is drawn on both sides, and tagged on its longer part.
-- **A tag** lies within its piece, and only overhangs one that's too narrow to hold it. Piping strips that lie side by side share one. Crowded tags are drawn smaller.
+- **A layout over 6.3 m long** is drawn in stretches of up to 4.5 m, with the tape running on. One with a piece that's cut under 13 cm high is drawn at that scale however short it is. Each break is where the fewest pieces lie across it. Such a piece is drawn on both sides, and tagged in the stretch that has its middle.
+- **A tag** lies within its piece, and only overhangs one that's too narrow to hold it. Piping strips that lie side by side share one. Crowded tags are drawn smaller. In the sample cloths, about 1 random measured job in 3,000 has one that's a sixth under the usual smallest size.
 - **Too little cloth drops nothing.** The page says how much is missing and suggests ways to make do. Only an option that would make the shortage worse is closed. Leaving something off is never closed for length, and nor are the three plain cloth options.
 - **Frames and cloths are never closed,** since they're what the customer brought. One that conflicts with the finish asks first.
 - **A sample cloth replaces every measurement but the length.** An entry is the upholsterer's own if it's a width, pattern, repeat in use or nap that differs from the chosen sample's. A repeat that the sample doesn't have counts as differing. A tile that would replace or lose such an entry asks first, even the chosen one, in the same question as any conflict. Start over doesn't ask. An offer to change to a sample names those entries too, as in "Change to another linen cloth (140 cm wide, no nap)".
 - **Plain cloth** is the workshop's own, 140 cm wide. It has its own layout and length, whatever the run. Its panels are never joined, and are turned one by one or all the same way, whichever is shortest.
 - **Piping** goes up and over the outside back, along the seat's edge, and round the scrolls, the wings and each cushion's two faces. The back's facings aren't piped. Straight strips are joined square, and bias strips on a slant.
 - **The chair's measurements** start at the frame's typical ones, in centimeters to the millimeter. Seat width is 35 to 90, or 100 to 220 on a settee, seat depth 35 to 80, back height 30 to 100, border height 5 to 30, leg height 5 to 45, and arm height 20 to 40. The back is at least 15 cm higher than any arm. An entry that breaks a limit is refused with its reason. One that conflicts with the finish asks first, and one that only leaves the cloth short is taken at once.
-- **A set** is 1 to 8 dining chairs, or 1 or 2 of another frame, with the same measurements, cloth and finish. Each chair gets the pieces that it would alone, under the same numbers, and a panel runs the same way on every chair. They're laid out together, and never take more than that many single layouts, each rounded up to a whole repeat along. Every length is for the whole set, and the drawings show one chair.
+- **A set** is 1 to 8 dining chairs, or 1 or 2 of another frame, with the same measurements, cloth and finish. Each chair gets the pieces that it would alone, under the same numbers, and a panel runs the same way on every chair. They're laid out together, and never take more than that many single layouts, each rounded up to a whole repeat along. Every length is for the whole set, and the drawings show one chair. The cutting list's notes say which chair a piece is for.
 - **The number is never refused for want of cloth.** A set that's short is also offered the most chairs that the cloth will do with its finish, if it will do any.
-- **A frame brings its typical measurements,** and keeps the number if it's allowed. A measurement is the upholsterer's own if it differs from the chosen frame's typical one. A tile that would replace or lose such a measurement, or bring the number down to 2, asks first, even the chosen one, in the same question as any conflict. A remedy that changes the frame names those losses too, and no other remedy changes a measurement or the number.
+- **A frame brings its typical measurements,** and keeps the number if it's allowed. A measurement is the upholsterer's own if it differs from the chosen frame's typical one. A tile that would replace or lose such a measurement, or bring the number down to 2, asks first, even the chosen one, in the same question as any conflict, and it says "asks first" in place of a length. A measurement that the new frame happens to share isn't lost. A remedy that changes the frame names those losses too, and no other remedy changes a measurement or the number.
+- **A wider cloth is the remedy for "Sideways"** when a measured chair is so tall that no other is found. It names the least width that will do, in whole centimeters.
 - **The measurements and the number** are saved, undone and printed with the job, and Start over resets them. A job that was saved without them opens as one typical chair.
-- **On a phone,** the controls come before the figures, the verdict stays in view, and the cutting list fits the screen's width.
+- **On a phone,** or in any window too narrow for two columns, the controls come before the ways to make do and the figures. The verdict stays in view, and the cutting list fits the screen's width.
 
 ## The code
 
 | In site/src | |
 |-|-|
-| rules/ | Cloth, panels, layout, conflicts and remedies, with no vars or views |
+| rules/ | Measurements, cloth, panels, layout, conflicts and remedies, with no vars or views |
 | rules/effects, coverage, matching, centering, way_out | The terms that the claims are stated in, and their lemmas. They never run, and are kept apart from the code that they judge |
-| drawing/ | The chair's geometry, for both drawings, and the roll's stretches and tags |
+| drawing/ | The chair's geometry, for both drawings and the guide to measuring, and the roll's stretches and tags |
 | views/ | The controls and the figures |
 | workshop.stet, spotlight.stet | The page's state |
 | words.stet | The names of the choices, and the reasons |
 
-It uses Stet's look, dialog, data table, zoomable, icons, tooltips and shortcuts. It leaves out `dialog.confirm`, since a question here can have several answers, and toasts, since Undo is always in the toolbar. An option's reason is written beside it and not in a tooltip or a menu, so it can be read without a mouse.
+It uses Stet's look, dialog, data table, zoomable, icons, tooltips and shortcuts. It leaves out `dialog.confirm`, since a question here can have several answers, and toasts, since Undo is always in the toolbar. The data table's cards aren't used on a phone, since each piece would take a third of the screen. An option's reason is written beside it and not in a tooltip or a menu, so it can be read without a mouse.
