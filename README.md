@@ -15,7 +15,7 @@ It's written in Stet, whose pages are experimental, and it has only been tried i
 
 ## A question for the owner
 
-**Should a set in "Whichever way fits" be joined just as one chair alone would be?** Two rules clash there. Each chair is to get the pieces that it would alone, but that run must never take more than "Up the roll" or "Sideways", and the shortest run for a set isn't always the shortest for one chair. The second rule is kept. So in about 3% of such sets in the sample cloths, a wide panel is joined on every chair where one chair alone would have it whole, or the other way round. The panels, their sizes and their numbers are the same either way.
+**Should a panel that's too large for the plain cloth be joined?** The plain cloth can be as narrow as 75 cm, but a typical wing chair's outside back is cut 77 by 97 cm, and the largest settee's needs 136 cm. Plain panels have never been joined, and that rule is kept. So a width that won't take a chosen panel either way round asks first, and offers to put that panel back in the customer's cloth. Until the plain cloth is wide enough, its option is closed. From 136 cm up this never happens.
 
 ## The rules that it keeps
 
@@ -108,10 +108,12 @@ It's written in Stet, whose pages are experimental, and it has only been tried i
 - **Too little cloth drops nothing.** The page says how much is missing and suggests ways to make do. Only an option that would make the shortage worse is closed. Leaving something off is never closed for length, and nor are the three plain cloth options.
 - **Frames and cloths are never closed,** since they're what the customer brought. One that conflicts with the finish asks first.
 - **A sample cloth replaces every measurement but the length.** An entry is the upholsterer's own if it's a width, pattern, repeat in use or nap that differs from the chosen sample's. A repeat that the sample doesn't have counts as differing. A tile that would replace or lose such an entry asks first, even the chosen one, in the same question as any conflict. Start over doesn't ask. An offer to change to a sample names those entries too, as in "Change to another linen cloth (140 cm wide, no nap)".
-- **Plain cloth** is the workshop's own, 140 cm wide. It has its own layout and length, whatever the run. Its panels are never joined, and are turned one by one or all the same way, whichever is shortest.
+- **Plain cloth** is the workshop's own. It has its own layout and length, whatever the run, and those are always for the width that's shown. Its panels are never joined, and are turned one by one or all the same way, whichever is shortest.
+- **The plain cloth's width** starts at 140 cm, and can be 75 to 320, to the millimeter, whether or not any plain cloth is chosen. Any other entry is refused with its reason. It makes no difference to the customer's layout, and another sample or frame keeps it. It's saved and undone with the job, and printed whenever there's a plain roll. Start over puts it back to 140, and a job that was saved without it opens with 140.
+- **An outside back or a seat that won't fit the plain cloth** either way round is a conflict. A width, a measurement or a frame that would cause it asks first. The option's remedy names the least width that will do, in whole centimeters.
 - **Piping** goes up and over the outside back, along the seat's edge, and round the scrolls, the wings and each cushion's two faces. The back's facings aren't piped. Straight strips are joined square, and bias strips on a slant.
 - **The chair's measurements** start at the frame's typical ones, in centimeters to the millimeter. Seat width is 35 to 90, or 100 to 220 on a settee, seat depth 35 to 80, back height 30 to 100, border height 5 to 30, leg height 5 to 45, and arm height 20 to 40. The back is at least 15 cm higher than any arm. An entry that breaks a limit is refused with its reason. One that conflicts with the finish asks first, and one that only leaves the cloth short is taken at once.
-- **A set** is 1 to 8 dining chairs, or 1 or 2 of another frame, with the same measurements, cloth and finish. Each chair gets the pieces that it would alone, under the same numbers, and a panel runs the same way on every chair. They're laid out together, and never take more than that many single layouts, each rounded up to a whole repeat along. Every length is for the whole set, and the drawings show one chair. The cutting list's notes say which chair a piece is for.
+- **A set** is 1 to 8 dining chairs, or 1 or 2 of another frame, with the same measurements, cloth and finish. Each chair gets the pieces that it would alone, under the same numbers, and a panel runs the same way on every chair. But with "Whichever way fits", a set takes the run that's shortest for the set, even if one chair alone would be joined differently, as the owner decided. That's so for about 3% of such sets in the sample cloths. They're laid out together, and never take more than that many single layouts, each rounded up to a whole repeat along. Every length is for the whole set, and the drawings show one chair. The cutting list's notes say which chair a piece is for.
 - **The number is never refused for want of cloth.** A set that's short is also offered the most chairs that the cloth will do with its finish, if it will do any.
 - **A frame brings its typical measurements,** and keeps the number if it's allowed. A measurement is the upholsterer's own if it differs from the chosen frame's typical one. A tile that would replace or lose such a measurement, or bring the number down to 2, asks first, even the chosen one, in the same question as any conflict, and it says "asks first" in place of a length. A measurement that the new frame happens to share isn't lost. A remedy that changes the frame names those losses too, and no other remedy changes a measurement or the number.
 - **A wider cloth is the remedy for "Sideways"** when a measured chair is so tall that no other is found. It names the least width that will do, in whole centimeters.
