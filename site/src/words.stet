@@ -56,6 +56,7 @@ fn instruction(change: Change, job: Job) -> Text {
     :repeat_across(repeat) => "make the repeat across the roll {cm(repeat)}"
     :nap(true) => "use a cloth with a nap"
     :nap(false) => "use a cloth with no nap"
+    :plain_width(width) => "use plain cloth {cm(width)} wide"
   }
 }
 

@@ -18,8 +18,9 @@ pub type Change =
   | repeat_along(RepeatAlong)
   | repeat_across(RepeatAcross)
   | nap(Bool)
+  | plain_width(Width)
 
-// It's none for a change to the chair or the cloth.
+// It's none for a change to the chair or either cloth.
 pub fn Change.topic(self) -> Topic? {
   claim every topic: Topic { (result == topic) == is_about(self, topic) }
 
@@ -55,6 +56,7 @@ pub fn Change.applied_to(self, job: Job) -> Job {
     :repeat_along(repeat) => next.cloth.repeat_along = repeat
     :repeat_across(repeat) => next.cloth.repeat_across = repeat
     :nap(has_nap) => next.cloth.has_nap = has_nap
+    :plain_width(width) => next.plain_width = width
   }
 
   next

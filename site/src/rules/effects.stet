@@ -29,6 +29,7 @@ pub spec fn after(change: Change, job: Job) -> Job {
     :repeat_along(repeat_along) => Job { ..job, cloth: Cloth { ..cloth, repeat_along } }
     :repeat_across(repeat_across) => Job { ..job, cloth: Cloth { ..cloth, repeat_across } }
     :nap(has_nap) => Job { ..job, cloth: Cloth { ..cloth, has_nap } }
+    :plain_width(plain_width) => Job { ..job, plain_width }
     :choose(:run(run)) => Job { ..job, finish: Finish { ..finish, run } }
     :choose(:motif(motif)) => Job { ..job, finish: Finish { ..finish, motif } }
     :choose(:cushions(cushions)) => Job { ..job, finish: Finish { ..finish, cushions } }
@@ -82,6 +83,7 @@ pub spec fn changes_only(named: [Change], was: Job, now: Job) -> Bool {
       or (now.chairs == 2 and named.has(:frame(now.frame))))
     and (now.cloth.length == was.cloth.length or named.has(:length(now.cloth.length)))
     and (named.has(:sample(now.cloth.look)) or changes_cloth_only(named, was.cloth, now.cloth))
+    and (now.plain_width == was.plain_width or named.has(:plain_width(now.plain_width)))
     and changes_finish_only(named, was.finish, now.finish)
 }
 

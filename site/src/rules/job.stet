@@ -1,5 +1,5 @@
 import json { Json }
-import ./cloth { Cloth }
+import ./cloth { Cloth, Width }
 import ./finish { Finish }
 import ./frame { Frame }
 import ./measurements { Chair }
@@ -14,10 +14,16 @@ pub data Job {
   // It's none for a typical chair.
   measured: Chair? = none,
   chairs: Count = 1,
+  plain_width: Width = 1400,
 } where (measured is none or measured?.frame == frame) and chairs <= frame.largest_set()
 
 pub Job is Json
 
 pub fn Job.chair(self) -> Chair { @measured else Chair.typical(@frame) }
+
+// The workshop's own cloth, of which there's always enough.
+pub fn Job.plain_cloth(self) -> Cloth {
+  Cloth { look: :linen, width: @plain_width, length: 1_000_000 }
+}
 
 pub fn Job.alone(self) -> Job { Job { ..self, chairs: 1 } }

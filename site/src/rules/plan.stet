@@ -15,16 +15,13 @@ import ./panels {
 }
 import ./piece { Heading, Piece, Point, seam_allowance }
 
-// The workshop's own cloth, of which there's always enough.
-pub const plain_cloth = Cloth { look: :linen, width: 1400, length: 1_000_000 }
-
 pub data Plan { panels: List<Panel>, own: Layout, plain: Layout }
 
 pub fn plan_for(job: Job) -> Plan {
   claim result.own.cloth == job.cloth
   claim result.own.length == length_needed(job)
   claim identical(result.own.cuts, own_layout(on_a_full_roll(job)).cuts)
-  claim result.plain.cloth == plain_cloth
+  claim result.plain.cloth == job.plain_cloth() and result.plain.cloth.width == job.plain_width
 
   // Between them, the two rolls hold every panel that each chair needs, each on the right one.
   claim result.panels == panels_for(job) and are_panels_of(result.panels, job)
@@ -178,14 +175,14 @@ proof fn joins_are_the_other_pieces(laid: Layout, pieces: [Piece]) {
 }
 
 fn cloth_from(source: Source, job: Job) -> Cloth {
-  if source == :own { job.cloth } else { plain_cloth }
+  if source == :own { job.cloth } else { job.plain_cloth() }
 }
 
 fn with_run(job: Job, run: Run) -> Job { Job { ..job, finish: Finish { ..job.finish, run } } }
 
 // Plain panels may turn whatever the run is, so they're tried all one way too. They stay whole.
 fn plain_layout(job: Job) -> Layout {
-  claim result.cloth == plain_cloth
+  claim result.cloth == job.plain_cloth()
   claim covers_each_chair(result.pieces(), panels_for(job), :plain, job)
   claim are_cut_alike(result.cuts, job.chairs)
   claim every piece in result.pieces() { piece.section is none }
@@ -194,7 +191,7 @@ fn plain_layout(job: Job) -> Layout {
   var best = lay_out_roll(:plain, pieces, job)
   for heading in Heading.all {
     one_way = pieces.map(piece => Piece { ..piece, heading })
-    if one_way.all(piece => piece.can_be_cut_from(plain_cloth)) {
+    if one_way.all(piece => piece.can_be_cut_from(job.plain_cloth())) {
       proof any_heading_covers(one_way, pieces, heading, panels_for(job), job.finish)
       best = shorter(best, lay_out_roll(:plain, one_way, job))
     }

@@ -93,13 +93,30 @@ test "the plain roll never takes more than its pieces would if they all lay one 
     platform: each(Source.all),
   }
 
-  plain = plan_for(job_of(each(Frame.all), :linen, finish)).plain
+  job = Job { ..job_of(each(Frame.all), :linen, finish), plain_width: each(900, 1220, 1400, 3200) }
+  plain = plan_for(job).plain
   expect plain.joins() == 0
   for heading in Heading.all {
     pieces = plain.cuts.map(cut => Piece { ..cut.piece, heading })
-    if not pieces.all(piece => piece.can_be_cut_from(plain_cloth)) { continue }
-    expect plain.length <= lay_out(plain_cloth, pieces).length
+    if not pieces.all(piece => piece.can_be_cut_from(job.plain_cloth())) { continue }
+    expect plain.length <= lay_out(job.plain_cloth(), pieces).length
   }
+}
+
+test "the plain roll is laid out at the job's width, and the customer's is the same at any" {
+  (frame, chairs, plain_width, length) = each(
+    (Frame.wing, 1, 970, 770),
+    (Frame.wing, 1, 969, 970),
+    (Frame.dining, 6, 1220, 1980),
+    (Frame.dining, 6, 1500, 1320),
+    (Frame.settee, 1, 1629, 1630),
+    (Frame.settee, 1, 1630, 810),
+  )
+
+  usual = Job { ..job_of(frame, :linen, Finish { outside_back: :plain }), chairs }
+  plan = plan_for(Job { ..usual, plain_width })
+  expect plan.plain.length == length and plan.plain.cloth.width == plain_width
+  expect plan.own.cuts == plan_for(usual).own.cuts
 }
 
 fn centered(finish: Finish) -> List<Int> {
