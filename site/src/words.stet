@@ -180,7 +180,13 @@ fn reason(conflict: Conflict, job: Job) -> Text {
     :skirt_over_show_wood => "A skirt would hide the wing chair’s polished legs."
     :pleated_nap => "Pressing box pleats would crush the nap."
     :straight_round_wings => "Straight piping puckers round a wing’s curve."
+    :plain_back_too_large => too_large_for_plain("outside back", job)
+    :plain_seat_too_large => too_large_for_plain("seat", job)
   }
+}
+
+fn too_large_for_plain(panel: Str, job: Job) -> Text {
+  "Either way round, the {panel} won’t fit plain cloth {cm(job.plain_width)} wide."
 }
 
 const in_velvet = Job { frame: :wing, cloth: Sample.velvet.cloth(5000) }

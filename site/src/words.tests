@@ -23,6 +23,8 @@ table closing(conflict: Conflict) -> (Frame, Sample, Finish, Literal) {
   :skirt_over_show_wood => (:wing, :linen, Finish {}, "Kick pleats")
   :pleated_nap          => (:dining, :velvet, Finish {}, "Box pleats")
   :straight_round_wings => (:wing, :linen, Finish {}, "Straight piping")
+  :plain_back_too_large => (:wing, :linen, Finish {}, "Plain cloth behind")
+  :plain_seat_too_large => (:settee, :linen, Finish { cushions: :seat }, "Plain cloth beneath")
 }
 
 // Words that are in this conflict's reason and no other, and the remedy.
@@ -41,6 +43,8 @@ table wording(conflict: Conflict) -> (Literal, Literal) {
   :skirt_over_show_wood => ("polished legs", "Change to the club chair")
   :pleated_nap          => ("crush", "Change to the linen cloth")
   :straight_round_wings => ("puckers", "Change to the club chair")
+  :plain_back_too_large => ("outside back won’t fit plain cloth 75", "Use plain cloth 77 cm wide")
+  :plain_seat_too_large => ("seat won’t fit plain cloth 75", "Use plain cloth 83 cm wide")
 }
 
 test "each conflict gives its own reason, and a remedy that gets the option" with test_tabs {
@@ -50,6 +54,8 @@ test "each conflict gives its own reason, and a remedy that gets the option" wit
   (because, remedy) = wording(conflict)
   var job = Job { frame, cloth: sample.cloth(30_000), finish }
   if conflict == :too_tall_to_turn { job.cloth.width = 750 }
+  if conflict is :plain_back_too_large | :plain_seat_too_large { job.plain_width = 750 }
+  if conflict == :plain_seat_too_large { job = Change.measure(:depth, 700).applied_to(job) }
 
   tab = open_saved(job)
   written = notes(tab, option)

@@ -8,13 +8,18 @@ import ./stretches { span_for, stretches_of }
 
 // The least radius is in tenths of the lettering's height.
 fn expect_readable_tags(job: Job, tenths: Int) {
-  laid = plan_for(job).own
-  span = span_for(laid, job.cloth.length)
-  em = span / 80
-  for stretch in stretches_of(laid, span) {
-    tags = tags_in(stretch, laid.cuts, em)
-    for i, tag in tags {
-      expect tag.radius >= em * tenths / 10 and is_clear_of(tag, tags[..i])
+  planned = plan_for(job)
+  for (laid, brought) in [
+    (planned.own, Int(job.cloth.length)),
+    (planned.plain, planned.plain.length),
+  ] {
+    span = span_for(laid, brought)
+    em = span / 80
+    for stretch in stretches_of(laid, span) {
+      tags = tags_in(stretch, laid.cuts, em)
+      for i, tag in tags {
+        expect tag.radius >= em * tenths / 10 and is_clear_of(tag, tags[..i])
+      }
     }
   }
 }

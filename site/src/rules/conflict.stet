@@ -1,8 +1,8 @@
-// The ways in which a frame, a cloth and a finish rule one another out, whatever the length.
+// The ways in which a frame, the cloths and a finish rule one another out, whatever the length.
 import ./cloth { Cloth }
 import ./frame { Frame }
 import ./job { Job }
-import ./plan { too_tall_panel }
+import ./plan { is_too_large_for_plain, too_tall_panel }
 
 pub type Conflict =
   | turned_pattern
@@ -19,6 +19,8 @@ pub type Conflict =
   | skirt_over_show_wood
   | pleated_nap
   | straight_round_wings
+  | plain_back_too_large
+  | plain_seat_too_large
 
 pub fn Conflict.is_in(self, job: Job) -> Bool {
   (frame, cloth, finish) = (job.frame, job.cloth, job.finish)
@@ -41,6 +43,8 @@ pub fn Conflict.is_in(self, job: Job) -> Bool {
     :skirt_over_show_wood => finish.skirt != :bare and frame == :wing
     :pleated_nap => finish.skirt == :box_pleat and cloth.has_nap
     :straight_round_wings => finish.piping == :straight and frame.has_wings()
+    :plain_back_too_large => is_too_large_for_plain(:outside_back, job)
+    :plain_seat_too_large => is_too_large_for_plain(:seat, job)
   }
 }
 

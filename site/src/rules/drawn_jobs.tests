@@ -1,23 +1,36 @@
 import random
 import ./change { Change }
 import ./choice { Topic }
-import ./cloth { Cloth, Pattern }
+import ./cloth { Cloth, Pattern, Width }
 import ./conflict { is_sound }
 import ./finish { Finish }
 import ./frame { Frame }
 import ./job { Count, Job }
 import ./measurements { Chair, Measurement, back_above_arm }
+import ./plan { fits_plain_cloth }
 
 // How far a measurement is from its least toward its most, in thousandths.
 pub type Share = Int where 0 <= it <= 1000
 
 // Six numbers that are generated freely are hardly ever a chair, so its shares are generated.
-pub data DrawnJob { frame: Frame, cloth: Cloth, finish: Finish, shares: [Share; 6]?, chairs: Count }
+pub data DrawnJob {
+  frame: Frame,
+  cloth: Cloth,
+  finish: Finish,
+  shares: [Share; 6]?,
+  chairs: Count,
+  plain_width: Width,
+}
 
 pub fn DrawnJob.job(self) -> Job {
   measured = @shares.map(shares => chair_at(@frame, shares))
   chairs = 1 + (@chairs - 1) % @frame.largest_set()
-  Job { frame: @frame, cloth: @cloth, finish: @finish, measured, chairs }
+  var drawn = Job { frame: @frame, cloth: @cloth, finish: @finish, measured, chairs }
+
+  // A plain cloth that's too narrow for its panels has no plan, so it's widened until they fit.
+  drawn.plain_width = @plain_width
+  while not fits_plain_cloth(drawn) { drawn.plain_width += 1 }
+  drawn
 }
 
 // A back that would be too low for its arms is raised.

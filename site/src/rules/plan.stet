@@ -15,9 +15,13 @@ import ./panels {
 }
 import ./piece { Heading, Piece, Point, seam_allowance }
 
+// Any chair's plain panels fit on cloth this wide.
+pub const ample_plain_width = 1400
+
 pub data Plan { panels: List<Panel>, own: Layout, plain: Layout }
 
 pub fn plan_for(job: Job) -> Plan {
+  require fits_plain_cloth(job)
   claim result.own.cloth == job.cloth
   claim result.own.length == length_needed(job)
   claim identical(result.own.cuts, own_layout(on_a_full_roll(job)).cuts)
@@ -236,6 +240,18 @@ pub fn too_tall_panel(job: Job) -> Panel? {
     source_of(panel.part, job.finish) == :own
       and not whole_piece(panel, job).can_be_cut_from(job.cloth)
   })
+}
+
+// A panel that's cut from plain cloth is never joined, so it has to fit one way round or the other.
+pub fn is_too_large_for_plain(part: Part, job: Job) -> Bool {
+  source_of(part, job.finish) == :plain and panels_for(job).any(panel => {
+    panel.part == part and not whole_piece(panel, job).can_be_cut_from(job.plain_cloth())
+  })
+}
+
+// Piping fits on the narrowest cloth.
+pub fn fits_plain_cloth(job: Job) -> Bool {
+  not is_too_large_for_plain(:outside_back, job) and not is_too_large_for_plain(:seat, job)
 }
 
 fn pieces_from(source: Source, job: Job) -> List<Piece> {

@@ -11,7 +11,7 @@ import ./effects {
 import ./frame { Frame }
 import ./job { Job }
 import ./panels { Part }
-import ./plan { length_needed, too_tall_panel }
+import ./plan { ample_plain_width, length_needed, too_tall_panel }
 import ./way_out { has_a_way_out, is_about_one_thing, is_offered, sure_step }
 
 pub type Obstacle = conflicts(List<Conflict>) | too_little_cloth(needed: Int)
@@ -87,7 +87,8 @@ pub fn remedies_for(choice: Choice, job: Job) -> List<List<Change>> {
   wanted = Change.choose(choice).applied_to(job)
   if is_sound(wanted) { return ways_to_afford(choice, job, []) }
 
-  menus = finish_menus(job, choice.topic()) + [other_frames(job), other_cloths(job)]
+  menus = finish_menus(job, choice.topic())
+    + [wider_plain_cloths(job), other_frames(job), other_cloths(job)]
 
   // Sideways has no sure way out of its own, so it borrows that of "whichever way fits".
   spec surely: Choice = if choice == :run(:sideways) { :run(:either) } else { choice }
@@ -301,6 +302,19 @@ fn other_choices(topic: Topic, job: Job) -> List<Change> {
   choices = topic.choices()
   at = choices.find(topic.chosen_in(job.finish)) else panic("a topic lists all its choices")
   (choices[at + 1..] + choices[..at].reversed()).map(it => Change.choose(it))
+}
+
+// These go up in whole centimeters, so the first that will do is the least.
+fn wider_plain_cloths(job: Job) -> List<Change> {
+  claim every step in result { step is :plain_width(_) }
+  claim job.plain_width >= ample_plain_width or result.has(:plain_width(ample_plain_width))
+
+  var steps = List<Change>()
+  for centimeters in job.plain_width / 10 + 1..=ample_plain_width / 10 {
+    steps.push(:plain_width(10 * centimeters))
+  }
+
+  steps
 }
 
 // The chosen frame isn't among them, since that would only throw away its measurements.

@@ -1,6 +1,6 @@
 import ./cloth { Cloth, Length, Sample }
 import ./economies { has_enough_cloth, ways_to_make_do }
-import ./finish { Back, Cushions, Finish, Motif }
+import ./finish { Back, Cushions, Finish, Motif, Source }
 import ./drawn_jobs { DrawnJob, chair_at, made_sound }
 
 type Spare = Int where -3000 <= it <= 600
@@ -70,6 +70,34 @@ test "a wider cloth is the remedy if no one change lets a tall back run sideways
   measured = chair_at(:club, [1000; 6])
   job = Job { frame: :club, cloth, finish: Finish { back: :buttoned }, measured }
   expect remedies_for(:run(:sideways), job) == [[:width(1460)]]
+}
+
+test "the first remedy for a plain panel that won't fit is the least width that will do" {
+  // As cut, this outside back is 77.3 by 97 cm.
+  job = Change.measure(:width, 543).applied_to(job_of(:wing, :linen, Finish {}))
+  expect remedies_for(:outside_back(:plain), Job { ..job, plain_width: each(750, 770, 772) })
+    == [[:plain_width(780)], [:frame(:slipper)]]
+
+  largest = Job { ..job_of(:settee, :linen, Finish {}), measured: chair_at(:settee, [1000; 6]) }
+  narrow = Job { ..largest, plain_width: 750 }
+  expect remedies_for(:outside_back(:plain), narrow)[0] == [:plain_width(1360)]
+  expect remedies_for(:platform(:plain), narrow)[0]
+    == [:choose(:cushions(:seat)), :plain_width(930)]
+}
+
+test "on narrow plain cloth, every remedy frees its option, and has no needless step" {
+  set_time_limit(120s)
+  frame = each(Frame.all)
+  finish = Finish { cushions: :seat, outside_back: each(Source.all), platform: each(Source.all) }
+  measured = each(none, some(chair_at(frame, [1000; 6])))
+  job = made_sound(Job {
+    ..job_of(frame, :rosette, finish),
+    measured,
+    plain_width: each(750, 780, 950),
+  })
+
+  expect_working_remedies(with_spare(job, 0))
+  expect_no_needless_steps(job)
 }
 
 test "any frame or cloth can be had by giving up only choices that conflict" (

@@ -4,6 +4,7 @@ import ./change { Change }
 import ./conflict { Conflict }
 import ./effects { after }
 import ./job { Job }
+import ./plan { ample_plain_width }
 
 // A step that ends the conflict in any job, and leaves the wanted change standing. There's none
 // for a panel that's too tall when Sideways is wanted, which has a remedy of its own.
@@ -29,6 +30,10 @@ pub spec fn sure_step(conflict: Conflict, wanted: Change) -> Change {
     :skirt_over_show_wood | :pleated_nap => :choose(:skirt(:bare))
     :straight_round_wings if wanted is :choose(:piping(_)) => :frame(:club)
     :straight_round_wings => :choose(:piping(:unpiped))
+    :plain_back_too_large if wanted is :choose(:outside_back(_)) => :plain_width(ample_plain_width)
+    :plain_back_too_large => :choose(:outside_back(:own))
+    :plain_seat_too_large if wanted is :choose(:platform(_)) => :plain_width(ample_plain_width)
+    :plain_seat_too_large => :choose(:platform(:own))
   }
 }
 
