@@ -1,6 +1,6 @@
 import widgets/shortcuts { Command }
 import ./views/chair_fields { ChairFields }
-import ./views/cloth_picker { ClothPicker }
+import ./views/cloth_picker { ClothPicker, PlainWidthField }
 import ./views/cutting_list { CuttingList }
 import ./views/exploded { ExplodedChair }
 import ./views/finish_picker { FinishPicker }
@@ -43,7 +43,7 @@ view Page() {
     <aside aria-label="The job">
       <Step number={1} title="Pick a frame, and measure it"><FramePicker/><ChairFields/></Step>
       <Step number={2} title="Measure the cloth"><ClothPicker/></Step>
-      <Step number={3} title="Try a finish"><FinishPicker/></Step>
+      <Step number={3} title="Try a finish"><FinishPicker/><PlainWidthField/></Step>
     </aside>
     <main>
       <Ticket class="ticket"/>

@@ -40,7 +40,8 @@ test "the page shows the plan of each frame, with all the plain cloth that it ca
   }
 
   cloth = Cloth { ..Sample.linen.cloth(3000), width: 1200 }
-  expect_plan_shown(made_sound(Job { frame: each(Frame.all), cloth, finish }))
+  plain_width = each(830, 1400, 3200)
+  expect_plan_shown(made_sound(Job { frame: each(Frame.all), cloth, finish, plain_width }))
 }
 
 test "the page shows the plan of a random job, for each frame in each kind of pattern" {

@@ -43,7 +43,12 @@ test "a saved job that breaks a rule isn't used" {
   tab = open_tab("/")
   tab.click("Club chair")
   saved = tab.stored(:local, "job") else panic("it was saved")
-  (good, bad) = each((`"run":"upright"`, `"run":"sideways"`), ("1400", "0"), ("club", "sofa"))
+  (good, bad) = each(
+    (`"run":"upright"`, `"run":"sideways"`),
+    (`"width":1400`, `"width":0`),
+    (`"plain_width":1400`, `"plain_width":749`),
+    ("club", "sofa"),
+  )
   tab.store(:local, "job", saved.replace(good, bad))
   tab.reload()
   expect figures(tab)[0] == "5.135 m" and chosen(tab).has("Up the roll")

@@ -1,4 +1,4 @@
-// The customer's cloth: a sample to start from, and its measurements.
+// The customer's cloth: a sample to start from, and its measurements. Also the plain cloth's width.
 import ../rules/change { Change }
 import ../rules/cloth { Length, Pattern, RepeatAcross, RepeatAlong, Sample, Width }
 import ../rules/units
@@ -11,6 +11,7 @@ table Measure   | label: Str      | unit: Str | limits: Str {
   width         | "Usable width"  | "cm"      | "75 to 320"
   repeat_along  | "Repeat along"  | "cm"      | "1 to 150"
   repeat_across | "Repeat across" | "cm"      | "1 to 72"
+  plain_width | "Plain cloth width" | "cm" | "75 to 320"
 }
 
 // It's none if the entry isn't a number within the measure's limits.
@@ -20,6 +21,7 @@ fn Measure.change_to(self, entry: Str) -> Change? {
     :width => :width(try Width.of(try units.read_cm(entry)))
     :repeat_along => :repeat_along(try RepeatAlong.of(try units.read_cm(entry)))
     :repeat_across => :repeat_across(try RepeatAcross.of(try units.read_cm(entry)))
+    :plain_width => :plain_width(try Width.of(try units.read_cm(entry)))
   }
 }
 
@@ -74,6 +76,12 @@ pub view ClothPicker() {
         "."
       </p>
     }
+  </div>
+}
+
+pub view PlainWidthField() {
+  <div class="plain-width">
+    <MeasureField measure={:plain_width} mm={workshop.job.plain_width}/>
   </div>
 }
 

@@ -13,6 +13,7 @@ pub view Ticket(...p) {
   <p ...>
     <b>"{job.frame.label}. Number of chairs: {job.chairs}. "</b>
     "{sizes(job.chair())}. {describe(job.cloth)}. {finish.join(". ")}."
+    if workshop.plan.plain.length > 0 { " Plain cloth width {cm(job.plain_width)}." }
   </p>
 }
 
