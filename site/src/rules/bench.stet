@@ -73,13 +73,14 @@ spec fn drops_a_chair(wanted: Change, job: Job) -> Bool {
 }
 
 // After the offer, the job has what was wanted, and no conflict. Only an offer of another frame
-// changes a measurement or the number of chairs.
+// changes a measurement or the number of chairs, and only an option's changes the plain width.
 spec fn grants(offer: [Change], wanted: Change, job: Job) -> Bool {
   asked_for = after(wanted, job)
   outcome = after_all(offer, asked_for)
   is_sound(outcome)
     and after(wanted, outcome) == outcome
     and (outcome.frame != asked_for.frame or has_the_same_chairs(asked_for, outcome))
+    and (wanted is :choose(_) or outcome.plain_width == asked_for.plain_width)
     and if wanted is :choose(choice) { frees(offer, choice, job) }
 }
 
@@ -132,6 +133,9 @@ pub fn Bench.request(edit self, wanted: Change) {
   // The number of chairs only changes to one that he has entered, and that's never questioned.
   claim @job.chairs == old @job.chairs or wanted == :chairs(@job.chairs)
   claim if wanted is :chairs(_) { @question is none }
+
+  // The plain cloth is the workshop's, so no sample, frame or option brings another width.
+  claim @job.plain_width == old @job.plain_width or wanted == :plain_width(@job.plain_width)
 
   question = question_about(wanted, @job) else {
     self = Bench { job: wanted.applied_to(@job) }

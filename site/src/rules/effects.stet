@@ -208,6 +208,7 @@ pub proof fn choices_keep_the_frame_and_cloth(changes: [Change], job: Job) {
   require every change in changes { change is :choose(_) }
   claim has_the_same_chairs(job, after_all(changes, job))
     and after_all(changes, job).cloth == job.cloth
+    and after_all(changes, job).plain_width == job.plain_width
 }
 
 // None of them is a measurement, a number of chairs or the frame that the job already has.

@@ -95,12 +95,13 @@ spec fn Panel.has_its_count(self) -> Bool {
   }
 }
 
-// No panel is over 7.2 m wide or 1.43 m high, and a trimming fits on the narrowest cloth.
+// No panel is over 7.2 m wide or 1.43 m high, and a trimming fits on the narrowest cloth. The
+// outside back and the seat, which may be cut from plain cloth, are at most 1.33 m high.
 pub spec fn Panel.is_chair_sized(self) -> Bool {
   0 < @width <= (if @part is :buttons | :piping { 720 } else { 7200 })
     and 0 <= @hidden_above
     and 0 <= @hidden_below < @height - @hidden_above
-    and @height <= 1430
+    and @height <= (if @part is :outside_back | :seat { 1330 } else { 1430 })
 }
 
 // The most that a panel could take on any cloth. Each of its pieces may wait 1.5 m for a motif. One

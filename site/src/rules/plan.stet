@@ -1,6 +1,6 @@
 // Turns a job's panels into pieces, and lays them out on the two rolls.
 import ./centering { is_centered_as_chosen, is_run_as_chosen }
-import ./cloth { Cloth }
+import ./cloth { Cloth, Width }
 import ./coverage {
   a_set_covers_each_chair, a_set_is_cut_alike, any_heading_covers, any_order_covers, are_cut_alike,
   covers, covers_each_chair, make_up, panels_begun, panels_on, pieces_of, roll_for,
@@ -50,9 +50,20 @@ pub fn plan_for(job: Job) -> Plan {
   Plan { panels: panels_for(job), own: own.on_cloth_of(job.cloth.length), plain: plain_layout(job) }
 }
 
-// The layout isn't told how much cloth there is, so getting the quoted length can't change it.
+// The layout isn't told how much cloth there is, so getting the quoted length can't change it. Nor
+// is it told the plain cloth's width.
 fn on_a_full_roll(job: Job) -> Job {
-  Job { ..job, cloth: Cloth { ..job.cloth, length: 1_000_000 } }
+  Job { ..job, cloth: Cloth { ..job.cloth, length: 1_000_000 }, plain_width: ample_plain_width }
+}
+
+pub proof fn the_plain_width_leaves_the_customers_roll_alone(job: Job, plain_width: Width) {
+  spec other = Job { ..job, plain_width }
+
+  require fits_plain_cloth(job), fits_plain_cloth(other)
+
+  claim if plan_for(job) returns before {
+    if plan_for(other) returns after { after.own == before.own }
+  }
 }
 
 proof fn a_full_roll_is_cut_alike(job: Job) {
@@ -186,6 +197,7 @@ fn with_run(job: Job, run: Run) -> Job { Job { ..job, finish: Finish { ..job.fin
 
 // Plain panels may turn whatever the run is, so they're tried all one way too. They stay whole.
 fn plain_layout(job: Job) -> Layout {
+  proved require fits_plain_cloth(job)
   claim result.cloth == job.plain_cloth()
   claim covers_each_chair(result.pieces(), panels_for(job), :plain, job)
   claim are_cut_alike(result.cuts, job.chairs)
@@ -244,6 +256,13 @@ pub fn too_tall_panel(job: Job) -> Panel? {
 
 // A panel that's cut from plain cloth is never joined, so it has to fit one way round or the other.
 pub fn is_too_large_for_plain(part: Part, job: Job) -> Bool {
+  claim result
+    == (roll_for(part, job.finish) == :plain and any panel in panels_for(job) {
+      panel.part == part and min(panel.width, panel.height) + 30 > job.plain_width
+    })
+
+  claim if job.plain_width >= 1360 { not result }
+
   source_of(part, job.finish) == :plain and panels_for(job).any(panel => {
     panel.part == part and not whole_piece(panel, job).can_be_cut_from(job.plain_cloth())
   })
@@ -255,6 +274,7 @@ pub fn fits_plain_cloth(job: Job) -> Bool {
 }
 
 fn pieces_from(source: Source, job: Job) -> List<Piece> {
+  proved require source == :own or fits_plain_cloth(job)
   claim covers(result, panels_for(job), source, job.finish)
   claim ask_to_match(result, cloth_from(source, job))
   claim every piece in result { is_wanted(piece, panels_for(job)[piece.number - 1], job) }
@@ -303,6 +323,7 @@ fn sections_for(panel: Panel, job: Job, cloth: Cloth) -> List<Piece> {
   proved require panel.is_chair_sized()
     and cloth == cloth_from(roll_for(panel.part, job.finish), job)
   proved require panels_for(job).has(panel)
+  proved require roll_for(panel.part, job.finish) == :own or fits_plain_cloth(job)
   claim every piece in result { is_wanted(piece, panel, job) }
   claim make_up(result, panel) and ask_to_match(result, cloth) and panels_begun(result) == 1
   claim every piece in result { piece.number == panel.number }

@@ -42,7 +42,9 @@ pub spec fn is_offered(step: Change, menus: [List<Change>]) -> Bool {
 }
 
 spec fn are_alike(a: Change, b: Change) -> Bool {
-  a.topic() == b.topic() and (a is :frame(_)) == (b is :frame(_))
+  a.topic() == b.topic()
+    and (a is :frame(_)) == (b is :frame(_))
+    and (a is :plain_width(_)) == (b is :plain_width(_))
 }
 
 pub spec fn is_about_one_thing(menu: [Change]) -> Bool {
@@ -51,9 +53,13 @@ pub spec fn is_about_one_thing(menu: [Change]) -> Bool {
   }
 }
 
-// A frame counts as taken whatever it measures.
+// A frame counts as taken whatever it measures, and a plain cloth's width if the cloth is wider.
 spec fn is_taken(step: Change, job: Job) -> Bool {
-  if step is :frame(frame) { job.frame == frame } else { after(step, job) == job }
+  match step {
+    :frame(frame) => job.frame == frame
+    :plain_width(width) => job.plain_width >= width
+    else => after(step, job) == job
+  }
 }
 
 // Each sure step has been taken already, or is still on a menu.
@@ -68,15 +74,18 @@ pub proof fn a_sure_step_ends_its_conflict(conflict: Conflict, wanted: Change, j
   claim not conflict.is_in(after(sure_step(conflict, wanted), job))
 }
 
+spec fn is_a_sure_kind(step: Change) -> Bool {
+  step is :choose(_) | :frame(_) | :sample(_) | :plain_width(_)
+}
+
 proof fn sure_steps_agree(a: Conflict, b: Conflict, wanted: Change) {
   claim sure_step(a, wanted) == sure_step(b, wanted)
     or not are_alike(sure_step(a, wanted), sure_step(b, wanted))
-  claim sure_step(a, wanted) is :choose(_) | :frame(_) | :sample(_)
-  claim sure_step(b, wanted) is :choose(_) | :frame(_) | :sample(_)
+  claim is_a_sure_kind(sure_step(a, wanted)) and is_a_sure_kind(sure_step(b, wanted))
 }
 
 proof fn a_step_stays_taken(taken: Change, other: Change, job: Job) {
-  require taken is :choose(_) | :frame(_) | :sample(_), other is :choose(_) | :frame(_) | :sample(_)
+  require is_a_sure_kind(taken), is_a_sure_kind(other)
   claim if taken == other or (is_taken(taken, job) and not are_alike(taken, other)) {
     is_taken(taken, after(other, job))
   }

@@ -6,12 +6,12 @@ import ../workshop
 import ./field { Field, advice_on, refusal_of }
 import ./weave { Swatch }
 
-table Measure   | label: Str      | unit: Str | limits: Str {
-  length        | "Length"        | "m"       | "0.1 to 1000"
-  width         | "Usable width"  | "cm"      | "75 to 320"
-  repeat_along  | "Repeat along"  | "cm"      | "1 to 150"
-  repeat_across | "Repeat across" | "cm"      | "1 to 72"
-  plain_width | "Plain cloth width" | "cm" | "75 to 320"
+table Measure   | label: Str          | unit: Str | limits: Str {
+  length        | "Length"            | "m"       | "0.1 to 1000"
+  width         | "Usable width"      | "cm"      | "75 to 320"
+  repeat_along  | "Repeat along"      | "cm"      | "1 to 150"
+  repeat_across | "Repeat across"     | "cm"      | "1 to 72"
+  plain_width   | "Plain cloth width" | "cm"      | "75 to 320"
 }
 
 // It's none if the entry isn't a number within the measure's limits.
