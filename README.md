@@ -34,6 +34,8 @@ It's written in Stet, whose pages are experimental, and it has only been tried i
 - Each chair gets each listed panel in full, as often as it's listed, and nothing else is cut.
 - Whatever is cut for one chair is cut for every chair, the same way round, on both rolls.
 - The plain roll holds the outside back, the seat and the piping where plain cloth was chosen for them, each unjoined. The customer's roll holds all the rest.
+- The plain roll is laid out at the job's plain cloth width, and the customer's layout is the same at any such width.
+- A panel counts as too large for the plain cloth exactly when its shorter side, with its seam allowances, is more than that width. From 136 cm up, none does.
 - The pattern matches across every join.
 - Each panel that was chosen for centering has a motif in the middle of the part that shows. So does a joined panel in any patterned cloth.
 - Apart from piping and button covers, "Up the roll" cuts the customer's panels upright, and "Sideways", where the cloth allows it, cuts them sideways and unjoined.
@@ -67,11 +69,12 @@ It's written in Stet, whose pages are experimental, and it has only been tried i
 - A request either makes just that change, or changes nothing and asks.
 - A sample that would replace or lose an entry of the upholsterer's own always asks, and the question lists exactly those entries.
 - So does a frame that would replace or lose a measurement of his own, or bring the number down. The question lists exactly those measurements, and says whether the number drops.
-- Otherwise it asks only about a closed option, or a frame, a measurement or a cloth that conflicts. So any other change that has no conflict and fits the cloth is made at once, and so is a measurement or a number that only leaves it short.
+- Otherwise it asks only about a closed option, or a frame, a measurement, a cloth or a plain cloth width that conflicts. So any other change that has no conflict and fits the cloth is made at once, and so is a measurement or a number that only leaves it short.
 - A measurement or a number that breaks a limit changes nothing.
+- A sample or a frame keeps the plain cloth's width, whether or not it asks first. The width changes only when it's entered, or named in a remedy that's taken.
 - Every question has an offer, and accepting any of them gives what was asked for.
 - Declining leaves the job as it was.
-- Accepting makes the changes that the request and the offer name, and leaves the rest of the chairs, the cloth and the finish as they were.
+- Accepting makes the changes that the request and the offer name, and leaves the rest of the chairs, the two cloths and the finish as they were.
 - Making do makes all its changes and no others, or none if they'd leave a conflict.
 
 **Proved of placing the tags** (site/src/drawing/tags.stet):
@@ -84,16 +87,16 @@ It's written in Stet, whose pages are experimental, and it has only been tried i
 
 - The panels' sizes and how much of each shows, the amount of piping, and the samples' measurements.
 - That the list of conflicts is the right one, including when a panel is too tall to run sideways.
-- That a remedy is the nearest one, and that ending a conflict drops no more choices than it has to.
+- That a remedy is the nearest one, such as the least width of plain cloth, and that ending a conflict drops no more choices than it has to.
 - That a wide panel's joins keep away from its middle.
 - How tightly the pieces are packed. Both rolls are compared with a slow model in five plain orders, and 300 jobs with shuffled orders.
 - That the plain cloth's layout is no longer than with its panels all one way, and a set's no longer than that many single ones.
 - That the drawings have the chair's proportions, and that no panel's number covers another. The numbers are tried at every mix of the limits, and on random chairs.
 - That the page fits a phone, which is measured in Chromium.
 - That the tags are large enough to read. They're measured in Chromium, on screen and in print, and so is the length over a roll on a phone.
-- All that the page draws and says, which change each control asks for, and saving and undoing. Page tests read back both rolls, the quoted lengths and the cutting list, and compare them with the plan for each frame and for twenty random jobs. Others read the exploded drawing's numbers, each conflict's reason and remedy, and what a tile or an offer of another cloth replaces. Some click straight after typing, and some print.
+- All that the page draws and says, which change each control asks for, and saving and undoing. Page tests read back both rolls, at several widths of plain cloth, the quoted lengths and the cutting list, and compare them with the plan for each frame and for twenty random jobs. Others read the exploded drawing's numbers, each conflict's reason and remedy, and what a tile or an offer of another cloth replaces. Some click straight after typing, and some print.
 
-**Checked as the page runs:** a measurement or a number has to be within its limits, and a saved job is set aside if it's outside them or has a conflict.
+**Checked as the page runs:** a measurement, a width or a number has to be within its limits, a job is only planned if its plain panels fit, and a saved job is set aside if it's outside them or has a conflict.
 
 ## What was decided
 
