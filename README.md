@@ -24,51 +24,51 @@ It's written in Stet, whose pages are experimental, and it has only been tried i
 - No two pieces overlap, and each lies within the cloth's width.
 - Each piece has 1.5 cm of seam allowance on all four sides.
 - On a cloth with a nap, a stripe or an upright pattern, every piece has its top toward the same end of the roll.
-- A piece that asks for a motif at some point gets one there, going by the repeats that were entered.
+- Where a piece needs a motif at a given point, it gets one there, going by the repeats that were entered.
 - The layout has exactly the pieces that it was given, and its length is where the last one ends. The length that's quoted for a job is that of its layout.
 
 **Proved of every job's plan** (site/src/rules/plan.stet and panels.stet):
 
 - It lists each part that the frame and the finish need, singly or as a pair, and no other. Piping has at least one strip or square.
-- Each panel, apart from piping and button covers, is at least as large as the measurements that it has to span. Its exact size is only tested.
+- Each panel, apart from piping and button covers, is at least as large as the measurements that it has to span. What's added for tuck-ins, curves, pleats and buttoning is only tested.
 - Each chair gets each listed panel in full, as often as it's listed, and nothing else is cut.
 - Whatever is cut for one chair is cut for every chair, the same way round, on both rolls.
 - The plain roll holds the outside back, the seat and the piping where plain cloth was chosen for them, each unjoined. The customer's roll holds all the rest.
 - The plain roll is laid out at the job's plain cloth width, and the customer's layout is the same at any such width.
-- A panel counts as too large for the plain cloth exactly when its shorter side, with its seam allowances, is more than that width. From 136 cm up, none does.
+- A panel is too large for the plain cloth exactly when its shorter side, with its seam allowances, is more than that width. On plain cloth of 136 cm or more, none is.
 - The pattern matches across every join.
-- Each panel that was chosen for centering has a motif in the middle of the part that shows. So does a joined panel in any patterned cloth.
+- A centered panel should have a motif in the middle of the part that shows, and so should a joined panel in a patterned cloth. It's proved to be in the middle of the panel, not counting what's tucked or tacked away at the top and bottom. That ignores a tuck-in at one side, and what a cushion hides, so the motif can look about 5 cm off center (see REVIEWS.md).
 - Apart from piping and button covers, "Up the roll" cuts the customer's panels upright, and "Sideways", where the cloth allows it, cuts them sideways and unjoined.
 
 **Proved of a set, on the customer's roll** (site/src/rules/sets.stet):
 
-- It never takes more than that many single layouts, each rounded up to a whole repeat along.
+- It never takes more cloth than laying each chair out alone, with each of those lengths rounded up to a whole repeat.
 - With "Up the roll" or "Sideways", each chair has exactly the pieces that it would alone.
 
 **Proved of dividing a wide panel** (site/src/rules/joins.stet):
 
-- No piece is under 8 cm wide, if the cloth is plain or over 11 cm wider than its repeat. Any cloth over 83 cm wide is.
+- No piece is under 8 cm wide, on any cloth that's plain or over 83 cm wide. On a narrower patterned cloth, that holds if it's over 11 cm wider than its repeat across.
 
 **Proved of "Whichever way fits"** (site/src/rules/turning.stet and plan.stet):
 
-- It never takes more of the customer's cloth than "Up the roll", than "Sideways" where that can be cut, or than turning the panels one by one. If it takes the same length as one of those, it has no more pieces, and so no more joins.
+- It never takes more of the customer's cloth than "Up the roll", or than "Sideways" where that can be cut. If it takes the same length as one of those, it has no more joins.
 - A nap, a stripe or an upright pattern closes it, and nothing else does, however short the cloth is.
 
 **Proved of the options** (site/src/rules/remedies.stet and economies.stet), at any size and number:
 
 - An option is closed exactly when it has a conflict, or would take more cloth than there is and more than the job takes now. Leaving something off, or moving it to plain cloth, is never closed for length.
-- The reason that's found for it is true: all of its conflicts, or the length that it would take.
-- Every closed option has at least one remedy. A remedy changes only other things, and once all its changes are made, the option is open. Those changes may themselves be closed, so some remedies can only be taken together with the option, by pressing it.
+- A closed option's reason is true: it gives all of its conflicts, or the length that it would take.
+- Every closed option has at least one remedy. A remedy changes only other things, and once all its changes are made, the option is open, though the cloth may still be short. Those changes may themselves be closed, so some remedies can only be taken by pressing the option, which makes them all at once.
 - A remedy changes a measurement or the number of chairs only by changing to another frame.
-- A cloth that's too short has at least one way to make do, and each way leaves enough cloth and no conflict.
+- When the cloth is too short, at least one way to make do is offered, and each way leaves enough cloth and no conflict. The only one may be to get more cloth, even where a plainer finish would fit (see REVIEWS.md).
 - Covering fewer chairs is among those ways exactly when the cloth will do some, and it's the most that it will do.
 
-**Proved of the changes to a job** (site/src/rules/bench.stet):
+**Proved of the changes to a job** (site/src/rules/bench.stet). Here an entry or a measurement is the upholsterer's own only while it differs from the chosen sample's or frame's, even if he typed it.
 
 - A job never holds one of the conflicts that conflict.stet lists.
-- A request either makes just that change, or changes nothing and asks.
+- Asking for a change either makes just that change, or changes nothing and raises a question.
 - A sample that would replace or lose an entry of the upholsterer's own always asks, and the question lists exactly those entries.
-- So does a frame that would replace or lose a measurement of his own, or bring the number down. The question lists exactly those measurements, and says whether the number drops.
+- So does a frame that would replace or lose a measurement of his own, or bring the number of chairs down. The question lists exactly those measurements, and says whether the number drops.
 - Otherwise it asks only about a closed option, or a frame, a measurement, a cloth or a plain cloth width that conflicts. So any other change that has no conflict and fits the cloth is made at once, and so is a measurement or a number that only leaves it short.
 - A measurement or a number that breaks a limit changes nothing.
 - A sample or a frame keeps the plain cloth's width, whether or not it asks first. The width changes only when it's entered, or named in a remedy that's taken.
@@ -81,7 +81,12 @@ It's written in Stet, whose pages are experimental, and it has only been tried i
 
 - Given pieces that don't overlap, each gets a tag whose center is on it, and no tag covers another. Dividing the roll into stretches, and letting strips share a tag, come before that and are only tested.
 
-**Where the proofs stop.** They're about calls that return, and those that mention a length assume that laying the job out returns. Listing the panels and deciding whether a job has a conflict are proved never to panic. That nothing else panics, and that nothing hangs, is only tested. Those about motifs take the pattern to lie where the page asks for it. The proofs end at the plan, the question and the tags' places, so they don't cover what the page does with those.
+**Where the proofs stop:**
+
+- No layout is proved to be the shortest, on either roll. Where a rule speaks of the length that a job takes, it means the layout that the page finds. Another order of the pieces, or another way of turning them, may take less.
+- The rules about motifs assume that the cloth was measured as the page advises, from the right place in its pattern.
+- The proofs don't cover what the page draws, says, prints or saves. Nor do they cover Undo, Redo, Start over or a change in another tab, which replace the whole job without asking.
+- They say nothing if the program crashes or hangs. Listing the panels and finding whether a job has a conflict are proved never to crash. The rest is only tested.
 
 **Only tested:**
 
@@ -90,7 +95,7 @@ It's written in Stet, whose pages are experimental, and it has only been tried i
 - That a remedy is the nearest one, such as the least width of plain cloth, and that ending a conflict drops no more choices than it has to.
 - That a wide panel's joins keep away from its middle.
 - How tightly the pieces are packed. Both rolls are compared with a slow model in five plain orders, and 300 jobs with shuffled orders.
-- That the plain cloth's layout is no longer than with its panels all one way, and a set's no longer than that many single ones.
+- That the plain cloth's layout is no longer than with its panels all one way, and a set's no longer than its chairs' would be one by one.
 - That the drawings have the chair's proportions, and that no panel's number covers another. The numbers are tried at every mix of the limits, and on random chairs.
 - That the page fits a phone, which is measured in Chromium.
 - That the tags are large enough to read. They're measured in Chromium, on screen and in print, and so is the length over a roll on a phone.
