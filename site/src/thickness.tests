@@ -1,6 +1,11 @@
 // Tests that the page says how thick it takes a chair to be, since that isn't measured.
 import test_tabs { BrowserTab, css, open_tab }
-import ./helpers { enter }
+import ./helpers { enter, listed, open_saved }
+import ./rules/cloth { Cloth, Sample }
+import ./rules/drawn_jobs { chair_at }
+import ./rules/frame { Frame }
+import ./rules/job { Job }
+import ./rules/units { in_cm, read_cm }
 
 with test_tabs
 
@@ -35,4 +40,40 @@ test "the page and the printout give the outside size, and the thicknesses that 
   expect assumed(tab)
     == "The panels are cut for a chair 47 cm wide and 55 cm deep outside. "
       + "That assumes {back}. {warning}"
+}
+
+// A listed panel's width between its seams, or none if the chair has no such panel.
+fn sewn_width(lines: [Text], panel: Str) -> Int? {
+  line = try lines.first_where(it => it.contains("|{panel}|"))
+  (try read_cm(line.split('|').list()[2])) - 30
+}
+
+test "for any chair, they're the sizes that its listed panels were cut for" {
+  set_time_limit(120s)
+  frame = each(Frame.all)
+  measured = chair_at(frame, each([0; 6], [731, 217, 409, 55, 600, 333], [1000; 6]))
+  tab = open_saved(Job {
+    frame,
+    cloth: Cloth { ..Sample.linen.cloth(90_000), width: 3200 },
+    measured,
+  })
+
+  (said, lines) = (tab.texts(css("aside .assumed")).join(" "), listed(tab))
+
+  wide = sewn_width(lines, "Outside back") else panic("every chair has one")
+  back = sewn_width(lines, "Back facing") else panic("every chair has two")
+  expect said.contains("{in_cm(wide)} cm wide and {in_cm(measured.depth + back)} cm deep outside")
+  expect said.contains("a back {in_cm(back)} cm thick") and said.ends_with(warning)
+
+  arm = (wide - measured.width) / 2
+  expect match sewn_width(lines, "Arm scroll") {
+    some(roll) => said.contains("arms {in_cm(arm)} cm thick with a {in_cm(roll)} cm roll")
+    none => not said.contains("arm")
+  }
+
+  // An outside wing has 3 cm more to be tacked down.
+  expect match sewn_width(lines, "Outside wing") {
+    some(wing) => said.contains("wings {in_cm(wing - 30)} cm deep")
+    none => not said.contains("wing")
+  }
 }
