@@ -121,6 +121,7 @@ It's written in Stet, whose pages are experimental, and it has only been tried i
 - **An outside back or a seat that won't fit the plain cloth** either way round is a conflict. A width, a measurement or a frame that would cause it asks first. The option's remedy names the least width that will do, in whole centimeters.
 - **Piping** goes up and over the outside back, along the seat's edge, and round the scrolls, the wings and each cushion's two faces. The back's facings aren't piped. Straight strips are joined square, and bias strips on a slant.
 - **The chair's measurements** start at the frame's typical ones, in centimeters to the millimeter. Seat width is 35 to 90, or 100 to 220 on a settee, seat depth 35 to 80, back height 30 to 100, border height 5 to 30, leg height 5 to 45, and arm height 20 to 40. The back is at least 15 cm higher than any arm. An entry that breaks a limit is refused with its reason. One that conflicts with the finish asks first, and one that only leaves the cloth short is taken at once.
+- **A chair's thickness isn't measured.** Its arms are taken to be 10 cm thick with a 17 cm roll, its back 11 cm thick, and its wings 29 cm deep. **A stouter chair needs larger panels than those listed,** so "Enough cloth" can be wrong for it. The page says so beside the measurements and on the printout, with the outside width and depth that the panels are cut for.
 - **A set** is 1 to 8 dining chairs, or 1 or 2 of another frame, with the same measurements, cloth and finish. Each chair gets the pieces that it would alone, under the same numbers, and a panel runs the same way on every chair. But with "Whichever way fits", a set takes the run that's shortest for the set, even if one chair alone would be joined differently, as the owner decided. That's so for about 3% of such sets in the sample cloths. They're laid out together, and never take more than that many single layouts, each rounded up to a whole repeat along. Every length is for the whole set, and the drawings show one chair. The cutting list's notes say which chair a piece is for.
 - **The number is never refused for want of cloth.** A set that's short is also offered the most chairs that the cloth will do with its finish, if it will do any.
 - **A frame brings its typical measurements,** and keeps the number if it's allowed. A measurement is the upholsterer's own if it differs from the chosen frame's typical one. A tile that would replace or lose such a measurement, or bring the number down to 2, asks first, even the chosen one, in the same question as any conflict, and it says "asks first" in place of a length. A measurement that the new frame happens to share isn't lost. A remedy that changes the frame names those losses too, and no other remedy changes a measurement or the number.

@@ -5,9 +5,9 @@ import ./rules/choice { Choice }
 import ./rules/cloth { Cloth, Sample }
 import ./rules/conflict { Conflict }
 import ./rules/entry { Entry, overwritten_by }
-import ./rules/frame { Frame }
+import ./rules/frame { Frame, arm_roll, arm_thickness, back_thickness, wing_depth }
 import ./rules/job { Job }
-import ./rules/measurements { Measurement }
+import ./rules/measurements { Chair, Measurement }
 import ./rules/plan { too_tall_panel }
 import ./rules/remedies { Obstacle }
 import ./rules/units { cm, meters }
@@ -41,6 +41,18 @@ table names(choice: Choice) -> (Literal, Literal) {
 pub fn label(choice: Choice) -> Text { names(choice).0 }
 
 pub fn chairs(count: Int) -> Text { count.with_noun("chair", "chairs") }
+
+// A chair's thicknesses aren't measured, so the upholsterer is told what they're taken to be.
+pub fn assumptions(chair: Chair) -> Text {
+  var parts = List<Text>()
+  if chair.frame.has_arms() { parts.push("arms {cm(arm_thickness)} thick with a {cm(arm_roll)} roll") }
+  parts.push("a back {cm(back_thickness)} thick")
+  if chair.frame.has_wings() { parts.push("wings {cm(wing_depth)} deep") }
+
+  size = "{cm(chair.outer_width())} wide and {cm(chair.outer_depth())} deep"
+  "The panels are cut for a chair {size} outside. That assumes {with_and(parts)}. "
+    + "A stouter chair needs larger panels than those listed."
+}
 
 fn instruction(change: Change, job: Job) -> Text {
   match change {

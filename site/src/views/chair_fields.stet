@@ -1,6 +1,7 @@
 // The measurements of the customer's own chair, and how many there are.
 import ../rules/measurements { Chair, Measurement, back_above_arm, measurements_of }
 import ../rules/units { cm, in_cm, read_cm }
+import ../words
 import ../workshop
 import ./field { Field, advice_on, refusal_of }
 import ./measuring_guide { MeasuringGuide }
@@ -50,6 +51,7 @@ pub view ChairFields() {
   <div class="guide">
     if @refusal is some(refusal) { <p class="refusal" role="alert">{refusal}</p> }
     <MeasuringGuide chair={@chair}/>
+    <p class="advice assumed">{words.assumptions(@chair)}</p>
   </div>
 }
 

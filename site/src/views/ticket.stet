@@ -12,7 +12,8 @@ pub view Ticket(...p) {
 
   <p ...>
     <b>"{job.frame.label}. Number of chairs: {job.chairs}. "</b>
-    "{sizes(job.chair())}. {describe(job.cloth)}. {finish.join(". ")}."
+    "{sizes(job.chair())}. {words.assumptions(job.chair())} "
+    "{describe(job.cloth)}. {finish.join(". ")}."
     if workshop.plan.plain.length > 0 { " Plain cloth width {cm(job.plain_width)}." }
   </p>
 }
