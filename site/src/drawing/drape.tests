@@ -1,8 +1,10 @@
-import ../rules/cloth { Sample }
+import ../rules/cloth { Cloth, Sample }
+import ../rules/drawn_jobs { DrawnJob, made_sound }
 import ../rules/finish { Finish, Run }
 import ../rules/frame { Frame }
 import ../rules/job { Job }
 import ../rules/plan { plan_for }
+import ./chair { assembled }
 
 test "a centered panel is drawn with a rosette in its middle, even if it's turned or joined" {
   finish = Finish { motif: :everywhere, run: each(Run.all), cushions: :seat }
@@ -15,5 +17,47 @@ test "a centered panel is drawn with a rosette in its middle, even if it's turne
   for panel in planned.panels {
     middle = drape_of(planned, panel, panel.count - 1).middle
     expect (middle.x % 200.0, middle.y % 200.0) == (100.0, 100.0)
+  }
+}
+
+// The middle of what can be seen of an inside back, an arm or a wing, and the facet that it's found
+// from. That's the lowest, which for the inside back and arms rises from the seat.
+fn middle_on_the_chair(shape: Shape, job: Job) -> (Facet, Vector)? {
+  part = try shape.part
+  facet = try shape.facets.min_by(it => it.corners.sum(corner => corner.y).to_int() else 0)
+  (chair, foot) = (job.chair(), facet.corners[facet.corners.size - 1])
+  cushion = if job.finish.cushions == :tight { 0 } else { 110 }
+  side = bounds_of(facet.corners.map(it => Spot(it.z, it.y)))
+  (
+    facet,
+    match part {
+      :inside_back => facet.down.times(-F64(chair.back + cushion) / 2.0)
+      :inside_arm => Vector(foot.x, F64(chair.arm + cushion) / 2.0, F64(chair.depth) / 2.0)
+      :outside_arm => Vector(foot.x, side.center().y, F64(chair.depth) / 2.0)
+      :inside_wing | :outside_wing => Vector(foot.x, side.center().y, side.right - 145.0)
+      else => return none
+    },
+  )
+}
+
+fn is_on_a_repeat(offset: F64, repeat: Int) -> Bool {
+  (offset - (offset / F64(repeat)).round() * F64(repeat)).abs() <= 1.0
+}
+
+test "any chair's back, arms and wings are drawn with a motif in the middle of what shows" (
+  drawn: DrawnJob,
+) {
+  set_time_limit(120s)
+  cloth = Cloth { ..drawn.cloth, pattern: :all_over, has_nap: false }
+  finish = Finish { ..drawn.finish, motif: :everywhere, back: :smooth }
+  job = made_sound(Job { ..drawn.job(), cloth, finish, chairs: 1 })
+  planned = plan_for(job)
+  for shape in assembled(job.chair(), job.finish) {
+    (facet, middle) = middle_on_the_chair(shape, job) else continue
+    panel = planned.panels.first_where(it => shape.part == it.part) else panic("it's listed")
+    drape = drape_of(planned, panel, shape.twin)
+    spot = drape.outline_on_roll(Facet { ..facet, corners: [middle] })[0]
+    expect is_on_a_repeat(spot.x - F64(cloth.width / 2), cloth.repeat_across)
+    expect is_on_a_repeat(spot.y - F64(cloth.repeat_along / 2), cloth.repeat_along)
   }
 }

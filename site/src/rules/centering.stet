@@ -1,20 +1,35 @@
 // What the choices of motif and run ask of a piece of the customer's cloth. A layout's own claims
 // say that each piece gets the heading and the motif that it asks for.
+import ./effects { size_of }
 import ./job { Job }
 import ./panels { Panel, Part }
 import ./piece { Piece }
 
 // A panel's leftmost piece speaks for the others, which match it.
 pub spec fn is_centered_as_chosen(piece: Piece, panel: Panel, job: Job) -> Bool {
-  middle = panel.hidden_above + (panel.height - panel.hidden_above - panel.hidden_below) / 2
+  middle = middle_of_what_shows(panel, piece.twin, job)
   match (piece.section, piece.motif) {
     (none, none) => not wants_a_motif(panel.part, job)
-    (none, some(motif)) =>
-      wants_a_motif(panel.part, job) and motif.down == middle and motif.right == panel.width / 2
+    (none, some(motif)) => wants_a_motif(panel.part, job) and (motif.right, motif.down) == middle
     (some(_), none) => job.cloth.pattern == :plain
-    (some(place), some(motif)) =>
-      place > 0 or (motif.down == middle and motif.right == panel.width / 2)
+    (some(place), some(motif)) => place > 0 or (motif.right, motif.down) == middle
   }
+}
+
+// How far that is from the left seam and the top one. An arm or a wing shows from its front seam to
+// the chair's back. The first of a pair is on the left, for someone who faces the chair.
+pub spec fn middle_of_what_shows(panel: Panel, twin: Int, job: Job) -> (Int, Int) {
+  is_behind_a_cushion = panel.part is :inside_back | :inside_arm and job.finish.cushions != :tight
+  bottom = panel.height - panel.hidden_below - (if is_behind_a_cushion { 110 } else { 0 })
+  down = panel.hidden_above + (bottom - panel.hidden_above) / 2
+  from_front = match panel.part {
+    :inside_arm | :outside_arm => size_of(:depth, job) / 2
+    :inside_wing | :outside_wing => 145
+    else => return (panel.width / 2, down)
+  }
+
+  has_front_on_its_left = (twin == 0) == (panel.part is :inside_arm | :inside_wing)
+  (if has_front_on_its_left { from_front } else { panel.width - from_front }, down)
 }
 
 spec fn wants_a_motif(part: Part, job: Job) -> Bool {
