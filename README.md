@@ -37,7 +37,7 @@ It's written in Stet, whose pages are experimental, and it has only been tried i
 - The plain roll is laid out at the job's plain cloth width, and the customer's layout is the same at any such width.
 - A panel is too large for the plain cloth exactly when its shorter side, with its seam allowances, is more than that width. On plain cloth of 136 cm or more, none is.
 - The pattern matches across every join.
-- A centered panel should have a motif in the middle of the part that shows, and so should a joined panel in a patterned cloth. It's proved to be in the middle of the panel, not counting what's tucked or tacked away at the top and bottom. That ignores a tuck-in at one side, and what a cushion hides, so the motif can look about 5 cm off center (see REVIEWS.md).
+- A centered panel has a motif in the middle of the part that shows, to the millimeter, and so has a joined panel in a patterned cloth. On an arm or a wing, that's half the seat's depth or 14.5 cm from the front seam, and each pair has a left and a right. A seat cushion hides the lowest 11 cm of the inside back and inside arms. How much is tucked or tacked away at the top and bottom is only tested.
 - Apart from piping and button covers, "Up the roll" cuts the customer's panels upright, and "Sideways", where the cloth allows it, cuts them sideways and unjoined.
 
 **Proved of a set, on the customer's roll** (site/src/rules/sets.stet):
@@ -96,6 +96,7 @@ It's written in Stet, whose pages are experimental, and it has only been tried i
 - That a wide panel's joins keep away from its middle.
 - How tightly the pieces are packed. Both rolls are compared with a slow model in five plain orders, and 300 jobs with shuffled orders.
 - That the plain cloth's layout is no longer than with its panels all one way, and a set's no longer than its chairs' would be one by one.
+- That Fig. 2 has the motif in the middle of what shows of the inside back, the arms and the wings, on random chairs.
 - That the drawings have the chair's proportions, and that no panel's number covers another. The numbers are tried at every mix of the limits, and on random chairs.
 - That the page fits a phone, which is measured in Chromium.
 - That the tags are large enough to read. They're measured in Chromium, on screen and in print, and so is the length over a roll on a phone.
@@ -106,11 +107,12 @@ It's written in Stet, whose pages are experimental, and it has only been tried i
 ## What was decided
 
 - **Where the pattern starts.** The layout expects a motif in the middle of the roll, half a repeat from the cut end. So the page asks for the length from that point, and for a width that has a motif in its middle. It doesn't ask where the first motif is, or about half-drops, which aren't handled. If its advice is ignored, "Enough cloth" can be out by up to a repeat, and the motifs off center.
+- **What shows** of a panel leaves out what's tucked or tacked away, including at the back of the arms and wings, inside and outside. With a seat cushion, it also leaves out the lowest 11 cm of the inside back and inside arms. A back cushion changes nothing. So a centered pair of arms or wings are mirror images, and the cutting list says which is the left and which the right, for someone who faces the chair. That's with the cloth laid face up, as Fig. 3 shows it.
 - **Limits.** Cloth can be 75 to 320 cm wide, with repeats of up to 150 cm along and 72 cm across. Measurements are metric, in whole millimeters, and a quote is never rounded. A number stays on the same line as its unit.
 - **The layout** cuts each panel as a rectangle, and puts it in the first gap that takes it. It tries the pieces largest first by five measures, then makes up to about 150 changes to the order, and keeps each one that saves cloth. A job with many pieces gets fewer tries. A set begins from one chair's layout, which settles the way that each piece runs. Then all its pieces are laid out afresh, and that's kept unless the single layouts end to end are shorter. The same job always gets the same layout, whatever length is entered.
 - **The layout isn't always the shortest,** so "Not enough" can still be wrong, and a plainer finish can take more than a grander one. For 304 of the 10,558 jobs for one typical chair in the sample cloths, or 2.9%, making one choice plainer or moving one part to plain cloth takes more of the customer's cloth. That's typically by 7 cm, by 30 cm or more for 27 of them, and by 73 cm at worst: a club chair in the tulip print, centered on every panel and with kick pleats, takes 7.46 m with straight piping and 8.19 m without.
 - **"Whichever way fits"** takes the shortest of three layouts: with the panels turned one by one, all up the roll, and all sideways. Between two of equal length, it takes the one with fewer joins. So it may join a wide panel where that saves cloth, and "Sideways" is the way to avoid those seams.
-- **A panel that's wider than the cloth** is joined toward its sides, never down the middle, and its pattern is always centered and matched. A join that would leave a piece under 8 cm wide is moved inward.
+- **A panel that's wider than the cloth** is joined toward its sides, never down the middle, and its pattern is always centered and matched. A join that would leave a piece under 8 cm wide is moved inward. On cloth under 103 cm, a centered arm can be joined though it's narrower than the cloth, if no motif leaves room for all of it.
 - **A layout over 6.3 m long** is drawn in stretches of up to 4.5 m, with the tape running on. One with a piece that's cut under 13 cm high is drawn at that scale however short it is. Each break is where the fewest pieces lie across it. Such a piece is drawn on both sides, and tagged in the stretch that has its middle.
 - **A tag** lies within its piece, and only overhangs one that's too narrow to hold it. Piping strips that lie side by side share one. Crowded tags are drawn smaller. In the sample cloths, about 1 random measured job in 3,000 has one that's a sixth under the usual smallest size.
 - **Too little cloth drops nothing.** The page says how much is missing and suggests ways to make do. Only an option that would make the shortage worse is closed. Leaving something off is never closed for length, and nor are the three plain cloth options.

@@ -11,8 +11,8 @@ with test_tabs
 test "the first job has enough cloth" {
   tab = open_tab("/")
   expect tab.texts(css(".stamp")) == ["Enough cloth"]
-  expect figures(tab) == ["5.135 m", "5.50 m", "0.365 m"]
-  expect tab.texts(css(".dimension")) == ["5.135 m"]
+  expect figures(tab) == ["5.03 m", "5.50 m", "0.47 m"]
+  expect tab.texts(css(".dimension")) == ["5.03 m"]
   expect tab.count(css("#own-roll .cut")) == 22
 }
 
@@ -26,11 +26,11 @@ fn open_tight() -> BrowserTab {
 test "centering the motif eats the length that bias piping needs" {
   tab = open_tight()
   expect notes(tab, "Bias piping") == [
-    "That would take 5.475 m, and there’s only 5.40 m.",
+    "That would take 5.45 m, and there’s only 5.40 m.",
     "To free it: Put plain cloth on the outside back.",
   ]
 
-  expect notes(tab, "As it falls") == ["saves 0.455 m"]
+  expect notes(tab, "As it falls") == ["saves 0.35 m"]
   tab.click("As it falls")
   expect figures(tab)[0] == "4.68 m"
 
@@ -72,7 +72,7 @@ test "the second offer is as good as the first" {
   expect offers(tab) == [
     "Put plain cloth on the outside back",
     "Put plain cloth under the cushion",
-    "Get 5.475 m of the cloth",
+    "Get 5.45 m of the cloth",
   ]
   take_offer(tab, "Put plain cloth under the cushion")
   expect chosen(tab)[3..] == [
@@ -124,9 +124,9 @@ test "each frame takes the length on its tile" {
 test "a cloth that's a millimeter short isn't enough, and no choice is dropped for it" {
   tab = open_tab("/")
   before = chosen(tab)
-  enter(tab, "Length", "5.135")
+  enter(tab, "Length", "5.03")
   expect tab.texts(css(".stamp")) == ["Enough cloth"] and figures(tab)[2] == "0.00 m"
-  enter(tab, "Length", "5,134 m")
+  enter(tab, "Length", "5,029 m")
   expect tab.texts(css(".stamp")) == ["Not enough"] and figures(tab)[2] == "0.001 m"
   expect chosen(tab) == before and not is_asking(tab)
 }
@@ -135,7 +135,7 @@ test "an entry that isn't a measurement is refused, and says why" {
   tab = open_tab("/")
   enter(tab, "Usable width", each("", "wide", "-140", "74.9", "1400", "140.25"))
   expect tab.has_text(css(".refusal"), "Give 75 to 320\u{a0}cm")
-  expect tab.value("Usable width") == "140" and figures(tab)[0] == "5.135 m"
+  expect tab.value("Usable width") == "140" and figures(tab)[0] == "5.03 m"
   tab.click("Ticking")
   expect tab.count(css(".refusal")) == 0
 }
@@ -182,17 +182,17 @@ test "a frame names every choice that it would drop, even one that only follows 
 test "a short cloth is marked on the roll, and each suggestion makes it enough" {
   tab = open_tab("/")
   enter(tab, "Length", "4.2")
-  expect figures(tab) == ["5.135 m", "4.20 m", "0.935 m"]
+  expect figures(tab) == ["5.03 m", "4.20 m", "0.83 m"]
   expect tab.attribute(css(".missing"), "y") == "4200"
-  expect tab.attribute(css(".missing"), "height") == "935"
+  expect tab.attribute(css(".missing"), "height") == "830"
 
   // A choice that helps stays open, even though it isn't enough by itself.
-  expect notes(tab, "As it falls") == ["saves 0.455 m"]
+  expect notes(tab, "As it falls") == ["saves 0.35 m"]
 
   ways = tab.texts(css(".shortage strong"))
   expect ways == [
     "Put plain cloth on the outside back and put plain cloth under the cushion",
-    "Get 5.135 m of the cloth",
+    "Get 5.03 m of the cloth",
   ]
   tab.click(css(".shortage strong", text: ways[each(0, 1)]))
   expect tab.texts(css(".stamp")) == ["Enough cloth"]
@@ -224,7 +224,7 @@ test "no line in the question box can begin with the unit of a length" {
   tab.resize(1440, 900)
   tab.click("Bias piping")
   for start in [
-    "would take 5.475", "only 5.40", "takes 4.775", "takes 5.035", "Get 5.475", "takes 5.475",
+    "would take 5.45", "only 5.40", "takes 4.93", "takes 4.955", "Get 5.45", "takes 5.45",
   ] {
     expect tab.screen().contains("{start}\u{a0}m")
   }

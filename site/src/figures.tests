@@ -66,9 +66,9 @@ test "the exploded drawing has the same numbers as the layouts" {
 }
 
 test "the inside back is listed as it was worked out by hand" {
-  // It's 74 by 100 cm sewn, and its middle is 52.5 cm below the cut. That goes on the tulip at
-  // 63 cm, in the middle of the roll.
-  expect listed(open_tab("/"))[0] == "1|Inside back|77|103|10.5|31.5|motif centered"
+  // It's 74 by 100 cm sewn, and the middle of what shows is 47 cm below the cut. That goes on the
+  // tulip at 63 cm, in the middle of the roll.
+  expect listed(open_tab("/"))[0] == "1|Inside back|77|103|16|31.5|motif centered"
 }
 
 test "a settee's back is joined from three pieces, until the cloth is run sideways" {
@@ -104,9 +104,11 @@ test "the inside back is drawn over a tulip, under its own tag, and on the chair
   // A tulip is in the middle of this tile, so there's one at 70 cm across and 21 + 42 cm along.
   expect rectangle(tab, "#weave-0") == Drawn { x: 525, y: 0, width: 350, height: 420 }
   expect tab.has_text(css("#own-roll figcaption"), "zero 21\u{a0}cm before a motif’s center")
-  expect outlines(tab, "#own-roll", "cut")[0] == Drawn { x: 315, y: 105, width: 770, height: 1030 }
-  expect tab.texts(css(".tag[transform^='translate(620 -700)']")) == ["1"]
-  expect tab.count(css("#finished [transform$='translate(-700 -630)'][fill='url(#weave-0)']")) > 0
+  expect outlines(tab, "#own-roll", "cut")[0] == Drawn { x: 315, y: 160, width: 770, height: 1030 }
+  expect tab.texts(css(".tag[transform^='translate(675 -700)']")) == ["1"]
+
+  // Fig. 2 places the cloth by the middle of the whole back, which is 5.5 cm below the tulip.
+  expect tab.count(css("#finished [transform$='translate(-700 -685)'][fill='url(#weave-0)']")) > 0
 }
 
 test "the finished chair shows plain cloth only where it's used" {

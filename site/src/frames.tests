@@ -33,7 +33,7 @@ test "any tile asks before it loses measurements, and declining keeps them" {
 
   tab.click("Wing chair")
   take_offer(tab, "Go ahead")
-  expect figures(tab)[0] == "5.135 m"
+  expect figures(tab)[0] == "5.03 m"
 }
 
 test "one question covers both a lost arm and a conflict" {

@@ -44,12 +44,12 @@ test "the width can be entered before any plain cloth is chosen, and the roll th
   expect tab.value(field) == "140"
   enter(tab, field, "122")
   expect not is_asking(tab) and tab.count(css("#plain-roll")) == 0
-  expect figures(tab) == ["5.135 m", "5.50 m", "0.365 m"]
+  expect figures(tab) == ["5.03 m", "5.50 m", "0.47 m"]
 
   tab.click("Plain cloth behind")
   expect figures(tab)[3] == "0.77 m" and rectangle(tab, "#plain-roll .cloth").width == 1220
   for (mm, length) in [(1220, "0.77 m"), (970, "0.77 m"), (969, "0.97 m")] {
-    expect plain_length_at(tab, mm) == length and figures(tab)[0] == "4.435 m"
+    expect plain_length_at(tab, mm) == length and figures(tab)[0] == "4.39 m"
     turned = if mm >= 970 { ", sideways" } else { "" }
     expect plain_lines(tab) == ["2|Outside back|77|97|0|0|plain cloth{turned}"]
   }
@@ -60,7 +60,7 @@ test "the outside back and the seat lie abreast once the plain cloth is wide eno
   tab = open_tab("/")
   for step in ["Plain cloth behind", "Plain cloth beneath"] { tab.click(step) }
   for (mm, length) in [(1400, "1.48 m"), (1370, "1.48 m"), (1540, "0.97 m"), (1680, "0.77 m")] {
-    expect plain_length_at(tab, mm) == length and figures(tab)[0] == "3.935 m"
+    expect plain_length_at(tab, mm) == length and figures(tab)[0] == "4.005 m"
   }
 }
 

@@ -51,7 +51,7 @@ test "a saved job that breaks a rule isn't used" {
   )
   tab.store(:local, "job", saved.replace(good, bad))
   tab.reload()
-  expect figures(tab)[0] == "5.135 m" and chosen(tab).has("Up the roll")
+  expect figures(tab)[0] == "5.03 m" and chosen(tab).has("Up the roll")
 }
 
 test "a change in another tab withdraws this one's question and its history" {

@@ -45,7 +45,10 @@ pub fn chairs(count: Int) -> Text { count.with_noun("chair", "chairs") }
 // A chair's thicknesses aren't measured, so the upholsterer is told what they're taken to be.
 pub fn assumptions(chair: Chair) -> Text {
   var parts = List<Text>()
-  if chair.frame.has_arms() { parts.push("arms {cm(arm_thickness)} thick with a {cm(arm_roll)} roll") }
+  if chair.frame.has_arms() {
+    parts.push("arms {cm(arm_thickness)} thick with a {cm(arm_roll)} roll")
+  }
+
   parts.push("a back {cm(back_thickness)} thick")
   if chair.frame.has_wings() { parts.push("wings {cm(wing_depth)} deep") }
 

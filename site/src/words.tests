@@ -110,7 +110,7 @@ test "an offer of another cloth names each entry that it would replace" with tes
 
 test "two closed options that each name the other aren't a dead end" with test_tabs {
   finish = Finish { motif: :centered, outside_back: :plain }
-  tab = open_saved(Job { frame: :wing, cloth: Sample.tulip.cloth(4400), finish })
+  tab = open_saved(Job { frame: :wing, cloth: Sample.tulip.cloth(4300), finish })
   expect notes(tab, "Seat cushion")[1] == "To free it: Put plain cloth under the cushion."
   expect notes(tab, "Plain cloth beneath")[1] == "To free it: Have just a seat cushion."
   expect tab.has_text(css("aside"), "Press a crossed-out option")

@@ -17,10 +17,11 @@ pub fn inside_arm(build: Build, side: Side) -> Shape {
   profile = arm_profile(build, side)
   front = profile.map(spot => Vector(spot.x, spot.y, build.front_z))
   rear = profile.map(spot => Vector(spot.x, spot.y, lean(spot.y)))
+  middle = Vector(side.sign * build.inner_x, build.arm_y / 2.0, build.front_z / 2.0)
   Shape {
     part: :inside_arm,
     twin: Int(side),
-    facets: if side == :near { band(rear, front) } else { band(front, rear) },
+    facets: if side == :near { band(rear, front, middle) } else { band(front, rear, middle) },
     pull: if side == :near { Vector(330.0, 80.0, 0.0) } else { Vector(-300.0, 80.0, 0.0) },
   }
 }
@@ -29,10 +30,14 @@ pub fn outside_arm(build: Build, side: Side) -> Shape {
   top_y = arm_profile(build, side)[0].y
   center = Vector(side.sign * build.outer_x, top_y, (build.front_z + lean(top_y)) / 2.0)
   half = side.right().times(build.front_z - center.z)
+  var facets = hanging(center.minus(half), center.plus(half), build.rail_y).facets
+
+  // It's drawn on to meet the leaning back, but it's cut to the seat's depth.
+  facets[0].middle.z = build.front_z / 2.0
   Shape {
     part: :outside_arm,
     twin: Int(side),
-    facets: hanging(center.minus(half), center.plus(half), build.rail_y).facets,
+    facets,
     pull: if side == :near { Vector(620.0, -40.0, 0.0) } else { Vector(-760.0, 190.0, 0.0) },
   }
 }

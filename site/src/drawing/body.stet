@@ -17,9 +17,10 @@ fn rear_edge(build: Build, x: F64) -> List<Vector> {
 }
 
 pub fn inside_back(build: Build, buttoning: Buttoning) -> Shape {
+  middle = Vector(0.0, build.back_y, lean(build.back_y)).unit().times(build.back_y / 2.0)
   Shape {
     part: :inside_back,
-    facets: band(back_edge(build, -build.outer_x), back_edge(build, build.outer_x)),
+    facets: band(back_edge(build, -build.outer_x), back_edge(build, build.outer_x), middle),
     pull: Vector(0.0, 300.0, 0.0),
     folds: button_folds(build, buttoning),
   }

@@ -7,19 +7,21 @@ import ./facet { Facet }
 import ./shape { Shape }
 import ./space { Spot, Vector, bounds_of }
 
-// `middle` is where the panel's middle is on the roll, with x across it and y along it.
+// `middle` is where the panel's middle is on the roll, with x across it and y along it. As on a
+// facet, that's the middle of what would show with no cushion.
 pub data Drape { middle: Spot, heading: Heading }
 
 // A joined panel's pieces match, so the one that has its middle speaks for them all.
 pub fn drape_of(plan: Plan, panel: Panel, twin: Int) -> Drape {
-  var right = panel.width / 2
+  middle = Panel { ..panel, behind_cushion: 0 }.middle(panel.hand(twin))
+  var right = middle.right
   for cut in plan.sections_of(panel.number, twin) {
     if right > cut.piece.width {
       right -= cut.piece.width
       continue
     }
 
-    (x, y) = (seam_allowance + right, seam_allowance + panel.middle())
+    (x, y) = (seam_allowance + right, seam_allowance + middle.down)
     (across, along) = match cut.heading {
       :upright => (cut.area.near + x, cut.area.start + y)
       :sideways => (cut.area.far - y, cut.area.start + x)

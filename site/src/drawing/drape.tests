@@ -15,16 +15,22 @@ test "a centered panel is drawn with a rosette in its middle, even if it's turne
   })
 
   for panel in planned.panels {
-    middle = drape_of(planned, panel, panel.count - 1).middle
+    // The cushion raises the middle of what shows by half its height.
+    drape = drape_of(planned, panel, panel.count - 1)
+    rise = if panel.part is :inside_back | :inside_arm { 55.0 } else { 0.0 }
+    var middle = copy drape.middle
+    if drape.heading == :upright { middle.y -= rise } else { middle.x += rise }
     expect (middle.x % 200.0, middle.y % 200.0) == (100.0, 100.0)
   }
 }
 
 // The middle of what can be seen of an inside back, an arm or a wing, and the facet that it's found
-// from. That's the lowest, which for the inside back and arms rises from the seat.
+// from. On the inside back and arms, that's the one that rises from the seat.
 fn middle_on_the_chair(shape: Shape, job: Job) -> (Facet, Vector)? {
   part = try shape.part
-  facet = try shape.facets.min_by(it => it.corners.sum(corner => corner.y).to_int() else 0)
+  facet = try shape.facets.first_where(
+    it => shape.facets.size == 1 or it.corners.any(corner => corner.y == 0.0)
+  )
   (chair, foot) = (job.chair(), facet.corners[facet.corners.size - 1])
   cushion = if job.finish.cushions == :tight { 0 } else { 110 }
   side = bounds_of(facet.corners.map(it => Spot(it.z, it.y)))

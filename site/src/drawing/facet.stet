@@ -38,8 +38,8 @@ pub fn flat(take corners: List<Vector>, right: Vector, down: Vector) -> Facet {
 }
 
 // A panel that curves from top to bottom, between its two edges. Its middle is on its longest
-// facet.
-pub fn band(left_edge: [Vector], right_edge: [Vector]) -> List<Facet> {
+// facet, at the center of that unless it's given.
+pub fn band(left_edge: [Vector], right_edge: [Vector], middle: Vector? = none) -> List<Facet> {
   right = right_edge[0].minus(left_edge[0]).unit()
   var facets = List<Facet>(), heights = List<F64>()
   for i in 1..left_edge.size {
@@ -53,8 +53,10 @@ pub fn band(left_edge: [Vector], right_edge: [Vector]) -> List<Facet> {
 
   centers = List.filled_by(heights.size, i => heights[..i].sum() + heights[i] / 2.0)
   longest = heights.find_where(height => heights.all(it => it <= height)) else return []
+  point = middle else facets[longest].middle
+  depth = centers[longest] + facets[longest].unrolled(point).y
   for i in 0..facets.size {
-    facets[i].middle = facets[i].point_at(Spot(0.0, centers[longest] - centers[i]))
+    facets[i].middle = facets[i].point_at(Spot(facets[i].unrolled(point).x, depth - centers[i]))
   }
 
   facets.sort_with((a, b) => a.nearness() < b.nearness())

@@ -3,11 +3,11 @@
 import ./effects { size_of }
 import ./job { Job }
 import ./panels { Panel, Part }
-import ./piece { Piece }
+import ./piece { Hand, Piece }
 
 // A panel's leftmost piece speaks for the others, which match it.
 pub spec fn is_centered_as_chosen(piece: Piece, panel: Panel, job: Job) -> Bool {
-  middle = middle_of_what_shows(panel, piece.twin, job)
+  middle = middle_of_what_shows(panel, piece.hand, job)
   match (piece.section, piece.motif) {
     (none, none) => not wants_a_motif(panel.part, job)
     (none, some(motif)) => wants_a_motif(panel.part, job) and (motif.right, motif.down) == middle
@@ -17,8 +17,8 @@ pub spec fn is_centered_as_chosen(piece: Piece, panel: Panel, job: Job) -> Bool 
 }
 
 // How far that is from the left seam and the top one. An arm or a wing shows from its front seam to
-// the chair's back. The first of a pair is on the left, for someone who faces the chair.
-pub spec fn middle_of_what_shows(panel: Panel, twin: Int, job: Job) -> (Int, Int) {
+// the chair's back.
+pub spec fn middle_of_what_shows(panel: Panel, hand: Hand?, job: Job) -> (Int, Int) {
   is_behind_a_cushion = panel.part is :inside_back | :inside_arm and job.finish.cushions != :tight
   bottom = panel.height - panel.hidden_below - (if is_behind_a_cushion { 110 } else { 0 })
   down = panel.hidden_above + (bottom - panel.hidden_above) / 2
@@ -28,8 +28,14 @@ pub spec fn middle_of_what_shows(panel: Panel, twin: Int, job: Job) -> (Int, Int
     else => return (panel.width / 2, down)
   }
 
-  has_front_on_its_left = (twin == 0) == (panel.part is :inside_arm | :inside_wing)
+  has_front_on_its_left = (hand == :left) == (panel.part is :inside_arm | :inside_wing)
   (if has_front_on_its_left { from_front } else { panel.width - from_front }, down)
+}
+
+// The arms and the wings each come as a left and a right.
+pub spec fn hand_of(part: Part, twin: Int) -> Hand? {
+  if part is not :inside_arm | :outside_arm | :inside_wing | :outside_wing { return none }
+  if twin == 0 { :left } else { :right }
 }
 
 spec fn wants_a_motif(part: Part, job: Job) -> Bool {

@@ -1,5 +1,5 @@
-// Divides a panel that's wider than the cloth. The middle is never seamed: it's cut from one width,
-// and more is joined on at each side.
+// Divides a panel that's too wide for the cloth. The middle is never seamed: it's cut from one
+// width, and more is joined on at each side that needs it.
 import ./cloth { Cloth }
 import ./matching { ask_to_match }
 import ./piece { Piece, Point, seam_allowance }
@@ -7,19 +7,19 @@ import ./piece { Piece, Point, seam_allowance }
 // A narrower piece than this is awkward to sew, and looks like a mistake.
 const sliver = 80
 
-// `middle` is how far down a motif should fall. The pattern always runs on across the joins.
-pub fn divide(whole: Piece, middle: Int, cloth: Cloth) -> List<Piece> {
-  require whole.width + 2 * seam_allowance > cloth.width
+// `middle` is where a motif should fall. The pattern always runs on across the joins.
+pub fn divide(whole: Piece, middle: Point, cloth: Cloth) -> List<Piece> {
+  spec is_narrow = middle.right <= 540 and whole.width - middle.right <= 540
+
+  require 0 < middle.right < whole.width, overhangs(whole, middle, cloth)
   claim result.sum(piece => piece.width) == whole.width
   claim every piece in result { piece.height == whole.height and piece.heading == :upright }
-  claim 1 < result.size <= 2 + whole.width / 360 and if whole.width <= 1000 { result.size <= 3 }
-  claim every piece in result { piece.chair == whole.chair }
+  claim 1 < result.size <= 2 + whole.width / 360 and if is_narrow { result.size <= 3 }
+  claim every piece in result { piece.chair == whole.chair and piece.hand == whole.hand }
   claim every place, piece in result { piece.number == whole.number and piece.section == place }
   claim ask_to_match(result, cloth)
   claim every piece in result { (piece.motif is none) == (cloth.pattern == :plain) }
-  claim if result[0].motif is some(motif) {
-    motif.down == middle and motif.right == whole.width / 2
-  }
+  claim if result[0].motif is some(motif) { motif == middle }
 
   // No piece is too narrow to sew, unless the cloth is hardly wider than one repeat.
   claim if cloth.pattern == :plain or cloth.width - cloth.repeat_across > 110 {
@@ -27,15 +27,15 @@ pub fn divide(whole: Piece, middle: Int, cloth: Cloth) -> List<Piece> {
   }
 
   (full, narrowest) = (full_width(cloth), narrowest_piece(cloth))
-  left_side = whole.width / 2 - full / 2
-  first = if left_side % full > 0 { left_side % full } else { full }
+  left_over = (middle.right - full / 2).floor_mod(full)
+  first = if left_over > 0 { left_over } else { full }
   var pieces = List<Piece>(), done = 0, join = first
   while done < whole.width {
     invariant first + 360 * pieces.size + (if pieces.is_empty() { 0 } else { full - 360 }) <= join
     invariant if done < whole.width {
-      join - full < whole.width and if whole.width <= 1000 { pieces.size <= 2 }
+      join - full < whole.width and if is_narrow { pieces.size <= 2 }
     } else {
-      1 < pieces.size <= 2 + whole.width / 360 and if whole.width <= 1000 { pieces.size <= 3 }
+      1 < pieces.size <= 2 + whole.width / 360 and if is_narrow { pieces.size <= 3 }
     }
 
     // A join that would leave a sliver is moved inward.
@@ -46,13 +46,19 @@ pub fn divide(whole: Piece, middle: Int, cloth: Cloth) -> List<Piece> {
     }
 
     width = end - done
-    center = Point { right: whole.width / 2 - done, down: middle }
+    center = Point { ..middle, right: middle.right - done }
     motif = if cloth.pattern == :plain { none } else { some(center) }
     pieces.push(Piece { ..whole, section: pieces.size, width, heading: :upright, motif })
     (done, join) = (end, join + full)
   }
 
   pieces
+}
+
+// With its middle in the middle of the roll, the panel would run over a selvedge.
+fn overhangs(whole: Piece, middle: Point, cloth: Cloth) -> Bool {
+  near = cloth.width / 2 - middle.right - seam_allowance
+  near < 0 or near + whole.cut_across(:upright) > cloth.width
 }
 
 // This is a whole number of repeats, so each full width has its place in the middle of the roll.
@@ -74,7 +80,8 @@ test "at every repeat, each piece of a joined panel has a place on the roll wher
   panel_width = each(1400, 1401, 1915, 2190, 4800, 7197, 7200)
   for repeat_across in 10..=720 {
     narrow = Cloth { look: :tulip, width, length: 1000, pattern: :upright, repeat_across }
-    pieces = divide(Piece { number: 1, width: panel_width, height: 500 }, 250, narrow)
+    middle = Point { right: panel_width / 2, down: 250 }
+    pieces = divide(Piece { number: 1, width: panel_width, height: 500 }, middle, narrow)
     expect pieces.all(it => it.can_be_cut_from(narrow))
 
     // Each one is tagged with a letter.

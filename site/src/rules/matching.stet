@@ -12,8 +12,10 @@ pub spec fn joins_match(layout: Layout) -> Bool {
   }
 }
 
+// The pieces of a pair can be mixed, unless one panel is for the left and one for the right.
 spec fn are_joined(left: Piece, right: Piece) -> Bool {
   left.number == right.number
+    and left.hand == right.hand
     and left.section is some(place)
     and right.section is some(next)
     and next == place + 1

@@ -1,9 +1,11 @@
 // Measures a chair for its finish, and gives the numbered list of panels to cut.
+import ./centering { hand_of, middle_of_what_shows }
 import ./effects { size_of }
 import ./finish { Finish, Source }
 import ./frame { arm_roll, arm_thickness, back_thickness, wing_depth }
 import ./job { Job }
 import ./measurements { Chair }
+import ./piece { Hand, Point }
 import ./piping
 
 // Cloth that's pushed down between the seat and the back or the arms.
@@ -56,13 +58,37 @@ pub data Panel {
   // The size between the seams, as the panel stands on the chair.
   width: Int,
   height: Int,
-  // How much of the height is out of sight, above and below the part that a motif is centered on.
+  // How much is out of sight at the top, at the bottom, and at the back of an arm or a wing.
   hidden_above: Int = 0,
   hidden_below: Int = 0,
+  hidden_behind: Int = 0,
+  // How much more of the height a seat cushion hides.
+  behind_cushion: Int = 0,
 }
 
-// How far below the top seam the middle of the visible part is.
-pub fn Panel.middle(self) -> Int { (@hidden_above + @height - @hidden_below) / 2 }
+// A pair that's hidden at the back are mirror images, and the first is the left one.
+pub fn Panel.hand(self, twin: Int) -> Hand? {
+  if @hidden_behind == 0 { return none }
+  if twin == 0 { :left } else { :right }
+}
+
+// The middle of the part that shows.
+pub fn Panel.middle(self, hand: Hand?) -> Point {
+  from_front = (@width - @hidden_behind) / 2
+  with_front_on_its_right: Hand = if @part is :inside_arm | :inside_wing { :right } else { :left }
+  Point {
+    right: if hand == with_front_on_its_right { @width - from_front } else { from_front },
+    down: (@hidden_above + @height - @hidden_below - @behind_cushion) / 2,
+  }
+}
+
+pub spec fn Panel.knows_what_shows(self, job: Job) -> Bool {
+  every twin in 0..2 {
+    hand = @hand(twin)
+    hand == hand_of(@part, twin)
+      and (@middle(hand).right, @middle(hand).down) == middle_of_what_shows(self, hand, job)
+  }
+}
 
 pub fn source_of(part: Part, finish: Finish) -> Source {
   match part {
@@ -101,6 +127,7 @@ pub spec fn Panel.is_chair_sized(self) -> Bool {
   0 < @width <= (if @part is :buttons | :piping { 720 } else { 7200 })
     and 0 <= @hidden_above
     and 0 <= @hidden_below < @height - @hidden_above
+    and (@hidden_behind == 0 or (0 < @hidden_behind <= 100 and @hidden_behind < @width <= 900))
     and @height <= (if @part is :outside_back | :seat { 1330 } else { 1430 })
 }
 
@@ -108,7 +135,7 @@ pub spec fn Panel.is_chair_sized(self) -> Bool {
 // that's joined has three pieces, or if it's wide, one for each 36 cm and two more.
 pub spec fn Panel.at_worst(self) -> Int {
   if @part is :buttons | :piping { return 30 + max(@width, @height) }
-  if @width <= 720 { return 1530 + max(@width, @height) }
+  if @width + @hidden_behind <= 720 { return 1530 + max(@width, @height) }
   if @width <= 1000 { return 3 * (1530 + @height) }
   pieces = 2 + @width / 360
   if @height <= 470 { pieces * 2000 } else { pieces * 2960 }
@@ -147,7 +174,7 @@ pub fn panels_for(job: Job) -> List<Panel> {
 
 fn measured(chair: Chair, finish: Finish) -> List<Panel> {
   body(chair, finish)
-    + sides(chair)
+    + sides(chair, finish)
     + wings(chair)
     + cushions(chair, finish)
     + skirt(chair, finish)
@@ -166,7 +193,7 @@ proof fn no_chair_is_too_large(chair: Chair, finish: Finish) {
   claim all_at_worst(measured(chair, finish)) <= 500_000
 
   prove all_at_worst(body(chair, finish)) <= 99_000
-  prove all_at_worst(sides(chair)) <= 32_000
+  prove all_at_worst(sides(chair, finish)) <= 32_000
   prove all_at_worst(wings(chair)) <= 16_000
   prove all_at_worst(cushions(chair, finish)) <= 175_000
   prove all_at_worst(skirt(chair, finish)) <= 124_000
@@ -178,7 +205,7 @@ proof fn nor_is_a_dining_chair(chair: Chair, finish: Finish) {
   claim all_at_worst(measured(chair, finish)) <= 125_000
 
   prove all_at_worst(body(chair, finish)) <= 35_420
-  prove all_at_worst(sides(chair)) <= 11_160
+  prove all_at_worst(sides(chair, finish)) <= 11_160
   prove all_at_worst(skirt(chair, finish)) <= 72_000
   prove all_at_worst(trimmings(chair, finish)) <= 6300
 }
@@ -188,6 +215,12 @@ pub proof fn panels_span_the_measurements(job: Job) {
   claim every panel in panels_for(job) { spans(panel, job) }
 
   prove every panel in measured(job.chair(), job.finish) { spans(panel, job) }
+}
+
+pub proof fn panels_know_what_shows(job: Job) {
+  claim every panel in panels_for(job) { panel.knows_what_shows(job) }
+
+  prove every panel in measured(job.chair(), job.finish) { panel.knows_what_shows(job) }
 }
 
 spec fn spans(panel: Panel, job: Job) -> Bool {
@@ -235,6 +268,18 @@ fn Panel.plus_below(self, extra: Int) -> Panel {
   Panel { ..self, height: @height + extra, hidden_below: extra }
 }
 
+fn Panel.plus_behind(self, extra: Int) -> Panel {
+  Panel { ..self, width: @width + extra, hidden_behind: extra }
+}
+
+// The panel goes down past any seat cushion, and is tucked in.
+fn Panel.tucked_by_the_seat(self, finish: Finish) -> Panel {
+  Panel {
+    ..@plus_below(tuck_in),
+    behind_cushion: if finish.cushions == :tight { 0 } else { boxing },
+  }
+}
+
 // Buttons are set in diamonds, so every second row has one fewer than `columns`.
 pub data Buttoning { rows: Int, columns: Int }
 
@@ -257,7 +302,7 @@ fn body(chair: Chair, finish: Finish) -> List<Panel> {
   seat_width = if chair.frame.has_arms() { chair.width + 2 * tuck_in } else { chair.width }
 
   [
-    inside_back.plus_above(over_back).plus_below(tuck_in),
+    inside_back.plus_above(over_back).tucked_by_the_seat(finish),
     Panel { part: :outside_back, width: chair.outer_width(), height: full_height }.plus_below(
       tacking
     ),
@@ -267,16 +312,17 @@ fn body(chair: Chair, finish: Finish) -> List<Panel> {
   ]
 }
 
-fn sides(chair: Chair) -> List<Panel> {
+fn sides(chair: Chair, finish: Finish) -> List<Panel> {
   if not chair.frame.has_arms() {
     return [pair(:side_border, chair.depth, chair.border).plus_below(tacking)]
   }
 
   height = chair.arm + chair.border
+  inside_arm = pair(:inside_arm, chair.depth, chair.arm).plus_behind(tuck_in)
 
   [
-    pair(:inside_arm, chair.depth + tuck_in, chair.arm).plus_above(over_arm).plus_below(tuck_in),
-    pair(:outside_arm, chair.depth + tacking, height - arm_roll).plus_below(tacking),
+    inside_arm.plus_above(over_arm).tucked_by_the_seat(finish),
+    pair(:outside_arm, chair.depth, height - arm_roll).plus_behind(tacking).plus_below(tacking),
     pair(:arm_scroll, arm_roll, height).plus_below(tacking),
   ]
 }
@@ -288,8 +334,8 @@ fn wings(chair: Chair) -> List<Panel> {
   height = chair.back - chair.arm
 
   [
-    pair(:inside_wing, wing_depth + tuck_in, height),
-    pair(:outside_wing, wing_depth + tacking, height),
+    pair(:inside_wing, wing_depth, height).plus_behind(tuck_in),
+    pair(:outside_wing, wing_depth, height).plus_behind(tacking),
     pair(:wing_border, arm_thickness, wing_edge(chair)),
   ]
 }

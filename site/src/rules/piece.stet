@@ -9,10 +9,15 @@ pub type Heading = upright | sideways
 // This is measured from a piece's top left corner, inside its seams, and may lie outside the piece.
 pub data Point { right: Int, down: Int }
 
+// Which side of the chair something is on, for someone who faces it.
+pub type Hand = left | right
+
 pub data Piece {
   // The number of the panel that it's for, and which one of a pair.
   number: Int,
   twin: Int = 0,
+  // It's none if the two of a pair are alike, and can change places.
+  hand: Hand? = none,
   // Which chair of a set it's for, counting from 0.
   chair: Int = 0,
   // If the panel is joined from several pieces, which this is, counting from the left.

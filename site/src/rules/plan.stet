@@ -1,5 +1,5 @@
 // Turns a job's panels into pieces, and lays them out on the two rolls.
-import ./centering { is_centered_as_chosen, is_run_as_chosen }
+import ./centering { hand_of, is_centered_as_chosen, is_run_as_chosen }
 import ./cloth { Cloth, Width }
 import ./coverage {
   a_set_covers_each_chair, a_set_is_cut_alike, any_heading_covers, any_order_covers, are_cut_alike,
@@ -11,9 +11,10 @@ import ./joins
 import ./layout { Cut, Layout, end_to_end, in_whole_repeats, lay_out, shorter }
 import ./matching { ask_to_match, asking_is_enough, joins_match }
 import ./panels {
-  Panel, Part, all_at_worst, are_panels_of, is_a_possible_set, panels_for, source_of,
+  Panel, Part, all_at_worst, are_panels_of, is_a_possible_set, panels_for, panels_know_what_shows,
+  source_of,
 }
-import ./piece { Heading, Piece, Point, seam_allowance }
+import ./piece { Hand, Heading, Piece, seam_allowance }
 
 // Any chair's plain panels fit on cloth this wide.
 pub const ample_plain_width = 1400
@@ -40,6 +41,7 @@ pub fn plan_for(job: Job) -> Plan {
   claim every piece in result.own.pieces() {
     1 <= piece.number <= result.panels.size
       and is_as_chosen(piece, result.panels[piece.number - 1], job)
+      and has_its_hand(piece, result.panels)
   }
 
   own = own_layout(on_a_full_roll(job))
@@ -78,6 +80,10 @@ spec fn is_as_chosen(piece: Piece, panel: Panel, job: Job) -> Bool {
       or (job.finish.run == :sideways and not can_run_sideways(job)))
 }
 
+spec fn has_its_hand(piece: Piece, panels: [Panel]) -> Bool {
+  panels.get(piece.number - 1) is some(panel) and piece.hand == hand_of(panel.part, piece.twin)
+}
+
 // The way that suits one piece may spoil the roll for the next, and a wide panel may take less
 // joined than turned. So "whichever way fits" tries the other two runs as well.
 fn own_layout(job: Job) -> Layout {
@@ -88,6 +94,7 @@ fn own_layout(job: Job) -> Layout {
   claim every piece in result.pieces() {
     1 <= piece.number <= panels_for(job).size
       and is_as_chosen(piece, panels_for(job)[piece.number - 1], job)
+      and has_its_hand(piece, panels_for(job))
   }
 
   claim result.length == lay_out_run(job).length
@@ -123,6 +130,7 @@ fn lay_out_run(job: Job) -> Layout {
   claim every piece in result.pieces() {
     1 <= piece.number <= panels_for(job).size
       and is_as_chosen(piece, panels_for(job)[piece.number - 1], job)
+      and has_its_hand(piece, panels_for(job))
   }
 
   lay_out_roll(:own, pieces_from(:own, job.alone()), job)
@@ -278,21 +286,25 @@ fn pieces_from(source: Source, job: Job) -> List<Piece> {
   claim covers(result, panels_for(job), source, job.finish)
   claim ask_to_match(result, cloth_from(source, job))
   claim every piece in result { is_wanted(piece, panels_for(job)[piece.number - 1], job) }
+  claim every piece in result { has_its_hand(piece, panels_for(job)) }
   claim panels_begun(result) == panels_on(source, panels_for(job), job.finish)
   claim end_to_end(result) <= all_at_worst(panels_for(job))
 
   cloth = cloth_from(source, job)
   panels = panels_for(job)
+  proof panels_know_what_shows(job)
   var pieces = List<Piece>()
   for done, panel in panels {
     invariant covers(pieces, panels[..done], source, job.finish)
     invariant ask_to_match(pieces, cloth)
     invariant every piece in pieces { is_wanted(piece, panels[piece.number - 1], job) }
+    invariant every piece in pieces { has_its_hand(piece, panels) }
     invariant panels_begun(pieces) == panels_on(source, panels[..done], job.finish)
     invariant end_to_end(pieces) <= all_at_worst(panels[..done])
 
     if source_of(panel.part, job.finish) != source { continue }
-    added = twinned(sections_for(panel, job, cloth), panel)
+    first = sections_for(panel, panel.hand(0), job, cloth)
+    added = twinned(first, sections_for(panel, panel.hand(1), job, cloth), panel)
     prove ask_to_match(added, cloth)
 
     // Each panel has its own number, so the new pieces don't mix with the others.
@@ -319,34 +331,44 @@ spec fn is_wanted(piece: Piece, panel: Panel, job: Job) -> Bool {
   }
 }
 
-fn sections_for(panel: Panel, job: Job, cloth: Cloth) -> List<Piece> {
+fn sections_for(panel: Panel, hand: Hand?, job: Job, cloth: Cloth) -> List<Piece> {
   proved require panel.is_chair_sized()
     and cloth == cloth_from(roll_for(panel.part, job.finish), job)
-  proved require panels_for(job).has(panel)
+  proved require panels_for(job).has(panel) and panel.knows_what_shows(job)
+  proved require hand == panel.hand(0) or hand == panel.hand(1)
   proved require roll_for(panel.part, job.finish) == :own or fits_plain_cloth(job)
   claim every piece in result { is_wanted(piece, panel, job) }
   claim make_up(result, panel) and ask_to_match(result, cloth) and panels_begun(result) == 1
-  claim every piece in result { piece.number == panel.number }
+  claim every piece in result { piece.number == panel.number and piece.hand == hand }
   claim end_to_end(result) <= panel.at_worst()
 
-  whole = whole_piece(panel, job)
-  if whole.can_be_cut_from(cloth) { [whole] } else { joins.divide(whole, panel.middle(), cloth) }
+  whole = whole_piece(panel, job, hand)
+  if whole.can_be_cut_from(cloth) { return [whole] }
+
+  // With no pattern to center, the joins are set evenly.
+  var middle = panel.middle(hand)
+  if cloth.pattern == :plain { middle.right = panel.width / 2 }
+  joins.divide(whole, middle, cloth)
 }
 
-// One set of the sections for each time that the panel is needed.
-fn twinned(sections: [Piece], panel: Panel) -> List<Piece> {
-  proved require make_up(sections, panel)
-    and every piece in sections { piece.number == panel.number }
+// One set of sections for each time that the panel is needed: `first`, and after that `others`.
+fn twinned(first: [Piece], others: [Piece], panel: Panel) -> List<Piece> {
+  proved require make_up(first, panel) and make_up(others, panel)
+  proved require every piece in first + others { piece.number == panel.number }
+  proved require panels_begun(first) == 1 and panels_begun(others) == 1
+  proved require max(end_to_end(first), end_to_end(others)) <= panel.at_worst()
   claim every piece in result {
     piece.number == panel.number and 0 <= piece.twin < panel.count
   }
 
   claim every piece in result {
-    any section in sections { piece == Piece { ..section, twin: piece.twin } }
+    any section in (if piece.twin == 0 { first } else { others }) {
+      piece == Piece { ..section, twin: piece.twin }
+    }
   }
 
-  claim if panels_begun(sections) == 1 and panel.count >= 0 { panels_begun(result) == panel.count }
-  claim if panel.count >= 0 { end_to_end(result) == panel.count * end_to_end(sections) }
+  claim if panel.count >= 0 { panels_begun(result) == panel.count }
+  claim if panel.count >= 0 { end_to_end(result) <= panel.count * panel.at_worst() }
   claim every twin in 0..panel.count { make_up(pieces_of(result, panel.number, twin), panel) }
 
   var pieces = List<Piece>()
@@ -354,6 +376,7 @@ fn twinned(sections: [Piece], panel: Panel) -> List<Piece> {
     invariant every piece in pieces { piece.number == panel.number and 0 <= piece.twin < twin }
     invariant every done in 0..twin { make_up(pieces_of(pieces, panel.number, done), panel) }
 
+    sections = if twin == 0 { first } else { others }
     set = sections.map(section => Piece { ..section, twin })
     prove pieces_of(pieces + set, panel.number, twin) == set
     prove every done in 0..twin {
@@ -366,8 +389,15 @@ fn twinned(sections: [Piece], panel: Panel) -> List<Piece> {
   pieces
 }
 
-fn whole_piece(panel: Panel, job: Job) -> Piece {
-  loose = Piece { number: panel.number, width: panel.width, height: panel.height, heading: none }
+fn whole_piece(panel: Panel, job: Job, hand: Hand? = none) -> Piece {
+  loose = Piece {
+    number: panel.number,
+    hand,
+    width: panel.width,
+    height: panel.height,
+    heading: none,
+  }
+
   if panel.part.is_trimming() or source_of(panel.part, job.finish) == :plain { return loose }
 
   heading: Heading? = match job.finish.run {
@@ -377,7 +407,7 @@ fn whole_piece(panel: Panel, job: Job) -> Piece {
   }
 
   if not is_centered(panel.part, job) { return Piece { ..loose, heading } }
-  Piece { ..loose, heading, motif: Point { right: panel.width / 2, down: panel.middle() } }
+  Piece { ..loose, heading, motif: panel.middle(hand) }
 }
 
 fn is_centered(part: Part, job: Job) -> Bool {

@@ -1,5 +1,5 @@
 import ./cloth { Sample }
-import ./drawn_jobs { DrawnJob }
+import ./drawn_jobs { DrawnJob, chair_at }
 import ./finish { Cushions, Finish, Piping }
 import ./frame { Frame }
 
@@ -36,6 +36,41 @@ test "nor does it on a cloth that's only two repeats wide" {
 test "a joined panel has its stripe in the very middle" {
   // The front border is 140 cm wide, and its middle piece takes 13 repeats of 9.5 cm.
   expect plan_for(job_of(:settee, :ticking)).sections_of(5, 0)[0].piece.motif?.right == 700
+}
+
+test "an arm that's narrower than the cloth is joined at the back, if its motif leaves no room" {
+  // The inside arms are cut 71 cm wide, and 40.5 cm of that is behind the motif.
+  var job = job_of(:wing, :tulip, Finish { motif: :everywhere })
+  job.cloth.width = 810
+  expect widths_of(plan_for(job), 6) == [680]
+
+  job.cloth.width = 808
+  plan = plan_for(job)
+  expect widths_of(plan, 6) == [600, 80]
+  expect plan.sections_of(6, 1).map(cut => cut.piece.width) == [80, 600]
+}
+
+test "in a cloth with no pattern, an arm's joins are set evenly" {
+  var job = job_of(:club, :linen)
+  (job.cloth.width, job.measured) = (750, chair_at(:club, [1000; 6]))
+  expect plan_for(job).sections_of(6, each(0, 1)).map(cut => cut.piece.width) == [90, 720, 90]
+}
+
+test "on any narrow patterned cloth, the arms can be cut, and are centered" (drawn: DrawnJob) {
+  var job = DrawnJob { ..drawn, frame: :wing, chairs: 1 }.job()
+  job.cloth = Cloth { ..job.cloth, pattern: :upright, width: 750 + job.cloth.width % 300 }
+  (job.finish.run, job.finish.motif) = (:upright, :everywhere)
+  plan = plan_for(job)
+  for (number, twin, is_front_left) in [(6, 0, true), (6, 1, false), (7, 0, false), (7, 1, true)] {
+    cuts = plan.sections_of(number, twin)
+    motif = if is_front_left {
+      cuts[0].area.near + 15 + job.chair().depth / 2
+    } else {
+      cuts[cuts.size - 1].area.far - 15 - job.chair().depth / 2
+    }
+
+    expect (motif - job.cloth.width / 2) % job.cloth.repeat_across == 0
+  }
 }
 
 test "the pattern runs on across a join" {

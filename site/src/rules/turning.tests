@@ -48,7 +48,7 @@ test "a back and a cushion that are joined to save cloth are centered, and match
   plan = plan_for(Job { frame: :settee, cloth: Sample.rosette.cloth(9000), finish })
 
   // The back and the cushion's two faces, each with the middle of the part that shows.
-  for (number, twin, right, down) in [(1, 0, 800, 400), (9, 0, 700, 310), (9, 1, 700, 310)] {
+  for (number, twin, right, down) in [(1, 0, 800, 345), (9, 0, 700, 310), (9, 1, 700, 310)] {
     cuts = plan.sections_of(number, twin)
     expect cuts.size == 3
 

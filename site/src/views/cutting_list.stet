@@ -4,6 +4,7 @@ import extra/data_table { Column, Query, column }
 import ../rules/layout { Cut }
 import ../rules/panels { Panel, Part, source_of }
 import ../rules/job { Job }
+import ../rules/piece { Hand }
 import ../rules/plan { Plan }
 import ../rules/units { cm, in_cm }
 import ../spotlight
@@ -55,10 +56,16 @@ fn lines_of(plan: Plan, job: Job) -> List<Line> {
   lines
 }
 
+// A left and a right only differ in where their motifs are.
+fn side_of(cut: Cut) -> Hand? {
+  if cut.piece.motif is none { none } else { cut.piece.hand }
+}
+
 fn note_on(cut: Cut, panel: Panel, job: Job) -> Text {
   finish = job.finish
   var notes = List<Text>()
   if job.chairs > 1 { notes.push("chair {cut.piece.chair + 1}") }
+  if side_of(cut) is some(hand) { notes.push(hand.name) }
   if source_of(panel.part, finish) == :plain { notes.push("plain cloth") }
   if cut.heading == :sideways { notes.push("sideways") }
   if cut.piece.section is not none {
@@ -86,6 +93,9 @@ pub view CuttingList() {
       <b class="caps">"Table 1"</b>
       "Cutting list of {@lines.size} pieces, in centimeters, with seam allowance. "
       "Measure from the cut end, and from the edge that’s beside the tape."
+      if workshop.plan.own.cuts.any(cut => side_of(cut) is not none) {
+        " Left and right are as you face the chair, so lay the cloth face up, as in Fig. 3."
+      }
     </figcaption>
     <data_table.Table table={@table} label="Cutting list" cards={false}>
       view row(index, row) {
