@@ -1,6 +1,10 @@
 // Tests of undoing, reloading and working in two tabs.
 import test_tabs { open_tab }
-import ./helpers { chosen, enter, figures, is_asking, take_offer }
+import ./helpers { chosen, enter, figures, is_asking, open_saved, question, sizes, take_offer }
+import ./rules/cloth { Cloth, Sample }
+import ./rules/finish { Finish }
+import ./rules/job { Job }
+import ./rules/measurements { Chair }
 
 with test_tabs
 
@@ -52,6 +56,30 @@ test "a saved job that breaks a rule isn't used" {
   tab.store(:local, "job", saved.replace(good, bad))
   tab.reload()
   expect figures(tab)[0] == "5.03 m" and chosen(tab).has("Up the roll")
+}
+
+test "a saved job that can no longer be run sideways still opens, and asks" {
+  // This fitted while the back's motif was centered without regard to the cushion.
+  tab = open_saved(Job {
+    frame: :wing,
+    cloth: Cloth { ..Sample.rosette.cloth(9000), width: 1100 },
+    finish: Finish { run: :sideways, motif: :centered, cushions: :seat },
+    measured: Chair { ..Chair.typical(:wing), leg: 200 },
+  })
+
+  expect question(tab)
+    == ["Run the cloth sideways?", "Cut sideways, the inside back won’t fit a width of 110 cm."]
+  if each(true, false) {
+    tab.press("escape")
+    expect chosen(tab)[4..6] == ["Centered on back and seat", "Whichever way fits"]
+  } else {
+    take_offer(tab, "Leave the motif as it falls")
+    expect chosen(tab)[4..6] == ["As it falls", "Sideways"]
+  }
+
+  expect sizes(tab)[4] == "20"
+    and tab.value("Usable width") == "110"
+    and figures(tab)[1] == "9.00 m"
 }
 
 test "a change in another tab withdraws this one's question and its history" {

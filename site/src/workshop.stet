@@ -28,7 +28,7 @@ pub live can_redo = @history.can_redo()
 
 // Saved text can be edited by hand, so a job that has a conflict gives way to the first job.
 fn bench_for(wanted: Job) -> Bench {
-  Bench.of(wanted) else Bench.of(first_job) else panic("the first job is sound")
+  Bench.reopened(wanted) else Bench.of(first_job) else panic("the first job is sound")
 }
 
 pub fn request(wanted: Change) { work(it => it.request(wanted)) }

@@ -1,6 +1,6 @@
 // The job in hand, and the question that's waiting for an answer, if a change has raised one.
 import ./change { Change, apply_all }
-import ./conflict { conflicts_in, is_sound }
+import ./conflict { Conflict, conflicts_in, is_sound }
 import ./effects {
   a_choice_can_wait, after, after_all, changes_only, choices_keep_the_frame_and_cloth,
   has_the_same_chairs, is_lost, is_overwritten, only_a_frame_changes_the_chairs, size_of,
@@ -90,6 +90,26 @@ pub fn Bench.of(job: Job) -> Bench? {
   claim if result is some(bench) { bench.job == job and bench.question is none }
 
   if is_sound(job) { Bench { job } } else { none }
+}
+
+// An older version of the page placed motifs differently, so a job that it saved may now be too
+// tall to run sideways. That opens in "whichever way fits", and asks about running it sideways
+// again.
+pub fn Bench.reopened(job: Job) -> Bench? {
+  claim if is_sound(job) {
+    result is some(bench) and bench.job == job and bench.question is none
+  }
+
+  claim if every conflict: Conflict { conflict.is_in(job) == (conflict == :too_tall_to_turn) } {
+    result is some(bench)
+      and bench.job == after(:choose(:run(:either)), job)
+      and bench.question?.wanted == :choose(:run(:sideways))
+  }
+
+  if not Conflict.too_tall_to_turn.is_in(job) { return Bench.of(job) }
+  var bench = try Bench.of(Change.choose(:run(:either)).applied_to(job))
+  bench.request(:choose(:run(:sideways)))
+  bench
 }
 
 // Makes the change if nothing stands in its way, and otherwise only asks.
