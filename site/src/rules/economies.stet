@@ -1,4 +1,5 @@
 // Looks for ways to get a job out of a cloth that's too short for it.
+import ./barest { a_barest_finish_fits, begins_with_a_finish }
 import ./change { Change }
 import ./choice { Choice, Topic }
 import ./cloth { Length }
@@ -58,6 +59,7 @@ pub fn ways_to_make_do(job: Job) -> List<List<Change>> {
     every way in result { makes_it_fit(way, job) }
   }
 
+  claim if a_barest_finish_fits(job, []) { begins_with_a_finish(result) }
   claim every chairs: Count {
     result.has([:chairs(chairs)]) == (fewer_that_fit(job) == chairs)
   }
@@ -96,6 +98,7 @@ pub fn ways_to_fit(job: Job, kept: [Topic]) -> List<List<Change>> {
     every way in result { makes_it_fit(way, job) }
   }
 
+  claim if a_barest_finish_fits(job, kept) { begins_with_a_finish(result) }
   claim every way in result {
     every step in way {
       step is :choose(_) | :length(_) and every topic in kept { not is_about(step, topic) }

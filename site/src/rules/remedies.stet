@@ -1,4 +1,5 @@
 // Says whether an option is available, and finds the changes that would free one that isn't.
+import ./barest { a_barest_finish_fits, begins_with_a_finish }
 import ./change { Change, apply_all }
 import ./choice { Choice, Topic }
 import ./cloth { Width, widest }
@@ -83,6 +84,12 @@ pub fn remedies_for(choice: Choice, job: Job) -> List<List<Change>> {
   claim every remedy in result { frees(remedy, choice, job) }
   claim is_open(choice, job) or not result.is_empty()
   claim every remedy in result { spares_the_chairs(remedy, job) }
+
+  // More cloth isn't the first remedy, if a barest finish fits with the choice.
+  spec asked_for = after(:choose(choice), job)
+  claim if is_sound(asked_for) and a_barest_finish_fits(asked_for, [choice.topic()]) {
+    begins_with_a_finish(result)
+  }
 
   wanted = Change.choose(choice).applied_to(job)
   if is_sound(wanted) { return ways_to_afford(choice, job, []) }

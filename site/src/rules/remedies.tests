@@ -127,6 +127,37 @@ test "every way to fit a short cloth does fit it" (drawn: DrawnJob, spare: Spare
   }
 }
 
+test "a cloth that's just enough for a barest finish is offered a finish, with no needless step" (
+  drawn: DrawnJob,
+  keeps_a_cushion: Bool,
+) {
+  set_time_limit(120s)
+  grand = made_sound(drawn.job())
+  var finish = Finish { run: grand.finish.run, outside_back: :plain }
+  if grand.finish.piping != :unpiped { finish.piping = :contrast }
+  if keeps_a_cushion and grand.finish.cushions != :tight {
+    (finish.cushions, finish.platform) = (:seat, :plain)
+  }
+
+  if not is_sound(Job { ..grand, finish }) { return }
+  job = Change.length(length_needed(Job { ..grand, finish })).applied_to(grand)
+  if has_enough_cloth(job) { return }
+  way = ways_to_make_do(job)[0]
+  expect way.all(step => step is :choose(_)) and has_enough_cloth(apply_all(way, job))
+  for step in way {
+    without = apply_all(way.filter(it => it != step), job)
+    expect not (is_sound(without) and has_enough_cloth(without))
+  }
+}
+
+test "nor is an option's only remedy more cloth, when a barest finish would fit with it" {
+  finish = Finish { motif: :centered, cushions: :seat }
+  job = job_of(:wing, :tulip, finish)
+  barest = Finish { outside_back: :plain, piping: :bias }
+  short = Change.length(length_needed(Job { ..job, finish: barest })).applied_to(job)
+  expect remedies_for(:piping(:bias), short)[0].all(step => step is :choose(_))
+}
+
 test "the quoted length is always enough, and a millimeter less never is" (drawn: DrawnJob) {
   job = made_sound(drawn.job())
   expect has_enough_cloth(with_spare(job, 0)) and not has_enough_cloth(with_spare(job, -1))
