@@ -60,7 +60,8 @@ It's written in Stet, whose pages are experimental, and it has only been tried i
 - A closed option's reason is true: it gives all of its conflicts, or the length that it would take.
 - Every closed option has at least one remedy. A remedy changes only other things, and once all its changes are made, the option is open, though the cloth may still be short. Those changes may themselves be closed, so some remedies can only be taken by pressing the option, which makes them all at once.
 - A remedy changes a measurement or the number of chairs only by changing to another frame.
-- When the cloth is too short, at least one way to make do is offered, and each way leaves enough cloth and no conflict. The only one may be to get more cloth, even where a plainer finish would fit (see REVIEWS.md).
+- When the cloth is too short, at least one way to make do is offered, and each way leaves enough cloth and no conflict.
+- If one of the job's barest finishes has no conflict and fits, the first of those ways changes only the finish. So does the first remedy for an option that's closed only for length, if a barest finish fits with that option kept.
 - Covering fewer chairs is among those ways exactly when the cloth will do some, and it's the most that it will do.
 
 **Proved of the changes to a job** (site/src/rules/bench.stet). Here an entry or a measurement is the upholsterer's own only while it differs from the chosen sample's or frame's, even if he typed it.
@@ -93,6 +94,7 @@ It's written in Stet, whose pages are experimental, and it has only been tried i
 - The panels' sizes and how much of each shows, the amount of piping, and the samples' measurements.
 - That the list of conflicts is the right one, including when a panel is too tall to run sideways.
 - That a remedy is the nearest one, such as the least width of plain cloth, and that ending a conflict drops no more choices than it has to.
+- That a way to make do has no change that could be left out.
 - That a wide panel's joins keep away from its middle.
 - How tightly the pieces are packed. Both rolls are compared with a slow model in five plain orders, and 300 jobs with shuffled orders.
 - That the plain cloth's layout is no longer than with its panels all one way, and a set's no longer than its chairs' would be one by one.
@@ -116,6 +118,7 @@ It's written in Stet, whose pages are experimental, and it has only been tried i
 - **A layout over 6.3 m long** is drawn in stretches of up to 4.5 m, with the tape running on. One with a piece that's cut under 13 cm high is drawn at that scale however short it is. Each break is where the fewest pieces lie across it. Such a piece is drawn on both sides, and tagged in the stretch that has its middle.
 - **A tag** lies within its piece, and only overhangs one that's too narrow to hold it. Piping strips that lie side by side share one. Crowded tags are drawn smaller. In the sample cloths, about 1 random measured job in 3,000 has one that's a sixth under the usual smallest size.
 - **Too little cloth drops nothing.** The page says how much is missing and suggests ways to make do. Only an option that would make the shortage worse is closed. Leaving something off is never closed for length, and nor are the three plain cloth options.
+- **A job's barest finishes** keep its run. They have As it falls, Smooth back, No skirt, Plain cloth behind, and any piping in plain cloth. One has No cushions and Customer's cloth beneath. If the job has a cushion, the other has Seat cushion and Plain cloth beneath. Whenever either has no conflict and fits, a way that changes only the finish is offered, without the changes that it doesn't need. An option's remedies try them too, with that option kept. **Not every finish is tried,** so if neither will do, more cloth may be the only way offered though some other finish would fit, as when the plain cloth is too narrow for the outside back.
 - **Frames and cloths are never closed,** since they're what the customer brought. One that conflicts with the finish asks first.
 - **A sample cloth replaces every measurement but the length.** An entry is the upholsterer's own if it's a width, pattern, repeat in use or nap that differs from the chosen sample's. A repeat that the sample doesn't have counts as differing. A tile that would replace or lose such an entry asks first, even the chosen one, in the same question as any conflict. Start over doesn't ask. An offer to change to a sample names those entries too, as in "Change to another linen cloth (140 cm wide, no nap)".
 - **Plain cloth** is the workshop's own. It has its own layout and length, whatever the run, and those are always for the width that's shown. Its panels are never joined, and are turned one by one or all the same way, whichever is shortest.
@@ -137,7 +140,7 @@ It's written in Stet, whose pages are experimental, and it has only been tried i
 | In site/src | |
 |-|-|
 | rules/ | Measurements, cloth, panels, layout, conflicts and remedies, with no vars or views |
-| rules/effects, coverage, matching, centering, way_out | The terms that the claims are stated in, and their lemmas. They never run, and are kept apart from the code that they judge |
+| rules/effects, coverage, matching, centering, barest, way_out | The terms that the claims are stated in, and their lemmas. They never run, and are kept apart from the code that they judge |
 | drawing/ | The chair's geometry, for both drawings and the guide to measuring, and the roll's stretches and tags |
 | views/ | The controls and the figures |
 | workshop.stet, spotlight.stet | The page's state |

@@ -5,7 +5,7 @@ import ./choice { Choice, Topic }
 import ./cloth { Length }
 import ./conflict { is_sound }
 import ./effects { after, after_all, is_about }
-import ./finish { Finish }
+import ./finish { Cushions, Finish, Source }
 import ./job { Count, Job }
 import ./panels { is_a_possible_set }
 import ./plan { length_needed, length_without_waste }
@@ -105,14 +105,18 @@ pub fn ways_to_fit(job: Job, kept: [Topic]) -> List<List<Change>> {
     }
   }
 
-  steps = economies
-    .filter(choice => is_a_step_down(choice, job.finish) and not kept.has(choice.topic()))
-    .map(choice => Change.choose(choice))
-
+  steps = steps_down(economies, job, kept)
   var ways = enough_alone(steps, job)
   if ways.is_empty() and enough_together(steps, job) is some(changes) { ways.push(changes) }
+  if ways.is_empty() and enough_when_barest(job, kept) is some(changes) { ways.push(changes) }
   if Length.of(length_needed(job)) is some(length) { ways.push([:length(length)]) }
   ways
+}
+
+fn steps_down(choices: [Choice], job: Job, kept: [Topic]) -> List<Change> {
+  choices
+    .filter(choice => is_a_step_down(choice, job.finish) and not kept.has(choice.topic()))
+    .map(choice => Change.choose(choice))
 }
 
 fn enough_alone(steps: [Change], job: Job) -> List<List<Change>> {
@@ -149,6 +153,37 @@ fn enough_together(steps: [Change], job: Job) -> List<Change>? {
   none
 }
 
+// Steps that are taken one at a time can miss a finish that fits. One may save nothing until another
+// is taken, and plain cloth beneath a cushion keeps the cushion from being given up.
+fn enough_when_barest(job: Job, kept: [Topic]) -> List<Change>? {
+  claim if a_barest_finish_fits(job, kept) { result is not none }
+  claim if result is some(way) {
+    makes_it_fit(way, job) and every step in way {
+      step is :choose(_) and every topic in kept { not is_about(step, topic) }
+    }
+  }
+
+  if job.finish.cushions != :tight and enough_with(:seat, :plain, job, kept) is some(way) { return way }
+  enough_with(:tight, :own, job, kept)
+}
+
+fn enough_with(cushions: Cushions, platform: Source, job: Job, kept: [Topic]) -> List<Change>? {
+  choices: List<Choice> = [
+    :outside_back(:plain),
+    :platform(platform),
+    :motif(:as_it_falls),
+    :piping(:contrast),
+    :skirt(:bare),
+    :back(:smooth),
+    :cushions(cushions),
+  ]
+
+  steps = steps_down(choices, job, kept)
+  next = change.apply_all(steps, job)
+  if not is_sound(next) or length_needed(next) > next.cloth.length { return none }
+  without_needless(steps, job)
+}
+
 // A large saving that came late may have made a small, early one pointless.
 fn without_needless(changes: [Change], job: Job) -> List<Change> {
   proved require makes_it_fit(changes, job)
@@ -161,5 +196,6 @@ fn without_needless(changes: [Change], job: Job) -> List<Change> {
     if is_sound(next) and has_enough_cloth(next) { needed = others }
   }
 
-  needed
+  // More pieces can happen to pack better, so a change that was needed may not be any longer.
+  if needed.size < changes.size { without_needless(needed, job) } else { needed }
 }

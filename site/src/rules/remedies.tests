@@ -150,7 +150,13 @@ test "a cloth that's just enough for a barest finish is offered a finish, with n
   }
 }
 
-test "nor is an option's only remedy more cloth, when a barest finish would fit with it" {
+test "a change is left out if it's only needed along with another that's left out" {
+  finish = Finish { back: :buttoned, skirt: :box_pleat, piping: :bias }
+  job = Change.length(1665).applied_to(job_of(:slipper, :rosette, finish))
+  expect ways_to_make_do(job)[0] == [:choose(:outside_back(:plain)), :choose(:skirt(:bare))]
+}
+
+test "an option's only remedy isn't more cloth, when a barest finish would fit with it" {
   finish = Finish { motif: :centered, cushions: :seat }
   job = job_of(:wing, :tulip, finish)
   barest = Finish { outside_back: :plain, piping: :bias }
