@@ -1,6 +1,7 @@
 // Tests of the Undo and Redo keys in a field, where the browser has an undo of its own.
 import test_tabs { BrowserTab, css, open_tab }
 import ./helpers { enter, figures }
+import ./rules/units { read_cm }
 
 with test_tabs
 
@@ -37,4 +38,64 @@ test "the plain cloth's length follows both keys, and leaving the field changes 
   }
 
   expect tab.is_disabled("Redo")
+}
+
+fn fields(tab: BrowserTab) -> List<Text> {
+  tab.texts(css("aside label:has(input[inputmode]) .caps"))
+}
+
+// The numbers in the fields, the answer, and what's saved.
+fn state(tab: BrowserTab) -> (List<Text>, List<Text>, Text?) {
+  (fields(tab).map(it => tab.value(it)), figures(tab), tab.stored(:local, "job"))
+}
+
+test "in every number field, the keys do just what the buttons do" {
+  set_time_limit(240s)
+  tab = open_in_chromium()
+  expect fields(tab).size == 12
+  for field in fields(tab) {
+    before = state(tab)
+    enter(tab, field, "{(read_cm(tab.value(field)) else panic("it's a number")) / 10 + 1}")
+    after = state(tab)
+    expect after.0 != before.0
+
+    tab.press("ctrl+z")
+    by_key = state(tab)
+    tab.press("ctrl+shift+z")
+    expect state(tab) == after
+    tab.click("Undo")
+    expect state(tab) == by_key and by_key.0 == before.0
+  }
+}
+
+test "whatever came before, the keys never leave a number beside another's answer" {
+  set_time_limit(120s)
+  (tab, field) = (open_in_chromium(), "Usable width")
+  answers = ["140", "120", "130"].map(width => {
+    enter(tab, field, width)
+    (width, figures(tab))
+  })
+
+  match each(0..5) {
+    0 => enter(tab, field, "wide")
+    1 => enter(tab, field, "130")
+    2 => tab.press("backspace")
+    3 => tab.type(field, "99")
+    else => tab.focus("Length")
+  }
+
+  for key in ["z", "z", "z", "z", "shift+z", "shift+z", "shift+z"] {
+    tab.press("ctrl+{key}")
+    expect answers.any(it => it.0 == tab.value(field) and it.1 == figures(tab))
+  }
+}
+
+test "while a number is being typed, Ctrl+Z takes back only the typing" {
+  set_time_limit(120s)
+  tab = open_in_chromium()
+  tab.click("Plain cloth behind")
+  before = state(tab)
+  tab.type("Usable width", "99")
+  tab.press("ctrl+z")
+  expect state(tab) == before
 }
