@@ -102,7 +102,7 @@ It's written in Stet, whose pages are experimental, and it has only been tried i
 - That the drawings have the chair's proportions, and that no panel's number covers another. The numbers are tried at every mix of the limits, and on random chairs.
 - That the page fits a phone, which is measured in Chromium.
 - That the tags are large enough to read. They're measured in Chromium, on screen and in print, and so is the length over a roll on a phone.
-- All that the page draws and says, which change each control asks for, and saving and undoing. Page tests read back both rolls, at several widths of plain cloth, the quoted lengths and the cutting list, and compare them with the plan for each frame and for twenty random jobs. Others read the exploded drawing's numbers, each conflict's reason and remedy, and what a tile or an offer of another cloth replaces. Some click straight after typing, and some print.
+- All that the page draws and says, which change each control asks for, and saving and undoing. Page tests read back both rolls, at several widths of plain cloth, the quoted lengths and the cutting list, and compare them with the plan for each frame and for twenty random jobs. Others read the exploded drawing's numbers, each conflict's reason and remedy, and what a tile or an offer of another cloth replaces. Some click straight after typing, some press the Undo and Redo keys in each number field, and some print. Undo in the browser's menu was only tried by hand.
 
 **Checked as the page runs:** a measurement, a width or a number has to be within its limits, a job is only planned if its plain panels fit, and a saved job is set aside if it's outside them or has a conflict, other than being too tall to run sideways.
 
@@ -132,6 +132,7 @@ It's written in Stet, whose pages are experimental, and it has only been tried i
 - **A frame brings its typical measurements,** and keeps the number if it's allowed. A measurement is the upholsterer's own if it differs from the chosen frame's typical one. A tile that would replace or lose such a measurement, or bring the number down to 2, asks first, even the chosen one, in the same question as any conflict, and it says "asks first" in place of a length. A measurement that the new frame happens to share isn't lost. A remedy that changes the frame names those losses too, and no other remedy changes a measurement or the number.
 - **A wider cloth is the remedy for "Sideways"** when a measured chair is so tall that no other is found. It names the least width that will do, in whole centimeters.
 - **The measurements and the number** are saved, undone and printed with the job, and Start over resets them. A job that was saved without them opens as one typical chair.
+- **The Undo and Redo keys,** Ctrl+Z and Ctrl+Shift+Z, do just what the buttons do, in a number field too. While a field holds something that was typed and hasn't been entered, they act on that typing instead. Undo in the browser's menu only ever takes back typing. So unless he's typing, the answer is for the numbers shown.
 - **A saved job that's too tall to run sideways** opens in "Whichever way fits", and asks about Sideways with its reason and remedies. An older version of the page can have saved one, since it placed a motif without regard to the cushion.
 - **On a phone,** or in any window too narrow for two columns, the controls come before the ways to make do and the figures. The verdict stays in view, and the cutting list fits the screen's width.
 

@@ -1,4 +1,4 @@
-import widgets/shortcuts { Command }
+import ./undo_keys
 import ./views/chair_fields { ChairFields }
 import ./views/cloth_picker { ClothPicker, PlainWidthField }
 import ./views/cutting_list { CuttingList }
@@ -12,28 +12,9 @@ import ./views/shortage { Shortage }
 import ./views/ticket { Ticket }
 import ./views/toolbar { Toolbar }
 import ./views/verdict { Verdict }
-import ./workshop
-
-type Shortcut = undo | redo
-
-const commands = [
-  Command { id: Shortcut.undo, label: "Undo", keys: "mod+z" },
-  Command { id: Shortcut.redo, label: "Redo", keys: "mod+shift+z" },
-]
 
 view Page() {
-  var listener = shortcuts.Listener()
-
-  <div
-    class="manual light"
-    on.keydown={
-      pressed = @listener.press(event, commands) else return
-      match pressed {
-        :undo => workshop.go_back()
-        :redo => workshop.go_forward()
-      }
-    }
-  >
+  <div class="manual light" on.keydown={undo_keys.press(event)}>
     <header>
       <p class="caps">"The upholsterer’s workshop manual"</p>
       <h1>"Chair Cover Cutting Planner"</h1>
