@@ -64,6 +64,23 @@ test "the outside back and the seat lie abreast once the plain cloth is wide eno
   }
 }
 
+test "they do from 148 cm, with the back upright and the seat sideways, and so do two chairs'" {
+  set_time_limit(120s)
+  tab = open_tab("/")
+  for step in ["Plain cloth behind", "Plain cloth beneath"] { tab.click(step) }
+  expect [1479, 1480, 1539, 1500].map(mm => plain_length_at(tab, mm))
+    == ["1.48 m", "0.97 m", "0.97 m", "0.97 m"]
+  enter(tab, "Number of chairs", "2")
+  expect figures(tab)[3] == "1.94 m"
+}
+
+test "a club chair's do from 154 cm" {
+  set_time_limit(120s)
+  tab = open_tab("/")
+  for step in ["Club chair", "Plain cloth behind", "Plain cloth beneath"] { tab.click(step) }
+  expect [1539, 1540, 1560].map(mm => plain_length_at(tab, mm)) == ["1.54 m", "0.81 m", "0.79 m"]
+}
+
 test "six dining chairs' outside backs lie three abreast on 150 cm" {
   set_time_limit(120s)
   tab = open_in_linen(:dining, 6)
