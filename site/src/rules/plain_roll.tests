@@ -1,0 +1,97 @@
+// Compares the plain roll with the shortest that there is, which a slow search finds.
+import ./cloth { Sample }
+import ./drawn_jobs { DrawnJob, chair_at, made_sound }
+import ./finish { Finish }
+import ./frame { Frame }
+import ./job { Job }
+import ./panels { panels_for }
+import ./plan { fits_plain_cloth, plan_for }
+
+// The room that a piece takes on the roll.
+data Blank { across: Int, along: Int }
+
+fn orders_of(count: Int) -> List<List<Int>> {
+  if count == 0 { return [[]] }
+  orders_of(count - 1)
+    .flat_map(order => List.filled_by(count, at => order[..at] + [count - 1] + order[at..]))
+}
+
+// Any placing can be described by two orders of its pieces. One that's earlier in both lies beside
+// the other, and one that's earlier only in the first lies before it. This tries every such pair.
+fn shortest_placing(blanks: [Blank], width: Int) -> Int? {
+  var shortest: Int? = none
+  for first in orders_of(blanks.size) {
+    for rank in orders_of(blanks.size) {
+      var fars = List<Int>(), ends = List<Int>()
+      for i, piece in first {
+        var near = 0, start = 0
+        for j in 0..i {
+          if rank[j] < rank[i] { near = max(near, fars[j]) } else { start = max(start, ends[j]) }
+        }
+
+        fars.push(near + blanks[piece].across)
+        ends.push(start + blanks[piece].along)
+      }
+
+      length = ends.max() else 0
+      if fars.all(far => far <= width) { shortest = min(length, shortest else length) }
+    }
+  }
+
+  shortest
+}
+
+// More than two chairs have only their backs in plain cloth, and equal pieces lie best in rows.
+fn shortest_for(one_chair: [Blank], job: Job) -> Int? {
+  if job.chairs <= 2 {
+    return shortest_placing(one_chair.flat_map(it => List.filled(job.chairs, it)), job.plain_width)
+  }
+
+  abreast = job.plain_width / one_chair[0].across
+  if abreast == 0 { none } else { job.chairs.ceil_div(abreast) * one_chair[0].along }
+}
+
+fn expect_the_least(job: Job) {
+  var turnings: List<List<Blank>> = [[]]
+  for panel in panels_for(job) {
+    if panel.part != :outside_back and (panel.part != :seat or job.finish.platform == :own) {
+      continue
+    }
+
+    (wide, high) = (panel.width + 30, panel.height + 30)
+    either_way = [Blank { across: wide, along: high }, Blank { across: high, along: wide }]
+    turnings = turnings.flat_map(others => either_way.map(blank => others + [blank]))
+  }
+
+  expect turnings.filter_map(it => shortest_for(it, job)).min() == plan_for(job).plain.length
+}
+
+const all_plain = Finish { cushions: :seat, outside_back: :plain, platform: :plain }
+
+test "without piping, any job's plain roll is the shortest that there is" (drawn: DrawnJob) {
+  set_time_limit(120s)
+  job = made_sound(DrawnJob { ..drawn, cloth: Sample.linen.cloth(9000), finish: all_plain }.job())
+  expect_the_least(job)
+}
+
+test "so is that of one chair or two, in either proportion, at every fifth centimeter of width" {
+  set_time_limit(120s)
+  frame = each(Frame.slipper, Frame.wing, Frame.settee)
+  measured = each(
+    none,
+    some(chair_at(frame, [0, 1000, 0, 0, 0, 0])),
+    some(chair_at(frame, [100, 0, 1000, 1000, 0, 0])),
+  )
+  usual = Job {
+    frame,
+    cloth: Sample.linen.cloth(9000),
+    finish: all_plain,
+    measured,
+    chairs: each(1, 2),
+  }
+
+  for plain_width in 750..=3200 by 50 {
+    job = Job { ..usual, plain_width }
+    if fits_plain_cloth(job) { expect_the_least(job) }
+  }
+}
