@@ -97,7 +97,8 @@ It's written in Stet, whose pages are experimental, and it has only been tried i
 - That a way to make do has no change that could be left out.
 - That a wide panel's joins keep away from its middle.
 - How tightly the pieces are packed. Both rolls are compared with a slow model in five plain orders, and 300 jobs with shuffled orders.
-- That the plain cloth's layout is no longer than with its panels all one way, and a set's no longer than its chairs' would be one by one.
+- That without plain piping, the plain cloth's layout is the shortest that there is. It's compared with a search of every turning and placing.
+- That with plain piping, it's no longer than with its panels all one way, and a set's no longer than its chairs' would be one by one.
 - That Fig. 2 has the motif in the middle of what shows of the inside back, the arms and the wings, on random chairs.
 - That the drawings have the chair's proportions, and that no panel's number covers another. The numbers are tried at every mix of the limits, and on random chairs.
 - That the page fits a phone, which is measured in Chromium.
@@ -112,7 +113,7 @@ It's written in Stet, whose pages are experimental, and it has only been tried i
 - **What shows** of a panel leaves out what's tucked or tacked away, including at the back of the arms and wings, inside and outside. With a seat cushion, it also leaves out the lowest 11 cm of the inside back and inside arms. A back cushion changes nothing. So a centered pair of arms or wings are mirror images, and the cutting list says which is the left and which the right, for someone who faces the chair. That's with the cloth laid face up, as Fig. 3 shows it.
 - **Limits.** Cloth can be 75 to 320 cm wide, with repeats of up to 150 cm along and 72 cm across. Measurements are metric, in whole millimeters, and a quote is never rounded. A number stays on the same line as its unit.
 - **The layout** cuts each panel as a rectangle, and puts it in the first gap that takes it. It tries the pieces largest first by five measures, then makes up to about 150 changes to the order, and keeps each one that saves cloth. A job with many pieces gets fewer tries. A set begins from one chair's layout, which settles the way that each piece runs. Then all its pieces are laid out afresh, and that's kept unless the single layouts end to end are shorter. The same job always gets the same layout, whatever length is entered.
-- **The layout isn't always the shortest,** so "Not enough" can still be wrong, and a plainer finish can take more than a grander one. For 304 of the 10,558 jobs for one typical chair in the sample cloths, or 2.9%, making one choice plainer or moving one part to plain cloth takes more of the customer's cloth. That's typically by 7 cm, by 30 cm or more for 27 of them, and by 73 cm at worst: a club chair in the tulip print, centered on every panel and with kick pleats, takes 7.46 m with straight piping and 8.19 m without.
+- **The customer's layout isn't always the shortest,** so "Not enough" can still be wrong, and a plainer finish can take more than a grander one. For 304 of the 10,558 jobs for one typical chair in the sample cloths, or 2.9%, making one choice plainer or moving one part to plain cloth takes more of the customer's cloth. That's typically by 7 cm, by 30 cm or more for 27 of them, and by 73 cm at worst: a club chair in the tulip print, centered on every panel and with kick pleats, takes 7.46 m with straight piping and 8.19 m without.
 - **"Whichever way fits"** takes the shortest of three layouts: with the panels turned one by one, all up the roll, and all sideways. Between two of equal length, it takes the one with fewer joins. So it may join a wide panel where that saves cloth, and "Sideways" is the way to avoid those seams.
 - **A panel that's wider than the cloth** is joined toward its sides, never down the middle, and its pattern is always centered and matched. A join that would leave a piece under 8 cm wide is moved inward. On cloth under 103 cm, a centered arm can be joined though it's narrower than the cloth, if no motif leaves room for all of it.
 - **A layout over 6.3 m long** is drawn in stretches of up to 4.5 m, with the tape running on. One with a piece that's cut under 13 cm high is drawn at that scale however short it is. Each break is where the fewest pieces lie across it. Such a piece is drawn on both sides, and tagged in the stretch that has its middle.
@@ -121,7 +122,7 @@ It's written in Stet, whose pages are experimental, and it has only been tried i
 - **A job's barest finishes** keep its run. They have As it falls, Smooth back, No skirt, Plain cloth behind, and any piping in plain cloth. One has No cushions and Customer's cloth beneath. If the job has a cushion, the other has Seat cushion and Plain cloth beneath. Whenever either has no conflict and fits, a way that changes only the finish is offered, without the changes that it doesn't need. An option's remedies try them too, with that option kept. **Not every finish is tried,** so if neither will do, more cloth may be the only way offered though some other finish would fit, as when the plain cloth is too narrow for the outside back.
 - **Frames and cloths are never closed,** since they're what the customer brought. One that conflicts with the finish asks first.
 - **A sample cloth replaces every measurement but the length.** An entry is the upholsterer's own if it's a width, pattern, repeat in use or nap that differs from the chosen sample's. A repeat that the sample doesn't have counts as differing. A tile that would replace or lose such an entry asks first, even the chosen one, in the same question as any conflict. Start over doesn't ask. An offer to change to a sample names those entries too, as in "Change to another linen cloth (140 cm wide, no nap)".
-- **Plain cloth** is the workshop's own. It has its own layout and length, whatever the run, and those are always for the width that's shown. Its panels are never joined, and are turned one by one or all the same way, whichever is shortest.
+- **Plain cloth** is the workshop's own. It has its own layout and length, whatever the run, and those are always for the width that's shown. Its panels are never joined, and each runs the same way on every chair. Without plain piping, it takes the least that any turning and placing of its panels can. With it, each turning is tried, but not every placing.
 - **The plain cloth's width** starts at 140 cm, and can be 75 to 320, to the millimeter, whether or not any plain cloth is chosen. Any other entry is refused with its reason. It makes no difference to the customer's layout, and another sample or frame keeps it. It's saved and undone with the job, and printed whenever there's a plain roll. Start over puts it back to 140, and a job that was saved without it opens with 140.
 - **An outside back or a seat that won't fit the plain cloth** either way round is a conflict. A width, a measurement or a frame that would cause it asks first. The option's remedy names the least width that will do, in whole centimeters.
 - **Piping** goes up and over the outside back, along the seat's edge, and round the scrolls, the wings and each cushion's two faces. The back's facings aren't piped. Straight strips are joined square, and bias strips on a slant.

@@ -1,5 +1,5 @@
-// The barest finishes of a job, which are always tried before anyone is sent for more cloth. Nothing
-// here calls the code that looks for economies.
+// The barest finishes of a job, which are always tried before anyone is sent for more cloth.
+// Nothing here calls the code that looks for economies.
 import ./change { Change }
 import ./choice { Topic }
 import ./conflict { is_sound }

@@ -119,30 +119,35 @@ proof fn any_order_makes_up(laid: [Piece], pieces: [Piece], panel: Panel) {
 pub proof fn any_heading_covers(
   turned: [Piece],
   pieces: [Piece],
-  heading: Heading,
+  headings: [Heading],
   panels: [Panel],
   finish: Finish,
 ) {
-  require turned == pieces.map(piece => Piece { ..piece, heading }),
+  require turned == pieces.map(piece => turned_by(piece, headings)),
     covers(pieces, panels, :plain, finish)
   claim covers(turned, panels, :plain, finish)
 
   prove every panel in panels {
     every twin in 0..panel.count {
       pieces_of(turned, panel.number, twin)
-        == pieces_of(pieces, panel.number, twin).map(piece => Piece { ..piece, heading })
+        == pieces_of(pieces, panel.number, twin).map(piece => turned_by(piece, headings))
     }
   } by {
-    turning_keeps_panels(pieces, heading, panel.number, twin)
+    turning_keeps_panels(pieces, headings, panel.number, twin)
   }
 }
 
-proof fn turning_keeps_panels(pieces: [Piece], heading: Heading, number: Int, twin: Int) {
-  claim pieces_of(pieces.map(piece => Piece { ..piece, heading }), number, twin)
-    == pieces_of(pieces, number, twin).map(piece => Piece { ..piece, heading })
+// There's a heading for each panel.
+spec fn turned_by(piece: Piece, headings: [Heading]) -> Piece {
+  Piece { ..piece, heading: headings.get(piece.number - 1) }
+}
+
+proof fn turning_keeps_panels(pieces: [Piece], headings: [Heading], number: Int, twin: Int) {
+  claim pieces_of(pieces.map(piece => turned_by(piece, headings)), number, twin)
+    == pieces_of(pieces, number, twin).map(piece => turned_by(piece, headings))
 
   if pieces.size > 0 {
-    turning_keeps_panels(pieces[..pieces.size - 1], heading, number, twin)
+    turning_keeps_panels(pieces[..pieces.size - 1], headings, number, twin)
   }
 }
 

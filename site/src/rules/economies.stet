@@ -153,8 +153,8 @@ fn enough_together(steps: [Change], job: Job) -> List<Change>? {
   none
 }
 
-// Steps that are taken one at a time can miss a finish that fits. One may save nothing until another
-// is taken, and plain cloth beneath a cushion keeps the cushion from being given up.
+// Steps that are taken one at a time can miss a finish that fits. One may save nothing until
+// another is taken, and plain cloth beneath a cushion keeps the cushion from being given up.
 fn enough_when_barest(job: Job, kept: [Topic]) -> List<Change>? {
   claim if a_barest_finish_fits(job, kept) { result is not none }
   claim if result is some(way) {
@@ -163,7 +163,10 @@ fn enough_when_barest(job: Job, kept: [Topic]) -> List<Change>? {
     }
   }
 
-  if job.finish.cushions != :tight and enough_with(:seat, :plain, job, kept) is some(way) { return way }
+  if job.finish.cushions != :tight and enough_with(:seat, :plain, job, kept) is some(way) {
+    return way
+  }
+
   enough_with(:tight, :own, job, kept)
 }
 

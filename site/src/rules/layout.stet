@@ -5,7 +5,7 @@ import ./cloth { Cloth, Length }
 import ./coverage { copies, is_a_set_of, one_more_chair }
 import ./gaps { cut_out }
 import ./job { Count }
-import ./orders { Measure, largest_first, rearranged, rearrangements_for }
+import ./orders { Measure, largest_first, numbered_order, rearranged, rearrangements_for }
 import ./piece { Area, Heading, Piece }
 
 pub data Cut { piece: Piece, heading: Heading, area: Area }
@@ -142,6 +142,12 @@ pub fn Layout.for_set(self, chairs: Count) -> Layout {
   pieces = row.cuts.map(cut => cut.piece)
   var best = lay_out(@cloth, pieces.sorted_by(it => (it.number, it.twin, it.section else 0)))
   best.try_order(pieces)
+
+  // Two chairs' plain panels may have to interlock, and are few enough to try in every order.
+  if pieces.size == 4 {
+    for number in 0..24 { best.try_order(numbered_order(pieces, number)) }
+  }
+
   proof as_many_joins(best, row)
   shorter(best, row)
 }

@@ -41,3 +41,22 @@ pub fn rearranged(take order: List<Piece>, edit rng: Rng) -> List<Piece> {
 
   order
 }
+
+// Each number below the factorial of how many pieces there are gives another order.
+pub fn numbered_order(pieces: [Piece], number: Size) -> List<Piece> {
+  claim is_permutation(result, pieces)
+
+  var order: List<Piece> = pieces, rest = number
+  for last in 1..order.size {
+    order.swap(last, rest % (last + 1))
+    rest /= last + 1
+  }
+
+  order
+}
+
+test "four pieces have 24 orders" {
+  pieces = List.filled_by(4, number => Piece { number, width: 1, height: 1 })
+  orders = List.filled_by(24, number => numbered_order(pieces, number).map(it => it.number))
+  expect Set.of(orders).size == 24
+}

@@ -203,7 +203,16 @@ fn cloth_from(source: Source, job: Job) -> Cloth {
 
 fn with_run(job: Job, run: Run) -> Job { Job { ..job, finish: Finish { ..job.finish, run } } }
 
-// Plain panels may turn whatever the run is, so they're tried all one way too. They stay whole.
+// The ways that the outside back and the other plain pieces can run.
+const turnings: List<(Heading, Heading)> = [
+  (:upright, :upright),
+  (:sideways, :sideways),
+  (:upright, :sideways),
+  (:sideways, :upright),
+]
+
+// Plain panels may turn whatever the run is. The way that suits one may leave no room for another
+// beside it, so each turning is tried too. They stay whole.
 fn plain_layout(job: Job) -> Layout {
   proved require fits_plain_cloth(job)
   claim result.cloth == job.plain_cloth()
@@ -211,13 +220,14 @@ fn plain_layout(job: Job) -> Layout {
   claim are_cut_alike(result.cuts, job.chairs)
   claim every piece in result.pieces() { piece.section is none }
 
-  pieces = pieces_from(:plain, job)
+  (panels, pieces) = (panels_for(job), pieces_from(:plain, job))
   var best = lay_out_roll(:plain, pieces, job)
-  for heading in Heading.all {
-    one_way = pieces.map(piece => Piece { ..piece, heading })
-    if one_way.all(piece => piece.can_be_cut_from(job.plain_cloth())) {
-      proof any_heading_covers(one_way, pieces, heading, panels_for(job), job.finish)
-      best = shorter(best, lay_out_roll(:plain, one_way, job))
+  for (back, others) in turnings {
+    headings = panels.map(panel => if panel.part == :outside_back { back } else { others })
+    turned = pieces.map(piece => Piece { ..piece, heading: headings[piece.number - 1] })
+    if turned.all(piece => piece.can_be_cut_from(job.plain_cloth())) {
+      proof any_heading_covers(turned, pieces, headings, panels, job.finish)
+      best = shorter(best, lay_out_roll(:plain, turned, job))
     }
   }
 
