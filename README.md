@@ -13,10 +13,6 @@ It's written in Stet, whose pages are experimental, and it has only been tried i
     stet test           # runs the tests
     stet release        # writes the site to site/dist
 
-## A question for the owner
-
-**Should a panel that's too large for the plain cloth be joined?** The plain cloth can be as narrow as 75 cm, but a typical wing chair's outside back is cut 77 by 97 cm, and the largest settee's needs 136 cm. Plain panels have never been joined, and that rule is kept. So a width that won't take a chosen panel either way round asks first, and offers to put that panel back in the customer's cloth. Until the plain cloth is wide enough, its option is closed. From 136 cm up this never happens.
-
 ## The rules that it keeps
 
 **Proved of every layout** (site/src/rules/layout.stet):
@@ -124,7 +120,7 @@ It's written in Stet, whose pages are experimental, and it has only been tried i
 - **A sample cloth replaces every measurement but the length.** An entry is the upholsterer's own if it's a width, pattern, repeat in use or nap that differs from the chosen sample's. A repeat that the sample doesn't have counts as differing. A tile that would replace or lose such an entry asks first, even the chosen one, in the same question as any conflict. Start over doesn't ask. An offer to change to a sample names those entries too, as in "Change to another linen cloth (140 cm wide, no nap)".
 - **Plain cloth** is the workshop's own. It has its own layout and length, whatever the run, and those are always for the width that's shown. Its panels are never joined, and each runs the same way on every chair. Without plain piping, it takes the least that any turning and placing of its panels can. With it, each turning is tried, but not every placing.
 - **The plain cloth's width** starts at 140 cm, and can be 75 to 320, to the millimeter, whether or not any plain cloth is chosen. Any other entry is refused with its reason. It makes no difference to the customer's layout, and another sample or frame keeps it. It's saved and undone with the job, and printed whenever there's a plain roll. Start over puts it back to 140, and a job that was saved without it opens with 140.
-- **An outside back or a seat that won't fit the plain cloth** either way round is a conflict. A width, a measurement or a frame that would cause it asks first. The option's remedy names the least width that will do, in whole centimeters.
+- **An outside back or a seat that won't fit the plain cloth** either way round is a conflict, since plain panels are never joined, as the owner decided. From 136 cm up this never happens. A width, a measurement or a frame that would cause it asks first. The option's remedy names the least width that will do, in whole centimeters.
 - **Piping** goes up and over the outside back, along the seat's edge, and round the scrolls, the wings and each cushion's two faces. The back's facings aren't piped. Straight strips are joined square, and bias strips on a slant.
 - **The chair's measurements** start at the frame's typical ones, in centimeters to the millimeter. Seat width is 35 to 90, or 100 to 220 on a settee, seat depth 35 to 80, back height 30 to 100, border height 5 to 30, leg height 5 to 45, and arm height 20 to 40. The back is at least 15 cm higher than any arm. An entry that breaks a limit is refused with its reason. One that conflicts with the finish asks first, and one that only leaves the cloth short is taken at once.
 - **A chair's thickness isn't measured.** Its arms are taken to be 10 cm thick with a 17 cm roll, its back 11 cm thick, and its wings 29 cm deep. **A stouter chair needs larger panels than those listed,** so "Enough cloth" can be wrong for it. The page says so beside the measurements and on the printout, with the outside width and depth that the panels are cut for.
@@ -135,6 +131,12 @@ It's written in Stet, whose pages are experimental, and it has only been tried i
 - **The measurements and the number** are saved, undone and printed with the job, and Start over resets them. A job that was saved without them opens as one typical chair.
 - **The Undo and Redo keys,** Ctrl+Z and Ctrl+Shift+Z, do just what the buttons do, in a number field too. While a field holds something that was typed and hasn't been entered, they act on that typing instead. Undo in the browser's menu only ever takes back typing. So unless he's typing, the answer is for the numbers shown.
 - **A saved job that's too tall to run sideways** opens in "Whichever way fits", and asks about Sideways with its reason and remedies. An older version of the page can have saved one, since it placed a motif without regard to the cushion.
+- **The owner has also decided** that these stay as they are:
+  - The customer's layout is short enough.
+  - An entry or a measurement that matches its tile's isn't his own, even if he typed it.
+  - "Whichever way fits" may turn just one of a pair.
+  - Tabs share one job, so a change in one replaces the job in the others.
+  - Slivers on very narrow cloth aren't flagged.
 - **On a phone,** or in any window too narrow for two columns, the controls come before the ways to make do and the figures. The verdict stays in view, and the cutting list fits the screen's width.
 
 ## The code
