@@ -29,7 +29,9 @@ pub spec fn barest(job: Job, cushions: Cushions, platform: Source, kept: [Topic]
   Job { ..job, finish }
 }
 
-spec fn can_be_made(job: Job) -> Bool { is_sound(job) and length_needed(job) <= job.cloth.length }
+pub spec fn can_be_made(job: Job) -> Bool {
+  is_sound(job) and length_needed(job) <= job.cloth.length
+}
 
 pub spec fn begins_with_a_finish(ways: [List<Change>]) -> Bool {
   ways.first() is some(way) and every step in way { step is :choose(_) }

@@ -1,10 +1,10 @@
 // Looks for ways to get a job out of a cloth that's too short for it.
-import ./barest { a_barest_finish_fits, begins_with_a_finish }
+import ./barest { a_barest_finish_fits, barest, begins_with_a_finish, can_be_made }
 import ./change { Change }
 import ./choice { Choice, Topic }
 import ./cloth { Length }
 import ./conflict { is_sound }
-import ./effects { after, after_all, is_about }
+import ./effects { a_choice_is_made, after, after_all, choices_keep_the_frame_and_cloth, is_about }
 import ./finish { Cushions, Finish, Source }
 import ./job { Count, Job }
 import ./panels { is_a_possible_set }
@@ -114,6 +114,17 @@ pub fn ways_to_fit(job: Job, kept: [Topic]) -> List<List<Change>> {
 }
 
 fn steps_down(choices: [Choice], job: Job, kept: [Topic]) -> List<Change> {
+  claim every step in result {
+    step is :choose(_) and every topic in kept { not is_about(step, topic) }
+  }
+
+  claim every choice: Choice {
+    result.has(:choose(choice))
+      == (choices.has(choice)
+        and is_a_step_down(choice, job.finish)
+        and not kept.has(choice.topic()))
+  }
+
   choices
     .filter(choice => is_a_step_down(choice, job.finish) and not kept.has(choice.topic()))
     .map(choice => Change.choose(choice))
@@ -171,6 +182,14 @@ fn enough_when_barest(job: Job, kept: [Topic]) -> List<Change>? {
 }
 
 fn enough_with(cushions: Cushions, platform: Source, job: Job, kept: [Topic]) -> List<Change>? {
+  proved require cushions == :tight or (cushions == :seat and job.finish.cushions != :tight)
+  claim (result is not none) == can_be_made(barest(job, cushions, platform, kept))
+  claim if result is some(way) {
+    makes_it_fit(way, job) and every step in way {
+      step is :choose(_) and every topic in kept { not is_about(step, topic) }
+    }
+  }
+
   choices: List<Choice> = [
     :outside_back(:plain),
     :platform(platform),
@@ -183,6 +202,14 @@ fn enough_with(cushions: Cushions, platform: Source, job: Job, kept: [Topic]) ->
 
   steps = steps_down(choices, job, kept)
   next = change.apply_all(steps, job)
+  prove every choice in choices {
+    if steps.has(:choose(choice)) { choice.is_in(next.finish) }
+  } by {
+    if steps.has(:choose(choice)) { a_choice_is_made(choice, steps, job) }
+  }
+
+  proof choices_keep_the_frame_and_cloth(steps, job)
+  prove next == barest(job, cushions, platform, kept)
   if not is_sound(next) or length_needed(next) > next.cloth.length { return none }
   without_needless(steps, job)
 }

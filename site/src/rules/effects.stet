@@ -204,6 +204,19 @@ pub proof fn a_choice_can_wait(choice: Choice, others: [Change], job: Job) {
   if others.size > 0 { a_choice_can_wait(choice, others[..others.size - 1], job) }
 }
 
+pub proof fn a_choice_is_made(choice: Choice, changes: [Change], job: Job) {
+  require changes.has(:choose(choice))
+  require every change in changes {
+    change == :choose(choice) or not is_about(change, choice.topic())
+  }
+
+  claim choice.is_in(after_all(changes, job).finish)
+
+  if changes.last() != :choose(choice) {
+    a_choice_is_made(choice, changes[..changes.size - 1], job)
+  }
+}
+
 pub proof fn choices_keep_the_frame_and_cloth(changes: [Change], job: Job) {
   require every change in changes { change is :choose(_) }
   claim has_the_same_chairs(job, after_all(changes, job))

@@ -127,6 +127,7 @@ pub spec fn Panel.is_chair_sized(self) -> Bool {
   0 < @width <= (if @part is :buttons | :piping { 720 } else { 7200 })
     and 0 <= @hidden_above
     and 0 <= @hidden_below < @height - @hidden_above
+    and 0 <= @behind_cushion <= 110
     and (@hidden_behind == 0 or (0 < @hidden_behind <= 100 and @hidden_behind < @width <= 900))
     and @height <= (if @part is :outside_back | :seat { 1330 } else { 1430 })
 }

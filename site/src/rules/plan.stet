@@ -314,7 +314,10 @@ fn pieces_from(source: Source, job: Job) -> List<Piece> {
 
     if source_of(panel.part, job.finish) != source { continue }
     first = sections_for(panel, panel.hand(0), job, cloth)
-    added = twinned(first, sections_for(panel, panel.hand(1), job, cloth), panel)
+    others = sections_for(panel, panel.hand(1), job, cloth)
+    added = twinned(first, others, panel)
+    prove first == others or panel.hand(0) != panel.hand(1)
+    prove ask_to_match(first + others, cloth)
     prove ask_to_match(added, cloth)
 
     // Each panel has its own number, so the new pieces don't mix with the others.
@@ -384,6 +387,7 @@ fn twinned(first: [Piece], others: [Piece], panel: Panel) -> List<Piece> {
   var pieces = List<Piece>()
   for twin in 0..panel.count {
     invariant every piece in pieces { piece.number == panel.number and 0 <= piece.twin < twin }
+    invariant panels_begun(pieces) == twin and end_to_end(pieces) <= twin * panel.at_worst()
     invariant every done in 0..twin { make_up(pieces_of(pieces, panel.number, done), panel) }
 
     sections = if twin == 0 { first } else { others }
