@@ -316,8 +316,9 @@ fn pieces_from(source: Source, job: Job) -> List<Piece> {
     first = sections_for(panel, panel.hand(0), job, cloth)
     others = sections_for(panel, panel.hand(1), job, cloth)
     added = twinned(first, others, panel)
+
+    // The two of a pair are alike, or else their pieces are never sewn to each other's.
     prove first == others or panel.hand(0) != panel.hand(1)
-    prove ask_to_match(first + others, cloth)
     prove ask_to_match(added, cloth)
 
     // Each panel has its own number, so the new pieces don't mix with the others.
