@@ -87,7 +87,7 @@ It's written in Stet, whose pages are experimental, and it has only been tried i
 
 **Only tested:**
 
-- The panels' sizes and how much of each shows, the amount of piping, and the samples' measurements.
+- The panels' sizes and how much is hidden at the top and bottom of each, the amount of piping, and the samples' measurements.
 - That the list of conflicts is the right one, including when a panel is too tall to run sideways.
 - That a remedy is the nearest one, such as the least width of plain cloth, and that ending a conflict drops no more choices than it has to.
 - That a way to make do has no change that could be left out.
@@ -109,7 +109,7 @@ It's written in Stet, whose pages are experimental, and it has only been tried i
 - **What shows** of a panel leaves out what's tucked or tacked away, including at the back of the arms and wings, inside and outside. With a seat cushion, it also leaves out the lowest 11 cm of the inside back and inside arms. A back cushion changes nothing. So a centered pair of arms or wings are mirror images, and the cutting list says which is the left and which the right, for someone who faces the chair. That's with the cloth laid face up, as Fig. 3 shows it.
 - **Limits.** Cloth can be 75 to 320 cm wide, with repeats of up to 150 cm along and 72 cm across. Measurements are metric, in whole millimeters, and a quote is never rounded. A number stays on the same line as its unit.
 - **The layout** cuts each panel as a rectangle, and puts it in the first gap that takes it. It tries the pieces largest first by five measures, then makes up to about 150 changes to the order, and keeps each one that saves cloth. A job with many pieces gets fewer tries. A set begins from one chair's layout, which settles the way that each piece runs. Then all its pieces are laid out afresh, and that's kept unless the single layouts end to end are shorter. The same job always gets the same layout, whatever length is entered.
-- **The customer's layout isn't always the shortest,** so "Not enough" can still be wrong, and a plainer finish can take more than a grander one. For 304 of the 10,558 jobs for one typical chair in the sample cloths, or 2.9%, making one choice plainer or moving one part to plain cloth takes more of the customer's cloth. That's typically by 7 cm, by 30 cm or more for 27 of them, and by 73 cm at worst: a club chair in the tulip print, centered on every panel and with kick pleats, takes 7.46 m with straight piping and 8.19 m without.
+- **The customer's layout isn't always the shortest,** so "Not enough" can still be wrong, and a plainer finish can take more than a grander one. For 312 of the 10,558 jobs for one typical chair in the sample cloths, or 3%, making one choice plainer or moving one part to plain cloth takes more of the customer's cloth. That's typically by 6 cm, by 30 cm or more for 35 of them, and by 76 cm at worst: a settee in the tulip print, with a seat cushion, box pleats and plain cloth behind and beneath, takes 12.50 m with straight piping and 13.26 m without.
 - **"Whichever way fits"** takes the shortest of three layouts: with the panels turned one by one, all up the roll, and all sideways. Between two of equal length, it takes the one with fewer joins. So it may join a wide panel where that saves cloth, and "Sideways" is the way to avoid those seams.
 - **A panel that's wider than the cloth** is joined toward its sides, never down the middle, and its pattern is always centered and matched. A join that would leave a piece under 8 cm wide is moved inward. On cloth under 103 cm, a centered arm can be joined though it's narrower than the cloth, if no motif leaves room for all of it.
 - **A layout over 6.3 m long** is drawn in stretches of up to 4.5 m, with the tape running on. One with a piece that's cut under 13 cm high is drawn at that scale however short it is. Each break is where the fewest pieces lie across it. Such a piece is drawn on both sides, and tagged in the stretch that has its middle.
@@ -148,6 +148,7 @@ It's written in Stet, whose pages are experimental, and it has only been tried i
 | drawing/ | The chair's geometry, for both drawings and the guide to measuring, and the roll's stretches and tags |
 | views/ | The controls and the figures |
 | workshop.stet, spotlight.stet | The page's state |
+| undo_keys.stet | The keys for Undo and Redo |
 | words.stet | The names of the choices, and the reasons |
 
 It uses Stet's look, dialog, data table, zoomable, icons, tooltips and shortcuts. It leaves out `dialog.confirm`, since a question here can have several answers, and toasts, since Undo is always in the toolbar. The data table's cards aren't used on a phone, since each piece would take a third of the screen. An option's reason is written beside it and not in a tooltip or a menu, so it can be read without a mouse.

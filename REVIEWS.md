@@ -1,5 +1,7 @@
 # Reviews
 
+The bugs in both of these reviews have since been mended, and README.md has the answers to their questions, apart from the one on the printout's two plain cloths.
+
 ## 2027-01-08, at 82d71c0
 
 **Tried,** on the built page in Chromium:
