@@ -1,6 +1,6 @@
 // Reads from the cutting list where the tulips fall on a centered panel.
 import test_tabs { BrowserTab, css, open_tab }
-import ./helpers { enter, listed }
+import ./helpers { enter, listed, rows_for }
 import ./rules/units { read_cm }
 
 with test_tabs
@@ -8,11 +8,10 @@ with test_tabs
 // For each piece of the panel that has a tulip this far from its left and top seams, its cut size
 // and its note. There's a tulip 70 cm from the edge and 21 cm from the end.
 fn with_a_tulip_at(tab: BrowserTab, panel: Str, right: Int, down: Int) -> List<Text> {
-  listed(tab).filter_map(line => {
-    cells = line.split('|').list()
-    (start, near) = (try read_cm(cells[4]), try read_cm(cells[5]))
+  rows_for(tab, panel).filter_map(row => {
+    (start, near) = (try read_cm(row.from_end), try read_cm(row.from_edge))
     has_one = (near + 15 + right - 700) % 350 == 0 and (start + 15 + down - 210) % 420 == 0
-    if cells[1] == panel and has_one { some("{cells[2]} by {cells[3]}: {cells[6]}") } else { none }
+    if has_one { some("{row.cut_size()}: {row.note}") } else { none }
   })
 }
 
@@ -46,7 +45,7 @@ test "the arms and wings are centered on what shows, and listed as left and righ
     expect with_a_tulip_at(tab, panel, on_the_right, down) == ["{size}: right, motif centered"]
   }
 
-  expect listed(tab).count(it => it.contains("left") or it.contains("right")) == 8
+  expect listed(tab).count(it => it.note.contains("left") or it.note.contains("right")) == 8
   expect tab.has_text(css("#cutting-list figcaption"), "as you face the chair")
 
   tab.click("No cushions")

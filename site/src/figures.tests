@@ -1,6 +1,6 @@
 // Reads the drawings and the cutting list back from the page, and holds them to the rules.
 import test_tabs { BrowserTab, css, open_tab, wait }
-import ./helpers { Drawn, enter, figures, is_asking, listed, outlines, rectangle, tags_on }
+import ./helpers { Drawn, Row, enter, figures, is_asking, listed, outlines, rectangle, tags_on }
 import ./rules/units { in_cm, in_meters }
 
 with test_tabs
@@ -43,16 +43,19 @@ test "the pieces that are drawn are apart, have seam allowance, and end at the q
 test "the cutting list gives each drawn piece's tag, size and place" {
   set_time_limit(120s)
   tab = open_job(each(jobs))
-  lines = listed(tab).filter(it => not it.contains("plain"))
+  rows = listed(tab).filter(row => not row.is_plain())
   cuts = outlines(tab, "#own-roll", "cut")
   tags = tags_on(tab, "#own-roll", cuts)
-  expect lines.size == cuts.size and tags.all(it => it.size == 1)
+  expect rows.size == cuts.size and tags.all(it => it.size == 1)
 
   for i, cut in cuts {
-    (across, along, place) = (in_cm(cut.width), in_cm(cut.height), "{in_cm(cut.y)}|{in_cm(cut.x)}")
-    expect 1 == lines.count(line => {
-      size = if line.contains("sideways") { "{along}|{across}" } else { "{across}|{along}" }
-      line.starts_with("{tags[i][0].label}|") and line.contains("|{size}|{place}|")
+    (across, along) = (in_cm(cut.width), in_cm(cut.height))
+    expect 1 == rows.count(row => {
+      size = if row.is_sideways() { "{along} by {across}" } else { "{across} by {along}" }
+      row.tag == tags[i][0].label
+        and row.cut_size() == size
+        and row.from_end == in_cm(cut.y)
+        and row.from_edge == in_cm(cut.x)
     })
   }
 }
@@ -68,7 +71,8 @@ test "the exploded drawing has the same numbers as the layouts" {
 test "the inside back is listed as it was worked out by hand" {
   // It's 74 by 100 cm sewn, and the middle of what shows is 47 cm below the cut. That goes on the
   // tulip at 63 cm, in the middle of the roll.
-  expect listed(open_tab("/"))[0] == "1|Inside back|77|103|16|31.5|motif centered"
+  expect listed(open_tab("/"))[0]
+    == Row("1", "Inside back", "77", "103", "16", "31.5", "motif centered")
 }
 
 test "a settee's back is joined from three pieces, until the cloth is run sideways" {

@@ -112,7 +112,50 @@ fn place_of(tab: BrowserTab, selector: Str) -> (Int, Int) {
   (-numbers[1], numbers[0])
 }
 
-pub fn listed(tab: BrowserTab) -> List<Text> {
+// A row of the cutting list, as it's written there.
+pub data Row {
+  tag: Text,
+  panel: Text,
+  width: Text,
+  height: Text,
+  from_end: Text,
+  from_edge: Text,
+  note: Text,
+}
+
+pub fn Row.new(
+  tag: Str,
+  panel: Str,
+  width: Str,
+  height: Str,
+  from_end: Str,
+  from_edge: Str,
+  note: Str,
+) -> Row {
+  Row { tag, panel, width, height, from_end, from_edge, note }
+}
+
+pub fn Row.cut_size(self) -> Text { "{@width} by {@height}" }
+
+pub fn Row.is_plain(self) -> Bool { @note.contains("plain cloth") }
+
+pub fn Row.is_sideways(self) -> Bool { @note.contains("sideways") }
+
+pub fn listed(tab: BrowserTab) -> List<Row> {
   cells = tab.texts(css("#cutting-list tbody td"))
-  List.filled_by(cells.size / 7, row => cells[7 * row..7 * row + 7].join("|"))
+  List.filled_by(cells.size / 7, row => {
+    [tag, panel, width, height, from_end, from_edge, note] =
+      cells[7 * row..7 * row + 7] else panic("a row has seven cells")
+    Row { tag, panel, width, height, from_end, from_edge, note }
+  })
+}
+
+pub fn rows_for(tab: BrowserTab, panel: Str) -> List<Row> {
+  listed(tab).filter(row => row.panel == panel)
+}
+
+pub fn plain_rows(tab: BrowserTab) -> List<Row> { listed(tab).filter(row => row.is_plain()) }
+
+pub fn cut_sizes(tab: BrowserTab, panel: Str) -> List<Text> {
+  rows_for(tab, panel).map(row => row.cut_size())
 }

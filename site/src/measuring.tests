@@ -1,8 +1,8 @@
 // Tests of entering the measurements of the customer's own chair.
 import test_tabs { BrowserTab, css, open_blank_tab, open_tab }
 import ./helpers {
-  chosen, closed, enter, figures, is_asking, listed, measure, notes, open_saved, question, sizes,
-  take_offer,
+  chosen, closed, cut_sizes, enter, figures, is_asking, listed, measure, notes, open_saved,
+  question, sizes, take_offer,
 }
 import ./rules/cloth { Sample }
 import ./rules/finish { Finish }
@@ -13,8 +13,6 @@ with test_tabs
 
 const typical: List<Text> = ["54", "58", "78", "13", "24", "29"]
 
-fn count_listed(tab: BrowserTab, text: Str) -> Int { listed(tab).count(it => it.contains(text)) }
-
 test "a large wing chair is cut to its own size, and is saved and printed with it" {
   set_time_limit(120s)
   tab = open_tab("/")
@@ -22,10 +20,17 @@ test "a large wing chair is cut to its own size, and is saved and printed with i
   before = chosen(tab)
   measure(tab, [66, 66, 90, 18, 20, 32])
   expect not is_asking(tab) and chosen(tab) == before and listed(tab).size == 22
-  expect [
-    "|Inside back|89|115|", "|Outside back|89|114|", "|Inside arm|79|72|", "|Inside wing|42|61|",
-    "|Seat cushion|69|69|", "|Seat boxing|135|14|",
-  ].map(it => count_listed(tab, it)) == [1, 1, 2, 2, 2, 2]
+  for (panel, count, size) in [
+    ("Inside back", 1, "89 by 115"),
+    ("Outside back", 1, "89 by 114"),
+    ("Inside arm", 2, "79 by 72"),
+    ("Inside wing", 2, "42 by 61"),
+    ("Seat cushion", 2, "69 by 69"),
+    ("Seat boxing", 2, "135 by 14"),
+  ] {
+    expect cut_sizes(tab, panel) == List<Text>.filled(count, size)
+  }
+
   expect tab.texts(css(".stamp")) == ["Not enough"]
   expect (read_meters(figures(tab)[0]) else panic("it's a length")) <= 6700
 
@@ -94,7 +99,7 @@ test "a back that's too tall to run sideways asks first, and closes that run" {
   tab = open_saved(Job { frame: :club, cloth: Sample.linen.cloth(900_000), finish })
   reason = "Cut sideways, the inside back won’t fit a width of 140 cm."
   enter(tab, "Back height", "94")
-  expect not is_asking(tab) and count_listed(tab, "|Inside back|89.5|140|") == 1
+  expect not is_asking(tab) and cut_sizes(tab, "Inside back") == ["89.5 by 140"]
   enter(tab, "Back height", "94.1")
   expect question(tab) == ["Make the back height 94.1 cm?", reason]
   tab.click("Leave everything as it was")

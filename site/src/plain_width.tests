@@ -1,8 +1,8 @@
 // Tests of entering the width of the workshop's plain cloth.
 import test_tabs { BrowserTab, css, open_blank_tab, open_tab }
 import ./helpers {
-  chosen, closed, enter, figures, is_asking, listed, notes, offers, open_saved, question, rectangle,
-  take_offer,
+  Row, chosen, closed, enter, figures, is_asking, notes, offers, open_saved, plain_rows, question,
+  rectangle, take_offer,
 }
 import ./rules/cloth { Sample }
 import ./rules/finish { Finish }
@@ -29,8 +29,6 @@ fn plain_length_at(tab: BrowserTab, mm: Int) -> Text {
   figures(tab)[3]
 }
 
-fn plain_lines(tab: BrowserTab) -> List<Text> { listed(tab).filter(it => it.contains("plain")) }
-
 fn printed(tab: BrowserTab) -> Text {
   tab.set_printing(true)
   ticket = tab.texts(css(".ticket"))[0]
@@ -51,7 +49,8 @@ test "the width can be entered before any plain cloth is chosen, and the roll th
   for (mm, length) in [(1220, "0.77 m"), (970, "0.77 m"), (969, "0.97 m")] {
     expect plain_length_at(tab, mm) == length and figures(tab)[0] == "4.39 m"
     turned = if mm >= 970 { ", sideways" } else { "" }
-    expect plain_lines(tab) == ["2|Outside back|77|97|0|0|plain cloth{turned}"]
+    expect plain_rows(tab)
+      == [Row("2", "Outside back", "77", "97", "0", "0", "plain cloth{turned}")]
   }
 }
 
@@ -89,7 +88,7 @@ test "six dining chairs' outside backs lie three abreast on 150 cm" {
   }
 
   // Each is this far from the end, and from the edge.
-  expect plain_lines(tab).map(line => line.split('|').list()[4..6].join(" ")).sorted()
+  expect plain_rows(tab).map(row => "{row.from_end} {row.from_edge}").sorted()
     == ["0 0", "0 100", "0 50", "66 0", "66 100", "66 50"]
 }
 

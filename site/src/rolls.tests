@@ -1,6 +1,8 @@
 // The claims stop at the plan. These tests read both rolls back, to see that the page shows it.
 import test_tabs { BrowserTab, css }
-import ./helpers { Drawn, DrawnTag, figures, listed, open_saved, outlines, rectangle, tags_on }
+import ./helpers {
+  Drawn, DrawnTag, Row, figures, listed, open_saved, outlines, plain_rows, rectangle, tags_on,
+}
 import ./rules/cloth { Cloth, Sample }
 import ./rules/drawn_jobs { chair_at, job_from_seed, made_sound }
 import ./rules/finish { Finish }
@@ -23,9 +25,9 @@ test "the plain roll is drawn and listed as it was worked out by hand" {
   ]
   expect rectangle(tab, "#plain-roll .cloth") == Drawn { x: 0, y: 0, width: 1400, height: 970 }
   expect figures(tab)[3] == "0.97 m"
-  expect listed(tab).filter(line => line.contains("plain")) == [
-    "2|Outside back|77|97|0|58|plain cloth",
-    "12|Piping|58|58|0|0|plain cloth, cut into 4 cm strips at 45°",
+  expect plain_rows(tab) == [
+    Row("2", "Outside back", "77", "97", "0", "58", "plain cloth"),
+    Row("12", "Piping", "58", "58", "0", "0", "plain cloth, cut into 4 cm strips at 45°"),
   ]
 }
 
@@ -75,9 +77,9 @@ fn expect_plan_shown(job: Job) {
 
   expect_pattern_placed(tab, job.cloth)
 
-  lines = listed(tab)
-  expect_listed(lines.filter(line => not line.contains("plain cloth")), planned.own)
-  expect_listed(lines.filter(line => line.contains("plain cloth")), planned.plain)
+  rows = listed(tab)
+  expect_listed(rows.filter(row => not row.is_plain()), planned.own)
+  expect_listed(rows.filter(row => row.is_plain()), planned.plain)
 }
 
 fn expect_roll_shown(tab: BrowserTab, roll: Str, laid: Layout) {
@@ -108,14 +110,16 @@ fn expect_pattern_placed(tab: BrowserTab, cloth: Cloth) {
   expect tab.has_text(caption, "zero {along} before") == has_rows
 }
 
-fn expect_listed(lines: [Text], laid: Layout) {
-  expect lines.size == laid.cuts.size
+fn expect_listed(rows: [Row], laid: Layout) {
+  expect rows.size == laid.cuts.size
   for cut in laid.cuts {
-    numbers = [cut.piece.width + 30, cut.piece.height + 30, cut.area.start, cut.area.near]
-    expect 1 == lines.count(line => {
-      line.starts_with("{tag_of(cut)}|")
-        and line.contains("|{numbers.map(in_cm).join("|")}|")
-        and line.contains("sideways") == (cut.heading == :sideways)
+    expect 1 == rows.count(row => {
+      row.tag == tag_of(cut)
+        and row.width == in_cm(cut.piece.width + 30)
+        and row.height == in_cm(cut.piece.height + 30)
+        and row.from_end == in_cm(cut.area.start)
+        and row.from_edge == in_cm(cut.area.near)
+        and row.is_sideways() == (cut.heading == :sideways)
     })
   }
 }

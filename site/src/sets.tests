@@ -1,7 +1,8 @@
 // Tests of covering several chairs at once.
 import test_tabs { BrowserTab, css, open_tab }
 import ./helpers {
-  chosen, enter, figures, is_asking, listed, notes, offers, open_saved, question, sizes, take_offer,
+  Row, chosen, enter, figures, is_asking, listed, notes, offers, open_saved, question, rows_for,
+  sizes, take_offer,
 }
 import ./rules/cloth { Sample }
 import ./rules/drawn_jobs { chair_at }
@@ -27,11 +28,11 @@ test "six dining chairs are quoted, listed, saved and printed as a set" {
   expect verdict(tab) == "Enough cloth for 6 chairs" and figures(tab)[0] == "13.485 m"
   expect tab.texts(css(".tile small"))[..2] == ["13.485 m", "asks first"]
 
-  lines = listed(tab)
-  expect lines.size == 48
-  for start in ["1|Inside back|50|75|", "4|Seat|50|57|"] {
-    expect lines.filter(it => it.starts_with(start)).map(it => "{it.cut_last('|').1 else ""}")
-      == List.filled_by(6, i => "chair {i + 1}, motif centered")
+  expect listed(tab).size == 48
+  for (tag, panel, size) in [("1", "Inside back", "50 by 75"), ("4", "Seat", "50 by 57")] {
+    rows = rows_for(tab, panel)
+    expect rows.all(row => row.tag == tag and row.cut_size() == size)
+    expect rows.map(row => row.note) == List.filled_by(6, i => "chair {i + 1}, motif centered")
   }
 
   tab.hover(css(".balloon text", text: "3"))
@@ -124,8 +125,8 @@ test "two of the largest settees each have a plain back in one piece" {
   finish = Finish { outside_back: :plain }
   measured = chair_at(:settee, [1000; 6])
   tab = open_saved(Job { frame: :settee, cloth: Sample.linen.cloth(900_000), finish, measured })
-  expect listed(tab).filter(it => it.contains("Outside back"))
-    == ["2|Outside back|243|136|0|0|plain cloth, sideways"]
+  expect rows_for(tab, "Outside back")
+    == [Row("2", "Outside back", "243", "136", "0", "0", "plain cloth, sideways")]
   expect figures(tab)[3] == "2.43 m"
   enter(tab, "Number of chairs", "2")
   expect figures(tab)[3] == "4.86 m"

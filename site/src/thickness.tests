@@ -1,6 +1,6 @@
 // Tests that the page says how thick it takes a chair to be, since that isn't measured.
 import test_tabs { BrowserTab, css, open_tab }
-import ./helpers { enter, listed, open_saved }
+import ./helpers { Row, enter, listed, open_saved }
 import ./rules/cloth { Cloth, Sample }
 import ./rules/drawn_jobs { chair_at }
 import ./rules/frame { Frame }
@@ -43,9 +43,9 @@ test "the page and the printout give the outside size, and the thicknesses that 
 }
 
 // A listed panel's width between its seams, or none if the chair has no such panel.
-fn sewn_width(lines: [Text], panel: Str) -> Int? {
-  line = try lines.first_where(it => it.contains("|{panel}|"))
-  (try read_cm(line.split('|').list()[2])) - 30
+fn sewn_width(rows: [Row], panel: Str) -> Int? {
+  row = try rows.first_where(it => it.panel == panel)
+  (try read_cm(row.width)) - 30
 }
 
 test "for any chair, they're the sizes that its listed panels were cut for" {
@@ -58,21 +58,21 @@ test "for any chair, they're the sizes that its listed panels were cut for" {
     measured,
   })
 
-  (said, lines) = (tab.texts(css("aside .assumed")).join(" "), listed(tab))
+  (said, rows) = (tab.texts(css("aside .assumed")).join(" "), listed(tab))
 
-  wide = sewn_width(lines, "Outside back") else panic("every chair has one")
-  back = sewn_width(lines, "Back facing") else panic("every chair has two")
+  wide = sewn_width(rows, "Outside back") else panic("every chair has one")
+  back = sewn_width(rows, "Back facing") else panic("every chair has two")
   expect said.contains("{in_cm(wide)} cm wide and {in_cm(measured.depth + back)} cm deep outside")
   expect said.contains("a back {in_cm(back)} cm thick") and said.ends_with(warning)
 
   arm = (wide - measured.width) / 2
-  expect match sewn_width(lines, "Arm scroll") {
+  expect match sewn_width(rows, "Arm scroll") {
     some(roll) => said.contains("arms {in_cm(arm)} cm thick with a {in_cm(roll)} cm roll")
     none => not said.contains("arm")
   }
 
   // An outside wing has 3 cm more to be tacked down.
-  expect match sewn_width(lines, "Outside wing") {
+  expect match sewn_width(rows, "Outside wing") {
     some(wing) => said.contains("wings {in_cm(wing - 30)} cm deep")
     none => not said.contains("wing")
   }
