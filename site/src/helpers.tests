@@ -159,3 +159,5 @@ pub fn plain_rows(tab: BrowserTab) -> List<Row> { listed(tab).filter(row => row.
 pub fn cut_sizes(tab: BrowserTab, panel: Str) -> List<Text> {
   rows_for(tab, panel).map(row => row.cut_size())
 }
+
+pub fn refusals(tab: BrowserTab) -> List<Text> { tab.texts(css(".refusal")) }

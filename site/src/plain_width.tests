@@ -73,6 +73,15 @@ test "they do from 148 cm, with the back upright and the seat sideways, and so d
   expect figures(tab)[3] == "1.94 m"
 }
 
+test "two wing chairs' plain backs and seats take the least that each width allows" {
+  set_time_limit(120s)
+  tab = open_tab("/")
+  for step in ["Plain cloth behind", "Plain cloth beneath"] { tab.click(step) }
+  enter(tab, "Number of chairs", "2")
+  expect [770, 1420, 1540, 2450, 2960].map(mm => plain_length_at(tab, mm))
+    == ["3.36 m", "2.31 m", "1.68 m", "1.42 m", "0.97 m"]
+}
+
 test "a club chair's do from 154 cm" {
   set_time_limit(120s)
   tab = open_tab("/")

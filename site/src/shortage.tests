@@ -1,6 +1,6 @@
 // Tests that a plainer finish is offered, when that would do.
 import test_tabs { BrowserTab, css, open_tab }
-import ./helpers { enter, figures }
+import ./helpers { enter, figures, notes, take_offer }
 
 with test_tabs
 
@@ -41,4 +41,19 @@ test "a settee can be done plainly in 4.5 m of linen" {
   expect ways(tab)
     == ["Put plain cloth on the outside back and do without cushions", "Get 6.71 m of the cloth"]
   expect_the_first_way_to_do(tab, "4.50")
+}
+
+test "bias piping is freed by a barest finish in 3.8 m, and only by more cloth in 3.43 m" {
+  set_time_limit(120s)
+  tab = open_tab("/")
+  enter(tab, "Length", "3.43")
+  expect notes(tab, "Bias piping")[1] == "To free it: Get 5.45 m of the cloth."
+
+  enter(tab, "Length", "3.8")
+  remedy =
+    "Put plain cloth on the outside back, leave the motif as it falls and do without cushions"
+  expect notes(tab, "Bias piping")[1] == "To free it: {remedy}."
+  tab.click("Bias piping")
+  take_offer(tab, remedy)
+  expect tab.texts(css(".stamp")) == ["Enough cloth"]
 }

@@ -1,6 +1,6 @@
 // Tests of the Undo and Redo keys in a field, where the browser has an undo of its own.
 import test_tabs { BrowserTab, css, open_tab }
-import ./helpers { enter, figures }
+import ./helpers { enter, figures, is_asking }
 import ./rules/units { read_cm }
 
 with test_tabs
@@ -98,4 +98,14 @@ test "while a number is being typed, Ctrl+Z takes back only the typing" {
   tab.type("Usable width", "99")
   tab.press("ctrl+z")
   expect state(tab) == before
+}
+
+test "Ctrl+Z does nothing while a question is open, and works again once it's declined" {
+  tab = open_tab("/")
+  for step in ["Plain cloth behind", "Deep buttoning"] { tab.click(step) }
+  tab.press("ctrl+z")
+  expect is_asking(tab) and figures(tab)[0] == "4.39 m"
+  tab.click("Leave everything as it was")
+  tab.press("ctrl+z")
+  expect figures(tab) == ["5.03 m", "5.50 m", "0.47 m"]
 }
