@@ -8,7 +8,7 @@ import ./rules/entry { Entry, overwritten_by }
 import ./rules/frame { Frame, arm_roll, arm_thickness, back_thickness, wing_depth }
 import ./rules/job { Job }
 import ./rules/measurements { Chair, Measurement }
-import ./rules/plan { too_tall_panel }
+import ./rules/oversize { too_tall_panel }
 import ./rules/remedies { Obstacle }
 import ./rules/units { cm, meters }
 

@@ -2,7 +2,7 @@
 import ./cloth { Cloth }
 import ./frame { Frame }
 import ./job { Job }
-import ./plan { is_too_large_for_plain, too_tall_panel }
+import ./oversize { is_too_large_for_plain, too_tall_panel }
 
 pub type Conflict =
   | turned_pattern

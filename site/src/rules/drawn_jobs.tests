@@ -7,7 +7,7 @@ import ./finish { Finish }
 import ./frame { Frame }
 import ./job { Count, Job }
 import ./measurements { Chair, Measurement, back_above_arm }
-import ./plan { fits_plain_cloth }
+import ./oversize { fits_plain_cloth }
 
 // How far a measurement is from its least toward its most, in thousandths.
 pub type Share = Int where 0 <= it <= 1000

@@ -1,6 +1,6 @@
 import json { Json }
 import ./cloth { Cloth, Width }
-import ./finish { Finish }
+import ./finish { Finish, Run }
 import ./frame { Frame }
 import ./measurements { Chair }
 
@@ -27,3 +27,5 @@ pub fn Job.plain_cloth(self) -> Cloth {
 }
 
 pub fn Job.alone(self) -> Job { Job { ..self, chairs: 1 } }
+
+pub fn Job.with_run(self, run: Run) -> Job { Job { ..self, finish: Finish { ..@finish, run } } }

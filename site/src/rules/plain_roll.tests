@@ -4,8 +4,9 @@ import ./drawn_jobs { DrawnJob, chair_at, made_sound }
 import ./finish { Finish }
 import ./frame { Frame }
 import ./job { Job }
+import ./oversize { fits_plain_cloth }
 import ./panels { panels_for }
-import ./plan { fits_plain_cloth, plan_for }
+import ./plan { plan_for }
 
 // The room that a piece takes on the roll.
 data Blank { across: Int, along: Int }

@@ -2,6 +2,8 @@ import ./cloth { Sample }
 import ./drawn_jobs { DrawnJob, chair_at }
 import ./finish { Cushions, Finish, Piping }
 import ./frame { Frame }
+import ./oversize { too_tall_panel }
+import ./piece { Piece }
 
 fn job_of(frame: Frame, sample: Sample, finish: Finish = Finish {}) -> Job {
   Job { frame, cloth: sample.cloth(5000), finish }
@@ -182,7 +184,7 @@ test "on any cloth, every panel is cut in full, as often as the chair needs it" 
   // Few drawn cloths can turn, so each is also tried as one that can.
   job.cloth.has_nap = false
   if job.cloth.has_direction() { job.cloth.pattern = :all_over }
-  expect_cut_in_full(plan_for(with_run(job, :either)), job.chairs)
+  expect_cut_in_full(plan_for(job.with_run(:either)), job.chairs)
 }
 
 fn expect_cut_in_full(plan: Plan, chairs: Int) {

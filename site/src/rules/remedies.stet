@@ -11,8 +11,9 @@ import ./effects {
 }
 import ./frame { Frame }
 import ./job { Job }
+import ./oversize { ample_plain_width, too_tall_panel }
 import ./panels { Part }
-import ./plan { ample_plain_width, length_needed, too_tall_panel }
+import ./plan { length_needed }
 import ./way_out { has_a_way_out, is_about_one_thing, is_offered, sure_step }
 
 pub type Obstacle = conflicts(List<Conflict>) | too_little_cloth(needed: Int)

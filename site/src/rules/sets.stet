@@ -2,7 +2,8 @@
 import ./coverage { is_a_set_of }
 import ./job { Job }
 import ./layout { in_whole_repeats }
-import ./plan { each_run_is_shared_fairly, fits_plain_cloth, length_needed, plan_for }
+import ./oversize { fits_plain_cloth }
+import ./plan { each_run_is_shared_fairly, length_needed, plan_for }
 
 pub proof fn a_set_takes_no_more_than_its_chairs_would(job: Job) {
   claim if length_needed(job) returns together {

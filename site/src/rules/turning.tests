@@ -2,13 +2,11 @@ import ./cloth { Cloth, Sample, Width }
 import ./drawn_jobs { DrawnJob }
 import ./finish { Finish, Run }
 import ./frame { Frame }
-import ./plan { too_tall_panel }
-
-fn with_run(job: Job, run: Run) -> Job { Change.choose(:run(run)).applied_to(job) }
+import ./oversize { too_tall_panel }
 
 // Every join makes one more piece.
 fn length_and_pieces(job: Job, run: Run) -> (Int, Int) {
-  layout = plan_for(with_run(job, run)).own
+  layout = plan_for(job.with_run(run)).own
   (layout.length, layout.cuts.size)
 }
 
@@ -19,7 +17,7 @@ test "on any cloth that can turn, no run is shorter, or as short in fewer pieces
   job.cloth.has_nap = false
   if job.cloth.has_direction() { job.cloth.pattern = :all_over }
   for run in [Run.upright, Run.sideways] {
-    if too_tall_panel(with_run(job, run)) is not none { continue }
+    if too_tall_panel(job.with_run(run)) is not none { continue }
     expect length_and_pieces(job, :either) <= length_and_pieces(job, run)
   }
 }

@@ -4,7 +4,7 @@ import ./change { Change }
 import ./conflict { Conflict }
 import ./effects { after }
 import ./job { Job }
-import ./plan { ample_plain_width }
+import ./oversize { ample_plain_width }
 
 // A step that ends the conflict in any job, and leaves the wanted change standing. There's none
 // for a panel that's too tall when Sideways is wanted, which has a remedy of its own.
