@@ -5,7 +5,7 @@ import ./cloth { Cloth, Length }
 import ./coverage { copies, is_a_set_of, one_more_chair }
 import ./gaps { cut_out }
 import ./job { Count }
-import ./orders { Measure, largest_first, numbered_order, rearranged, rearrangements_for }
+import ./orders { Measure, largest_first, rearranged, rearrangements_for }
 import ./piece { Area, Heading, Piece }
 
 pub data Cut { piece: Piece, heading: Heading, area: Area }
@@ -118,7 +118,7 @@ pub fn lay_out(cloth: Cloth, pieces: [Piece]) -> Layout {
 }
 
 // Lays the pieces again in this order, if that's shorter.
-fn Layout.try_order(edit self, order: [Piece]) {
+pub fn Layout.try_order(edit self, order: [Piece]) {
   claim @cloth == old @cloth and @length <= old @length
   claim identical(self, old self) or @pieces() == order
 
@@ -139,17 +139,20 @@ pub fn Layout.for_set(self, chairs: Count) -> Layout {
   claim result.cuts.size - result.joins() == chairs * (@cuts.size - @joins())
 
   row = @in_a_row(chairs)
-  pieces = row.cuts.map(cut => cut.piece)
+  repacked = row.repacked()
+  proof as_many_joins(repacked, row)
+  shorter(repacked, row)
+}
+
+// Lays the same pieces out afresh, so that the chairs of a set can fill one another's gaps.
+pub fn Layout.repacked(self) -> Layout {
+  claim result.cloth == @cloth and is_permutation(result.pieces(), @pieces())
+  claim result.length <= end_to_end(@pieces())
+
+  pieces = @cuts.map(cut => cut.piece)
   var best = lay_out(@cloth, pieces.sorted_by(it => (it.number, it.twin, it.section else 0)))
   best.try_order(pieces)
-
-  // Two chairs' plain panels may have to interlock, and are few enough to try in every order.
-  if pieces.size == 4 {
-    for number in 0..24 { best.try_order(numbered_order(pieces, number)) }
-  }
-
-  proof as_many_joins(best, row)
-  shorter(best, row)
+  best
 }
 
 proof fn as_many_joins(a: Layout, b: Layout) {
@@ -161,7 +164,7 @@ proof fn as_many_joins(a: Layout, b: Layout) {
 }
 
 // The layout over and over. Each begins a whole number of repeats on, so its motifs fall the same.
-fn Layout.in_a_row(self, chairs: Count) -> Layout {
+pub fn Layout.in_a_row(self, chairs: Count) -> Layout {
   claim result.cloth == @cloth and is_a_set_of(result.pieces(), @cuts, chairs)
   claim result.length <= chairs * in_whole_repeats(@length, @cloth)
   claim end_to_end(result.pieces()) <= chairs * end_to_end(@pieces())

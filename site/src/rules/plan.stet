@@ -1,8 +1,8 @@
 // Lays a job's pieces out on the two rolls.
 import ./cloth { Cloth, Width }
 import ./coverage {
-  a_set_covers_each_chair, a_set_is_cut_alike, any_heading_covers, any_order_covers, are_cut_alike,
-  covers, covers_each_chair, panels_begun, panels_on,
+  a_set_covers_each_chair, a_set_is_cut_alike, any_order_covers, are_cut_alike, covers,
+  covers_each_chair, panels_begun, panels_on,
 }
 import ./finish { Source }
 import ./job { Job }
@@ -11,7 +11,8 @@ import ./matching { ask_to_match, asking_is_enough, joins_match }
 import ./oversize { ample_plain_width, can_run_sideways, fits_plain_cloth }
 import ./panel_pieces { cloth_from, has_its_hand, is_as_chosen, pieces_from }
 import ./panels { Panel, Part, are_panels_of, is_a_possible_set, panels_for, source_of }
-import ./piece { Heading, Piece, seam_allowance }
+import ./piece { Piece, seam_allowance }
+import ./plain_roll { is_the_plain_roll_of, plain_layout }
 
 pub data Plan { panels: List<Panel>, own: Layout, plain: Layout }
 
@@ -20,17 +21,15 @@ pub fn plan_for(job: Job) -> Plan {
   claim result.own.cloth == job.cloth
   claim result.own.length == length_needed(job)
   claim identical(result.own.cuts, own_layout(on_a_full_roll(job)).cuts)
-  claim result.plain.cloth == job.plain_cloth() and result.plain.cloth.width == job.plain_width
+  claim is_the_plain_roll_of(result.plain, job) and result.plain.cloth.width == job.plain_width
 
   // Between them, the two rolls hold every panel that each chair needs, each on the right one.
   claim result.panels == panels_for(job) and are_panels_of(result.panels, job)
   claim covers_each_chair(result.own.pieces(), result.panels, :own, job)
-  claim covers_each_chair(result.plain.pieces(), result.panels, :plain, job)
-  claim are_cut_alike(result.own.cuts, job.chairs) and are_cut_alike(result.plain.cuts, job.chairs)
+  claim are_cut_alike(result.own.cuts, job.chairs)
 
-  // The pattern runs on across every join, and the plain cloth has none.
+  // The pattern runs on across every join.
   claim joins_match(result.own)
-  claim every piece in result.plain.pieces() { piece.section is none }
 
   claim every piece in result.own.pieces() {
     1 <= piece.number <= result.panels.size
@@ -174,37 +173,6 @@ proof fn joins_are_the_other_pieces(laid: Layout, pieces: [Piece]) {
   claim laid.joins() == laid.cuts.size - panels_begun(pieces)
 
   prove panels_begun(laid.pieces()) == panels_begun(pieces)
-}
-
-// The ways that the outside back and the other plain pieces can run.
-const turnings: List<(Heading, Heading)> = [
-  (:upright, :upright),
-  (:sideways, :sideways),
-  (:upright, :sideways),
-  (:sideways, :upright),
-]
-
-// Plain panels may turn whatever the run is. The way that suits one may leave no room for another
-// beside it, so each turning is tried too. They stay whole.
-fn plain_layout(job: Job) -> Layout {
-  proved require fits_plain_cloth(job)
-  claim result.cloth == job.plain_cloth()
-  claim covers_each_chair(result.pieces(), panels_for(job), :plain, job)
-  claim are_cut_alike(result.cuts, job.chairs)
-  claim every piece in result.pieces() { piece.section is none }
-
-  (panels, pieces) = (panels_for(job), pieces_from(:plain, job))
-  var best = lay_out_roll(:plain, pieces, job)
-  for (back, others) in turnings {
-    headings = panels.map(panel => if panel.part == :outside_back { back } else { others })
-    turned = pieces.map(piece => Piece { ..piece, heading: headings[piece.number - 1] })
-    if turned.all(piece => piece.can_be_cut_from(job.plain_cloth())) {
-      proof any_heading_covers(turned, pieces, headings, panels, job.finish)
-      best = shorter(best, lay_out_roll(:plain, turned, job))
-    }
-  }
-
-  best
 }
 
 // There's no estimate anywhere. A length is only ever found by laying the job out.

@@ -3,7 +3,7 @@ import ./drawn_jobs { DrawnJob, chair_at }
 import ./finish { Cushions, Finish, Piping }
 import ./frame { Frame }
 import ./oversize { too_tall_panel }
-import ./piece { Piece }
+import ./piece { Heading, Piece }
 
 fn job_of(frame: Frame, sample: Sample, finish: Finish = Finish {}) -> Job {
   Job { frame, cloth: sample.cloth(5000), finish }
