@@ -76,7 +76,7 @@ pub spec fn has_its_hand(piece: Piece, panels: [Panel]) -> Bool {
   panels.get(piece.number - 1) is some(panel) and piece.hand == hand_of(panel.part, piece.twin)
 }
 
-pub fn cloth_from(source: Source, job: Job) -> Cloth {
+fn cloth_from(source: Source, job: Job) -> Cloth {
   if source == :own { job.cloth } else { job.plain_cloth() }
 }
 

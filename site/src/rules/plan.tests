@@ -1,7 +1,8 @@
 import ./cloth { Sample }
 import ./drawn_jobs { DrawnJob, chair_at }
-import ./finish { Cushions, Finish, Piping }
+import ./finish { Cushions, Finish, Piping, Source }
 import ./frame { Frame }
+import ./layout { lay_out }
 import ./oversize { too_tall_panel }
 import ./piece { Heading, Piece }
 
