@@ -30,14 +30,13 @@ pub fn outside_arm(build: Build, side: Side) -> Shape {
   top_y = arm_profile(build, side)[0].y
   center = Vector(side.sign * build.outer_x, top_y, (build.front_z + lean(top_y)) / 2.0)
   half = side.right().times(build.front_z - center.z)
-  var facets = hanging(center.minus(half), center.plus(half), build.rail_y).facets
 
   // It's drawn on to meet the leaning back, but it's cut to the seat's depth.
-  facets[0].middle.z = build.front_z / 2.0
+  middle = Vector(center.x, (top_y + build.rail_y) / 2.0, build.front_z / 2.0)
   Shape {
     part: :outside_arm,
     twin: Int(side),
-    facets,
+    facets: hanging(center.minus(half), center.plus(half), build.rail_y, middle: middle).facets,
     pull: if side == :near { Vector(620.0, -40.0, 0.0) } else { Vector(-760.0, 190.0, 0.0) },
   }
 }

@@ -69,9 +69,9 @@ pub fn seat(build: Build) -> Shape {
 }
 
 // An upright rectangle, whose top edge runs from `left` to `right` and is piped.
-pub fn hanging(left: Vector, right: Vector, bottom_y: F64) -> Shape {
+pub fn hanging(left: Vector, right: Vector, bottom_y: F64, middle: Vector? = none) -> Shape {
   hem = [Vector { ..right, y: bottom_y }, Vector { ..left, y: bottom_y }]
-  facet = flat([left, right, hem[0], hem[1]], right.minus(left).unit(), downward)
+  facet = flat([left, right, hem[0], hem[1]], right.minus(left).unit(), downward, middle: middle)
   Shape { part: none, facets: [facet], cords: [[left, right]] }
 }
 

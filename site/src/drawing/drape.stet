@@ -7,13 +7,12 @@ import ./facet { Facet }
 import ./shape { Shape }
 import ./space { Spot, Vector, bounds_of }
 
-// `middle` is where the panel's middle is on the roll, with x across it and y along it. As on a
-// facet, that's the middle of what would show with no cushion.
+// `middle` is where the panel's middle is on the roll, with x across it and y along it.
 pub data Drape { middle: Spot, heading: Heading }
 
 // A joined panel's pieces match, so the one that has its middle speaks for them all.
 pub fn drape_of(plan: Plan, panel: Panel, twin: Int) -> Drape {
-  middle = Panel { ..panel, behind_cushion: 0 }.middle(panel.hand(twin))
+  middle = panel.middle(panel.hand(twin))
   var right = middle.right
   for cut in plan.sections_of(panel.number, twin) {
     if right > cut.piece.width {

@@ -31,9 +31,15 @@ pub fn Facet.shade(self) -> F64 {
   (1.0 - (if @faces_us() { light } else { -light })) / 2.0
 }
 
-pub fn flat(take corners: List<Vector>, right: Vector, down: Vector) -> Facet {
+// A panel that doesn't curve. Its middle is at the center of its corners unless it's given.
+pub fn flat(
+  take corners: List<Vector>,
+  right: Vector,
+  down: Vector,
+  middle: Vector? = none,
+) -> Facet {
   var facet = Facet { middle: corners[0], corners, right, down }
-  facet.middle = facet.point_at(bounds_of(facet.flat_outline()).center())
+  facet.middle = middle else facet.point_at(bounds_of(facet.flat_outline()).center())
   facet
 }
 

@@ -7,19 +7,27 @@ import ./piece { Piece, Point, seam_allowance }
 // A narrower piece than this is awkward to sew, and looks like a mistake.
 const sliver = 80
 
-// `middle` is where a motif should fall. The pattern always runs on across the joins.
-pub fn divide(whole: Piece, middle: Point, cloth: Cloth) -> List<Piece> {
-  spec is_narrow = middle.right <= 540 and whole.width - middle.right <= 540
+// The narrowest cloth has 72 cm between its seams, and whole repeats fill at least half of that.
+const least_full_width = 360
 
-  require 0 < middle.right < whole.width, overhangs(whole, middle, cloth)
+// Three pieces reach at least this far each way: half of the middle one, and one full width more.
+const reach_of_three = least_full_width / 2 + least_full_width
+
+// A motif falls at `motif_point`, and the pattern always runs on across the joins.
+pub fn divide(whole: Piece, motif_point: Point, cloth: Cloth) -> List<Piece> {
+  spec line = center_line(whole, motif_point, cloth)
+  spec is_narrow = line <= reach_of_three and whole.width - line <= reach_of_three
+
+  require 0 < center_line(whole, motif_point, cloth) < whole.width
+  require overhangs(whole, center_line(whole, motif_point, cloth), cloth)
   claim result.sum(piece => piece.width) == whole.width
   claim every piece in result { piece.height == whole.height and piece.heading == :upright }
-  claim 1 < result.size <= 2 + whole.width / 360 and if is_narrow { result.size <= 3 }
+  claim 1 < result.size <= 2 + whole.width / least_full_width and if is_narrow { result.size <= 3 }
   claim every piece in result { piece.chair == whole.chair and piece.hand == whole.hand }
   claim every place, piece in result { piece.number == whole.number and piece.section == place }
   claim ask_to_match(result, cloth)
   claim every piece in result { (piece.motif is none) == (cloth.pattern == :plain) }
-  claim if result[0].motif is some(motif) { motif == middle }
+  claim if result[0].motif is some(motif) { motif == motif_point }
 
   // No piece is too narrow to sew, unless the cloth is hardly wider than one repeat.
   claim if cloth.pattern == :plain or cloth.width - cloth.repeat_across > 110 {
@@ -27,15 +35,18 @@ pub fn divide(whole: Piece, middle: Point, cloth: Cloth) -> List<Piece> {
   }
 
   (full, narrowest) = (full_width(cloth), narrowest_piece(cloth))
-  left_over = (middle.right - full / 2).floor_mod(full)
+  left_over = (center_line(whole, motif_point, cloth) - full / 2).floor_mod(full)
   first = if left_over > 0 { left_over } else { full }
   var pieces = List<Piece>(), done = 0, join = first
   while done < whole.width {
-    invariant first + 360 * pieces.size + (if pieces.is_empty() { 0 } else { full - 360 }) <= join
+    invariant first
+        + least_full_width * pieces.size
+        + (if pieces.is_empty() { 0 } else { full - least_full_width })
+      <= join
     invariant if done < whole.width {
       join - full < whole.width and if is_narrow { pieces.size <= 2 }
     } else {
-      1 < pieces.size <= 2 + whole.width / 360 and if is_narrow { pieces.size <= 3 }
+      1 < pieces.size <= 2 + whole.width / least_full_width and if is_narrow { pieces.size <= 3 }
     }
 
     // A join that would leave a sliver is moved inward.
@@ -46,7 +57,7 @@ pub fn divide(whole: Piece, middle: Point, cloth: Cloth) -> List<Piece> {
     }
 
     width = end - done
-    center = Point { ..middle, right: middle.right - done }
+    center = Point { ..motif_point, right: motif_point.right - done }
     motif = if cloth.pattern == :plain { none } else { some(center) }
     pieces.push(Piece { ..whole, section: pieces.size, width, heading: :upright, motif })
     (done, join) = (end, join + full)
@@ -55,15 +66,20 @@ pub fn divide(whole: Piece, middle: Point, cloth: Cloth) -> List<Piece> {
   pieces
 }
 
-// With its middle in the middle of the roll, the panel would run over a selvedge.
-fn overhangs(whole: Piece, middle: Point, cloth: Cloth) -> Bool {
-  near = cloth.width / 2 - middle.right - seam_allowance
+// The joins are set evenly about this line, which is measured from the panel's left seam.
+fn center_line(whole: Piece, motif_point: Point, cloth: Cloth) -> Int {
+  if cloth.pattern == :plain { whole.width / 2 } else { motif_point.right }
+}
+
+// With that line in the middle of the roll, the panel would run over a selvedge.
+fn overhangs(whole: Piece, line: Int, cloth: Cloth) -> Bool {
+  near = cloth.width / 2 - line - seam_allowance
   near < 0 or near + whole.cut_across(:upright) > cloth.width
 }
 
 // This is a whole number of repeats, so each full width has its place in the middle of the roll.
 fn full_width(cloth: Cloth) -> Int {
-  claim 360 <= result <= cloth.width - 2 * seam_allowance
+  claim least_full_width <= result <= cloth.width - 2 * seam_allowance
 
   step = if cloth.pattern == :plain { 10 } else { cloth.repeat_across }
   (cloth.width - 2 * seam_allowance) / step * step

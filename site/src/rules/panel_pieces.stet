@@ -93,11 +93,7 @@ fn sections_for(panel: Panel, hand: Hand?, job: Job, cloth: Cloth) -> List<Piece
 
   whole = whole_piece(panel, job, hand)
   if whole.can_be_cut_from(cloth) { return [whole] }
-
-  // With no pattern to center, the joins are set evenly.
-  var middle = panel.middle(hand)
-  if cloth.pattern == :plain { middle.right = panel.width / 2 }
-  joins.divide(whole, middle, cloth)
+  joins.divide(whole, panel.motif_point(hand), cloth)
 }
 
 // One set of sections for each time that the panel is needed: `first`, and after that `others`.
@@ -157,7 +153,7 @@ pub fn whole_piece(panel: Panel, job: Job, hand: Hand? = none) -> Piece {
   }
 
   if not is_centered(panel.part, job) { return Piece { ..loose, heading } }
-  Piece { ..loose, heading, motif: panel.middle(hand) }
+  Piece { ..loose, heading, motif: panel.motif_point(hand) }
 }
 
 fn is_centered(part: Part, job: Job) -> Bool {

@@ -72,21 +72,27 @@ pub fn Panel.hand(self, twin: Int) -> Hand? {
   if twin == 0 { :left } else { :right }
 }
 
-// The middle of the part that shows.
+// The middle of the part that shows, on a chair with no cushions.
 pub fn Panel.middle(self, hand: Hand?) -> Point {
   from_front = (@width - @hidden_behind) / 2
   with_front_on_its_right: Hand = if @part is :inside_arm | :inside_wing { :right } else { :left }
   Point {
     right: if hand == with_front_on_its_right { @width - from_front } else { from_front },
-    down: (@hidden_above + @height - @hidden_below - @behind_cushion) / 2,
+    down: (@hidden_above + @height - @hidden_below) / 2,
   }
+}
+
+// Where a centered motif goes. A seat cushion raises that by half of what it hides.
+pub fn Panel.motif_point(self, hand: Hand?) -> Point {
+  middle = @middle(hand)
+  Point { ..middle, down: middle.down - @behind_cushion / 2 }
 }
 
 pub spec fn Panel.knows_what_shows(self, job: Job) -> Bool {
   every twin in 0..2 {
     hand = @hand(twin)
     hand == hand_of(@part, twin)
-      and (@middle(hand).right, @middle(hand).down) == middle_of_what_shows(self, hand, job)
+      and (@motif_point(hand).right, @motif_point(hand).down) == middle_of_what_shows(self, hand, job)
   }
 }
 
@@ -121,15 +127,25 @@ spec fn Panel.has_its_count(self) -> Bool {
   }
 }
 
-// No panel is over 7.2 m wide or 1.43 m high, and a trimming fits on the narrowest cloth. The
-// outside back and the seat, which may be cut from plain cloth, are at most 1.33 m high.
+// These bounds are what the proofs about lengths and joins rely on.
 pub spec fn Panel.is_chair_sized(self) -> Bool {
-  0 < @width <= (if @part is :buttons | :piping { 720 } else { 7200 })
-    and 0 <= @hidden_above
+  // No panel is over 7.2 m wide, and a trimming fits on the narrowest cloth.
+  has_a_width = 0 < @width <= (if @part is :buttons | :piping { 720 } else { 7200 })
+
+  // None is over 1.43 m high. The two that may be cut from plain cloth are at most 1.33 m.
+  has_a_height = @height <= (if @part is :outside_back | :seat { 1330 } else { 1430 })
+
+  // Some of its height shows, and a cushion hides no more than its own 11 cm of boxing.
+  shows = 0 <= @hidden_above
     and 0 <= @hidden_below < @height - @hidden_above
     and 0 <= @behind_cushion <= 110
-    and (@hidden_behind == 0 or (0 < @hidden_behind <= 100 and @hidden_behind < @width <= 900))
-    and @height <= (if @part is :outside_back | :seat { 1330 } else { 1430 })
+
+  // An arm or a wing hides at most a 10 cm tuck-in, and the widest has that and an 80 cm seat. So
+  // its motif is within 50 cm of both seams, and it's never joined from more than three pieces.
+  is_narrow_if_handed =
+    @hidden_behind == 0 or (0 < @hidden_behind <= 100 and @hidden_behind < @width <= 900)
+
+  has_a_width and has_a_height and shows and is_narrow_if_handed
 }
 
 // The most that a panel could take on any cloth. Each of its pieces may wait 1.5 m for a motif. One
