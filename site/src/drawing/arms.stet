@@ -1,56 +1,57 @@
 // The shapes of the arms and the wings.
 import ../rules/frame { arm_roll, wing_depth }
 import ../rules/measurements { Chair }
+import ../rules/piece { Hand }
 import ./body { hanging }
 import ./facet { band, flat }
-import ./shape { Build, Shape, Side, lean }
+import ./shape { Build, Shape, along_side, lean, sign_of }
 import ./space { Spot, Vector, arc, downward }
 
 // Seen from the front: from under the roll, over it, and down to the seat.
-fn arm_profile(build: Build, side: Side) -> List<Spot> {
+fn arm_profile(build: Build, hand: Hand) -> List<Spot> {
   radius = F64(arm_roll) / 2.0
   roll = arc(Spot(build.inner_x + radius, build.arm_y - radius), radius, -80.0, 180.0, 9)
-  (roll + [Spot(build.inner_x, 0.0)]).map(spot => Spot(side.sign * spot.x, spot.y))
+  (roll + [Spot(build.inner_x, 0.0)]).map(spot => Spot(sign_of(hand) * spot.x, spot.y))
 }
 
-pub fn inside_arm(build: Build, side: Side) -> Shape {
-  profile = arm_profile(build, side)
+pub fn inside_arm(build: Build, hand: Hand) -> Shape {
+  profile = arm_profile(build, hand)
   front = profile.map(spot => Vector(spot.x, spot.y, build.front_z))
   rear = profile.map(spot => Vector(spot.x, spot.y, lean(spot.y)))
-  middle = Vector(side.sign * build.inner_x, build.arm_y / 2.0, build.front_z / 2.0)
+  middle = Vector(sign_of(hand) * build.inner_x, build.arm_y / 2.0, build.front_z / 2.0)
   Shape {
     part: :inside_arm,
-    twin: Int(side),
-    facets: if side == :near { band(rear, front, middle) } else { band(front, rear, middle) },
-    pull: if side == :near { Vector(330.0, 80.0, 0.0) } else { Vector(-300.0, 80.0, 0.0) },
+    twin: hand.twin,
+    facets: if hand == :right { band(rear, front, middle) } else { band(front, rear, middle) },
+    pull: if hand == :right { Vector(330.0, 80.0, 0.0) } else { Vector(-300.0, 80.0, 0.0) },
   }
 }
 
-pub fn outside_arm(build: Build, side: Side) -> Shape {
-  top_y = arm_profile(build, side)[0].y
-  center = Vector(side.sign * build.outer_x, top_y, (build.front_z + lean(top_y)) / 2.0)
-  half = side.right().times(build.front_z - center.z)
+pub fn outside_arm(build: Build, hand: Hand) -> Shape {
+  top_y = arm_profile(build, hand)[0].y
+  center = Vector(sign_of(hand) * build.outer_x, top_y, (build.front_z + lean(top_y)) / 2.0)
+  half = along_side(hand).times(build.front_z - center.z)
 
   // It's drawn on to meet the leaning back, but it's cut to the seat's depth.
   middle = Vector(center.x, (top_y + build.rail_y) / 2.0, build.front_z / 2.0)
   Shape {
     part: :outside_arm,
-    twin: Int(side),
+    twin: hand.twin,
     facets: hanging(center.minus(half), center.plus(half), build.rail_y, middle: middle).facets,
-    pull: if side == :near { Vector(620.0, -40.0, 0.0) } else { Vector(-760.0, 190.0, 0.0) },
+    pull: if hand == :right { Vector(620.0, -40.0, 0.0) } else { Vector(-760.0, 190.0, 0.0) },
   }
 }
 
-pub fn arm_scroll(build: Build, side: Side) -> Shape {
-  foot = [build.inner_x, build.outer_x].map(x => Spot(side.sign * x, build.rail_y))
-  outline = ([foot[1]] + arm_profile(build, side) + [foot[0]]).map(
+pub fn arm_scroll(build: Build, hand: Hand) -> Shape {
+  foot = [build.inner_x, build.outer_x].map(x => Spot(sign_of(hand) * x, build.rail_y))
+  outline = ([foot[1]] + arm_profile(build, hand) + [foot[0]]).map(
     spot => Vector(spot.x, spot.y, build.front_z)
   )
   Shape {
     part: :arm_scroll,
-    twin: Int(side),
+    twin: hand.twin,
     facets: [flat(outline, space.rightward, downward)],
-    pull: Vector(side.sign * 300.0, 0.0, 190.0),
+    pull: Vector(sign_of(hand) * 300.0, 0.0, 190.0),
     cords: [outline],
   }
 }
@@ -72,22 +73,22 @@ fn wing_edge(build: Build, x: F64) -> List<Vector> {
 }
 
 // A wing's three panels, from the farthest to the nearest.
-pub fn wing(build: Build, side: Side) -> List<Shape> {
-  inner = wing_edge(build, side.sign * (build.inner_x + 35.0))
-  outer = wing_edge(build, side.sign * build.outer_x)
-  border = if side == :near { band(inner, outer) } else { band(outer, inner) }
+pub fn wing(build: Build, hand: Hand) -> List<Shape> {
+  inner = wing_edge(build, sign_of(hand) * (build.inner_x + 35.0))
+  outer = wing_edge(build, sign_of(hand) * build.outer_x)
+  border = if hand == :right { band(inner, outer) } else { band(outer, inner) }
   outward: List<Shape> = [
-    Shape { ..wing_face(build, inner, side.right().times(-1.0)), part: :inside_wing },
+    Shape { ..wing_face(build, inner, along_side(hand).times(-1.0)), part: :inside_wing },
     Shape { part: :wing_border, facets: border, cords: [outer] },
-    Shape { ..wing_face(build, outer, side.right()), part: :outside_wing, cords: [outer] },
+    Shape { ..wing_face(build, outer, along_side(hand)), part: :outside_wing, cords: [outer] },
   ]
 
   pulled = List.filled_by(3, i => {
-    pull = Vector(side.sign * (300.0 + 190.0 * F64(i)), 200.0, 0.0)
-    Shape { ..outward[i], twin: Int(side), pull }
+    pull = Vector(sign_of(hand) * (300.0 + 190.0 * F64(i)), 200.0, 0.0)
+    Shape { ..outward[i], twin: hand.twin, pull }
   })
 
-  if side == :near { pulled } else { pulled.reversed() }
+  if hand == :right { pulled } else { pulled.reversed() }
 }
 
 fn wing_face(build: Build, edge: List<Vector>, right: Vector) -> Shape {

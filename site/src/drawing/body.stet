@@ -1,7 +1,8 @@
 // The shapes of the back, the seat and the borders.
 import ../rules/panels { Buttoning }
+import ../rules/piece { Hand }
 import ./facet { band, flat }
-import ./shape { Build, Shape, Side, lean }
+import ./shape { Build, Shape, along_side, lean, sign_of }
 import ./space { Spot, Vector, arc, downward, forward, rightward }
 
 // From behind the top rail, over it, and down to the seat.
@@ -36,14 +37,14 @@ pub fn outside_back(build: Build) -> Shape {
   }
 }
 
-pub fn back_facing(build: Build, side: Side) -> Shape {
-  x = side.sign * build.outer_x
+pub fn back_facing(build: Build, hand: Hand) -> Shape {
+  x = sign_of(hand) * build.outer_x
   outline = [Vector(x, build.rail_y, build.rear_z)] + back_edge(build, x)
   Shape {
     part: :back_facing,
-    twin: Int(side),
-    facets: [flat(outline + [Vector(x, build.rail_y, 0.0)], side.right(), downward)],
-    pull: if side == :near {
+    twin: hand.twin,
+    facets: [flat(outline + [Vector(x, build.rail_y, 0.0)], along_side(hand), downward)],
+    pull: if hand == :right {
       Vector(400.0 + 1.6 * build.arm_y, 0.0, -200.0)
     } else {
       Vector(-110.0, 300.0, 0.0)
@@ -81,11 +82,11 @@ pub fn front_border(build: Build) -> Shape {
   Shape { ..border, part: :front_border, pull: Vector(0.0, -60.0, 330.0) }
 }
 
-pub fn side_border(build: Build, side: Side) -> Shape {
-  center = Vector(side.sign * build.inner_x, 0.0, build.front_z / 2.0)
-  half = side.right().times(build.front_z / 2.0)
+pub fn side_border(build: Build, hand: Hand) -> Shape {
+  center = Vector(sign_of(hand) * build.inner_x, 0.0, build.front_z / 2.0)
+  half = along_side(hand).times(build.front_z / 2.0)
   border = hanging(center.minus(half), center.plus(half), build.rail_y)
-  Shape { ..border, part: :side_border, twin: Int(side), pull: Vector(side.sign * 380.0, 0.0, 0.0) }
+  Shape { ..border, part: :side_border, twin: hand.twin, pull: Vector(sign_of(hand) * 380.0, 0.0, 0.0) }
 }
 
 // Columns are counted in halves here, since every second row is set between the others.

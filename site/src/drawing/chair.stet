@@ -2,31 +2,32 @@
 import ../rules/finish { Finish }
 import ../rules/measurements { Chair }
 import ../rules/panels { buttoning }
+import ../rules/piece { Hand }
 import ./arms
 import ./body
 import ./cushions
-import ./shape { Build, Shape, Side }
+import ./shape { Build, Shape }
 import ./skirt { Edge }
 import ./space { Vector }
 import ./timber
 
 pub fn assembled(chair: Chair, finish: Finish) -> List<Shape> {
   build = Build(chair)
-  var shapes = behind(build, finish) + timber.legs(build) + skirts(build, finish, [:front, :near])
-  shapes += back(chair, finish) + [flank(chair, :far)] + arm(chair, :far)
+  var shapes = behind(build, finish) + timber.legs(build) + skirts(build, finish, [:front, :right])
+  shapes += back(chair, finish) + [flank(chair, :left)] + arm(chair, :left)
   shapes += [body.seat(build), body.front_border(build)] + loose_cushions(build, finish)
-  shapes + [body.back_facing(build, :near), flank(chair, :near)] + arm(chair, :near)
+  shapes + [body.back_facing(build, :right), flank(chair, :right)] + arm(chair, :right)
 }
 
 pub fn exploded(chair: Chair, finish: Finish) -> List<Shape> {
   build = Build(chair)
-  var shapes = behind(build, finish) + [flank(chair, :far)] + arm(chair, :far)
-  shapes += timber.legs(build) + timber.side_frame(build, :far, chair.frame.has_wings())
+  var shapes = behind(build, finish) + [flank(chair, :left)] + arm(chair, :left)
+  shapes += timber.legs(build) + timber.side_frame(build, :left, chair.frame.has_wings())
   shapes += timber.cross_rails(build) + back(chair, finish) + [body.seat(build)]
-  shapes += timber.side_frame(build, :near, chair.frame.has_wings())
-  shapes += skirts(build, finish, [:front, :near])
-  shapes += [body.front_border(build), body.back_facing(build, :near)]
-  shapes += arm(chair, :near) + [flank(chair, :near)] + loose_cushions(build, finish)
+  shapes += timber.side_frame(build, :right, chair.frame.has_wings())
+  shapes += skirts(build, finish, [:front, :right])
+  shapes += [body.front_border(build), body.back_facing(build, :right)]
+  shapes += arm(chair, :right) + [flank(chair, :right)] + loose_cushions(build, finish)
   if finish.piping != :unpiped { shapes.push(coil_of_piping(build)) }
 
   // A large chair's panels are pulled further, so that they still come clear of one another.
@@ -40,7 +41,7 @@ fn bulk(chair: Chair) -> F64 {
 }
 
 fn behind(build: Build, finish: Finish) -> List<Shape> {
-  skirts(build, finish, [:rear, :far]) + [body.outside_back(build), body.back_facing(build, :far)]
+  skirts(build, finish, [:rear, :left]) + [body.outside_back(build), body.back_facing(build, :left)]
 }
 
 fn back(chair: Chair, finish: Finish) -> List<Shape> {
@@ -50,16 +51,16 @@ fn back(chair: Chair, finish: Finish) -> List<Shape> {
 }
 
 // The panel that covers a side rail.
-fn flank(chair: Chair, side: Side) -> Shape {
+fn flank(chair: Chair, hand: Hand) -> Shape {
   build = Build(chair)
-  if chair.frame.has_arms() { arms.outside_arm(build, side) } else { body.side_border(build, side) }
+  if chair.frame.has_arms() { arms.outside_arm(build, hand) } else { body.side_border(build, hand) }
 }
 
-fn arm(chair: Chair, side: Side) -> List<Shape> {
+fn arm(chair: Chair, hand: Hand) -> List<Shape> {
   if not chair.frame.has_arms() { return [] }
   build = Build(chair)
-  shapes: List<Shape> = [arms.inside_arm(build, side), arms.arm_scroll(build, side)]
-  if chair.frame.has_wings() { shapes + arms.wing(build, side) } else { shapes }
+  shapes: List<Shape> = [arms.inside_arm(build, hand), arms.arm_scroll(build, hand)]
+  if chair.frame.has_wings() { shapes + arms.wing(build, hand) } else { shapes }
 }
 
 fn loose_cushions(build: Build, finish: Finish) -> List<Shape> {

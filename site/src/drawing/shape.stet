@@ -2,12 +2,14 @@
 import ../rules/frame { back_thickness }
 import ../rules/measurements { Chair }
 import ../rules/panels { Part }
+import ../rules/piece { Hand }
 import ./facet { Facet }
 import ./space { Bounds, Spot, Vector, bounds_of }
 
 pub data Shape {
   // It's none for the timber.
   part: Part?,
+  // Which one of a pair it is, as for a piece.
   twin: Int = 0,
   facets: List<Facet> = [],
   // How far the exploded drawing moves it.
@@ -57,10 +59,8 @@ pub fn Build.new(chair: Chair) -> Build {
 // The z of the back's face at this height, since it leans.
 pub fn lean(y: F64) -> F64 { -0.14 * max(y, 0.0) }
 
-pub table Side | sign: F64 {
-  far          | -1.0
-  near         | 1.0
-}
+// The sign of x on this side of the chair. We see it from the right, so the left is the farther.
+pub fn sign_of(hand: Hand) -> F64 { if hand == :left { -1.0 } else { 1.0 } }
 
-// The way that's to the right for someone who looks at this side from outside the chair.
-pub fn Side.right(self) -> Vector { Vector(0.0, 0.0, -@sign) }
+// The direction that runs from left to right along this side, as it's seen from outside the chair.
+pub fn along_side(hand: Hand) -> Vector { Vector(0.0, 0.0, -sign_of(hand)) }

@@ -1,10 +1,17 @@
 // The shapes of the skirt.
 import ../rules/finish { Skirt }
+import ../rules/piece { Hand }
 import ./body { hanging }
 import ./shape { Build, Shape }
 import ./space { Vector }
 
-pub type Edge = rear | far | front | near
+// These go round the chair in the order of its corners. Opposite edges are a pair.
+pub table Edge | twin: Int {
+  rear         | 0
+  left         | Hand.left.twin
+  front        | 1
+  right        | Hand.right.twin
+}
 
 const box_pleat_width = 110.0
 
@@ -24,7 +31,7 @@ pub fn panel(build: Build, skirt: Skirt, edge: Edge) -> Shape {
   Shape {
     facets: plain.facets,
     part: if edge is :front | :rear { :front_skirt } else { :side_skirt },
-    twin: Int(edge) / 2,
+    twin: edge.twin,
     pull: plain.facets[0].outward().times(360.0).plus(Vector(0.0, -150.0, 0.0)),
     folds: pleats(skirt, top.length()).map(distance => {
       head = left.plus(top.unit().times(distance))

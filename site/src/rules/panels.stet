@@ -66,10 +66,10 @@ pub data Panel {
   behind_cushion: Int = 0,
 }
 
-// A pair that's hidden at the back are mirror images, and the first is the left one.
+// A pair that's hidden at the back are mirror images, so each has its own side of the chair.
 pub fn Panel.hand(self, twin: Int) -> Hand? {
   if @hidden_behind == 0 { return none }
-  if twin == 0 { :left } else { :right }
+  if twin == Hand.left.twin { :left } else { :right }
 }
 
 // The middle of the part that shows, on a chair with no cushions.

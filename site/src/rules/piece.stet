@@ -9,8 +9,11 @@ pub type Heading = upright | sideways
 // This is measured from a piece's top left corner, inside its seams, and may lie outside the piece.
 pub data Point { right: Int, down: Int }
 
-// Which side of the chair something is on, for someone who faces it.
-pub type Hand = left | right
+// Which side of the chair something is on, for someone who faces it, and which of a pair goes there.
+pub table Hand | twin: Int {
+  left         | 0
+  right        | 1
+}
 
 pub data Piece {
   // The number of the panel that it's for, and which one of a pair.
