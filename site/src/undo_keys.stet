@@ -11,11 +11,16 @@ const commands = [
 
 var listener = shortcuts.Listener()
 
-// In a text field, the keys are left to the browser.
+// The listener ignores a key that's pressed in a text field, where the browser undoes the typing.
 pub fn press(event: KeyEvent) {
   pressed = @listener.press(event, commands) else return
   match pressed {
     :undo => workshop.go_back()
     :redo => workshop.go_forward()
   }
+}
+
+// A field with nothing typed in it has no typing to undo, so its keys count as pressed outside it.
+pub fn press_with_nothing_typed(event: KeyEvent) {
+  press(KeyEvent { ..event, in_text_field: false })
 }

@@ -86,7 +86,12 @@ pub fn side_border(build: Build, hand: Hand) -> Shape {
   center = Vector(sign_of(hand) * build.inner_x, 0.0, build.front_z / 2.0)
   half = along_side(hand).times(build.front_z / 2.0)
   border = hanging(center.minus(half), center.plus(half), build.rail_y)
-  Shape { ..border, part: :side_border, twin: hand.twin, pull: Vector(sign_of(hand) * 380.0, 0.0, 0.0) }
+  Shape {
+    ..border,
+    part: :side_border,
+    twin: hand.twin,
+    pull: Vector(sign_of(hand) * 380.0, 0.0, 0.0),
+  }
 }
 
 // Columns are counted in halves here, since every second row is set between the others.

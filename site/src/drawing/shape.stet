@@ -60,7 +60,9 @@ pub fn Build.new(chair: Chair) -> Build {
 pub fn lean(y: F64) -> F64 { -0.14 * max(y, 0.0) }
 
 // The sign of x on this side of the chair. We see it from the right, so the left is the farther.
-pub fn sign_of(hand: Hand) -> F64 { if hand == :left { -1.0 } else { 1.0 } }
+pub fn sign_of(hand: Hand) -> F64 {
+  if hand == :left { -1.0 } else { 1.0 }
+}
 
 // The direction that runs from left to right along this side, as it's seen from outside the chair.
 pub fn along_side(hand: Hand) -> Vector { Vector(0.0, 0.0, -sign_of(hand)) }

@@ -1,14 +1,20 @@
 // The customer's cloth, and the samples that he can start from.
 import json { Json }
 
+pub const narrowest = 750
 pub const widest = 3200
-
-pub type Width = Int where 750 <= it <= widest
-pub type Length = Int where 100 <= it <= 1_000_000
-pub type RepeatAlong = Int where 10 <= it <= 1500
+pub const shortest = 100
+pub const longest = 1_000_000
+pub const least_repeat = 10
+pub const most_repeat_along = 1500
 
 // One repeat and its seam allowances fit on the narrowest cloth, so a join can always be matched.
-pub type RepeatAcross = Int where 10 <= it <= 720
+pub const most_repeat_across = 720
+
+pub type Width = Int where narrowest <= it <= widest
+pub type Length = Int where shortest <= it <= longest
+pub type RepeatAlong = Int where least_repeat <= it <= most_repeat_along
+pub type RepeatAcross = Int where least_repeat <= it <= most_repeat_across
 
 pub table Pattern | label: Str {
   plain           | "Plain"

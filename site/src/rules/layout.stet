@@ -5,7 +5,7 @@ import ./cloth { Cloth, Length }
 import ./coverage { copies, is_a_set_of, one_more_chair }
 import ./gaps { cut_out }
 import ./job { Count }
-import ./orders { Measure, largest_first, rearranged, rearrangements_for }
+import ./orders { SortKey, largest_first, rearranged, rearrangements_for }
 import ./piece { Area, Heading, Piece }
 
 pub data Cut { piece: Piece, heading: Heading, area: Area }
@@ -106,7 +106,7 @@ pub fn lay_out(cloth: Cloth, pieces: [Piece]) -> Layout {
   claim result.length <= end_to_end(pieces)
 
   var best = lay_in_order(cloth, largest_first(pieces, :area))
-  for measure in Measure.all[1..] { best.try_order(largest_first(pieces, measure)) }
+  for sort_key in SortKey.all[1..] { best.try_order(largest_first(pieces, sort_key)) }
 
   // The seed is fixed, so the same pieces always get the same layout.
   var rng = random.new(0)

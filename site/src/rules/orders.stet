@@ -3,12 +3,12 @@
 import random { Rng }
 import ./piece { Piece }
 
-pub type Measure = area | height | width | girth | longer_side
+pub type SortKey = area | height | width | girth | longer_side
 
-pub fn largest_first(pieces: [Piece], measure: Measure) -> List<Piece> {
+pub fn largest_first(pieces: [Piece], sort_key: SortKey) -> List<Piece> {
   claim is_permutation(result, pieces)
 
-  pieces.sorted_by(piece => match measure {
+  pieces.sorted_by(piece => match sort_key {
     :area => -piece.width * piece.height
     :height => -piece.height
     :width => -piece.width

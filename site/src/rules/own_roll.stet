@@ -1,5 +1,8 @@
 // Lays out the customer's own cloth, in the run that was chosen or the best of the three.
-import ./coverage { a_set_covers_each_chair, a_set_is_cut_alike, any_order_covers, are_cut_alike, covers, covers_each_chair, panels_begun, panels_on }
+import ./coverage {
+  a_set_covers_each_chair, a_set_is_cut_alike, any_order_covers, are_cut_alike, covers,
+  covers_each_chair, panels_begun, panels_on,
+}
 import ./job { Job }
 import ./layout { Layout, end_to_end, lay_out, shorter }
 import ./matching { ask_to_match }

@@ -92,7 +92,8 @@ pub spec fn Panel.knows_what_shows(self, job: Job) -> Bool {
   every twin in 0..2 {
     hand = @hand(twin)
     hand == hand_of(@part, twin)
-      and (@motif_point(hand).right, @motif_point(hand).down) == middle_of_what_shows(self, hand, job)
+      and (@motif_point(hand).right, @motif_point(hand).down)
+        == middle_of_what_shows(self, hand, job)
   }
 }
 

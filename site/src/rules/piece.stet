@@ -9,7 +9,7 @@ pub type Heading = upright | sideways
 // This is measured from a piece's top left corner, inside its seams, and may lie outside the piece.
 pub data Point { right: Int, down: Int }
 
-// Which side of the chair something is on, for someone who faces it, and which of a pair goes there.
+// Which side of the chair something is on, for someone who faces it, and which twin goes there.
 pub table Hand | twin: Int {
   left         | 0
   right        | 1

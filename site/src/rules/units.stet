@@ -19,6 +19,13 @@ pub fn in_meters(mm: Int) -> Text {
   "{mm / 1000}.{decimals}"
 }
 
+// The same with no zeros at the end, such as "0.1" or "1000".
+pub fn in_round_meters(mm: Int) -> Text {
+  var text = in_meters(mm)
+  while text.ends_with("0") { text.truncate(text.size - 1) }
+  text.strip_suffix(".") else text
+}
+
 // A no-break space keeps the two on one line.
 pub fn with_unit(number: Str, unit: Str) -> Text { "{number}\u{a0}{unit}" }
 
@@ -41,6 +48,7 @@ expect read_cm(" 68,5") == 685 and read_meters("6") == 6000
 expect read_cm("68.55") is none and read_meters("600 cm") is none and read_meters("") is none
 expect cm(1370) == "137\u{a0}cm"
 expect cm(685) == "68.5\u{a0}cm"
+expect [0, 100, 6005, 1_000_000].map(in_round_meters) == ["0", "0.1", "6.005", "1000"]
 expect meters(0) == "0.00\u{a0}m"
 expect meters(6050) == "6.05\u{a0}m"
 expect meters(6005) == "6.005\u{a0}m"

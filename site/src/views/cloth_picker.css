@@ -3,9 +3,9 @@ label { gap: 0.15rem; margin: 0; }
 label .caps { color: var(--ink-faint); letter-spacing: 0.05em; }
 select { width: 100%; min-width: 0; }
 .nap { gap: 0.4rem; align-self: end; padding-bottom: 0.5rem; }
-.refusal { grid-column: 1 / -1; order: 1; margin: 0; color: var(--red); font-size: 0.9rem; line-height: 1.25; }
+.measures :global(.refusal) { grid-column: 1 / -1; order: 1; }
 .advice { grid-column: 1 / -1; }
 
 /* This field is the last control, so its refusal goes beside it, where it's sure to be in sight. */
 .plain-width { display: grid; grid-template-columns: 8.5rem minmax(0, 1fr); align-items: start; gap: 0.6rem; min-height: 4.5rem; }
-.plain-width .refusal { grid-column: 2; }
+.plain-width :global(.refusal) { grid-column: 2; }

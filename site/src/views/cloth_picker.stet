@@ -1,29 +1,10 @@
 // The customer's cloth: a sample to start from, and its measurements. Also the plain cloth's width.
-import ../rules/change { Change }
-import ../rules/cloth { Length, Pattern, RepeatAcross, RepeatAlong, Sample, Width }
+import ../number_field { NumberField }
+import ../rules/cloth { Pattern, Sample }
 import ../rules/units
 import ../workshop
-import ./field { Field, advice_on, refusal_of }
+import ./field { Field, RefusalNote }
 import ./weave { Swatch }
-
-table Measure   | label: Str          | unit: Str | limits: Str {
-  length        | "Length"            | "m"       | "0.1 to 1000"
-  width         | "Usable width"      | "cm"      | "75 to 320"
-  repeat_along  | "Repeat along"      | "cm"      | "1 to 150"
-  repeat_across | "Repeat across"     | "cm"      | "1 to 72"
-  plain_width   | "Plain cloth width" | "cm"      | "75 to 320"
-}
-
-// It's none if the entry isn't a number within the measure's limits.
-fn Measure.change_to(self, entry: Str) -> Change? {
-  match self {
-    :length => :length(try Length.of(try units.read_meters(entry)))
-    :width => :width(try Width.of(try units.read_cm(entry)))
-    :repeat_along => :repeat_along(try RepeatAlong.of(try units.read_cm(entry)))
-    :repeat_across => :repeat_across(try RepeatAcross.of(try units.read_cm(entry)))
-    :plain_width => :plain_width(try Width.of(try units.read_cm(entry)))
-  }
-}
 
 pub view ClothPicker() {
   live cloth = workshop.job.cloth
@@ -41,8 +22,8 @@ pub view ClothPicker() {
     }
   </div>
   <div class="measures">
-    <MeasureField measure={:length} mm={@cloth.length}/>
-    <MeasureField measure={:width} mm={@cloth.width}/>
+    <ClothField field={:length}/>
+    <ClothField field={:width}/>
     <label>
       <span class="caps">"Pattern"</span>
       <select
@@ -53,16 +34,8 @@ pub view ClothPicker() {
         for pattern in Pattern.all { <option value={pattern.name}>{pattern.label}</option> }
       </select>
     </label>
-    <MeasureField
-      measure={:repeat_along}
-      mm={@cloth.repeat_along}
-      applies={@cloth.step_along() > 1}
-    />
-    <MeasureField
-      measure={:repeat_across}
-      mm={@cloth.repeat_across}
-      applies={@cloth.step_across() > 1}
-    />
+    <ClothField field={:repeat_along}/>
+    <ClothField field={:repeat_across}/>
     <label class="nap">
       <input type="checkbox" checked={@cloth.has_nap} on.change={workshop.request(:nap(checked))}/>
       "Has a nap"
@@ -81,42 +54,14 @@ pub view ClothPicker() {
 
 pub view PlainWidthField() {
   <div class="plain-width">
-    <MeasureField measure={:plain_width} mm={workshop.job.plain_width}/>
+    <ClothField field={:plain_width}/>
   </div>
 }
 
-view MeasureField(measure: Measure, mm: Int, applies: Bool = true) {
-  var refused: Text? = none
-  live shown = if not applies {
-    ""
-  } else if measure == :length {
-    units.in_meters(mm)
-  } else {
-    units.in_cm(mm)
-  }
+// Each of these has a refusal of its own.
+view ClothField(field: NumberField) {
+  var refusal: Text? = none
 
-  task forget_refusal {
-    restart on mm, applies
-
-    @refused = none
-  }
-
-  fn enter(entry: Str) {
-    @refused = entry
-    workshop.request(measure.change_to(entry) else return)
-    @refused = none
-  }
-
-  <Field
-    label={measure.label}
-    unit={measure.unit}
-    shown={@shown}
-    applies={applies}
-    on.enter={enter(value)}
-  />
-  if @refused is some(refused) {
-    <p class="refusal" role="alert">
-      {refusal_of(refused, measure.label, advice_on(measure.limits, measure.unit))}
-    </p>
-  }
+  <Field field={field} refusal={edit @refusal}/>
+  <RefusalNote refusal={@refusal}/>
 }

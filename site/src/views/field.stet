@@ -1,42 +1,61 @@
 // A field for a number, which shows the job's own value again once an entry has been dealt with.
-import ../rules/units { with_unit }
+import ../number_field { NumberField }
 import ../undo_keys
+import ../workshop
 
-pub view Field(label: Str, unit: Str, shown: Str, applies: Bool = true, on.enter: Text) {
+// Fields that are given the same `refusal` share it, so only the latest of theirs shows.
+pub view Field(field: NumberField, edit refusal: Text?) {
+  live number = field.shown_for(workshop.job)
+  live shown = @number else ""
+  live frame = if field.is_about_the_chair() { some(workshop.job.frame) } else { none }
+
+  // A refusal is out of date once the number changes, or the frame that sets its limits.
+  task forget_refusal {
+    restart on @number, @frame
+
+    @refusal = none
+  }
+
+  fn enter(entry: Str) {
+    change = field.change_for(entry, workshop.job) catch refused {
+      @refusal = refused.message
+      return
+    }
+
+    @refusal = none
+    workshop.request(change)
+  }
+
   // The browser's own undo would bring back an earlier entry's text, without entering it. So the
   // keys are only left to it while something is being typed.
   fn press(key: KeyEvent, text: Str) {
-    if text == shown { undo_keys.press(KeyEvent { ..key, in_text_field: false }) }
+    if text == @shown { undo_keys.press_with_nothing_typed(key) }
   }
 
   // Its menus have that undo too.
   fn before_edit(change: TextEvent, text: Str) {
-    if text == shown and change.input_type == "historyUndo" { change.prevent_default() }
+    if text == @shown and change.input_type == "historyUndo" { change.prevent_default() }
   }
 
   <label>
-    <span class="caps">{label}</span>
+    <span class="caps">{field.label()}</span>
     <span class="input">
       <input
-        aria-label={label}
+        aria-label={field.label()}
         inputmode="decimal"
         autocomplete="off"
         placeholder="none"
-        disabled={not applies}
-        value={shown}
+        disabled={@number is none}
+        value={@shown}
         on.keydown={press(event, value)}
         on.beforeinput={before_edit(event, value)}
-        on.change={on.enter(value)}
+        on.change={enter(value)}
       />
-      {unit}
+      {field.unit()}
     </span>
   </label>
 }
 
-pub fn refusal_of(entry: Str, label: Str, reason: Str) -> Text {
-  "{label} wasn’t changed to “{entry.first_bytes(20)}”. {reason}"
-}
-
-pub fn advice_on(limits: Str, unit: Str) -> Text {
-  "Give {with_unit(limits, unit)}, to the nearest millimeter."
+pub view RefusalNote(refusal: Text?) {
+  if refusal is some(message) { <p class="refusal" role="alert">{message}</p> }
 }
