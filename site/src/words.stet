@@ -4,9 +4,10 @@ import ./rules/change { Change }
 import ./rules/choice { Choice }
 import ./rules/cloth { Cloth, Sample }
 import ./rules/conflict { Conflict }
-import ./rules/entry { Entry, overwritten_by }
+import ./rules/entry { Entry }
 import ./rules/frame { Frame, arm_roll, arm_thickness, back_thickness, wing_depth }
 import ./rules/job { Job }
+import ./rules/losses { Losses, losses_from }
 import ./rules/measurements { Chair, Measurement }
 import ./rules/oversize { too_tall_panel }
 import ./rules/remedies { Obstacle }
@@ -60,10 +61,10 @@ pub fn assumptions(chair: Chair) -> Text {
 fn instruction(change: Change, job: Job) -> Text {
   match change {
     :choose(choice) => names(choice).1
-    :frame(frame) => change_of_frame(job, frame)
+    :frame(frame) => change_of_frame(frame, losses_from(change, job), job)
     :measure(measurement, mm) => "make the {measurement.label.lower_ascii()} {cm(mm)}"
     :chairs(count) => "cover just {chairs(count)}"
-    :sample(sample) => change_of_cloth(job.cloth, sample)
+    :sample(sample) => change_of_cloth(sample, losses_from(change, job), job.cloth)
     :width(width) => "make the width {cm(width)}"
     :length(length) => "get {meters(length)} of the cloth"
     :pattern(pattern) => "make the pattern {pattern.label.lower_ascii()}"
@@ -76,20 +77,18 @@ fn instruction(change: Change, job: Job) -> Text {
 }
 
 // A frame brings its typical measurements, and may allow fewer chairs, so this names what would go.
-fn change_of_frame(job: Job, frame: Frame) -> Text {
-  lost = job.chair().lost_to(frame).map(measurement => as_measured(measurement, job))
+fn change_of_frame(frame: Frame, losses: Losses, job: Job) -> Text {
+  lost = losses.measurements.map(measurement => as_measured(measurement, job))
   var costs = List<Text>()
   if not lost.is_empty() { costs.push("losing {with_and(lost)}") }
-  if job.chairs > frame.largest_set() { costs.push("going {drop_in_number(job, frame)}") }
+  if losses.fewer_chairs is some(left) { costs.push("going {drop_to(left, job)}") }
 
   name = frame.label.lower_ascii()
   if costs.is_empty() { return "change to the {name}" }
   "change to the {name} ({costs.join(", and ")})"
 }
 
-fn drop_in_number(job: Job, frame: Frame) -> Text {
-  "down from {job.chairs} to {chairs(frame.largest_set())}"
-}
+fn drop_to(left: Int, job: Job) -> Text { "down from {job.chairs} to {chairs(left)}" }
 
 fn as_measured(measurement: Measurement, job: Job) -> Text {
   article = if measurement == :arm { "an" } else { "a" }
@@ -97,9 +96,9 @@ fn as_measured(measurement: Measurement, job: Job) -> Text {
 }
 
 // A sample brings its own measurements, so this names any that would replace one that was entered.
-fn change_of_cloth(cloth: Cloth, sample: Sample) -> Text {
+fn change_of_cloth(sample: Sample, losses: Losses, cloth: Cloth) -> Text {
   next = sample.cloth(cloth.length)
-  replacements = overwritten_by(sample, cloth).map(entry => as_offered(entry, next))
+  replacements = losses.entries.map(entry => as_offered(entry, next))
   name = "{if sample == cloth.look { "another" } else { "the" }} {sample.label.lower_ascii()} cloth"
   if replacements.is_empty() { return "change to {name}" }
   "change to {name} ({replacements.join(", ")})"
@@ -150,14 +149,14 @@ pub fn heading(question: Question, job: Job) -> Text {
 // Why the question is asked. `job` is the one that's on the bench now.
 pub fn explain(question: Question, job: Job) -> Text {
   var reasons = List<Text>()
-  entries = question.overwritten.map(entry => as_entered(entry, job.cloth))
-    + question.lost.map(measurement => as_measured(measurement, job))
+  entries = question.losses.entries.map(entry => as_entered(entry, job.cloth))
+    + question.losses.measurements.map(measurement => as_measured(measurement, job))
   if not entries.is_empty() {
     reasons.push("That would lose what you entered: {with_and(entries)}.")
   }
 
-  if question.drops_chairs and question.wanted is :frame(frame) {
-    reasons.push("It would bring the set {drop_in_number(job, frame)}.")
+  if question.losses.fewer_chairs is some(left) {
+    reasons.push("It would bring the set {drop_to(left, job)}.")
   }
 
   if question.obstacle is some(obstacle) {

@@ -26,7 +26,8 @@ pub live question = @bench.question
 pub live can_undo = @history.can_undo()
 pub live can_redo = @history.can_redo()
 
-// Saved text can be edited by hand, so a job that has a conflict gives way to the first job.
+// A job that's too tall to run sideways is reopened with a question. One with any other conflict
+// has been edited by hand, and gives way to the first job.
 fn bench_for(wanted: Job) -> Bench {
   Bench.reopened(wanted) else Bench.of(first_job) else panic("the first job is sound")
 }

@@ -5,8 +5,9 @@ import ./effects {
   a_choice_can_wait, after, after_all, changes_only, choices_keep_the_frame_and_cloth,
   has_the_same_chairs, is_lost, is_overwritten, only_a_frame_changes_the_chairs, size_of,
 }
-import ./entry { Entry, overwritten_by }
+import ./entry { Entry }
 import ./job { Job }
+import ./losses { Losses, losses_from, takes_nothing_away }
 import ./measurements { Measurement }
 import ./plan { length_needed }
 import ./remedies { Obstacle, concessions_for, frees, is_open, obstacle_to, remedies_for }
@@ -15,12 +16,7 @@ pub data Question {
   wanted: Change,
   // It's none if the only reason to ask is that something of the upholsterer's would be lost.
   obstacle: Obstacle?,
-  // The upholsterer's own entries that a wanted sample would replace or lose.
-  overwritten: List<Entry> = [],
-  // His own measurements that a wanted frame would replace or lose.
-  lost: List<Measurement> = [],
-  // Whether a wanted frame would bring the number of chairs down.
-  drops_chairs: Bool = false,
+  losses: Losses = Losses {},
   // Each offer lists the other changes that would come with the one that's wanted.
   offers: List<List<Change>>,
 }
@@ -42,34 +38,13 @@ pub type Bench { pub readonly job: Job, pub readonly question: Question? = none 
 // It has a reason, and leaves none out. An offer changes other things only if they're in the way.
 spec fn Question.is_true_of(self, job: Job) -> Bool {
   asked_for = after(@wanted, job)
-  names_each_entry = every entry: Entry {
-    @overwritten.has(entry) == overwrites(@wanted, entry, job)
-  }
-
-  names_each_measurement = every measurement: Measurement {
-    @lost.has(measurement) == loses(@wanted, measurement, job)
-  }
-
-  names_the_drop = @drops_chairs == drops_a_chair(@wanted, job)
-  names_each_entry and names_each_measurement and names_the_drop and match @obstacle {
+  @losses.are_true_of(@wanted, job) and match @obstacle {
     some(obstacle) => obstacle.explains(asked_for)
       and every offer in @offers { not offer.is_empty() }
     none => is_sound(asked_for)
-      and (@drops_chairs or not (@overwritten.is_empty() and @lost.is_empty()))
+      and not takes_nothing_away(@wanted, job)
       and every offer in @offers { offer.is_empty() }
   }
-}
-
-spec fn overwrites(wanted: Change, entry: Entry, job: Job) -> Bool {
-  wanted is :sample(_) and is_overwritten(entry, job.cloth, after(wanted, job).cloth)
-}
-
-spec fn loses(wanted: Change, measurement: Measurement, job: Job) -> Bool {
-  wanted is :frame(_) and is_lost(measurement, job, after(wanted, job))
-}
-
-spec fn drops_a_chair(wanted: Change, job: Job) -> Bool {
-  wanted is :frame(_) and after(wanted, job).chairs < job.chairs
 }
 
 // After the offer, the job has what was wanted, and no conflict. Only an offer of another frame
@@ -120,18 +95,12 @@ pub fn Bench.request(edit self, wanted: Change) {
 
   // A change to the chair or the cloth is only questioned if it conflicts, or takes away something
   // of the upholsterer's own.
-  spec keeps_entries = (every entry: Entry { not overwrites(wanted, entry, old @job) })
-    and not drops_a_chair(wanted, old @job)
-    and every measurement: Measurement { not loses(wanted, measurement, old @job) }
-  claim if wanted is not :choose(_) {
-    (@question is none) == (is_sound(asked_for) and keeps_entries)
-  }
+  spec is_harmless = is_sound(asked_for) and takes_nothing_away(wanted, old @job)
+  claim if wanted is not :choose(_) { (@question is none) == is_harmless }
 
   // A finish is only questioned if it's closed, which it never is if it has no conflict and fits.
   claim if wanted is :choose(choice) { (@question is none) == is_open(choice, old @job) }
-  claim if is_sound(asked_for)
-      and keeps_entries
-      and length_needed(asked_for) <= asked_for.cloth.length {
+  claim if is_harmless and length_needed(asked_for) <= asked_for.cloth.length {
     @job == asked_for and @question is none
   }
 
@@ -229,17 +198,10 @@ pub fn question_about(wanted: Change, job: Job) -> Question? {
   }
 
   next = wanted.applied_to(job)
-  overwritten: List<Entry> = if wanted is :sample(sample) {
-    overwritten_by(sample, job.cloth)
-  } else {
-    []
-  }
-
-  lost: List<Measurement> = if wanted is :frame(frame) { job.chair().lost_to(frame) } else { [] }
-  drops_chairs = wanted is :frame(_) and next.chairs < job.chairs
+  losses = losses_from(wanted, job)
   if is_sound(next) {
-    if overwritten.is_empty() and lost.is_empty() and not drops_chairs { return none }
-    return Question { wanted, obstacle: none, overwritten, lost, drops_chairs, offers: [[]] }
+    if losses.is_empty() { return none }
+    return Question { wanted, obstacle: none, losses, offers: [[]] }
   }
 
   offers = concessions_for(wanted, job)
@@ -247,12 +209,5 @@ pub fn question_about(wanted: Change, job: Job) -> Question? {
     choices_keep_the_frame_and_cloth(offer, next)
   }
 
-  Question {
-    wanted,
-    obstacle: :conflicts(conflicts_in(next)),
-    overwritten,
-    lost,
-    drops_chairs,
-    offers,
-  }
+  Question { wanted, obstacle: :conflicts(conflicts_in(next)), losses, offers }
 }

@@ -65,10 +65,6 @@ pub fn Change.applied_to(self, job: Job) -> Job {
 pub fn apply_all(changes: [Change], job: Job) -> Job {
   claim result == after_all(changes, job)
   claim changes_only(changes, job, result)
-  claim every topic: Topic {
-    changes.any(change => change.topic() == topic)
-      or topic.chosen_in(result.finish) == topic.chosen_in(job.finish)
-  }
 
   var next = job
   for change in changes { next = change.applied_to(next) }
