@@ -1,6 +1,6 @@
 // Looks for ways to get a job out of a cloth that's too short for it.
 import ./barest { a_barest_finish_fits, barest, begins_with_a_finish, can_be_made }
-import ./change { Change }
+import ./change { Change, apply_all }
 import ./choice { Choice, Topic }
 import ./cloth { Length }
 import ./conflict { is_sound }
@@ -30,6 +30,19 @@ const economies: List<Choice> = [
   :cushions(:tight),
 ]
 
+// The choices that make a barest finish, for when those savings aren't enough.
+fn barest_choices(cushions: Cushions, platform: Source) -> List<Choice> {
+  [
+    :outside_back(:plain),
+    :platform(platform),
+    :motif(:as_it_falls),
+    :piping(:contrast),
+    :skirt(:bare),
+    :back(:smooth),
+    :cushions(cushions),
+  ]
+}
+
 // A middling choice is only an economy for someone who had chosen a grander one.
 fn is_a_step_down(choice: Choice, finish: Finish) -> Bool {
   match choice {
@@ -42,14 +55,29 @@ fn is_a_step_down(choice: Choice, finish: Finish) -> Bool {
   }
 }
 
-// The first test only saves searching for a layout that couldn't fit.
-pub fn has_enough_cloth(job: Job) -> Bool {
-  length_without_waste(job) <= job.cloth.length and length_needed(job) <= job.cloth.length
+type Fit = conflict | short(needed: Int) | enough
+
+fn fit_of(job: Job) -> Fit {
+  claim (result == :enough) == can_be_made(job)
+
+  if not is_sound(job) { return :conflict }
+  needed = length_needed(job)
+  if needed <= job.cloth.length { :enough } else { :short(needed) }
 }
 
-pub spec fn makes_it_fit(way: [Change], job: Job) -> Bool {
-  next = after_all(way, job)
-  is_sound(next) and length_needed(next) <= next.cloth.length
+// The first test only saves searching for a layout that couldn't fit. It isn't proved never to
+// turn away one that could, so a claim that a way is found has to rest on fit_of itself.
+pub fn fits(job: Job) -> Bool {
+  length_without_waste(job) <= job.cloth.length and fit_of(job) == :enough
+}
+
+pub spec fn makes_it_fit(way: [Change], job: Job) -> Bool { can_be_made(after_all(way, job)) }
+
+// Each step is a choice of finish, and none is about a topic that's kept.
+spec fn changes_other_choices(way: [Change], kept: [Topic]) -> Bool {
+  every step in way {
+    step is :choose(_) and every topic in kept { not is_about(step, topic) }
+  }
 }
 
 // For a job that's short as it stands. Covering fewer chairs is never the remedy for an option.
@@ -99,11 +127,7 @@ pub fn ways_to_fit(job: Job, kept: [Topic]) -> List<List<Change>> {
   }
 
   claim if a_barest_finish_fits(job, kept) { begins_with_a_finish(result) }
-  claim every way in result {
-    every step in way {
-      step is :choose(_) | :length(_) and every topic in kept { not is_about(step, topic) }
-    }
-  }
+  claim every way in result { changes_other_choices(way, kept) or way is [:length(_)] }
 
   steps = steps_down(economies, job, kept)
   var ways = enough_alone(steps, job)
@@ -114,10 +138,7 @@ pub fn ways_to_fit(job: Job, kept: [Topic]) -> List<List<Change>> {
 }
 
 fn steps_down(choices: [Choice], job: Job, kept: [Topic]) -> List<Change> {
-  claim every step in result {
-    step is :choose(_) and every topic in kept { not is_about(step, topic) }
-  }
-
+  claim changes_other_choices(result, kept)
   claim every choice: Choice {
     result.has(:choose(choice))
       == (choices.has(choice)
@@ -137,8 +158,7 @@ fn enough_alone(steps: [Change], job: Job) -> List<List<Change>> {
 
   var ways = List<List<Change>>()
   for step in steps {
-    next = step.applied_to(job)
-    if is_sound(next) and has_enough_cloth(next) { ways.push([step]) }
+    if fits(step.applied_to(job)) { ways.push([step]) }
     if ways.size == most_economies_offered { break }
   }
 
@@ -154,11 +174,11 @@ fn enough_together(steps: [Change], job: Job) -> List<Change>? {
   var taken = List<Change>(), shortest = length_needed(job)
   for step in steps {
     trial = taken.filter(it => it.topic() != step.topic()) + [step]
-    next = change.apply_all(trial, job)
-    if not is_sound(next) { continue }
-    length = length_needed(next)
-    if length <= next.cloth.length { return without_needless(trial, job) }
-    if length < shortest { (taken, shortest) = (trial, length) }
+    match fit_of(apply_all(trial, job)) {
+      :enough => return without_needless(trial, job)
+      :short(needed) if needed < shortest => (taken, shortest) = (trial, needed)
+      :short(_) | :conflict => continue
+    }
   }
 
   none
@@ -168,40 +188,28 @@ fn enough_together(steps: [Change], job: Job) -> List<Change>? {
 // another is taken, and plain cloth beneath a cushion keeps the cushion from being given up.
 fn enough_when_barest(job: Job, kept: [Topic]) -> List<Change>? {
   claim if a_barest_finish_fits(job, kept) { result is not none }
-  claim if result is some(way) {
-    makes_it_fit(way, job) and every step in way {
-      step is :choose(_) and every topic in kept { not is_about(step, topic) }
-    }
-  }
+  claim if result is some(way) { makes_it_fit(way, job) and changes_other_choices(way, kept) }
 
-  if job.finish.cushions != :tight and enough_with(:seat, :plain, job, kept) is some(way) {
+  if job.finish.cushions != :tight and try_barest_finish(:seat, :plain, job, kept) is some(way) {
     return way
   }
 
-  enough_with(:tight, :own, job, kept)
+  try_barest_finish(:tight, :own, job, kept)
 }
 
-fn enough_with(cushions: Cushions, platform: Source, job: Job, kept: [Topic]) -> List<Change>? {
+fn try_barest_finish(
+  cushions: Cushions,
+  platform: Source,
+  job: Job,
+  kept: [Topic],
+) -> List<Change>? {
   proved require cushions == :tight or (cushions == :seat and job.finish.cushions != :tight)
   claim (result is not none) == can_be_made(barest(job, cushions, platform, kept))
-  claim if result is some(way) {
-    makes_it_fit(way, job) and every step in way {
-      step is :choose(_) and every topic in kept { not is_about(step, topic) }
-    }
-  }
+  claim if result is some(way) { makes_it_fit(way, job) and changes_other_choices(way, kept) }
 
-  choices: List<Choice> = [
-    :outside_back(:plain),
-    :platform(platform),
-    :motif(:as_it_falls),
-    :piping(:contrast),
-    :skirt(:bare),
-    :back(:smooth),
-    :cushions(cushions),
-  ]
-
+  choices = barest_choices(cushions, platform)
   steps = steps_down(choices, job, kept)
-  next = change.apply_all(steps, job)
+  next = apply_all(steps, job)
   prove every choice in choices {
     if steps.has(:choose(choice)) { choice.is_in(next.finish) }
   } by {
@@ -210,8 +218,7 @@ fn enough_with(cushions: Cushions, platform: Source, job: Job, kept: [Topic]) ->
 
   proof choices_keep_the_frame_and_cloth(steps, job)
   prove next == barest(job, cushions, platform, kept)
-  if not is_sound(next) or length_needed(next) > next.cloth.length { return none }
-  without_needless(steps, job)
+  if fit_of(next) == :enough { without_needless(steps, job) } else { none }
 }
 
 // A large saving that came late may have made a small, early one pointless.
@@ -222,8 +229,7 @@ fn without_needless(changes: [Change], job: Job) -> List<Change> {
   var needed: List<Change> = changes
   for candidate in reverse changes {
     others = needed.filter(it => it != candidate)
-    next = change.apply_all(others, job)
-    if is_sound(next) and has_enough_cloth(next) { needed = others }
+    if fits(apply_all(others, job)) { needed = others }
   }
 
   // More pieces can happen to pack better, so a change that was needed may not be any longer.

@@ -1,5 +1,5 @@
 import ./cloth { Cloth, Length, Sample }
-import ./economies { has_enough_cloth, ways_to_make_do }
+import ./economies { fits, ways_to_make_do }
 import ./finish { Back, Cushions, Finish, Motif, Source }
 import ./drawn_jobs { DrawnJob, chair_at, made_sound }
 
@@ -25,7 +25,7 @@ fn expect_working_remedies(job: Job) {
       expect is_sound(after)
       expect after.frame != job.frame
         or (after.measured, after.chairs) == (job.measured, job.chairs)
-      expect has_enough_cloth(after) or obstacle_to(choice, before) is none
+      expect fits(after) or obstacle_to(choice, before) is none
     }
   }
 }
@@ -119,11 +119,11 @@ test "any frame or cloth can be had by giving up only choices that conflict" (
 test "every way to fit a short cloth does fit it" (drawn: DrawnJob, spare: Spare) {
   set_time_limit(120s)
   job = with_spare(made_sound(drawn.job()), spare)
-  if has_enough_cloth(job) { return }
+  if fits(job) { return }
   ways = ways_to_make_do(job)
   expect not ways.is_empty()
   for way in ways {
-    expect is_sound(apply_all(way, job)) and has_enough_cloth(apply_all(way, job))
+    expect is_sound(apply_all(way, job)) and fits(apply_all(way, job))
   }
 }
 
@@ -141,12 +141,12 @@ test "a cloth that's just enough for a barest finish is offered a finish, with n
 
   if not is_sound(Job { ..grand, finish }) { return }
   job = Change.length(length_needed(Job { ..grand, finish })).applied_to(grand)
-  if has_enough_cloth(job) { return }
+  if fits(job) { return }
   way = ways_to_make_do(job)[0]
-  expect way.all(step => step is :choose(_)) and has_enough_cloth(apply_all(way, job))
+  expect way.all(step => step is :choose(_)) and fits(apply_all(way, job))
   for step in way {
     without = apply_all(way.filter(it => it != step), job)
-    expect not (is_sound(without) and has_enough_cloth(without))
+    expect not (is_sound(without) and fits(without))
   }
 }
 
@@ -166,7 +166,7 @@ test "an option's only remedy isn't more cloth, when a barest finish would fit w
 
 test "the quoted length is always enough, and a millimeter less never is" (drawn: DrawnJob) {
   job = made_sound(drawn.job())
-  expect has_enough_cloth(with_spare(job, 0)) and not has_enough_cloth(with_spare(job, -1))
+  expect fits(with_spare(job, 0)) and not fits(with_spare(job, -1))
 }
 
 test "an option is available down to the last millimeter" {
