@@ -9,6 +9,8 @@ pub const ample_plain_width = 1400
 
 // A panel that's too wide is joined, but one that's run sideways and is too tall can't be cut.
 pub fn too_tall_panel(job: Job) -> Panel? {
+  claim never panics
+
   if job.finish.run != :sideways or not job.cloth.can_turn() { return none }
   panels_for(job).first_where(panel => {
     source_of(panel.part, job.finish) == :own

@@ -61,6 +61,7 @@ fn lay_out_turning(pieces: [Piece], job: Job) -> Layout {
   set = shorter(interlocked(row), row)
   proof a_set_covers_each_chair(set.pieces(), single, panels_for(job), :plain, job)
   proof a_set_is_cut_alike(set, single.cuts, job.chairs)
+  prove every cut in single.cuts { cut.piece.section is none }
   set
 }
 
