@@ -1,6 +1,7 @@
 import test_tabs { BrowserTab, css, open_tab }
 import ./helpers {
-  chosen, closed, enter, figures, is_asking, listed, notes, offers, open_saved, take_offer,
+  chosen, closed, enter, figures, is_asking, listed, notes, offers, open_saved, open_with,
+  take_offer, take_way, ways,
 }
 import ./rules/cloth { Sample }
 import ./rules/finish { Finish }
@@ -16,15 +17,8 @@ test "the first job has enough cloth" {
   expect tab.count(css("#own-roll .cut")) == 22
 }
 
-// The first job, with too little to spare for bias piping.
-fn open_tight() -> BrowserTab {
-  tab = open_tab("/")
-  enter(tab, "Length", "5.40")
-  tab
-}
-
 test "centering the motif eats the length that bias piping needs" {
-  tab = open_tight()
+  tab = open_with("5.40")
   expect notes(tab, "Bias piping") == [
     "That would take 5.45 m, and there’s only 5.40 m.",
     "To free it: Put plain cloth on the outside back.",
@@ -41,7 +35,7 @@ test "centering the motif eats the length that bias piping needs" {
 }
 
 test "making the named change by hand frees the option" {
-  tab = open_tight()
+  tab = open_with("5.40")
   expect closed(tab).has("Bias piping")
   tab.click("Plain cloth behind")
   expect not closed(tab).has("Bias piping")
@@ -67,7 +61,7 @@ test "a closed option asks, and an offer makes both changes" {
 }
 
 test "the second offer is as good as the first" {
-  tab = open_tight()
+  tab = open_with("5.40")
   tab.click("Bias piping")
   expect offers(tab) == [
     "Put plain cloth on the outside back",
@@ -86,7 +80,7 @@ test "the second offer is as good as the first" {
 
 test "declining any closed option, by the button or by Escape, leaves the page as it was" {
   set_time_limit(120s)
-  tab = open_tight()
+  tab = open_with("5.40")
   before = tab.screen()
   expect closed(tab).size == 9
   for option in closed(tab) {
@@ -189,12 +183,11 @@ test "a short cloth is marked on the roll, and each suggestion makes it enough" 
   // A choice that helps stays open, even though it isn't enough by itself.
   expect notes(tab, "As it falls") == ["saves 0.35 m"]
 
-  ways = tab.texts(css(".shortage strong"))
-  expect ways == [
+  expect ways(tab) == [
     "Put plain cloth on the outside back and put plain cloth under the cushion",
     "Get 5.03 m of the cloth",
   ]
-  tab.click(css(".shortage strong", text: ways[each(0, 1)]))
+  take_way(tab, ways(tab)[each(0, 1)])
   expect tab.texts(css(".stamp")) == ["Enough cloth"]
   expect tab.count(css(".shortage, .missing")) == 0
 }
@@ -220,7 +213,7 @@ test "an offer that would leave the cloth short says by how much" {
 
 // Unlike `texts`, `screen` tells a no-break space from an ordinary one.
 test "no line in the question box can begin with the unit of a length" {
-  tab = open_tight()
+  tab = open_with("5.40")
   tab.resize(1440, 900)
   tab.click("Bias piping")
   for start in [

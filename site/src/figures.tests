@@ -1,28 +1,21 @@
 // Reads the drawings and the cutting list back from the page, and holds them to the rules.
 import test_tabs { BrowserTab, css, open_tab, wait }
-import ./helpers { Drawn, Row, enter, figures, is_asking, listed, outlines, rectangle, tags_on }
+import ./helpers { Drawn, Row, enter, figures, listed, open_with, outlines, rectangle, tags_on }
 import ./rules/units { in_cm, in_meters }
 
 with test_tabs
 
-fn open_job(steps: Str) -> BrowserTab {
-  tab = open_tab("/")
-  enter(tab, "Length", "40")
-  for step in steps.split('|') { tab.click(step) }
-  expect not is_asking(tab)
-  tab
-}
-
-const jobs: List<Text> = [
-  "Bias piping",
-  "Settee|Seat and back cushions|Box pleats|Straight piping|Plain cloth behind",
-  "Club chair|As it falls|Linen|Whichever way fits|Deep buttoning|Kick pleats",
-  "Settee|Rosette|Whichever way fits",
+// The controls that are pressed for each of four jobs.
+const jobs: List<List<Text>> = [
+  ["Bias piping"],
+  ["Settee", "Seat and back cushions", "Box pleats", "Straight piping", "Plain cloth behind"],
+  ["Club chair", "As it falls", "Linen", "Whichever way fits", "Deep buttoning", "Kick pleats"],
+  ["Settee", "Rosette", "Whichever way fits"],
 ]
 
 test "the pieces that are drawn are apart, have seam allowance, and end at the quoted length" {
   set_time_limit(120s)
-  tab = open_job(each(jobs))
+  tab = open_with("40", pressed: each(jobs))
   (cuts, seams) = (outlines(tab, "#own-roll", "cut"), outlines(tab, "#own-roll", "seam"))
   expect figures(tab)[0] == "{in_meters(cuts.map(cut => cut.y + cut.height).max() else 0)} m"
   expect tab.texts(css("#own-roll .dimension text")) == [figures(tab)[0]]
@@ -42,7 +35,7 @@ test "the pieces that are drawn are apart, have seam allowance, and end at the q
 
 test "the cutting list gives each drawn piece's tag, size and place" {
   set_time_limit(120s)
-  tab = open_job(each(jobs))
+  tab = open_with("40", pressed: each(jobs))
   rows = listed(tab).filter(row => not row.is_plain())
   cuts = outlines(tab, "#own-roll", "cut")
   tags = tags_on(tab, "#own-roll", cuts)
@@ -62,7 +55,7 @@ test "the cutting list gives each drawn piece's tag, size and place" {
 
 test "the exploded drawing has the same numbers as the layouts" {
   set_time_limit(120s)
-  tab = open_job(each(jobs))
+  tab = open_with("40", pressed: each(jobs))
   tags = tab.texts(css(".tag")).map(tag => tag.to_int() else tag[..tag.size - 1].to_int() else 0)
   balloons = tab.texts(css(".balloon")).map(it => it.to_int() else -1)
   expect Set.of(balloons) == Set.of(tags)
@@ -76,7 +69,7 @@ test "the inside back is listed as it was worked out by hand" {
 }
 
 test "a settee's back is joined from three pieces, until the cloth is run sideways" {
-  tab = open_job("Settee|As it falls|Linen")
+  tab = open_with("40", pressed: ["Settee", "As it falls", "Linen"])
   expect tab.texts(css("#cutting-list td b"))[..4] == ["1a", "1b", "1c", "2a"]
   expect tab.count(css("#finished .join")) > 0
   expect tab.count(css(".tag path[transform='rotate(-90)']")) == tab.count(css(".tag"))
@@ -145,7 +138,7 @@ test "the whole layout is printed, even while it's zoomed in" {
 
 test "each roll is shown whole wherever it has no buttons to zoom out with" {
   set_time_limit(120s)
-  (tab, roll) = (open_job("Plain cloth behind"), each("#own-roll", "#plain-roll"))
+  (tab, roll) = (open_with("40", pressed: ["Plain cloth behind"]), each("#own-roll", "#plain-roll"))
   tab.resize(800, 600)
   tab.click(css("{roll} [aria-label='Zoom in']"))
   tab.press_in(css("{roll} .zoomable-frame"), "right")
@@ -158,7 +151,7 @@ test "each roll is shown whole wherever it has no buttons to zoom out with" {
 }
 
 test "a long roll's tape runs on through its stretches, and the cloth's end is marked once" {
-  tab = open_job("Settee")
+  tab = open_with("40", pressed: ["Settee"])
   enter(tab, "Length", "6")
   expect tab.count(css(".stretch")) == 3 and tab.count(css(".continued")) == 2
   expect tab.texts(css(".tape text"))[..11] == List.filled_by(11, meter => "{meter} m")

@@ -12,13 +12,13 @@ with test_tabs
 
 const wing = Chair.typical(:wing)
 
-fn open_measured(measured: Chair) -> BrowserTab {
+fn open_with_chair(measured: Chair) -> BrowserTab {
   finish = Finish { motif: :centered, cushions: :seat }
   open_saved(Job { frame: measured.frame, cloth: Sample.tulip.cloth(9000), finish, measured })
 }
 
 test "any tile asks before it loses measurements, and declining keeps them" {
-  tab = open_measured(Chair { ..wing, width: 660, back: 900 })
+  tab = open_with_chair(Chair { ..wing, width: 660, back: 900 })
   expect tab.texts(css(".tile small")) == List.filled(5, "asks first")
   before = (tab.screen(), tab.stored(:local, "job"))
   for (tile, heading) in [("Club chair", "the club"), ("Wing chair", "a typical wing")] {
@@ -37,7 +37,7 @@ test "any tile asks before it loses measurements, and declining keeps them" {
 }
 
 test "one question covers both a lost arm and a conflict" {
-  tab = open_measured(Chair { ..wing, arm: 321 })
+  tab = open_with_chair(Chair { ..wing, arm: 321 })
   tab.click("Dining chair")
   expect question(tab)[1]
     == "That would lose what you entered: an arm height of 32.1 cm. "
@@ -46,13 +46,13 @@ test "one question covers both a lost arm and a conflict" {
 }
 
 test "a tile acts at once if its frame has all that was measured" {
-  tab = open_measured(Chair { ..wing, width: 560, leg: 150 })
+  tab = open_with_chair(Chair { ..wing, width: 560, leg: 150 })
   tab.click("Club chair")
   expect not is_asking(tab) and tab.attribute("Club chair", "aria-pressed") == "true"
 }
 
 test "a remedy that changes the frame names the measurements that it loses" {
-  tab = open_measured(Chair { ..wing, width: 660, back: 900 })
+  tab = open_with_chair(Chair { ..wing, width: 660, back: 900 })
   remedy = "Change to the club chair (losing a seat width of 66 cm and a back height of 90 cm)"
   expect notes(tab, "Kick pleats")[1] == "To free it: {remedy}."
   tab.click("Kick pleats")

@@ -1,6 +1,6 @@
-// Reads the page back, for the page tests.
+// Opens the page, works it and reads it back, for the page tests.
 import json
-import test_tabs { BrowserTab, css, open_blank_tab }
+import test_tabs { BrowserTab, css, open_blank_tab, open_tab }
 import ./rules/job { Job }
 import ./rules/measurements { Measurement }
 
@@ -8,6 +8,23 @@ pub fn open_saved(job: Job) -> BrowserTab {
   tab = open_blank_tab()
   tab.store(:local, "job", json.encode(job))
   tab.visit("/")
+  tab
+}
+
+// The first job with this length of cloth, once each of these controls has been pressed.
+pub fn open_with(length: Str, pressed: [Text] = []) -> BrowserTab {
+  tab = open_tab("/")
+  enter(tab, "Length", length)
+  for control in pressed { tab.click(control) }
+  expect not is_asking(tab)
+  tab
+}
+
+// Measuring something moves a test to Chromium, where things have places and fields have an undo.
+pub fn open_in_chromium(width: Int? = none) -> BrowserTab {
+  tab = open_tab("/")
+  if width is some(pixels) { tab.resize(pixels, 900) }
+  expect tab.bounding_box(css("aside")).width > 0.0
   tab
 }
 
@@ -36,6 +53,20 @@ pub fn offers(tab: BrowserTab) -> List<Text> { tab.texts(css("dialog .offer stro
 
 pub fn take_offer(tab: BrowserTab, offer: Str) {
   tab.click(css("dialog .offer strong", text: offer))
+}
+
+pub fn ways(tab: BrowserTab) -> List<Text> { tab.texts(css(".shortage strong")) }
+
+pub fn take_way(tab: BrowserTab, way: Str) { tab.click(css(".shortage strong", text: way)) }
+
+pub fn refusals(tab: BrowserTab) -> List<Text> { tab.texts(css(".refusal")) }
+
+// The job in words, as it's printed.
+pub fn printed(tab: BrowserTab) -> Text {
+  tab.set_printing(true)
+  ticket = tab.texts(css(".ticket"))[0]
+  tab.set_printing(false)
+  ticket
 }
 
 pub fn enter(tab: BrowserTab, field: Str, entry: Str) {
@@ -159,5 +190,3 @@ pub fn plain_rows(tab: BrowserTab) -> List<Row> { listed(tab).filter(row => row.
 pub fn cut_sizes(tab: BrowserTab, panel: Str) -> List<Text> {
   rows_for(tab, panel).map(row => row.cut_size())
 }
-
-pub fn refusals(tab: BrowserTab) -> List<Text> { tab.texts(css(".refusal")) }

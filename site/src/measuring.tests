@@ -1,7 +1,7 @@
 // Tests of entering the measurements of the customer's own chair.
-import test_tabs { BrowserTab, css, open_blank_tab, open_tab }
+import test_tabs { css, open_blank_tab, open_tab }
 import ./helpers {
-  chosen, closed, cut_sizes, enter, figures, is_asking, listed, measure, notes, open_saved,
+  chosen, closed, cut_sizes, enter, figures, is_asking, listed, measure, notes, open_saved, printed,
   question, sizes, take_offer,
 }
 import ./rules/cloth { Sample }
@@ -37,8 +37,7 @@ test "a large wing chair is cut to its own size, and is saved and printed with i
   measured = (sizes(tab), figures(tab), listed(tab), chosen(tab))
   tab.reload()
   expect (sizes(tab), figures(tab), listed(tab), chosen(tab)) == measured
-  tab.set_printing(true)
-  expect tab.texts(css(".ticket"))[0].contains(
+  expect printed(tab).contains(
     "Seat width 66 cm. Seat depth 66 cm. Back height 90 cm. Border height 18 cm. "
       + "Leg height 20 cm. Arm height 32 cm."
   )

@@ -2,9 +2,9 @@
 import test_tabs { BrowserTab, css, open_tab }
 import ./helpers { chosen, open_saved }
 import ./rules/cloth { Sample }
-import ./rules/drawn_jobs { chair_at }
 import ./rules/finish { Finish }
 import ./rules/job { Job }
+import ./rules/jobs { chair_at }
 
 with test_tabs
 

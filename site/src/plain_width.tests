@@ -1,8 +1,8 @@
 // Tests of entering the width of the workshop's plain cloth.
 import test_tabs { BrowserTab, css, open_blank_tab, open_tab }
 import ./helpers {
-  Row, chosen, closed, enter, figures, is_asking, notes, offers, open_saved, plain_rows, question,
-  rectangle, take_offer,
+  Row, chosen, closed, enter, figures, is_asking, notes, offers, open_saved, plain_rows, printed,
+  question, rectangle, take_offer,
 }
 import ./rules/cloth { Sample }
 import ./rules/finish { Finish }
@@ -27,13 +27,6 @@ fn plain_length_at(tab: BrowserTab, mm: Int) -> Text {
   expect tab.has_text(css("#plain-roll figcaption"), "plain cloth, {width}\u{a0}cm wide.")
   expect tab.texts(css("#plain-roll .dimension text")) == [figures(tab)[3]]
   figures(tab)[3]
-}
-
-fn printed(tab: BrowserTab) -> Text {
-  tab.set_printing(true)
-  ticket = tab.texts(css(".ticket"))[0]
-  tab.set_printing(false)
-  ticket
 }
 
 test "the width can be entered before any plain cloth is chosen, and the roll then follows it" {

@@ -2,9 +2,9 @@
 import test_tabs { BrowserTab, css, open_tab }
 import ./helpers { open_saved }
 import ./rules/cloth { Cloth, Sample }
-import ./rules/drawn_jobs { chair_at, job_from_seed }
 import ./rules/finish { Finish }
 import ./rules/job { Job }
+import ./rules/jobs { chair_at, job_from_seed }
 
 with test_tabs
 

@@ -4,10 +4,10 @@ import ./helpers {
   Drawn, DrawnTag, Row, figures, listed, open_saved, outlines, plain_rows, rectangle, tags_on,
 }
 import ./rules/cloth { Cloth, Sample }
-import ./rules/drawn_jobs { chair_at, job_from_seed, made_sound }
 import ./rules/finish { Finish }
 import ./rules/frame { Frame }
 import ./rules/job { Job }
+import ./rules/jobs { chair_at, job_from_seed, made_sound }
 import ./rules/layout { Cut, Layout }
 import ./rules/plan { plan_for }
 import ./rules/units { cm, in_cm, in_meters }

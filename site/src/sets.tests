@@ -1,13 +1,13 @@
 // Tests of covering several chairs at once.
 import test_tabs { BrowserTab, css, open_tab }
 import ./helpers {
-  Row, chosen, enter, figures, is_asking, listed, notes, offers, open_saved, question, rows_for,
-  sizes, take_offer,
+  Row, chosen, enter, figures, is_asking, listed, notes, offers, open_saved, printed, question,
+  rows_for, sizes, take_offer, take_way, ways,
 }
 import ./rules/cloth { Sample }
-import ./rules/drawn_jobs { chair_at }
 import ./rules/finish { Finish }
 import ./rules/job { Job }
+import ./rules/jobs { chair_at }
 
 with test_tabs
 
@@ -38,8 +38,7 @@ test "six dining chairs are quoted, listed, saved and printed as a set" {
   tab.hover(css(".balloon text", text: "3"))
   expect tab.texts(css("#exploded mark"))
     == ["No. 3, back facing: cut 12, which is 2 for each chair."]
-  tab.set_printing(true)
-  expect tab.texts(css(".ticket"))[0].starts_with("Dining chair. Number of chairs: 6. Seat width")
+  expect printed(tab).starts_with("Dining chair. Number of chairs: 6. Seat width")
 }
 
 test "a number that the frame doesn't allow is refused, and changes nothing" {
@@ -92,8 +91,6 @@ test "one question names a measurement, the number and a conflict, and so does a
   expect sizes(tab)[1] == "45" and tab.value("Number of chairs") == "3"
 }
 
-fn ways(tab: BrowserTab) -> List<Text> { tab.texts(css(".shortage strong")) }
-
 test "a set that's short is taken at once, and offered the most chairs that the cloth will do" {
   set_time_limit(120s)
   tab = open_saved(Job { frame: :dining, cloth: Sample.linen.cloth(4000) })
@@ -101,7 +98,7 @@ test "a set that's short is taken at once, and offered the most chairs that the 
   expect verdict(tab) == "Not enough for 6 chairs" and not is_asking(tab)
   expect ways(tab) == ["Get 7.38 m of the cloth", "Cover just 3 chairs"]
 
-  tab.click(css(".shortage strong", text: "Cover just 3 chairs"))
+  take_way(tab, "Cover just 3 chairs")
   expect verdict(tab) == "Enough cloth for 3 chairs" and figures(tab)[0] == "3.69 m"
   tab.click("Undo")
   expect tab.value("Number of chairs") == "6"

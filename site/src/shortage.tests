@@ -1,13 +1,11 @@
 // Tests that a plainer finish is offered, when that would do.
 import test_tabs { BrowserTab, css, open_tab }
-import ./helpers { enter, figures, notes, take_offer }
+import ./helpers { enter, figures, notes, take_offer, take_way, ways }
 
 with test_tabs
 
-fn ways(tab: BrowserTab) -> List<Text> { tab.texts(css(".shortage strong")) }
-
 fn expect_the_first_way_to_do(tab: BrowserTab, length: Str) {
-  tab.click(css(".shortage strong", text: ways(tab)[0]))
+  take_way(tab, ways(tab)[0])
   expect tab.texts(css(".stamp")) == ["Enough cloth"] and tab.value("Length") == length
 }
 

@@ -1,10 +1,10 @@
 // Tests that the page says how thick it takes a chair to be, since that isn't measured.
 import test_tabs { BrowserTab, css, open_tab }
-import ./helpers { Row, enter, listed, open_saved }
+import ./helpers { Row, enter, listed, open_saved, printed }
 import ./rules/cloth { Cloth, Sample }
-import ./rules/drawn_jobs { chair_at }
 import ./rules/frame { Frame }
 import ./rules/job { Job }
+import ./rules/jobs { chair_at }
 import ./rules/units { in_cm, read_cm }
 
 with test_tabs
@@ -14,9 +14,7 @@ const warning = "A stouter chair needs larger panels than those listed."
 // What's said beside the measurements, which the printout has to say too.
 fn assumed(tab: BrowserTab) -> Text {
   said = tab.texts(css("aside .assumed")).join(" ")
-  tab.set_printing(true)
-  expect tab.texts(css(".ticket"))[0].contains(said)
-  tab.set_printing(false)
+  expect printed(tab).contains(said)
   said
 }
 

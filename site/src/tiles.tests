@@ -10,7 +10,7 @@ fn measures(tab: BrowserTab) -> List<Text> {
   ["Length", "Usable width", "Repeat along"].map(field => tab.value(field))
 }
 
-fn open_measured() -> BrowserTab {
+fn open_with_own_entries() -> BrowserTab {
   tab = open_tab("/")
   enter(tab, "Usable width", "120")
   enter(tab, "Repeat along", "64")
@@ -18,7 +18,7 @@ fn open_measured() -> BrowserTab {
 }
 
 test "the chosen tile asks before it replaces entries, and declining keeps them" {
-  tab = open_measured()
+  tab = open_with_own_entries()
   before = (tab.screen(), tab.stored(:local, "job"))
   tab.click("Tulip print")
   expect is_asking(tab)
@@ -28,7 +28,7 @@ test "the chosen tile asks before it replaces entries, and declining keeps them"
 }
 
 test "the question names each entry and the new length, and accepting is one step to undo" {
-  tab = open_measured()
+  tab = open_with_own_entries()
   tab.click("Tulip print")
   expect question(tab) == [
     "Change to another tulip print cloth (140 cm wide, 42 cm repeat along)?",
@@ -44,7 +44,7 @@ test "the question names each entry and the new length, and accepting is one ste
 }
 
 test "one question covers both the entries and a conflict" {
-  tab = open_measured()
+  tab = open_with_own_entries()
   tab.click("Linen")
   expect question(tab) == [
     "Change to the linen cloth (140 cm wide, no repeat along)?",
@@ -91,7 +91,7 @@ test "a pattern and the lack of a nap are entries, but a repeat that isn't in us
 }
 
 test "starting over doesn't ask" {
-  tab = open_measured()
+  tab = open_with_own_entries()
   tab.click("Start over")
   expect measures(tab) == ["5.50", "140", "42"] and not is_asking(tab)
 }

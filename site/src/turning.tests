@@ -1,16 +1,13 @@
 // Tests of "Whichever way fits", on jobs where mixing directions packs worse than one way does.
-import test_tabs { BrowserTab, css, open_tab }
-import ./helpers { chosen, closed, enter, figures, is_asking, notes }
+import test_tabs { BrowserTab, css }
+import ./helpers { chosen, closed, enter, figures, is_asking, notes, open_with }
 import ./rules/units { read_meters }
 
 with test_tabs
 
-// The steps begin from a wing chair with a seat cushion, and plenty of linen.
-fn open_linen(steps: Str) -> BrowserTab {
-  tab = open_tab("/")
-  enter(tab, "Length", "100")
-  for step in "As it falls|Linen|{steps}".split('|') { tab.click(step) }
-  tab
+// The presses begin from a wing chair with a seat cushion, and plenty of linen.
+fn open_linen(pressed: [Text]) -> BrowserTab {
+  open_with("100", pressed: ["As it falls", "Linen"] + pressed)
 }
 
 fn expect_fit_within(tab: BrowserTab, most: Int) {
@@ -20,7 +17,7 @@ fn expect_fit_within(tab: BrowserTab, most: Int) {
 }
 
 test "a bare settee is joined to save cloth, unless it's run sideways" {
-  tab = open_linen("Settee|No cushions|Whichever way fits")
+  tab = open_linen(["Settee", "No cushions", "Whichever way fits"])
   expect_fit_within(tab, 5240)
   expect tab.has_text(css("#cutting-list"), "joined")
   tab.click("Sideways")
@@ -28,7 +25,7 @@ test "a bare settee is joined to save cloth, unless it's run sideways" {
 }
 
 test "it's open, at no extra cost, when the job fits up the roll" {
-  tab = open_linen("Settee|No cushions|Box pleats|Plain cloth behind|Up the roll")
+  tab = open_linen(["Settee", "No cushions", "Box pleats", "Plain cloth behind", "Up the roll"])
   enter(tab, "Length", "6.10")
   expect not closed(tab).has("Whichever way fits")
   cost = notes(tab, "Whichever way fits")[0]
@@ -38,19 +35,19 @@ test "it's open, at no extra cost, when the job fits up the roll" {
 }
 
 test "cloth that's enough up the roll is enough whichever way" {
-  tab = open_linen("Whichever way fits")
+  tab = open_linen(["Whichever way fits"])
   enter(tab, "Length", "4.90")
   expect_fit_within(tab, 4870)
 }
 
 test "cloth that's enough sideways is enough whichever way" {
-  tab = open_linen("No cushions|Plain cloth behind|Whichever way fits")
+  tab = open_linen(["No cushions", "Plain cloth behind", "Whichever way fits"])
   enter(tab, "Length", "3.40")
   expect_fit_within(tab, 3370)
 }
 
 test "it takes no more than up the roll on cloth that's too narrow to run sideways" {
-  tab = open_linen("Up the roll")
+  tab = open_linen(["Up the roll"])
   enter(tab, "Usable width", "100")
   tab.click("Whichever way fits")
   expect_fit_within(tab, 6550)
@@ -59,7 +56,7 @@ test "it takes no more than up the roll on cloth that's too narrow to run sidewa
 }
 
 test "a settee with centered rosettes takes no more than up the roll" {
-  tab = open_linen("Rosette|Settee|Centered on back and seat|Whichever way fits")
+  tab = open_linen(["Rosette", "Settee", "Centered on back and seat", "Whichever way fits"])
   enter(tab, "Length", "9")
   expect_fit_within(tab, 8825)
 }

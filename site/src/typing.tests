@@ -1,21 +1,13 @@
 // Tests of clicking straight after typing. A press takes the focus from the field, which enters the
 // measurement, and that can rearrange the page before the release.
-import test_tabs { BrowserTab, css, open_blank_tab, open_tab }
-import ./helpers { chosen, enter, figures, is_asking }
+import test_tabs { css, open_blank_tab }
+import ./helpers { chosen, enter, figures, is_asking, open_in_chromium, ways }
 
 with test_tabs
 
-// Measuring something moves the test to Chromium, where things have places.
-fn open_laid_out(width: Int) -> BrowserTab {
-  tab = open_tab("/")
-  tab.resize(width, 900)
-  expect tab.bounding_box(css("aside")).width > 0.0
-  tab
-}
-
 test "an option that's clicked straight after a length is typed is chosen" {
   set_time_limit(120s)
-  tab = open_laid_out(1440)
+  tab = open_in_chromium(width: 1440)
   enter(tab, "Length", "5.40")
   tab.type("Length", "9")
   tab.click("Bias piping")
@@ -24,9 +16,9 @@ test "an option that's clicked straight after a length is typed is chosen" {
 
 test "a way to make do isn't swapped for another while it's pressed" {
   set_time_limit(120s)
-  tab = open_laid_out(1440)
+  tab = open_in_chromium(width: 1440)
   enter(tab, "Length", "5")
-  expect tab.texts(css(".shortage strong"))[0] == "Put plain cloth on the outside back"
+  expect ways(tab)[0] == "Put plain cloth on the outside back"
   tab.type("Length", "4.2")
   tab.point_at(css(".shortage .offer:first-of-type"), 20.0, 15.0)
   tab.pointer_down()
@@ -38,7 +30,7 @@ test "a click after any entry does what it would have done after Enter" {
   set_time_limit(120s)
   (field, entry) = each(("Length", "9"), ("Length", "4"), ("Usable width", "wide"))
   control = each("Club chair", "Cut velvet", "Has a nap", "Plain cloth behind", "Sideways")
-  tab = open_laid_out(each(1440, 800))
+  tab = open_in_chromium(width: each(1440, 800))
   enter(tab, field, entry)
   tab.click(control)
   after_enter = (figures(tab), chosen(tab), is_asking(tab), tab.stored(:local, "job"))
@@ -52,7 +44,7 @@ test "a click after any entry does what it would have done after Enter" {
 
 test "an entry's question isn't swept aside by the click that entered it" {
   set_time_limit(120s)
-  tab = open_laid_out(1440)
+  tab = open_in_chromium(width: 1440)
   for step in ["As it falls", "Linen", "Sideways"] { tab.click(step) }
   tab.type("Usable width", "90")
   tab.click("No cushions")
@@ -78,7 +70,7 @@ test "a tile doesn't replace a width that has only just been typed, by a click o
 
 test "a click lands in one column too, when the typed width adds stretches to the roll" {
   set_time_limit(120s)
-  (tab, control) = (open_laid_out(800), each("Club chair", "Plain cloth behind"))
+  (tab, control) = (open_in_chromium(width: 800), each("Club chair", "Plain cloth behind"))
   tab.type("Usable width", "80")
   tab.click(control)
   expect tab.attribute(control, "aria-pressed") == "true"
@@ -87,7 +79,7 @@ test "a click lands in one column too, when the typed width adds stretches to th
 
 test "a click lands below the chair's fields, though the entry is refused" {
   set_time_limit(120s)
-  tab = open_laid_out(each(1440, 390))
+  tab = open_in_chromium(width: each(1440, 390))
   tab.type("Back height", "40")
   tab.click("Rosette")
   expect tab.attribute("Rosette", "aria-pressed") == "true" and tab.count(css(".refusal")) == 1

@@ -1,16 +1,9 @@
 // Tests of the Undo and Redo keys in a field, where the browser has an undo of its own.
 import test_tabs { BrowserTab, css, open_tab }
-import ./helpers { enter, figures, is_asking }
+import ./helpers { enter, figures, is_asking, open_in_chromium }
 import ./rules/units { read_cm }
 
 with test_tabs
-
-// Measuring something moves the test to Chromium, whose undo is the one that matters.
-fn open_in_chromium() -> BrowserTab {
-  tab = open_tab("/")
-  expect tab.bounding_box(css("aside")).width > 0.0
-  tab
-}
 
 test "Ctrl+Z after an entry brings back the earlier width's answer with it" {
   set_time_limit(120s)

@@ -2,9 +2,9 @@
 import test_tabs { css, open_tab }
 import ./helpers { chosen, closed, enter, is_asking, notes, offers, open_saved, take_offer }
 import ./rules/cloth { Cloth, Sample }
-import ./rules/drawn_jobs { job_from_seed }
 import ./rules/finish { Finish }
 import ./rules/frame { Frame }
+import ./rules/jobs { job_from_seed }
 import ./rules/plan { length_needed }
 
 // A job in which this conflict alone closes an option.

@@ -1,8 +1,8 @@
 import ../rules/cloth { Sample }
-import ../rules/drawn_jobs { DrawnJob, chair_at, made_sound }
 import ../rules/finish { Cushions, Finish }
 import ../rules/frame { Frame }
 import ../rules/job { Job }
+import ../rules/jobs { DrawnJob, chair_at, made_sound }
 import ../rules/measurements { Chair }
 import ./chair { exploded }
 

@@ -1,8 +1,8 @@
 import ../rules/cloth { Sample }
-import ../rules/drawn_jobs { DrawnJob }
 import ../rules/finish { Cushions }
 import ../rules/frame { Frame }
 import ../rules/job { Job }
+import ../rules/jobs { DrawnJob }
 
 test "the drawing has a shape for each panel that's cut, and no others" {
   (frame, finish) = (

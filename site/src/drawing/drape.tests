@@ -1,8 +1,8 @@
 import ../rules/cloth { Cloth, Sample }
-import ../rules/drawn_jobs { DrawnJob, made_sound }
 import ../rules/finish { Finish, Run }
 import ../rules/frame { Frame }
 import ../rules/job { Job }
+import ../rules/jobs { DrawnJob, made_sound }
 import ../rules/plan { plan_for }
 import ./chair { assembled }
 

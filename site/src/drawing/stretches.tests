@@ -1,5 +1,5 @@
 import ../rules/cloth { Sample }
-import ../rules/drawn_jobs { DrawnJob, made_sound }
+import ../rules/jobs { DrawnJob, made_sound }
 import ../rules/piece { Piece }
 import ../rules/plan { plan_for }
 

@@ -1,7 +1,7 @@
 import ../rules/cloth { Cloth, Sample }
-import ../rules/drawn_jobs { DrawnJob, chair_at, made_sound }
 import ../rules/finish { Finish, Source }
 import ../rules/job { Job }
+import ../rules/jobs { DrawnJob, chair_at, made_sound }
 import ../rules/piece { Piece }
 import ../rules/plan { plan_for }
 import ./stretches { span_for, stretches_of }

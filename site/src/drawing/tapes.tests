@@ -1,4 +1,4 @@
-import ../rules/drawn_jobs { DrawnJob }
+import ../rules/jobs { DrawnJob }
 
 test "each tape spans its own measurement" (drawn: DrawnJob, measurement: Measurement) {
   chair = drawn.job().chair()

@@ -1,7 +1,7 @@
 import random
 import ./cloth { Sample }
-import ./drawn_jobs { DrawnJob, job_from_seed, made_sound }
 import ./job { Job }
+import ./jobs { DrawnJob, job_from_seed, made_sound }
 import ./piece { Point }
 import ./plan { plan_for }
 

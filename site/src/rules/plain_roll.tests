@@ -1,9 +1,9 @@
 // Compares the plain roll with the shortest that there is, which a slow search finds.
 import ./cloth { Sample }
-import ./drawn_jobs { DrawnJob, chair_at, made_sound }
 import ./finish { Finish }
 import ./frame { Frame }
 import ./job { Job }
+import ./jobs { DrawnJob, chair_at, made_sound }
 import ./oversize { fits_plain_cloth }
 import ./panels { panels_for }
 import ./plan { plan_for }

@@ -1,14 +1,9 @@
-import ./cloth { Sample }
-import ./drawn_jobs { DrawnJob, chair_at }
 import ./finish { Cushions, Finish, Piping, Source }
 import ./frame { Frame }
+import ./jobs { DrawnJob, chair_at, job_of }
 import ./layout { lay_out }
 import ./oversize { too_tall_panel }
 import ./piece { Heading, Piece }
-
-fn job_of(frame: Frame, sample: Sample, finish: Finish = Finish {}) -> Job {
-  Job { frame, cloth: sample.cloth(5000), finish }
-}
 
 fn widths_of(plan: Plan, number: Int) -> List<Int> {
   plan.sections_of(number, 0).map(cut => cut.piece.width)

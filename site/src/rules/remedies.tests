@@ -1,13 +1,9 @@
-import ./cloth { Cloth, Length, Sample }
+import ./cloth { Cloth, Sample }
 import ./economies { fits, ways_to_make_do }
 import ./finish { Back, Cushions, Finish, Motif, Source }
-import ./drawn_jobs { DrawnJob, chair_at, made_sound }
+import ./jobs { DrawnJob, chair_at, job_of, made_sound }
 
 type Spare = Int where -3000 <= it <= 600
-
-fn job_of(frame: Frame, sample: Sample, finish: Finish) -> Job {
-  Job { frame, cloth: sample.cloth(30_000), finish }
-}
 
 fn with_spare(job: Job, spare: Int) -> Job {
   Change.length(max(100, length_needed(job) + spare)).applied_to(job)

@@ -1,9 +1,8 @@
 import ./cloth { Cloth, Sample }
-import ./drawn_jobs { DrawnJob, chair_at, made_sound }
 import ./finish { Finish }
 import ./frame { Frame }
+import ./jobs { DrawnJob, chair_at, made_sound }
 import ./layout { Layout }
-import ./piece { Heading }
 
 // Each piece's number, which of a pair, section, size and heading.
 fn cut_for(chair: Int, laid: Layout) -> List<(Int, Int, Int, Int, Int, Int)> {

@@ -1,7 +1,7 @@
 import ./cloth { Cloth, Sample, Width }
-import ./drawn_jobs { DrawnJob }
 import ./finish { Finish, Run }
 import ./frame { Frame }
+import ./jobs { DrawnJob }
 import ./oversize { too_tall_panel }
 
 // Every join makes one more piece.

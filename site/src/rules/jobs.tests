@@ -1,13 +1,19 @@
+// The jobs that tests are run on: typical ones, generated ones, and ones that a seed repeats.
 import random
 import ./change { Change }
 import ./choice { Topic }
-import ./cloth { Cloth, Pattern, Width }
+import ./cloth { Cloth, Pattern, Sample, Width }
 import ./conflict { is_sound }
 import ./finish { Finish }
 import ./frame { Frame }
 import ./job { Count, Job }
 import ./measurements { Chair, Measurement, back_above_arm }
 import ./oversize { fits_plain_cloth }
+
+// One typical chair, with plenty of a sample cloth.
+pub fn job_of(frame: Frame, sample: Sample, finish: Finish = Finish {}) -> Job {
+  Job { frame, cloth: sample.cloth(30_000), finish }
+}
 
 // How far a measurement is from its least toward its most, in thousandths.
 pub type Share = Int where 0 <= it <= 1000
