@@ -1,6 +1,6 @@
 // Tests of the cutting list: its order, its sizes and notes, and where it puts the motifs.
 import test_tabs { BrowserTab, css, open_tab }
-import ./helpers { cut_sizes, enter, figures, listed, rows_for, take_offer }
+import ./helpers { Row, cut_sizes, enter, figures, listed, rows_for, take_offer }
 import ./rules/units { read_cm }
 
 with test_tabs
@@ -107,4 +107,11 @@ test "joined arms are mirror images in a patterned cloth, and alike in a plain o
   enter(tab, "Usable width", "75")
   arm: List<Text> = ["6a is 12 wide: joined", "6b is 75 wide: joined", "6c is 12 wide: joined"]
   expect inside_arms(tab) == arm + arm and not tab.has_text(caption, "Left and right")
+}
+
+test "the inside back is listed as it was worked out by hand" {
+  // It's 74 by 100 cm sewn, and the middle of what shows is 47 cm below the cut. That goes on the
+  // tulip at 63 cm, in the middle of the roll.
+  expect listed(open_tab("/"))[0]
+    == Row("1", "Inside back", "77", "103", "16", "31.5", "motif centered")
 }

@@ -1,6 +1,6 @@
 // Reads the drawings and the cutting list back from the page, and holds them to the rules.
 import test_tabs { BrowserTab, css, open_tab, wait }
-import ./helpers { Drawn, Row, enter, figures, listed, open_with, outlines, rectangle, tags_on }
+import ./helpers { Drawn, enter, figures, listed, open_with, outlines, rectangle, tags_on }
 import ./rules/units { in_cm, in_meters }
 
 with test_tabs
@@ -59,13 +59,6 @@ test "the exploded drawing has the same numbers as the layouts" {
   tags = tab.texts(css(".tag")).map(tag => tag.to_int() else tag[..tag.size - 1].to_int() else 0)
   balloons = tab.texts(css(".balloon")).map(it => it.to_int() else -1)
   expect Set.of(balloons) == Set.of(tags)
-}
-
-test "the inside back is listed as it was worked out by hand" {
-  // It's 74 by 100 cm sewn, and the middle of what shows is 47 cm below the cut. That goes on the
-  // tulip at 63 cm, in the middle of the roll.
-  expect listed(open_tab("/"))[0]
-    == Row("1", "Inside back", "77", "103", "16", "31.5", "motif centered")
 }
 
 test "a settee's back is joined from three pieces, until the cloth is run sideways" {

@@ -1,4 +1,4 @@
-// Tests of changing the frame, once the upholsterer has measured a chair of his own.
+// Tests of pressing a frame's tile, and of what it asks before it takes anything away.
 import test_tabs { BrowserTab, css, open_tab }
 import ./helpers {
   chosen, enter, figures, is_asking, notes, offers, open_saved, question, sizes, take_offer,
@@ -6,6 +6,7 @@ import ./helpers {
 import ./rules/cloth { Sample }
 import ./rules/finish { Finish }
 import ./rules/job { Job }
+import ./rules/jobs { dining_in_velvet }
 import ./rules/measurements { Chair }
 
 with test_tabs
@@ -73,4 +74,58 @@ test "a frame brings its typical measurements, and one Undo brings back the upho
   tab.click("Wing chair")
   take_offer(tab, "Go ahead")
   expect sizes(tab) == ["54", "58", "78", "13", "24", "29"]
+}
+
+test "each frame takes the length on its tile" {
+  tab = open_tab("/")
+  tab.click("No cushions")
+  promised = tab.texts(css(".tile small"))
+  for i, frame in ["Dining chair", "Slipper chair", "Club chair", "Wing chair", "Settee"] {
+    tab.click(frame)
+    expect figures(tab)[0] == promised[i]
+  }
+}
+
+test "a frame names every choice that it would drop, even one that only follows from another" {
+  tab = open_tab("/")
+  tab.click("Plain cloth beneath")
+  tab.click("Dining chair")
+  expect tab.has_text(css("dialog"), "Drops “Seat cushion” and “Plain cloth beneath”.")
+  tab.click(css("dialog .offer"))
+  expect chosen(tab).has("Centered on back and seat") and chosen(tab).has("No cushions")
+  expect chosen(tab)[7] == "Customer’s cloth beneath"
+}
+
+test "a frame asks before it drops chairs, and keeps a number that it allows" {
+  set_time_limit(120s)
+  tab = open_saved(Job { ..dining_in_velvet, chairs: 6 })
+  before = (tab.screen(), tab.stored(:local, "job"))
+  tab.click("Slipper chair")
+  expect question(tab)
+    == ["Change to the slipper chair?", "It would bring the set down from 6 to 2 chairs."]
+  tab.click("Leave everything as it was")
+  expect (tab.screen(), tab.stored(:local, "job")) == before
+
+  enter(tab, "Number of chairs", "2")
+  tab.click("Slipper chair")
+  expect not is_asking(tab) and sizes(tab)[0] == "60" and tab.value("Number of chairs") == "2"
+}
+
+test "one question names a measurement, the number and a conflict, and so does a remedy" {
+  set_time_limit(120s)
+  tab = open_saved(Job { ..dining_in_velvet, finish: Finish { skirt: :kick_pleat }, chairs: 3 })
+  enter(tab, "Seat depth", "45")
+  expect notes(tab, "Seat cushion")[1]
+    == "To free it: Change to the slipper chair "
+      + "(losing a seat depth of 45 cm, and going down from 3 to 2 chairs)."
+
+  tab.click("Wing chair")
+  expect question(tab)[1]
+    == "That would lose what you entered: a seat depth of 45 cm. "
+      + "It would bring the set down from 3 to 2 chairs. "
+      + "A skirt would hide the wing chair’s polished legs."
+  take_offer(tab, "Leave off the skirt")
+  expect chosen(tab).has("No skirt") and tab.value("Number of chairs") == "2"
+  tab.click("Undo")
+  expect sizes(tab)[1] == "45" and tab.value("Number of chairs") == "3"
 }

@@ -30,6 +30,11 @@ pub fn open_in_chromium(width: Int? = none) -> BrowserTab {
 
 pub fn figures(tab: BrowserTab) -> List<Text> { tab.texts(css(".verdict dd")) }
 
+pub fn verdict(tab: BrowserTab) -> Text { tab.texts(css(".stamp, .verdict .set")).join(" ") }
+
+// The first job's measurements, as `sizes` reads them.
+pub const typical_sizes: List<Text> = ["54", "58", "78", "13", "24", "29"]
+
 // The chair's measurements, in the order of their fields.
 pub fn sizes(tab: BrowserTab) -> List<Text> {
   labels = ["Seat width", "Seat depth", "Back height", "Border height", "Leg height", "Arm height"]

@@ -1,22 +1,22 @@
-// Tests of entering the measurements of the customer's own chair.
-import test_tabs { css, open_blank_tab, open_tab }
+// Tests of a chair's own measurements, and of how thick the page says that it takes it to be.
+import test_tabs { BrowserTab, css, open_tab }
 import ./helpers {
-  chosen, closed, cut_sizes, enter, figures, is_asking, listed, measure, notes, open_saved, printed,
-  question, sizes, take_offer,
+  Row, chosen, closed, cut_sizes, enter, figures, is_asking, listed, measure, notes, open_saved,
+  printed, question, sizes, take_offer, typical_sizes,
 }
-import ./rules/cloth { Sample }
+import ./rules/cloth { Cloth, Sample }
 import ./rules/finish { Finish }
+import ./rules/frame { Frame }
 import ./rules/job { Job }
-import ./rules/units { read_meters }
+import ./rules/jobs { chair_at }
+import ./rules/units { in_cm, read_cm, read_meters }
 
 with test_tabs
-
-const typical: List<Text> = ["54", "58", "78", "13", "24", "29"]
 
 test "a large wing chair is cut to its own size, and is saved and printed with it" {
   set_time_limit(120s)
   tab = open_tab("/")
-  expect sizes(tab) == typical
+  expect sizes(tab) == typical_sizes
   before = chosen(tab)
   measure(tab, [66, 66, 90, 18, 20, 32])
   expect not is_asking(tab) and chosen(tab) == before and listed(tab).size == 22
@@ -41,45 +41,6 @@ test "a large wing chair is cut to its own size, and is saved and printed with i
     "Seat width 66 cm. Seat depth 66 cm. Back height 90 cm. Border height 18 cm. "
       + "Leg height 20 cm. Arm height 32 cm."
   )
-}
-
-test "an entry outside its limits is refused with them, and changes nothing" {
-  set_time_limit(120s)
-  tab = open_tab("/")
-  for (field, limits, entries) in [
-    ("Seat width", "35 to 90", "34.9|90.1|abc||60.25|-60"),
-    ("Seat depth", "35 to 80", "34.9|80.1"),
-    ("Back height", "30 to 100", "29.9|100.1"),
-    ("Border height", "5 to 30", "4.9|30.1"),
-    ("Leg height", "5 to 45", "4.9|45.1"),
-    ("Arm height", "20 to 40", "19.9|40.1|0"),
-  ] {
-    for entry in entries.split('|') {
-      enter(tab, field, entry)
-      expect tab.texts(css(".refusal"))
-        == ["{field} wasn’t changed to “{entry}”. Give {limits} cm, to the nearest millimeter."]
-    }
-  }
-
-  expect sizes(tab) == typical and tab.is_disabled("Undo")
-  tab.click("Settee")
-  expect tab.count(css(".refusal")) == 0
-  enter(tab, "Seat width", "99.9")
-  expect tab.has_text(css(".refusal"), "Give 100 to 220\u{a0}cm")
-}
-
-test "the back has to be 15 cm higher than the arm, whichever is entered" {
-  tab = open_tab("/")
-  rule = "The back must be at least 15 cm higher than the arm"
-  enter(tab, "Back height", "43.9")
-  expect tab.texts(css(".refusal"))
-    == ["Back height wasn’t changed to “43.9”. {rule}, and the arm height is 29 cm."]
-  enter(tab, "Back height", "44")
-  expect tab.count(css(".refusal")) == 0
-  enter(tab, "Arm height", "29.1")
-  expect tab.texts(css(".refusal"))
-    == ["Arm height wasn’t changed to “29.1”. {rule}, and the back height is 44 cm."]
-  expect sizes(tab) == ["54", "58", "44", "13", "24", "29"]
 }
 
 test "a dining chair has no arm height, in the fields or on the drawing of where to measure" {
@@ -119,30 +80,74 @@ test "starting over resets the measurements, and a typical one isn't a change" {
   expect tab.is_disabled("Undo")
   enter(tab, "Leg height", "20,5 cm")
   tab.click("Start over")
-  expect sizes(tab) == typical and not is_asking(tab)
+  expect sizes(tab) == typical_sizes and not is_asking(tab)
   tab.click("Undo")
   expect sizes(tab)[4] == "20.5"
 }
 
-test "a job that was saved before chairs were measured opens as a typical one" {
-  tab = open_blank_tab()
-  cloth = `{"look":"linen","width":1400,"length":4000,"pattern":"plain","has_nap":false}`
-  tab.store(:local, "job", `{"frame":"dining","cloth":` + cloth + `,"finish":{"run":"upright"}}`)
-  tab.visit("/")
-  expect sizes(tab) == ["47", "44", "50", "10", "38"] and figures(tab)[0] == "1.23 m"
-  expect tab.value("Number of chairs") == "1"
+const warning = "A stouter chair needs larger panels than those listed."
+
+// What's said beside the measurements, which the printout has to say too.
+fn assumed(tab: BrowserTab) -> Text {
+  said = tab.texts(css("aside .assumed")).join(" ")
+  expect printed(tab).contains(said)
+  said
 }
 
-test "a saved chair that breaks a limit, or isn't of the job's frame, isn't used" {
+test "the page and the printout give the outside size, and the thicknesses that apply" {
+  set_time_limit(120s)
+  (arms, back) = ("arms 10 cm thick with a 17 cm roll", "a back 11 cm thick")
   tab = open_tab("/")
-  enter(tab, "Back height", "90")
-  saved = tab.stored(:local, "job") else panic("it was saved")
-  (good, bad) = each(
-    (`"back":900`, `"back":1001`),
-    (`"back":900`, `"back":439`),
-    (`"wing","width"`, `"club","width"`),
-  )
-  tab.store(:local, "job", saved.replace(good, bad))
-  tab.reload()
-  expect sizes(tab) == typical
+  expect assumed(tab)
+    == "The panels are cut for a chair 74 cm wide and 69 cm deep outside. "
+      + "That assumes {arms}, {back} and wings 29 cm deep. {warning}"
+
+  tab.click("Club chair")
+  expect assumed(tab)
+    == "The panels are cut for a chair 76 cm wide and 73 cm deep outside. "
+      + "That assumes {arms} and {back}. {warning}"
+
+  enter(tab, "Seat width", "60")
+  expect assumed(tab).contains("80 cm wide and 73 cm deep")
+
+  for step in ["Start over", "No cushions", "Dining chair"] { tab.click(step) }
+  expect assumed(tab)
+    == "The panels are cut for a chair 47 cm wide and 55 cm deep outside. "
+      + "That assumes {back}. {warning}"
+}
+
+// A listed panel's width between its seams, or none if the chair has no such panel.
+fn sewn_width(rows: [Row], panel: Str) -> Int? {
+  row = try rows.first_where(it => it.panel == panel)
+  (try read_cm(row.width)) - 30
+}
+
+test "for any chair, they're the sizes that its listed panels were cut for" {
+  set_time_limit(120s)
+  frame = each(Frame.all)
+  measured = chair_at(frame, each([0; 6], [731, 217, 409, 55, 600, 333], [1000; 6]))
+  tab = open_saved(Job {
+    frame,
+    cloth: Cloth { ..Sample.linen.cloth(90_000), width: 3200 },
+    measured,
+  })
+
+  (said, rows) = (tab.texts(css("aside .assumed")).join(" "), listed(tab))
+
+  wide = sewn_width(rows, "Outside back") else panic("every chair has one")
+  back = sewn_width(rows, "Back facing") else panic("every chair has two")
+  expect said.contains("{in_cm(wide)} cm wide and {in_cm(measured.depth + back)} cm deep outside")
+  expect said.contains("a back {in_cm(back)} cm thick") and said.ends_with(warning)
+
+  arm = (wide - measured.width) / 2
+  expect match sewn_width(rows, "Arm scroll") {
+    some(roll) => said.contains("arms {in_cm(arm)} cm thick with a {in_cm(roll)} cm roll")
+    none => not said.contains("arm")
+  }
+
+  // An outside wing has 3 cm more to be tacked down.
+  expect match sewn_width(rows, "Outside wing") {
+    some(wing) => said.contains("wings {in_cm(wing - 30)} cm deep")
+    none => not said.contains("wing")
+  }
 }

@@ -50,3 +50,15 @@ test "every column of the cutting list fits, with the longest numbers and notes"
     if not is_printed { expect_verdict_in_view(tab, width) }
   }
 }
+
+test "the page fits a phone, a tablet and a small laptop" {
+  set_time_limit(120s)
+  tab = open_tab("/")
+  tab.click("Plain cloth behind")
+  tab.click("Settee")
+  for width in [360, 768, 1100] {
+    tab.resize(width, 800)
+    expect not tab.overflows_horizontally(css("html"))
+    expect not tab.overflows_horizontally(css(".answer"))
+  }
+}

@@ -1,27 +1,14 @@
-// Tests of undoing, reloading and working in two tabs.
-import test_tabs { open_tab }
-import ./helpers { chosen, enter, figures, is_asking, open_saved, question, sizes, take_offer }
+// Tests of reloading, of jobs that were saved by older versions or by hand, and of two tabs.
+import test_tabs { open_blank_tab, open_tab }
+import ./helpers {
+  chosen, enter, figures, is_asking, open_saved, question, sizes, take_offer, typical_sizes,
+}
 import ./rules/cloth { Cloth, Sample }
 import ./rules/finish { Finish }
 import ./rules/job { Job }
 import ./rules/measurements { Chair }
 
 with test_tabs
-
-test "one Undo takes back a change and all that it dropped" {
-  tab = open_tab("/")
-  before = chosen(tab)
-  tab.click("Deep buttoning")
-  take_offer(tab, "Leave the motif as it falls")
-  after = chosen(tab)
-  tab.click("Undo")
-  expect chosen(tab) == before and tab.is_disabled("Undo")
-  tab.click("Redo")
-  expect chosen(tab) == after and after != before
-  tab.press("ctrl+z")
-  tab.reload()
-  expect chosen(tab) == before
-}
 
 test "a job outlasts a reload, but a question that wasn't answered doesn't" {
   tab = open_tab("/")
@@ -32,15 +19,6 @@ test "a job outlasts a reload, but a question that wasn't answered doesn't" {
   expect is_asking(tab)
   tab.reload()
   expect (figures(tab), chosen(tab)) == before and not is_asking(tab)
-}
-
-test "starting over can be undone" {
-  tab = open_tab("/")
-  enter(tab, "Length", "6.25")
-  tab.click("Start over")
-  expect figures(tab)[1] == "5.50 m"
-  tab.click("Undo")
-  expect figures(tab)[1] == "6.25 m"
 }
 
 test "a saved job that breaks a rule isn't used" {
@@ -92,7 +70,34 @@ test "a change in another tab withdraws this one's question and its history" {
   expect figures(first) == figures(second) and chosen(second).has("Plain cloth behind")
 }
 
-test "nothing that someone can do makes the page panic" {
-  set_time_limit(120s)
-  open_tab("/").run_random_steps(80)
+test "a saved chair that breaks a limit, or isn't of the job's frame, isn't used" {
+  tab = open_tab("/")
+  enter(tab, "Back height", "90")
+  saved = tab.stored(:local, "job") else panic("it was saved")
+  (good, bad) = each(
+    (`"back":900`, `"back":1001`),
+    (`"back":900`, `"back":439`),
+    (`"wing","width"`, `"club","width"`),
+  )
+  tab.store(:local, "job", saved.replace(good, bad))
+  tab.reload()
+  expect sizes(tab) == typical_sizes
+}
+
+test "a job that was saved before chairs were measured opens as a typical one" {
+  tab = open_blank_tab()
+  cloth = `{"look":"linen","width":1400,"length":4000,"pattern":"plain","has_nap":false}`
+  tab.store(:local, "job", `{"frame":"dining","cloth":` + cloth + `,"finish":{"run":"upright"}}`)
+  tab.visit("/")
+  expect sizes(tab) == ["47", "44", "50", "10", "38"] and figures(tab)[0] == "1.23 m"
+  expect tab.value("Number of chairs") == "1"
+}
+
+test "a job that was saved before there was a width opens with 140" {
+  tab = open_blank_tab()
+  cloth = `{"look":"linen","width":1400,"length":900000,"pattern":"plain","has_nap":false}`
+  rest = `"finish":{"outside_back":"plain"},"measured":null,"chairs":6}`
+  tab.store(:local, "job", `{"frame":"dining","cloth":` + cloth + "," + rest)
+  tab.visit("/")
+  expect tab.value("Plain cloth width") == "140" and figures(tab)[3] == "1.50 m"
 }

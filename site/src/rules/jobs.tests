@@ -82,3 +82,9 @@ pub fn job_from_seed(seed: Int) -> Job {
 
   made_sound(job)
 }
+
+pub const dining_in_velvet = Job {
+  frame: :dining,
+  cloth: Sample.damask.cloth(900_000),
+  finish: Finish { motif: :centered },
+}

@@ -1,6 +1,6 @@
-// Tests of the Undo and Redo keys in a field, where the browser has an undo of its own.
+// Tests of Undo and Redo, and of their keys in a field, where the browser has an undo of its own.
 import test_tabs { BrowserTab, css, open_tab }
-import ./helpers { enter, figures, is_asking, open_in_chromium }
+import ./helpers { chosen, enter, figures, is_asking, open_in_chromium, take_offer }
 import ./rules/units { read_cm }
 
 with test_tabs
@@ -101,4 +101,28 @@ test "Ctrl+Z does nothing while a question is open, and works again once it's de
   tab.click("Leave everything as it was")
   tab.press("ctrl+z")
   expect figures(tab) == ["5.03 m", "5.50 m", "0.47 m"]
+}
+
+test "one Undo takes back a change and all that it dropped" {
+  tab = open_tab("/")
+  before = chosen(tab)
+  tab.click("Deep buttoning")
+  take_offer(tab, "Leave the motif as it falls")
+  after = chosen(tab)
+  tab.click("Undo")
+  expect chosen(tab) == before and tab.is_disabled("Undo")
+  tab.click("Redo")
+  expect chosen(tab) == after and after != before
+  tab.press("ctrl+z")
+  tab.reload()
+  expect chosen(tab) == before
+}
+
+test "starting over can be undone" {
+  tab = open_tab("/")
+  enter(tab, "Length", "6.25")
+  tab.click("Start over")
+  expect figures(tab)[1] == "5.50 m"
+  tab.click("Undo")
+  expect figures(tab)[1] == "6.25 m"
 }

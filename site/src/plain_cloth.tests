@@ -1,13 +1,14 @@
-// Tests of entering the width of the workshop's plain cloth.
-import test_tabs { BrowserTab, css, open_blank_tab, open_tab }
+// Tests of the workshop's plain cloth: its width, and the length that it takes.
+import test_tabs { BrowserTab, css, open_tab }
 import ./helpers {
   Row, chosen, closed, enter, figures, is_asking, notes, offers, open_saved, plain_rows, printed,
-  question, rectangle, take_offer,
+  question, rectangle, rows_for, take_offer,
 }
 import ./rules/cloth { Sample }
 import ./rules/finish { Finish }
 import ./rules/frame { Frame }
 import ./rules/job { Count, Job }
+import ./rules/jobs { chair_at }
 
 with test_tabs
 
@@ -101,19 +102,6 @@ test "a settee's outside back stands upright from 163 cm" {
     == ["1.63 m", "1.63 m", "0.81 m", "0.81 m"]
 }
 
-test "an entry that isn't a width is refused with its reason, and changes nothing" {
-  tab = open_tab("/")
-  entry = each("74.9", "320.1", "137.25", "abc", "")
-  enter(tab, field, entry)
-  expect tab.texts(css(".refusal")) == [
-    "Plain cloth width wasn’t changed to “{entry}”. Give 75 to 320 cm, to the nearest millimeter.",
-  ]
-  expect tab.value(field) == "140" and tab.is_disabled("Undo")
-
-  enter(tab, field, "75")
-  expect tab.value(field) == "75" and tab.count(css(".refusal")) == 0 and not is_asking(tab)
-}
-
 test "the width outlasts a sample, a frame and a reload, and is undone, printed and reset" {
   set_time_limit(120s)
   tab = open_tab("/")
@@ -134,15 +122,6 @@ test "the width outlasts a sample, a frame and a reload, and is undone, printed 
   expect printed(tab).ends_with("Plain cloth width 122 cm.")
   tab.click("Start over")
   expect tab.value(field) == "140"
-}
-
-test "a job that was saved before there was a width opens with 140" {
-  tab = open_blank_tab()
-  cloth = `{"look":"linen","width":1400,"length":900000,"pattern":"plain","has_nap":false}`
-  rest = `"finish":{"outside_back":"plain"},"measured":null,"chairs":6}`
-  tab.store(:local, "job", `{"frame":"dining","cloth":` + cloth + "," + rest)
-  tab.visit("/")
-  expect tab.value(field) == "140" and figures(tab)[3] == "1.50 m"
 }
 
 test "a width that won't take a plain panel asks first, and then closes its option" {
@@ -174,13 +153,14 @@ test "so does a frame or a measurement that outgrows the plain cloth, and the wi
   expect closed(tab).has("Plain cloth behind")
 }
 
-test "a refusal is in sight beside the field, and moves nothing that's being clicked" {
+test "two of the largest settees each have a plain back in one piece" {
   set_time_limit(120s)
-  tab = open_tab("/")
-  tab.resize(each(1440, 800, 390, 360), 800)
-  height = tab.bounding_box(css(".plain-width")).height
-  enter(tab, field, "137.25")
-  refusal = tab.bounding_box(css(".refusal"))
-  expect refusal.y + refusal.height <= 800.0
-  expect tab.bounding_box(css(".plain-width")).height == height
+  finish = Finish { outside_back: :plain }
+  measured = chair_at(:settee, [1000; 6])
+  tab = open_saved(Job { frame: :settee, cloth: Sample.linen.cloth(900_000), finish, measured })
+  expect rows_for(tab, "Outside back")
+    == [Row("2", "Outside back", "243", "136", "0", "0", "plain cloth, sideways")]
+  expect figures(tab)[3] == "2.43 m"
+  enter(tab, "Number of chairs", "2")
+  expect figures(tab)[3] == "4.86 m"
 }

@@ -1,4 +1,4 @@
-// Tests of pressing a sample's tile, once the upholsterer has made entries of his own.
+// Tests of pressing a sample's tile, and of what it asks before it replaces an entry.
 import test_tabs { BrowserTab, css, open_tab }
 import ./helpers { chosen, enter, figures, is_asking, offers, open_saved, question, take_offer }
 import ./rules/cloth { Cloth, Sample }
@@ -94,4 +94,16 @@ test "starting over doesn't ask" {
   tab = open_with_own_entries()
   tab.click("Start over")
   expect measures(tab) == ["5.50", "140", "42"] and not is_asking(tab)
+}
+
+test "a sample fills in its measurements, and keeps the customer's length" {
+  tab = open_tab("/")
+  enter(tab, "Length", "7")
+  tab.click("Cut velvet")
+  enter(tab, "Repeat along", "68.5")
+  fields = ["Length", "Usable width", "Repeat along", "Repeat across"]
+  expect fields.map(field => tab.value(field)) == ["7.00", "140", "68.5", "46.5"]
+  expect tab.is_checked("Has a nap")
+  enter(tab, "Repeat across", "35")
+  expect fields.map(field => tab.value(field)) == ["7.00", "140", "68.5", "35"]
 }
