@@ -9,6 +9,7 @@ import ./frame { Frame }
 import ./job { Count, Job }
 import ./measurements { Chair, Measurement, back_above_arm }
 import ./oversize { fits_plain_cloth }
+import ./plan { length_needed }
 
 // One typical chair, with plenty of a sample cloth.
 pub fn job_of(frame: Frame, sample: Sample, finish: Finish = Finish {}) -> Job {
@@ -87,4 +88,11 @@ pub const dining_in_velvet = Job {
   frame: :dining,
   cloth: Sample.damask.cloth(900_000),
   finish: Finish { motif: :centered },
+}
+
+// How much cloth is left over, which is mostly less than none.
+pub type Spare = Int where -3000 <= it <= 600
+
+pub fn with_spare(job: Job, spare: Int) -> Job {
+  Change.length(max(100, length_needed(job) + spare)).applied_to(job)
 }

@@ -1,11 +1,8 @@
-// Compares the plain roll with the shortest that there is, which a slow search finds.
+// Tests of the plain roll, which compare it with the shortest that a slow search finds.
 import ./cloth { Sample }
-import ./finish { Finish }
+import ./finish { Cushions, Finish, Piping, Source }
 import ./frame { Frame }
-import ./job { Job }
-import ./jobs { DrawnJob, chair_at, made_sound }
-import ./oversize { fits_plain_cloth }
-import ./panels { panels_for }
+import ./jobs { DrawnJob, chair_at, job_of, made_sound }
 import ./plan { plan_for }
 
 // The room that a piece takes on the roll.
@@ -95,4 +92,51 @@ test "so is that of one chair or two, in either proportion, at every fifth centi
     job = Job { ..usual, plain_width }
     if fits_plain_cloth(job) { expect_the_least(job) }
   }
+}
+
+test "plain cloth takes its panels off the customer's roll" {
+  finish = Finish { cushions: :seat, outside_back: :plain, platform: :plain, piping: :contrast }
+  plan = plan_for(job_of(:club, :tulip, finish))
+  expect plan.plain.cuts.map(cut => cut.piece.number).sorted() == [2, 4, 11]
+  expect not plan.own.cuts.any(cut => cut.piece.number is 2 | 4 | 11)
+}
+
+test "a plain panel is left upright if the piping then fits beside it" {
+  // As cut, the outside back is 77 cm wide and 97 cm high, and the piping's square is 58 cm.
+  finish = Finish { outside_back: :plain, piping: :contrast }
+  expect plan_for(job_of(:wing, :tulip, finish)).plain.length == 970
+}
+
+test "the plain roll never takes more than its pieces would if they all lay one way" {
+  finish = Finish {
+    cushions: each(Cushions.all),
+    piping: each(Piping.unpiped, Piping.contrast),
+    outside_back: each(Source.all),
+    platform: each(Source.all),
+  }
+
+  job = Job { ..job_of(each(Frame.all), :linen, finish), plain_width: each(900, 1220, 1400, 3200) }
+  plain = plan_for(job).plain
+  expect plain.joins() == 0
+  for heading in Heading.all {
+    pieces = plain.cuts.map(cut => Piece { ..cut.piece, heading })
+    if not pieces.all(piece => piece.can_be_cut_from(job.plain_cloth())) { continue }
+    expect plain.length <= lay_out(job.plain_cloth(), pieces).length
+  }
+}
+
+test "the plain roll is laid out at the job's width, and the customer's is the same at any" {
+  (frame, chairs, plain_width, length) = each(
+    (Frame.wing, 1, 970, 770),
+    (Frame.wing, 1, 969, 970),
+    (Frame.dining, 6, 1220, 1980),
+    (Frame.dining, 6, 1500, 1320),
+    (Frame.settee, 1, 1629, 1630),
+    (Frame.settee, 1, 1630, 810),
+  )
+
+  usual = Job { ..job_of(frame, :linen, Finish { outside_back: :plain }), chairs }
+  plan = plan_for(Job { ..usual, plain_width })
+  expect plan.plain.length == length and plan.plain.cloth.width == plain_width
+  expect plan.own.cuts == plan_for(usual).own.cuts
 }

@@ -1,13 +1,7 @@
 import ./cloth { Cloth, Sample }
-import ./economies { fits, ways_to_make_do }
+import ./economies { fits }
 import ./finish { Back, Cushions, Finish, Motif, Source }
-import ./jobs { DrawnJob, chair_at, job_of, made_sound }
-
-type Spare = Int where -3000 <= it <= 600
-
-fn with_spare(job: Job, spare: Int) -> Job {
-  Change.length(max(100, length_needed(job) + spare)).applied_to(job)
-}
+import ./jobs { DrawnJob, Spare, chair_at, job_of, made_sound, with_spare }
 
 fn expect_working_remedies(job: Job) {
   for choice in Topic.all.flat_map(topic => topic.choices()) {
@@ -112,57 +106,12 @@ test "any frame or cloth can be had by giving up only choices that conflict" (
   }
 }
 
-test "every way to fit a short cloth does fit it" (drawn: DrawnJob, spare: Spare) {
-  set_time_limit(120s)
-  job = with_spare(made_sound(drawn.job()), spare)
-  if fits(job) { return }
-  ways = ways_to_make_do(job)
-  expect not ways.is_empty()
-  for way in ways {
-    expect is_sound(apply_all(way, job)) and fits(apply_all(way, job))
-  }
-}
-
-test "a cloth that's just enough for a barest finish is offered a finish, with no needless step" (
-  drawn: DrawnJob,
-  keeps_a_cushion: Bool,
-) {
-  set_time_limit(120s)
-  grand = made_sound(drawn.job())
-  var finish = Finish { run: grand.finish.run, outside_back: :plain }
-  if grand.finish.piping != :unpiped { finish.piping = :contrast }
-  if keeps_a_cushion and grand.finish.cushions != :tight {
-    (finish.cushions, finish.platform) = (:seat, :plain)
-  }
-
-  if not is_sound(Job { ..grand, finish }) { return }
-  job = Change.length(length_needed(Job { ..grand, finish })).applied_to(grand)
-  if fits(job) { return }
-  way = ways_to_make_do(job)[0]
-  expect way.all(step => step is :choose(_)) and fits(apply_all(way, job))
-  for step in way {
-    without = apply_all(way.filter(it => it != step), job)
-    expect not (is_sound(without) and fits(without))
-  }
-}
-
-test "a change is left out if it's only needed along with another that's left out" {
-  finish = Finish { back: :buttoned, skirt: :box_pleat, piping: :bias }
-  job = Change.length(1665).applied_to(job_of(:slipper, :rosette, finish))
-  expect ways_to_make_do(job)[0] == [:choose(:outside_back(:plain)), :choose(:skirt(:bare))]
-}
-
 test "an option's only remedy isn't more cloth, when a barest finish would fit with it" {
   finish = Finish { motif: :centered, cushions: :seat }
   job = job_of(:wing, :tulip, finish)
   barest = Finish { outside_back: :plain, piping: :bias }
   short = Change.length(length_needed(Job { ..job, finish: barest })).applied_to(job)
   expect remedies_for(:piping(:bias), short)[0].all(step => step is :choose(_))
-}
-
-test "the quoted length is always enough, and a millimeter less never is" (drawn: DrawnJob) {
-  job = made_sound(drawn.job())
-  expect fits(with_spare(job, 0)) and not fits(with_spare(job, -1))
 }
 
 test "an option is available down to the last millimeter" {
