@@ -60,7 +60,7 @@ test "another frame ends the chair's refusal but not the cloth's, though no numb
   expect not is_asking(tab) and refused_fields(tab) == ["Length"]
 }
 
-test "an entry that isn't a measurement is refused, and says why" {
+test "a usable width that isn't one is refused with its reason, until a sample replaces it" {
   tab = open_tab("/")
   enter(tab, "Usable width", each("", "wide", "-140", "74.9", "1400", "140.25"))
   expect tab.has_text(css(".refusal"), "Give 75 to 320\u{a0}cm")
@@ -69,7 +69,7 @@ test "an entry that isn't a measurement is refused, and says why" {
   expect tab.count(css(".refusal")) == 0
 }
 
-test "an entry outside its limits is refused with them, and changes nothing" {
+test "a chair's measurement that's outside its limits is refused with them, and changes nothing" {
   set_time_limit(120s)
   tab = open_tab("/")
   for (field, limits, entries) in [
@@ -108,7 +108,7 @@ test "the back has to be 15 cm higher than the arm, whichever is entered" {
   expect sizes(tab) == ["54", "58", "44", "13", "24", "29"]
 }
 
-test "a number that the frame doesn't allow is refused, and changes nothing" {
+test "a number of chairs that the frame doesn't allow is refused, and changes nothing" {
   set_time_limit(120s)
   (tab, most) = if each(true, false) {
     (open_tab("/"), 2)
@@ -129,7 +129,7 @@ test "a number that the frame doesn't allow is refused, and changes nothing" {
   expect tab.value("Number of chairs") == "1"
 }
 
-test "an entry that isn't a width is refused with its reason, and changes nothing" {
+test "a plain cloth width that isn't one is refused with its reason, and changes nothing" {
   (tab, field) = (open_tab("/"), "Plain cloth width")
   entry = each("74.9", "320.1", "137.25", "abc", "")
   enter(tab, field, entry)
@@ -142,7 +142,7 @@ test "an entry that isn't a width is refused with its reason, and changes nothin
   expect tab.value(field) == "75" and tab.count(css(".refusal")) == 0 and not is_asking(tab)
 }
 
-test "a refusal is in sight beside the field, and moves nothing that's being clicked" {
+test "the plain width's refusal is in sight beside its field, and moves nothing" {
   set_time_limit(120s)
   tab = open_tab("/")
   tab.resize(each(1440, 800, 390, 360), 800)

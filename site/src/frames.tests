@@ -18,7 +18,7 @@ fn open_with_chair(measured: Chair) -> BrowserTab {
   open_saved(Job { frame: measured.frame, cloth: Sample.tulip.cloth(9000), finish, measured })
 }
 
-test "any tile asks before it loses measurements, and declining keeps them" {
+test "any frame's tile asks before it loses measurements, and declining keeps them" {
   tab = open_with_chair(Chair { ..wing, width: 660, back: 900 })
   expect tab.texts(css(".tile small")) == List.filled(5, "asks first")
   before = (tab.screen(), tab.stored(:local, "job"))
@@ -37,7 +37,7 @@ test "any tile asks before it loses measurements, and declining keeps them" {
   expect figures(tab)[0] == "5.03 m"
 }
 
-test "one question covers both a lost arm and a conflict" {
+test "a frame's one question covers both a lost arm and a conflict" {
   tab = open_with_chair(Chair { ..wing, arm: 321 })
   tab.click("Dining chair")
   expect question(tab)[1]
@@ -46,7 +46,7 @@ test "one question covers both a lost arm and a conflict" {
   expect offers(tab) == ["Do without cushions"]
 }
 
-test "a tile acts at once if its frame has all that was measured" {
+test "a frame's tile acts at once if the frame has all that was measured" {
   tab = open_with_chair(Chair { ..wing, width: 560, leg: 150 })
   tab.click("Club chair")
   expect not is_asking(tab) and tab.attribute("Club chair", "aria-pressed") == "true"
@@ -111,7 +111,7 @@ test "a frame asks before it drops chairs, and keeps a number that it allows" {
   expect not is_asking(tab) and sizes(tab)[0] == "60" and tab.value("Number of chairs") == "2"
 }
 
-test "one question names a measurement, the number and a conflict, and so does a remedy" {
+test "a frame's question names a measurement, the number and a conflict, and a remedy its losses" {
   set_time_limit(120s)
   tab = open_saved(Job { ..dining_in_velvet, finish: Finish { skirt: :kick_pleat }, chairs: 3 })
   enter(tab, "Seat depth", "45")

@@ -122,7 +122,7 @@ fn sewn_width(rows: [Row], panel: Str) -> Int? {
   (try read_cm(row.width)) - 30
 }
 
-test "for any chair, they're the sizes that its listed panels were cut for" {
+test "for any chair, the assumed thicknesses are those that its listed panels were cut for" {
   set_time_limit(120s)
   frame = each(Frame.all)
   measured = chair_at(frame, each([0; 6], [731, 217, 409, 55, 600, 333], [1000; 6]))

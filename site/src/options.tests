@@ -21,7 +21,7 @@ test "centering the motif eats the length that bias piping needs" {
   expect closed(tab).has("Centered on back and seat")
 }
 
-test "making the named change by hand frees the option" {
+test "making a remedy's change by hand frees its option" {
   tab = open_with("5.40")
   expect closed(tab).has("Bias piping")
   tab.click("Plain cloth behind")
@@ -47,7 +47,7 @@ test "a closed option asks, and an offer makes both changes" {
   expect promise == ["Drops “Centered on back and seat”. The layout then takes {figures(tab)[0]}."]
 }
 
-test "the second offer is as good as the first" {
+test "a question's second offer gets the option, as its first does" {
   tab = open_with("5.40")
   tab.click("Bias piping")
   expect offers(tab) == [

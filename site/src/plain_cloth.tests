@@ -30,7 +30,7 @@ fn plain_length_at(tab: BrowserTab, mm: Int) -> Text {
   figures(tab)[3]
 }
 
-test "the width can be entered before any plain cloth is chosen, and the roll then follows it" {
+test "the plain cloth's width can be entered before any is chosen, and its roll then follows it" {
   set_time_limit(120s)
   tab = open_tab("/")
   expect tab.value(field) == "140"
@@ -57,7 +57,7 @@ test "the outside back and the seat lie abreast once the plain cloth is wide eno
   }
 }
 
-test "they do from 148 cm, with the back upright and the seat sideways, and so do two chairs'" {
+test "a wing chair's plain back and seat lie abreast from 148 cm, and so do two chairs'" {
   set_time_limit(120s)
   tab = open_tab("/")
   for step in ["Plain cloth behind", "Plain cloth beneath"] { tab.click(step) }
@@ -76,14 +76,14 @@ test "two wing chairs' plain backs and seats take the least that each width allo
     == ["3.36 m", "2.31 m", "1.68 m", "1.42 m", "0.97 m"]
 }
 
-test "a club chair's do from 154 cm" {
+test "a club chair's plain back and seat lie abreast from 154 cm" {
   set_time_limit(120s)
   tab = open_tab("/")
   for step in ["Club chair", "Plain cloth behind", "Plain cloth beneath"] { tab.click(step) }
   expect [1539, 1540, 1560].map(mm => plain_length_at(tab, mm)) == ["1.54 m", "0.81 m", "0.79 m"]
 }
 
-test "six dining chairs' outside backs lie three abreast on 150 cm" {
+test "six dining chairs' outside backs lie three abreast on 150 cm of plain cloth" {
   set_time_limit(120s)
   tab = open_in_linen(:dining, 6)
   for (mm, length) in [(1400, "1.50 m"), (1220, "1.98 m"), (1500, "1.32 m")] {
@@ -95,14 +95,14 @@ test "six dining chairs' outside backs lie three abreast on 150 cm" {
     == ["0 0", "0 100", "0 50", "66 0", "66 100", "66 50"]
 }
 
-test "a settee's outside back stands upright from 163 cm" {
+test "a settee's outside back stands upright on plain cloth from 163 cm" {
   set_time_limit(120s)
   tab = open_in_linen(:settee, 1)
   expect [1400, 1629, 1630, 3200].map(mm => plain_length_at(tab, mm))
     == ["1.63 m", "1.63 m", "0.81 m", "0.81 m"]
 }
 
-test "the width outlasts a sample, a frame and a reload, and is undone, printed and reset" {
+test "the plain width outlasts a sample, a frame and a reload, and is undone, printed and reset" {
   set_time_limit(120s)
   tab = open_tab("/")
   expect not printed(tab).contains(field)
@@ -141,7 +141,7 @@ test "a width that won't take a plain panel asks first, and then closes its opti
   expect notes(tab, "Plain cloth behind") == [reason, "To free it: Use plain cloth 77 cm wide."]
 }
 
-test "so does a frame or a measurement that outgrows the plain cloth, and the width stays" {
+test "a frame or a measurement that outgrows the plain cloth asks first, and the width stays" {
   set_time_limit(120s)
   tab = open_tab("/")
   tab.click("Plain cloth behind")

@@ -37,7 +37,7 @@ test "no tag covers another on a long layout, on screen or on paper" {
   expect_tags_readable(long_job)
 }
 
-test "nor does one for a random job, or on the narrowest and the widest cloth" {
+test "no tag covers another for a random job, or on the narrowest and the widest cloth" {
   set_time_limit(120s)
   narrowest = Cloth { ..long_job.cloth, width: 750, repeat_along: 1500, repeat_across: 699 }
   widest = Cloth { ..long_job.cloth, width: 3200 }
@@ -45,7 +45,7 @@ test "nor does one for a random job, or on the narrowest and the widest cloth" {
   expect_tags_readable(each(List.filled_by(10, job_from_seed) + extremes))
 }
 
-test "nor for two of the largest settees, or eight of the smallest dining chairs" {
+test "no tag covers another for two of the largest settees, or eight of the smallest chairs" {
   set_time_limit(120s)
   finish = Finish { ..long_job.finish, motif: :centered, run: :either, outside_back: :plain }
   (cloth, measured) = (Sample.rosette.cloth(5000), chair_at(:settee, [1000; 6]))
@@ -76,7 +76,7 @@ test "the length over the first job's layout is whole on a phone" {
   expect_lengths_whole(open_tab("/"), 390)
 }
 
-test "so is the length over each roll of a random job, in any narrow window" {
+test "the length over each roll of a random job is whole in any narrow window" {
   set_time_limit(120s)
   tab = open_saved(job_from_seed(each(0..5)))
   for width in [320, 390, 430, 700, 701] { expect_lengths_whole(tab, width) }

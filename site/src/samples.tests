@@ -17,7 +17,7 @@ fn open_with_own_entries() -> BrowserTab {
   tab
 }
 
-test "the chosen tile asks before it replaces entries, and declining keeps them" {
+test "the chosen sample's tile asks before it replaces entries, and declining keeps them" {
   tab = open_with_own_entries()
   before = (tab.screen(), tab.stored(:local, "job"))
   tab.click("Tulip print")
@@ -27,7 +27,7 @@ test "the chosen tile asks before it replaces entries, and declining keeps them"
   expect (tab.screen(), tab.stored(:local, "job")) == before
 }
 
-test "the question names each entry and the new length, and accepting is one step to undo" {
+test "a sample's question names each entry and the new length, and accepting is one step to undo" {
   tab = open_with_own_entries()
   tab.click("Tulip print")
   expect question(tab) == [
@@ -43,7 +43,7 @@ test "the question names each entry and the new length, and accepting is one ste
   expect measures(tab) == ["5.50", "120", "64"]
 }
 
-test "one question covers both the entries and a conflict" {
+test "a sample's one question covers both the entries and a conflict" {
   tab = open_with_own_entries()
   tab.click("Linen")
   expect question(tab) == [
@@ -59,7 +59,7 @@ test "one question covers both the entries and a conflict" {
   expect measures(tab) == ["5.50", "120", "64"] and chosen(tab).has("Centered on back and seat")
 }
 
-test "a tile acts at once if it keeps all that was entered" {
+test "a sample's tile acts at once if it keeps all that was entered" {
   tab = open_tab("/")
   enter(tab, "Length", "8")
   tab.click("Rosette")
@@ -90,7 +90,7 @@ test "a pattern and the lack of a nap are entries, but a repeat that isn't in us
     == "That would lose what you entered: the pattern “Stripe”, a repeat across of 33.3 cm and no nap."
 }
 
-test "starting over doesn't ask" {
+test "starting over doesn't ask before it replaces the cloth's entries" {
   tab = open_with_own_entries()
   tab.click("Start over")
   expect measures(tab) == ["5.50", "140", "42"] and not is_asking(tab)

@@ -93,7 +93,7 @@ test "a job that was saved before chairs were measured opens as a typical one" {
   expect tab.value("Number of chairs") == "1"
 }
 
-test "a job that was saved before there was a width opens with 140" {
+test "a job that was saved before the plain cloth had a width opens with 140" {
   tab = open_blank_tab()
   cloth = `{"look":"linen","width":1400,"length":900000,"pattern":"plain","has_nap":false}`
   rest = `"finish":{"outside_back":"plain"},"measured":null,"chairs":6}`

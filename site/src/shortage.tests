@@ -28,7 +28,7 @@ test "the first job can be done plainly in 3.43 m" {
   expect_the_first_way_to_do(tab, "3.43")
 }
 
-test "in 2 m it can't, and the only way is more cloth" {
+test "the first job can't be done in 2 m, and the only way is more cloth" {
   tab = open_tab("/")
   enter(tab, "Length", "2")
   expect ways(tab) == ["Get 5.03 m of the cloth"]

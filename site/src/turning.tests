@@ -24,7 +24,7 @@ test "a bare settee is joined to save cloth, unless it's run sideways" {
   expect not tab.has_text(css("#cutting-list"), "joined")
 }
 
-test "it's open, at no extra cost, when the job fits up the roll" {
+test "whichever way fits is open, at no extra cost, when the job fits up the roll" {
   tab = open_linen(["Settee", "No cushions", "Box pleats", "Plain cloth behind", "Up the roll"])
   enter(tab, "Length", "6.10")
   expect not closed(tab).has("Whichever way fits")
@@ -46,7 +46,7 @@ test "cloth that's enough sideways is enough whichever way" {
   expect_fit_within(tab, 3370)
 }
 
-test "it takes no more than up the roll on cloth that's too narrow to run sideways" {
+test "whichever way fits takes no more than up the roll, on cloth too narrow to run sideways" {
   tab = open_linen(["Up the roll"])
   enter(tab, "Usable width", "100")
   tab.click("Whichever way fits")
@@ -55,7 +55,7 @@ test "it takes no more than up the roll on cloth that's too narrow to run sidewa
   expect notes(tab, "Sideways")[0] == "Cut sideways, the inside back won’t fit a width of 100 cm."
 }
 
-test "a settee with centered rosettes takes no more than up the roll" {
+test "whichever way fits takes no more than up the roll, for a settee with centered rosettes" {
   tab = open_linen(["Rosette", "Settee", "Centered on back and seat", "Whichever way fits"])
   enter(tab, "Length", "9")
   expect_fit_within(tab, 8825)

@@ -13,7 +13,7 @@ test "Ctrl+Z after an entry brings back the earlier width's answer with it" {
   expect tab.value("Usable width") == "120" and tab.texts(css(".stamp")) == ["Not enough"]
 }
 
-test "the plain cloth's length follows both keys, and leaving the field changes nothing more" {
+test "the plain cloth's length follows the Undo and Redo keys, and stays on leaving the field" {
   set_time_limit(120s)
   (tab, field) = (open_in_chromium(), "Plain cloth width")
   enter(tab, "Length", "900")
@@ -42,7 +42,7 @@ fn state(tab: BrowserTab) -> (List<Text>, List<Text>, Text?) {
   (fields(tab).map(it => tab.value(it)), figures(tab), tab.stored(:local, "job"))
 }
 
-test "in every number field, the keys do just what the buttons do" {
+test "in every number field, the Undo and Redo keys do just what the buttons do" {
   set_time_limit(240s)
   tab = open_in_chromium()
   expect fields(tab).size == 12
@@ -61,7 +61,7 @@ test "in every number field, the keys do just what the buttons do" {
   }
 }
 
-test "whatever came before, the keys never leave a number beside another's answer" {
+test "whatever came before, the Undo and Redo keys never leave a number beside another's answer" {
   set_time_limit(120s)
   (tab, field) = (open_in_chromium(), "Usable width")
   answers = ["140", "120", "130"].map(width => {

@@ -26,7 +26,7 @@ fn expect_clear_numbers(job: Job) {
   }
 }
 
-test "no number covers another, or points to another's panel, at any mix of the limits" {
+test "no panel's number covers another, or points to another panel, at any mix of the limits" {
   set_time_limit(120s)
   frame = each(Frame.all)
   finish = each(
@@ -45,12 +45,14 @@ test "no number covers another, or points to another's panel, at any mix of the 
   }
 }
 
-test "nor does one on any other chair" (drawn: DrawnJob) {
+test "no panel's number covers another, or points to another panel, on any chair" (
+  drawn: DrawnJob,
+) {
   set_time_limit(120s)
   expect_clear_numbers(made_sound(drawn.job()))
 }
 
-test "nor where a button is right beside the inside back's own dot" {
+test "the panels' numbers stay clear where a button is right beside the inside back's dot" {
   finish = Finish { back: :buttoned, skirt: :box_pleat }
   measured = chair_at(:slipper, [75, 0, 0, 0, 0, 0])
   expect_clear_numbers(Job { frame: :slipper, cloth: Sample.linen.cloth(1000), finish, measured })

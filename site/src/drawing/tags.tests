@@ -39,14 +39,14 @@ test "every tag on a sample cloth is large enough to read" (drawn: DrawnJob) {
   )
 }
 
-test "so is every tag on a cloth so narrow that its panels are joined with slivers" {
+test "every tag can be read on a cloth so narrow that its panels are joined with slivers" {
   set_time_limit(120s)
   cloth = Cloth { ..Sample.tulip.cloth(5000), width: 750, repeat_across: each(640..=720) }
   finish = Finish { cushions: :seat_and_back, skirt: :box_pleat, piping: :straight }
   expect_readable_tags(Job { frame: :settee, cloth, finish }, 6)
 }
 
-test "and on the smallest dining chair, whose borders are hardly higher than a tag" {
+test "every tag can be read on the smallest dining chair, whose borders are hardly higher" {
   finish = Finish { skirt: :box_pleat, piping: :straight, outside_back: :plain }
   measured = chair_at(:dining, [0; 6])
   expect_readable_tags(
@@ -55,7 +55,7 @@ test "and on the smallest dining chair, whose borders are hardly higher than a t
   )
 }
 
-test "and on a set of them, where the slivers of a low skirt lie among strips of piping" {
+test "every tag can be read on small dining chairs, whose skirts' slivers lie among piping" {
   finish = Finish { motif: :everywhere, skirt: :box_pleat, piping: :straight, outside_back: :plain }
   (cloth, measured) = (Sample.ticking.cloth(100), chair_at(:dining, [0, 3, 0, 0, 0, 0]))
   expect_readable_tags(Job { frame: :dining, cloth, finish, measured, chairs: 5 }, 6)

@@ -34,7 +34,7 @@ test "a cloth that's just enough for a barest finish is offered a finish, with n
   }
 }
 
-test "a change is left out if it's only needed along with another that's left out" {
+test "a way to make do leaves out a change that's only needed with another that's left out" {
   finish = Finish { back: :buttoned, skirt: :box_pleat, piping: :bias }
   job = Change.length(1665).applied_to(job_of(:slipper, :rosette, finish))
   expect ways_to_make_do(job)[0] == [:choose(:outside_back(:plain)), :choose(:skirt(:bare))]

@@ -23,7 +23,7 @@ test "a panel that's barely too wide doesn't get slivers at its sides" {
   expect widths_of(plan_for(job), 1) == [80, 1440, 80]
 }
 
-test "nor does it on a cloth that's only two repeats wide" {
+test "a joined panel gets no slivers on a cloth that's only two repeats wide" {
   var job = job_of(:settee, :damask, Finish { cushions: :seat })
   (job.cloth.width, job.cloth.repeat_across) = each((1400, 685), (1429, 699))
   expect widths_of(plan_for(job), 9) == [80, 1240, 80]
@@ -108,7 +108,7 @@ fn centered(finish: Finish) -> List<Int> {
   cuts.filter(cut => cut.piece.motif is not none).map(cut => cut.piece.number).sorted()
 }
 
-test "the main panels are the back and whatever is sat on" {
+test "centering on back and seat puts a motif on the back and whatever is sat on" {
   expect centered(Finish {}) == []
   expect centered(Finish { motif: :centered }) == [1, 4]
   expect centered(Finish { motif: :centered, cushions: :seat_and_back }) == [1, 7, 7, 9, 9]

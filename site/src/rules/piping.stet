@@ -44,7 +44,7 @@ expect straight_strips(1741).count == 3
 expect bias_squares(2968) == Blanks { count: 1, width: 370, height: 370 }
 expect bias_squares(2969).width == 380
 
-test "the squares have more area than the strips that come out of them" (length: u16) {
+test "bias squares have more area than the strips that come out of them" (length: u16) {
   squares = bias_squares(length)
   expect squares.count * (squares.width + 30) * (squares.height + 30) >= 40 * Int(length)
   expect squares.width + 30 <= 750

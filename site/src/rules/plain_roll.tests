@@ -72,7 +72,7 @@ test "without piping, any job's plain roll is the shortest that there is" (drawn
   expect_the_least(job)
 }
 
-test "so is that of one chair or two, in either proportion, at every fifth centimeter of width" {
+test "one or two chairs' plain roll is the shortest, at every fifth centimeter of width" {
   set_time_limit(120s)
   frame = each(Frame.slipper, Frame.wing, Frame.settee)
   measured = each(

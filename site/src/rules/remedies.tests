@@ -28,7 +28,7 @@ test "every unavailable option has a remedy, and each remedy frees it" (
   expect_working_remedies(with_spare(made_sound(drawn.job()), spare))
 }
 
-test "so does every option on the most wasteful cloth there could be" {
+test "every closed option has a working remedy on the most wasteful cloth there could be" {
   cloth = Cloth {
     look: :tulip,
     width: 750,
@@ -42,7 +42,7 @@ test "so does every option on the most wasteful cloth there could be" {
   expect_working_remedies(Job { frame: :settee, cloth, finish })
 }
 
-test "and on the largest chair of each frame, in the narrowest cloth that can turn" {
+test "every closed option has a working remedy on each largest chair, in the narrowest cloth" {
   frame = each(Frame.all)
   cloth = Cloth { ..Sample.rosette.cloth(1_000_000), width: 750, repeat_across: 720 }
   finish = each(Finish {}, Finish { back: :buttoned }, Finish { motif: :everywhere })
@@ -162,7 +162,7 @@ test "a conflict's remedy has no step that could be left out" (drawn: DrawnJob) 
   expect_no_needless_steps(made_sound(drawn.job()))
 }
 
-test "nor has it on a narrow cloth that's run sideways, where one step can end two conflicts" {
+test "a remedy has no needless step on narrow cloth run sideways, where one can end two conflicts" {
   set_time_limit(120s)
   finish = Finish {
     run: :sideways,

@@ -10,9 +10,7 @@ fn length_and_pieces(job: Job, run: Run) -> (Int, Int) {
   (layout.length, layout.cuts.size)
 }
 
-test "on any cloth that can turn, no run is shorter, or as short in fewer pieces" (
-  drawn: DrawnJob,
-) {
+test "no run is shorter than whichever way fits, or as short in fewer pieces" (drawn: DrawnJob) {
   var job = drawn.job()
   job.cloth.has_nap = false
   if job.cloth.has_direction() { job.cloth.pattern = :all_over }
@@ -28,7 +26,7 @@ fn in_linen(frame: Frame, finish: Finish, width: Width = 1400) -> List<(Int, Int
   Run.all.map(run => length_and_pieces(Job { frame, cloth, finish }, run))
 }
 
-test "directions are mixed where that beats both of the other runs" {
+test "whichever way fits mixes directions where that beats both of the other runs" {
   expect in_linen(:dining, Finish {}) == [(1230, 8), (1140, 8), (1130, 8)]
 }
 
