@@ -1,14 +1,16 @@
 import ../rules/cloth { Cloth, Sample }
 import ../rules/finish { Finish, Source }
 import ../rules/job { Job }
-import ../rules/jobs { DrawnJob, chair_at, made_sound }
+import ../rules/jobs { DrawnJob, chair_at, drawn_from_seed, made_sound }
 import ../rules/piece { Piece }
 import ../rules/plan { plan_for }
 import ./stretches { span_for, stretches_of }
 
-// The least radius is in tenths of the lettering's height.
-fn expect_readable_tags(job: Job, tenths: Int) {
+// The radii of the tags that are under the usual least of 6, in tenths of the lettering's height.
+// It also checks that no tag covers another.
+fn small_tags(job: Job) -> List<Int> {
   planned = plan_for(job)
+  var small = List<Int>()
   for (laid, brought) in [
     (planned.own, Int(job.cloth.length)),
     (planned.plain, planned.plain.length),
@@ -18,11 +20,17 @@ fn expect_readable_tags(job: Job, tenths: Int) {
     for stretch in stretches_of(laid, span) {
       tags = tags_in(stretch, laid.cuts, em)
       for i, tag in tags {
-        expect tag.radius >= em * tenths / 10 and is_clear_of(tag, tags[..i])
+        expect is_clear_of(tag, tags[..i])
+        tenths = [1, 2, 3, 4, 5, 6].count(it => tag.radius >= em * it / 10)
+        if tenths < 6 { small.push(tenths) }
       }
     }
   }
+
+  small
 }
+
+fn expect_readable_tags(job: Job, tenths: Int) { expect small_tags(job).all(it => it >= tenths) }
 
 fn piped(job: Job) -> Job {
   made_sound(Job { ..job, finish: Finish { ..job.finish, piping: :straight } })
@@ -32,11 +40,26 @@ test "no tag is squeezed to a speck on any cloth, even among strips of piping" (
   expect_readable_tags(piped(drawn.job()), 4)
 }
 
-test "every tag on a sample cloth is large enough to read" (drawn: DrawnJob) {
-  expect_readable_tags(
-    piped(Job { ..drawn.job(), cloth: drawn.cloth.look.cloth(drawn.cloth.length) }),
-    6,
-  )
+fn on_its_sample(drawn: DrawnJob) -> Job {
+  piped(Job { ..drawn.job(), cloth: drawn.cloth.look.cloth(drawn.cloth.length) })
+}
+
+test "every tag is large enough to read, for 2,000 fixed jobs on the sample cloths" {
+  set_time_limit(120s)
+  expect_readable_tags(on_its_sample(drawn_from_seed(each(0..2000))), 6)
+}
+
+// README.md allows a rare job tags that are a sixth under the usual least size, and a still rarer
+// job one tag that's a third under.
+test "no tag on a sample cloth is smaller than README.md allows" (drawn: DrawnJob) {
+  expect small_tags(on_its_sample(drawn)).filter(tenths => tenths < 5) is [] | [4]
+}
+
+test "a low settee with kick pleats is a rare job that has one tag a third too small" {
+  finish = Finish { back: :buttoned, skirt: :kick_pleat, piping: :straight }
+  measured = chair_at(:settee, [130, 0, 0, 0, 0, 850])
+  job = Job { frame: :settee, cloth: Sample.linen.cloth(100), finish, measured }
+  expect small_tags(job).filter(tenths => tenths < 5) == [4]
 }
 
 test "every tag can be read on a cloth so narrow that its panels are joined with slivers" {

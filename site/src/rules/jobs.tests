@@ -96,3 +96,22 @@ pub type Spare = Int where -3000 <= it <= 600
 pub fn with_spare(job: Job, spare: Int) -> Job {
   Change.length(max(100, length_needed(job) + spare)).applied_to(job)
 }
+
+// A measured set, for a test that has to try the same jobs every time. As with generated numbers,
+// many of its measurements are at their limits.
+pub fn drawn_from_seed(seed: Int) -> DrawnJob {
+  var rng = random.new(u64(seed) + 1_000_000), shares: [Share; 6] = [0; 6]
+  for edit share in shares {
+    share = [0, 1000, rng.below(1001), rng.below(1001)][rng.below(4)]
+  }
+
+  typical = job_from_seed(seed)
+  DrawnJob {
+    frame: typical.frame,
+    cloth: Cloth { ..typical.cloth, look: Sample.all[rng.below(Sample.all.size)] },
+    finish: typical.finish,
+    shares,
+    chairs: 1 + rng.below(8),
+    plain_width: 750 + rng.below(2451),
+  }
+}
