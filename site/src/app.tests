@@ -1,6 +1,8 @@
 // Tests of the page as a whole.
 import test_tabs { BrowserTab, css, open_tab }
-import ./helpers { closed, enter, figures, is_asking, listed, open_saved, open_with }
+import ./helpers {
+  Row, closed, enter, figures, is_asking, listed, notes, open_saved, open_with, take_offer, verdict,
+}
 import ./rules/cloth { Sample }
 import ./rules/finish { Finish }
 import ./rules/job { Job }
@@ -13,6 +15,32 @@ test "the first job has enough cloth" {
   expect figures(tab) == ["5.03 m", "5.50 m", "0.47 m"]
   expect tab.texts(css(".dimension")) == ["5.03 m"]
   expect tab.count(css("#own-roll .cut")) == 22
+}
+
+test "README.md's example runs as shown" {
+  set_time_limit(120s)
+  tab = open_with("5.6")
+  enter(tab, "Usable width", "137")
+  tab.click("Club chair")
+  enter(tab, "Seat width", "60")
+  expect verdict(tab) == "Enough cloth for 1 chair" and figures(tab)[0] == "5.38 m"
+  expect notes(tab, "Kick pleats") == [
+    "That would take 6.185 m, and there’s only 5.60 m.",
+    "To free it: Put plain cloth on the outside back.",
+  ]
+
+  tab.click("Kick pleats")
+  take_offer(tab, "Put plain cloth on the outside back")
+  tab.set_printing(true)
+  expect figures(tab) == ["5.36 m", "5.60 m", "0.24 m", "0.81 m"]
+  expect [".ticket", "#exploded", "#finished", "#own-roll", "#plain-roll", "#cutting-list"].all(
+    it => tab.is_visible(css(it))
+  )
+  expect listed(tab).size == 20
+  expect listed(tab)[..2] == [
+    Row("1", "Inside back", "83", "81", "279", "27", "motif centered"),
+    Row("2", "Outside back", "83", "81", "0", "0", "plain cloth"),
+  ]
 }
 
 test "a dining chair in linen takes the length that was worked out by hand" {
