@@ -37,6 +37,7 @@ pub fn divide(whole: Piece, motif_point: Point, cloth: Cloth) -> List<Piece> {
   (full, narrowest) = (full_width(cloth), narrowest_piece(cloth))
   left_over = (center_line(whole, motif_point, cloth) - full / 2).floor_mod(full)
   first = if left_over > 0 { left_over } else { full }
+  prove first < whole.width
   var pieces = List<Piece>(), done = 0, join = first
   while done < whole.width {
     invariant first

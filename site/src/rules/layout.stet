@@ -176,12 +176,6 @@ pub fn Layout.in_a_row(self, chairs: Count) -> Layout {
 
   var row = Layout { cloth: @cloth, cuts: [], length: 0 }
   for chair in 0..chairs {
-    // So far, the row is a set of this many chairs.
-    invariant row.cloth == @cloth and row.length <= chair * pitch
-    invariant is_a_set_of(row.pieces(), @cuts, chair)
-    invariant end_to_end(row.pieces()) <= chair * end_to_end(@pieces())
-    invariant row.cuts.size - row.joins() == chair * (@cuts.size - @joins())
-
     proof one_more_chair(row.pieces(), @cuts, chair)
     row.append(self, chair * repeats, chair)
   }

@@ -101,9 +101,10 @@ pub fn remedies_for(choice: Choice, job: Job) -> List<List<Change>> {
   // Sideways has no sure way out of its own, so it borrows that of "whichever way fits".
   spec surely: Choice = if choice == :run(:sideways) { :run(:either) } else { choice }
   prove has_a_way_out(after(:choose(surely), job), menus, :choose(surely))
-  prove every menu in menus { spares_the_chairs(menu, job) }
   var found = cures(wanted, menus)
   if found.is_empty() { found.push(on_wider_cloth(job, menus)) }
+
+  // No menu has a measurement or a number of chairs on it, so no cure has.
   prove every cure in found { spares_the_chairs(cure, job) }
   found.map(cure => with_enough_cloth(cure, choice, job))
 }

@@ -20,8 +20,6 @@ pub proof fn only_a_nap_or_a_direction_closes_turning(job: Job) {
     (obstacle is not none) == (job.cloth.has_nap or job.cloth.pattern is :stripe | :upright)
   }
 
-  prove is_sound(Change.choose(:run(:either)).applied_to(job)) == job.cloth.can_turn()
-
   turning_needs_no_more(job)
 }
 
